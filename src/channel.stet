@@ -1,4 +1,5 @@
 // The chat history that's read in: its messages, in the order that they were said.
+import graph
 import json { Json }
 import time
 import unicode
@@ -34,18 +35,41 @@ pub spec fn has_unique_ids(messages: [Message]) -> Bool {
   }
 }
 
+pub spec fn is_reply_to(reply: Message, parent: Message) -> Bool { reply.reply_to == parent.id }
+
 // The rest of the program refers to a message by its position in `messages`.
-pub type Channel { pub readonly messages: List<Message> }
+pub type Channel {
+  pub readonly messages: List<Message>,
+  // A thread is a group of messages that reply links connect. For each message, this has the
+  // position of the first message in its thread.
+  pub readonly threads: List<Size>,
+  positions: Map<Text, Size>,
+}
   claim is_in_time_order(@messages)
   claim has_unique_ids(@messages)
+  claim keeps_replies_together(@messages, @threads)
+
+pub spec fn keeps_replies_together<T: Exact>(messages: [Message], groups: [T]) -> Bool {
+  groups.size == messages.size and every i in 0..messages.size {
+    every j in 0..messages.size {
+      if is_reply_to(messages[i], messages[j]) { groups[i] == groups[j] }
+    }
+  }
+}
 
 // Messages that have the same time stay in the order that they were given.
 pub fn Channel.new(take messages: List<Message>) -> Channel {
   claim if succeeds { is_permutation(result.messages, old messages) }
 
   messages.sort_by(message => message.time)
-  _ = positions_by_id(messages)
-  Channel { messages }
+  positions = positions_by_id(messages)
+  threads = find_threads(messages, positions)
+  Channel { messages, threads, positions }
+}
+
+// Whether the message replies to one that isn't in the channel, such as one that was deleted.
+pub fn Channel.lacks_parent(self, message: Message) -> Bool {
+  message.reply_to is some(parent) and not @positions.has(parent)
 }
 
 fn positions_by_id(messages: [Message]) -> Map<Text, Size> {
@@ -64,4 +88,28 @@ fn positions_by_id(messages: [Message]) -> Map<Text, Size> {
   }
 
   positions
+}
+
+// Links may point forward or form a loop, since clocks and exports aren't always right.
+fn find_threads(messages: [Message], positions: Map<Text, Size>) -> List<Size> {
+  proved require every at, message in messages { positions.get(message.id) == at }
+  claim keeps_replies_together(messages, result)
+
+  // The first reply to a missing parent stands in for it, so that its replies stay together.
+  var threads = graph.UnionFind.new(), stand_ins = Map<Text, Size>()
+  for at, message in messages {
+    invariant every i in 0..at {
+      every j in 0..messages.size {
+        if is_reply_to(messages[i], messages[j]) {
+          threads.smallest_in_set(i) == threads.smallest_in_set(j)
+        }
+      }
+    }
+
+    parent_id = message.reply_to else continue
+    parent = positions.get(parent_id) else stand_ins.get_or_insert(parent_id, at)
+    _ = threads.union(at, parent)
+  }
+
+  threads.labels(messages.size)
 }
