@@ -1,0 +1,38 @@
+fn subject(text: Str) -> Subject { Subject.of(Wording.of(text)) }
+
+fn devices(text: Str) -> Text {
+  subject(text).devices.map((_, device) => device.label()).join(" ")
+}
+
+test "device numbers are found however they're written" {
+  expect devices("LT-4471's dock, prn04 and printer 7") == "LT-4471 PRN-04 PRN-7"
+  expect devices("asset #90210 (laptop 4471)") == "#90210 #4471"
+  expect devices("PRN-04 is printer 4") == "PRN-04"
+}
+
+test "versions, times and error codes aren't devices" {
+  expect devices("win11 and O365 gave error 809 (0x8004) at 10am on floor 3, even with 2fa") == ""
+}
+
+test "a device is recognized by its number alone, but not under another prefix" {
+  table_of_cases = [
+    ("lt4471", true),
+    ("laptop 4471", true),
+    ("it's 4471", true),
+    ("PRN-4471", false),
+    ("LT-4472", false),
+  ]
+  for (text, is_shared) in table_of_cases {
+    expect subject(text).shares_device(subject("LT-4471 died")) == is_shared
+    expect subject("LT-4471 died").shares_device(subject(text)) == is_shared
+  }
+
+  expect not subject("error 809").shares_device(subject("error 809"))
+  expect not subject("at 4").shares_device(subject("PRN-4"))
+}
+
+test "different words for one thing give the same topic, and endings don't count" {
+  expect subject("out of toner").topics == subject("can't print").topics
+  expect subject("it keeps updating").terms == subject("try the updates").terms
+  expect not subject("anyone for lunch?").is_technical()
+}

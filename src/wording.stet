@@ -1,0 +1,80 @@
+// Splits a chat message into clauses of plain words, and finds the names that it calls on.
+import unicode
+
+// The words are in lower case, without apostrophes or hyphens: "Can't" is "cant", and "LT-44" is
+// "lt44".
+pub data Clause { words: List<Text> = [], is_question: Bool = false }
+
+pub data Wording {
+  clauses: List<Clause> = [],
+  // Words that may be people's names. Only some are, so look them up among the channel's people.
+  names: List<Text> = [],
+}
+
+const contrasts: Set<Text> = word_set("but though although however except")
+const salutations: Set<Text> = word_set("hi hey hello morning thanks thx cheers ty sorry")
+
+pub fn word_set(list: Str) -> Set<Text> { Set.of(list.words().map(word => copy word)) }
+
+pub fn Wording.of(text: Str) -> Wording {
+  var wording = Wording {}, clause = Clause {}
+  for line in unicode.name_key(text).lines() {
+    chunks = unicode.words(line)
+    for at, chunk in chunks {
+      is_tag = chunk.trim_chars(ascii_set("<(")).starts_with("@")
+      is_called = if at == 0 {
+        chunk.ends_with(":") or chunk.ends_with(",")
+      } else {
+        salutations.has(without_punctuation(chunks[at - 1]))
+      }
+
+      if is_tag or is_called { wording.names.push(without_punctuation(chunk)) }
+      if not is_tag and not chunk.contains("://") {
+        for word in words_in(chunk) {
+          if contrasts.has(word) { wording.end(edit clause) } else { clause.words.push(word) }
+        }
+      }
+
+      (_, ending) = unicode.split_suffix_where(chunk, c => not is_word_char(c))
+      if ending.has('?') { clause.is_question = true }
+      if ending.chars.any(ends_clause) { wording.end(edit clause) }
+    }
+
+    wording.end(edit clause)
+  }
+
+  wording
+}
+
+fn Wording.end(edit self, edit clause: Clause) {
+  finished = replace(edit clause, Clause {})
+  if not finished.words.is_empty() { @clauses.push(finished) }
+}
+
+fn is_word_char(c: Char) -> Bool { unicode.is_letter(c) or unicode.is_digit(c) }
+
+fn ends_clause(c: Char) -> Bool {
+  c is '.' | ',' | ';' | ':' | '!' | '?' | '-' | '–' | '—' | '…'
+}
+
+// Trims a chunk to the word or name in it, which drops a possessive too.
+fn without_punctuation(chunk: Str) -> Str {
+  unicode.trim_where(chunk, c => not is_word_char(c)).trim_suffix("'s").trim_suffix("’s")
+}
+
+fn words_in(chunk: Str) -> List<Text> {
+  var words = List<Text>(), word = ""
+  for c in chunk.chars {
+    is_after_digit = word.bytes.last() is some(last) and last.is_digit()
+    if is_word_char(c) {
+      word.push_char(c)
+    } else if c == '-' or (c is '\'' | '’' and not is_after_digit) {
+      continue
+    } else if not word.is_empty() {
+      words.push(replace(edit word, ""))
+    }
+  }
+
+  if not word.is_empty() { words.push(word) }
+  words
+}
