@@ -1,0 +1,160 @@
+// Works out what a message is for, from its phrases and how they qualify one another.
+import ./phrases { Cue, Found, find_cues }
+import ./wording { Clause, Wording, word_set }
+
+pub data Intent {
+  reports_trouble: Bool = false,  // "the VPN won't connect"
+  recurs: Bool = false,           // "spoke too soon"
+  may_complain: Bool = false,     // "nope", with nothing to say that all is well
+  confirms: Bool = false,         // "works now"
+  completes: Bool = false,        // "done, I've reset it"
+  asks_for_help: Bool = false,    // "can I get a license?"
+  is_question: Bool = false,
+  advises: Bool = false,  // "try a restart"
+  thanks: Bool = false,
+  is_me_too: Bool = false,
+  changes_subject: Bool = false,  // "unrelated, but"
+  is_social: Bool = false,
+}
+
+// A message can both confirm and complain, as in "works now, but it's still slow".
+pub fn Intent.complains(self) -> Bool { @reports_trouble or @recurs or @may_complain }
+
+pub fn Intent.is_request(self) -> Bool { @reports_trouble or @asks_for_help }
+
+pub fn Intent.of(wording: Wording) -> Intent {
+  var intent = Intent {}, had_trouble = false
+  for clause in wording.clauses {
+    context = Context.of(clause)
+    if context.is_question { intent.is_question = true }
+    for at, found in context.cues {
+      match context.meaning(at) {
+        :trouble if context.is_past() => had_trouble = true
+        :trouble => intent.reports_trouble = true
+        :recurrence => intent.recurs = true
+        :doubt => intent.may_complain = true
+        :success => intent.confirms = true
+        :completion => intent.completes = true
+        :plain => intent.note(found.cue)
+      }
+    }
+  }
+
+  // "It was broken" and "I tried again" are only complaints if nothing says that it works now.
+  if intent.confirms {
+    intent.may_complain = false
+  } else if had_trouble {
+    intent.reports_trouble = true
+  }
+
+  intent
+}
+
+fn Intent.note(edit self, cue: Cue) {
+  match cue {
+    :asking => @asks_for_help = true
+    :advice => @advises = true
+    :thanks => @thanks = true
+    :me_too => @is_me_too = true
+    :new_subject => @changes_subject = true
+    :social => @is_social = true
+    else => {}  // The other cues only mean something in their context.
+  }
+}
+
+// What a phrase says about the state of a problem, given the rest of its clause.
+type Meaning = trouble | recurrence | doubt | success | completion | plain
+
+// The phrases of one clause, and for each cue, the word where it's first found.
+type Context { cues: List<Found>, starts: Map<Cue, Size>, word_count: Size, is_question: Bool }
+
+const auxiliaries: Set<Text> = word_set("is are does do did has have was can could will would")
+const subjects: Set<Text> = word_set("it that this you your the my we there anyone everything")
+
+fn Context.of(clause: Clause) -> Context {
+  cues = find_cues(clause.words)
+  var starts = Map<Cue, Size>()
+  for found in cues { _ = starts.get_or_insert(found.cue, found.start) }
+
+  // People leave out the question mark, as in "is it fixed".
+  is_inverted =
+    clause.words[..] is [first, second, ..] and auxiliaries.has(first) and subjects.has(second)
+  Context {
+    cues,
+    starts,
+    word_count: clause.words.size,
+    is_question: clause.is_question or is_inverted,
+  }
+}
+
+fn Context.has(self, cue: Cue) -> Bool { @starts.has(cue) }
+
+fn Context.is_past(self) -> Bool {
+  @has(:past) and not @has(:again) and not @has(:still) and not @has(:assurance)
+}
+
+// Whether the cue comes anywhere before the phrase at `at`.
+fn Context.follows(self, at: Size, cue: Cue) -> Bool {
+  @starts.get(cue) is some(start) and start < @cues[at].start
+}
+
+// Whether the cue comes before the phrase at `at`, with at most `gap` words between them.
+fn Context.closely_follows(self, at: Size, cue: Cue, gap: Size) -> Bool {
+  @cues[..at].last_items(gap + 1)
+    .any(other => other.cue == cue and @cues[at].start - other.end <= gap)
+}
+
+fn Context.meaning(self, at: Size) -> Meaning {
+  if @follows(at, :condition) { return :plain }  // "tell me if it breaks"
+
+  match @cues[at].cue {
+    :trouble => @meaning_of_trouble(at)
+    :symptom => if @is_what_was_fixed(at) { :plain } else { @meaning_of_trouble(at) }
+    :inability => :trouble
+    :function => if @closely_follows(at, :negation, 2) or @closely_follows(at, :ceasing, 0) {
+      :trouble
+    } else {
+      :plain
+    }
+    :success => @meaning_of_success(at, :success)
+    :working => @meaning_of_success(at, if @is_assured(at) { :success } else { :plain })
+    :completion => @meaning_of_success(at, :completion)
+    :recurrence | :still => :recurrence
+    :again => if @follows(at, :hedge) { :plain } else { :doubt }
+    :denial => :doubt
+    :negation => if @word_count == 1 { :doubt } else { :plain }  // a bare "no"
+    else => :plain
+  }
+}
+
+fn Context.meaning_of_trouble(self, at: Size) -> Meaning {
+  // "no more errors"
+  if @closely_follows(at, :ceasing, 0) { return @meaning_of_claim(at, :success) }
+  if @closely_follows(at, :negation, 0) { :plain } else { :trouble }
+}
+
+// "that fixed the error", "the issue is resolved"
+fn Context.is_what_was_fixed(self, at: Size) -> Bool {
+  @closely_follows(at, :success, 2)
+    or (at + 1 < @cues.size
+      and @cues[at + 1].cue == :success
+      and @closely_follows(at + 1, :symptom, 2))
+}
+
+// "Works" alone says little, as in "it works on my phone".
+fn Context.is_assured(self, at: Size) -> Bool {
+  is_short = @word_count <= 2 and @cues[at].end == @word_count  // "it works"
+  is_short or @has(:assurance) or @has(:again)
+}
+
+// Any negation earlier in the clause counts, since a false "solved" costs more than a missed one.
+fn Context.meaning_of_success(self, at: Size, meaning: Meaning) -> Meaning {
+  is_negated =
+    @follows(at, :negation) or @follows(at, :inability) or @closely_follows(at, :ceasing, 0)
+  if is_negated { :trouble } else { @meaning_of_claim(at, meaning) }
+}
+
+// Good news only counts if it's stated as a fact about the present.
+fn Context.meaning_of_claim(self, at: Size, meaning: Meaning) -> Meaning {
+  if @is_question or @follows(at, :hedge) or @is_past() { :plain } else { meaning }
+}

@@ -1,0 +1,94 @@
+fn intent(text: Str) -> Intent { Intent.of(Wording.of(text)) }
+
+// Returns the texts that the test doesn't hold for.
+fn exceptions(texts: Str, holds: fn(Intent) -> Bool) -> List<Str> {
+  texts.lines().filter(text => not holds(intent(text)))
+}
+
+test "these say that it's solved, and don't complain" {
+  texts = """
+    works now, thanks!
+    That did the trick
+    it works
+    I'm in
+    I can log in again
+    it was broken all morning but it's working fine now
+    that fixed the error
+    the issue is resolved
+    no more crashes
+    tried again, and it worked
+    no idea what you did but all good
+    Sorted. I'll shout if it breaks again
+    nvm, figured it out
+    still working today, thanks again
+    """
+  expect exceptions(texts, each => each.confirms and not each.complains()) == []
+}
+
+test "these don't say that it's solved" {
+  texts = """
+    thanks
+    thanks, I'll try that
+    is it fixed?
+    is it working now
+    should be fixed now
+    hopefully that's sorted
+    let me know if it works
+    it worked yesterday
+    it works on my phone
+    3pm works for me
+    working on it now
+    I'm working from home now
+    I need to get this fixed
+    it's not fixed
+    I don't think that solved it
+    it only works fine at home
+    it no longer works
+    I'll tell you once it's done
+    """
+  expect exceptions(texts, each => not each.confirms and not each.completes) == []
+}
+
+test "these are complaints" {
+  texts = """
+    still broken
+    spoke too soon
+    It's doing it again
+    that didn't help
+    nope
+    no
+    it stopped working
+    works now, but it's still slow
+    it was fine, now it's crashing
+    fixed the login and now I get a new error
+    the error is back
+    thanks, but it won't print
+    Doesn’t work
+    why is it down again?
+    """
+  expect exceptions(texts, each => each.complains()) == []
+}
+
+test "these aren't complaints" {
+  texts = """
+    no problem
+    can't wait for the weekend
+    thanks again
+    I'll try again after lunch
+    no errors so far
+    I'm not at work today
+    """
+  expect exceptions(texts, each => not each.complains()) == []
+}
+
+test "a request reports trouble or asks for something" {
+  texts = """
+    my laptop won't turn on
+    Outlook was crashing all day yesterday
+    can I get a Photoshop license?
+    does anyone know if the wifi is down
+    """
+  expect exceptions(texts, each => each.is_request()) == []
+  expect intent("have you tried a restart?") == Intent { advises: true, is_question: true }
+  expect intent("done, I've reset it") == Intent { completes: true }
+}
