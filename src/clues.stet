@@ -1,0 +1,66 @@
+// Gathers all that one message reveals about where it belongs and what it means.
+import unicode
+import ./channel { Message }
+import ./intent { Intent }
+import ./subject { Subject }
+import ./wording { Wording, word_set }
+
+// A name in the form that's used to compare it, so that "Ann" and "@ann" are one person.
+pub type Person = Text
+
+pub fn person(name: Str) -> Person { unicode.name_key(name.trim().trim_prefix("@")) }
+
+// Everyone who wrote or reacted in the channel, with their name as it was first spelled.
+pub fn find_people(messages: [Message]) -> Map<Person, Text> {
+  var people = Map<Person, Text>()
+  for message in messages {
+    _ = people.get_or_insert(person(message.author), message.author)
+    for reaction in message.reactions {
+      for name in reaction.by { _ = people.get_or_insert(person(name), name) }
+    }
+  }
+
+  people
+}
+
+const check_marks: Set<Text> = word_set(
+  "white_check_mark heavy_check_mark ballot_box_with_check check done resolved solved ✅ ✔ ☑"
+)
+
+fn is_check_mark(emoji: Str) -> Bool {
+  // Some keyboards add a variation selector to an emoji.
+  check_marks.has(emoji.trim_chars(":").trim_suffix("\u{fe0f}"))
+}
+
+pub data Clues {
+  author: Person,
+  addressed: List<Person>,
+  reacted: List<Person>,
+  checked_by: List<Person>,  // those whose reaction is a check mark
+  subject: Subject,
+  intent: Intent,
+}
+
+pub fn Clues.of(message: Message, people: Map<Person, Text>) -> Clues {
+  wording = Wording.of(message.text)
+  author = person(message.author)
+  names = message.mentions.map(name => person(name)) + wording.names
+  Clues {
+    author,
+    addressed: Set.of(names.filter(name => name != author and people.has(name))).keys(),
+    reacted: who_reacted(message, _ => true),
+    checked_by: who_reacted(message, is_check_mark),
+    subject: Subject.of(wording),
+    intent: Intent.of(wording),
+  }
+}
+
+fn who_reacted(message: Message, is_wanted: fn(Str) -> Bool) -> List<Person> {
+  message.reactions
+    .filter(reaction => is_wanted(reaction.emoji))
+    .flat_map(reaction => reaction.by.map(name => person(name)))
+}
+
+pub fn find_clues(messages: [Message], people: Map<Person, Text>) -> List<Clues> {
+  messages.map(message => Clues.of(message, people))
+}
