@@ -1,9 +1,88 @@
-// What the command writes.
+// Builds what the command writes: the tickets and the leftovers.
 import json { Json }
-import ./channel { Channel, Message }
+import time
+import unicode
+import ./channel { Channel, Message, is_reply_to }
+import ./clues { Clues, find_clues, find_people }
+import ./piles { Piles, is_excerpt, is_excerpt_for, pick }
+import ./untangle { untangle }
 
-pub data Report { leftovers: List<Message> }
+pub data Ticket {
+  number: Int,
+  title: Text,
+  requester: Text,
+  opened_at: time.Timestamp,
+  comments: List<Message>,
+}
 
-pub Report is Json { writes_null = true }
+pub data Report { tickets: List<Ticket>, leftovers: List<Message> }
 
-pub fn Report.of(channel: Channel) -> Report { Report { leftovers: channel.messages } }
+pub Report is Json
+
+spec fn Report.has_once(self, message: Message) -> Bool {
+  @leftovers.has(message) != (any ticket in @tickets { ticket.comments.has(message) })
+    and every a in 0..@tickets.size {
+      every b in 0..a {
+        not (@tickets[a].comments.has(message) and @tickets[b].comments.has(message))
+      }
+    }
+}
+
+spec fn Report.has_together(self, a: Message, b: Message) -> Bool {
+  @leftovers.has(a) == @leftovers.has(b)
+    and every ticket in @tickets { ticket.comments.has(a) == ticket.comments.has(b) }
+}
+
+pub fn Report.of(channel: Channel) -> Report {
+  // No message is lost or doubled.
+  claim every message in channel.messages { result.has_once(message) }
+
+  // No message is changed, made up or moved out of order.
+  claim is_excerpt(result.leftovers, channel.messages)
+  claim every ticket in result.tickets { is_excerpt(ticket.comments, channel.messages) }
+
+  // A reply stays with its parent.
+  claim every reply in channel.messages {
+    every parent in channel.messages {
+      if is_reply_to(reply, parent) { result.has_together(reply, parent) }
+    }
+  }
+
+  clues = find_clues(channel.messages, find_people(channel.messages))
+  assignment = untangle(channel, clues)
+  piles = Piles.of(assignment.places, assignment.requests.size)
+  var tickets = List<Ticket>()
+  for index, pile in piles.tickets {
+    invariant tickets.size == index
+    invariant every done, ticket in tickets {
+      is_excerpt_for(ticket.comments, channel.messages, assignment.places, done)
+    }
+
+    request = channel.messages[assignment.requests[index]]
+    tickets.push(Ticket {
+      number: index + 1,
+      title: title_of(request.text),
+      requester: request.author,
+      opened_at: request.time,
+      comments: pick(channel.messages, pile),
+    })
+  }
+
+  leftovers = pick(channel.messages, piles.leftovers)
+  prove is_excerpt_for(leftovers, channel.messages, assignment.places, none)
+  prove every at, message in channel.messages {
+    if assignment.places[at] is some(index) {
+      index < tickets.size and tickets[index].comments.has(message)
+    } else {
+      leftovers.has(message)
+    }
+  }
+
+  Report { tickets, leftovers }
+}
+
+const title_columns = 80
+
+fn title_of(request: Str) -> Text {
+  unicode.truncate(unicode.words(request).join(" "), title_columns)
+}
