@@ -8,9 +8,12 @@ import ./report { Report }
 
 // Turns the history of a help channel into tickets. FILE has one message on each line, as JSON.
 // Without a FILE, it reads standard input.
-data Options { file: cli.File? }
+data Options {
+  file: cli.File?,
+  staff: List<Text>,  // someone who works on the help desk; repeat it for each
+}
 
-Options is cli.Cli { file as "FILE" }
+Options is cli.Cli { file as "FILE", staff as "--staff NAME" }
 
 // The ways that a run can fail. Each one holds the message for the user.
 type Failure = bad_input(Text) | read_failed(Text) | write_failed(Text)
@@ -39,7 +42,7 @@ fn read_channel(file: Path?) -> Channel {
 }
 
 fn run(options: Options) {
-  report = Report.of(read_channel(options.file?.path()))
+  report = Report.of(read_channel(options.file?.path()), options.staff)
   io.write_stdout(json.pretty(json.encode(report)) + "\n") catch e {
     fail Failure.write_failed("can't write the tickets: {e}")
   }

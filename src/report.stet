@@ -3,7 +3,7 @@ import json { Json }
 import time
 import unicode
 import ./channel { Channel, Message, is_reply_to }
-import ./clues { Clues, find_clues, find_people }
+import ./clues { Clues, find_clues, find_people, person }
 import ./piles { Piles, is_excerpt, is_excerpt_for, pick }
 import ./untangle { untangle }
 
@@ -33,7 +33,7 @@ spec fn Report.has_together(self, a: Message, b: Message) -> Bool {
     and every ticket in @tickets { ticket.comments.has(a) == ticket.comments.has(b) }
 }
 
-pub fn Report.of(channel: Channel) -> Report {
+pub fn Report.of(channel: Channel, staff_names: [Text] = []) -> Report {
   // No message is lost or doubled.
   claim every message in channel.messages { result.has_once(message) }
 
@@ -49,7 +49,8 @@ pub fn Report.of(channel: Channel) -> Report {
   }
 
   clues = find_clues(channel.messages, find_people(channel.messages))
-  assignment = untangle(channel, clues)
+  staff = Set.of(staff_names.map(name => person(name)))
+  assignment = untangle(channel, clues, staff)
   piles = Piles.of(assignment.places, assignment.requests.size)
   var tickets = List<Ticket>()
   for index, pile in piles.tickets {

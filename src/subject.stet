@@ -104,6 +104,8 @@ pub type Subject {
   pub readonly terms: Set<Text> = Set(),
 }
 
+pub fn Subject.empty() -> Subject { Subject {} }
+
 pub fn Subject.of(wording: Wording) -> Subject {
   var subject = Subject {}
   for clause in wording.clauses {
@@ -134,6 +136,15 @@ pub fn Subject.add(edit self, other: Subject) {
 }
 
 pub fn Subject.is_technical(self) -> Bool { not @devices.is_empty() or not @topics.is_empty() }
+
+// Returns what to look a conversation up by. Two subjects that share a topic or a device have one
+// of these in common.
+pub fn Subject.keywords(self) -> List<Text> {
+  @topics.keys()
+    + @devices.keys()
+    + @device_numbers.keys()
+    + @terms.filter(term => term[0].is_digit()).keys()
+}
 
 // Whether the two name the same device, even if one gives only its number. It only loops over
 // `self`, so pass the larger subject as `other`.

@@ -1,0 +1,136 @@
+// A ticket while it's being untangled, and how well a new message fits it.
+import ./clues { Clues, Person }
+import ./subject { Subject }
+
+// A message needs this many points to join a conversation.
+pub const points_to_join = 35
+
+// After this much silence, only an explicit reply can join a conversation.
+const follow_up_limit = 24h * 7
+
+pub type Conversation {
+  pub readonly request: Size,  // the position of the message that asked for help
+  requester: Person,
+  speakers: Set<Person> = Set(),
+  watchers: Set<Person> = Set(),  // those who were mentioned, or who reacted
+  subject: Subject = Subject.empty(),
+  last_speaker: Person,
+  last_active: Moment,
+  is_answered: Bool = false,
+  // This is only a clue. The ticket's outcome is decided once all of its messages are known.
+  seems_over: Bool = false,
+}
+
+pub fn Conversation.new(request: Size, requester: Person, time: Moment) -> Conversation {
+  Conversation { request, requester, last_speaker: requester, last_active: time }
+}
+
+pub fn Conversation.add(edit self, clues: Clues, time: Moment, staff: Set<Person>) {
+  intent = clues.intent
+  if clues.author == @requester {
+    @seems_over = (@seems_over or intent.confirms) and not intent.complains()
+  } else if not intent.is_me_too {
+    @is_answered = true
+    if staff.has(clues.author) and (intent.confirms or intent.completes) { @seems_over = true }
+  }
+
+  @speakers.add(clues.author)
+  @watchers.extend(clues.addressed)
+  @watchers.extend(clues.reacted)
+  @subject.add(clues.subject)
+  @last_speaker = clues.author
+  @last_active = time
+}
+
+// Returns the points that speak for the message being part of this conversation, less those that
+// speak against it, or none if the conversation is too old.
+pub fn Conversation.fit(self, clues: Clues, time: Moment, staff: Set<Person>) -> Int? {
+  timing = try points_for_silence(time - @last_active)
+  is_staff = staff.has(clues.author)
+  timing
+    + @points_for_author(clues, is_staff)
+    + @points_for_mentions(clues, staff)
+    + @points_for_subject(clues)
+    + @points_for_intent(clues, is_staff)
+}
+
+fn points_for_silence(silence: Duration) -> Int? {
+  if silence <= 3m { return 20 }
+  if silence <= 15m { return 15 }
+  if silence <= 1h { return 8 }
+  if silence <= 4h { return 0 }
+  if silence <= follow_up_limit { -10 } else { none }
+}
+
+fn Conversation.points_for_author(self, clues: Clues, is_staff: Bool) -> Int {
+  their_turn = if @last_speaker != clues.author { 10 } else { 0 }
+  if clues.author == @requester { return 30 + their_turn }
+  if @speakers.has(clues.author) { return 20 + their_turn }
+  if @watchers.has(clues.author) { return 35 }
+
+  // A newcomer is most likely answering a request that nobody has picked up.
+  if not @is_answered and (is_staff or clues.intent.advises) { 25 } else { 0 }
+}
+
+fn Conversation.points_for_mentions(self, clues: Clues, staff: Set<Person>) -> Int {
+  if clues.addressed.has(@requester) { return 50 }
+  if clues.author == @requester {
+    return if clues.addressed.any(name => @speakers.has(name)) { 10 } else { 0 }
+  }
+
+  // Staff are called into any conversation, so naming them says little.
+  others = clues.addressed.filter(name => not staff.has(name))
+  if others.is_empty() { 0 } else if others.any(name => @speakers.has(name)) { 30 } else { -30 }
+}
+
+fn Conversation.points_for_subject(self, clues: Clues) -> Int {
+  subject = clues.subject
+  for_devices = if subject.shares_device(@subject) {
+    60
+  } else if not subject.devices.is_empty() and not @subject.devices.is_empty() {
+    -40
+  } else {
+    0
+  }
+
+  // An answer may well bring in a new topic, but a new complaint about one is a new problem.
+  for_topics = if subject.topics.any(topic => @subject.topics.has(topic)) {
+    20
+  } else if subject.topics.is_empty() or @subject.topics.is_empty() {
+    0
+  } else if clues.intent.is_request() {
+    -30
+  } else {
+    -10
+  }
+
+  shared_terms = subject.terms.count(term => @subject.terms.has(term))
+  for_devices + for_topics + 6 * min(shared_terms, 3)
+}
+
+fn Conversation.points_for_intent(self, clues: Clues, is_staff: Bool) -> Int {
+  intent = clues.intent
+  is_news = intent.confirms or intent.recurs or intent.may_complain
+  if intent.changes_subject { return -60 }
+  if intent.is_social and not (is_news or intent.thanks or clues.subject.is_technical()) {
+    return -40
+  }
+
+  if clues.author == @requester {
+    if is_news { return 25 }
+    if intent.thanks { return 10 }
+    return if @seems_over and not intent.reports_trouble { -20 } else { 0 }
+  }
+
+  // Someone else's trouble is a ticket of its own, unless it's plainly the same incident. It
+  // mustn't be buried in a ticket that's already solved.
+  if not is_staff and (intent.is_me_too or intent.is_request()) {
+    if @seems_over { return -120 }
+    if intent.is_me_too { return 25 }
+    if not @speakers.has(clues.author) {
+      return if clues.subject.shares_device(@subject) { -20 } else { -50 }
+    }
+  }
+
+  if @seems_over { -20 } else if intent.advises or intent.completes or is_news { 10 } else { 0 }
+}
