@@ -12,6 +12,8 @@ pub data Intent {
   is_question: Bool = false,
   advises: Bool = false,  // "try a restart"
   thanks: Bool = false,
+  is_tentative: Bool = false,   // "I'll see"
+  cites_silence: Bool = false,  // "no reply, so I'm closing this"
   is_me_too: Bool = false,
   changes_subject: Bool = false,  // "unrelated, but"
   is_social: Bool = false,
@@ -21,6 +23,15 @@ pub data Intent {
 pub fn Intent.complains(self) -> Bool { @reports_trouble or @recurs or @may_complain }
 
 pub fn Intent.is_request(self) -> Bool { @reports_trouble or @asks_for_help }
+
+// Whether it leaves nothing to be done, unlike "fixed, can you try it?", and doesn't rest on
+// silence, unlike "no reply, marking this resolved".
+pub fn Intent.is_final(self) -> Bool {
+  not (@reports_trouble or @recurs or @advises or @is_question or @is_me_too or @cites_silence)
+}
+
+// "Thanks!", but not "thanks, I'll try it".
+pub fn Intent.is_plain_thanks(self) -> Bool { @thanks and @is_final() and not @is_tentative }
 
 pub fn Intent.of(wording: Wording) -> Intent {
   var intent = Intent {}, had_trouble = false
@@ -43,6 +54,8 @@ pub fn Intent.of(wording: Wording) -> Intent {
   // "It was broken" and "I tried again" are only complaints if nothing says that it works now.
   if intent.confirms {
     intent.may_complain = false
+  } else if had_trouble and intent.completes {
+    intent.may_complain = true  // "it was locked, I've reset it"
   } else if had_trouble {
     intent.reports_trouble = true
   }
@@ -55,7 +68,12 @@ fn Intent.note(edit self, cue: Cue) {
     :asking => @asks_for_help = true
     :advice => @advises = true
     :thanks => @thanks = true
-    :me_too => @is_me_too = true
+    :hedge => @is_tentative = true
+    :silence => @cites_silence = true
+    :me_too => {
+      @is_me_too = true
+      @may_complain = true  // The requester may say "same problem" too.
+    }
     :new_subject => @changes_subject = true
     :social => @is_social = true
     else => {}  // The other cues only mean something in their context.

@@ -53,6 +53,7 @@ test "these are complaints" {
   texts = """
     still broken
     spoke too soon
+    same problem today
     It's doing it again
     that didn't help
     nope

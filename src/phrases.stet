@@ -19,6 +19,7 @@ pub type Cue =
   | condition  // "if"
   | hedge      // "should"
   | past       // "yesterday"
+  | silence    // "no reply"
   | asking
   | advice
   | thanks
@@ -67,7 +68,7 @@ table phrases_for(cue: Cue) -> Str {
     """
   :assurance   => "now, fine, perfectly, great, like a charm"
   :completion  => """
-    done, closing this, ive reset, have reset, ive unlocked, unlocked, replaced, swapped, granted,
+    done, ive reset, have reset, ive unlocked, unlocked, replaced, swapped, granted,
     added you, cleared, restored, reinstalled, ive installed
     """
   :negation    => """
@@ -79,9 +80,11 @@ table phrases_for(cue: Cue) -> Str {
   :hedge       => """
     should, will, ill, would, might, may, maybe, probably, hope, hoping, hopefully, wish, once, when,
     until, trying, to be, being, getting, get it, get this, get that, want, almost, nearly, partly,
-    partially, half, only, sometimes, confirm, make sure, let me know, thought, supposedly, said, says
+    partially, half, only, sometimes, confirm, make sure, let me know, thought, supposedly, said, says,
+    assume, assuming
     """
   :past        => "was, were, yesterday, earlier, used to, last week, for a while, for a bit, briefly"
+  :silence     => "no reply, no response, no answer, havent heard, not heard, inactivity"
   :asking      => """
     can someone, could someone, can somebody, can anyone, could anyone, does anyone know,
     anyone know, can i get, could i get, can i have, could i have, can we get, could we get, i need,

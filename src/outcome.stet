@@ -1,0 +1,113 @@
+// Decides who helped with a ticket, and how it ended.
+import ./clues { Clues, Person }
+
+// The helper is whoever answered most, and any of the staff comes before a colleague. If nobody
+// answered, it's one of the staff who put a check mark on the ticket.
+pub fn find_helper(comments: [Clues], requester: Person, staff: Set<Person>) -> Person? {
+  claim result != requester
+
+  var answers = Map<Person, Int>()
+  for comment in comments {
+    invariant not answers.has(requester)
+
+    if comment.author != requester and (staff.has(comment.author) or is_helpful(comment)) {
+      answers.increment(comment.author)
+    }
+
+    for name in comment.checked_by {
+      invariant not answers.has(requester)
+
+      if name != requester and staff.has(name) { _ = answers.get_or_insert(name, 0) }
+    }
+  }
+
+  // The first to answer wins a tie.
+  best = try answers.entry_list()
+    .min_by(entry => (entry.value == 0, not staff.has(entry.key), -entry.value))
+  best.key
+}
+
+fn is_helpful(comment: Clues) -> Bool {
+  intent = comment.intent
+  intent.advises
+    or intent.completes
+    or not (intent.is_me_too or intent.is_request() or intent.is_social)
+}
+
+// The people whose word can solve a ticket.
+pub data Parties { requester: Person, helper: Person?, staff: read Set<Person> }
+
+fn Parties.is_helping(self, name: Person) -> Bool {
+  name != @requester and (@helper == name or @staff.has(name))
+}
+
+pub fn Parties.is_complaint(self, comment: Clues) -> Bool {
+  comment.author == @requester and comment.intent.complains()
+}
+
+pub type Evidence = requester_confirmed | helper_confirmed | thanked_for_fix | check_mark
+
+// Returns what shows, at this comment, that the ticket is solved.
+fn Parties.evidence_at(self, comments: [Clues], at: Size) -> Evidence? {
+  comment = comments[at]
+  intent = comment.intent
+  if comment.author == @requester and not intent.complains() {
+    if intent.confirms { return :requester_confirmed }
+    if intent.is_plain_thanks() and at > 0 and @is_fix(comments[at - 1]) { return :thanked_for_fix }
+  }
+
+  if @is_helping(comment.author) and intent.confirms and intent.is_final() {
+    return :helper_confirmed
+  }
+
+  // A reaction has no time of its own, so it counts as coming right after its message.
+  is_checked = comment.checked_by.any(name => name == @requester or @is_helping(name))
+  if is_checked { :check_mark } else { none }
+}
+
+fn Parties.is_fix(self, comment: Clues) -> Bool {
+  @is_helping(comment.author) and comment.intent.completes and comment.intent.is_final()
+}
+
+// `at` is an index into the ticket's comments.
+pub data Resolution { at: Size, evidence: Evidence }
+
+pub type Verdict = solved(Resolution) | reopened(canceled: Resolution, complaint: Size) | unresolved
+
+// It isn't given any times, so no length of silence can affect it.
+pub fn judge(comments: [Clues], parties: Parties) -> Verdict {
+  // A ticket is solved exactly when there's evidence that no complaint follows.
+  claim (result is :solved(_)) == any at in 0..comments.size { is_standing(comments, parties, at) }
+  claim if result is :solved(resolution) {
+    resolution.at < comments.size
+      and is_standing(comments, parties, resolution.at)
+      and parties.evidence_at(comments, resolution.at) == resolution.evidence
+  }
+
+  claim if result is :reopened(canceled, complaint) {
+    canceled.at < complaint < comments.size and parties.is_complaint(comments[complaint])
+  }
+
+  claim (result is :unresolved)
+    == every at in 0..comments.size { parties.evidence_at(comments, at) is none }
+
+  resolution = last_resolution(comments, parties) else return :unresolved
+  for at in resolution.at + 1..comments.size {
+    if parties.is_complaint(comments[at]) { return :reopened(resolution, at) }
+  }
+
+  :solved(resolution)
+}
+
+spec fn is_standing(comments: [Clues], parties: Parties, at: Int) -> Bool {
+  parties.evidence_at(comments, at) is not none
+    and every later in at + 1..comments.size { not parties.is_complaint(comments[later]) }
+}
+
+fn last_resolution(comments: [Clues], parties: Parties) -> Resolution? {
+  for at in reverse 0..comments.size {
+    if parties.evidence_at(comments, at) is some(evidence) { return Resolution { at, evidence } }
+  }
+
+  none
+}

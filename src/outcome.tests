@@ -1,0 +1,67 @@
+import ./clues { find_clues, find_people }
+import ./samples { chat }
+
+// Takes lines such as "raj +check:ann | try now". Ann is the requester, and Raj and Mei are staff.
+fn comments(script: Str) -> List<Clues> {
+  var numbered = List<Text>()
+  for at, line in script.lines() { numbered.push("{at} {at} {line}") }
+  messages = chat(numbered.join("\n")).messages
+  find_clues(messages, find_people(messages))
+}
+
+const staff: Set<Person> = Set.of(["raj", "mei"])
+
+// Judges a ticket that has these comments after its request.
+fn verdict(script: Str) -> Verdict {
+  all = comments("ann | VPN is down\n" + script)
+  judge(all, Parties { requester: "ann", helper: find_helper(all, "ann", staff), staff })
+}
+
+fn solved(at: Size, evidence: Evidence) -> Verdict { :solved(Resolution { at, evidence }) }
+
+test "each sign of resolution solves a ticket" {
+  expect verdict("raj | restart it\nann | works now") == solved(2, :requester_confirmed)
+  expect verdict("raj | fixed") == solved(1, :helper_confirmed)
+  expect verdict("raj | it was locked, I've reset it\nann | thanks!") == solved(2, :thanked_for_fix)
+  expect verdict("raj +check:ann | restart it") == solved(1, :check_mark)
+}
+
+test "silence, politeness and bystanders don't solve a ticket" {
+  script = each(
+    "",
+    "raj | restart it",
+    "raj | should be fixed",
+    "raj | fixed, can you try it?",
+    "raj | done",
+    "raj | no reply, marking this resolved",
+    "raj | assuming this is fixed",
+    "raj | restart it\nann | thanks",
+    "raj | restart it\nann | done",
+    "raj | I've reset it\nann | thanks, I'll see",
+    "raj | looking\nbob | mine works now",
+    "raj +check:bob +thumbsup:ann | restart it",
+    "ann | works now, but it's still slow",
+  )
+  expect verdict(script) == :unresolved
+}
+
+test "the requester's complaint cancels a resolution, until there's a new one" {
+  canceled = Resolution { at: 1, evidence: :helper_confirmed }
+  expect verdict("raj | fixed\nann | nope\nraj | hmm") == :reopened(canceled, 2)
+  expect verdict("raj | fixed\nann | nope\nann | now it's working fine")
+    == solved(3, :requester_confirmed)
+  expect verdict("raj | fixed\nbob | mine is still broken") == :solved(canceled)
+  expect verdict("raj +check:raj | restart it\nann | still down") is :reopened(_, 2)
+}
+
+test "the helper is the member of staff who answered most, or else a colleague" {
+  cases: List<(Str, Text?)> = [
+    ("raj | looking\nmei | try x\nmei | try y", "mei"),
+    ("raj | looking\nmei | try x", "raj"),
+    ("bob | try x\nbob | try y\nraj | try z", "raj"),
+    ("eve | same here\nbob | try x", "bob"),
+    ("eve | same here\nann | hello?", none),
+    ("ann +check:mei | hello?", "mei"),
+  ]
+  for (script, helper) in cases { expect find_helper(comments(script), "ann", staff) == helper }
+}
