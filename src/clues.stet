@@ -42,6 +42,8 @@ pub data Clues {
 }
 
 pub fn Clues.of(message: Message, people: Map<Person, Text>) -> Clues {
+  claim result.are_of(message)
+
   wording = Wording.of(message.text)
   author = person(message.author)
   names = message.mentions.map(name => person(name)) + wording.names
@@ -61,6 +63,27 @@ fn who_reacted(message: Message, is_wanted: fn(Str) -> Bool) -> List<Person> {
     .flat_map(reaction => reaction.by.map(name => person(name)))
 }
 
+// The claims about outcomes use this to speak of a comment's own text.
+pub fn intent_of(text: Str) -> Intent { Intent.of(Wording.of(text)) }
+
+pub spec fn Clues.are_of(self, message: Message) -> Bool {
+  @author == person(message.author)
+    and @intent == intent_of(message.text)
+    and (@checked_by.size == 0 or message.reactions.size > 0)
+}
+
+pub spec fn are_clues_of(clues: [Clues], messages: [Message]) -> Bool {
+  clues.size == messages.size and every at, message in messages { clues[at].are_of(message) }
+}
+
 pub fn find_clues(messages: [Message], people: Map<Person, Text>) -> List<Clues> {
-  messages.map(message => Clues.of(message, people))
+  claim are_clues_of(result, messages)
+
+  var clues = List<Clues>()
+  for at, message in messages {
+    invariant are_clues_of(clues, messages[..at])
+    clues.push(Clues.of(message, people))
+  }
+
+  clues
 }

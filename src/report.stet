@@ -1,19 +1,10 @@
 // Builds what the command writes: the tickets and the leftovers.
 import json { Json }
-import time
-import unicode
 import ./channel { Channel, Message, is_reply_to }
 import ./clues { Clues, find_clues, find_people, person }
 import ./piles { Piles, is_excerpt, is_excerpt_for, pick }
+import ./ticket { Roster, Ticket }
 import ./untangle { untangle }
-
-pub data Ticket {
-  number: Int,
-  title: Text,
-  requester: Text,
-  opened_at: time.Timestamp,
-  comments: List<Message>,
-}
 
 pub data Report { tickets: List<Ticket>, leftovers: List<Message> }
 
@@ -41,6 +32,11 @@ pub fn Report.of(channel: Channel, staff_names: [Text] = []) -> Report {
   claim is_excerpt(result.leftovers, channel.messages)
   claim every ticket in result.tickets { is_excerpt(ticket.comments, channel.messages) }
 
+  // Silence never solves a ticket, and no resolution survives the requester's complaint.
+  claim every ticket in result.tickets {
+    if ticket.outcome is :solved { ticket.has_grounds() }
+  }
+
   // A reply stays with its parent.
   claim every reply in channel.messages {
     every parent in channel.messages {
@@ -48,25 +44,25 @@ pub fn Report.of(channel: Channel, staff_names: [Text] = []) -> Report {
     }
   }
 
-  clues = find_clues(channel.messages, find_people(channel.messages))
-  staff = Set.of(staff_names.map(name => person(name)))
-  assignment = untangle(channel, clues, staff)
+  names = find_people(channel.messages)
+  clues = find_clues(channel.messages, names)
+  roster = Roster { names, staff: Set.of(staff_names.map(name => person(name))) }
+  assignment = untangle(channel, clues, roster.staff)
   piles = Piles.of(assignment.places, assignment.requests.size)
   var tickets = List<Ticket>()
   for index, pile in piles.tickets {
     invariant tickets.size == index
+    invariant every ticket in tickets {
+      if ticket.outcome is :solved { ticket.has_grounds() }
+    }
+
     invariant every done, ticket in tickets {
       is_excerpt_for(ticket.comments, channel.messages, assignment.places, done)
     }
 
-    request = channel.messages[assignment.requests[index]]
-    tickets.push(Ticket {
-      number: index + 1,
-      title: title_of(request.text),
-      requester: request.author,
-      opened_at: request.time,
-      comments: pick(channel.messages, pile),
-    })
+    request = pile.find(assignment.requests[index]) else panic("a request is in its own ticket")
+    comments = pick(channel.messages, pile)
+    tickets.push(Ticket.of(index + 1, comments, pile.map(at => clues[at]), request, roster))
   }
 
   leftovers = pick(channel.messages, piles.leftovers)
@@ -80,10 +76,4 @@ pub fn Report.of(channel: Channel, staff_names: [Text] = []) -> Report {
   }
 
   Report { tickets, leftovers }
-}
-
-const title_columns = 80
-
-fn title_of(request: Str) -> Text {
-  unicode.truncate(unicode.words(request).join(" "), title_columns)
 }

@@ -1,4 +1,4 @@
-import ./samples { message }
+import ./samples { chat, message }
 
 fn ids(messages: [Message]) -> Text { messages.map(each => each.id).join(" ") }
 
@@ -26,4 +26,32 @@ test "a request that replies to chatter takes its parent into the ticket" {
 test "an empty channel has nothing in its report" {
   report = Report.of(Channel([]))
   expect report.tickets == [] and report.leftovers == []
+}
+
+test "each ticket has its people, its devices and its outcome" {
+  script = """
+    a 0 ann | LT-4471 won't boot
+    b 1 bob | VPN is down
+    c 2 Raj >a | fixed
+    d 3 Raj >b | fixed
+    e 1440 ann | 4471 is dead again
+    f 1500 eve | the printer is jammed
+    g 1501 raj | @eve try the side tray
+    h 1600 joe | can I get a new mouse?
+    """
+  tickets = Report.of(chat(script), ["RAJ"]).tickets
+  expect tickets.map(each => each.outcome) == [:reopened, :solved, :answered, :unanswered]
+  expect tickets.map(each => each.helper else "nobody").join(" ") == "Raj Raj Raj nobody"
+  expect tickets[0].devices == ["LT-4471"]
+  expect tickets[0].resolution is some(resolution)
+    and resolution.message == "c"
+    and resolution.canceled_by == "e"
+}
+
+test "good news from before the request doesn't solve it" {
+  script = """
+    a 0 ann +check:ann | all good here
+    b 1 ann >a | can I get a new mouse?
+    """
+  expect Report.of(chat(script)).tickets[0].outcome == :unanswered
 }

@@ -67,7 +67,7 @@ const telling_digits = 3
 // The prefix is empty if it isn't known, as in "laptop 4471", whose tag may well be NB-4471.
 pub data Device { prefix: Text, digits: Text }
 
-pub fn Device.label(self) -> Text {
+fn Device.label(self) -> Text {
   if @prefix.is_empty() { "#{@digits}" } else { "{@prefix}-{@digits}" }
 }
 
@@ -133,6 +133,16 @@ pub fn Subject.add(edit self, other: Subject) {
   for _, device in other.devices { @add_device(device) }
   @topics.add_all(other.topics)
   @terms.add_all(other.terms)
+}
+
+// Leaves out a bare number if the same device is also named by its whole tag.
+pub fn Subject.device_labels(self) -> List<Text> {
+  tagged = Set.of(
+    @devices.values().filter(device => not device.prefix.is_empty()).map(device => device.digits)
+  )
+  @devices.values()
+    .filter(device => not device.prefix.is_empty() or not tagged.has(device.digits))
+    .map(device => device.label())
 }
 
 pub fn Subject.is_technical(self) -> Bool { not @devices.is_empty() or not @topics.is_empty() }

@@ -1,13 +1,12 @@
 fn subject(text: Str) -> Subject { Subject.of(Wording.of(text)) }
 
-fn devices(text: Str) -> Text {
-  subject(text).devices.map((_, device) => device.label()).join(" ")
-}
+fn devices(text: Str) -> Text { subject(text).device_labels().join(" ") }
 
 test "device numbers are found however they're written" {
   expect devices("LT-4471's dock, prn04 and printer 7") == "LT-4471 PRN-04 PRN-7"
   expect devices("asset #90210 (laptop 4471)") == "#90210 #4471"
   expect devices("PRN-04 is printer 4") == "PRN-04"
+  expect devices("laptop 4471 is NB-4471") == "NB-4471"
 }
 
 test "versions, times and error codes aren't devices" {

@@ -1,0 +1,110 @@
+// One ticket, as it's written for the ticket system.
+import time
+import unicode
+import ./channel { Message }
+import ./clues { Clues, Person, are_clues_of, intent_of, person }
+import ./outcome { Evidence, Parties, find_helper, judge }
+import ./subject { Subject }
+
+pub type Outcome = solved | reopened | answered | unanswered
+
+// The ids are those of comments.
+pub data Resolution { message: Text, evidence: Evidence, canceled_by: Text? }
+
+pub data Ticket {
+  number: Int,
+  title: Text,
+  requester: Text,
+  helper: Text?,
+  outcome: Outcome,
+  resolution: Resolution?,
+  opened_at: time.Timestamp,
+  devices: List<Text>,
+  topics: List<Text>,
+  comments: List<Message>,
+}
+
+// The names in the channel, and which of those people work on the help desk.
+pub data Roster { names: Map<Person, Text>, staff: Set<Person> }
+
+// A solved ticket names a comment with good news, thanks or a reaction, and the requester doesn't
+// complain in any later one.
+pub spec fn Ticket.has_grounds(self) -> Bool {
+  @resolution is some(resolution) and any at, comment in @comments {
+    comment.id == resolution.message
+      and breaks_silence(comment)
+      and every later in at + 1..@comments.size {
+        not is_complaint_by(@requester, @comments[later])
+      }
+  }
+}
+
+spec fn breaks_silence(comment: Message) -> Bool {
+  intent_of(comment.text).confirms or intent_of(comment.text).thanks or comment.reactions.size > 0
+}
+
+spec fn is_complaint_by(name: Str, comment: Message) -> Bool {
+  person(comment.author) == person(name) and intent_of(comment.text).complains()
+}
+
+// `request` is an index into `comments`. Any before it are chatter that the request replied to.
+pub fn Ticket.of(
+  number: Int,
+  comments: [Message],
+  clues: [Clues],
+  request: Size,
+  roster: Roster,
+) -> Ticket {
+  proved require are_clues_of(clues, comments)
+  claim result.comments == comments
+  claim if result.outcome is :solved { result.has_grounds() }
+
+  requester = clues[request].author
+  helper = find_helper(clues[request..], requester, roster.staff)
+  verdict = judge(clues[request..], Parties { requester, helper, staff: roster.staff })
+  outcome: Outcome = match verdict {
+    :solved(_) => :solved
+    :reopened(_, _) => :reopened
+    :unresolved => if helper is none { :unanswered } else { :answered }
+  }
+
+  resolution: Resolution? = match verdict {
+    :solved(found) => Resolution {
+      message: comments[request + found.at].id,
+      evidence: found.evidence,
+      canceled_by: none,
+    }
+    :reopened(found, complaint) => Resolution {
+      message: comments[request + found.at].id,
+      evidence: found.evidence,
+      canceled_by: comments[request + complaint].id,
+    }
+    :unresolved => none
+  }
+
+  subject = joint_subject(clues)
+  Ticket {
+    number,
+    title: title_of(comments[request].text),
+    requester: comments[request].author,
+    helper: helper.map(name => roster.names[name]),
+    outcome,
+    resolution,
+    opened_at: comments[request].time,
+    devices: subject.device_labels(),
+    topics: subject.topics.keys(),
+    comments,
+  }
+}
+
+fn joint_subject(comments: [Clues]) -> Subject {
+  var subject = Subject.empty()
+  for comment in comments { subject.add(comment.subject) }
+  subject
+}
+
+const title_columns = 80
+
+fn title_of(request: Str) -> Text {
+  unicode.truncate(unicode.words(request).join(" "), title_columns)
+}
