@@ -82,6 +82,7 @@ pub fn find_clues(messages: [Message], people: Map<Person, Text>) -> List<Clues>
   var clues = List<Clues>()
   for at, message in messages {
     invariant are_clues_of(clues, messages[..at])
+
     clues.push(Clues.of(message, people))
   }
 

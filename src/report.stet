@@ -1,12 +1,22 @@
-// Builds what the command writes: the tickets and the leftovers.
+// Builds what the command writes: the tickets, the leftovers and the list for review.
 import json { Json }
 import ./channel { Channel, Message, is_reply_to }
 import ./clues { Clues, find_clues, find_people, person }
+import ./doubt { Doubt, Place, Reason }
 import ./piles { Piles, is_excerpt, is_excerpt_for, pick }
 import ./ticket { Roster, Ticket }
 import ./untangle { untangle }
 
-pub data Report { tickets: List<Ticket>, leftovers: List<Message> }
+pub data ReviewItem {
+  message: Text,  // its id
+  author: Text,
+  text: Text,
+  ticket: Int?,  // its number, or none for a leftover
+  reason: Reason,
+  alternatives: List<Place>,
+}
+
+pub data Report { tickets: List<Ticket>, leftovers: List<Message>, review: List<ReviewItem> }
 
 pub Report is Json
 
@@ -62,7 +72,9 @@ pub fn Report.of(channel: Channel, staff_names: [Text] = []) -> Report {
 
     request = pile.find(assignment.requests[index]) else panic("a request is in its own ticket")
     comments = pick(channel.messages, pile)
-    tickets.push(Ticket.of(index + 1, comments, pile.map(at => clues[at]), request, roster))
+    tickets.push(
+      Ticket.of(ticket_number(index), comments, pile.map(at => clues[at]), request, roster)
+    )
   }
 
   leftovers = pick(channel.messages, piles.leftovers)
@@ -75,5 +87,26 @@ pub fn Report.of(channel: Channel, staff_names: [Text] = []) -> Report {
     }
   }
 
-  Report { tickets, leftovers }
+  review = assignment.doubts.sorted_by(doubt => doubt.at).map(doubt => {
+    ReviewItem.of(doubt, channel.messages[doubt.at], assignment.places[doubt.at])
+  })
+
+  Report { tickets, leftovers, review }
+}
+
+fn ticket_number(index: Size) -> Size { index + 1 }
+
+fn ReviewItem.of(doubt: Doubt, message: Message, place: Size?) -> ReviewItem {
+  ReviewItem {
+    message: message.id,
+    author: message.author,
+    text: message.text,
+    ticket: place.map(index => Int(ticket_number(index))),
+    reason: doubt.reason,
+    alternatives: doubt.alternatives.map(other => if other is :ticket(index) {
+      Place.ticket(ticket_number(index))
+    } else {
+      other
+    }),
+  }
 }

@@ -55,3 +55,31 @@ test "good news from before the request doesn't solve it" {
     """
   expect Report.of(chat(script)).tickets[0].outcome == :unanswered
 }
+
+// Returns the id and the reason of each item for review.
+fn review(script: Str) -> Text {
+  Report.of(chat(script), ["raj"]).review.map(item => "{item.message}:{item.reason}").join(" ")
+}
+
+test "an answer that fits two tickets is listed for review, with the other one" {
+  script = """
+    a 0 ann | VPN is down
+    b 1 bob | the printer is jammed
+    c 2 raj | on it
+    """
+  [item] = Report.of(chat(script), ["raj"]).review[..] else panic("there's one doubt")
+  expect item.message == "c" and item.reason == :close_call
+  expect item.ticket == 2 and item.alternatives == [:ticket(1)]
+  expect review(script.replace("on it", "@ann on it")) == ""
+}
+
+test "unclear requests, suspicious leftovers and missing parents are listed for review" {
+  expect review("a 0 ann | my screen has gone purple") == "a:unclear_request"
+  expect review("a 0 ann | where are the expense forms?") == "a:possible_request"
+  expect review("a 0 ann >gone | VPN is down") == "a:missing_parent"
+  expect review("a 0 ann | lunch anyone?") == ""
+}
+
+test "a leftover that a reply takes into a ticket is no longer in doubt" {
+  expect review("a 0 ann | anyone there?\nb 1 ann >a | VPN is down") == ""
+}

@@ -2,6 +2,7 @@
 import ./channel { Channel, keeps_replies_together }
 import ./clues { Clues, Person }
 import ./conversation { Conversation, points_to_join }
+import ./doubt { Candidate, Choice, Doubt, Place, Reason, choose }
 import ./shortlist { Shortlist }
 
 pub data Assignment {
@@ -9,6 +10,7 @@ pub data Assignment {
   places: List<Size?>,
   // For each ticket, the position of the message that asked for help.
   requests: List<Size>,
+  doubts: List<Doubt>,
 }
 
 // It places whole threads, so no guess can part a reply from its parent.
@@ -17,9 +19,12 @@ pub fn untangle(channel: Channel, clues: [Clues], staff: Set<Person>) -> Assignm
 
   var untangler = Untangler { channel, clues, staff }
   for at in 0..channel.messages.size { untangler.place(at) }
+  places = channel.threads.map(thread => untangler.ticket_of_thread.get(thread))
   Assignment {
-    places: channel.threads.map(thread => untangler.ticket_of_thread.get(thread)),
+    places,
     requests: untangler.conversations.map(conversation => conversation.request),
+    doubts: untangler.doubts
+      + untangler.doubts_of_leftovers.filter(doubt => places[doubt.at] is none),
   }
 }
 
@@ -30,11 +35,18 @@ type Untangler {
   conversations: List<Conversation> = [],  // one for each ticket
   ticket_of_thread: Map<Size, Size> = Map(),
   shortlist: Shortlist = Shortlist.new(),
+  doubts: List<Doubt> = [],
+  // These lapse if a later reply takes the message into a ticket.
+  doubts_of_leftovers: List<Doubt> = [],
 }
 
 fn Untangler.time_of(self, at: Size) -> Moment { @channel.messages[at].time.moment() }
 
 fn Untangler.place(edit self, at: Size) {
+  if @channel.lacks_parent(@channel.messages[at]) {
+    @doubts.push(Doubt { at, reason: :missing_parent })
+  }
+
   thread = @channel.threads[at]
   if @ticket_of_thread.get(thread) is some(ticket) { return @add(at, ticket) }
 
@@ -42,21 +54,35 @@ fn Untangler.place(edit self, at: Size) {
   clues = @clues[at]
   if thread != at and not has_substance(clues) { return }
 
-  if @best_fit(at) is some(ticket) {
-    @add(at, ticket)
-  } else if opens_ticket(clues, @staff.has(clues.author)) {
-    _ = @open(at)
+  is_staff = @staff.has(clues.author)
+  choice =
+    choose(@candidates(at, if opens_ticket(clues, is_staff) { :new_ticket } else { :leftovers }))
+  match choice.best.place {
+    :ticket(ticket) => @add(at, ticket)
+    :new_ticket => _ = @open(at)
+    :leftovers => {}
+  }
+
+  if reason_to_doubt(choice, clues, is_staff) is some(reason) {
+    doubt = Doubt { at, reason, alternatives: choice.rivals.map(rival => rival.place) }
+    if choice.best.place is :leftovers {
+      @doubts_of_leftovers.push(doubt)
+    } else {
+      @doubts.push(doubt)
+    }
   }
 }
 
-// Of two that fit equally well, it takes the newer ticket.
-fn Untangler.best_fit(self, at: Size) -> Size? {
-  fits = @shortlist.candidates(@clues[at]).filter_map(ticket => {
-    (try @conversations[ticket].fit(@clues[at], @time_of(at), @staff), ticket)
-  })
+// `otherwise` is where the message goes if it fits no conversation. Newer tickets come later, so
+// that they win ties.
+fn Untangler.candidates(self, at: Size, otherwise: Place) -> List<Candidate> {
+  var candidates: List<Candidate> = [Candidate { place: otherwise, points: points_to_join }]
+  for ticket in @shortlist.candidates(@clues[at]) {
+    points = @conversations[ticket].fit(@clues[at], @time_of(at), @staff) else continue
+    candidates.push(Candidate { place: :ticket(ticket), points })
+  }
 
-  (points, best) = try fits.max()
-  if points >= points_to_join { best } else { none }
+  candidates
 }
 
 fn Untangler.open(edit self, request: Size) -> Size {
@@ -88,4 +114,29 @@ fn opens_ticket(clues: Clues, is_staff: Bool) -> Bool {
 
   // Trouble has more wordings than any list, as in "my screen has gone purple".
   intent.complains() or not (intent.is_social or intent.confirms or intent.advises)
+}
+
+fn reason_to_doubt(choice: Choice, clues: Clues, is_staff: Bool) -> Reason? {
+  claim if not choice.rivals.is_empty() { result == :close_call }
+
+  if not choice.rivals.is_empty() { return :close_call }
+
+  intent = clues.intent
+  is_technical = clues.subject.is_technical()
+  match choice.best.place {
+    :ticket(_) => none
+    :new_ticket => if intent.is_request() and is_technical and not is_staff {
+      none
+    } else {
+      :unclear_request
+    }
+    :leftovers => {
+      is_news = intent.is_request() or intent.recurs or intent.confirms or is_technical
+      if is_news or (intent.is_question and not intent.is_social) {
+        :possible_request
+      } else {
+        none
+      }
+    }
+  }
 }

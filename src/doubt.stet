@@ -1,0 +1,52 @@
+// What makes a decision uncertain enough for a person to review it.
+
+pub table Reason   | explanation: Str {
+  close_call       | "It fits somewhere else nearly as well."
+  unclear_request  | "It opened a ticket, but may not be asking for help."
+  possible_request | "It was left over, but may be about a problem."
+  missing_parent   | "It replies to a message that isn't in the channel."
+}
+
+// Where a message might go. In the report a ticket is given by its number, and elsewhere by its
+// index.
+pub type Place = ticket(Size) | new_ticket | leftovers
+
+// `at` is the message's position in the channel.
+pub data Doubt { at: Size, reason: Reason, alternatives: List<Place> = [] }
+
+pub data Candidate { place: Place, points: Int }
+
+pub data Choice { best: Candidate, rivals: List<Candidate> }
+
+// Two places are too close to call if no more than this many points lie between them.
+const margin = 5
+
+// The last of several that tie is the best.
+pub fn choose(candidates: [Candidate]) -> Choice {
+  require not candidates.is_empty()
+  claim candidates.has(result.best)
+  claim every other in candidates { other.points <= result.best.points }
+
+  // Every other place that comes close is owned up to.
+  claim every other in candidates {
+    result.rivals.has(other)
+      == (other.place != result.best.place and result.best.points - other.points <= margin)
+  }
+
+  var best = candidates[0]
+  for candidate in candidates {
+    if candidate.points >= best.points { best = candidate }
+  }
+
+  rivals =
+    candidates.filter(other => other.place != best.place and best.points - other.points <= margin)
+  Choice { best, rivals }
+}
+
+test "a tie goes to the last candidate, and near misses are its rivals" {
+  near = Candidate { place: :leftovers, points: 35 }
+  far = Candidate { place: :ticket(0), points: 34 }
+  tied = Candidate { place: :ticket(1), points: 40 }
+  last = Candidate { place: :ticket(2), points: 40 }
+  expect choose([near, far, tied, last]) == Choice { best: last, rivals: [near, tied] }
+}
