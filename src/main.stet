@@ -10,7 +10,7 @@ import ./report { Report }
 // Without a FILE, it reads standard input.
 data Options {
   file: cli.File?,
-  staff: List<Text>,  // someone who works on the help desk; repeat it for each
+  staff: List<Text>,  // a member of the help desk, repeated for each (default: guess them)
 }
 
 Options is cli.Cli { file as "FILE", staff as "--staff NAME" }

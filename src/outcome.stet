@@ -1,5 +1,6 @@
 // Decides who helped with a ticket, and how it ended.
 import ./clues { Clues, Person }
+import ./doubt { Reason }
 
 // The helper is whoever answered most, and any of the staff comes before a colleague. If nobody
 // answered, it's one of the staff who put a check mark on the ticket.
@@ -110,4 +111,35 @@ fn last_resolution(comments: [Clues], parties: Parties) -> Resolution? {
   }
 
   none
+}
+
+// Returns the comment that makes the verdict uncertain, if there is one, and why.
+pub fn Verdict.doubt(self, comments: [Clues], parties: Parties) -> (Size, Reason)? {
+  if self is :solved(resolution) {
+    from = max(resolution.at, 1)  // The request itself is no reason for doubt.
+    after = try comments[from..].find_where(
+      comment => comment.author == parties.requester and not is_content(comment)
+    )
+    return (from + after, :unclear_resolution)
+  }
+
+  last = comments.size - 1
+  if last > 0 and parties.hints_at_success(comments[last]) { return (last, :possibly_solved) }
+
+  // Nobody can tell whether a check mark was added before the complaint or after it.
+  :reopened(canceled, at) = self else return none
+  intent = comments[at].intent
+  is_clear = (intent.reports_trouble or intent.recurs) and not intent.confirms
+  if is_clear and canceled.evidence is not :check_mark { none } else { (at, :unclear_reopening) }
+}
+
+fn is_content(comment: Clues) -> Bool {
+  intent = comment.intent
+  not intent.complains() and (intent.confirms or intent.is_plain_thanks() or intent.is_social)
+}
+
+fn Parties.hints_at_success(self, comment: Clues) -> Bool {
+  intent = comment.intent
+  if comment.author == @requester { return intent.confirms or intent.is_plain_thanks() }
+  @is_helping(comment.author) and (intent.confirms or intent.completes)
 }

@@ -1,10 +1,11 @@
 // Builds what the command writes: the tickets, the leftovers and the list for review.
 import json { Json }
 import ./channel { Channel, Message, is_reply_to }
-import ./clues { Clues, find_clues, find_people, person }
+import ./clues { Clues, Person, find_clues, find_people, person }
 import ./doubt { Doubt, Place, Reason }
 import ./piles { Piles, is_excerpt, is_excerpt_for, pick }
-import ./ticket { Roster, Ticket }
+import ./staff { infer_staff }
+import ./ticket { Judged, Roster, Ticket, make_ticket }
 import ./untangle { untangle }
 
 pub data ReviewItem {
@@ -16,7 +17,12 @@ pub data ReviewItem {
   alternatives: List<Place>,
 }
 
-pub data Report { tickets: List<Ticket>, leftovers: List<Message>, review: List<ReviewItem> }
+pub data Report {
+  staff: List<Text>,
+  tickets: List<Ticket>,
+  leftovers: List<Message>,
+  review: List<ReviewItem>,
+}
 
 pub Report is Json
 
@@ -56,10 +62,10 @@ pub fn Report.of(channel: Channel, staff_names: [Text] = []) -> Report {
 
   names = find_people(channel.messages)
   clues = find_clues(channel.messages, names)
-  roster = Roster { names, staff: Set.of(staff_names.map(name => person(name))) }
+  roster = Roster { names, staff: find_staff(staff_names, channel, clues) }
   assignment = untangle(channel, clues, roster.staff)
   piles = Piles.of(assignment.places, assignment.requests.size)
-  var tickets = List<Ticket>()
+  var tickets = List<Ticket>(), doubts = copy assignment.doubts
   for index, pile in piles.tickets {
     invariant tickets.size == index
     invariant every ticket in tickets {
@@ -72,9 +78,10 @@ pub fn Report.of(channel: Channel, staff_names: [Text] = []) -> Report {
 
     request = pile.find(assignment.requests[index]) else panic("a request is in its own ticket")
     comments = pick(channel.messages, pile)
-    tickets.push(
-      Ticket.of(ticket_number(index), comments, pile.map(at => clues[at]), request, roster)
-    )
+    Judged { ticket, doubt } =
+      make_ticket(ticket_number(index), comments, pile.map(at => clues[at]), request, roster)
+    tickets.push(ticket)
+    if doubt is some((at, reason)) { doubts.push(Doubt { at: pile[at], reason }) }
   }
 
   leftovers = pick(channel.messages, piles.leftovers)
@@ -87,11 +94,17 @@ pub fn Report.of(channel: Channel, staff_names: [Text] = []) -> Report {
     }
   }
 
-  review = assignment.doubts.sorted_by(doubt => doubt.at).map(doubt => {
+  review = doubts.sorted_by(doubt => doubt.at).map(doubt => {
     ReviewItem.of(doubt, channel.messages[doubt.at], assignment.places[doubt.at])
   })
 
-  Report { tickets, leftovers, review }
+  Report { staff: roster.staff_names(), tickets, leftovers, review }
+}
+
+// If the user names nobody, a first pass with no staff shows who does the answering.
+fn find_staff(named: [Text], channel: Channel, clues: [Clues]) -> Set<Person> {
+  if named.is_empty() { return infer_staff(clues, untangle(channel, clues, Set())) }
+  Set.of(named.map(name => person(name)))
 }
 
 fn ticket_number(index: Size) -> Size { index + 1 }

@@ -83,3 +83,34 @@ test "unclear requests, suspicious leftovers and missing parents are listed for 
 test "a leftover that a reply takes into a ticket is no longer in doubt" {
   expect review("a 0 ann | anyone there?\nb 1 ann >a | VPN is down") == ""
 }
+
+test "uncertain outcomes are listed for review" {
+  start = "a 0 ann | VPN is down\n"
+  expect review(start + "b 1 raj >a | restart it\nc 2 ann >a | thanks") == "c:possibly_solved"
+  expect review(start + "b 1 raj >a | done") == "b:possibly_solved"
+  expect review(start + "b 1 raj >a | fixed\nc 2 ann >a | ugh") == "c:unclear_resolution"
+  expect review(start + "b 1 ann >a +check:raj | still down") == "b:unclear_resolution"
+  expect review(start + "b 1 raj >a | fixed\nc 2 ann >a | nope") == "c:unclear_reopening"
+  expect review("a 0 ann +check:raj | VPN is down\nb 1 ann >a | error 809") == "b:unclear_reopening"
+}
+
+test "clear outcomes aren't" {
+  start = "a 0 ann | VPN is down\nb 1 raj >a | fixed\n"
+  expect review(start + each("", "c 2 ann >a | thanks!", "c 2 ann >a | still down")) == ""
+  expect review("a 0 ann +check:raj | VPN is down") == ""
+}
+
+test "unless the staff are named, they're those who answer again and again" {
+  script = """
+    a 0 ann | VPN is down
+    b 1 Raj | try a restart
+    c 2 eve >a | have you updated it?
+    d 500 bob | the printer is jammed
+    e 501 Raj >d | fixed
+    f 900 joe | my monitor is dead
+    g 901 Raj | a spare is in the cupboard
+    """
+  report = Report.of(chat(script))
+  expect report.staff == ["Raj"] and ids(report.tickets[2].comments) == "f g"
+  expect Report.of(chat(script), ["EVE", "nobody"]).staff == ["eve"]
+}

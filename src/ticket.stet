@@ -3,6 +3,7 @@ import time
 import unicode
 import ./channel { Message }
 import ./clues { Clues, Person, are_clues_of, intent_of, person }
+import ./doubt { Reason }
 import ./outcome { Evidence, Parties, find_helper, judge }
 import ./subject { Subject }
 
@@ -27,6 +28,11 @@ pub data Ticket {
 // The names in the channel, and which of those people work on the help desk.
 pub data Roster { names: Map<Person, Text>, staff: Set<Person> }
 
+// Leaves out any who never appear in the channel.
+pub fn Roster.staff_names(self) -> List<Text> {
+  @names.filter((name, _) => @staff.has(name)).values()
+}
+
 // A solved ticket names a comment with good news, thanks or a reaction, and the requester doesn't
 // complain in any later one.
 pub spec fn Ticket.has_grounds(self) -> Bool {
@@ -47,21 +53,25 @@ spec fn is_complaint_by(name: Str, comment: Message) -> Bool {
   person(comment.author) == person(name) and intent_of(comment.text).complains()
 }
 
+// If the outcome is uncertain, `doubt` has the index of the comment to look at, and the reason.
+pub data Judged { ticket: Ticket, doubt: (Size, Reason)? }
+
 // `request` is an index into `comments`. Any before it are chatter that the request replied to.
-pub fn Ticket.of(
+pub fn make_ticket(
   number: Int,
   comments: [Message],
   clues: [Clues],
   request: Size,
   roster: Roster,
-) -> Ticket {
+) -> Judged {
   proved require are_clues_of(clues, comments)
-  claim result.comments == comments
-  claim if result.outcome is :solved { result.has_grounds() }
+  claim result.ticket.comments == comments
+  claim if result.ticket.outcome is :solved { result.ticket.has_grounds() }
 
   requester = clues[request].author
   helper = find_helper(clues[request..], requester, roster.staff)
-  verdict = judge(clues[request..], Parties { requester, helper, staff: roster.staff })
+  parties = Parties { requester, helper, staff: roster.staff }
+  verdict = judge(clues[request..], parties)
   outcome: Outcome = match verdict {
     :solved(_) => :solved
     :reopened(_, _) => :reopened
@@ -83,7 +93,7 @@ pub fn Ticket.of(
   }
 
   subject = joint_subject(clues)
-  Ticket {
+  ticket = Ticket {
     number,
     title: title_of(comments[request].text),
     requester: comments[request].author,
@@ -95,6 +105,9 @@ pub fn Ticket.of(
     topics: subject.topics.keys(),
     comments,
   }
+
+  doubt = verdict.doubt(clues[request..], parties)
+  Judged { ticket, doubt: if doubt is some((at, reason)) { (request + at, reason) } else { none } }
 }
 
 fn joint_subject(comments: [Clues]) -> Subject {
