@@ -5,23 +5,30 @@ import json
 import system
 import ./channel { Channel, DuplicateId, Message }
 import ./report { Report }
+import ./transcript { summary, transcript }
 
 // Turns the history of a help channel into tickets. FILE has one message on each line, as JSON.
 // Without a FILE, it reads standard input.
 data Options {
   file: cli.File?,
-  staff: List<Text>,  // a member of the help desk, repeated for each (default: guess them)
+  out: cli.File?,          // write to this file, and not to standard output
+  format: Format = :json,  // json is for a ticket system, and text is for people
+  staff: List<Text>,       // a member of the help desk, repeated for each (default: guess them)
 }
 
-Options is cli.Cli { file as "FILE", staff as "--staff NAME" }
+Options is cli.Cli {
+  file as "FILE", staff as "--staff NAME", out as "-o --out FILE", format as "--format"
+}
+
+type Format = json | text
 
 // The ways that a run can fail. Each one holds the message for the user.
-type Failure = bad_input(Text) | read_failed(Text) | write_failed(Text)
+type Failure = bad_input(Text) | unusable_file(Text) | write_failed(Text)
 
 table exit_code(failure: Failure) -> u8 {
-  :bad_input(_)    => 1
-  :read_failed(_)  => 2
-  :write_failed(_) => 3
+  :bad_input(_)     => 1
+  :unusable_file(_) => 2
+  :write_failed(_)  => 3
 }
 
 fn read_channel(file: Path?) -> Channel {
@@ -32,7 +39,7 @@ fn read_channel(file: Path?) -> Channel {
   }) catch e {
     fail match e {
       json.Error(problem) => Failure.bad_input("line {line_number}: {problem}")
-      io.Error(problem) => Failure.read_failed("{problem}")
+      io.Error(problem) => Failure.unusable_file("{problem}")
     }
   }
 
@@ -41,17 +48,38 @@ fn read_channel(file: Path?) -> Channel {
   }
 }
 
+fn render(report: Report, format: Format) -> Text {
+  match format {
+    :json => json.pretty(json.encode(report)) + "\n"
+    :text => transcript(report)
+  }
+}
+
+fn refuse_to_overwrite(input: cli.File?, output: cli.File?) {
+  (some(source), some(written)) = (input, output) else return
+  is_same = io.is_same_file(source.path(), written.path()) catch e {
+    fail Failure.unusable_file("{e}")
+  }
+
+  if is_same {
+    fail Failure.unusable_file("--out would overwrite the input")
+  }
+}
+
 fn run(options: Options) {
+  refuse_to_overwrite(options.file, options.out)
   report = Report.of(read_channel(options.file?.path()), options.staff)
-  io.write_stdout(json.pretty(json.encode(report)) + "\n") catch e {
+  io.save_or_print(options.out?.path(), add => add(render(report, options.format))) catch e {
     fail Failure.write_failed("can't write the tickets: {e}")
   }
+
+  Log.line("{system.unquoted_line(summary(report))}")
 }
 
 fn main() -> u8 {
   options = cli.read<Options>("untangle") catch e { return cli.report(e) }
   run(options) catch failure {
-    :bad_input(reason) | :read_failed(reason) | :write_failed(reason) = failure
+    :bad_input(reason) | :unusable_file(reason) | :write_failed(reason) = failure
     return io.report(exit_code(failure), "untangle: {system.unquoted_line(reason)}")
   }
 

@@ -1,5 +1,5 @@
 // These tests run the real main on a simulated machine.
-import server/scenarios { CommandResult, run_command }
+import server/scenarios { CommandResult, check_all_or_nothing, read_file, run_command, write_file }
 
 const hello = `{"id":"1","time":"2024-03-04T10:00:00+01:00","author":"Zoë","text":" hi\n\"all\" "}`
 
@@ -36,5 +36,32 @@ test "a missing file exits with 2" with scenarios {
   with_tool(() => {
     expect run_command("x")
       == CommandResult { exit_code: 2, stderr: "untangle: \"x\": no such file or folder\n" }
+  })
+}
+
+test "--out saves what would be printed, and the summary goes to standard error" with scenarios {
+  with_tool(() => {
+    summary =
+      "0 tickets (0 solved, 0 reopened, 0 answered, 0 unanswered), 1 leftover, 0 for review\n"
+    expect run_command("in --format text --out o") == CommandResult { stderr: summary }
+    expect read_file("o") == run_command("in --format text").stdout
+    expect run_command("in --format text").stdout.starts_with("Leftovers\n")
+  })
+}
+
+test "--out never overwrites the input, and a refusal leaves the old output" with scenarios {
+  with_tool(() => {
+    expect run_command("in --out ./in")
+      == CommandResult { exit_code: 2, stderr: "untangle: --out would overwrite the input\n" }
+    expect run_command("--out in", input: "oops").exit_code == 1
+    expect read_file("in") == hello
+    expect run_command("in --out no/such/folder").exit_code == 3
+  })
+}
+
+test "whatever fails, the output is the old one or the new one" with scenarios {
+  with_tool(() => {
+    write_file("o", "old")
+    check_all_or_nothing("in --out o")
   })
 }

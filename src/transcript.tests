@@ -1,0 +1,41 @@
+import ./channel { Channel }
+import ./samples { chat, message }
+
+test "a transcript shows the tickets, the leftovers and what to review" {
+  script = """
+    a 0 ann | VPN is down
+    b 1 bob | the printer is jammed
+    c 2 raj | on it
+    d 3 eve | cake in the kitchen
+    e 9 raj >a | fixed
+    f 65 ann >a | still down
+    """
+  report = Report.of(chat(script), ["raj"])
+  expected = """
+    #1 VPN is down
+      requester ann, helper raj, reopened (confirmed by a helper at [e], canceled by [f])
+      [a] 2024-03-04 09:00 ann: VPN is down
+      [e] 2024-03-04 09:09 raj: fixed
+      [f] 2024-03-04 10:05 ann: still down
+
+    #2 the printer is jammed
+      requester bob, helper raj, answered
+      [b] 2024-03-04 09:01 bob: the printer is jammed
+      [c] 2024-03-04 09:02 raj: on it
+
+    Leftovers
+      [d] 2024-03-04 09:03 eve: cake in the kitchen
+
+    For review
+      [c] in #2, raj: on it
+        It fits somewhere else nearly as well. Consider #1.
+    """
+  expect transcript(report) == expected + "\n"
+  expect summary(report)
+    == "2 tickets (0 solved, 1 reopened, 1 answered, 0 unanswered), 1 leftover, 1 for review"
+}
+
+test "a message can't control the terminal or pose as a ticket" {
+  report = Report.of(Channel([message("a", 0, "eve", "\u{1b}[2Jhi\n#1 fake")]))
+  expect transcript(report).contains("eve: \u{fffd}[2Jhi\n      #1 fake\n")
+}
