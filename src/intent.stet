@@ -10,7 +10,9 @@ pub data Intent {
   completes: Bool = false,        // "done, I've reset it"
   asks_for_help: Bool = false,    // "can I get a license?"
   is_question: Bool = false,
-  advises: Bool = false,  // "try a restart"
+  advises: Bool = false,      // "try a restart"
+  responds: Bool = false,     // "sure, what's her name?"
+  is_own_case: Bool = false,  // "it's fine on my end"
   thanks: Bool = false,
   is_tentative: Bool = false,   // "I'll see"
   cites_silence: Bool = false,  // "no reply, so I'm closing this"
@@ -27,7 +29,8 @@ pub fn Intent.is_request(self) -> Bool { @reports_trouble or @asks_for_help }
 // Whether it leaves nothing to be done, unlike "fixed, can you try it?", and doesn't rest on
 // silence, unlike "no reply, marking this resolved".
 pub fn Intent.is_final(self) -> Bool {
-  not (@reports_trouble or @recurs or @advises or @is_question or @is_me_too or @cites_silence)
+  not (@reports_trouble or @recurs or @advises or @is_question or @cites_silence)
+    and not (@is_me_too or @is_own_case)
 }
 
 // "Thanks!", but not "thanks, I'll try it".
@@ -46,7 +49,7 @@ pub fn Intent.of(wording: Wording) -> Intent {
         :doubt => intent.may_complain = true
         :success => intent.confirms = true
         :completion => intent.completes = true
-        :plain => intent.note(found.cue)
+        :plain => intent.note(found)
       }
     }
   }
@@ -63,10 +66,13 @@ pub fn Intent.of(wording: Wording) -> Intent {
   intent
 }
 
-fn Intent.note(edit self, cue: Cue) {
-  match cue {
+fn Intent.note(edit self, found: Found) {
+  match found.cue {
     :asking => @asks_for_help = true
     :advice => @advises = true
+    :command => if found.start <= 1 { @advises = true }
+    :agreement => if found.start == 0 { @responds = true }
+    :own_case => @is_own_case = true
     :thanks => @thanks = true
     :hedge => @is_tentative = true
     :silence => @cites_silence = true
@@ -122,13 +128,21 @@ fn Context.closely_follows(self, at: Size, cue: Cue, gap: Size) -> Bool {
     .any(other => other.cue == cue and @cues[at].start - other.end <= gap)
 }
 
+fn Context.is_followed_by(self, at: Size, cue: Cue) -> Bool {
+  @cues.get(at + 1) is some(next) and next.cue == cue
+}
+
 fn Context.meaning(self, at: Size) -> Meaning {
   if @follows(at, :condition) { return :plain }  // "tell me if it breaks"
 
   match @cues[at].cue {
     :trouble => @meaning_of_trouble(at)
     :symptom => if @is_what_was_fixed(at) { :plain } else { @meaning_of_trouble(at) }
-    :inability => :trouble
+    :inability => if @is_followed_by(at, :function) or @is_followed_by(at, :working) {
+      :trouble
+    } else {
+      :doubt
+    }
     :function => if @closely_follows(at, :negation, 2) or @closely_follows(at, :ceasing, 0) {
       :trouble
     } else {
@@ -154,9 +168,7 @@ fn Context.meaning_of_trouble(self, at: Size) -> Meaning {
 // "that fixed the error", "the issue is resolved"
 fn Context.is_what_was_fixed(self, at: Size) -> Bool {
   @closely_follows(at, :success, 2)
-    or (at + 1 < @cues.size
-      and @cues[at + 1].cue == :success
-      and @closely_follows(at + 1, :symptom, 2))
+    or (@is_followed_by(at, :success) and @closely_follows(at + 1, :symptom, 2))
 }
 
 // "Works" alone says little, as in "it works on my phone".

@@ -85,11 +85,16 @@ test "these aren't complaints" {
 test "a request reports trouble or asks for something" {
   texts = """
     my laptop won't turn on
+    My badge stopped working on the side door
+    VPN isn't working from home
+    I can't get into Jira
     Outlook was crashing all day yesterday
     can I get a Photoshop license?
     does anyone know if the wifi is down
     """
   expect exceptions(texts, each => each.is_request()) == []
+  expect not intent("can't today, sorry").is_request()
+  expect intent("unplug it").advises and not intent("it dies when I unplug it").advises
   expect intent("have you tried a restart?") == Intent { advises: true, is_question: true }
   expect intent("done, I've reset it") == Intent { completes: true }
 }

@@ -33,6 +33,7 @@ test "silence, politeness and bystanders don't solve a ticket" {
     "raj | should be fixed",
     "raj | fixed, can you try it?",
     "raj | done",
+    "raj | it works fine for me",
     "raj | no reply, marking this resolved",
     "raj | assuming this is fixed",
     "raj | restart it\nann | thanks",

@@ -22,6 +22,9 @@ pub type Cue =
   | silence    // "no reply"
   | asking
   | advice
+  | command    // "restart", which is advice if it starts a clause
+  | agreement  // "sure", which answers something if it starts a clause
+  | own_case   // "on my end"
   | thanks
   | me_too
   | new_subject
@@ -37,15 +40,19 @@ table phrases_for(cue: Cue) -> Str {
     dropped, disconnects, disconnected, disconnecting, flickers, flickering, blank, black screen,
     blue screen, bsod, timing out, timed out, times out, bouncing, bounced, overheating, cracked,
     corrupted, out of toner, out of paper, out of space, is full, acting up, playing up, keeps,
-    forgot my, no sound, no audio, no internet, no signal, no power, no access, nothing happens, worse
+    forgot my, no sound, no audio, no internet, no signal, no power, no access, nothing happens, worse,
+    shuts down, shuts off, takes forever, throwing, weird, strange, nobody can, no one can
     """
-  :symptom     => "problem, problems, issue, issues, error, errors, trouble, crash, jam, failure, outage"
+  :symptom     => """
+    problem, problems, issue, issues, error, errors, trouble, crash, jam, failure, outage
+    """
   :inability   => "cant, cannot, can not, couldnt, unable"
   :function    => """
     connect, connects, connecting, load, loads, loading, open, opening, print, prints, printing, boot,
     booting, start, starting, sync, syncing, turn on, turning on, charge, charging, log in, login,
     sign in, let me, letting me, respond, responding, send, sending, showing, detected, recognized,
-    recognised, work, helped, help, fix, solve
+    recognised, work, helped, help, fix, solve, access, get in, get on, get into, get to, find, hear, use,
+    reach, save, join, edit, share
     """
   :recurrence  => """
     spoke too soon, no luck, no joy, no change, no difference, no dice, no good, same error,
@@ -60,10 +67,10 @@ table phrases_for(cue: Cue) -> Str {
     all good, all set, good now, fine now, ok now, okay now, im in, im back in, back up and running,
     is back up, its back up, back online, back to normal, up and running, error is gone, errors gone,
     problem is gone, issue is gone, error went away, problem went away, never mind, nevermind, nvm,
-    figured it out, still good, still fine, still works, still working
+    figured it out, still good, still fine, still works, still working, much better, good to go
     """
   :working     => """
-    works, working, worked, connected, can connect, can print, can log in, can login, can sign in,
+    works, working, worked, connected, logged in, can connect, can print, can log in, can login, can sign in,
     can open, can access, can see, can hear, can get in
     """
   :assurance   => "now, fine, perfectly, great, like a charm"
@@ -78,7 +85,7 @@ table phrases_for(cue: Cue) -> Str {
   :ceasing     => "no longer, no more, stopped, stops"
   :condition   => "if, in case, unless, whether"
   :hedge       => """
-    should, will, ill, would, might, may, maybe, probably, hope, hoping, hopefully, wish, once, when,
+    should, will, ill, would, might, may, maybe, hope, hoping, hopefully, wish, once, when,
     until, trying, to be, being, getting, get it, get this, get that, want, almost, nearly, partly,
     partially, half, only, sometimes, confirm, make sure, let me know, thought, supposedly, said, says,
     assume, assuming
@@ -89,26 +96,40 @@ table phrases_for(cue: Cue) -> Str {
     can someone, could someone, can somebody, can anyone, could anyone, does anyone know,
     anyone know, can i get, could i get, can i have, could i have, can we get, could we get, i need,
     we need, needs a, needs access, need access, need help, please help, any ideas, how do i,
-    how can i, how do we, where do i, who do i, requesting, id like, is it possible
+    how can i, how do we, where do i, who do i, requesting, id like, is it possible, could you set up,
+    can you set up, can you add, could you add, can you reset, could you reset
     """
   :advice      => """
-    try, have you, did you, can you, could you, are you, do you, you need, youll need, you can,
+    have you, did you, can you, could you, are you, do you, you need, youll need, you can,
     on it, looking, ill look, take a look, checking, on my way, bring it, come by, swing by, go to,
-    click, restart, reboot, unplug, send me, which, working on
+    send me, working on it, working on this, working on that
     """
+  :command     => """
+    try, click, restart, reboot, unplug, install, update, check, clear, press, hold, remove, switch,
+    turn off, sign out, log out, which, what, how old, how big, how long
+    """
+  :agreement   => "ok, okay, sure, yes, yep, yeah, right, hmm, probably, sounds like, looks like"
+  :own_case    => "for me, on my end, on my side, from here, mine"
   :thanks      => "thanks, thank you, thx, ty, cheers, thanks again, appreciated, cant thank"
-  :me_too      => "me too, same here, mine too, same for me, for me too, here too, me neither, same issue, same problem"
-  :new_subject => "unrelated, separately, separate issue, different issue, another issue, new issue, another thing, different question"
+  :me_too      => """
+    me too, same here, mine too, same for me, for me too, here too, me neither, same issue,
+    same problem, yep same, yeah same, that too, this too
+    """
+  :new_subject => """
+    unrelated, separately, separate issue, different issue, another issue, new issue, another thing,
+    different question
+    """
   :social      => """
     lunch, coffee, cake, pizza, donuts, doughnuts, cookies, snacks, drinks, beer, birthday, congrats,
     congratulations, weekend, holiday, vacation, party, weather, football, the game, happy friday,
     happy monday, good morning, morning all, morning everyone, good night, welcome to, has joined,
-    has left, fyi, reminder, heads up, psa
+    has left, see you, fyi, reminder, heads up, psa
     """
   :harmless    => """
     no problem, not a problem, no worries, no rush, no idea, cant wait, cant make it, cant believe,
-    at work, for work, to work from, working from, works for me, can confirm, for the trouble,
-    im back, welcome back, well done, fingers crossed
+    at work, for work, to work from, im working from, be working, can confirm, for the trouble,
+    im back, welcome back, well done, fingers crossed, before lunch, after lunch, over the weekend,
+    from vacation, from holiday
     """
 }
 
