@@ -17,6 +17,7 @@ pub type Conversation {
   last_speaker: Person,
   last_active: Moment,
   is_answered: Bool = false,
+  expects_answer: Bool = false,  // whether the last message calls for one
   // This is only a clue. The ticket's outcome is decided once all of its messages are known.
   seems_over: Bool = false,
 }
@@ -38,6 +39,12 @@ pub fn Conversation.add(edit self, clues: Clues, time: Moment, staff: Set<Person
   @watchers.extend(clues.addressed)
   @watchers.extend(clues.reacted)
   @subject.add(clues.subject)
+  @expects_answer = if clues.author == @requester {
+    not intent.thanks and not intent.confirms
+  } else {
+    intent.is_question or intent.advises or intent.completes or intent.confirms
+  }
+
   @last_speaker = clues.author
   @last_active = time
 }
@@ -58,18 +65,19 @@ fn points_for_silence(silence: Duration) -> Int? {
   if silence <= 3m { return 20 }
   if silence <= 15m { return 15 }
   if silence <= 1h { return 8 }
-  if silence <= 4h { return 0 }
+  if silence <= 4h { return -5 }
   if silence <= follow_up_limit { -10 } else { none }
 }
 
 fn Conversation.points_for_author(self, clues: Clues, is_staff: Bool) -> Int {
-  their_turn = if @last_speaker != clues.author { 10 } else { 0 }
+  their_turn = if @expects_answer and @last_speaker != clues.author { 15 } else { 0 }
   if clues.author == @requester { return 30 + their_turn }
   if @speakers.has(clues.author) { return 20 + their_turn }
   if @watchers.has(clues.author) { return 35 }
 
   // A newcomer is most likely answering a request that nobody has picked up.
-  if not @is_answered and (is_staff or clues.intent.advises) { 25 } else { 0 }
+  sounds_like_answer = clues.intent.advises or clues.intent.responds or clues.intent.is_question
+  if not @is_answered and (is_staff or sounds_like_answer) { 25 } else { 0 }
 }
 
 fn Conversation.points_for_mentions(self, clues: Clues, staff: Set<Person>) -> Int {
@@ -101,7 +109,7 @@ fn Conversation.points_for_subject(self, clues: Clues) -> Int {
   } else if clues.intent.is_request() {
     -30
   } else {
-    -10
+    -5
   }
 
   shared_terms = subject.terms.count(term => @subject.terms.has(term))
@@ -110,26 +118,27 @@ fn Conversation.points_for_subject(self, clues: Clues) -> Int {
 
 fn Conversation.points_for_intent(self, clues: Clues, is_staff: Bool) -> Int {
   intent = clues.intent
-  is_news = intent.confirms or intent.recurs or intent.may_complain
+  is_news = intent.confirms or intent.recurs
   if intent.changes_subject { return -60 }
   if intent.is_social and not (is_news or intent.thanks or clues.subject.is_technical()) {
     return -40
   }
 
   if clues.author == @requester {
-    if is_news { return 25 }
-    if intent.thanks { return 10 }
+    is_follow_up = is_news or (intent.reports_trouble and intent.may_complain)  // "broken again"
+    if is_follow_up and not intent.is_social { return 25 }
+    if is_news or intent.may_complain or intent.thanks { return 10 }
     return if @seems_over and not intent.reports_trouble { -20 } else { 0 }
   }
 
   // Someone else's trouble is a ticket of its own, unless it's plainly the same incident. It
   // mustn't be buried in a ticket that's already solved.
   if not is_staff and (intent.is_me_too or intent.is_request()) {
-    if @seems_over { return -120 }
+    is_involved = @speakers.has(clues.author)
+    if @seems_over and (intent.is_request() or not is_involved) { return -120 }
     if intent.is_me_too { return 25 }
-    if not @speakers.has(clues.author) {
-      return if clues.subject.shares_device(@subject) { -20 } else { -50 }
-    }
+    if clues.subject.shares_device(@subject) { return -20 }
+    return if is_involved { -25 } else { -50 }
   }
 
   if @seems_over { -20 } else if intent.advises or intent.completes or is_news { 10 } else { 0 }

@@ -28,7 +28,7 @@ pub fn find_helper(comments: [Clues], requester: Person, staff: Set<Person>) -> 
   best.key
 }
 
-fn is_helpful(comment: Clues) -> Bool {
+pub fn is_helpful(comment: Clues) -> Bool {
   intent = comment.intent
   intent.advises
     or intent.completes

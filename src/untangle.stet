@@ -113,7 +113,7 @@ fn opens_ticket(clues: Clues, is_staff: Bool) -> Bool {
   if is_staff or not is_technical { return false }
 
   // Trouble has more wordings than any list, as in "my screen has gone purple".
-  intent.complains() or not (intent.is_social or intent.confirms or intent.advises)
+  intent.complains() or not (intent.is_social or intent.confirms or intent.responds)
 }
 
 fn reason_to_doubt(choice: Choice, clues: Clues, is_staff: Bool) -> Reason? {
