@@ -32,6 +32,7 @@ fn tickets(report: Report) -> Text {
 
 const tidy: [u8] = embed "../test/chats/tidy.txt"
 const casual: [u8] = embed "../test/chats/casual.txt"
+const unusual: [u8] = embed "../test/chats/unusual.txt"
 
 test "a channel where people write in full" {
   report = report_for(tidy)
@@ -65,4 +66,8 @@ test "a casual channel with no reply links" {
     sf pat jo solved
     """
   expect tickets(report) == expected
+}
+
+test "a channel whose problems the phrases don't cover" {
+  expect misplaced(report_for(unusual)) == "mfa.24 mfa.26 kb.23 chat.37 slack.8"
 }

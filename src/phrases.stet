@@ -44,7 +44,7 @@ table phrases_for(cue: Cue) -> Str {
     shuts down, shuts off, takes forever, throwing, weird, strange, nobody can, no one can
     """
   :symptom     => """
-    problem, problems, issue, issues, error, errors, trouble, crash, jam, failure, outage
+    problem, problems, issue, issues, error, errors, trouble, crash, jam, failure, outage, 403, 404
     """
   :inability   => "cant, cannot, can not, couldnt, unable"
   :function    => """
@@ -67,7 +67,7 @@ table phrases_for(cue: Cue) -> Str {
     all good, all set, good now, fine now, ok now, okay now, im in, im back in, back up and running,
     is back up, its back up, back online, back to normal, up and running, error is gone, errors gone,
     problem is gone, issue is gone, error went away, problem went away, never mind, nevermind, nvm,
-    figured it out, still good, still fine, still works, still working, much better, good to go
+    figured it out, still good, still fine, still works, still working, much better, good to go, that was it
     """
   :working     => """
     works, working, worked, connected, logged in, can connect, can print, can log in, can login, can sign in,
@@ -110,7 +110,7 @@ table phrases_for(cue: Cue) -> Str {
     """
   :agreement   => "ok, okay, sure, yes, yep, yeah, right, hmm, probably, sounds like, looks like"
   :own_case    => "for me, on my end, on my side, from here, mine"
-  :thanks      => "thanks, thank you, thx, ty, cheers, thanks again, appreciated, cant thank"
+  :thanks      => "thanks, thank you, thx, ty, cheers, thanks again, appreciated, cant thank, lifesaver"
   :me_too      => """
     me too, same here, mine too, same for me, for me too, here too, me neither, same issue,
     same problem, yep same, yeah same, that too, this too

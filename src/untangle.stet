@@ -35,6 +35,8 @@ type Untangler {
   conversations: List<Conversation> = [],  // one for each ticket
   ticket_of_thread: Map<Size, Size> = Map(),
   shortlist: Shortlist = Shortlist.new(),
+  // For each person, their last leftover that could be a request, unless they've been heard since.
+  last_unheard: Map<Person, Size> = Map(),
   doubts: List<Doubt> = [],
   // These lapse if a later reply takes the message into a ticket.
   doubts_of_leftovers: List<Doubt> = [],
@@ -45,6 +47,11 @@ fn Untangler.time_of(self, at: Size) -> Moment { @channel.messages[at].time.mome
 fn Untangler.place(edit self, at: Size) {
   if @channel.lacks_parent(@channel.messages[at]) {
     @doubts.push(Doubt { at, reason: :missing_parent })
+  }
+
+  if @overlooked_request(at) is some(request) {
+    @open(request)
+    @doubts.push(Doubt { at: request, reason: :unclear_request })
   }
 
   thread = @channel.threads[at]
@@ -59,8 +66,8 @@ fn Untangler.place(edit self, at: Size) {
     choose(@candidates(at, if opens_ticket(clues, is_staff) { :new_ticket } else { :leftovers }))
   match choice.best.place {
     :ticket(ticket) => @add(at, ticket)
-    :new_ticket => _ = @open(at)
-    :leftovers => {}
+    :new_ticket => @open(at)
+    :leftovers => if not is_staff and could_be_request(clues) { @last_unheard[clues.author] = at }
   }
 
   if reason_to_doubt(choice, clues, is_staff) is some(reason) {
@@ -71,6 +78,33 @@ fn Untangler.place(edit self, at: Size) {
       @doubts.push(doubt)
     }
   }
+}
+
+// How long after a leftover a mention of its author is taken as the answer to it.
+const answer_limit = 4h
+
+// No list of phrases knows every problem. But if the help desk answers a leftover, by a reply or by
+// naming its author, then it was a request after all.
+fn Untangler.overlooked_request(self, at: Size) -> Size? {
+  answer = @clues[at]
+  thread = @channel.threads[at]
+  is_answer = (@staff.has(answer.author) or answer.intent.advises) and not answer.intent.is_social
+  if not is_answer or @ticket_of_thread.has(thread) { return none }
+
+  if thread != at {
+    asker = @clues[thread].author
+    is_request =
+      asker != answer.author and not @staff.has(asker) and could_be_request(@clues[thread])
+    return if is_request { thread } else { none }
+  }
+
+  answer.addressed
+    .filter_map(name => @last_unheard.get(name))
+    .filter(request => {
+      @time_of(at) - @time_of(request) <= answer_limit
+        and not @ticket_of_thread.has(@channel.threads[request])
+    })
+    .max()
 }
 
 // `otherwise` is where the message goes if it fits no conversation. Newer tickets come later, so
@@ -85,21 +119,26 @@ fn Untangler.candidates(self, at: Size, otherwise: Place) -> List<Candidate> {
   candidates
 }
 
-fn Untangler.open(edit self, request: Size) -> Size {
+fn Untangler.open(edit self, request: Size) {
   ticket = @conversations.size
   @conversations.push(Conversation(request, @clues[request].author, @time_of(request)))
   @add(request, ticket)
-  ticket
 }
 
 fn Untangler.add(edit self, at: Size, ticket: Size) {
   @ticket_of_thread[@channel.threads[at]] = ticket
   @conversations[ticket].add(@clues[at], @time_of(at), @staff)
   @shortlist.note(ticket, @clues[at])
+  _ = @last_unheard.swap_remove(@clues[at].author)
 }
 
 fn has_substance(clues: Clues) -> Bool {
   clues.intent.is_request() or clues.intent.recurs or clues.subject.is_technical()
+}
+
+fn could_be_request(clues: Clues) -> Bool {
+  intent = clues.intent
+  clues.subject.terms.size >= 2 and not (intent.is_social or intent.confirms or intent.responds)
 }
 
 // Whether a message that fits no conversation starts one.

@@ -98,3 +98,13 @@ test "a follow-up is found after many other tickets" {
   for n in 0..50 { script += "\nm{n} {n} user{n} | my laptop won't boot" }
   expect places(script + "\nz 1500 raj | 4471 has a new disk").ends_with(" 50 51 1")
 }
+
+test "a request in unknown words is found when the help desk answers it" {
+  start = "a 0 ann | the standing desk just blinks\nb 1 bob | taco truck is outside\n"
+  expect places(start) == "- -"
+  expect places(start + "c 2 raj | @ann hold the down button") == "1 - 1"
+  expect places(start + "c 2000 raj >a | hold the down button") == "1 - 1"
+  expect places(start + "c 2000 raj | @ann hold the down button") == "- - -"
+  expect places(start + "c 2 raj | @ann happy birthday") == "- - -"
+  expect places(start + "c 2 eve >b | great news") == "- - -"
+}
