@@ -33,6 +33,7 @@ fn tickets(report: Report) -> Text {
 const tidy: [u8] = embed "../test/chats/tidy.txt"
 const casual: [u8] = embed "../test/chats/casual.txt"
 const unusual: [u8] = embed "../test/chats/unusual.txt"
+const unseen: [u8] = embed "../test/chats/unseen.txt"
 
 test "a channel where people write in full" {
   report = report_for(tidy)
@@ -70,4 +71,9 @@ test "a casual channel with no reply links" {
 
 test "a channel whose problems the phrases don't cover" {
   expect misplaced(report_for(unusual)) == "mfa.24 mfa.26 kb.23 chat.37 slack.8"
+}
+
+// README.md quotes this result. Don't tune the phrases or the points to it.
+test "a channel that was written after the tuning" {
+  expect misplaced(report_for(unseen)) == "teams.4 exp.13 exp.16 exp.10 exp.15 exp.17"
 }

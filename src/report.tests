@@ -76,6 +76,7 @@ test "an answer that fits two tickets is listed for review, with the other one" 
 test "unclear requests, suspicious leftovers and missing parents are listed for review" {
   expect review("a 0 ann | my screen has gone purple") == "a:unclear_request"
   expect review("a 0 ann | where are the expense forms?") == "a:possible_request"
+  expect review("a 0 ann | the expenses site calls my session invalid") == "a:possible_request"
   expect review("a 0 ann >gone | VPN is down") == "a:missing_parent"
   expect review("a 0 ann | lunch anyone?") == ""
 }

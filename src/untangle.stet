@@ -155,6 +155,9 @@ fn opens_ticket(clues: Clues, is_staff: Bool) -> Bool {
   intent.complains() or not (intent.is_social or intent.confirms or intent.responds)
 }
 
+// A leftover with this many telling words may describe a problem that no phrase matched.
+const wordy_terms = 5
+
 fn reason_to_doubt(choice: Choice, clues: Clues, is_staff: Bool) -> Reason? {
   claim if not choice.rivals.is_empty() { result == :close_call }
 
@@ -171,7 +174,8 @@ fn reason_to_doubt(choice: Choice, clues: Clues, is_staff: Bool) -> Reason? {
     }
     :leftovers => {
       is_news = intent.is_request() or intent.recurs or intent.confirms or is_technical
-      if is_news or (intent.is_question and not intent.is_social) {
+      is_wordy = not is_staff and clues.subject.terms.size >= wordy_terms
+      if is_news or ((intent.is_question or is_wordy) and not intent.is_social) {
         :possible_request
       } else {
         none

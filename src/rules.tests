@@ -1,0 +1,125 @@
+// Checks the rules in NOTES.md on generated channels. What each line means is written here by hand,
+// so unlike the claims, this doesn't rely on the program's own reading of it.
+import json
+import ./channel { Channel, Message, Reaction }
+import ./report { Report }
+import ./samples { message }
+
+table Line | text: Str                        | is_complaint: Bool | is_good_news: Bool {
+  request  | "VPN won't connect"              | true               | false
+  device   | "PRN-12 is jammed"               | true               | false
+  wish     | "can I get a new mouse?"         | false              | false
+  unknown  | "the standing desk just blinks"  | false              | false
+  advice   | "@ann try a restart"             | false              | false
+  hope     | "should be fixed now"            | false              | false
+  fixed    | "fixed"                          | false              | true
+  works    | "works now"                      | false              | true
+  mixed    | "works now, but it's still slow" | true               | false
+  relapse  | "spoke too soon"                 | true               | false
+  thanks   | "thanks"                         | false              | false
+  chatter  | "lunch?"                         | false              | false
+  blank    | ""                               | false              | false
+}
+
+type Author = ann | bob | raj
+
+// These are far apart, and they also tie and come out of order.
+table Time  | minute: Int {
+  start     | 0
+  soon      | 2
+  next_day  | 1440
+  next_year | 600_000
+}
+
+// It may point forward, to the message itself, or to one that doesn't exist.
+type Parent = Int where 0 <= it <= 12
+
+type Post { line: Line, author: Author, time: Time, parent: Parent?, checked_by: Author? }
+
+fn messages_for(posts: [Post]) -> List<Message> {
+  var messages = List<Message>()
+  for at, post in posts {
+    var next = message(
+      "{at}",
+      post.time.minute,
+      post.author.name,
+      post.line.text,
+      post.parent.map(id => "{id}"),
+    )
+    if post.checked_by is some(who) {
+      next.reactions.push(Reaction { emoji: "✅", by: [who.name] })
+    }
+
+    messages.push(next)
+  }
+
+  messages
+}
+
+fn line_of(comment: Message) -> Line {
+  Line.all.first_where(line => line.text == comment.text) else panic("no text is changed")
+}
+
+// Goes through the JSON, since that's what the ticket system gets.
+fn written_report(messages: [Message], names_staff: Bool) -> Report {
+  staff: List<Text> = if names_staff { ["raj"] } else { [] }
+  json.decode<Report>(json.encode(Report.of(Channel(messages), staff)))
+}
+
+test "every message is written once, in order, and beside its parent" (
+  posts: List<Post>,
+  names_staff: Bool,
+) {
+  messages = messages_for(posts)
+  report = written_report(messages, names_staff)
+  parts = report.tickets.map(ticket => ticket.comments) + [report.leftovers]
+  for each in messages {
+    expect parts.sum(part => part.count(other => other == each)) == 1
+  }
+
+  for part in parts {
+    expect part == messages.filter(each => part.has(each)).sorted_by(each => each.time)
+    for reply in part {
+      for parent in messages.filter(each => reply.reply_to == each.id) { expect part.has(parent) }
+    }
+  }
+}
+
+test "a ticket is only solved by good news that no complaint follows" (
+  posts: List<Post>,
+  names_staff: Bool,
+) {
+  for ticket in written_report(messages_for(posts), names_staff).tickets {
+    expect ticket.helper != ticket.requester
+    var has_good_news = false
+    for comment in ticket.comments {
+      line = line_of(comment)
+      if line.is_complaint and comment.author == ticket.requester { has_good_news = false }
+      if line.is_good_news or not comment.reactions.is_empty() { has_good_news = true }
+    }
+
+    if ticket.outcome is :solved { expect has_good_news }
+  }
+}
+
+test "a review item says where its message really went" (posts: List<Post>, names_staff: Bool) {
+  report = written_report(messages_for(posts), names_staff)
+  for item in report.review {
+    part: [Message] = if item.ticket is some(number) {
+      report.tickets[number - 1].comments
+    } else {
+      report.leftovers
+    }
+
+    expect part.any(each => each.id == item.message)
+    if item.reason is :close_call { expect not item.alternatives.is_empty() }
+    if item.ticket is some(number) { expect not item.alternatives.has(:ticket(number)) }
+  }
+}
+
+test "any text at all is kept as it was" (first: Text, second: Text) {
+  messages = [message("a", 0, "ann", first), message("b", 1, "raj", second)]
+  report = written_report(messages, true)
+  kept = report.tickets.flat_map(ticket => ticket.comments) + report.leftovers
+  expect kept.sorted_by(each => each.time) == messages
+}

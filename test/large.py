@@ -1,0 +1,84 @@
+#!/usr/bin/env python3
+"""Runs the built program on years of history, and on shapes that could make it slow.
+
+It checks the output with code of its own. Give a number of messages to try another size.
+"""
+import datetime
+import json
+import os
+import random
+import subprocess
+import sys
+
+COUNT = int(sys.argv[1]) if len(sys.argv) > 1 else 100_000
+START = datetime.datetime(2019, 1, 1)
+STAFF = ["raj", "mei", "kai"]
+PROBLEMS = ["VPN won't connect", "PRN-{n} is jammed", "LT-{n} won't boot", "Outlook keeps crashing"]
+ENDINGS = {
+    "solved": [(9, "works now, thanks")],
+    "reopened": [(9, "that did the trick"), (1300, "spoke too soon")],
+    "answered": [],
+}
+
+
+def message(number, minute, author, text, parent=None):
+    time = START + datetime.timedelta(minutes=minute)
+    fields = {"id": str(number), "time": f"{time.isoformat()}Z", "author": author, "text": text}
+    return fields if parent is None else {**fields, "reply_to": str(parent)}
+
+
+def history():
+    """Returns overlapping conversations and chatter, and the outcome of each request."""
+    rng, messages, outcomes, minute = random.Random(1), [], {}, 0
+
+    def say(delay, author, text, parent=None):
+        messages.append(message(len(messages), minute + delay, author, text, parent))
+
+    while len(messages) < COUNT:
+        minute += rng.randrange(1, 20)
+        request, user = len(messages), f"user{len(outcomes) % 2000}"
+        outcome = outcomes[str(request)] = rng.choice(list(ENDINGS))
+        say(0, user, rng.choice(PROBLEMS).format(n=1000 + len(outcomes) % 9000))
+        if rng.random() < 0.2:
+            say(4, rng.choice(STAFF), "have you tried a restart?", request)
+        else:
+            say(4, rng.choice(STAFF), f"@{user} have you tried a restart?")
+        for delay, text in ENDINGS[outcome]:
+            say(delay, user, text)
+        say(2, f"user{rng.randrange(2000)}", "anyone for lunch?")
+    return messages, outcomes
+
+
+def run(messages):
+    with open("in.jsonl", "w") as file:
+        file.writelines(json.dumps(each) + "\n" for each in messages)
+    subprocess.run([os.environ["PROGRAM"], "in.jsonl", "--out", "out.json"], check=True, timeout=300)
+    with open("out.json") as file:
+        report = json.load(file)
+
+    given, place = {each["id"]: each for each in messages}, {}
+    for index, part in enumerate([each["comments"] for each in report["tickets"]] + [report["leftovers"]]):
+        assert part == sorted(part, key=lambda each: (each["time"], int(each["id"]))), "out of order"
+        for each in part:
+            assert each["id"] not in place, f"doubled: {each}"
+            assert given[each["id"]].items() <= each.items(), f"changed: {each}"
+            place[each["id"]] = index
+    assert len(place) == len(given), "a message was lost"
+    for each in messages:
+        assert place[each["id"]] == place[each.get("reply_to", each["id"])], f"parted: {each}"
+    return report
+
+
+messages, outcomes = history()
+report = run(messages)
+assert sorted(report["staff"]) == sorted(STAFF), report["staff"]
+assert {each["comments"][0]["id"]: each["outcome"] for each in report["tickets"]} == outcomes
+
+size = COUNT // 4
+# Every request is open at once.
+run([message(n, 0, f"user{n}", f"LT-{n} won't boot") for n in range(size)])
+# One thread, in which each message replies to the next.
+run([message(n, n, f"user{n}", f"LT-{n} is broken", (n + 1) % size) for n in range(size)])
+# Two huge messages.
+huge = " ".join(f"not error LT-{n} works @ann" for n in range(size))
+run([message(0, 0, "ann", huge), message(1, 1, "bob", huge)])
