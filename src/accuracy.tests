@@ -54,7 +54,7 @@ test "a channel where people write in full" {
 
 test "a casual channel with no reply links" {
   report = report_for(casual)
-  expect misplaced(report) == "chat.7 chat.27 chat.44"
+  expect misplaced(report) == "chat.7 chat.27"
   expected = """
     wifi tom kai solved
     pw omar jo solved

@@ -1,5 +1,6 @@
 // A ticket while it's being untangled, and how well a new message fits it.
 import ./clues { Clues, Person }
+import ./intent { Intent }
 import ./subject { Subject }
 
 // A message needs this many points to join a conversation.
@@ -120,13 +121,14 @@ fn Conversation.points_for_intent(self, clues: Clues, is_staff: Bool) -> Int {
   intent = clues.intent
   is_news = intent.confirms or intent.recurs
   if intent.changes_subject { return -60 }
-  if intent.is_social and not (is_news or intent.thanks or clues.subject.is_technical()) {
-    return -40
+  if clues.author == @requester and is_follow_up(intent) { return 25 }
+  if intent.is_social and not (is_news or intent.thanks) {
+    // An announcement may be technical.
+    return if clues.subject.is_technical() { -15 } else { -40 }
   }
 
   if clues.author == @requester {
-    is_follow_up = is_news or (intent.reports_trouble and intent.may_complain)  // "broken again"
-    if is_follow_up and not intent.is_social { return 25 }
+    if intent.is_me_too { return 15 }  // "same problem", unless someone else has just reported one
     if is_news or intent.may_complain or intent.thanks { return 10 }
     return if @seems_over and not intent.reports_trouble { -20 } else { 0 }
   }
@@ -142,4 +144,11 @@ fn Conversation.points_for_intent(self, clues: Clues, is_staff: Bool) -> Int {
   }
 
   if @seems_over { -20 } else if intent.advises or intent.completes or is_news { 10 } else { 0 }
+}
+
+// Whether it's plainly about something earlier, as "it crashed" and "broken again" are.
+fn is_follow_up(intent: Intent) -> Bool {
+  if intent.refers_back and (intent.reports_trouble or intent.recurs) { return true }
+  if intent.is_social { return false }
+  intent.confirms or intent.recurs or (intent.reports_trouble and intent.may_complain)
 }

@@ -19,6 +19,7 @@ pub data Intent {
   is_me_too: Bool = false,
   changes_subject: Bool = false,  // "unrelated, but"
   is_social: Bool = false,
+  refers_back: Bool = false,  // "it stopped working"
 }
 
 // A message can both confirm and complain, as in "works now, but it's still slow".
@@ -37,10 +38,15 @@ pub fn Intent.is_final(self) -> Bool {
 pub fn Intent.is_plain_thanks(self) -> Bool { @thanks and @is_final() and not @is_tentative }
 
 pub fn Intent.of(wording: Wording) -> Intent {
-  var intent = Intent {}, had_trouble = false
+  var intent = Intent {}, had_trouble = false, greets = false
   for clause in wording.clauses {
     context = Context.of(clause)
     if context.is_question { intent.is_question = true }
+    if clause.words.first_items(2).any(word => word == "it" or word == "its") {
+      intent.refers_back = true
+    }
+
+    if context.has(:greeting) { greets = true }
     for at, found in context.cues {
       match context.meaning(at) {
         :trouble if context.is_past() => had_trouble = true
@@ -61,6 +67,11 @@ pub fn Intent.of(wording: Wording) -> Intent {
     intent.may_complain = true  // "it was locked, I've reset it"
   } else if had_trouble {
     intent.reports_trouble = true
+  }
+
+  // A greeting is only chatter if it doesn't lead into something.
+  if greets and not (intent.is_request() or intent.recurs or intent.confirms) {
+    intent.is_social = true
   }
 
   intent

@@ -4,6 +4,7 @@ import io
 import json
 import system
 import ./channel { Channel, DuplicateId, Message }
+import ./clues { person }
 import ./report { Report }
 import ./transcript { summary, transcript }
 
@@ -66,6 +67,15 @@ fn refuse_to_overwrite(input: cli.File?, output: cli.File?) {
   }
 }
 
+// It's only a warning, since someone may have been away for all of this part of the history.
+fn warn_of_unknown_staff(named: [Text], report: Report) {
+  for name in named {
+    if not report.staff.any(found => person(found) == person(name)) {
+      Log.line("untangle: --staff {name} never appears in the channel")
+    }
+  }
+}
+
 fn run(options: Options) {
   refuse_to_overwrite(options.file, options.out)
   report = Report.of(read_channel(options.file?.path()), options.staff)
@@ -73,6 +83,7 @@ fn run(options: Options) {
     fail Failure.write_failed("can't write the tickets: {e}")
   }
 
+  warn_of_unknown_staff(options.staff, report)
   Log.line("{system.unquoted_line(summary(report))}")
 }
 

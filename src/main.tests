@@ -65,3 +65,13 @@ test "whatever fails, the output is the old one or the new one" with scenarios {
     check_all_or_nothing("in --out o")
   })
 }
+
+test "a member of staff who never appears gets a warning" with scenarios {
+  with_tool(() => {
+    result = run_command("in --staff ZOË --staff rja")
+    expect result.exit_code == 0
+    expect result.stderr.starts_with(
+      "untangle: --staff rja never appears in the channel\n0 tickets"
+    )
+  })
+}

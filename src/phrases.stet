@@ -29,6 +29,7 @@ pub type Cue =
   | me_too
   | new_subject
   | social
+  | greeting
   | harmless  // It hides the words in it, as "no problem" hides "problem".
 
 table phrases_for(cue: Cue) -> Str {
@@ -121,9 +122,11 @@ table phrases_for(cue: Cue) -> Str {
     """
   :social      => """
     lunch, coffee, cake, pizza, donuts, doughnuts, cookies, snacks, drinks, beer, birthday, congrats,
-    congratulations, weekend, holiday, vacation, party, weather, football, the game, happy friday,
-    happy monday, good morning, morning all, morning everyone, good night, welcome to, has joined,
-    has left, see you, fyi, reminder, heads up, psa
+    congratulations, weekend, holiday, vacation, party, weather, football, the game, welcome to,
+    has joined, has left, fyi, reminder, heads up, psa
+    """
+  :greeting    => """
+    happy friday, happy monday, good morning, morning all, morning everyone, good night, see you
     """
   :harmless    => """
     no problem, not a problem, no worries, no rush, no idea, cant wait, cant make it, cant believe,

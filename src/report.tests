@@ -115,3 +115,29 @@ test "unless the staff are named, they're those who answer again and again" {
   expect report.staff == ["Raj"] and ids(report.tickets[2].comments) == "f g"
   expect Report.of(chat(script), ["EVE", "nobody"]).staff == ["eve"]
 }
+
+test "a complaint the next day reopens the ticket, however it's put" {
+  start = "a 0 ann | VPN is down\nb 1 raj | reinstall it\nc 9 ann | works now\nd 1440 ann | "
+  complaint = each(
+    "it stopped working",
+    "Good morning, still broken",
+    "fyi it's broken again",
+    "can't connect to the VPN",
+    "same problem today",
+    "broken again",
+  )
+  expect Report.of(chat(start + complaint), ["raj"]).tickets.map(ticket => ticket.outcome)
+    == [:reopened]
+}
+
+test "other talk the next day doesn't" {
+  start = "a 0 ann | VPN is down\nb 1 raj | reinstall it\nc 9 ann | works now\nd 1440 ann | "
+  talk = each(
+    "is there still cake?",
+    "the coffee machine is broken again",
+    "good morning, my chair is broken",
+    "the printer is jammed again",
+    "can't today, sorry",
+  )
+  expect Report.of(chat(start + talk), ["raj"]).tickets[0].outcome == :solved
+}
