@@ -12,3 +12,17 @@
 4. Silence never solves a ticket. Someone has to have shown that it was solved.
 5. If the requester complains after a resolution, that resolution no longer counts.
 6. A close call is never passed off as certain. It's listed for review.
+
+## Other rules that a user would notice
+- Messages are ordered by time, and those with the same time by their order in the input.
+- One bad line, or an id that's used twice, stops the run before anything is written. `--out` is replaced whole or not at all, and is refused if it's the named input.
+- Names are compared without regard to case or a leading @.
+- A thread is placed as a whole. So a request that replies to chatter takes that chatter into its ticket, and a new request inside a ticket's thread stays in that ticket.
+- Reply links may point forward or form a loop. Replies to the same missing parent stay together, and are listed for review.
+- Someone else's trouble joins an open ticket if they say "same here" or name the same device. Their complaint never cancels the requester's resolution.
+- A leftover becomes a ticket if the help desk replies to it, or names its author within four hours.
+- The helper is the member of staff who wrote most in the ticket, or else the colleague who did, or else one of the staff who left a check mark. It's never the requester.
+- Only the requester, the helper and the staff can solve a ticket, by word or by check mark. "Should be fixed", "fixed?" and "no reply, marking resolved" don't solve it. A helper's "done" does if the requester's next comment is plain thanks.
+- A message of the requester's that has both good news and a complaint is a complaint.
+- A reaction has no time, so it counts as coming right after its message. A complaint further down cancels a check mark, and that's listed for review.
+- A ticket's title is its request, on one line and cut to 80 columns.

@@ -75,3 +75,14 @@ test "a member of staff who never appears gets a warning" with scenarios {
     )
   })
 }
+
+const example: [u8] = embed "../examples/channel.jsonl"
+const readme: [u8] = embed "../README.md"
+
+test "the example prints what README.md shows" with scenarios {
+  with_tool(() => {
+    result = run_command("--staff raj --format text", input: example.utf8_lossy())
+    indented = result.stdout.lines().map(line => if line.is_empty() { "" } else { "    {line}" })
+    expect readme.contains("prints this:\n\n{indented.join("\n")}\n\nGive")
+  })
+}

@@ -1,7 +1,20 @@
 #!/bin/sh
-# Runs the built program, $PROGRAM, in an empty folder.
+# Runs the built program, $PROGRAM, in an empty folder, with real files and pipes.
 set -e
 
-echo '{"id":"1","time":"2024-03-04T09:00:00Z","author":"ann","text":"good morning"}' > in
-"$PROGRAM" in > out
-grep -qF '"text": "good morning"' out
+cat > in <<'END'
+{"id":"1","time":"2024-03-04T09:00:00Z","author":"ann","text":"VPN won't connect"}
+{"id":"2","time":"2024-03-04T09:01:00Z","author":"raj","text":"try a restart","reply_to":"1"}
+{"id":"3","time":"2024-03-04T09:09:00Z","author":"ann","text":"works now"}
+END
+
+"$PROGRAM" in --out saved
+grep -qF '"outcome": "solved"' saved
+cat in | "$PROGRAM" | cmp - saved
+
+# A link is another name for the input, so it's refused as the output too.
+ln -s in link
+code=0
+"$PROGRAM" in --out link || code=$?
+test "$code" = 2
+grep -qF '"id":"3"' in
