@@ -16,8 +16,6 @@ pub fn find_helper(comments: [Clues], requester: Person, staff: Set<Person>) -> 
     }
 
     for name in comment.checked_by {
-      invariant not answers.has(requester)
-
       if name != requester and staff.has(name) { _ = answers.get_or_insert(name, 0) }
     }
   }

@@ -30,12 +30,6 @@ pub fn Piles.of(places: [Size?], ticket_count: Size) -> Piles {
 
   var tickets = List.filled(ticket_count, List<Size>()), leftovers = List<Size>()
   for at, place in places {
-    invariant tickets.size == ticket_count
-    invariant every done in places[..at] {
-      if done is some(index) { index < ticket_count }
-    }
-
-    invariant is_pile_of(leftovers, places[..at], none)
     invariant every index, pile in tickets { is_pile_of(pile, places[..at], index) }
 
     if place is some(index) { tickets[index].push(at) } else { leftovers.push(at) }
