@@ -141,3 +141,39 @@ test "other talk the next day doesn't" {
   )
   expect Report.of(chat(start + talk), ["raj"]).tickets[0].outcome == :solved
 }
+
+// Returns a line for each ticket, with its comments and how it ended, and then any for the
+// leftovers and for review.
+fn endings(script: Str) -> List<Text> {
+  report = Report.of(chat(script), ["raj"])
+  var lines = List<Text>()
+  for ticket in report.tickets {
+    var line = "{ids(ticket.comments)}: {ticket.outcome}"
+    if ticket.resolution is some(resolution) {
+      line += ", {resolution.evidence} at {resolution.message}"
+      if resolution.canceled_by is some(complaint) { line += ", canceled by {complaint}" }
+    }
+
+    lines.push(line)
+  }
+
+  if not report.leftovers.is_empty() { lines.push("{ids(report.leftovers)}: left over") }
+  lines + report.review.map(item => "{item.message}: {item.reason}")
+}
+
+test "a request's words don't solve its ticket, but a check mark on it does" {
+  script = """
+    a 0 ann | Can I get a second monitor? I'm in room 4
+    b 30 bob | I need a fixed IP address for PC-22
+    c 60 cy | I need a headset, mine works fine but it's too tight
+    d 90 dee +white_check_mark:raj | Can I get a Jira license? I'm in the sales team
+    """
+  expect endings(script)
+    == ["a: unanswered", "b: unanswered", "c: unanswered", "d: solved, check_mark at d"]
+}
+
+test "a request that sounds like good news still gets its answers" {
+  start = "a 0 ann | I need a headset, mine works fine but it's too tight\n"
+  expect endings(start + "b 10 raj | there's a spare in the cupboard") == ["a b: answered"]
+  expect endings(start + "b 2 bob | same here") == ["a b: unanswered"]
+}
