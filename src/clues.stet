@@ -69,7 +69,11 @@ pub fn intent_of(text: Str) -> Intent { Intent.of(Wording.of(text)) }
 pub spec fn Clues.are_of(self, message: Message) -> Bool {
   @author == person(message.author)
     and @intent == intent_of(message.text)
-    and (@checked_by.size == 0 or message.reactions.size > 0)
+    and (@checked_by.size == 0 or has_check_mark(message))
+}
+
+pub spec fn has_check_mark(message: Message) -> Bool {
+  any reaction in message.reactions { is_check_mark(reaction.emoji) }
 }
 
 pub spec fn are_clues_of(clues: [Clues], messages: [Message]) -> Bool {

@@ -73,8 +73,14 @@ pub data Resolution { at: Size, evidence: Evidence }
 
 pub type Verdict = solved(Resolution) | reopened(canceled: Resolution, complaint: Size) | unresolved
 
-// It isn't given any times, so no length of silence can affect it.
+// The first comment is the request. It isn't given any times, so no length of silence can affect
+// it.
 pub fn judge(comments: [Clues], parties: Parties) -> Verdict {
+  // Nothing but a check mark resolves a ticket at its request.
+  claim if result is :solved(found) | :reopened(found, _) {
+    found.at > 0 or found.evidence is :check_mark
+  }
+
   // A ticket is solved exactly when there's evidence that no complaint follows.
   claim (result is :solved(_)) == any at in 0..comments.size { is_standing(comments, parties, at) }
   claim if result is :solved(resolution) {

@@ -48,7 +48,8 @@ pub fn Report.of(channel: Channel, staff_names: [Text] = []) -> Report {
   claim is_excerpt(result.leftovers, channel.messages)
   claim every ticket in result.tickets { is_excerpt(ticket.comments, channel.messages) }
 
-  // Silence never solves a ticket, and no resolution survives the requester's complaint.
+  // Neither silence nor the request's own words solve a ticket, and no resolution survives the
+  // requester's complaint.
   claim every ticket in result.tickets {
     if ticket.outcome is :solved { ticket.has_grounds() }
   }

@@ -4,6 +4,7 @@ import json
 import ./channel { Channel, Message, Reaction }
 import ./report { Report }
 import ./samples { message }
+import ./ticket { Outcome }
 
 table Line | text: Str                        | is_complaint: Bool | is_good_news: Bool {
   request  | "VPN won't connect"              | true               | false
@@ -122,4 +123,24 @@ test "any text at all is kept as it was" (first: Text, second: Text) {
   report = written_report(messages, true)
   kept = report.tickets.flat_map(ticket => ticket.comments) + report.leftovers
   expect kept.sorted_by(each => each.time) == messages
+}
+
+table Boast | text: Str {
+  works     | "mine works fine"
+  fixed     | "the old one is fixed"
+  all_good  | "all good otherwise"
+  entered   | "I'm in"
+}
+
+// Returns the ids of each ticket's comments, and how it ended.
+fn results(messages: [Message]) -> List<(List<Text>, Outcome)> {
+  Report.of(Channel(messages), ["raj"]).tickets
+    .map(ticket => (ticket.comments.map(comment => comment.id), ticket.outcome))
+}
+
+test "good news in a request changes nothing that follows" (boast: Boast, posts: List<Post>) {
+  later = messages_for(posts)
+  plain = message("request", -1, "ann", "I need a headset")
+  boasting = Message { ..plain, text: "I need a headset, {boast.text}" }
+  expect results([boasting] + later) == results([plain] + later)
 }

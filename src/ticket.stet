@@ -2,7 +2,7 @@
 import time
 import unicode
 import ./channel { Message }
-import ./clues { Clues, Person, are_clues_of, intent_of, person }
+import ./clues { Clues, Person, are_clues_of, has_check_mark, intent_of, person }
 import ./doubt { Reason }
 import ./outcome { Evidence, Parties, find_helper, judge }
 import ./subject { Subject }
@@ -33,20 +33,28 @@ pub fn Roster.staff_names(self) -> List<Text> {
   @names.filter((name, _) => @staff.has(name)).values()
 }
 
-// A solved ticket names a comment with good news, thanks or a reaction, and the requester doesn't
-// complain in any later one.
+// A solved ticket names a comment that has a check mark, or that comes after the request and has
+// good news or thanks. The requester doesn't complain in any later one.
 pub spec fn Ticket.has_grounds(self) -> Bool {
   @resolution is some(resolution) and any at, comment in @comments {
     comment.id == resolution.message
-      and breaks_silence(comment)
+      and (has_check_mark(comment) or (@is_after_request(at) and sounds_solved(comment)))
       and every later in at + 1..@comments.size {
         not is_complaint_by(@requester, @comments[later])
       }
   }
 }
 
-spec fn breaks_silence(comment: Message) -> Bool {
-  intent_of(comment.text).confirms or intent_of(comment.text).thanks or comment.reactions.size > 0
+spec fn Ticket.is_after_request(self, at: Int) -> Bool {
+  any before in 0..at {
+    @comments[before].author == @requester
+      and @comments[before].time == @opened_at
+      and title_of(@comments[before].text) == @title
+  }
+}
+
+spec fn sounds_solved(comment: Message) -> Bool {
+  intent_of(comment.text).confirms or intent_of(comment.text).thanks
 }
 
 spec fn is_complaint_by(name: Str, comment: Message) -> Bool {
