@@ -9,7 +9,7 @@
 1. No message is lost or doubled. Each is in exactly one ticket or in the leftovers, with its author and text untouched.
 2. Every ticket, and the leftovers, reads in the order that things were said.
 3. An explicit reply is always in the same place as its parent.
-4. Silence never solves a ticket. Someone has to have shown that it was solved.
+4. A ticket is solved only by a comment that comes after its request, or by a check mark. So silence never solves one, and nor do the request's own words.
 5. If the requester complains after a resolution, that resolution no longer counts.
 6. A close call is never passed off as certain. It's listed for review.
 

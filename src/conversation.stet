@@ -29,11 +29,13 @@ pub fn Conversation.new(request: Size, requester: Person, time: Moment) -> Conve
 
 pub fn Conversation.add(edit self, clues: Clues, time: Moment, staff: Set<Person>) {
   intent = clues.intent
+  is_request = @speakers.is_empty()
+  confirms = intent.confirms and not is_request
   if clues.author == @requester {
-    @seems_over = (@seems_over or intent.confirms) and not intent.complains()
+    @seems_over = (@seems_over or confirms) and not intent.complains()
   } else if not intent.is_me_too {
     @is_answered = true
-    if staff.has(clues.author) and (intent.confirms or intent.completes) { @seems_over = true }
+    if staff.has(clues.author) and (confirms or intent.completes) { @seems_over = true }
   }
 
   @speakers.add(clues.author)
@@ -41,9 +43,9 @@ pub fn Conversation.add(edit self, clues: Clues, time: Moment, staff: Set<Person
   @watchers.extend(clues.reacted)
   @subject.add(clues.subject)
   @expects_answer = if clues.author == @requester {
-    not intent.thanks and not intent.confirms
+    not intent.thanks and not confirms
   } else {
-    intent.is_question or intent.advises or intent.completes or intent.confirms
+    intent.is_question or intent.advises or intent.completes or confirms
   }
 
   @last_speaker = clues.author

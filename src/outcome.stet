@@ -50,12 +50,13 @@ pub type Evidence = requester_confirmed | helper_confirmed | thanked_for_fix | c
 fn Parties.evidence_at(self, comments: [Clues], at: Size) -> Evidence? {
   comment = comments[at]
   intent = comment.intent
-  if comment.author == @requester and not intent.complains() {
+  is_request = at == 0  // Whatever its words are, they don't solve it.
+  if comment.author == @requester and not is_request and not intent.complains() {
     if intent.confirms { return :requester_confirmed }
-    if intent.is_plain_thanks() and at > 0 and @is_fix(comments[at - 1]) { return :thanked_for_fix }
+    if intent.is_plain_thanks() and @is_fix(comments[at - 1]) { return :thanked_for_fix }
   }
 
-  if @is_helping(comment.author) and intent.confirms and intent.is_final() {
+  if @is_helping(comment.author) and not is_request and intent.confirms and intent.is_final() {
     return :helper_confirmed
   }
 

@@ -174,6 +174,7 @@ test "a request's words don't solve its ticket, but a check mark on it does" {
 
 test "a request that sounds like good news still gets its answers" {
   start = "a 0 ann | I need a headset, mine works fine but it's too tight\n"
-  expect endings(start + "b 10 raj | there's a spare in the cupboard") == ["a b: answered"]
+  expect endings(start + "b 10 raj | there's a spare in the cupboard")
+    == ["a b: answered", "b: close_call"]
   expect endings(start + "b 2 bob | same here") == ["a b: unanswered"]
 }
