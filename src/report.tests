@@ -178,3 +178,66 @@ test "a request that sounds like good news still gets its answers" {
     == ["a b: answered", "b: close_call"]
   expect endings(start + "b 2 bob | same here") == ["a b: unanswered"]
 }
+
+test "saying where you are, that you're working or what you need doesn't solve a ticket" {
+  whereabouts = """
+    a 0 ann | PRN-12 is jammed
+    b 2 raj >a | where are you?
+    c 3 ann >a | I'm in room 4
+    d 60 bob | Excel keeps crashing
+    e 62 raj >d | try safe mode
+    f 63 bob >d | I'm in a call, will try after
+    """
+  expect endings(whereabouts) == ["a b c: answered", "d e f: answered"]
+
+  at_work = """
+    a 0 ann | PRN-12 is jammed
+    b 2 raj >a | I'm in a meeting until 11
+    c 125 raj >a | I'm working on PRN-12 now
+    d 200 bob | the wifi is down
+    e 202 raj >d | we are working to get it back now
+    """
+  expect endings(at_work) == ["a b c: answered", "d e: answered"]
+
+  wish = """
+    a 0 ann | nobody can hear me on Zoom
+    b 2 raj >a | check the mic is set to the headset
+    c 4 ann >a | it is. I really need this fixed
+    """
+  expect endings(wish) == ["a b c: answered"]
+}
+
+test "a complaint that only sounds like good news reopens a ticket" {
+  start = """
+    a 0 ann | VPN won't connect
+    b 2 raj >a | try the new client
+    c 10 ann >a | works now
+    """
+  reopened = "a b c d: reopened, requester_confirmed at c, canceled by d"
+  expect endings(start + "\nd 1440 ann >a | nope, I'm in the same boat again")
+    == [reopened, "d: unclear_reopening"]
+  expect endings(start + "\nd 1440 ann >a | I really need this error fixed") == [reopened]
+  expect endings(start + "\nd 1440 ann >a | I'm in trouble") == [reopened]
+}
+
+test "good news in much the same words does solve a ticket" {
+  script = """
+    a 0 ann | I'm locked out of my account
+    b 2 raj >a | try it
+    c 3 ann >a | I'm in, thanks
+    d 60 bob | VPN won't connect
+    e 62 raj >d | try the new client
+    f 63 bob >d | I'm back in now
+    g 120 cy | PRN-12 is jammed
+    h 122 raj >g | it's working now
+    i 180 dee | Excel keeps crashing
+    j 182 raj >i | shall I come by?
+    k 183 dee >i | No need, it works now
+    """
+  expect endings(script) == [
+    "a b c: solved, requester_confirmed at c",
+    "d e f: solved, requester_confirmed at f",
+    "g h: solved, helper_confirmed at h",
+    "i j k: solved, requester_confirmed at k",
+  ]
+}
