@@ -98,3 +98,45 @@ test "a request reports trouble or asks for something" {
   expect intent("have you tried a restart?") == Intent { advises: true, is_question: true }
   expect intent("done, I've reset it") == Intent { completes: true }
 }
+
+fn is_good_news(text: Str) -> Bool { intent(text).confirms or intent(text).completes }
+
+table Sequel | text: Str   | is_filler: Bool {
+  now        | "now"       | true
+  again      | "again"     | true
+  thanks     | "thanks"    | true
+  thank_you  | "thank you" | true
+  cheers     | "cheers"    | true
+  place      | "room 4"    | false
+  meeting    | "a meeting" | false
+  article    | "the"       | false
+  great      | "great"     | false
+  trouble    | "trouble"   | false
+  you        | "you"       | false
+}
+
+test "being in is good news just if the rest of its clause is filler" (sequels: List<Sequel>) {
+  text = each("I'm in", "ok I'm back in") + sequels.map(sequel => " {sequel.text}").join("")
+  expect is_good_news(text + each("", ", see you at the meeting"))
+    == sequels.all(sequel => sequel.is_filler)
+}
+
+test "a person who's working isn't good news, whatever follows" (sequels: List<Sequel>) {
+  who = each("I'm", "I am", "we're", "we are", "ok so I’m", "I'm still", "we are now")
+  expect not is_good_news("{who} working" + sequels.map(sequel => " {sequel.text}").join(""))
+}
+
+test "the same words still mean what they did elsewhere" {
+  good_news = """
+    it's working now
+    I'm glad it's working now
+    both printers are working again
+    I'm connected now
+    I'm logged in now
+    fixed it so you have what you need
+    """
+  expect exceptions(good_news, each => each.confirms and not each.complains()) == []
+  expect intent("I'm working on it").advises
+  expect intent("I need help it's not working").reports_trouble
+  expect intent("I don't think I'm in the right group").reports_trouble
+}

@@ -1,3 +1,4 @@
+import ./intent { Intent }
 import ./wording { Wording }
 
 fn cues(text: Str) -> List<Cue> {
@@ -15,6 +16,27 @@ test "every phrase can be found, and has one meaning" {
   for cue in Cue.all {
     for phrase in phrases_for(cue).split(',') {
       expect (phrase, cues(phrase.words().list().join(" "))) == (phrase, [cue])
+    }
+  }
+}
+
+fn is_good_news(text: Str) -> Bool {
+  intent = Intent.of(Wording.of(text))
+  intent.confirms or intent.completes
+}
+
+// It goes through the whole table, so it covers any phrase that's added later.
+test "no phrase is good news as a wish, and a wish ends with its clause" {
+  for cue in Cue.all {
+    for phrase in phrases_for(cue).split(',') {
+      for ending in ["", " now", " errors"] {
+        text = phrase.trim() + ending
+        for wish in ["need", "I need", "we really need this", "it needs", "PC-22 needs a"] {
+          expect (wish, text, is_good_news("{wish} {text}")) == (wish, text, false)
+        }
+
+        expect (text, is_good_news("no need, {text}")) == (text, is_good_news(text))
+      }
     }
   }
 }
