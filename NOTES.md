@@ -23,6 +23,9 @@
 - A leftover becomes a ticket if the help desk replies to it, or names its author within four hours.
 - The helper is the member of staff who wrote most in the ticket, or else the colleague who did, or else one of the staff who left a check mark. It's never the requester.
 - Only the requester, the helper and the staff can solve a ticket, by word or by check mark. "Should be fixed", "fixed?" and "no reply, marking resolved" don't solve it. A helper's "done" does if the requester's next comment is plain thanks.
+- "I'm in" and "I'm back in" are good news only if nothing follows them in their clause but "now", "again" or thanks.
+- A person working isn't good news: "I'm", "I am", "we're" or "we are" before "working", even with one word between, as in "I'm still working". Apostrophes are ignored, so "they were working fine" isn't either. "It's working now" is.
+- What follows "need" or "needs" in the same clause is a wish, and isn't good news. So "I need this error fixed" is a complaint, and "No need, it works now" is good news.
 - A message of the requester's that has both good news and a complaint is a complaint.
 - A reaction has no time, so it counts as coming right after its message. A complaint further down cancels a check mark, and that's listed for review.
 - A ticket's title is its request, on one line and cut to 80 columns.

@@ -101,7 +101,13 @@ fn Intent.note(edit self, found: Found) {
 type Meaning = trouble | recurrence | doubt | success | completion | plain
 
 // The phrases of one clause, and for each cue, the word where it's first found.
-type Context { cues: List<Found>, starts: Map<Cue, Size>, word_count: Size, is_question: Bool }
+type Context {
+  words: [Text],
+  cues: List<Found>,
+  starts: Map<Cue, Size>,
+  first_need: Size?,  // where "need" or "needs" is, even as part of a phrase
+  is_question: Bool,
+}
 
 const auxiliaries: Set<Text> = word_set("is are does do did has have was can could will would")
 const subjects: Set<Text> = word_set("it that this you your the my we there anyone everything")
@@ -115,9 +121,10 @@ fn Context.of(clause: Clause) -> Context {
   is_inverted =
     clause.words[..] is [first, second, ..] and auxiliaries.has(first) and subjects.has(second)
   Context {
+    words: clause.words,
     cues,
     starts,
-    word_count: clause.words.size,
+    first_need: clause.words.find_where(word => word == "need" or word == "needs"),
     is_question: clause.is_question or is_inverted,
   }
 }
@@ -159,13 +166,13 @@ fn Context.meaning(self, at: Size) -> Meaning {
     } else {
       :plain
     }
-    :success => @meaning_of_success(at, :success)
+    :success | :entry => @meaning_of_success(at, :success)
     :working => @meaning_of_success(at, if @is_assured(at) { :success } else { :plain })
     :completion => @meaning_of_success(at, :completion)
     :recurrence | :still => :recurrence
     :again => if @follows(at, :hedge) { :plain } else { :doubt }
     :denial => :doubt
-    :negation => if @word_count == 1 { :doubt } else { :plain }  // a bare "no"
+    :negation => if @words.size == 1 { :doubt } else { :plain }  // a bare "no"
     else => :plain
   }
 }
@@ -178,13 +185,19 @@ fn Context.meaning_of_trouble(self, at: Size) -> Meaning {
 
 // "that fixed the error", "the issue is resolved"
 fn Context.is_what_was_fixed(self, at: Size) -> Bool {
-  @closely_follows(at, :success, 2)
-    or (@is_followed_by(at, :success) and @closely_follows(at + 1, :symptom, 2))
+  for other in max(at - 3, 0)..min(at + 2, @cues.size) {
+    gap = @cues[max(at, other)].start - @cues[min(at, other)].end
+    if @cues[other].cue is :success | :entry and gap <= 2 and not @only_sounds_good(other) {
+      return true
+    }
+  }
+
+  false
 }
 
 // "Works" alone says little, as in "it works on my phone".
 fn Context.is_assured(self, at: Size) -> Bool {
-  is_short = @word_count <= 2 and @cues[at].end == @word_count  // "it works"
+  is_short = @words.size <= 2 and @cues[at].end == @words.size  // "it works"
   is_short or @has(:assurance) or @has(:again)
 }
 
@@ -197,5 +210,37 @@ fn Context.meaning_of_success(self, at: Size, meaning: Meaning) -> Meaning {
 
 // Good news only counts if it's stated as a fact about the present.
 fn Context.meaning_of_claim(self, at: Size, meaning: Meaning) -> Meaning {
-  if @is_question or @follows(at, :hedge) or @is_past() { :plain } else { meaning }
+  is_fact = not (@is_question or @follows(at, :hedge) or @is_past())
+  if is_fact and not @only_sounds_good(at) { meaning } else { :plain }
+}
+
+// "I need this fixed", "I'm in room 4", "I'm working on PRN-12 now"
+fn Context.only_sounds_good(self, at: Size) -> Bool {
+  found = @cues[at]
+  is_wish = @first_need is some(need) and need < found.start
+  is_wish
+    or (found.cue is :entry and not @is_filler_after(at))
+    or is_person_working(@words[..found.end])
+}
+
+// Whether the rest of the clause has nothing but "now", "again" and thanks.
+fn Context.is_filler_after(self, at: Size) -> Bool {
+  var end = @cues[at].end
+  for next in @cues[at + 1..] {
+    is_filler = next.cue is :again | :thanks or @words[next.start] == "now"
+    if next.start != end or not is_filler { return false }
+    end = next.end
+  }
+
+  end == @words.size
+}
+
+// Whether the words end in "I'm working", or with one word between, as in "I'm still working".
+fn is_person_working(words: [Text]) -> Bool {
+  if words is not [.., "working"] { return false }
+  ends_in_person(words[..words.size - 1]) or ends_in_person(words[..max(words.size - 2, 0)])
+}
+
+fn ends_in_person(words: [Text]) -> Bool {
+  words is [.., "im"] | [.., "i", "am"] | [.., "were"] | [.., "we", "are"]
 }

@@ -11,6 +11,7 @@ pub type Cue =
   | again
   | denial      // "nope"
   | success     // "that worked"
+  | entry       // "I'm in", which is a success unless it goes on to say where
   | working     // "works", which is a success with "now"
   | assurance   // "now"
   | completion  // "I've reset"
@@ -65,11 +66,12 @@ table phrases_for(cue: Cue) -> Str {
   :denial      => "nope, nah, afraid not"
   :success     => """
     fixed, solved, resolved, sorted, that worked, it worked, this worked, that did it, did the trick,
-    all good, all set, good now, fine now, ok now, okay now, im in, im back in, back up and running,
+    all good, all set, good now, fine now, ok now, okay now, back up and running,
     is back up, its back up, back online, back to normal, up and running, error is gone, errors gone,
     problem is gone, issue is gone, error went away, problem went away, never mind, nevermind, nvm,
     figured it out, still good, still fine, still works, still working, much better, good to go, that was it
     """
+  :entry       => "im in, im back in"
   :working     => """
     works, working, worked, connected, logged in, can connect, can print, can log in, can login, can sign in,
     can open, can access, can see, can hear, can get in
