@@ -241,3 +241,35 @@ test "good news in much the same words does solve a ticket" {
     "i j k: solved, requester_confirmed at k",
   ]
 }
+
+test "a word of chatter doesn't keep a complaint from reopening its ticket" {
+  start = """
+    a 0 ann | VPN won't connect
+    b 2 raj >a | try the new client
+    c 10 ann >a | works now
+    """
+  complaint = each(
+    "1440 ann | heads up, VPN is down again",
+    "1680 ann | VPN died again during lunch",
+    "1440 ann | FYI broken again",
+    "1440 ann | heads up it stopped working",
+    "1440 ann | heads up, spoke too soon",
+    "1440 ann | VPN is down again, I'm by the coffee machine",
+  )
+  expect endings("{start}\nd {complaint}")
+    == ["a b c d: reopened, requester_confirmed at c, canceled by d"]
+}
+
+test "nor does it send the complaint to someone else's ticket" {
+  script = """
+    a 0 ann | the printer is jammed
+    b 2 raj >a | fixed
+    c 1430 bob | PRN-12 is out of toner
+    d 1439 raj >c | fixed
+    e 1440 ann | FYI printer PRN-12 is jammed again
+    """
+  expect endings(script) == [
+    "a b e: reopened, helper_confirmed at b, canceled by e",
+    "c d: solved, helper_confirmed at d",
+  ]
+}
