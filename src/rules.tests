@@ -144,3 +144,42 @@ test "good news in a request changes nothing that follows" (boast: Boast, posts:
   boasting = Message { ..plain, text: "I need a headset, {boast.text}" }
   expect results([boasting] + later) == results([plain] + later)
 }
+
+table Trouble | text: Str {
+  down_again  | "VPN is down again"
+  no_access   | "can't connect to the VPN"
+  jammed      | "PRN-12 is jammed"
+  stopped     | "it stopped working"
+  broken      | "broken again"
+  other       | "my monitor is flickering"
+}
+
+table Aside | before: Str     | after: Str {
+  heads_up  | "heads up, "    | ""
+  run_on    | "heads up "     | ""
+  fyi       | ""              | " FYI"
+  lunch     | "lunch "        | ""
+  coffee    | ""              | ", coffee?"
+  greeting  | "good morning " | ""
+}
+
+// Returns the number of the ticket of Ann's that her message joins, if it joins
+// one.
+fn own_ticket_joined(history: [Message], time: Time, text: Str) -> Int? {
+  last = message("last", time.minute, "ann", text)
+  tickets = Report.of(Channel(history + [last]), ["raj"]).tickets
+  joined =
+    try tickets.first_where(ticket => ticket.requester == "ann" and ticket.comments[1..].has(last))
+  joined.number
+}
+
+test "trouble joins the requester's own ticket just the same with chatter in it" (
+  posts: List<Post>,
+  trouble: Trouble,
+  aside: Aside,
+  time: Time,
+) {
+  history = [message("first", -1, "ann", Line.request.text)] + messages_for(posts)
+  expect own_ticket_joined(history, time, aside.before + trouble.text + aside.after)
+    == own_ticket_joined(history, time, trouble.text)
+}
