@@ -1,6 +1,7 @@
 # Notes
 
 ## Open questions about the spec
+- **Is the "coffee" in "the coffee machine is broken again" a word of chatter?** We say no, since it's what is broken, so that message doesn't reopen its author's VPN ticket. To have it do so, remove the `amenity` phrases from src/phrases.stet.
 - **Which formats?** The spec names no chat product and no ticket system. The input is JSON Lines and the output is JSON, both described in README.md, so a small converter is needed at each end.
 - **Is a helper's word enough to solve a ticket?** We say yes, and the ticket says whose word it was. A bare "thanks" isn't enough.
 - **How late can a follow-up be?** The spec says "next-day". We allow seven days, for weekends and holidays. A later complaint opens a new ticket and leaves the old one solved, unless it's an explicit reply.
@@ -20,6 +21,7 @@
 - A thread is placed as a whole. So a request that replies to chatter takes that chatter into its ticket, and a new request inside a ticket's thread stays in that ticket.
 - Reply links may point forward or form a loop. Replies to the same missing parent stay together, and are listed for review.
 - Someone else's trouble joins an open ticket if they say "same here" or name the same device. Their complaint never cancels the requester's resolution.
+- If someone with a ticket from the last seven days reports trouble, it's placed as if its words of chatter ("heads up", "FYI", "lunch", a greeting) weren't there. A word that may be the subject stays, unless the message names a device or an IT topic. That's "coffee machine", and a word like "cake" if nothing is said to be broken and no phrase like "happened again" comes before it, as in "is there still cake?".
 - A leftover becomes a ticket if the help desk replies to it, or names its author within four hours.
 - The helper is the member of staff who wrote most in the ticket, or else the colleague who did, or else one of the staff who left a check mark. It's never the requester.
 - Only the requester, the helper and the staff can solve a ticket, by word or by check mark. "Should be fixed", "fixed?" and "no reply, marking resolved" don't solve it. A helper's "done" does if the requester's next comment is plain thanks.

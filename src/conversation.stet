@@ -52,6 +52,11 @@ pub fn Conversation.add(edit self, clues: Clues, time: Moment, staff: Set<Person
   @last_active = time
 }
 
+// Whether this is the author's own request, and is recent enough to be followed up.
+pub fn Conversation.takes_follow_up(self, author: Person, time: Moment) -> Bool {
+  author == @requester and time - @last_active <= follow_up_limit
+}
+
 // Returns the points that speak for the message being part of this conversation, less those that
 // speak against it, or none if the conversation is too old.
 pub fn Conversation.fit(self, clues: Clues, time: Moment, staff: Set<Person>) -> Int? {

@@ -92,7 +92,7 @@ fn Intent.note(edit self, found: Found) {
       @may_complain = true  // The requester may say "same problem" too.
     }
     :new_subject => @changes_subject = true
-    :social => @is_social = true
+    :social | :notice | :amenity => @is_social = true
     else => {}  // The other cues only mean something in their context.
   }
 }

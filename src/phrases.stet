@@ -30,6 +30,8 @@ pub type Cue =
   | me_too
   | new_subject
   | social
+  | notice   // "FYI"
+  | amenity  // It can break, but isn't the help desk's to mend.
   | greeting
   | harmless  // It hides the words in it, as "no problem" hides "problem".
 
@@ -125,8 +127,10 @@ table phrases_for(cue: Cue) -> Str {
   :social      => """
     lunch, coffee, cake, pizza, donuts, doughnuts, cookies, snacks, drinks, beer, birthday, congrats,
     congratulations, weekend, holiday, vacation, party, weather, football, the game, welcome to,
-    has joined, has left, fyi, reminder, heads up, psa
+    has joined, has left
     """
+  :notice      => "fyi, reminder, heads up, psa"
+  :amenity     => "coffee machine, coffee maker"
   :greeting    => """
     happy friday, happy monday, good morning, morning all, morning everyone, good night, see you
     """

@@ -124,6 +124,7 @@ test "a complaint the next day reopens the ticket, however it's put" {
     "fyi it's broken again",
     "can't connect to the VPN",
     "same problem today",
+    "same problem during lunch",
     "broken again",
   )
   expect Report.of(chat(start + complaint), ["raj"]).tickets.map(ticket => ticket.outcome)
@@ -134,6 +135,8 @@ test "other talk the next day doesn't" {
   start = "a 0 ann | VPN is down\nb 1 raj | reinstall it\nc 9 ann | works now\nd 1440 ann | "
   talk = each(
     "is there still cake?",
+    "the pizza is back",
+    "pizza for me too",
     "the coffee machine is broken again",
     "good morning, my chair is broken",
     "the printer is jammed again",
@@ -254,6 +257,7 @@ test "a word of chatter doesn't keep a complaint from reopening its ticket" {
     "1440 ann | FYI broken again",
     "1440 ann | heads up it stopped working",
     "1440 ann | heads up, spoke too soon",
+    "1680 ann | happened again during lunch",
     "1440 ann | VPN is down again, I'm by the coffee machine",
   )
   expect endings("{start}\nd {complaint}")
@@ -272,4 +276,12 @@ test "nor does it send the complaint to someone else's ticket" {
     "a b e: reopened, helper_confirmed at b, canceled by e",
     "c d: solved, helper_confirmed at d",
   ]
+}
+
+test "a notice from someone with no recent ticket reopens nothing" {
+  start = "a 0 ann | VPN is down\nb 1 raj >a | fixed\n"
+  expect endings(start + "c 1440 raj | heads up, the wifi is down again")
+    == ["a b: solved, helper_confirmed at b", "c: left over", "c: possible_request"]
+  expect endings(start + "c 10082 ann | heads up, VPN is down again")
+    == ["a b: solved, helper_confirmed at b", "c: unanswered"]
 }

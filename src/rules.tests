@@ -147,6 +147,7 @@ test "good news in a request changes nothing that follows" (boast: Boast, posts:
 
 table Trouble | text: Str {
   down_again  | "VPN is down again"
+  out_again   | "VPN is out again"
   no_access   | "can't connect to the VPN"
   jammed      | "PRN-12 is jammed"
   stopped     | "it stopped working"

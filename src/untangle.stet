@@ -1,5 +1,6 @@
 // Decides which ticket each message belongs to.
 import ./channel { Channel, keeps_replies_together }
+import ./chatter { without_chatter }
 import ./clues { Clues, Person }
 import ./conversation { Conversation, points_to_join }
 import ./doubt { Candidate, Choice, Doubt, Place, Reason, choose }
@@ -62,8 +63,15 @@ fn Untangler.place(edit self, at: Size) {
   if thread != at and not has_substance(clues) { return }
 
   is_staff = @staff.has(clues.author)
-  choice =
-    choose(@candidates(at, if opens_ticket(clues, is_staff) { :new_ticket } else { :leftovers }))
+  otherwise: Place = if opens_ticket(clues, is_staff) { :new_ticket } else { :leftovers }
+  choice = choose(
+    if @is_complaint_of_requester(at) {
+      @candidates(without_chatter(clues, @channel.messages[at].text), @time_of(at), otherwise)
+    } else {
+      @candidates(clues, @time_of(at), otherwise)
+    }
+  )
+
   match choice.best.place {
     :ticket(ticket) => @add(at, ticket)
     :new_ticket => @open(at)
@@ -107,12 +115,20 @@ fn Untangler.overlooked_request(self, at: Size) -> Size? {
     .max()
 }
 
+// Whether the message complains, and its author has a ticket that it could still join.
+fn Untangler.is_complaint_of_requester(self, at: Size) -> Bool {
+  clues = @clues[at]
+  clues.intent.complains()
+    and @shortlist.candidates(clues)
+      .any(ticket => @conversations[ticket].takes_follow_up(clues.author, @time_of(at)))
+}
+
 // `otherwise` is where the message goes if it fits no conversation. Newer tickets come later, so
 // that they win ties.
-fn Untangler.candidates(self, at: Size, otherwise: Place) -> List<Candidate> {
+fn Untangler.candidates(self, clues: Clues, time: Moment, otherwise: Place) -> List<Candidate> {
   var candidates: List<Candidate> = [Candidate { place: otherwise, points: points_to_join }]
-  for ticket in @shortlist.candidates(@clues[at]) {
-    points = @conversations[ticket].fit(@clues[at], @time_of(at), @staff) else continue
+  for ticket in @shortlist.candidates(clues) {
+    points = @conversations[ticket].fit(clues, time, @staff) else continue
     candidates.push(Candidate { place: :ticket(ticket), points })
   }
 

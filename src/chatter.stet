@@ -1,0 +1,42 @@
+// Reads a complaint as if its words of chatter weren't there.
+import ./clues { Clues }
+import ./intent { Intent }
+import ./phrases { Cue, Found, find_cues }
+import ./subject { Subject }
+import ./wording { Clause, Wording }
+
+// A phrase stays if it may be what the complaint is about, as in "the coffee machine is broken",
+// "is there still cake?" and "the pizza is back".
+table is_aside(cue: Cue, names_trouble: Bool, is_technical: Bool) -> Bool {
+  :notice or :greeting | _    | _    => true
+  :social              | true | _    => true
+  :social or :amenity  | _    | true => true
+  _                    | _    | _    => false
+}
+
+// "happened again" or "same problem"
+fn is_relapse(found: Found, clause: Clause) -> Bool {
+  found.cue is :recurrence or clause.words[found.start..found.end] is ["same", "problem" | "issue"]
+}
+
+// `text` is that of the message that the clues are from.
+pub fn without_chatter(clues: Clues, text: Str) -> Clues {
+  var wording = Wording {}, names_trouble = clues.intent.reports_trouble
+  for clause in Wording.of(text).clauses {
+    var words = List<Text>(), from = 0
+    for found in find_cues(clause.words) {
+      if is_relapse(found, clause) { names_trouble = true }
+      if is_aside(found.cue, names_trouble, clues.subject.is_technical()) {
+        words.extend(clause.words[from..found.start])
+        from = found.end
+      }
+    }
+
+    words.extend(clause.words[from..])
+    if not words.is_empty() {
+      wording.clauses.push(Clause { words, is_question: clause.is_question })
+    }
+  }
+
+  Clues { ..clues, subject: Subject.of(wording), intent: Intent.of(wording) }
+}
