@@ -2,9 +2,6 @@
 
 ## Open questions about the spec
 - **Is the "coffee" in "the coffee machine is broken again" a word of chatter?** We say no, since it's what is broken, so that message doesn't reopen its author's VPN ticket. To have it do so, remove the `amenity` phrases from src/phrases.stet.
-- **Which formats?** The spec names no chat product and no ticket system. The input is JSON Lines and the output is JSON, both described in README.md, so a small converter is needed at each end.
-- **Is a helper's word enough to solve a ticket?** We say yes, and the ticket says whose word it was. A bare "thanks" isn't enough.
-- **How late can a follow-up be?** The spec says "next-day". We allow seven days, for weekends and holidays. A later complaint opens a new ticket and leaves the old one solved, unless it's an explicit reply.
 
 ## Rules that must always hold
 1. No message is lost or doubled. Each is in exactly one ticket or in the leftovers, with its author and text untouched.
@@ -15,6 +12,9 @@
 6. A close call is never passed off as certain. It's listed for review.
 
 ## Other rules that a user would notice
+- The input is JSON Lines and the output is JSON or text, as README.md describes. They're no product's own formats, so each end needs a small converter.
+- A helper's word solves a ticket, and the ticket says whose word it was. A bare "thanks" doesn't.
+- Follow-ups join for seven days. A later complaint opens a new ticket and leaves the old one solved, unless it's an explicit reply.
 - Messages are ordered by time, and those with the same time by their order in the input.
 - One bad line, or an id that's used twice, stops the run before anything is written. `--out` is replaced whole or not at all, and is refused if it's the named input.
 - Names are compared without regard to case or a leading @.
