@@ -1,7 +1,7 @@
 # Notes
 
 ## Open questions about the spec
-- **Is the "coffee" in "the coffee machine is broken again" a word of chatter?** We say no, since it's what is broken, so that message doesn't reopen its author's VPN ticket. To have it do so, remove the `amenity` phrases from src/phrases.stet.
+- **Is the "coffee" in "the coffee machine is broken again" a word of chatter?** We say no, since it's what is broken, so that message doesn't reopen its author's VPN ticket. To have it do so, remove the `amenity` cue.
 
 ## Rules that must always hold
 1. No message is lost or doubled. Each is in exactly one ticket or in the leftovers, with its author and text untouched.
