@@ -46,6 +46,20 @@ test "silence, politeness and bystanders don't solve a ticket" {
   expect verdict(script) == :unresolved
 }
 
+test "only the requester can close a ticket for want of a reply" {
+  expect verdict("ann | no reply, marking resolved") == solved(1, :requester_confirmed)
+
+  // Bob is the helper here, and then Raj is, with Mei as one of the other staff.
+  others = each("bob | try x\nbob", "raj | try x\nraj", "raj | try x\nmei")
+  expect verdict("{others} | no reply, marking resolved") == :unresolved
+  expect verdict("{others} | marking resolved") == solved(2, :helper_confirmed)
+}
+
+test "a hope or a question solves nothing, whoever it's from" {
+  author = each("ann", "bob", "raj")
+  expect verdict("{author} | {each("should be fixed", "fixed?")}") == :unresolved
+}
+
 test "the requester's complaint cancels a resolution, until there's a new one" {
   canceled = Resolution { at: 1, evidence: :helper_confirmed }
   expect verdict("raj | fixed\nann | nope\nraj | hmm") == :reopened(canceled, 2)
