@@ -21,6 +21,11 @@ pub type Conversation {
   expects_answer: Bool = false,  // whether the last message calls for one
   // This is only a clue. The ticket's outcome is decided once all of its messages are known.
   seems_over: Bool = false,
+  // Since the requester last complained: whether they or the staff have left a check mark, and
+  // whether a colleague has left one or said that it's fixed.
+  is_checked: Bool = false,
+  is_fixed_by_colleague: Bool = false,
+  has_staff_answer: Bool = false,
 }
 
 pub fn Conversation.new(request: Size, requester: Person, time: Moment) -> Conversation {
@@ -38,6 +43,7 @@ pub fn Conversation.add(edit self, clues: Clues, time: Moment, staff: Set<Person
     if staff.has(clues.author) and (confirms or intent.completes) { @seems_over = true }
   }
 
+  @note_signs_of_fix(clues, staff)
   @speakers.add(clues.author)
   @watchers.extend(clues.addressed)
   @watchers.extend(clues.reacted)
@@ -52,14 +58,60 @@ pub fn Conversation.add(edit self, clues: Clues, time: Moment, staff: Set<Person
   @last_active = time
 }
 
+fn Conversation.note_signs_of_fix(edit self, clues: Clues, staff: Set<Person>) {
+  intent = clues.intent
+  if clues.author == @requester {
+    if intent.complains() {
+      @is_checked = false
+      @is_fixed_by_colleague = false
+    }
+  } else if staff.has(clues.author) {
+    @has_staff_answer = true
+  } else if (intent.confirms or intent.completes) and intent.is_final() {
+    @is_fixed_by_colleague = true
+  }
+
+  for name in clues.checked_by {
+    if name == @requester or staff.has(name) {
+      @is_checked = true
+    } else {
+      @is_fixed_by_colleague = true
+    }
+  }
+}
+
+// Until one of the staff answers, any colleague may turn out to be the helper.
+fn Conversation.may_be_solved(self) -> Bool {
+  @seems_over or @is_checked or (@is_fixed_by_colleague and not @has_staff_answer)
+}
+
+// Someone else's trouble mustn't be buried in a ticket that's already solved. This isn't left to
+// the points, since enough other clues can outweigh any number of them.
+fn Conversation.turns_away(self, clues: Clues, staff: Set<Person>) -> Bool {
+  if clues.author == @requester or staff.has(clues.author) { return false }
+  if names_trouble(clues) { return @may_be_solved() }
+
+  // A bare "me too" may echo the good news, or have been written before a check mark was added.
+  clues.intent.is_me_too and @seems_over and not @speakers.has(clues.author)
+}
+
+// Whether it needs help, and says more than "me too".
+fn names_trouble(clues: Clues) -> Bool {
+  intent = clues.intent
+  says_more = intent.is_request() or intent.recurs or clues.subject.is_technical()
+  intent.needs_help() and (says_more or not intent.is_me_too)
+}
+
 // Whether this is the author's own request, and is recent enough to be followed up.
 pub fn Conversation.takes_follow_up(self, author: Person, time: Moment) -> Bool {
   author == @requester and time - @last_active <= follow_up_limit
 }
 
 // Returns the points that speak for the message being part of this conversation, less those that
-// speak against it, or none if the conversation is too old.
+// speak against it, or none if the conversation is too old or turns it away.
 pub fn Conversation.fit(self, clues: Clues, time: Moment, staff: Set<Person>) -> Int? {
+  if @turns_away(clues, staff) { return none }
+
   timing = try points_for_silence(time - @last_active)
   is_staff = staff.has(clues.author)
   timing
@@ -140,14 +192,11 @@ fn Conversation.points_for_intent(self, clues: Clues, is_staff: Bool) -> Int {
     return if @seems_over and not intent.reports_trouble { -20 } else { 0 }
   }
 
-  // Someone else's trouble is a ticket of its own, unless it's plainly the same incident. It
-  // mustn't be buried in a ticket that's already solved.
+  // Someone else's trouble is a ticket of its own, unless it's plainly the same incident.
   if not is_staff and (intent.is_me_too or intent.is_request()) {
-    is_involved = @speakers.has(clues.author)
-    if @seems_over and (intent.is_request() or not is_involved) { return -120 }
     if intent.is_me_too { return 25 }
     if clues.subject.shares_device(@subject) { return -20 }
-    return if is_involved { -25 } else { -50 }
+    return if @speakers.has(clues.author) { -25 } else { -50 }
   }
 
   if @seems_over { -20 } else if intent.advises or intent.completes or is_news { 10 } else { 0 }

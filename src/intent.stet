@@ -27,6 +27,8 @@ pub fn Intent.complains(self) -> Bool { @reports_trouble or @recurs or @may_comp
 
 pub fn Intent.is_request(self) -> Bool { @reports_trouble or @asks_for_help }
 
+pub fn Intent.needs_help(self) -> Bool { @complains() or @asks_for_help }
+
 // Whether it leaves nothing to be done, unlike "fixed, can you try it?", and doesn't rest on
 // silence, unlike "no reply, marking this resolved".
 pub fn Intent.is_final(self) -> Bool {

@@ -184,3 +184,38 @@ test "trouble joins the requester's own ticket just the same with chatter in it"
   expect own_ticket_joined(history, time, aside.before + trouble.text + aside.after)
     == own_ticket_joined(history, time, trouble.text)
 }
+
+type Comment { line: Line, author: Author, checked_by: Author? }
+
+table Opener | text: Str {
+  plain      | ""
+  notice     | "FYI "
+  mention    | "@ann "
+  both       | "@ann heads up, "
+  unrelated  | "@ann unrelated, "
+  me_too     | "same here, "
+}
+
+test "someone else's trouble never joins a ticket that would have come out solved" (
+  comments: List<Comment>,
+  opener: Opener,
+  trouble: Trouble,
+) {
+  posts = comments.map(each => {
+    Post {
+      line: each.line,
+      author: each.author,
+      time: :start,
+      parent: none,
+      checked_by: each.checked_by,
+    }
+  })
+
+  history = [message("first", -1, "ann", "PRN-12 is jammed, and VPN won't connect")]
+    + messages_for(posts).map(each => Message { ..each, reply_to: "first" })
+  before = results(history)
+  for time in [Time.soon, :next_day] {
+    after = results(history + [message("last", time.minute, "cat", opener.text + trouble.text)])
+    if before[0].1 is :solved { expect after[0] == before[0] }
+  }
+}
