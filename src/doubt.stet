@@ -8,6 +8,7 @@ pub table Reason     | explanation: Str {
   possibly_solved    | "It may mean that the problem was solved, but isn't clear enough to count."
   unclear_resolution | "The ticket counts as solved, but the requester may be saying otherwise."
   unclear_reopening  | "It canceled a resolution, but may not be a later complaint."
+  trouble_after_fix  | "The ticket counts as solved, but someone else may still need help."
 }
 
 // Where a message might go. In the report a ticket is given by its number, and elsewhere by its

@@ -44,6 +44,11 @@ pub fn Parties.is_complaint(self, comment: Clues) -> Bool {
   comment.author == @requester and comment.intent.complains()
 }
 
+// The staff speak of trouble as they explain it, so theirs doesn't count.
+pub fn Parties.is_trouble_of_others(self, comment: Clues) -> Bool {
+  comment.author != @requester and not @staff.has(comment.author) and comment.intent.needs_help()
+}
+
 pub type Evidence = requester_confirmed | helper_confirmed | thanked_for_fix | check_mark
 
 // Returns what shows, at this comment, that the ticket is solved.

@@ -1,12 +1,13 @@
 // Builds what the command writes: the tickets, the leftovers and the list for review.
 import json { Json }
-import ./channel { Channel, Message, is_reply_to }
-import ./clues { Clues, Person, find_clues, find_people, person }
+import ./channel { Channel, Message, has_unique_ids, is_reply_to }
+import ./clues { Clues, Person, are_clues_of, find_clues, find_people, person }
 import ./doubt { Doubt, Place, Reason }
-import ./piles { Piles, is_excerpt, is_excerpt_for, pick }
+import ./piles { Piles, is_excerpt, is_excerpt_for, is_pile_of, pick }
+import ./roster { Roster }
 import ./staff { infer_staff }
-import ./ticket { Judged, Roster, Ticket, make_ticket }
-import ./untangle { untangle }
+import ./ticket { Ticket, make_ticket }
+import ./untangle { Assignment, untangle }
 
 pub data ReviewItem {
   message: Text,  // its id
@@ -40,6 +41,10 @@ spec fn Report.has_together(self, a: Message, b: Message) -> Bool {
     and every ticket in @tickets { ticket.comments.has(a) == ticket.comments.has(b) }
 }
 
+spec fn lists(review: [ReviewItem], message: Message, reason: Reason) -> Bool {
+  any item in review { item.message == message.id and item.reason == reason }
+}
+
 pub fn Report.of(channel: Channel, staff_names: [Text] = []) -> Report {
   // No message is lost or doubled.
   claim every message in channel.messages { result.has_once(message) }
@@ -54,6 +59,15 @@ pub fn Report.of(channel: Channel, staff_names: [Text] = []) -> Report {
     if ticket.outcome is :solved { ticket.has_grounds() }
   }
 
+  // Nobody else's trouble lies unnoticed in a solved ticket.
+  claim every ticket in result.tickets {
+    every at, comment in ticket.comments {
+      if ticket.buries_trouble(at, result.staff) {
+        lists(result.review, comment, :trouble_after_fix)
+      }
+    }
+  }
+
   // A reply stays with its parent.
   claim every reply in channel.messages {
     every parent in channel.messages {
@@ -63,28 +77,10 @@ pub fn Report.of(channel: Channel, staff_names: [Text] = []) -> Report {
 
   names = find_people(channel.messages)
   clues = find_clues(channel.messages, names)
-  roster = Roster { names, staff: find_staff(staff_names, channel, clues) }
+  roster = Roster(names, find_staff(staff_names, channel, clues))
   assignment = untangle(channel, clues, roster.staff)
   piles = Piles.of(assignment.places, assignment.requests.size)
-  var tickets = List<Ticket>(), doubts = copy assignment.doubts
-  for index, pile in piles.tickets {
-    invariant tickets.size == index
-    invariant every ticket in tickets {
-      if ticket.outcome is :solved { ticket.has_grounds() }
-    }
-
-    invariant every done, ticket in tickets {
-      is_excerpt_for(ticket.comments, channel.messages, assignment.places, done)
-    }
-
-    request = pile.find(assignment.requests[index]) else panic("a request is in its own ticket")
-    comments = pick(channel.messages, pile)
-    Judged { ticket, doubt } =
-      make_ticket(ticket_number(index), comments, pile.map(at => clues[at]), request, roster)
-    tickets.push(ticket)
-    if doubt is some((at, reason)) { doubts.push(Doubt { at: pile[at], reason }) }
-  }
-
+  (tickets, doubts) = make_tickets(channel.messages, clues, roster, assignment, piles.tickets)
   leftovers = pick(channel.messages, piles.leftovers)
   prove is_excerpt_for(leftovers, channel.messages, assignment.places, none)
   prove every at, message in channel.messages {
@@ -95,11 +91,81 @@ pub fn Report.of(channel: Channel, staff_names: [Text] = []) -> Report {
     }
   }
 
-  review = doubts.sorted_by(doubt => doubt.at).map(doubt => {
-    ReviewItem.of(doubt, channel.messages[doubt.at], assignment.places[doubt.at])
-  })
+  review = list_for_review(assignment.doubts + doubts, channel.messages, assignment.places)
+  Report { staff: roster.staff_names, tickets, leftovers, review }
+}
 
-  Report { staff: roster.staff_names(), tickets, leftovers, review }
+// Returns a ticket for each pile, and the doubts about their outcomes.
+fn make_tickets(
+  messages: [Message],
+  clues: [Clues],
+  roster: Roster,
+  assignment: Assignment,
+  piles: [List<Size>],
+) -> (List<Ticket>, List<Doubt>) {
+  proved require has_unique_ids(messages), are_clues_of(clues, messages)
+  proved require assignment.places.size == messages.size
+  proved require every index, pile in piles { is_pile_of(pile, assignment.places, index) }
+  claim result.0.size == piles.size
+  claim every index, ticket in result.0 {
+    is_excerpt_for(ticket.comments, messages, assignment.places, index)
+  }
+
+  claim every ticket in result.0 {
+    if ticket.outcome is :solved { ticket.has_grounds() }
+  }
+
+  claim every ticket in result.0 { doubts_buried_trouble(result.1, ticket, messages, roster) }
+
+  var tickets = List<Ticket>(), doubts = List<Doubt>()
+  for index, pile in piles {
+    invariant tickets.size == index
+    invariant every ticket in tickets {
+      if ticket.outcome is :solved { ticket.has_grounds() }
+    }
+
+    invariant every ticket in tickets { doubts_buried_trouble(doubts, ticket, messages, roster) }
+    invariant every done, ticket in tickets {
+      is_excerpt_for(ticket.comments, messages, assignment.places, done)
+    }
+
+    request = pile.find(assignment.requests[index]) else panic("a request is in its own ticket")
+    comments = pick(messages, pile)
+    judged = make_ticket(ticket_number(index), comments, pile.map(at => clues[at]), request, roster)
+    found = judged.doubts.map(((at, reason)) => Doubt { at: pile[at], reason })
+    prove doubts_buried_trouble(found, judged.ticket, messages, roster)
+    doubts += found
+    tickets.push(take judged.ticket)
+  }
+
+  (tickets, doubts)
+}
+
+spec fn doubts_buried_trouble(
+  doubts: [Doubt],
+  ticket: Ticket,
+  messages: [Message],
+  roster: Roster,
+) -> Bool {
+  every at, comment in ticket.comments {
+    if ticket.buries_trouble(at, roster.staff_names) {
+      any doubt in doubts {
+        doubt.at < messages.size
+          and messages[doubt.at].id == comment.id
+          and doubt.reason is :trouble_after_fix
+      }
+    }
+  }
+}
+
+fn list_for_review(doubts: [Doubt], messages: [Message], places: [Size?]) -> List<ReviewItem> {
+  claim every doubt in doubts {
+    doubt.at < messages.size and lists(result, messages[doubt.at], doubt.reason)
+  }
+
+  doubts
+    .sorted_by(doubt => doubt.at)
+    .map(doubt => ReviewItem.of(doubt, messages[doubt.at], places[doubt.at]))
 }
 
 // If the user names nobody, a first pass with no staff shows who does the answering.

@@ -344,3 +344,28 @@ test "a solved ticket still takes the staff's account of it, and an echo of its 
   expect endings(start + each("d 6 eve | same here", "d 6 eve | @bob FYI same here"))[0]
     == "a b c: solved, requester_confirmed at c"
 }
+
+test "someone else's trouble that does get into a solved ticket is listed for review" {
+  start = "a 0 bob | PRN-12 is jammed\n"
+  expect endings(
+    start + "b 2 raj >a | fixed\nc 1440 cat >a | jammed again\nd 1441 eve >a | same here"
+  ) == ["a b c d: solved, helper_confirmed at b", "c: trouble_after_fix", "d: trouble_after_fix"]
+  expect endings(start + "b 2 raj >a +check:bob | try the tray\nc 3 cat | same here")
+    == ["a b c: solved, check_mark at b", "c: trouble_after_fix"]
+
+  // The check mark only comes into the ticket with the reply to it, after Cat's message has.
+  pulled_in =
+    "b 1 eve +check:raj | lunch?\nc 2 cat | can't print to PRN-12\nd 3 raj >b | PRN-12 is ready"
+  expect endings(start + pulled_in) == ["a b c d: solved, check_mark at b", "c: trouble_after_fix"]
+}
+
+test "trouble before the resolution isn't, and nor is the staff's account or a thank-you" {
+  script = """
+    a 0 bob | PRN-12 is jammed
+    b 1 cat >a | can't print either
+    c 2 raj >a | fixed
+    d 3 raj >a | the tray was jammed
+    e 4 cat >a | thanks, works now
+    """
+  expect endings(script) == ["a b c d e: solved, helper_confirmed at c"]
+}

@@ -1,10 +1,11 @@
 // One ticket, as it's written for the ticket system.
 import time
 import unicode
-import ./channel { Message }
-import ./clues { Clues, Person, are_clues_of, has_check_mark, intent_of, person }
+import ./channel { Message, has_unique_ids }
+import ./clues { Clues, are_clues_of, has_check_mark, intent_of, person }
 import ./doubt { Reason }
 import ./outcome { Evidence, Parties, find_helper, judge }
+import ./roster { Roster, is_named_in }
 import ./subject { Subject }
 
 pub type Outcome = solved | reopened | answered | unanswered
@@ -23,14 +24,6 @@ pub data Ticket {
   devices: List<Text>,
   topics: List<Text>,
   comments: List<Message>,
-}
-
-// The names in the channel, and which of those people work on the help desk.
-pub data Roster { names: Map<Person, Text>, staff: Set<Person> }
-
-// Leaves out any who never appear in the channel.
-pub fn Roster.staff_names(self) -> List<Text> {
-  @names.filter((name, _) => @staff.has(name)).values()
 }
 
 // A solved ticket names a comment that has a check mark, or that comes after the request and has
@@ -61,8 +54,21 @@ spec fn is_complaint_by(name: Str, comment: Message) -> Bool {
   person(comment.author) == person(name) and intent_of(comment.text).complains()
 }
 
-// If the outcome is uncertain, `doubt` has the index of the comment to look at, and the reason.
-pub data Judged { ticket: Ticket, doubt: (Size, Reason)? }
+// Whether the ticket is solved, and yet this comment comes after the resolution and has trouble of
+// someone else's in it.
+pub spec fn Ticket.buries_trouble(self, at: Int, staff: [Text]) -> Bool {
+  author = person(@comments[at].author)
+  intent = intent_of(@comments[at].text)
+  @outcome is :solved
+    and @resolution is some(resolution)
+    and (any before in 0..at { @comments[before].id == resolution.message })
+    and author != person(@requester)
+    and not is_named_in(staff, author)
+    and (intent.complains() or intent.asks_for_help)
+}
+
+// Each doubt has the index of a comment that makes the outcome uncertain, and the reason.
+pub data Judged { ticket: Ticket, doubts: List<(Size, Reason)> }
 
 // `request` is an index into `comments`. Any before it are chatter that the request replied to.
 pub fn make_ticket(
@@ -72,9 +78,14 @@ pub fn make_ticket(
   request: Size,
   roster: Roster,
 ) -> Judged {
-  proved require are_clues_of(clues, comments)
+  proved require are_clues_of(clues, comments), has_unique_ids(comments)
   claim result.ticket.comments == comments
   claim if result.ticket.outcome is :solved { result.ticket.has_grounds() }
+  claim every at in 0..comments.size {
+    if result.ticket.buries_trouble(at, roster.staff_names) {
+      result.doubts.has((at, :trouble_after_fix))
+    }
+  }
 
   requester = clues[request].author
   helper = find_helper(clues[request..], requester, roster.staff)
@@ -114,8 +125,19 @@ pub fn make_ticket(
     comments,
   }
 
-  doubt = verdict.doubt(clues[request..], parties)
-  Judged { ticket, doubt: if doubt is some((at, reason)) { (request + at, reason) } else { none } }
+  var doubts = List<(Size, Reason)>()
+  if verdict.doubt(clues[request..], parties) is some((at, reason)) {
+    doubts.push((request + at, reason))
+  }
+
+  // A reply link keeps its message in the ticket, even if it's about trouble that's still there.
+  if verdict is :solved(found) {
+    for at in request + found.at + 1..clues.size {
+      if parties.is_trouble_of_others(clues[at]) { doubts.push((at, :trouble_after_fix)) }
+    }
+  }
+
+  Judged { ticket, doubts }
 }
 
 fn joint_subject(comments: [Clues]) -> Subject {
