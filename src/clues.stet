@@ -10,8 +10,15 @@ pub type Person = Text
 
 pub fn person(name: Str) -> Person { unicode.name_key(name.trim().trim_prefix("@")) }
 
+// Whether one of the names is this person's.
+pub spec fn is_named_in(names: [Text], who: Person) -> Bool {
+  any name in names { person(name) == who }
+}
+
 // Everyone who wrote or reacted in the channel, with their name as it was first spelled.
 pub fn find_people(messages: [Message]) -> Map<Person, Text> {
+  claim every who, name in result { person(name) == who }
+
   var people = Map<Person, Text>()
   for message in messages {
     _ = people.get_or_insert(person(message.author), message.author)
@@ -50,17 +57,34 @@ pub fn Clues.of(message: Message, people: Map<Person, Text>) -> Clues {
   Clues {
     author,
     addressed: Set.of(names.filter(name => name != author and people.has(name))).keys(),
-    reacted: who_reacted(message, _ => true),
-    checked_by: who_reacted(message, is_check_mark),
+    reacted: message.reactions.flat_map(reaction => reaction.by.map(name => person(name))),
+    checked_by: who_checked(message),
     subject: Subject.of(wording),
     intent: Intent.of(wording),
   }
 }
 
-fn who_reacted(message: Message, is_wanted: fn(Str) -> Bool) -> List<Person> {
-  message.reactions
-    .filter(reaction => is_wanted(reaction.emoji))
-    .flat_map(reaction => reaction.by.map(name => person(name)))
+fn who_checked(message: Message) -> List<Person> {
+  claim every who in result { is_checked_by(message, who) }
+  claim every reaction in message.reactions {
+    if is_check_mark(reaction.emoji) {
+      every name in reaction.by { result.has(person(name)) }
+    }
+  }
+
+  var people = List<Person>()
+  for at, reaction in message.reactions {
+    invariant every who in people { is_checked_by(message, who) }
+    invariant every done in message.reactions[..at] {
+      if is_check_mark(done.emoji) {
+        every name in done.by { people.has(person(name)) }
+      }
+    }
+
+    if is_check_mark(reaction.emoji) { people += reaction.by.map(name => person(name)) }
+  }
+
+  people
 }
 
 // The claims about outcomes use this to speak of a comment's own text.
@@ -69,11 +93,13 @@ pub fn intent_of(text: Str) -> Intent { Intent.of(Wording.of(text)) }
 pub spec fn Clues.are_of(self, message: Message) -> Bool {
   @author == person(message.author)
     and @intent == intent_of(message.text)
-    and (@checked_by.size == 0 or has_check_mark(message))
+    and every who: Person { @checked_by.has(who) == is_checked_by(message, who) }
 }
 
-pub spec fn has_check_mark(message: Message) -> Bool {
-  any reaction in message.reactions { is_check_mark(reaction.emoji) }
+pub spec fn is_checked_by(message: Message, who: Person) -> Bool {
+  any reaction in message.reactions {
+    is_check_mark(reaction.emoji) and is_named_in(reaction.by, who)
+  }
 }
 
 pub spec fn are_clues_of(clues: [Clues], messages: [Message]) -> Bool {

@@ -36,7 +36,7 @@ pub fn is_helpful(comment: Clues) -> Bool {
 // The people whose word can solve a ticket.
 pub data Parties { requester: Person, helper: Person?, staff: read Set<Person> }
 
-fn Parties.is_helping(self, name: Person) -> Bool {
+pub fn Parties.is_helping(self, name: Person) -> Bool {
   name != @requester and (@helper == name or @staff.has(name))
 }
 

@@ -53,10 +53,10 @@ pub fn Report.of(channel: Channel, staff_names: [Text] = []) -> Report {
   claim is_excerpt(result.leftovers, channel.messages)
   claim every ticket in result.tickets { is_excerpt(ticket.comments, channel.messages) }
 
-  // Neither silence nor the request's own words solve a ticket, and no resolution survives the
-  // requester's complaint.
+  // Only the requester, the helper and the staff can solve a ticket. Neither silence nor the
+  // request's own words do, and no resolution survives the requester's complaint.
   claim every ticket in result.tickets {
-    if ticket.outcome is :solved { ticket.has_grounds() }
+    if ticket.outcome is :solved { ticket.has_grounds(result.staff) }
   }
 
   // Nobody else's trouble lies unnoticed in a solved ticket.
@@ -112,7 +112,7 @@ fn make_tickets(
   }
 
   claim every ticket in result.0 {
-    if ticket.outcome is :solved { ticket.has_grounds() }
+    if ticket.outcome is :solved { ticket.has_grounds(roster.staff_names) }
   }
 
   claim every ticket in result.0 { doubts_buried_trouble(result.1, ticket, messages, roster) }
@@ -121,7 +121,7 @@ fn make_tickets(
   for index, pile in piles {
     invariant tickets.size == index
     invariant every ticket in tickets {
-      if ticket.outcome is :solved { ticket.has_grounds() }
+      if ticket.outcome is :solved { ticket.has_grounds(roster.staff_names) }
     }
 
     invariant every ticket in tickets { doubts_buried_trouble(doubts, ticket, messages, roster) }

@@ -1,21 +1,20 @@
 // The names in the channel, and which of those people work on the help desk.
-import ./clues { Person, person }
-
-// Whether one of the names is this person's.
-pub spec fn is_named_in(names: [Text], who: Person) -> Bool {
-  any name in names { person(name) == who }
-}
+import ./clues { Person, is_named_in, person }
 
 pub type Roster {
   pub readonly names: Map<Person, Text>,
   pub readonly staff: Set<Person>,
   pub readonly staff_names: List<Text>,
 }
+  claim every who, name in @names { person(name) == who }
+
   // The staff that the report shows are just those who are treated as staff.
   claim every who: Person { @staff.has(who) == is_named_in(@staff_names, who) }
 
 // Leaves out any of the staff who never appear in the channel.
 pub fn Roster.new(take names: Map<Person, Text>, staff: Set<Person>) -> Roster {
+  proved require every who, name in names { person(name) == who }
+
   staff_names = names.filter((who, _) => staff.has(who)).values()
   Roster { names, staff: Set.of(staff_names.map(name => person(name))), staff_names }
 }

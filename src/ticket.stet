@@ -1,11 +1,13 @@
 // One ticket, as it's written for the ticket system.
+part grounds
+
 import time
 import unicode
 import ./channel { Message, has_unique_ids }
-import ./clues { Clues, are_clues_of, has_check_mark, intent_of, person }
+import ./clues { Clues, Person, are_clues_of, intent_of, is_checked_by, is_named_in, person }
 import ./doubt { Reason }
 import ./outcome { Evidence, Parties, find_helper, judge }
-import ./roster { Roster, is_named_in }
+import ./roster { Roster }
 import ./subject { Subject }
 
 pub type Outcome = solved | reopened | answered | unanswered
@@ -26,47 +28,6 @@ pub data Ticket {
   comments: List<Message>,
 }
 
-// A solved ticket names a comment that has a check mark, or that comes after the request and has
-// good news or thanks. The requester doesn't complain in any later one.
-pub spec fn Ticket.has_grounds(self) -> Bool {
-  @resolution is some(resolution) and any at, comment in @comments {
-    comment.id == resolution.message
-      and (has_check_mark(comment) or (@is_after_request(at) and sounds_solved(comment)))
-      and every later in at + 1..@comments.size {
-        not is_complaint_by(@requester, @comments[later])
-      }
-  }
-}
-
-spec fn Ticket.is_after_request(self, at: Int) -> Bool {
-  any before in 0..at {
-    @comments[before].author == @requester
-      and @comments[before].time == @opened_at
-      and title_of(@comments[before].text) == @title
-  }
-}
-
-spec fn sounds_solved(comment: Message) -> Bool {
-  intent_of(comment.text).confirms or intent_of(comment.text).thanks
-}
-
-spec fn is_complaint_by(name: Str, comment: Message) -> Bool {
-  person(comment.author) == person(name) and intent_of(comment.text).complains()
-}
-
-// Whether the ticket is solved, and yet this comment comes after the resolution and has trouble of
-// someone else's in it.
-pub spec fn Ticket.buries_trouble(self, at: Int, staff: [Text]) -> Bool {
-  author = person(@comments[at].author)
-  intent = intent_of(@comments[at].text)
-  @outcome is :solved
-    and @resolution is some(resolution)
-    and (any before in 0..at { @comments[before].id == resolution.message })
-    and author != person(@requester)
-    and not is_named_in(staff, author)
-    and (intent.complains() or intent.asks_for_help)
-}
-
 // Each doubt has the index of a comment that makes the outcome uncertain, and the reason.
 pub data Judged { ticket: Ticket, doubts: List<(Size, Reason)> }
 
@@ -80,7 +41,7 @@ pub fn make_ticket(
 ) -> Judged {
   proved require are_clues_of(clues, comments), has_unique_ids(comments)
   claim result.ticket.comments == comments
-  claim if result.ticket.outcome is :solved { result.ticket.has_grounds() }
+  claim if result.ticket.outcome is :solved { result.ticket.has_grounds(roster.staff_names) }
   claim every at in 0..comments.size {
     if result.ticket.buries_trouble(at, roster.staff_names) {
       result.doubts.has((at, :trouble_after_fix))
@@ -123,6 +84,30 @@ pub fn make_ticket(
     devices: subject.device_labels(),
     topics: subject.topics.keys(),
     comments,
+  }
+
+  prove ticket.is_request(request)
+  prove every who: Person {
+    ticket.is_helping(who, roster.staff_names) == parties.is_helping(who)
+  }
+
+  if verdict is :solved(found) {
+    spec at = request + found.at
+    prove clues[at].are_of(comments[at])
+    prove every who in clues[at].checked_by { is_checked_by(comments[at], who) }
+    prove if found.evidence is :check_mark {
+      any who in clues[at].checked_by { who == requester or parties.is_helping(who) }
+    }
+
+    prove every who in clues[at].checked_by {
+      if who == requester or parties.is_helping(who) {
+        ticket.shows(:check_mark, at, request, roster.staff_names)
+      }
+    }
+
+    prove ticket.shows(found.evidence, at, request, roster.staff_names) by { cases found.evidence }
+    prove every later in at + 1..comments.size { not ticket.is_complaint(comments[later]) }
+    prove ticket.has_grounds(roster.staff_names)
   }
 
   var doubts = List<(Size, Reason)>()

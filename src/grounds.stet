@@ -1,0 +1,68 @@
+// The terms for claims about a ticket. They only use what the report shows, and never the code that
+// decides an outcome, so that a slip there can't change them too.
+part of ticket
+
+// A solved ticket names a comment that shows it, and the requester doesn't complain in a later one.
+pub spec fn Ticket.has_grounds(self, staff: [Text]) -> Bool {
+  @resolution is some(resolution) and any request in 0..@comments.size {
+    @is_request(request) and any at in request..@comments.size {
+      @comments[at].id == resolution.message
+        and @shows(resolution.evidence, at, request, staff)
+        and every later in at + 1..@comments.size { not @is_complaint(@comments[later]) }
+    }
+  }
+}
+
+spec fn Ticket.is_request(self, at: Int) -> Bool {
+  @comments[at].author == @requester
+    and @comments[at].time == @opened_at
+    and title_of(@comments[at].text) == @title
+}
+
+// Whether the comment at `at` is evidence of this kind, from someone whose word counts.
+spec fn Ticket.shows(self, evidence: Evidence, at: Int, request: Int, staff: [Text]) -> Bool {
+  comment = @comments[at]
+  author = person(comment.author)
+  intent = intent_of(comment.text)
+  is_content = author == person(@requester) and not intent.complains()
+  match evidence {
+    :requester_confirmed => at > request and is_content and intent.confirms
+    :helper_confirmed => at > request and intent.confirms and @is_helpers_last_word(comment, staff)
+    :thanked_for_fix => at > request
+      and is_content
+      and intent.is_plain_thanks()
+      and intent_of(@comments[at - 1].text).completes
+      and @is_helpers_last_word(@comments[at - 1], staff)
+    :check_mark => any who: Person {
+      is_checked_by(comment, who) and (who == person(@requester) or @is_helping(who, staff))
+    }
+  }
+}
+
+// It's from the helper or the staff, and neither rests on silence nor leaves anything open.
+spec fn Ticket.is_helpers_last_word(self, comment: Message, staff: [Text]) -> Bool {
+  intent = intent_of(comment.text)
+  @is_helping(person(comment.author), staff) and intent.is_final() and not intent.cites_silence
+}
+
+spec fn Ticket.is_helping(self, who: Person, staff: [Text]) -> Bool {
+  who != person(@requester)
+    and (is_named_in(staff, who) or (@helper is some(helper) and person(helper) == who))
+}
+
+spec fn Ticket.is_complaint(self, comment: Message) -> Bool {
+  person(comment.author) == person(@requester) and intent_of(comment.text).complains()
+}
+
+// Whether the ticket is solved, and yet this comment comes after the resolution and has trouble of
+// someone else's in it.
+pub spec fn Ticket.buries_trouble(self, at: Int, staff: [Text]) -> Bool {
+  author = person(@comments[at].author)
+  intent = intent_of(@comments[at].text)
+  @outcome is :solved
+    and @resolution is some(resolution)
+    and (any before in 0..at { @comments[before].id == resolution.message })
+    and author != person(@requester)
+    and not is_named_in(staff, author)
+    and (intent.complains() or intent.asks_for_help)
+}
