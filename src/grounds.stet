@@ -2,15 +2,48 @@
 // decides an outcome, so that a slip there can't change them too.
 part of ticket
 
-// A solved ticket names a comment that shows it, and the requester doesn't complain in a later one.
+// It names a comment that shows it's solved, and the requester doesn't complain in a later one.
 pub spec fn Ticket.has_grounds(self, staff: [Text]) -> Bool {
+  @resolution is some(resolution)
+    and resolution.canceled_by is none
+    and any request in 0..@comments.size {
+      @is_request(request) and any at in request..@comments.size {
+        @comments[at].id == resolution.message
+          and @shows(resolution.evidence, at, request, staff)
+          and every later in at + 1..@comments.size { not @is_complaint(@comments[later]) }
+      }
+    }
+}
+
+// It names a comment that showed it was solved, and a later complaint of the requester's.
+pub spec fn Ticket.has_grounds_to_reopen(self, staff: [Text]) -> Bool {
   @resolution is some(resolution) and any request in 0..@comments.size {
     @is_request(request) and any at in request..@comments.size {
       @comments[at].id == resolution.message
         and @shows(resolution.evidence, at, request, staff)
-        and every later in at + 1..@comments.size { not @is_complaint(@comments[later]) }
+        and any later in at + 1..@comments.size {
+          resolution.canceled_by == @comments[later].id and @is_complaint(@comments[later])
+        }
     }
   }
+}
+
+// If a comment has evidence, then the ticket is solved or reopened, and its resolution names that
+// comment or a later one.
+pub spec fn Ticket.overlooks_nothing(self, staff: [Text]) -> Bool {
+  (@resolution is none) == (@outcome is :answered | :unanswered)
+    and any request in 0..@comments.size {
+      @is_request(request) and every at in request..@comments.size {
+        if @has_evidence(at, request, staff) {
+          @resolution is some(resolution)
+            and any last in at..@comments.size { @comments[last].id == resolution.message }
+        }
+      }
+    }
+}
+
+spec fn Ticket.has_evidence(self, at: Int, request: Int, staff: [Text]) -> Bool {
+  any evidence: Evidence { @shows(evidence, at, request, staff) }
 }
 
 spec fn Ticket.is_request(self, at: Int) -> Bool {

@@ -52,7 +52,7 @@ pub fn Parties.is_trouble_of_others(self, comment: Clues) -> Bool {
 pub type Evidence = requester_confirmed | helper_confirmed | thanked_for_fix | check_mark
 
 // Returns what shows, at this comment, that the ticket is solved.
-fn Parties.evidence_at(self, comments: [Clues], at: Size) -> Evidence? {
+pub fn Parties.evidence_at(self, comments: [Clues], at: Size) -> Evidence? {
   comment = comments[at]
   intent = comment.intent
   is_request = at == 0  // Whatever its words are, they don't solve it.
@@ -97,6 +97,14 @@ pub fn judge(comments: [Clues], parties: Parties) -> Verdict {
 
   claim if result is :reopened(canceled, complaint) {
     canceled.at < complaint < comments.size and parties.is_complaint(comments[complaint])
+  }
+
+  // The resolution, canceled or not, is the last evidence that there is.
+  claim if result is :solved(found) | :reopened(found, _) {
+    parties.evidence_at(comments, found.at) == found.evidence
+      and every later in found.at + 1..comments.size {
+        parties.evidence_at(comments, later) is none
+      }
   }
 
   claim (result is :unresolved)

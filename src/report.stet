@@ -59,6 +59,14 @@ pub fn Report.of(channel: Channel, staff_names: [Text] = []) -> Report {
     if ticket.outcome is :solved { ticket.has_grounds(result.staff) }
   }
 
+  // Only a later complaint of the requester's reopens one.
+  claim every ticket in result.tickets {
+    if ticket.outcome is :reopened { ticket.has_grounds_to_reopen(result.staff) }
+  }
+
+  // Those two would hold if nothing were ever solved, so no evidence may be passed over either.
+  claim every ticket in result.tickets { ticket.overlooks_nothing(result.staff) }
+
   // Nobody else's trouble lies unnoticed in a solved ticket.
   claim every ticket in result.tickets {
     every at, comment in ticket.comments {
@@ -115,6 +123,12 @@ fn make_tickets(
     if ticket.outcome is :solved { ticket.has_grounds(roster.staff_names) }
   }
 
+  claim every ticket in result.0 {
+    if ticket.outcome is :reopened { ticket.has_grounds_to_reopen(roster.staff_names) }
+  }
+
+  claim every ticket in result.0 { ticket.overlooks_nothing(roster.staff_names) }
+
   claim every ticket in result.0 { doubts_buried_trouble(result.1, ticket, messages, roster) }
 
   var tickets = List<Ticket>(), doubts = List<Doubt>()
@@ -123,6 +137,12 @@ fn make_tickets(
     invariant every ticket in tickets {
       if ticket.outcome is :solved { ticket.has_grounds(roster.staff_names) }
     }
+
+    invariant every ticket in tickets {
+      if ticket.outcome is :reopened { ticket.has_grounds_to_reopen(roster.staff_names) }
+    }
+
+    invariant every ticket in tickets { ticket.overlooks_nothing(roster.staff_names) }
 
     invariant every ticket in tickets { doubts_buried_trouble(doubts, ticket, messages, roster) }
     invariant every done, ticket in tickets {

@@ -6,7 +6,7 @@ import unicode
 import ./channel { Message, has_unique_ids }
 import ./clues { Clues, Person, are_clues_of, intent_of, is_checked_by, is_named_in, person }
 import ./doubt { Reason }
-import ./outcome { Evidence, Parties, find_helper, judge }
+import ./outcome { Evidence, Parties, Verdict, find_helper, judge }
 import ./roster { Roster }
 import ./subject { Subject }
 
@@ -42,6 +42,11 @@ pub fn make_ticket(
   proved require are_clues_of(clues, comments), has_unique_ids(comments)
   claim result.ticket.comments == comments
   claim if result.ticket.outcome is :solved { result.ticket.has_grounds(roster.staff_names) }
+  claim if result.ticket.outcome is :reopened {
+    result.ticket.has_grounds_to_reopen(roster.staff_names)
+  }
+
+  claim result.ticket.overlooks_nothing(roster.staff_names)
   claim every at in 0..comments.size {
     if result.ticket.buries_trouble(at, roster.staff_names) {
       result.doubts.has((at, :trouble_after_fix))
@@ -91,23 +96,57 @@ pub fn make_ticket(
     ticket.is_helping(who, roster.staff_names) == parties.is_helping(who)
   }
 
-  if verdict is :solved(found) {
-    spec at = request + found.at
+  spec staff = roster.staff_names
+  prove every at in request..comments.size {
+    clues[at].checked_by.any(who => who == requester or parties.is_helping(who))
+      == ticket.shows(:check_mark, at, request, staff)
+  } by {
     prove clues[at].are_of(comments[at])
-    prove every who in clues[at].checked_by { is_checked_by(comments[at], who) }
-    prove if found.evidence is :check_mark {
-      any who in clues[at].checked_by { who == requester or parties.is_helping(who) }
-    }
-
     prove every who in clues[at].checked_by {
       if who == requester or parties.is_helping(who) {
-        ticket.shows(:check_mark, at, request, roster.staff_names)
+        ticket.shows(:check_mark, at, request, staff)
       }
     }
+  }
 
-    prove ticket.shows(found.evidence, at, request, roster.staff_names) by { cases found.evidence }
-    prove every later in at + 1..comments.size { not ticket.is_complaint(comments[later]) }
-    prove ticket.has_grounds(roster.staff_names)
+  prove every at in request..comments.size {
+    if ticket.has_evidence(at, request, staff) {
+      parties.evidence_at(clues[request..], at - request) is not none
+    }
+  }
+
+  if verdict is :solved(found) | :reopened(found, _) {
+    spec at = request + found.at
+    prove ticket.shows(found.evidence, at, request, staff) by { cases found.evidence }
+    prove every later in at + 1..comments.size { not ticket.has_evidence(later, request, staff) }
+    prove if verdict is :solved(_) {
+      every later in at + 1..comments.size { not ticket.is_complaint(comments[later]) }
+    }
+
+    prove if verdict is :solved(_) { ticket.has_grounds(staff) }
+    prove if verdict is :reopened(_, complaint) {
+      ticket.is_complaint(comments[request + complaint])
+    }
+
+    prove if verdict is :reopened(_, _) { ticket.has_grounds_to_reopen(staff) }
+  }
+
+  prove ticket.overlooks_nothing(staff)
+
+  doubts = find_doubts(clues, request, parties, verdict)
+  Judged { ticket, doubts }
+}
+
+fn find_doubts(
+  clues: [Clues],
+  request: Size,
+  parties: Parties,
+  verdict: Verdict,
+) -> List<(Size, Reason)> {
+  claim if verdict is :solved(found) {
+    every at in request + found.at + 1..clues.size {
+      if parties.is_trouble_of_others(clues[at]) { result.has((at, :trouble_after_fix)) }
+    }
   }
 
   var doubts = List<(Size, Reason)>()
@@ -122,7 +161,7 @@ pub fn make_ticket(
     }
   }
 
-  Judged { ticket, doubts }
+  doubts
 }
 
 fn joint_subject(comments: [Clues]) -> Subject {
