@@ -87,6 +87,17 @@ spec fn Ticket.is_complaint(self, comment: Message) -> Bool {
   person(comment.author) == person(@requester) and intent_of(comment.text).complains()
 }
 
+// The helper isn't the requester, and either wrote in the ticket or is one of the staff who left a
+// check mark in it.
+pub spec fn Ticket.has_real_helper(self, staff: [Text]) -> Bool {
+  name = @helper else return @outcome is not :answered
+  helper = person(name)
+  @outcome is not :unanswered and helper != person(@requester) and any comment in @comments {
+    person(comment.author) == helper
+      or (is_named_in(staff, helper) and is_checked_by(comment, helper))
+  }
+}
+
 // Whether the ticket is solved, and yet this comment comes after the resolution and has trouble of
 // someone else's in it.
 pub spec fn Ticket.buries_trouble(self, at: Int, staff: [Text]) -> Bool {

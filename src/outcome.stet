@@ -6,10 +6,12 @@ import ./doubt { Reason }
 // answered, it's one of the staff who put a check mark on the ticket.
 pub fn find_helper(comments: [Clues], requester: Person, staff: Set<Person>) -> Person? {
   claim result != requester
+  claim if result is some(helper) { took_part(comments, helper, staff) }
 
   var answers = Map<Person, Int>()
   for comment in comments {
     invariant not answers.has(requester)
+    invariant every name, _ in answers { took_part(comments, name, staff) }
 
     if comment.author != requester and (staff.has(comment.author) or is_helpful(comment)) {
       answers.increment(comment.author)
@@ -20,10 +22,16 @@ pub fn find_helper(comments: [Clues], requester: Person, staff: Set<Person>) -> 
     }
   }
 
-  // The first to answer wins a tie.
+  // The first to answer or to leave a check mark wins a tie.
   best = try answers.entry_list()
     .min_by(entry => (entry.value == 0, not staff.has(entry.key), -entry.value))
   best.key
+}
+
+spec fn took_part(comments: [Clues], name: Person, staff: Set<Person>) -> Bool {
+  any comment in comments {
+    comment.author == name or (staff.has(name) and comment.checked_by.has(name))
+  }
 }
 
 pub fn is_helpful(comment: Clues) -> Bool {

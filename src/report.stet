@@ -1,7 +1,7 @@
 // Builds what the command writes: the tickets, the leftovers and the list for review.
 import json { Json }
 import ./channel { Channel, Message, has_unique_ids, is_reply_to }
-import ./clues { Clues, Person, are_clues_of, find_clues, find_people, person }
+import ./clues { Clues, Person, are_clues_of, find_clues, find_people, is_named_in, person }
 import ./doubt { Doubt, Place, Reason }
 import ./piles { Piles, is_excerpt, is_excerpt_for, is_pile_of, pick }
 import ./roster { Roster }
@@ -67,6 +67,13 @@ pub fn Report.of(channel: Channel, staff_names: [Text] = []) -> Report {
   // Those two would hold if nothing were ever solved, so no evidence may be passed over either.
   claim every ticket in result.tickets { ticket.overlooks_nothing(result.staff) }
 
+  // Nobody's word counts by mistake: the helper took part, and any staff that are named are the
+  // only staff.
+  claim every ticket in result.tickets { ticket.has_real_helper(result.staff) }
+  claim if not staff_names.is_empty() {
+    every name in result.staff { is_named_in(staff_names, person(name)) }
+  }
+
   // Nobody else's trouble lies unnoticed in a solved ticket.
   claim every ticket in result.tickets {
     every at, comment in ticket.comments {
@@ -129,6 +136,7 @@ fn make_tickets(
 
   claim every ticket in result.0 { ticket.overlooks_nothing(roster.staff_names) }
 
+  claim every ticket in result.0 { ticket.has_real_helper(roster.staff_names) }
   claim every ticket in result.0 { doubts_buried_trouble(result.1, ticket, messages, roster) }
 
   var tickets = List<Ticket>(), doubts = List<Doubt>()
@@ -144,6 +152,7 @@ fn make_tickets(
 
     invariant every ticket in tickets { ticket.overlooks_nothing(roster.staff_names) }
 
+    invariant every ticket in tickets { ticket.has_real_helper(roster.staff_names) }
     invariant every ticket in tickets { doubts_buried_trouble(doubts, ticket, messages, roster) }
     invariant every done, ticket in tickets {
       is_excerpt_for(ticket.comments, messages, assignment.places, done)

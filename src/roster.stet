@@ -14,6 +14,7 @@ pub type Roster {
 // Leaves out any of the staff who never appear in the channel.
 pub fn Roster.new(take names: Map<Person, Text>, staff: Set<Person>) -> Roster {
   proved require every who, name in names { person(name) == who }
+  claim every name in result.staff_names { staff.has(person(name)) }
 
   staff_names = names.filter((who, _) => staff.has(who)).values()
   Roster { names, staff: Set.of(staff_names.map(name => person(name))), staff_names }

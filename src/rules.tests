@@ -103,6 +103,47 @@ test "a ticket is only solved by good news that no complaint follows" (
   }
 }
 
+// The lines that don't help with anything, if they come from a colleague.
+const unhelpful: List<Line> = [:request, :device, :wish, :mixed, :chatter]
+
+// The rule for the helper as NOTES.md gives it, where Ann asked and Raj and Mei are the staff.
+fn plain_helper(answers: [Answer]) -> Text? {
+  var seen = List<Member>(), by_staff = List<Member>(), by_colleagues = List<Member>()
+  for answer in answers {
+    if answer.author is :raj | :mei {
+      by_staff.push(answer.author)
+      seen.push(answer.author)
+    } else if answer.author is not :ann and not unhelpful.has(answer.line) {
+      by_colleagues.push(answer.author)
+      seen.push(answer.author)
+    }
+
+    if answer.checked_by is some(who) and who is :raj | :mei { seen.push(who) }
+  }
+
+  authors: [Member] = if by_staff.is_empty() { by_colleagues } else { by_staff }
+  counts = seen.map(who => authors.count(author => author == who))
+  most = try counts.max()
+  seen[try counts.find(most)].name
+}
+
+type Member = ann | bob | eve | raj | mei
+type Answer { line: Line, author: Member, checked_by: Member? }
+
+test "the helper is whoever the plain rule picks" (answers: List<Answer>) {
+  var messages: List<Message> = [message("first", -1, "ann", Line.request.text)]
+  for at, answer in answers {
+    var next = message("{at}", at, answer.author.name, answer.line.text, "first")
+    if answer.checked_by is some(who) {
+      next.reactions.push(Reaction { emoji: "✅", by: [who.name] })
+    }
+
+    messages.push(next)
+  }
+
+  expect Report.of(Channel(messages), ["raj", "mei"]).tickets[0].helper == plain_helper(answers)
+}
+
 test "a review item says where its message really went" (posts: List<Post>, names_staff: Bool) {
   report = written_report(messages_for(posts), names_staff)
   for item in report.review {

@@ -47,6 +47,7 @@ pub fn make_ticket(
   }
 
   claim result.ticket.overlooks_nothing(roster.staff_names)
+  claim result.ticket.has_real_helper(roster.staff_names)
   claim every at in 0..comments.size {
     if result.ticket.buries_trouble(at, roster.staff_names) {
       result.doubts.has((at, :trouble_after_fix))
@@ -98,15 +99,21 @@ pub fn make_ticket(
 
   spec staff = roster.staff_names
   prove every at in request..comments.size {
-    clues[at].checked_by.any(who => who == requester or parties.is_helping(who))
-      == ticket.shows(:check_mark, at, request, staff)
-  } by {
-    prove clues[at].are_of(comments[at])
-    prove every who in clues[at].checked_by {
+    every who in clues[at].checked_by {
       if who == requester or parties.is_helping(who) {
         ticket.shows(:check_mark, at, request, staff)
       }
     }
+  } by {
+    prove clues[at].are_of(comments[at])
+  }
+
+  prove every at in request..comments.size {
+    if ticket.shows(:check_mark, at, request, staff) {
+      clues[at].checked_by.any(who => who == requester or parties.is_helping(who))
+    }
+  } by {
+    prove clues[at].are_of(comments[at])
   }
 
   prove every at in request..comments.size {
