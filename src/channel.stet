@@ -29,6 +29,18 @@ pub spec fn is_in_time_order(messages: [Message]) -> Bool {
   }
 }
 
+// Whether they're in time order, and any with the same time are in the order of `given`.
+pub spec fn is_in_order_said(messages: [Message], given: [Message]) -> Bool {
+  every j in 0..messages.size {
+    every i in 0..j {
+      messages[i].time <= messages[j].time
+        and if messages[i].time == messages[j].time {
+          appears_before(given, messages[i], messages[j])
+        }
+    }
+  }
+}
+
 pub spec fn has_unique_ids(messages: [Message]) -> Bool {
   every i in 0..messages.size {
     every j in 0..i { messages[i].id != messages[j].id }
@@ -60,8 +72,19 @@ pub spec fn keeps_replies_together<T: Exact>(messages: [Message], groups: [T]) -
 // Messages that have the same time stay in the order that they were given.
 pub fn Channel.new(take messages: List<Message>) -> Channel {
   claim if succeeds { is_permutation(result.messages, old messages) }
+  claim if succeeds { is_in_order_said(result.messages, old messages) }
 
   messages.sort_by(message => message.time)
+  prove every j in 0..messages.size {
+    every i in 0..j {
+      if messages[i].time == messages[j].time {
+        appears_before(old messages, messages[i], messages[j])
+      }
+    }
+  } by {
+    tied_items_kept_order(messages, old messages, i, j, (a, b) => a.time < b.time)
+  }
+
   positions = positions_by_id(messages)
   threads = find_threads(messages, positions)
   Channel { messages, threads, positions }

@@ -1,6 +1,6 @@
 // Builds what the command writes: the tickets, the leftovers and the list for review.
 import json { Json }
-import ./channel { Channel, Message, has_unique_ids, is_reply_to }
+import ./channel { Channel, Message, has_unique_ids, is_in_order_said, is_reply_to }
 import ./clues { Clues, Person, are_clues_of, find_clues, find_people, is_named_in, person }
 import ./doubt { Doubt, Place, Reason }
 import ./piles { Piles, is_excerpt, is_excerpt_for, is_pile_of, pick }
@@ -108,6 +108,18 @@ pub fn Report.of(channel: Channel, staff_names: [Text] = []) -> Report {
 
   review = list_for_review(assignment.doubts + doubts, channel.messages, assignment.places)
   Report { staff: roster.staff_names, tickets, leftovers, review }
+}
+
+// The claims above start from the sorted channel. This carries them back to the messages as they
+// were given, where the order of those with the same time can be seen.
+pub proof fn keeps_what_was_given(given: [Message], staff_names: [Text]) {
+  claim if Channel(given) returns channel {
+    if Report.of(channel, staff_names) returns report {
+      (every message in given { report.has_once(message) })
+        and is_in_order_said(report.leftovers, given)
+        and every ticket in report.tickets { is_in_order_said(ticket.comments, given) }
+    }
+  }
 }
 
 // Returns a ticket for each pile, and the doubts about their outcomes.
