@@ -60,6 +60,7 @@ pub type Channel {
   claim is_in_time_order(@messages)
   claim has_unique_ids(@messages)
   claim keeps_replies_together(@messages, @threads)
+  claim every at, thread in @threads { thread <= at and @threads[thread] == thread }
 
 pub spec fn keeps_replies_together<T: Exact>(messages: [Message], groups: [T]) -> Bool {
   groups.size == messages.size and every i in 0..messages.size {
@@ -117,6 +118,7 @@ fn positions_by_id(messages: [Message]) -> Map<Text, Size> {
 fn find_threads(messages: [Message], positions: Map<Text, Size>) -> List<Size> {
   proved require every at, message in messages { positions.get(message.id) == at }
   claim keeps_replies_together(messages, result)
+  claim every at, thread in result { thread <= at and result[thread] == thread }
 
   // The first reply to a missing parent stands in for it, so that its replies stay together.
   var threads = graph.UnionFind.new(), stand_ins = Map<Text, Size>()

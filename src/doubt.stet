@@ -25,6 +25,25 @@ pub data Choice { best: Candidate, rivals: List<Candidate> }
 // Two places are too close to call if no more than this many points lie between them.
 const margin = 5
 
+// For claims: the places that were weighed for a message, and the one that it was given.
+pub data Weighing { candidates: List<Candidate>, chosen: Candidate }
+
+// Whether another place scored more, or at most five points less.
+pub spec fn Weighing.is_close(self) -> Bool {
+  any other in @candidates {
+    other.place != @chosen.place and other.points >= @chosen.points - 5
+  }
+}
+
+// A leftover that a later message takes into a ticket no longer rests on its weighing.
+pub spec fn Weighing.stands(self, is_left_over: Bool) -> Bool {
+  is_left_over or @chosen.place is not :leftovers
+}
+
+pub spec fn has_close_call(doubts: [Doubt], at: Int) -> Bool {
+  any doubt in doubts { doubt.at == at and doubt.reason is :close_call }
+}
+
 // The last of several that tie is the best.
 pub fn choose(candidates: [Candidate]) -> Choice {
   require not candidates.is_empty()

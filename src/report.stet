@@ -90,10 +90,15 @@ pub fn Report.of(channel: Channel, staff_names: [Text] = []) -> Report {
     }
   }
 
-  names = find_people(channel.messages)
-  clues = find_clues(channel.messages, names)
-  roster = Roster(names, find_staff(staff_names, channel, clues))
-  assignment = untangle(channel, clues, roster.staff)
+  // A close call is listed for review.
+  claim every at, weighing in Guesses.of(channel, staff_names).assignment.weighings {
+    message = channel.messages[at]
+    if weighing is some(made) and made.is_close() and made.stands(result.leftovers.has(message)) {
+      lists(result.review, message, :close_call)
+    }
+  }
+
+  Guesses { clues, roster, assignment } = Guesses.of(channel, staff_names)
   piles = Piles.of(assignment.places, assignment.requests.size)
   (tickets, doubts) = make_tickets(channel.messages, clues, roster, assignment, piles.tickets)
   leftovers = pick(channel.messages, piles.leftovers)
@@ -120,6 +125,17 @@ pub proof fn keeps_what_was_given(given: [Message], staff_names: [Text]) {
         and every ticket in report.tickets { is_in_order_said(ticket.comments, given) }
     }
   }
+}
+
+// What each message means, who the staff are, and where each message belongs.
+type Guesses { clues: List<Clues>, roster: Roster, assignment: Assignment }
+
+fn Guesses.of(channel: Channel, staff_names: [Text]) -> Guesses {
+  names = find_people(channel.messages)
+  clues = find_clues(channel.messages, names)
+  roster = Roster(names, find_staff(staff_names, channel, clues))
+  assignment = untangle(channel, clues, roster.staff)
+  Guesses { clues, roster, assignment }
 }
 
 // Returns a ticket for each pile, and the doubts about their outcomes.

@@ -73,6 +73,16 @@ test "an answer that fits two tickets is listed for review, with the other one" 
   expect review(script.replace("on it", "@ann on it")) == ""
 }
 
+test "a close call is listed wherever the message went" {
+  start = "a 0 ann | PRN-12 is jammed\n"
+  expect review(start + "b 10 bob | same here") == "b:close_call"         // It joins the ticket.
+  expect review(start + "b 20 bob | same here") == "b:close_call"         // It's left over.
+  expect review(start + "b 1440 bob | PRN-12 is dead") == "b:close_call"  // It opens one.
+
+  // The reply decides where the leftover goes, and that isn't close.
+  expect review(start + "b 20 bob | same here\nc 21 bob >b | my monitor is dead") == ""
+}
+
 test "unclear requests, suspicious leftovers and missing parents are listed for review" {
   expect review("a 0 ann | my screen has gone purple") == "a:unclear_request"
   expect review("a 0 ann | where are the expense forms?") == "a:possible_request"

@@ -3,7 +3,7 @@ import ./channel { Channel, keeps_replies_together }
 import ./chatter { without_chatter }
 import ./clues { Clues, Person }
 import ./conversation { Conversation, points_to_join }
-import ./doubt { Candidate, Choice, Doubt, Place, Reason, choose }
+import ./doubt { Candidate, Choice, Doubt, Place, Reason, Weighing, choose, has_close_call }
 import ./shortlist { Shortlist }
 
 pub data Assignment {
@@ -12,20 +12,44 @@ pub data Assignment {
   // For each ticket, the position of the message that asked for help.
   requests: List<Size>,
   doubts: List<Doubt>,
+  // For each message, what was weighed, or none if it just followed its thread.
+  weighings: ProofOnly<List<Weighing?>>,
 }
 
 // It places whole threads, so no guess can part a reply from its parent.
 pub fn untangle(channel: Channel, clues: [Clues], staff: Set<Person>) -> Assignment {
   claim keeps_replies_together(channel.messages, result.places)
 
+  // The weighings are real: each thread starts with one, and a ticket that one chose is kept.
+  claim result.weighings.size == channel.messages.size
+  claim every at, weighing in result.weighings {
+    if weighing is some(made) {
+      if made.chosen.place is :ticket(ticket) { result.places[at] == ticket }
+    } else {
+      channel.threads[at] != at
+    }
+  }
+
+  claim every at, weighing in result.weighings {
+    if weighing is some(made) and made.is_close() and made.stands(result.places[at] is none) {
+      has_close_call(result.doubts, at)
+    }
+  }
+
   var untangler = Untangler { channel, clues, staff }
-  for at in 0..channel.messages.size { untangler.place(at) }
+  for at in 0..channel.messages.size {
+    invariant identical(untangler.channel, channel) and untangler.has_placed(at)
+
+    untangler.place(at)
+  }
+
   places = channel.threads.map(thread => untangler.ticket_of_thread.get(thread))
   Assignment {
     places,
     requests: untangler.conversations.map(conversation => conversation.request),
     doubts: untangler.doubts
       + untangler.doubts_of_leftovers.filter(doubt => places[doubt.at] is none),
+    weighings: untangler.weighings,
   }
 }
 
@@ -41,11 +65,59 @@ type Untangler {
   doubts: List<Doubt> = [],
   // These lapse if a later reply takes the message into a ticket.
   doubts_of_leftovers: List<Doubt> = [],
+  weighings: ProofOnly<List<Weighing?>> = proof_only([]),
+}
+
+// What holds once this many messages are placed.
+spec fn Untangler.has_placed(self, count: Int) -> Bool {
+  @weighings.size == count
+    and count <= @channel.threads.size
+    and (every thread, _ in @ticket_of_thread { thread < count })
+    and (every _, at in @last_unheard { at < count })
+    and every at, weighing in @weighings {
+      if weighing is some(made) { @acted_on(made, at) } else { @channel.threads[at] != at }
+    }
+}
+
+spec fn Untangler.acted_on(self, weighing: Weighing, at: Int) -> Bool {
+  place = weighing.chosen.place
+  if place is :ticket(ticket) and @ticket_of_thread.get(@channel.threads[at]) != ticket {
+    return false
+  }
+
+  if not weighing.is_close() { return true }
+  if place is :leftovers {
+    has_close_call(@doubts_of_leftovers, at)
+  } else {
+    has_close_call(@doubts, at)
+  }
 }
 
 fn Untangler.time_of(self, at: Size) -> Moment { @channel.messages[at].time.moment() }
 
 fn Untangler.place(edit self, at: Size) {
+  proved require @has_placed(at), at < @channel.threads.size
+  claim @has_placed(at + 1), identical(@channel, old @channel)
+
+  @note_context(at)
+  thread = @channel.threads[at]
+  if @ticket_of_thread.get(thread) is some(ticket) {
+    @add(at, ticket)
+    @weighings = proof_only(@weighings + [none])
+  } else if thread == at or has_substance(@clues[at]) {
+    @weigh(at)
+  } else {
+    // A reply to chatter is chatter too, unless it has enough in it to move its whole thread.
+    @weighings = proof_only(@weighings + [none])
+  }
+}
+
+// Notes what a message shows about earlier ones: that its parent is missing, or that a leftover
+// was a request.
+fn Untangler.note_context(edit self, at: Size) {
+  proved require @has_placed(at), at < @channel.threads.size
+  claim @has_placed(at), identical(@channel, old @channel)
+
   if @channel.lacks_parent(@channel.messages[at]) {
     @doubts.push(Doubt { at, reason: :missing_parent })
   }
@@ -54,24 +126,24 @@ fn Untangler.place(edit self, at: Size) {
     @open(request)
     @doubts.push(Doubt { at: request, reason: :unclear_request })
   }
+}
 
-  thread = @channel.threads[at]
-  if @ticket_of_thread.get(thread) is some(ticket) { return @add(at, ticket) }
+fn Untangler.weigh(edit self, at: Size) {
+  proved require @has_placed(at), at < @channel.threads.size
+  proved require not @ticket_of_thread.has(@channel.threads[at])
+  claim @has_placed(at + 1), identical(@channel, old @channel)
 
-  // A reply to chatter is chatter too, unless it has enough in it to move its whole thread.
   clues = @clues[at]
-  if thread != at and not has_substance(clues) { return }
-
   is_staff = @staff.has(clues.author)
   otherwise: Place = if opens_ticket(clues, is_staff) { :new_ticket } else { :leftovers }
-  choice = choose(
-    if @is_complaint_of_requester(at) {
-      @candidates(without_chatter(clues, @channel.messages[at].text), @time_of(at), otherwise)
-    } else {
-      @candidates(clues, @time_of(at), otherwise)
-    }
-  )
+  candidates = if @is_complaint_of_requester(at) {
+    @candidates(without_chatter(clues, @channel.messages[at].text), @time_of(at), otherwise)
+  } else {
+    @candidates(clues, @time_of(at), otherwise)
+  }
 
+  choice = choose(candidates)
+  @weighings = proof_only(@weighings + [some(Weighing { candidates, chosen: choice.best })])
   match choice.best.place {
     :ticket(ticket) => @add(at, ticket)
     :new_ticket => @open(at)
@@ -94,6 +166,11 @@ const answer_limit = 4h
 // No list of phrases knows every problem. But if the help desk answers a leftover, by a reply or by
 // naming its author, then it was a request after all.
 fn Untangler.overlooked_request(self, at: Size) -> Size? {
+  proved require every _, request in @last_unheard { request < at }
+  claim if result is some(request) {
+    request < at and not @ticket_of_thread.has(@channel.threads[request])
+  }
+
   answer = @clues[at]
   thread = @channel.threads[at]
   is_answer = (@staff.has(answer.author) or answer.intent.advises) and not answer.intent.is_social
