@@ -14,7 +14,7 @@
 ## Other rules that a user would notice
 - The input is JSON Lines and the output is JSON or text, as README.md describes. They're no product's own formats, so each end needs a small converter.
 - A helper's word solves a ticket, and the ticket says whose word it was. A bare "thanks" doesn't.
-- Follow-ups join for seven days. A later complaint opens a new ticket and leaves the old one solved, unless it's an explicit reply.
+- Follow-ups join for seven days. A later complaint opens a new ticket and leaves the old one solved, unless it's an explicit reply. A follow-up is always weighed against its author's last twelve tickets, and may miss an older one.
 - Messages are ordered by time, and those with the same time by their order in the input.
 - One bad line, or an id that's used twice, stops the run before anything is written. `--out` is replaced whole or not at all, and is refused if it's the named input.
 - Names are compared without regard to case or a leading @.

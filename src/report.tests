@@ -141,6 +141,18 @@ test "a complaint the next day reopens the ticket, however it's put" {
     == [:reopened]
 }
 
+test "a complaint finds its ticket, however many others its author has been in since" {
+  answer = each("ann | try a restart", "raj +eyes:ann | on it", "raj | @ann has a spare")
+  (author, some(rest)) = answer.cut(' ') else panic("it has an author")
+  var script = "a 0 ann | VPN is down\nb 1 raj >a | fixed\n"
+  for n in 0..30 {
+    script += "m{n} {10 + n} user{n} | my laptop won't boot\nr{n} {10 + n} {author} >m{n} {rest}\n"
+  }
+
+  expect endings(script + "z 1440 ann | spoke too soon")[0]
+    == "a b z: reopened, helper_confirmed at b, canceled by z"
+}
+
 test "other talk the next day doesn't" {
   start = "a 0 ann | VPN is down\nb 1 raj | reinstall it\nc 9 ann | works now\nd 1440 ann | "
   talk = each(

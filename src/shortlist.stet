@@ -5,7 +5,7 @@ import ./clues { Clues, Person }
 // How many conversations are remembered for the channel, and for each person, device and topic.
 const length = 12
 
-type Key = channel | person(Person) | subject(Text)
+type Key = channel | person(Person) | subject(Text) | requester(Person)
 
 // Each list has the indexes of conversations, with the last one that was active at the end.
 pub type Shortlist { recent: Map<Key, List<Size>> = Map() }
@@ -20,12 +20,20 @@ fn keys_of(clues: Clues) -> List<Key> {
 }
 
 pub fn Shortlist.note(edit self, conversation: Size, clues: Clues) {
-  for key in keys_of(clues) {
-    edit recent = @recent.get_or_insert(key, [])
-    recent.retain(other => other != conversation)
-    recent.push(conversation)
-    if recent.size > length { _ = recent.remove(0) }
-  }
+  for key in keys_of(clues) { @remember(key, conversation) }
+}
+
+// A person's own tickets have a list of their own, so that those they help with can't crowd out
+// the one that they may still complain about.
+pub fn Shortlist.note_request(edit self, conversation: Size, requester: Person) {
+  @remember(:requester(requester), conversation)
+}
+
+fn Shortlist.remember(edit self, key: Key, conversation: Size) {
+  edit recent = @recent.get_or_insert(key, [])
+  recent.retain(other => other != conversation)
+  recent.push(conversation)
+  if recent.size > length { _ = recent.remove(0) }
 }
 
 pub fn Shortlist.candidates(self, clues: Clues) -> List<Size> {
@@ -33,6 +41,8 @@ pub fn Shortlist.candidates(self, clues: Clues) -> List<Size> {
   for key in keys_of(clues) {
     if @recent.get(key) is some(recent) { candidates.extend(recent) }
   }
+
+  if @recent.get(:requester(clues.author)) is some(own) { candidates.extend(own) }
 
   candidates.sort()
   candidates.dedup()

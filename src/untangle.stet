@@ -215,6 +215,7 @@ fn Untangler.candidates(self, clues: Clues, time: Moment, otherwise: Place) -> L
 fn Untangler.open(edit self, request: Size) {
   ticket = @conversations.size
   @conversations.push(Conversation(request, @clues[request].author, @time_of(request)))
+  @shortlist.note_request(ticket, @clues[request].author)
   @add(request, ticket)
 }
 
