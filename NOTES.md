@@ -25,7 +25,8 @@
 - If someone else's trouble does come after the resolution of a solved ticket, as an explicit reply may, the ticket stays solved and that message is listed for review. The staff's isn't listed.
 - If someone with a ticket from the last seven days reports trouble, it's placed as if its words of chatter ("heads up", "FYI", "lunch", a greeting) weren't there. A word that may be the subject stays, unless the message names a device or an IT topic. That's "coffee machine", and a word like "cake" if nothing is said to be broken and no phrase like "happened again" comes before it, as in "is there still cake?".
 - A close call is a message whose second-best place scores within five points of its best. A leftover is no longer in doubt once a later message takes it into a ticket.
-- A leftover becomes a ticket if the help desk replies to it, or names its author within four hours.
+- A leftover that could be a request becomes a ticket if the help desk replies to it, or names its author within four hours and before they've written in a ticket. That's listed for review. Chatter, good news and the staff's own messages don't.
+- Without `--staff`, the staff are those who answered in two or more of other people's tickets, more than twice as often as they asked, and about a twentieth as often as the busiest helper or more.
 - The helper is the member of staff who wrote most in the ticket, or else the colleague who did, or else one of the staff who left a check mark. It's never the requester. In a tie it's whoever came first, where a check mark from the staff counts too.
 - Only the requester, the helper and the staff can solve a ticket, by word or by check mark. "Should be fixed" and "fixed?" don't solve it, whoever says them. "No reply, marking resolved" doesn't from the helper or the staff, but does from the requester, whose ticket it is. A helper's "done" does if the requester's next comment is plain thanks.
 - "I'm in" and "I'm back in" are good news only if nothing follows them in their clause but "now", "again" or thanks.

@@ -23,3 +23,7 @@ test "a check mark is known by its name or as itself" {
   expect clues.reacted == ["mei", "raj", "bob"] and clues.checked_by == ["raj", "bob"]
   expect people["mei"] == "Mei"
 }
+
+test "a name is the same in any case, and with a leading @ or spaces around it" {
+  expect person(each("Ann", "@ANN", " @ann ")) == "ann"
+}

@@ -46,6 +46,37 @@ test "silence, politeness and bystanders don't solve a ticket" {
   expect verdict(script) == :unresolved
 }
 
+test "good news or thanks that leaves something open doesn't solve a ticket" {
+  script = each(
+    "raj | fixed, but the wifi is broken",
+    "raj | fixed, but it came back",
+    "raj | fixed. Any good?",
+    "raj | fixed, restart it",
+    "raj | all good here too",
+    "raj | done\nann | thanks, where is it?",
+    "raj | done, restart it\nann | thanks",
+    "raj | looking\nbob | done\nann | thanks",
+  )
+  expect verdict(script) == :unresolved
+}
+
+test "each kind of check mark solves a ticket, and other reactions don't" {
+  mark = each(
+    "white_check_mark",
+    "heavy_check_mark",
+    "ballot_box_with_check",
+    "check",
+    "done",
+    "resolved",
+    "solved",
+    "✅",
+    "✔",
+    "☑",
+  )
+  expect verdict("raj +{mark}:ann | restart it") == solved(1, :check_mark)
+  expect verdict("raj +{each("eyes", "x", "thumbsup")}:ann | restart it") == :unresolved
+}
+
 test "only the requester can close a ticket for want of a reply" {
   expect verdict("ann | no reply, marking resolved") == solved(1, :requester_confirmed)
 

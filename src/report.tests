@@ -91,6 +91,14 @@ test "unclear requests, suspicious leftovers and missing parents are listed for 
   expect review("a 0 ann | lunch anyone?") == ""
 }
 
+test "so is each reply to a missing parent, an answered leftover and a lone complaint" {
+  expect endings("a 0 ann >gone | VPN is down\nb 9999 bob >gone | lunch?")
+    == ["a b: unanswered", "a: missing_parent", "b: missing_parent"]
+  expect review("a 0 ann | the standing desk just blinks\nb 1 raj >a | hold the button")
+    == "a:unclear_request"
+  expect review("a 0 ann | spoke too soon") == "a:possible_request"
+}
+
 test "a leftover that a reply takes into a ticket is no longer in doubt" {
   expect review("a 0 ann | anyone there?\nb 1 ann >a | VPN is down") == ""
 }
@@ -103,6 +111,11 @@ test "uncertain outcomes are listed for review" {
   expect review(start + "b 1 ann >a +check:raj | still down") == "b:unclear_resolution"
   expect review(start + "b 1 raj >a | fixed\nc 2 ann >a | nope") == "c:unclear_reopening"
   expect review("a 0 ann +check:raj | VPN is down\nb 1 ann >a | error 809") == "b:unclear_reopening"
+}
+
+test "a doubt names the right comment when chatter comes before the request" {
+  start = "a 0 eve | good morning\nb 1 ann >a | VPN is down\n"
+  expect review(start + "c 2 raj >a | done") == "c:possibly_solved"
 }
 
 test "clear outcomes aren't" {
@@ -124,6 +137,33 @@ test "unless the staff are named, they're those who answer again and again" {
   report = Report.of(chat(script))
   expect report.staff == ["Raj"] and ids(report.tickets[2].comments) == "f g"
   expect Report.of(chat(script), ["EVE", "nobody"]).staff == ["eve"]
+}
+
+// Returns lines in which the helper answers this many people's requests.
+fn answers(helper: Str, count: Size) -> Text {
+  var script = ""
+  for n in 0..count {
+    id = "{helper}{n}"
+    script += "{id} 0 user-{id} | VPN is down\nr{id} 0 {helper} >{id} | try a restart\n"
+  }
+
+  script
+}
+
+test "those who often ask, or answer far less than the others, aren't taken for staff" {
+  asks_once = "z 99999 bob | my monitor is dead"
+  expect Report.of(chat(answers("bob", 2) + asks_once)).staff == []
+  expect Report.of(chat(answers("bob", 3) + asks_once)).staff == ["bob"]
+
+  busy = answers("raj", 60)
+  expect Report.of(chat(busy + answers("mei", 2))).staff == ["raj"]
+  expect Report.of(chat(busy + answers("mei", 3))).staff == ["raj", "mei"]
+}
+
+test "a title is cut to 80 columns" {
+  request = "VPN is down " + "x".repeat(68)
+  expect Report.of(chat("a 0 ann | {request}")).tickets[0].title == request
+  expect Report.of(chat("a 0 ann | {request}x")).tickets[0].title == request[..79] + "…"
 }
 
 test "a complaint the next day reopens the ticket, however it's put" {
@@ -364,6 +404,12 @@ test "a solved ticket still takes the staff's account of it, and an echo of its 
   expect endings(start + each("d 6 raj | PRN-12 was jammed", "d 6 cat | mine too"))[0]
     == "a b c d: solved, requester_confirmed at c"
   expect endings(start + each("d 6 eve | same here", "d 6 eve | @bob FYI same here"))[0]
+    == "a b c: solved, requester_confirmed at c"
+}
+
+test "a \"me too\" that says more is turned away, even from someone in the ticket" {
+  start = "a 0 bob | PRN-12 is jammed\nb 1 cat | same here\nc 5 bob | works now\n"
+  expect endings(start + "d 6 cat | mine too, {each("it's back", "it's broken")}")[0]
     == "a b c: solved, requester_confirmed at c"
 }
 

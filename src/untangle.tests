@@ -108,3 +108,36 @@ test "a request in unknown words is found when the help desk answers it" {
   expect places(start + "c 2 raj | @ann happy birthday") == "- - -"
   expect places(start + "c 2 eve >b | great news") == "- - -"
 }
+
+test "naming a leftover's author answers it for four hours, unless they've been heard since" {
+  start = "a 0 ann | the standing desk just blinks\n"
+  answer = "raj | @ann hold the down button"
+  expect places(start + "c 240 {answer}") == "1 1"
+  expect places(start + "c 241 {answer}") == "- -"
+  expect places(start + "b 1 ann | VPN is down\nc 2 {answer}") == "- 1 1"
+}
+
+test "the staff's own leftover isn't a request, even if it's answered" {
+  expect places("a 0 mei | the standing desk just blinks\nb 1 raj >a | hold the button") == "- -"
+}
+
+test "a complaint with chatter in it also joins for seven days" {
+  start = "a 0 ann | VPN won't connect\nb 5 raj >a | fixed\n"
+  expect places(start + "c 10085 ann | FYI broken again") == "1 1 1"
+  expect places(start + "c 10086 ann | FYI broken again") == "1 1 -"
+}
+
+test "a follow-up is weighed against its author's last twelve tickets" {
+  var script = "a 0 ann | can I get a license?\n"
+  for n in 0..11 {
+    script += "m{n} {n} ann | unrelated, can I get a new mouse?\n"
+  }
+
+  expect places(script + "z 12 ann | the license is for Ben").ends_with(" 11 12 1")
+}
+
+test "a helper's message finds their ticket after many others" {
+  var script = "a 0 ann | VPN won't connect\nb 1 mei >a | on it\nc 1 ann >a | ok\n"
+  for n in 0..20 { script += "m{n} 2 user{n} | my laptop won't boot\n" }
+  expect places(script + "z 3 mei | restart it").ends_with(" 21 1")
+}
