@@ -86,3 +86,43 @@ test "the example prints what README.md shows" with scenarios {
     expect readme.contains("prints this:\n\n{indented.join("\n")}\n\nGive")
   })
 }
+
+test "the JSON has the fields that README.md gives, under those names" with scenarios {
+  input = [
+    `{"id":"c","time":"2024-03-04T09:02:00Z","author":"ann","text":"still jammed","reply_to":"a"}`,
+    `{"id":"a","time":"2024-03-04T09:00:00Z","author":"ann","text":"printer 12 is jammed","x":1}`,
+    `{"id":"b","time":"2024-03-04T09:01:00Z","author":"raj","text":"ok","mentions":["ann"],`
+      + `"reactions":[{"emoji":"check","by":["raj"]}]}`,
+    " \t",
+    `{"id":"d","time":"2024-03-04T09:30:00Z","author":"eve","text":"same here"}`,
+  ]
+  expected = `{"staff":["raj"],"tickets":[{"number":1,"title":"printer 12 is jammed",`
+    + `"requester":"ann","helper":"raj","outcome":"reopened",`
+    + `"resolution":{"message":"b","evidence":"check_mark","canceled_by":"c"},`
+    + `"opened_at":"2024-03-04T09:00:00Z","devices":["PRN-12"],"topics":["printing"],"comments":[`
+    + `{"id":"a","time":"2024-03-04T09:00:00Z","author":"ann","text":"printer 12 is jammed",`
+    + `"mentions":[],"reactions":[]},`
+    + `{"id":"b","time":"2024-03-04T09:01:00Z","author":"raj","text":"ok","mentions":["ann"],`
+    + `"reactions":[{"emoji":"check","by":["raj"]}]},`
+    + `{"id":"c","time":"2024-03-04T09:02:00Z","author":"ann","text":"still jammed",`
+    + `"mentions":[],"reactions":[],"reply_to":"a"}]}],`
+    + `"leftovers":[{"id":"d","time":"2024-03-04T09:30:00Z","author":"eve","text":"same here",`
+    + `"mentions":[],"reactions":[]}],"review":[`
+    + `{"message":"c","author":"ann","text":"still jammed","ticket":1,`
+    + `"reason":"unclear_reopening","alternatives":[]},`
+    + `{"message":"d","author":"eve","text":"same here","reason":"close_call",`
+    + `"alternatives":[{"ticket":1}]}]}`
+  with_tool(() => {
+    expect run_command("--staff raj", input: input.join("\n")).stdout
+      == json.pretty(expected) + "\n"
+  })
+}
+
+test "messages with the same time are written in the order of their lines" with scenarios {
+  ids = List.filled_by(100, n => "{n * 37 % 100}")
+  input = ids.map(id => hello.replace(`"1"`, json.quote(id))).join("\n")
+  with_tool(() => {
+    report = json.decode<Report>(run_command("", input: input).stdout)
+    expect report.leftovers.map(message => message.id) == ids
+  })
+}
