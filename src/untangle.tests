@@ -128,12 +128,12 @@ test "a complaint with chatter in it also joins for seven days" {
 }
 
 test "a follow-up is weighed against its author's last twelve tickets" {
-  var script = "a 0 ann | can I get a license?\n"
+  var script = "a 0 ann | can I get a standing desk?\n"
   for n in 0..11 {
     script += "m{n} {n} ann | unrelated, can I get a new mouse?\n"
   }
 
-  expect places(script + "z 12 ann | the license is for Ben").ends_with(" 11 12 1")
+  expect places(script + "z 12 ann | the standing desk is for Ben").ends_with(" 11 12 1")
 }
 
 test "a helper's message finds their ticket after many others" {
