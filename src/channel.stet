@@ -76,16 +76,6 @@ pub fn Channel.new(take messages: List<Message>) -> Channel {
   claim if succeeds { is_in_order_said(result.messages, old messages) }
 
   messages.sort_by(message => message.time)
-  prove every j in 0..messages.size {
-    every i in 0..j {
-      if messages[i].time == messages[j].time {
-        appears_before(old messages, messages[i], messages[j])
-      }
-    }
-  } by {
-    tied_items_kept_order(messages, old messages, i, j, (a, b) => a.time < b.time)
-  }
-
   positions = positions_by_id(messages)
   threads = find_threads(messages, positions)
   Channel { messages, threads, positions }

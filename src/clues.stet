@@ -73,14 +73,7 @@ fn who_checked(message: Message) -> List<Person> {
   }
 
   var people = List<Person>()
-  for at, reaction in message.reactions {
-    invariant every who in people { is_checked_by(message, who) }
-    invariant every done in message.reactions[..at] {
-      if is_check_mark(done.emoji) {
-        every name in done.by { people.has(person(name)) }
-      }
-    }
-
+  for reaction in message.reactions {
     if is_check_mark(reaction.emoji) { people += reaction.by.map(name => person(name)) }
   }
 
@@ -110,11 +103,7 @@ pub fn find_clues(messages: [Message], people: Map<Person, Text>) -> List<Clues>
   claim are_clues_of(result, messages)
 
   var clues = List<Clues>()
-  for at, message in messages {
-    invariant are_clues_of(clues, messages[..at])
-
-    clues.push(Clues.of(message, people))
-  }
+  for message in messages { clues.push(Clues.of(message, people)) }
 
   clues
 }

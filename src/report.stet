@@ -169,7 +169,6 @@ fn make_tickets(
 
   var tickets = List<Ticket>(), doubts = List<Doubt>()
   for index, pile in piles {
-    invariant tickets.size == index
     invariant every ticket in tickets {
       if ticket.outcome is :solved { ticket.has_grounds(roster.staff_names) }
     }
@@ -179,12 +178,6 @@ fn make_tickets(
     }
 
     invariant every ticket in tickets { ticket.overlooks_nothing(roster.staff_names) }
-
-    invariant every ticket in tickets { ticket.has_real_helper(roster.staff_names) }
-    invariant every ticket in tickets { doubts_buried_trouble(doubts, ticket, messages, roster) }
-    invariant every done, ticket in tickets {
-      is_excerpt_for(ticket.comments, messages, assignment.places, done)
-    }
 
     request = pile.find(assignment.requests[index]) else panic("a request is in its own ticket")
     comments = pick(messages, pile)

@@ -92,18 +92,13 @@ pub fn make_ticket(
     comments,
   }
 
-  prove ticket.is_request(request)
-  prove every who: Person {
-    ticket.is_helping(who, roster.staff_names) == parties.is_helping(who)
-  }
-
+  // The rest of the proof shows that `parties` finds just the evidence that `ticket.shows`
+  // describes.
   spec staff = roster.staff_names
+  prove ticket.is_request(request)
+  prove every who: Person { ticket.is_helping(who, staff) == parties.is_helping(who) }
   prove every at in request..comments.size {
-    every who in clues[at].checked_by {
-      if who == requester or parties.is_helping(who) {
-        ticket.shows(:check_mark, at, request, staff)
-      }
-    }
+    every who in clues[at].checked_by { is_checked_by(comments[at], who) }
   } by {
     prove clues[at].are_of(comments[at])
   }
@@ -124,8 +119,13 @@ pub fn make_ticket(
 
   if verdict is :solved(found) | :reopened(found, _) {
     spec at = request + found.at
-    prove ticket.shows(found.evidence, at, request, staff) by { cases found.evidence }
-    prove every later in at + 1..comments.size { not ticket.has_evidence(later, request, staff) }
+    prove every who in clues[at].checked_by {
+      if who == requester or parties.is_helping(who) {
+        ticket.shows(:check_mark, at, request, staff)
+      }
+    }
+
+    prove ticket.shows(found.evidence, at, request, staff)
     prove if verdict is :solved(_) {
       every later in at + 1..comments.size { not ticket.is_complaint(comments[later]) }
     }
