@@ -1,5 +1,5 @@
-// The terms for claims about a ticket. They only use what the report shows, and never the code that
-// decides an outcome, so that a slip there can't change them too.
+// The terms for claims about a ticket. They use what the report shows and how each message is read,
+// but never outcome.stet's rules, so that a slip there can't change them too.
 part of ticket
 
 // It names a comment that shows it's solved, and the requester doesn't complain in a later one.
