@@ -2,9 +2,11 @@
 // so unlike the claims, this doesn't rely on the program's own reading of it.
 import json
 import ./channel { Channel, Message, Reaction }
+import ./clues { find_clues, find_people }
 import ./report { Report }
 import ./samples { message }
 import ./ticket { Outcome }
+import ./untangle { untangle }
 
 table Line | text: Str                        | is_complaint: Bool | is_good_news: Bool {
   request  | "VPN won't connect"              | true               | false
@@ -258,5 +260,109 @@ test "someone else's trouble never joins a ticket that would have come out solve
   for time in [Time.soon, :next_day] {
     after = results(history + [message("last", time.minute, "cat", opener.text + trouble.text)])
     if before[0].1 is :solved { expect after[0] == before[0] }
+  }
+}
+
+// Many of these are answers with a word of trouble in them.
+table Remark | text: Str {
+  printer    | "PRN-12 is jammed"
+  vpn        | "VPN won't connect"
+  unknown    | "the standing desk just blinks"
+  tip        | "@ann try opening tray 2, it's often jammed there"
+  question   | "@ann what does the error say?"
+  diagnosis  | "@bob sounds like the update failed, try reinstalling"
+  advice     | "@bob try a restart"
+  same_fault | "PRN-12 is jammed for me too"
+  me_too     | "same here"
+  done       | "done"
+  works      | "works now"
+  relapse    | "spoke too soon"
+  chatter    | "lunch?"
+}
+
+// None of these is over four hours.
+table Pause  | minutes: Int {
+  instant    | 0
+  brief      | 2
+  long       | 130
+  four_hours | 240
+}
+
+fn with_reaction(plain: Message, emoji: Str, who: Member) -> Message {
+  Message { ..plain, reactions: plain.reactions + [Reaction { emoji, by: [who.name] }] }
+}
+
+// Returns who the staff are, and the ids of each ticket's comments and of the close calls.
+fn placing(messages: [Message], staff: [Text]) -> (List<Text>, List<List<Text>>, List<Text>) {
+  report = Report.of(Channel(messages), staff)
+  (
+    report.staff,
+    report.tickets.map(ticket => ticket.comments.map(comment => comment.id)),
+    report.review.filter(item => item.reason is :close_call).map(item => item.message),
+  )
+}
+
+fn request_ids(messages: [Message], staff: [Text]) -> List<Text> {
+  channel = Channel(messages)
+  clues = find_clues(channel.messages, find_people(channel.messages))
+  untangle(channel, clues, Set.of(staff)).requests.map(at => channel.messages[at].id)
+}
+
+// Its pause is counted from the start of the channel.
+type Talk { remark: Remark, author: Member, pause: Pause, parent: Parent?, reactor: Member }
+
+test "within four hours, check marks on requests place messages as other reactions do" (
+  talk: List<Talk>,
+  names_staff: Bool,
+) {
+  var plain = List<Message>()
+  for at, each in talk {
+    parent = each.parent.map(id => "{id}")
+    next = message("{at}", each.pause.minutes, each.author.name, each.remark.text, parent)
+    plain.push(with_reaction(next, "eyes", each.reactor))
+  }
+
+  staff: List<Text> = if names_staff { ["raj", "mei"] } else { [] }
+  expected = placing(plain, staff)
+
+  // The pass that guesses the staff has its own requests, and a mark on any other message counts.
+  first_requests = request_ids(plain, staff)
+  requests = request_ids(plain, expected.0).filter(id => first_requests.has(id))
+  var marked = copy plain
+  for edit each in marked {
+    if requests.has(each.id) { each.reactions[0].emoji = "✅" }
+  }
+
+  expect placing(marked, staff) == expected
+}
+
+// Its pause is counted from the message before it.
+type Reply { remark: Remark, author: Member, pause: Pause, checked_by: Member? }
+
+test "a check mark on a request counts just when the ticket has been silent for over four hours" (
+  marker: Member,
+  replies: List<Reply>,
+  names_staff: Bool,
+) {
+  request = message("request", 0, "ann", Remark.printer.text)
+  next = message("next", 0, "ann", "", "request")
+  var rest = List<Message>(), minute = 0
+  for at, reply in replies {
+    minute += reply.pause.minutes
+    comment = message("{at}", minute, reply.author.name, reply.remark.text, "request")
+    rest.push(
+      if reply.checked_by is some(who) { with_reaction(comment, "✅", who) } else { comment }
+    )
+  }
+
+  staff: List<Text> = if names_staff { ["raj", "mei"] } else { [] }
+  for silence in [2, 240, 241] {
+    // A mark that counts does just what one on the next message would.
+    emoji = if silence > 240 { "✅" } else { "eyes" }
+    for remark in [Remark.tip, :same_fault] {
+      later = rest + [message("last", minute + silence, "cat", remark.text)]
+      expect placing([with_reaction(request, "✅", marker), next] + later, staff)
+        == placing([request, with_reaction(next, emoji, marker)] + later, staff)
+    }
   }
 }
