@@ -3,7 +3,6 @@
 ## Open questions about the spec
 - **Is the "coffee" in "the coffee machine is broken again" a word of chatter?** We say no, since it's what is broken, so that message doesn't reopen its author's VPN ticket. To have it do so, remove the `amenity` cue.
 - **Should the staff's own "PRN-12 is jammed again" be kept out of a solved ticket, or listed for review?** We say neither, since it reads the same as their account of the fault, "PRN-12 was jammed". So it can join that ticket unlisted.
-- **Is a ticket with a check mark on its request still open to others while it's being worked on?** We say no, since a reaction counts as coming right after its message. So a colleague's "can't print to PRN-12" then opens its own ticket, even if the mark was really added later.
 
 ## Rules that must always hold
 1. No message is lost or doubled. Each is in exactly one ticket or in the leftovers, with its author and text untouched.
@@ -13,6 +12,7 @@
 5. If the requester complains after a resolution, that resolution no longer counts.
 6. A close call is never passed off as certain. It's listed for review.
 7. A colleague's trouble never lies unnoticed after the resolution of someone else's solved ticket. It goes elsewhere, or it's listed for review.
+8. While a conversation has no silence of over four hours, a check mark on its request places messages just as any other reaction would.
 
 ## Other rules that a user would notice
 - The input is JSON Lines and the output is JSON or text, as README.md describes. They're no product's own formats, so each end needs a small converter.
@@ -24,7 +24,7 @@
 - A thread is placed as a whole. So a request that replies to chatter takes that chatter into its ticket, and a new request inside a ticket's thread stays in that ticket.
 - Reply links may point forward or form a loop. Replies to the same missing parent stay together, and are listed for review.
 - Someone else's trouble joins an open ticket if they say "same here" or name the same device. Their complaint never cancels the requester's resolution.
-- Someone else's trouble doesn't join a ticket that looks solved, unless it's an explicit reply or it's from the staff. A ticket looks solved from a check mark, good news or a helper's "done" until the requester next complains. Those of a colleague count only while none of the staff has answered. A bare "same here" may still join after a check mark or a colleague's word, or from someone who's already in the ticket.
+- Someone else's trouble doesn't join a ticket that looks solved, unless it's an explicit reply or it's from the staff. A ticket looks solved from a check mark, good news or a helper's "done" until the requester next complains. A check mark on the request itself counts only for a message that comes over four hours after the ticket's latest one, whoever left it. Those of a colleague count only while none of the staff has answered. A bare "same here" may still join after a check mark or a colleague's word, or from someone who's already in the ticket.
 - If someone else's trouble does come after the resolution of a solved ticket, as an explicit reply may, the ticket stays solved and that message is listed for review. The staff's isn't listed.
 - If someone with a ticket from the last seven days reports trouble, it's placed as if its words of chatter ("heads up", "FYI", "lunch", a greeting) weren't there. A word that may be the subject stays, unless the message names a device or an IT topic. That's "coffee machine", and a word like "cake" if nothing is said to be broken and no phrase like "happened again" comes before it, as in "is there still cake?".
 - A close call is a message whose second-best place scores within five points of its best. A leftover is no longer in doubt once a later message takes it into a ticket.
@@ -36,5 +36,5 @@
 - A person working isn't good news: "I'm", "I am", "we're" or "we are" before "working", even with one word between, as in "I'm still working". Apostrophes are ignored, so "they were working fine" isn't either. "It's working now" is.
 - What follows "need" or "needs" in the same clause is a wish, and isn't good news. So "I need this error fixed" is a complaint, and "No need, it works now" is good news.
 - A message of the requester's that has both good news and a complaint is a complaint.
-- A reaction has no time, so it counts as coming right after its message. A complaint further down cancels a check mark, and that's listed for review.
+- A reaction has no time, so for the outcome it counts as coming right after its message. A complaint further down cancels a check mark, and that's listed for review.
 - A ticket's title is its request, on one line and cut to 80 columns.

@@ -9,6 +9,14 @@ pub const points_to_join = 35
 // After this much silence, only an explicit reply can join a conversation.
 const follow_up_limit = 24h * 7
 
+// A check mark on a request is often added once the work is done, and a reaction has no time. So it
+// only makes the conversation look solved after more than this much silence.
+const marked_request_limit = 4h
+
+// Since the requester last complained: whether they or the staff have left a check mark, and
+// whether a colleague has left one or said that it's fixed.
+type SignsOfFix { is_checked: Bool = false, is_fixed_by_colleague: Bool = false }
+
 pub type Conversation {
   pub readonly request: Size,  // the position of the message that asked for help
   requester: Person,
@@ -21,10 +29,8 @@ pub type Conversation {
   expects_answer: Bool = false,  // whether the last message calls for one
   // This is only a clue. The ticket's outcome is decided once all of its messages are known.
   seems_over: Bool = false,
-  // Since the requester last complained: whether they or the staff have left a check mark, and
-  // whether a colleague has left one or said that it's fixed.
-  is_checked: Bool = false,
-  is_fixed_by_colleague: Bool = false,
+  signs_on_request: SignsOfFix = SignsOfFix {},
+  later_signs: SignsOfFix = SignsOfFix {},
   has_staff_answer: Bool = false,
 }
 
@@ -43,7 +49,7 @@ pub fn Conversation.add(edit self, clues: Clues, time: Moment, staff: Set<Person
     if staff.has(clues.author) and (confirms or intent.completes) { @seems_over = true }
   }
 
-  @note_signs_of_fix(clues, staff)
+  @note_signs_of_fix(clues, is_request, staff)
   @speakers.add(clues.author)
   @watchers.extend(clues.addressed)
   @watchers.extend(clues.reacted)
@@ -58,38 +64,45 @@ pub fn Conversation.add(edit self, clues: Clues, time: Moment, staff: Set<Person
   @last_active = time
 }
 
-fn Conversation.note_signs_of_fix(edit self, clues: Clues, staff: Set<Person>) {
+fn Conversation.note_signs_of_fix(edit self, clues: Clues, is_request: Bool, staff: Set<Person>) {
   intent = clues.intent
   if clues.author == @requester {
     if intent.complains() {
-      @is_checked = false
-      @is_fixed_by_colleague = false
+      @signs_on_request = SignsOfFix {}
+      @later_signs = SignsOfFix {}
     }
   } else if staff.has(clues.author) {
     @has_staff_answer = true
   } else if (intent.confirms or intent.completes) and intent.is_final() {
-    @is_fixed_by_colleague = true
+    @later_signs.is_fixed_by_colleague = true
   }
 
+  edit signs = if is_request { @signs_on_request } else { @later_signs }
   for name in clues.checked_by {
     if name == @requester or staff.has(name) {
-      @is_checked = true
+      signs.is_checked = true
     } else {
-      @is_fixed_by_colleague = true
+      signs.is_fixed_by_colleague = true
     }
   }
 }
 
 // Until one of the staff answers, any colleague may turn out to be the helper.
-fn Conversation.may_be_solved(self) -> Bool {
-  @seems_over or @is_checked or (@is_fixed_by_colleague and not @has_staff_answer)
+fn Conversation.trusts(self, signs: SignsOfFix) -> Bool {
+  signs.is_checked or (signs.is_fixed_by_colleague and not @has_staff_answer)
+}
+
+fn Conversation.may_be_solved(self, time: Moment) -> Bool {
+  @seems_over
+    or @trusts(@later_signs)
+    or (@trusts(@signs_on_request) and time - @last_active > marked_request_limit)
 }
 
 // Someone else's trouble mustn't be buried in a ticket that's already solved. This isn't left to
 // the points, since enough other clues can outweigh any number of them.
-fn Conversation.turns_away(self, clues: Clues, staff: Set<Person>) -> Bool {
+fn Conversation.turns_away(self, clues: Clues, time: Moment, staff: Set<Person>) -> Bool {
   if clues.author == @requester or staff.has(clues.author) { return false }
-  if names_trouble(clues) { return @may_be_solved() }
+  if names_trouble(clues) { return @may_be_solved(time) }
 
   // A bare "me too" may echo the good news, or have been written before a check mark was added.
   clues.intent.is_me_too and @seems_over and not @speakers.has(clues.author)
@@ -110,7 +123,7 @@ pub fn Conversation.takes_follow_up(self, author: Person, time: Moment) -> Bool 
 // Returns the points that speak for the message being part of this conversation, less those that
 // speak against it, or none if the conversation is too old or turns it away.
 pub fn Conversation.fit(self, clues: Clues, time: Moment, staff: Set<Person>) -> Int? {
-  if @turns_away(clues, staff) { return none }
+  if @turns_away(clues, time, staff) { return none }
 
   timing = try points_for_silence(time - @last_active)
   is_staff = staff.has(clues.author)
