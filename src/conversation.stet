@@ -25,6 +25,8 @@ pub type Conversation {
   subject: Subject = Subject.empty(),
   last_speaker: Person,
   last_active: Moment,
+  // This is later than last_active if the request had replies while it was still a leftover.
+  latest_message: Moment,
   is_answered: Bool = false,
   expects_answer: Bool = false,  // whether the last message calls for one
   // This is only a clue. The ticket's outcome is decided once all of its messages are known.
@@ -34,8 +36,19 @@ pub type Conversation {
   has_staff_answer: Bool = false,
 }
 
-pub fn Conversation.new(request: Size, requester: Person, time: Moment) -> Conversation {
-  Conversation { request, requester, last_speaker: requester, last_active: time }
+pub fn Conversation.new(
+  request: Size,
+  requester: Person,
+  time: Moment,
+  last_reply: Moment?,
+) -> Conversation {
+  Conversation {
+    request,
+    requester,
+    last_speaker: requester,
+    last_active: time,
+    latest_message: last_reply else time,
+  }
 }
 
 pub fn Conversation.add(edit self, clues: Clues, time: Moment, staff: Set<Person>) {
@@ -62,6 +75,7 @@ pub fn Conversation.add(edit self, clues: Clues, time: Moment, staff: Set<Person
 
   @last_speaker = clues.author
   @last_active = time
+  @latest_message = max(@latest_message, time)
 }
 
 fn Conversation.note_signs_of_fix(edit self, clues: Clues, is_request: Bool, staff: Set<Person>) {
@@ -95,7 +109,7 @@ fn Conversation.trusts(self, signs: SignsOfFix) -> Bool {
 fn Conversation.may_be_solved(self, time: Moment) -> Bool {
   @seems_over
     or @trusts(@later_signs)
-    or (@trusts(@signs_on_request) and time - @last_active > marked_request_limit)
+    or (@trusts(@signs_on_request) and time - @latest_message > marked_request_limit)
 }
 
 // Someone else's trouble mustn't be buried in a ticket that's already solved. This isn't left to

@@ -496,3 +496,15 @@ test "a check mark on a later message, or good news, turns it away at once" {
     """
   expect endings(good_news) == ["a b c: solved, requester_confirmed at c", "d: unanswered"]
 }
+
+// Raj's message makes Ann's a request, but doesn't join it.
+test "a reply from before a leftover became a request also breaks its silence" {
+  start = """
+    a 0 ann +check:raj | the standing desk just blinks
+    b 200 bob >a | good morning
+    c 230 raj | unrelated, @ann can you send me your form?
+    """
+  trouble = "cat | @ann same problem, the standing desk is stuck"
+  expect endings("{start}\nd 440 {trouble}")[0] == "a b d: solved, check_mark at a"
+  expect endings("{start}\nd 441 {trouble}")[0] == "a b: solved, check_mark at a"
+}

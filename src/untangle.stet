@@ -59,6 +59,7 @@ type Untangler {
   staff: read Set<Person>,
   conversations: List<Conversation> = [],  // one for each ticket
   ticket_of_thread: Map<Size, Size> = Map(),
+  last_reply_in_thread: Map<Size, Moment> = Map(),
   shortlist: Shortlist = Shortlist.new(),
   // For each person, their last leftover that could be a request, unless they've been heard since.
   last_unheard: Map<Person, Size> = Map(),
@@ -101,6 +102,7 @@ fn Untangler.place(edit self, at: Size) {
 
   @note_context(at)
   thread = @channel.threads[at]
+  if thread != at { @last_reply_in_thread[thread] = @time_of(at) }
   if @ticket_of_thread.get(thread) is some(ticket) {
     @add(at, ticket)
     @weighings = proof_only(@weighings + [none])
@@ -214,7 +216,8 @@ fn Untangler.candidates(self, clues: Clues, time: Moment, otherwise: Place) -> L
 
 fn Untangler.open(edit self, request: Size) {
   ticket = @conversations.size
-  @conversations.push(Conversation(request, @clues[request].author, @time_of(request)))
+  last_reply = @last_reply_in_thread.get(@channel.threads[request])
+  @conversations.push(Conversation(request, @clues[request].author, @time_of(request), last_reply))
   @shortlist.note_request(ticket, @clues[request].author)
   @add(request, ticket)
 }
