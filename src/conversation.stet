@@ -92,12 +92,9 @@ fn Conversation.note_signs_of_fix(edit self, clues: Clues, is_request: Bool, sta
   }
 
   edit signs = if is_request { @signs_on_request } else { @later_signs }
-  for name in clues.checked_by {
-    if name == @requester or staff.has(name) {
-      signs.is_checked = true
-    } else {
-      signs.is_fixed_by_colleague = true
-    }
+  if clues.checked_by.any(name => name == @requester or staff.has(name)) { signs.is_checked = true }
+  if clues.checked_by.any(name => name != @requester and not staff.has(name)) {
+    signs.is_fixed_by_colleague = true
   }
 }
 
@@ -234,4 +231,32 @@ fn is_follow_up(intent: Intent) -> Bool {
   if intent.refers_back and (intent.reports_trouble or intent.recurs) { return true }
   if intent.is_social { return false }
   intent.confirms or intent.recurs or (intent.reports_trouble and intent.may_complain)
+}
+
+// Only for its claim: whatever was said since the request, a message that comes within four hours
+// of the last comment gets the same points whether or not the request's reactions are check marks.
+pub fn fits_same_without_marks(
+  request: Clues,
+  opened_at: Moment,
+  comments: [(Clues, Moment)],
+  next: Clues,
+  time: Moment,
+  staff: Set<Person>,
+) -> Bool {
+  claim result
+
+  var marked = Conversation(0, request.author, opened_at, none), last = opened_at
+  var plain = copy marked
+  marked.add(request, opened_at, staff)
+  plain.add(Clues { ..request, checked_by: [] }, opened_at, staff)
+  for (comment, sent_at) in comments {
+    invariant identical(plain, Conversation { ..marked, signs_on_request: SignsOfFix {} })
+    invariant not marked.speakers.is_empty() and marked.latest_message >= last
+
+    marked.add(comment, sent_at, staff)
+    plain.add(comment, sent_at, staff)
+    last = sent_at
+  }
+
+  time - last > 4h or marked.fit(next, time, staff) == plain.fit(next, time, staff)
 }
