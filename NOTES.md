@@ -1,8 +1,7 @@
 # Notes
 
 ## Open questions about the spec
-- **Is the "coffee" in "the coffee machine is broken again" a word of chatter?** We say no, since it's what is broken, so that message doesn't reopen its author's VPN ticket. To have it do so, remove the `amenity` cue.
-- **Should the staff's own "PRN-12 is jammed again" be kept out of a solved ticket, or listed for review?** We say neither, since it reads the same as their account of the fault, "PRN-12 was jammed". So it can join that ticket unlisted.
+None.
 
 ## Rules that must always hold
 1. No message is lost or doubled. Each is in exactly one ticket or in the leftovers, with its author and text untouched.
@@ -25,8 +24,9 @@
 - Reply links may point forward or form a loop. Replies to the same missing parent stay together, and are listed for review.
 - Someone else's trouble joins an open ticket if they say "same here" or name the same device. Their complaint never cancels the requester's resolution.
 - Someone else's trouble doesn't join a ticket that looks solved, unless it's an explicit reply or it's from the staff. A ticket looks solved from a check mark, good news or a helper's "done" until the requester next complains. A check mark on the request itself counts only for a message that comes over four hours after the ticket's latest one, whoever left it. Those of a colleague count only while none of the staff has answered. A bare "same here" may still join after a check mark or a colleague's word, or from someone who's already in the ticket.
-- If someone else's trouble does come after the resolution of a solved ticket, as an explicit reply may, the ticket stays solved and that message is listed for review. The staff's isn't listed.
-- If someone with a ticket from the last seven days reports trouble, it's placed as if its words of chatter ("heads up", "FYI", "lunch", a greeting) weren't there. A word that may be the subject stays, unless the message names a device or an IT topic. That's "coffee machine", and a word like "cake" if nothing is said to be broken and no phrase like "happened again" comes before it, as in "is there still cake?".
+- A ticket's silence is measured as each message is placed, so a leftover that's only taken into the ticket later doesn't break it. The staff are guessed from a first pass with no staff, where a mark is on a request if that pass takes its message for one.
+- If someone else's trouble does come after the resolution of a solved ticket, as an explicit reply may, the ticket stays solved and that message is listed for review. The staff's isn't listed, since it reads like their account of the fault. So their own "PRN-12 is jammed again" may join a solved ticket unlisted.
+- If someone with a ticket from the last seven days reports trouble, it's placed as if its words of chatter ("heads up", "FYI", "lunch", a greeting) weren't there. A word that may be the subject stays, unless the message names a device or an IT topic. That's "coffee machine", and a word like "cake" if nothing is said to be broken and no phrase like "happened again" comes before it, as in "is there still cake?". So "the coffee machine is broken again" doesn't reopen its author's VPN ticket.
 - A close call is a message whose second-best place scores within five points of its best. A leftover is no longer in doubt once a later message takes it into a ticket.
 - A leftover that could be a request becomes a ticket if the help desk replies to it, or names its author within four hours and before they've written in a ticket. That's listed for review. Chatter, good news and the staff's own messages don't.
 - Without `--staff`, the staff are those who answered in two or more of other people's tickets, more than twice as often as they asked, and about a twentieth as often as the busiest helper or more.

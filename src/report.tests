@@ -407,6 +407,11 @@ test "a solved ticket still takes the staff's account of it, and an echo of its 
     == "a b c: solved, requester_confirmed at c"
 }
 
+test "the staff's own trouble may join a solved ticket unlisted" {
+  script = "a 0 bob | PRN-12 is jammed\nb 2 raj >a | fixed\nc 60 raj | PRN-12 is jammed again"
+  expect endings(script) == ["a b c: solved, helper_confirmed at b"]
+}
+
 test "a \"me too\" that says more is turned away, even from someone in the ticket" {
   start = "a 0 bob | PRN-12 is jammed\nb 1 cat | same here\nc 5 bob | works now\n"
   expect endings(start + "d 6 cat | mine too, {each("it's back", "it's broken")}")[0]
@@ -449,7 +454,7 @@ test "a check mark on a request doesn't turn a colleague's answer into a ticket"
   expect Report.of(chat(script), ["raj"]).tickets[0].helper == "cat"
 }
 
-test "nor the help desk's, while the staff are being guessed" {
+test "nor the help desk's answers, while the staff are being guessed" {
   script = """
     a 0 ann +white_check_mark:sam | VPN won't connect
     b 2 sam | @ann what does the error say?
