@@ -23,7 +23,7 @@
 - A thread is placed as a whole. So a request that replies to chatter takes that chatter into its ticket, and a new request inside a ticket's thread stays in that ticket.
 - Reply links may point forward or form a loop. Replies to the same missing parent stay together, and are listed for review.
 - Someone else's trouble joins an open ticket if they say "same here" or name the same device. Their complaint never cancels the requester's resolution.
-- Someone else's trouble doesn't join a ticket that looks solved, unless it's an explicit reply or it's from the staff. A ticket looks solved from a check mark, good news or a helper's "done" until the requester next complains. A check mark on the request itself counts only for a message that comes over four hours after the ticket's latest one, whoever left it. Those of a colleague count only while none of the staff has answered. A bare "same here" may still join after a check mark or a colleague's word, or from someone who's already in the ticket.
+- Someone else's trouble doesn't join a ticket that looks solved, unless it's an explicit reply or it's from the staff. A ticket looks solved from a check mark, good news or a helper's "done" until the requester next complains. Those of a colleague count only while none of the staff has answered. A check mark on the request itself, whoever left it, counts only for a message that comes over four hours after the ticket's latest one. A bare "same here" may still join after a check mark or a colleague's word, or from someone who's already in the ticket.
 - A ticket's silence is measured as each message is placed, so a leftover that's only taken into the ticket later doesn't break it.
 - If someone else's trouble does come after the resolution of a solved ticket, as an explicit reply may, the ticket stays solved and that message is listed for review. The staff's isn't listed, since it reads like their account of the fault. So their own "PRN-12 is jammed again" may join a solved ticket unlisted.
 - If someone with a ticket from the last seven days reports trouble, it's placed as if its words of chatter ("heads up", "FYI", "lunch", a greeting) weren't there. A word that may be the subject stays, unless the message names a device or an IT topic. That's "coffee machine", and a word like "cake" if nothing is said to be broken and no phrase like "happened again" comes before it, as in "is there still cake?". So "the coffee machine is broken again" doesn't reopen its author's VPN ticket.
