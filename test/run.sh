@@ -18,3 +18,12 @@ code=0
 "$PROGRAM" in --out link || code=$?
 test "$code" = 2
 grep -qF '"id":"3"' in
+
+# So is the file that standard input comes from, but any other may be replaced.
+code=0
+"$PROGRAM" --out in < in || code=$?
+test "$code" = 2
+grep -qF '"id":"3"' in
+echo old > other
+"$PROGRAM" --out other < in
+cmp other saved
