@@ -18,7 +18,7 @@
 - A helper's word solves a ticket, and the ticket says whose word it was. A bare "thanks" doesn't.
 - Follow-ups join for seven days. A later complaint opens a new ticket and leaves the old one solved, unless it's an explicit reply. A follow-up is always weighed against its author's last twelve tickets, and may miss an older one.
 - Messages are ordered by time, and those with the same time by their order in the input.
-- One bad line, or an id that's used twice, stops the run before anything is written. `--out` is replaced whole or not at all, and is refused if it's the named input.
+- One bad line, or an id that's used twice, stops the run before anything is written. `--out` is replaced whole or not at all, and is refused if it's the input, whether that's named or given as `< file`. A pipe doesn't show which file it comes from.
 - Names are compared without regard to case or a leading @.
 - A thread is placed as a whole. So a request that replies to chatter takes that chatter into its ticket, and a new request inside a ticket's thread stays in that ticket.
 - Reply links may point forward or form a loop. Replies to the same missing parent stay together, and are listed for review.

@@ -32,9 +32,28 @@ table exit_code(failure: Failure) -> u8 {
   :write_failed(_)  => 3
 }
 
-fn read_channel(file: Path?) -> Channel {
+// Refuses an input that the output would replace, whether it's named or given as `< file`.
+fn open_input(file: Path?, out: Path?) -> io.Reader {
+  if file is some(path) {
+    if out is some(written) and io.is_same_file(path, written) { refuse_to_overwrite() }
+    return io.reader(path)
+  }
+
+  redirected = io.open_stdin() else return io.stdin()
+  if out is some(written) and io.stat(written) is some(replaced) {
+    if replaced.is_same_file(redirected.stat()) { refuse_to_overwrite() }
+  }
+
+  redirected.into_reader()
+}
+
+fn refuse_to_overwrite() {
+  fail Failure.unusable_file("--out would overwrite the input")
+}
+
+fn read_channel(take input: io.Reader) -> Channel {
   var messages = List<Message>(), line_number = 0
-  io.reader_or_stdin(file).each_line(line => {
+  input.each_line(line => {
     line_number += 1
     if not line.trim().is_empty() { messages.push(json.decode<Message>(line)) }
   }) catch e {
@@ -56,17 +75,6 @@ fn render(report: Report, format: Format) -> Text {
   }
 }
 
-fn refuse_to_overwrite(input: cli.File?, output: cli.File?) {
-  (some(source), some(written)) = (input, output) else return
-  is_same = io.is_same_file(source.path(), written.path()) catch e {
-    fail Failure.unusable_file("{e}")
-  }
-
-  if is_same {
-    fail Failure.unusable_file("--out would overwrite the input")
-  }
-}
-
 // It's only a warning, since someone may have been away for all of this part of the history.
 fn warn_of_unknown_staff(named: [Text], report: Report) {
   for name in named {
@@ -77,8 +85,11 @@ fn warn_of_unknown_staff(named: [Text], report: Report) {
 }
 
 fn run(options: Options) {
-  refuse_to_overwrite(options.file, options.out)
-  report = Report.of(read_channel(options.file?.path()), options.staff)
+  input = open_input(options.file?.path(), options.out?.path()) catch io.Error(problem) {
+    fail Failure.unusable_file("{problem}")
+  }
+
+  report = Report.of(read_channel(input), options.staff)
   io.save_or_print(options.out?.path(), add => add(render(report, options.format))) catch e {
     fail Failure.write_failed("can't write the tickets: {e}")
   }
