@@ -513,3 +513,17 @@ test "a reply from before a leftover became a request also breaks its silence" {
   expect endings("{start}\nd 440 {trouble}")[0] == "a b d: solved, check_mark at a"
   expect endings("{start}\nd 441 {trouble}")[0] == "a b: solved, check_mark at a"
 }
+
+const vpn_advice = "a 0 ann | VPN won't connect\nb 2 raj >a | try the new client\n"
+
+test "a helper who closes a ticket because nobody wrote back doesn't solve it" {
+  closing = each(
+    "Ann hasn't replied, marking resolved",
+    "never heard back, marking resolved",
+    "no activity for 7 days, marking resolved",
+    "marking resolved due to lack of response",
+    "Ann went quiet, marking resolved",
+  )
+  expect endings(vpn_advice + "c 9000 raj >a | {closing}")
+    == ["a b c: answered", "c: possibly_solved"]
+}
