@@ -1,0 +1,45 @@
+// Builds sentences of a whole kind from their parts, and checks what they do to a ticket. The parts
+// are everyday English, written here by hand and not taken from phrases.stet.
+import ./report { Report }
+import ./samples { chat }
+import ./ticket { Outcome }
+
+const asked = "a 0 ann | VPN won't connect\nb 2 raj >a | try the new client\n"
+
+// Returns how Ann's ticket ends if the author adds this comment.
+fn outcome_after(author: Str, text: Str) -> Outcome {
+  Report.of(chat("{asked}c 10 {author} >a | {text}"), ["raj"]).tickets[0].outcome
+}
+
+fn silences() -> List<Text> {
+  var silences: List<Text> = ["heard nothing", "Ann went quiet", "radio silence", "it's gone stale"]
+  for lack in ["no", "no further", "zero", "lack of", "without any", "we haven't had a"] {
+    for contact in [
+      "reply", "replies", "response", "answer", "word", "news", "feedback", "updates",
+    ] {
+      silences.push("{lack} {contact}")
+    }
+  }
+
+  for who in ["Ann hasn't", "she never", "nobody has", "you have not yet"] {
+    for contact in ["replied", "responded", "answered", "got back to me", "confirmed"] {
+      silences.push("{who} {contact}")
+    }
+  }
+
+  silences
+}
+
+test "no way of citing silence lets a helper solve a ticket" {
+  closing = each("marking resolved", "I'm calling this fixed", "all good")
+  expect outcome_after("raj", "new client installed, {closing}") == :solved
+  for silence in silences() {
+    for text in [
+      "{silence}, {closing}",
+      "{closing} ({silence})",
+      "{closing}. {silence} since Monday",
+    ] {
+      expect (text, outcome_after("raj", text)) == (text, :answered)
+    }
+  }
+}
