@@ -1,5 +1,5 @@
 // Works out what a message is for, from its phrases and how they qualify one another.
-import ./phrases { Cue, Found, find_cues }
+import ./phrases { Cue, Found, contact_words, find_cues }
 import ./wording { Clause, Wording, word_set }
 
 pub data Intent {
@@ -49,6 +49,7 @@ pub fn Intent.of(wording: Wording) -> Intent {
     }
 
     if context.has(:greeting) { greets = true }
+    if context.denies_contact() { intent.cites_silence = true }
     for at, found in context.cues {
       match context.meaning(at) {
         :trouble if context.is_past() => had_trouble = true
@@ -135,6 +136,14 @@ fn Context.has(self, cue: Cue) -> Bool { @starts.has(cue) }
 
 fn Context.is_past(self) -> Bool {
   @has(:past) and not @has(:again) and not @has(:still) and not @has(:assurance)
+}
+
+// "Ann never got back to me"
+fn Context.denies_contact(self) -> Bool {
+  @cues.any(
+    found => found.cue is :negation | :inability
+      and @words[found.end..].first_items(3).any(word => contact_words.has(word))
+  )
 }
 
 // Whether the cue comes anywhere before the phrase at `at`.

@@ -1,5 +1,6 @@
 // The English phrases that show what a message is for. Write them as `wording` gives them: in lower
 // case, without apostrophes or hyphens.
+import ./wording { word_set }
 
 pub type Cue =
   | trouble     // "crashed"
@@ -85,7 +86,7 @@ table phrases_for(cue: Cue) -> Str {
     """
   :negation    => """
     not, no, never, nothing, neither, none, isnt, arent, doesnt, dont, didnt, wont, hasnt, havent,
-    wasnt, aint, without, barely
+    wasnt, aint, without, barely, nobody, zero, lack of
     """
   :ceasing     => "no longer, no more, stopped, stops"
   :condition   => "if, in case, unless, whether"
@@ -96,7 +97,10 @@ table phrases_for(cue: Cue) -> Str {
     assume, assuming
     """
   :past        => "was, were, yesterday, earlier, used to, last week, for a while, for a bit, briefly"
-  :silence     => "no reply, no response, no answer, havent heard, not heard, inactivity"
+  :silence     => """
+    no reply, no response, no answer, havent heard, not heard, heard nothing, inactivity, silence,
+    went quiet, gone quiet, stale, unresponsive
+    """
   :asking      => """
     can someone, could someone, can somebody, can anyone, could anyone, does anyone know,
     anyone know, can i get, could i get, can i have, could i have, can we get, could we get, i need,
@@ -141,6 +145,12 @@ table phrases_for(cue: Cue) -> Str {
     from vacation, from holiday
     """
 }
+
+// Soon after a negation, any of these cites silence, as in "hasn't replied" and "no further news".
+pub const contact_words: Set<Text> = word_set("""
+  reply replies replied respond responded response responses answer answers answered hear heard
+  back word news feedback update updates activity reports complaints confirmed confirmation
+  """)
 
 type Phrase { words: List<Text>, cue: Cue }
 
