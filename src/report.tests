@@ -527,3 +527,11 @@ test "a helper who closes a ticket because nobody wrote back doesn't solve it" {
   expect endings(vpn_advice + "c 9000 raj >a | {closing}")
     == ["a b c: answered", "c: possibly_solved"]
 }
+
+const vpn_solved = vpn_advice + "c 10 ann >a | works now\n"
+
+test "saying that it isn't fixed reopens a ticket, with any negation or apostrophe" {
+  denial = each("it isn´t fixed", "it isn`t fixed", "I wouldn't say fixed", "it's far from fixed")
+  expect endings(vpn_solved + "d 1440 ann >a | {denial}")
+    == ["a b c d: reopened, requester_confirmed at c, canceled by d"]
+}
