@@ -43,3 +43,19 @@ test "no way of citing silence lets a helper solve a ticket" {
     }
   }
 }
+
+const auxiliaries = "is are was were do does did has have had could would should must need wo ca ai"
+
+test "no negation of good news solves a ticket, whoever writes it and with any apostrophe" {
+  var negations: List<Text> = ["not", "never", "hardly", "scarcely", "far from", "nowhere near"]
+  for auxiliary in auxiliaries.words() {
+    for mark in ["'", "’", "‘", "ʼ", "´", "`", "′", ""] { negations.push("{auxiliary}n{mark}t") }
+  }
+
+  author = each("ann", "raj")
+  news = each("fixed", "really resolved", "working now")
+  expect outcome_after(author, "it {news}") == :solved
+  for negation in negations {
+    expect (negation, outcome_after(author, "it {negation} {news}")) == (negation, :answered)
+  }
+}
