@@ -86,7 +86,8 @@ table phrases_for(cue: Cue) -> Str {
     """
   :negation    => """
     not, no, never, nothing, neither, none, isnt, arent, doesnt, dont, didnt, wont, hasnt, havent,
-    wasnt, aint, without, barely, nobody, zero, lack of
+    hadnt, wasnt, werent, wouldnt, shouldnt, mustnt, neednt, aint, without, barely, hardly, scarcely,
+    far from, nowhere near, nobody, zero, lack of
     """
   :ceasing     => "no longer, no more, stopped, stops"
   :condition   => "if, in case, unless, whether"

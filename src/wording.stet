@@ -51,7 +51,12 @@ fn Wording.end(edit self, edit clause: Clause) {
   if not finished.words.is_empty() { @clauses.push(finished) }
 }
 
-fn is_word_char(c: Char) -> Bool { unicode.is_letter(c) or unicode.is_digit(c) }
+// People type any of these for one. Unicode counts 'ʼ' as a letter.
+fn is_apostrophe(c: Char) -> Bool { c is '\'' | '’' | '‘' | 'ʼ' | '´' | '`' | '′' }
+
+fn is_word_char(c: Char) -> Bool {
+  (unicode.is_letter(c) or unicode.is_digit(c)) and not is_apostrophe(c)
+}
 
 fn ends_clause(c: Char) -> Bool {
   c is '.' | ',' | ';' | ':' | '!' | '?' | '-' | '–' | '—' | '…'
@@ -59,7 +64,9 @@ fn ends_clause(c: Char) -> Bool {
 
 // Trims a chunk to the word or name in it, which drops a possessive too.
 fn without_punctuation(chunk: Str) -> Str {
-  unicode.trim_where(chunk, c => not is_word_char(c)).trim_suffix("'s").trim_suffix("’s")
+  word = unicode.trim_where(chunk, c => not is_word_char(c))
+  (owner, marks) = unicode.split_suffix_where(word.trim_suffix("s"), is_apostrophe)
+  if marks.is_empty() { word } else { owner }
 }
 
 fn words_in(chunk: Str) -> List<Text> {
@@ -68,7 +75,7 @@ fn words_in(chunk: Str) -> List<Text> {
     is_after_digit = word.bytes.last() is some(last) and last.is_digit()
     if is_word_char(c) {
       word.push_char(c)
-    } else if c == '-' or (c is '\'' | '’' and not is_after_digit) {
+    } else if c == '-' or (is_apostrophe(c) and not is_after_digit) {
       continue
     } else if not word.is_empty() {
       words.push(replace(edit word, ""))
