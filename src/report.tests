@@ -535,3 +535,13 @@ test "saying that it isn't fixed reopens a ticket, with any negation or apostrop
   expect endings(vpn_solved + "d 1440 ann >a | {denial}")
     == ["a b c d: reopened, requester_confirmed at c, canceled by d"]
 }
+
+test "saying that it used to work doesn't solve a ticket" {
+  expect endings(
+    vpn_advice + "c 10 ann >a | {each("it was working fine yesterday", "it worked before")}"
+  ) == ["a b c: answered"]
+
+  relapse = each("it was working fine until this morning", "it worked for an hour and then stopped")
+  expect endings(vpn_solved + "d 1440 ann | {relapse}")
+    == ["a b c d: reopened, requester_confirmed at c, canceled by d"]
+}
