@@ -59,3 +59,24 @@ test "no negation of good news solves a ticket, whoever writes it and with any a
     expect (negation, outcome_after(author, "it {negation} {news}")) == (negation, :answered)
   }
 }
+
+test "that it worked is good news in the present, and never in the past" {
+  author = each("ann", "raj")
+  subject = each("it", "the VPN")
+  for manner in ["fine", "great", "perfectly"] {
+    for verb in ["works", "is working", "has been working"] {
+      for time in ["", "now", "since yesterday", "like before"] {
+        text = "{subject} {verb} {manner} {time}"
+        expect (text, outcome_after(author, text)) == (text, :solved)
+      }
+    }
+
+    for verb in ["worked", "was working", "was still working", "had been working"] {
+      for time in ["yesterday", "before", "last time", "two days ago", "on Friday", "until now"] {
+        for text in ["{subject} {verb} {manner} {time}", "{time} {subject} {verb} {manner}"] {
+          expect (text, outcome_after(author, text)) == (text, :answered)
+        }
+      }
+    }
+  }
+}
