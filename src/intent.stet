@@ -110,6 +110,9 @@ type Context {
   starts: Map<Cue, Size>,
   first_need: Size?,  // where "need" or "needs" is, even as part of a phrase
   is_question: Bool,
+  names_past_time: Bool,  // "yesterday", but not "was"
+  reaches_present: Bool,  // "now" or "since"
+  says_it_stopped: Bool,  // "until" or "stopped"
 }
 
 const auxiliaries: Set<Text> = word_set("is are does do did has have was can could will would")
@@ -129,6 +132,12 @@ fn Context.of(clause: Clause) -> Context {
     starts,
     first_need: clause.words.find_where(word => word == "need" or word == "needs"),
     is_question: clause.is_question or is_inverted,
+    names_past_time: cues.any(
+      found => found.cue is :past | :bygone and clause.words[found.start] is not "was" | "were"
+    ),
+    reaches_present: clause.words.any(word => word is "now" | "since"),
+    says_it_stopped: clause.words.any(word => word is "until" | "till")
+      or clause.words[..] is [.., "stopped"],
   }
 }
 
@@ -221,8 +230,26 @@ fn Context.meaning_of_success(self, at: Size, meaning: Meaning) -> Meaning {
 
 // Good news only counts if it's stated as a fact about the present.
 fn Context.meaning_of_claim(self, at: Size, meaning: Meaning) -> Meaning {
-  is_fact = not (@is_question or @follows(at, :hedge) or @is_past())
-  if is_fact and not @only_sounds_good(at) { meaning } else { :plain }
+  if @is_question or @follows(at, :hedge) or @only_sounds_good(at) { return :plain }
+  if meaning is :success and @meaning_if_it_used_to_work(at) is some(other) { return other }
+  if @is_past() { :plain } else { meaning }
+}
+
+const present_verbs: Set<Text> = word_set("is its are has have")
+
+// "It worked fine until noon" says that it stopped, and "it was working fine" suggests so.
+fn Context.meaning_if_it_used_to_work(self, at: Size) -> Meaning? {
+  phrase_and_verb = @words[..@cues[at].end].last_items(4)
+  if phrase_and_verb is not [.., "worked" | "working"] { return none }
+  if @says_it_stopped { return :trouble }
+
+  is_result = phrase_and_verb is [.., "and", _, "worked"]  // "I restarted last night and it worked"
+  if is_result or phrase_and_verb.any(word => present_verbs.has(word)) { return none }
+  if not @reaches_present and (@names_past_time or @closely_follows(at, :past, 1)) {
+    :doubt
+  } else {
+    none
+  }
 }
 
 // "I need this fixed", "I'm in room 4", "I'm working on PRN-12 now"

@@ -21,6 +21,7 @@ pub type Cue =
   | condition  // "if"
   | hedge      // "should"
   | past       // "yesterday"
+  | bygone     // "last time", which only matters beside "worked" or "working"
   | silence    // "no reply"
   | asking
   | advice
@@ -98,6 +99,10 @@ table phrases_for(cue: Cue) -> Str {
     assume, assuming
     """
   :past        => "was, were, yesterday, earlier, used to, last week, for a while, for a bit, briefly"
+  :bygone      => """
+    before, previously, originally, ago, last time, last night, last month, for an hour, on monday,
+    on tuesday, on wednesday, on thursday, on friday
+    """
   :silence     => """
     no reply, no response, no answer, havent heard, not heard, heard nothing, inactivity, silence,
     went quiet, gone quiet, stale, unresponsive
@@ -143,7 +148,7 @@ table phrases_for(cue: Cue) -> Str {
     no problem, not a problem, no worries, no rush, no idea, cant wait, cant make it, cant believe,
     at work, for work, to work from, im working from, be working, can confirm, for the trouble,
     im back, welcome back, well done, fingers crossed, before lunch, after lunch, over the weekend,
-    from vacation, from holiday
+    from vacation, from holiday, like before, as before
     """
 }
 
