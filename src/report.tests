@@ -545,3 +545,13 @@ test "saying that it used to work doesn't solve a ticket" {
   expect endings(vpn_solved + "d 1440 ann | {relapse}")
     == ["a b c d: reopened, requester_confirmed at c, canceled by d"]
 }
+
+test "a next step, or work that's still going on, doesn't solve a ticket" {
+  comment = each(
+    "raj >a | ok now restart",
+    "raj >a | working on a fix now",
+    "raj >a | the network team is working on the VPN now",
+    "ann >a | ok now it says invalid certificate",
+  )
+  expect endings("{vpn_advice}c 10 {comment}") == ["a b c: answered"]
+}
