@@ -80,3 +80,40 @@ test "that it worked is good news in the present, and never in the past" {
     }
   }
 }
+
+test "\"ok now\" is good news if it describes something, and not if it leads into what's next" {
+  author = each("ann", "raj")
+  ok = each("ok now", "okay now", "OK now")
+  for good in ["{ok}", "{ok} thanks", "it's {ok}", "the VPN seems {ok} on both laptops"] {
+    expect (good, outcome_after(author, good)) == (good, :solved)
+  }
+
+  for lead in ["", "so ", "thanks, ", "@bob "] {
+    for next in ["restart", "enter your password", "what", "it wants a code", "I see a login box"] {
+      text = "{lead}{ok} {next}"
+      expect (text, outcome_after(author, text)) == (text, :answered)
+    }
+  }
+}
+
+test "working on, with or from something is good news of a thing, and never of a person" {
+  author = each("ann", "raj")
+  rest = each("on the laptop", "with the new client", "from home")
+  for thing in ["it's", "it is all", "everything is", "the VPN is", "LT-4471 is", "both are"] {
+    text = "{thing} working {rest} now"
+    expect (text, outcome_after(author, text)) == (text, :solved)
+  }
+
+  for who in [
+    "",
+    "currently",
+    "Mei is",
+    "she's",
+    "they're",
+    "the vendor is",
+    "the network team is",
+  ] {
+    text = "{who} working {rest} now"
+    expect (text, outcome_after(author, text)) == (text, :answered)
+  }
+}
