@@ -33,7 +33,8 @@
 - The helper is the member of staff who wrote most in the ticket, or else the colleague who did, or else one of the staff who left a check mark. It's never the requester. In a tie it's whoever came first, where a check mark from the staff counts too.
 - Only the requester, the helper and the staff can solve a ticket, by word or by check mark. "Should be fixed" and "fixed?" don't solve it, whoever says them. "No reply, marking resolved" doesn't from the helper or the staff, but does from the requester, whose ticket it is. The same goes for other words of silence in the message, such as "went quiet", or a negation shortly before a word of contact, as in "hasn't replied". A helper's "done" does if the requester's next comment is plain thanks.
 - "I'm in" and "I'm back in" are good news only if nothing follows them in their clause but "now", "again" or thanks.
-- A person working isn't good news: "I'm", "I am", "we're" or "we are" before "working", even with one word between, as in "I'm still working". Apostrophes are ignored, so "they were working fine" isn't either. "It's working now" is.
+- A person working isn't good news: "I'm", "I am", "we're" or "we are" before "working", even with one word between, as in "I'm still working". Apostrophes are ignored, so "they were working fine" isn't either. "It's working now" is. "Working on", "with" or "from" is good news only after "it", "everything" or the like, an IT topic or a device.
+- "Ok now" isn't good news if it leads into something, as in "ok now restart".
 - That it used to work is a complaint, and not good news: "it was working fine", "it worked before", "it worked until noon".
 - What follows "need" or "needs" in the same clause is a wish, and isn't good news. So "I need this error fixed" is a complaint, and "No need, it works now" is good news.
 - A message of the requester's that has both good news and a complaint is a complaint.

@@ -1,5 +1,6 @@
 // Works out what a message is for, from its phrases and how they qualify one another.
 import ./phrases { Cue, Found, contact_words, find_cues }
+import ./subject { is_technical_word }
 import ./wording { Clause, Wording, word_set }
 
 pub data Intent {
@@ -217,8 +218,8 @@ fn Context.is_what_was_fixed(self, at: Size) -> Bool {
 
 // "Works" alone says little, as in "it works on my phone".
 fn Context.is_assured(self, at: Size) -> Bool {
-  is_short = @words.size <= 2 and @cues[at].end == @words.size  // "it works"
-  is_short or @has(:assurance) or @has(:again)
+  is_short = @words.size <= 2 and @cues[at].end == @words.size                      // "it works"
+  is_short or @has(:assurance) or @has(:again) or @words.first_items(3).has("now")  // "ok now"
 }
 
 // Any negation earlier in the clause counts, since a false "solved" costs more than a missed one.
@@ -258,7 +259,24 @@ fn Context.only_sounds_good(self, at: Size) -> Bool {
   is_wish = @first_need is some(need) and need < found.start
   is_wish
     or (found.cue is :entry and not @is_filler_after(at))
+    or (starts_with_ok_now(@words[..found.end]) and not @is_filler_after(at))
     or is_person_working(@words[..found.end])
+    or is_work_under_way(@words[..found.end], @words[found.end..])
+}
+
+// "ok now restart" leads into what's next, unlike "it's ok now".
+fn starts_with_ok_now(words: [Text]) -> Bool {
+  words is ["ok" | "okay", "now"] | ["so" | "and" | "oh" | "ah" | "right", "ok" | "okay", "now"]
+}
+
+const verb_fillers: Set<Text> = word_set("is are has have been all now still finally")
+const things: Set<Text> = word_set("it its that thats this everything everythings both")
+
+// "Mei is working on the VPN", but not "the VPN is working on my laptop".
+fn is_work_under_way(words: [Text], rest: [Text]) -> Bool {
+  if words is not [.., "working"] or rest is not ["on" | "with" | "from", ..] { return false }
+  worker = words[..words.size - 1].last_where(word => not verb_fillers.has(word)) else return true
+  not (things.has(worker) or is_technical_word(worker))
 }
 
 // Whether the rest of the clause has nothing but "now", "again" and thanks.

@@ -21,6 +21,7 @@ test "these say that it's solved, and don't complain" {
     Sorted. I'll shout if it breaks again
     nvm, figured it out
     still working today, thanks again
+    ok now it works
     I restarted last night and it worked
     """
   expect exceptions(texts, each => each.confirms and not each.complains()) == []

@@ -88,6 +88,11 @@ fn find_device(previous: Str, word: Str) -> Device? {
   Device { prefix: letters.upper_ascii(), digits }
 }
 
+// Whether the word is one of a topic's, or may be a device's tag or number.
+pub fn is_technical_word(word: Str) -> Bool {
+  topic_of_word.has(word) or (word.bytes.last() is some(last) and last.is_digit())
+}
+
 // Drops an English ending, so that "update", "updates" and "updating" are one term.
 fn stem(word: Str) -> Str {
   for ending in ["ing", "ed", "es", "s", "e"] {
