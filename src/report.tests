@@ -555,3 +555,13 @@ test "a next step, or work that's still going on, doesn't solve a ticket" {
   )
   expect endings("{vpn_advice}c 10 {comment}") == ["a b c: answered"]
 }
+
+test "good news that hangs on a condition or a question doesn't solve a ticket" {
+  comment = each(
+    "raj >a | if that works, you're all set",
+    "raj >a | once you restart, you're good to go",
+    "raj >a | if it stays up, I'm marking this resolved",
+    "ann >a | so it's fixed, right?",
+  )
+  expect endings("{vpn_advice}c 10 {comment}") == ["a b c: answered"]
+}
