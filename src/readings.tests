@@ -117,3 +117,34 @@ test "working on, with or from something is good news of a thing, and never of a
     expect (text, outcome_after(author, text)) == (text, :answered)
   }
 }
+
+test "a condition covers the good news in its sentence, and no further" {
+  author = each("ann", "raj")
+  news = each("you're all set", "consider it resolved", "it works fine")
+  conditions = [
+    "if so", "if it stays up", "unless it recurs", "once you restart", "when it's finished",
+  ]
+  for condition in conditions {
+    for text in [
+      "{condition} {news}",
+      "{condition}, {news}",
+      "{condition} - great, {news}",
+      "{news} {condition}",
+    ] {
+      expect (text, outcome_after(author, text)) == (text, :answered)
+    }
+
+    for text in ["{news}. {condition}, tell Bob", "{condition}, tell Bob. {news}"] {
+      expect (text, outcome_after(author, text)) == (text, :solved)
+    }
+  }
+}
+
+test "a tag turns good news into a question, but another question doesn't" {
+  news = each("it's fixed", "so it works now", "all good")
+  for tag in ["right", "no", "yes", "correct", "then", "is it", "isn't it", "doesn't it"] {
+    expect (tag, outcome_after("ann", "{news}, {tag}?")) == (tag, :answered)
+  }
+
+  expect outcome_after("ann", "{news}, {each("what was it?", "coffee?", "yes!")}") == :solved
+}
