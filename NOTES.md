@@ -36,6 +36,7 @@
 - A person working isn't good news: "I'm", "I am", "we're" or "we are" before "working", even with one word between, as in "I'm still working". Apostrophes are ignored, so "they were working fine" isn't either. "It's working now" is. "Working on", "with" or "from" is good news only after "it", "everything" or the like, an IT topic or a device.
 - "Ok now" isn't good news if it leads into something, as in "ok now restart".
 - That it used to work is a complaint, and not good news: "it was working fine", "it worked before", "it worked until noon".
+- Good news doesn't count if it hangs on a condition, as in "if that works, you're all set", or ends in a tag, as in "it's fixed, right?".
 - What follows "need" or "needs" in the same clause is a wish, and isn't good news. So "I need this error fixed" is a complaint, and "No need, it works now" is good news.
 - A message of the requester's that has both good news and a complaint is a complaint.
 - A reaction has no time, so for the outcome it counts as coming right after its message. A complaint further down cancels a check mark, and that's listed for review.

@@ -33,9 +33,7 @@ pub fn without_chatter(clues: Clues, text: Str) -> Clues {
     }
 
     words.extend(clause.words[from..])
-    if not words.is_empty() {
-      wording.clauses.push(Clause { words, is_question: clause.is_question })
-    }
+    if not words.is_empty() { wording.clauses.push(Clause { ..clause, words }) }
   }
 
   Clues { ..clues, subject: Subject.of(wording), intent: Intent.of(wording) }

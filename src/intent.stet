@@ -41,9 +41,11 @@ pub fn Intent.is_final(self) -> Bool {
 pub fn Intent.is_plain_thanks(self) -> Bool { @thanks and @is_final() and not @is_tentative }
 
 pub fn Intent.of(wording: Wording) -> Intent {
-  var intent = Intent {}, had_trouble = false, greets = false
+  var intent = Intent {}, had_trouble = false, greets = false, is_conditional = false
   for clause in wording.clauses {
-    context = Context.of(clause)
+    is_conditional =
+      (is_conditional and clause.link is :comma) or starts_with_condition(clause.words)
+    context = Context.of(clause, is_conditional)
     if context.is_question { intent.is_question = true }
     if clause.words.first_items(2).any(word => word == "it" or word == "its") {
       intent.refers_back = true
@@ -81,6 +83,12 @@ pub fn Intent.of(wording: Wording) -> Intent {
   intent
 }
 
+// "When" and "once" may also tell what happened, as in "when I restarted, it worked".
+fn starts_with_condition(words: [Text]) -> Bool {
+  words is ["if" | "unless" | "assuming" | "provided", ..]
+    | ["when" | "once", "you" | "youre" | "youve" | "its" | "thats", ..]
+}
+
 fn Intent.note(edit self, found: Found) {
   match found.cue {
     :asking => @asks_for_help = true
@@ -111,6 +119,7 @@ type Context {
   starts: Map<Cue, Size>,
   first_need: Size?,  // where "need" or "needs" is, even as part of a phrase
   is_question: Bool,
+  is_conditional: Bool,   // like the second clause of "if that works, you're all set"
   names_past_time: Bool,  // "yesterday", but not "was"
   reaches_present: Bool,  // "now" or "since"
   says_it_stopped: Bool,  // "until" or "stopped"
@@ -119,7 +128,7 @@ type Context {
 const auxiliaries: Set<Text> = word_set("is are does do did has have was can could will would")
 const subjects: Set<Text> = word_set("it that this you your the my we there anyone everything")
 
-fn Context.of(clause: Clause) -> Context {
+fn Context.of(clause: Clause, is_conditional: Bool) -> Context {
   cues = find_cues(clause.words)
   var starts = Map<Cue, Size>()
   for found in cues { _ = starts.get_or_insert(found.cue, found.start) }
@@ -133,6 +142,7 @@ fn Context.of(clause: Clause) -> Context {
     starts,
     first_need: clause.words.find_where(word => word == "need" or word == "needs"),
     is_question: clause.is_question or is_inverted,
+    is_conditional,
     names_past_time: cues.any(
       found => found.cue is :past | :bygone and clause.words[found.start] is not "was" | "were"
     ),
@@ -233,7 +243,13 @@ fn Context.meaning_of_success(self, at: Size, meaning: Meaning) -> Meaning {
 fn Context.meaning_of_claim(self, at: Size, meaning: Meaning) -> Meaning {
   if @is_question or @follows(at, :hedge) or @only_sounds_good(at) { return :plain }
   if meaning is :success and @meaning_if_it_used_to_work(at) is some(other) { return other }
-  if @is_past() { :plain } else { meaning }
+  if @is_past() or @depends_on_condition(at) { :plain } else { meaning }
+}
+
+// "if so, it's fixed", "it works fine if I use a cable"
+fn Context.depends_on_condition(self, at: Size) -> Bool {
+  last = if @is_followed_by(at, :assurance) { at + 1 } else { at }
+  @is_conditional or starts_with_condition(@words[@cues[last].end..])
 }
 
 const present_verbs: Set<Text> = word_set("is its are has have")

@@ -3,7 +3,10 @@ import unicode
 
 // The words are in lower case, without apostrophes or hyphens: "Can't" is "cant", and "LT-44" is
 // "lt44".
-pub data Clause { words: List<Text> = [], is_question: Bool = false }
+pub data Clause { words: List<Text> = [], is_question: Bool = false, link: Link = :full_stop }
+
+// What comes between a clause and the one before it.
+pub type Link = full_stop | comma | contrast
 
 pub data Wording {
   clauses: List<Clause> = [],
@@ -31,24 +34,36 @@ pub fn Wording.of(text: Str) -> Wording {
       if is_tag or is_called { wording.names.push(without_punctuation(chunk)) }
       if not is_tag and not chunk.contains("://") {
         for word in words_in(chunk) {
-          if contrasts.has(word) { wording.end(edit clause) } else { clause.words.push(word) }
+          if contrasts.has(word) {
+            wording.end(edit clause, :contrast)
+          } else {
+            clause.words.push(word)
+          }
         }
       }
 
       (_, ending) = unicode.split_suffix_where(chunk, c => not is_word_char(c))
       if ending.has('?') { clause.is_question = true }
-      if ending.chars.any(ends_clause) { wording.end(edit clause) }
+      if link_in(ending) is some(link) { wording.end(edit clause, link) }
     }
 
-    wording.end(edit clause)
+    wording.end(edit clause, :full_stop)
   }
 
   wording
 }
 
-fn Wording.end(edit self, edit clause: Clause) {
-  finished = replace(edit clause, Clause {})
+fn Wording.end(edit self, edit clause: Clause, next: Link) {
+  finished = replace(edit clause, Clause { link: next })
+  if finished.is_tag_question() and edit @clauses.last() is some(asked) { asked.is_question = true }
   if not finished.words.is_empty() { @clauses.push(finished) }
+}
+
+// The end of "it's fixed, right?"
+fn Clause.is_tag_question(self) -> Bool {
+  is_tag = @words[..] is ["right" | "correct" | "yes" | "yeah" | "no" | "then"]
+    | ["is" | "isnt" | "does" | "doesnt", "it"]
+  is_tag and @is_question and @link is :comma
 }
 
 // People type any of these for one. Unicode counts 'ʼ' as a letter.
@@ -58,8 +73,10 @@ fn is_word_char(c: Char) -> Bool {
   (unicode.is_letter(c) or unicode.is_digit(c)) and not is_apostrophe(c)
 }
 
-fn ends_clause(c: Char) -> Bool {
-  c is '.' | ',' | ';' | ':' | '!' | '?' | '-' | '–' | '—' | '…'
+// Returns none if the punctuation doesn't end a clause.
+fn link_in(punctuation: Str) -> Link? {
+  if punctuation.chars.any(c => c is '.' | ';' | '!' | '?' | '…') { return :full_stop }
+  if punctuation.chars.any(c => c is ',' | ':' | '-' | '–' | '—') { :comma } else { none }
 }
 
 // Trims a chunk to the word or name in it, which drops a possessive too.
