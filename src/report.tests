@@ -565,3 +565,18 @@ test "good news that hangs on a condition or a question doesn't solve a ticket" 
   )
   expect endings("{vpn_advice}c 10 {comment}") == ["a b c: answered"]
 }
+
+test "good news beside a complaint doesn't keep it from reopening a ticket" {
+  complaint = each(
+    "same problem, wifi works fine",
+    "wifi works fine but VPN doesn't",
+    "everything works fine except the VPN",
+  )
+  expect endings(vpn_solved + "d 1440 ann >a | {complaint}")[0]
+    == "a b c d: reopened, requester_confirmed at c, canceled by d"
+}
+
+test "nor does it hide a colleague's trouble in a solved ticket" {
+  expect endings(vpn_solved + "d 1440 bob >a | same problem here, wifi works fine")
+    == ["a b c d: solved, requester_confirmed at c", "d: trouble_after_fix"]
+}
