@@ -148,3 +148,20 @@ test "a tag turns good news into a question, but another question doesn't" {
 
   expect outcome_after("ann", "{news}, {each("what was it?", "coffee?", "yes!")}") == :solved
 }
+
+test "good news with a complaint or an exception is a complaint" {
+  complaints = ["same problem", "same issue today", "VPN doesn't", "the VPN does not", "it crashed"]
+  exceptions = ["except the VPN", "but not the VPN", "but not from home", "though this one isn't"]
+  asides = ["but not sure why", "but I changed nothing", "though it took a while"]
+  news = each("wifi works fine", "everything is working now", "all good")
+  texts = complaints.flat_map(complaint => ["{complaint}, {news}", "{news}. {complaint}"])
+    + exceptions.flat_map(exception => ["{news} {exception}", "{news}, {exception}"])
+  for text in texts {
+    expect (text, outcome_after("ann", "works now\nd 11 ann >a | {text}")) == (text, :reopened)
+    expect (text, outcome_after("raj", text)) == (text, :answered)
+  }
+
+  for aside in asides {
+    expect (aside, outcome_after("ann", "{news}, {aside}")) == (aside, :solved)
+  }
+}
