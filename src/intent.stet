@@ -69,6 +69,7 @@ pub fn Intent.of(wording: Wording) -> Intent {
   // "It was broken" and "I tried again" are only complaints if nothing says that it works now.
   if intent.confirms {
     intent.may_complain = false
+    if wording.clauses.any(limits_good_news) { intent.reports_trouble = true }
   } else if had_trouble and intent.completes {
     intent.may_complain = true  // "it was locked, I've reset it"
   } else if had_trouble {
@@ -81,6 +82,20 @@ pub fn Intent.of(wording: Wording) -> Intent {
   }
 
   intent
+}
+
+// "except the VPN", "but not from home", "VPN doesn't", "same problem"
+fn limits_good_news(clause: Clause) -> Bool {
+  words = clause.words[..]
+  is_contrast = clause.link is :contrast
+  if clause.link is :exception or words is ["same", "problem" | "issue", ..] { return true }
+  if is_contrast and words is ["not", next, ..] {
+    return next is "the" | "my" | "on" | "in" | "at" | "from" | "for" | "with"
+      or is_technical_word(next)
+  }
+
+  words is [.., "not" | "doesnt" | "dont" | "isnt" | "arent" | "wont" | "cant"]
+    and (is_contrast or words.any(word => is_technical_word(word)))
 }
 
 // "When" and "once" may also tell what happened, as in "when I restarted, it worked".

@@ -6,7 +6,7 @@ import unicode
 pub data Clause { words: List<Text> = [], is_question: Bool = false, link: Link = :full_stop }
 
 // What comes between a clause and the one before it.
-pub type Link = full_stop | comma | contrast
+pub type Link = full_stop | comma | contrast | exception
 
 pub data Wording {
   clauses: List<Clause> = [],
@@ -14,7 +14,12 @@ pub data Wording {
   names: List<Text> = [],
 }
 
-const contrasts: Set<Text> = word_set("but though although however except")
+table linking_word(word: Str) -> Link? {
+  "but" or "though" or "although" or "however" => :contrast
+  "except" => :exception
+  _        => none
+}
+
 const salutations: Set<Text> = word_set("hi hey hello morning thanks thx cheers ty sorry")
 
 pub fn word_set(list: Str) -> Set<Text> { Set.of(list.words().map(word => copy word)) }
@@ -34,8 +39,8 @@ pub fn Wording.of(text: Str) -> Wording {
       if is_tag or is_called { wording.names.push(without_punctuation(chunk)) }
       if not is_tag and not chunk.contains("://") {
         for word in words_in(chunk) {
-          if contrasts.has(word) {
-            wording.end(edit clause, :contrast)
+          if linking_word(word) is some(link) {
+            wording.end(edit clause, link)
           } else {
             clause.words.push(word)
           }
