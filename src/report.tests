@@ -580,3 +580,12 @@ test "nor does it hide a colleague's trouble in a solved ticket" {
   expect endings(vpn_solved + "d 1440 bob >a | same problem here, wifi works fine")
     == ["a b c d: solved, requester_confirmed at c", "d: trouble_after_fix"]
 }
+
+test "good news about something else doesn't solve a ticket unnoticed" {
+  chatter = each("the coffee machine works again", "lunch is sorted")
+  expect endings(vpn_advice + "c 3 ann | {chatter}") == ["a b: answered", "c: left over"]
+  expect endings("a 0 ann | VPN is down\nb 1 bob >a | my VPN works fine")
+    == ["a b: answered", "b: possibly_solved"]
+  expect endings(vpn_advice + "c 5000 ann | the printer works now")
+    == ["a b c: solved, requester_confirmed at c", "c: other_subject"]
+}
