@@ -165,3 +165,41 @@ test "good news with a complaint or an exception is a complaint" {
     expect (aside, outcome_after("ann", "{news}, {aside}")) == (aside, :solved)
   }
 }
+
+// Each row has two ways to name one thing.
+table Thing | names: Str {
+  vpn       | "the VPN,the tunnel"
+  printer   | "PRN-12,the printer"
+  monitor   | "MON-7,the screen"
+  laptop    | "LT-4471,the laptop"
+  mail      | "Outlook,email"
+}
+
+test "good news that names a thing is listed just if the request was about another" {
+  (broken, working) = (each(Thing.all), each(Thing.all))
+  author = each("ann", "raj")
+  for first in broken.names.split(',') {
+    for second in working.names.split(',') {
+      for news in ["works now", "is fixed", "is working fine"] {
+        script = "a 0 ann | {first} is broken\nb 9 {author} >a | {second} {news}"
+        report = Report.of(chat(script), ["raj"])
+        is_listed = report.review.any(item => item.message == "b")
+        expect (script, report.tickets[0].outcome, is_listed)
+          == (script, :solved, broken != working)
+      }
+    }
+  }
+}
+
+test "good news about chatter, or about a helper's own case, solves nothing" {
+  news = each("works again", "is sorted", "is now working fine")
+  for chatter in ["the coffee machine", "lunch", "the party"] {
+    expect (chatter, outcome_after(each("ann", "raj"), "{chatter} {news}")) == (chatter, :answered)
+  }
+
+  for own in ["my VPN {news}", "it {news} here", "it {news} for everyone else", "mine {news}"] {
+    expect (own, outcome_after("raj", own)) == (own, :answered)
+  }
+
+  expect outcome_after("ann", "back from lunch and my VPN {news}") == :solved
+}
