@@ -7,6 +7,7 @@ pub table Reason     | explanation: Str {
   missing_parent     | "It replies to a message that isn't in the channel."
   possibly_solved    | "It may mean that the problem was solved, but isn't clear enough to count."
   unclear_resolution | "The ticket counts as solved, but the requester may be saying otherwise."
+  other_subject      | "It solved the ticket, but may be good news about something else."
   unclear_reopening  | "It canceled a resolution, but may not be a later complaint."
   trouble_after_fix  | "The ticket counts as solved, but someone else may still need help."
 }

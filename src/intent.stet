@@ -4,12 +4,13 @@ import ./subject { is_technical_word }
 import ./wording { Clause, Wording, word_set }
 
 pub data Intent {
-  reports_trouble: Bool = false,  // "the VPN won't connect"
-  recurs: Bool = false,           // "spoke too soon"
-  may_complain: Bool = false,     // "nope", with nothing to say that all is well
-  confirms: Bool = false,         // "works now"
-  completes: Bool = false,        // "done, I've reset it"
-  asks_for_help: Bool = false,    // "can I get a license?"
+  reports_trouble: Bool = false,   // "the VPN won't connect"
+  recurs: Bool = false,            // "spoke too soon"
+  may_complain: Bool = false,      // "nope", with nothing to say that all is well
+  confirms: Bool = false,          // "works now"
+  names_what_works: Bool = false,  // "the printer works now"
+  completes: Bool = false,         // "done, I've reset it"
+  asks_for_help: Bool = false,     // "can I get a license?"
   is_question: Bool = false,
   advises: Bool = false,      // "try a restart"
   responds: Bool = false,     // "sure, what's her name?"
@@ -59,7 +60,7 @@ pub fn Intent.of(wording: Wording) -> Intent {
         :trouble => intent.reports_trouble = true
         :recurrence => intent.recurs = true
         :doubt => intent.may_complain = true
-        :success => intent.confirms = true
+        :success => intent.note_success(clause.words, found)
         :completion => intent.completes = true
         :plain => intent.note(found)
       }
@@ -103,6 +104,18 @@ fn starts_with_condition(words: [Text]) -> Bool {
   words is ["if" | "unless" | "assuming" | "provided", ..]
     | ["when" | "once", "you" | "youre" | "youve" | "its" | "thats", ..]
 }
+
+fn Intent.note_success(edit self, words: [Text], found: Found) {
+  @confirms = true
+  names_thing = subject_in(words[..found.start]) is some(subject) and is_technical_word(subject)
+  if names_thing { @names_what_works = true }
+  if (names_thing and words is ["my", ..]) or words is [.., "here"] { @is_own_case = true }
+}
+
+const verb_fillers: Set<Text> = word_set("is are has have been all now still finally")
+
+// Takes the words before a verb, and returns the one that it's about: "vpn" in "the vpn is now".
+fn subject_in(words: [Text]) -> read Text? { words.last_where(word => not verb_fillers.has(word)) }
 
 fn Intent.note(edit self, found: Found) {
   match found.cue {
@@ -293,6 +306,15 @@ fn Context.only_sounds_good(self, at: Size) -> Bool {
     or (starts_with_ok_now(@words[..found.end]) and not @is_filler_after(at))
     or is_person_working(@words[..found.end])
     or is_work_under_way(@words[..found.end], @words[found.end..])
+    or @is_about_chatter(at)
+}
+
+// "lunch is sorted", "the coffee machine is now working"
+fn Context.is_about_chatter(self, at: Size) -> Bool {
+  @cues[..at].last_items(2).any(
+    other => other.cue is :social | :amenity
+      and @words[other.end..@cues[at].start].all(word => verb_fillers.has(word))
+  )
 }
 
 // "ok now restart" leads into what's next, unlike "it's ok now".
@@ -300,13 +322,12 @@ fn starts_with_ok_now(words: [Text]) -> Bool {
   words is ["ok" | "okay", "now"] | ["so" | "and" | "oh" | "ah" | "right", "ok" | "okay", "now"]
 }
 
-const verb_fillers: Set<Text> = word_set("is are has have been all now still finally")
 const things: Set<Text> = word_set("it its that thats this everything everythings both")
 
 // "Mei is working on the VPN", but not "the VPN is working on my laptop".
 fn is_work_under_way(words: [Text], rest: [Text]) -> Bool {
   if words is not [.., "working"] or rest is not ["on" | "with" | "from", ..] { return false }
-  worker = words[..words.size - 1].last_where(word => not verb_fillers.has(word)) else return true
+  worker = subject_in(words[..words.size - 1]) else return true
   not (things.has(worker) or is_technical_word(worker))
 }
 

@@ -1,6 +1,7 @@
 // Decides who helped with a ticket, and how it ended.
 import ./clues { Clues, Person }
 import ./doubt { Reason }
+import ./subject { Subject }
 
 // The helper is whoever answered most, and any of the staff comes before a colleague. If nobody
 // answered, it's one of the staff who put a check mark on the ticket.
@@ -157,6 +158,19 @@ pub fn Verdict.doubt(self, comments: [Clues], parties: Parties) -> (Size, Reason
   intent = comments[at].intent
   is_clear = (intent.reports_trouble or intent.recurs) and not intent.confirms
   if is_clear and canceled.evidence is not :check_mark { none } else { (at, :unclear_reopening) }
+}
+
+// Whether the ticket is solved by good news of something other than what its requester spoke of.
+pub fn Resolution.may_be_about_other_thing(self, comments: [Clues], requester: Person) -> Bool {
+  news = comments[@at]
+  if @evidence is :check_mark or not news.intent.names_what_works { return false }
+
+  var asked_about = Subject.empty()
+  for comment in comments[..@at] {
+    if comment.author == requester { asked_about.add(comment.subject) }
+  }
+
+  news.subject.differs_from(asked_about)
 }
 
 fn is_content(comment: Clues) -> Bool {

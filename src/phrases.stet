@@ -124,7 +124,7 @@ table phrases_for(cue: Cue) -> Str {
     turn off, sign out, log out, which, what, how old, how big, how long
     """
   :agreement   => "ok, okay, sure, yes, yep, yeah, right, hmm, probably, sounds like, looks like"
-  :own_case    => "for me, on my end, on my side, from here, mine"
+  :own_case    => "for me, on my end, on my side, from here, mine, for everyone else"
   :thanks      => "thanks, thank you, thx, ty, cheers, thanks again, appreciated, cant thank, lifesaver"
   :me_too      => """
     me too, same here, mine too, same for me, for me too, here too, me neither, same issue,

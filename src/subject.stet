@@ -61,6 +61,13 @@ table device_prefix(word: Str) -> Str? {
   _                                => none
 }
 
+table topic_of_prefix(prefix: Str) -> Topic? {
+  "LT" or "PC" => :computer
+  "PRN"        => :printing
+  "MON"        => :display
+  _            => none
+}
+
 // A number this long is taken to identify a device whatever word or prefix comes before it.
 const telling_digits = 3
 
@@ -106,6 +113,7 @@ pub type Subject {
   pub readonly devices: Map<Text, Device> = Map(),  // by their keys
   device_numbers: Set<Text> = Set(),
   pub readonly topics: Set<Text> = Set(),
+  kinds: Set<Topic> = Set(),  // the topics, and those that the devices' tags imply
   pub readonly terms: Set<Text> = Set(),
 }
 
@@ -116,7 +124,11 @@ pub fn Subject.of(wording: Wording) -> Subject {
   for clause in wording.clauses {
     for at, word in clause.words {
       previous: Str = if at > 0 { clause.words[at - 1] } else { "" }
-      if topic_of_word.get(word) is some(topic) { subject.topics.add(topic.name) }
+      if topic_of_word.get(word) is some(topic) {
+        subject.topics.add(topic.name)
+        subject.kinds.add(topic)
+      }
+
       if find_device(previous, word) is some(device) {
         subject.add_device(device)
       } else if word.size >= 3 and not common_words.has(word) {
@@ -131,12 +143,14 @@ pub fn Subject.of(wording: Wording) -> Subject {
 fn Subject.add_device(edit self, device: Device) {
   if device.digits.size >= telling_digits { @device_numbers.add(device.digits) }
   if device.prefix.is_empty() { @terms.add(device.digits) }
+  if topic_of_prefix(device.prefix) is some(topic) { @kinds.add(topic) }
   _ = @devices.get_or_insert(device.key(), device)
 }
 
 pub fn Subject.add(edit self, other: Subject) {
   for _, device in other.devices { @add_device(device) }
   @topics.add_all(other.topics)
+  @kinds.add_all(other.kinds)
   @terms.add_all(other.terms)
 }
 
@@ -167,4 +181,10 @@ pub fn Subject.shares_device(self, other: Subject) -> Bool {
   @devices.any((key, _) => other.devices.has(key))
     or @device_numbers.any(number => other.terms.has(number))
     or @terms.any(term => other.device_numbers.has(term))
+}
+
+// Whether the two are plainly about different things: other devices, or other kinds of thing.
+pub fn Subject.differs_from(self, other: Subject) -> Bool {
+  if not @devices.is_empty() and not other.devices.is_empty() { return not @shares_device(other) }
+  not @kinds.is_empty() and not other.kinds.is_empty() and not @kinds.has_any(other.kinds)
 }

@@ -161,8 +161,12 @@ fn find_doubts(
     doubts.push((request + at, reason))
   }
 
-  // A reply link keeps its message in the ticket, even if it's about trouble that's still there.
   if verdict is :solved(found) {
+    if found.may_be_about_other_thing(clues[request..], parties.requester) {
+      doubts.push((request + found.at, :other_subject))
+    }
+
+    // A reply link keeps its message in the ticket, even if it's about trouble that's still there.
     for at in request + found.at + 1..clues.size {
       if parties.is_trouble_of_others(clues[at]) { doubts.push((at, :trouble_after_fix)) }
     }
