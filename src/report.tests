@@ -589,3 +589,16 @@ test "good news about something else doesn't solve a ticket unnoticed" {
   expect endings(vpn_advice + "c 5000 ann | the printer works now")
     == ["a b c: solved, requester_confirmed at c", "c: other_subject"]
 }
+
+test "a new problem that's named by its tag doesn't reopen a solved ticket" {
+  expect endings("a 0 ann | VPN is down\nb 1 raj >a | fixed\nc 20 ann | PRN-12 is jammed")
+    == ["a b: solved, helper_confirmed at b", "c: unanswered"]
+  expect endings("a 0 ann | PRN-12 is jammed\nb 1 raj >a | fixed\nc 20 ann | VPN is down")
+    == ["a b: solved, helper_confirmed at b", "c: unanswered"]
+}
+
+test "but a tag can still add to an open ticket, or to a relapse" {
+  expect endings(vpn_advice + "c 10 ann | LT-4471 won't connect") == ["a b c: answered"]
+  expect endings(vpn_solved + "d 1440 ann | LT-4471 won't connect again")
+    == ["a b c d: reopened, requester_confirmed at c, canceled by d"]
+}
