@@ -203,3 +203,19 @@ test "good news about chatter, or about a helper's own case, solves nothing" {
 
   expect outcome_after("ann", "back from lunch and my VPN {news}") == :solved
 }
+
+test "a requester's trouble with another thing gets its own ticket, however the two are named" {
+  (fixed, broken) = (each(Thing.all), each(Thing.all))
+  if fixed == broken { return }
+
+  fix = each("raj >a | fixed", "ann >a | works now", "raj >a +check:ann | try a restart")
+  for first in fixed.names.split(',') {
+    for second in broken.names.split(',') {
+      for minute in [10, 30, 1440] {
+        script = "a 0 ann | {first} is broken\nb 1 {fix}\nc {minute} ann | {second} is stuck"
+        outcomes = Report.of(chat(script), ["raj"]).tickets.map(ticket => ticket.outcome)
+        expect (script, outcomes) == (script, [:solved, :unanswered])
+      }
+    }
+  }
+}
