@@ -27,6 +27,7 @@
 - A ticket's silence is measured as each message is placed, so a leftover that's only taken into the ticket later doesn't break it.
 - If someone else's trouble does come after the resolution of a solved ticket, as an explicit reply may, the ticket stays solved and that message is listed for review. The staff's isn't listed, since it reads like their account of the fault. So their own "PRN-12 is jammed again" may join a solved ticket unlisted.
 - If someone with a ticket from the last seven days reports trouble, it's placed as if its words of chatter ("heads up", "FYI", "lunch", a greeting) weren't there. A word that may be the subject stays, unless the message names a device or an IT topic. That's "coffee machine", and a word like "cake" if nothing is said to be broken and no phrase like "happened again" comes before it, as in "is there still cake?". So "the coffee machine is broken again" doesn't reopen its author's VPN ticket.
+- Once a ticket looks solved, its requester's trouble with another kind of thing usually opens a new one, unless it has a word like "again". The tags PRN, LT, PC and MON say what kind a device is.
 - A close call is a message whose second-best place scores within five points of its best. A leftover is no longer in doubt once a later message takes it into a ticket.
 - A leftover that could be a request becomes a ticket if the help desk replies to it, or names its author within four hours and before they've written in a ticket. That's listed for review. Chatter, good news and the staff's own messages don't.
 - Without `--staff`, the staff are those who answered in two or more of other people's tickets, more than twice as often as they asked, and about a twentieth as often as the busiest helper or more.

@@ -141,7 +141,7 @@ pub fn Conversation.fit(self, clues: Clues, time: Moment, staff: Set<Person>) ->
   timing
     + @points_for_author(clues, is_staff)
     + @points_for_mentions(clues, staff)
-    + @points_for_subject(clues)
+    + @points_for_subject(clues, time)
     + @points_for_intent(clues, is_staff)
 }
 
@@ -175,7 +175,7 @@ fn Conversation.points_for_mentions(self, clues: Clues, staff: Set<Person>) -> I
   if others.is_empty() { 0 } else if others.any(name => @speakers.has(name)) { 30 } else { -30 }
 }
 
-fn Conversation.points_for_subject(self, clues: Clues) -> Int {
+fn Conversation.points_for_subject(self, clues: Clues, time: Moment) -> Int {
   subject = clues.subject
   for_devices = if subject.shares_device(@subject) {
     60
@@ -189,7 +189,7 @@ fn Conversation.points_for_subject(self, clues: Clues) -> Int {
   for_topics = if subject.topics.any(topic => @subject.topics.has(topic)) {
     20
   } else if subject.topics.is_empty() or @subject.topics.is_empty() {
-    0
+    if @is_next_problem(clues, time) { -30 } else { 0 }
   } else if clues.intent.is_request() {
     -30
   } else {
@@ -198,6 +198,16 @@ fn Conversation.points_for_subject(self, clues: Clues) -> Int {
 
   shared_terms = subject.terms.count(term => @subject.terms.has(term))
   for_devices + for_topics + 6 * min(shared_terms, 3)
+}
+
+// Whether the requester has moved on to something else, though only a device's tag may show it.
+// While the ticket is open, a tag is more likely to be a detail of it.
+fn Conversation.is_next_problem(self, clues: Clues, time: Moment) -> Bool {
+  clues.author == @requester
+    and clues.intent.is_request()
+    and not is_follow_up(clues.intent)
+    and @may_be_solved(time)
+    and clues.subject.differs_from(@subject)
 }
 
 fn Conversation.points_for_intent(self, clues: Clues, is_staff: Bool) -> Int {
