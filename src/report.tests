@@ -602,3 +602,24 @@ test "but a tag can still add to an open ticket, or to a relapse" {
   expect endings(vpn_solved + "d 1440 ann | LT-4471 won't connect again")
     == ["a b c d: reopened, requester_confirmed at c, canceled by d"]
 }
+
+test "an @name counts beside punctuation, and with a space in it" {
+  start = "a 0 ann | VPN is down\nb 1 bob | PRN-12 is jammed\nc 2 raj | "
+  answer = each("@ann,try a restart", "*@ann* try a restart", "try a restart cc:@ann")
+  expect endings(start + answer) == ["a c: answered", "b: unanswered"]
+
+  report = Report.of(
+    Channel([
+      message("a", 0, "Ann Lee", "VPN is down"),
+      message("b", 1, "Bob Ray", "PRN-12 is jammed"),
+      message("c", 2, "raj", "@Ann Lee try a restart"),
+    ]),
+    ["raj"],
+  )
+  expect ids(report.tickets[0].comments) == "a c"
+}
+
+test "the word right after an @name is still read" {
+  expect endings(vpn_solved + "d 1440 ann | @raj,not fixed")[0]
+    == "a b c d: reopened, requester_confirmed at c, canceled by d"
+}
