@@ -27,3 +27,22 @@ test "a check mark is known by its name or as itself" {
 test "a name is the same in any case, and with a leading @ or spaces around it" {
   expect person(each("Ann", "@ANN", " @ann ")) == "ann"
 }
+
+test "an @name counts wherever it stands, and leaves the words around it" {
+  name = each("Ann", "Ann Lee", "Ann van Lee", "ann.lee", "o'brien", "ann#1234", "ann@corp.example")
+  authors: List<Text> = ["Ann", "Ann Lee", name, "raj"]
+  people = find_people(authors.map(author => message(author, 0, author, "")))
+  for before in ["", "hi ", "cc:", "(", "<", "*", "\"", "thanks,", "@raj/"] {
+    for after in [" ", ",", ", ", ":", "!", "> ", "* ", "\" ", "—", "'s "] {
+      text = "{before}@{name}{after}crashed"
+      clues = Clues.of(message("1", 0, "raj", text), people)
+      expect (text, clues.addressed, clues.intent.reports_trouble) == (text, [person(name)], true)
+    }
+  }
+}
+
+test "an @ in an address or a link names nobody" {
+  text = each("mail bob@ann", "see https://wiki.example/@ann")
+  people = find_people([message("1", 0, "ann", "")])
+  expect Clues.of(message("2", 0, "raj", text), people).addressed == []
+}
