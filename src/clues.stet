@@ -53,7 +53,8 @@ pub fn Clues.of(message: Message, people: Map<Person, Text>) -> Clues {
 
   wording = Wording.of(message.text)
   author = person(message.author)
-  names = message.mentions.map(name => person(name)) + wording.names
+  names = message.mentions.map(name => person(name))
+    + wording.names.map(name => longest_known(name, people))
   Clues {
     author,
     addressed: Set.of(names.filter(name => name != author and people.has(name))).keys(),
@@ -62,6 +63,13 @@ pub fn Clues.of(message: Message, people: Map<Person, Text>) -> Clues {
     subject: Subject.of(wording),
     intent: Intent.of(wording),
   }
+}
+
+// Drops words from the end until it's someone's name, or only one is left.
+fn longest_known(words: Str, people: Map<Person, Text>) -> Person {
+  if people.has(words) { return words }
+  (shorter, some(_)) = words.cut_last(' ') else return words
+  longest_known(shorter, people)
 }
 
 fn who_checked(message: Message) -> List<Person> {

@@ -620,6 +620,6 @@ test "an @name counts beside punctuation, and with a space in it" {
 }
 
 test "the word right after an @name is still read" {
-  expect endings(vpn_solved + "d 1440 ann | @raj,not fixed")[0]
+  expect endings(vpn_solved + "d 1440 ann >a | @raj,not fixed")[0]
     == "a b c d: reopened, requester_confirmed at c, canceled by d"
 }

@@ -10,7 +10,8 @@ pub type Link = full_stop | comma | contrast | exception
 
 pub data Wording {
   clauses: List<Clause> = [],
-  // Words that may be people's names. Only some are, so look them up among the channel's people.
+  // Words that may be people's names. Only some are, so look them up among the channel's people. A
+  // tag comes with the words after it that may be the rest of the name, as in "ann lee try".
   names: List<Text> = [],
 }
 
@@ -27,16 +28,21 @@ pub fn word_set(list: Str) -> Set<Text> { Set.of(list.words().map(word => copy w
 pub fn Wording.of(text: Str) -> Wording {
   var wording = Wording {}, clause = Clause {}
   for line in unicode.name_key(text).lines() {
-    chunks = unicode.words(line)
+    chunks = chunks_in(line)
     for at, chunk in chunks {
-      is_tag = chunk.trim_chars(ascii_set("<(")).starts_with("@")
+      is_tag = chunk.starts_with("@")
       is_called = if at == 0 {
         chunk.ends_with(":") or chunk.ends_with(",")
       } else {
         salutations.has(without_punctuation(chunks[at - 1]))
       }
 
-      if is_tag or is_called { wording.names.push(without_punctuation(chunk)) }
+      if is_tag {
+        wording.names.push(tagged_name(chunks[at..]))
+      } else if is_called {
+        wording.names.push(without_punctuation(chunk))
+      }
+
       if not is_tag and not chunk.contains("://") {
         for word in words_in(chunk) {
           if linking_word(word) is some(link) {
@@ -56,6 +62,50 @@ pub fn Wording.of(text: Str) -> Wording {
   }
 
   wording
+}
+
+// Splits at spaces, and around each tag, so that "cc:@ann,please" is "cc:", "@ann," and "please".
+fn chunks_in(line: Str) -> List<Str> {
+  var chunks = List<Str>()
+  for run in unicode.words(line) {
+    var start = 0, is_after_word = false, is_after_tag = false
+    if run.has('@') and not run.contains("://") {
+      for (at, c) in unicode.char_indices(run) {
+        starts_chunk = (c == '@' and not is_after_word) or (is_after_tag and is_word_char(c))
+        if starts_chunk and at > start {
+          chunks.push(run[start..at])
+          start = at
+          is_after_tag = false
+        }
+
+        if run[start] == '@' and ends_tag(c) { is_after_tag = true }
+        is_after_word = is_word_char(c)
+      }
+    }
+
+    chunks.push(run[start..])
+  }
+
+  chunks
+}
+
+fn ends_tag(c: Char) -> Bool {
+  c is ',' | ':' | ';' | '!' | '?' | '/' | '|' | '>' | ')' | '–' | '—' | '…'
+}
+
+const max_words_in_name = 4
+
+// The first chunk is the tag. A name ends at punctuation, or at the next tag.
+fn tagged_name(chunks: [Str]) -> Text {
+  var words = List<Str>()
+  for chunk in chunks.first_items(max_words_in_name) {
+    if chunk.starts_with("@") and not words.is_empty() { break }
+    word = without_punctuation(word_start(chunk))
+    words.push(word)
+    if word.is_empty() or not chunk.ends_with(word) { break }
+  }
+
+  words.join(" ")
 }
 
 fn Wording.end(edit self, edit clause: Clause, next: Link) {
@@ -83,6 +133,9 @@ fn link_in(punctuation: Str) -> Link? {
   if punctuation.chars.any(c => c is '.' | ';' | '!' | '?' | '…') { return :full_stop }
   if punctuation.chars.any(c => c is ',' | ':' | '-' | '–' | '—') { :comma } else { none }
 }
+
+// "lee" in "lee,please"
+fn word_start(chunk: Str) -> Str { unicode.split_prefix_where(chunk, c => not ends_tag(c)).0 }
 
 // Trims a chunk to the word or name in it, which drops a possessive too.
 fn without_punctuation(chunk: Str) -> Str {
