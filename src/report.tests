@@ -623,3 +623,9 @@ test "the word right after an @name is still read" {
   expect endings(vpn_solved + "d 1440 ann >a | @raj,not fixed")[0]
     == "a b c d: reopened, requester_confirmed at c, canceled by d"
 }
+
+test "\"not fixed\" the next day reopens a ticket, with no reply link" {
+  expect endings(
+    vpn_solved + "d 1440 ann | {each("not fixed", "@raj,not fixed", "this was not fixed")}"
+  ) == ["a b c d: reopened, requester_confirmed at c, canceled by d"]
+}
