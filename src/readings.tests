@@ -219,3 +219,14 @@ test "a requester's trouble with another thing gets its own ticket, however the 
     }
   }
 }
+
+test "a denial of the fix reopens its ticket for as long as follow-ups join" {
+  minute = each(15, 120, 1440, 10_090)
+  for denial in ["not", "this isn't", "sorry, that wasn't", "FYI never got", "far from"] {
+    for fix in ["fixed", "solved", "resolved", "sorted", "back to normal"] {
+      script = "{asked}c 10 ann >a | works now\nd {minute} ann | {denial} {fix}"
+      outcomes = Report.of(chat(script), ["raj"]).tickets.map(ticket => ticket.outcome)
+      expect (script, outcomes) == (script, [:reopened])
+    }
+  }
+}
