@@ -55,7 +55,9 @@ pub fn Intent.of(wording: Wording) -> Intent {
     if context.has(:greeting) { greets = true }
     if context.denies_contact() { intent.cites_silence = true }
     for at, found in context.cues {
-      match context.meaning(at) {
+      meaning = context.meaning(at)
+      if found.cue is :success and meaning is :trouble { intent.refers_back = true }  // "not fixed"
+      match meaning {
         :trouble if context.is_past() => had_trouble = true
         :trouble => intent.reports_trouble = true
         :recurrence => intent.recurs = true
