@@ -629,3 +629,13 @@ test "\"not fixed\" the next day reopens a ticket, with no reply link" {
     vpn_solved + "d 1440 ann | {each("not fixed", "@raj,not fixed", "this was not fixed")}"
   ) == ["a b c d: reopened, requester_confirmed at c, canceled by d"]
 }
+
+test "a count after a device's word isn't its number" {
+  script = """
+    a 0 ann | I restarted my laptop 3 times and it's still broken
+    b 1 bob | rebooted my laptop 3 times, Excel keeps crashing
+    """
+  tickets = Report.of(chat(script), ["raj"]).tickets
+  expect tickets.map(ticket => ticket.requester) == ["ann", "bob"]
+  expect tickets.all(ticket => ticket.devices == [])
+}
