@@ -35,3 +35,15 @@ test "different words for one thing give the same topic, and endings don't count
   expect subject("it keeps updating").terms == subject("try the updates").terms
   expect not subject("anyone for lunch?").is_technical()
 }
+
+test "a number after a device's word is its own, unless it counts something" {
+  word = each("laptop", "printer", "PC", "monitor", "machine")
+  number = each(1, 3, 20, 120)
+  for unit in "times,seconds,mins,minutes,hour,hours,day,days,weeks,months,years".split(',') {
+    expect (unit, devices("I had the {word} {number} {unit} ago")) == (unit, "")
+  }
+
+  for rest in ["", " is dead", " times out", " today", ", hours ago"] {
+    expect (rest, subject("{word} {number}{rest}").devices.size) == (rest, 1)
+  }
+}
