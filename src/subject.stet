@@ -83,11 +83,22 @@ fn Device.number(self) -> Str { unicode.split_prefix_where(@digits, c => c == '0
 // This is the same for each way to write one tag, such as PRN-04, prn4 and "printer 4".
 pub fn Device.key(self) -> Text { "{@prefix}-{@number()}" }
 
-fn find_device(previous: Str, word: Str) -> Device? {
+const units: Set<Text> = word_set("""
+  times seconds secs min mins minute minutes hour hours hrs day days week weeks month months year
+  years
+  """)
+
+// Whether a number before these words is a count, as in "restarted my laptop 3 times".
+fn starts_with_unit(words: [Text]) -> Bool {
+  words is [first, ..] and units.has(first) and words is not ["times", "out", ..]
+}
+
+fn find_device(previous: Str, word: Str, rest: [Text]) -> Device? {
   (letters, digits) = unicode.split_suffix_where(word, c => c.is_digit())
   if digits.is_empty() { return none }
   if letters.is_empty() {
     prefix = try device_prefix(previous)
+    if starts_with_unit(rest) { return none }
     return Device { prefix: if digits.size >= telling_digits { "" } else { prefix }, digits }
   }
 
@@ -129,7 +140,7 @@ pub fn Subject.of(wording: Wording) -> Subject {
         subject.kinds.add(topic)
       }
 
-      if find_device(previous, word) is some(device) {
+      if find_device(previous, word, clause.words[at + 1..]) is some(device) {
         subject.add_device(device)
       } else if word.size >= 3 and not common_words.has(word) {
         subject.terms.add(stem(word))
