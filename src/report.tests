@@ -639,3 +639,9 @@ test "a count after a device's word isn't its number" {
   expect tickets.map(ticket => ticket.requester) == ["ann", "bob"]
   expect tickets.all(ticket => ticket.devices == [])
 }
+
+test "a colleague who only has the same trouble hasn't answered" {
+  script = "a 0 ann | VPN is down\nb 1 bob >a | same here\nc 5 bob >a | still no luck"
+  [ticket] = Report.of(chat(script), ["raj"]).tickets[..] else panic("there's one request")
+  expect ticket.outcome == :unanswered and ticket.helper is none
+}
