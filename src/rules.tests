@@ -106,7 +106,7 @@ test "a ticket is only solved by good news that no complaint follows" (
 }
 
 // The lines that don't help with anything, if they come from a colleague.
-const unhelpful: List<Line> = [:request, :device, :wish, :mixed, :chatter]
+const unhelpful: List<Line> = [:request, :device, :wish, :mixed, :relapse, :chatter]
 
 // The rule for the helper as NOTES.md gives it, where Ann asked and Raj and Mei are the staff.
 fn plain_helper(answers: [Answer]) -> Text? {
@@ -144,6 +144,17 @@ test "the helper is whoever the plain rule picks" (answers: List<Answer>) {
   }
 
   expect Report.of(Channel(messages), ["raj", "mei"]).tickets[0].helper == plain_helper(answers)
+}
+
+test "complaints alone never make a ticket answered" (comments: List<(Line, Author)>) {
+  var messages: List<Message> = [message("first", -1, "eve", Line.request.text)]
+  for at, (line, author) in comments {
+    if line.is_complaint {
+      messages.push(message("{at}", at, author.name, line.text, "first"))
+    }
+  }
+
+  expect Report.of(Channel(messages), ["mei"]).tickets[0].outcome == :unanswered
 }
 
 test "a review item says where its message really went" (posts: List<Post>, names_staff: Bool) {
