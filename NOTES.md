@@ -31,7 +31,7 @@
 - A close call is a message whose second-best place scores within five points of its best. A leftover is no longer in doubt once a later message takes it into a ticket.
 - A leftover that could be a request becomes a ticket if the help desk replies to it, or names its author within four hours and before they've written in a ticket. That's listed for review. Chatter, good news and the staff's own messages don't.
 - Without `--staff`, the staff are those who answered in two or more of other people's tickets, more than twice as often as they asked, and about a twentieth as often as the busiest helper or more.
-- The helper is the member of staff who wrote most in the ticket, or else the colleague who did, or else one of the staff who left a check mark. It's never the requester. In a tie it's whoever came first, where a check mark from the staff counts too.
+- The helper is the member of staff who wrote most in the ticket, or else the colleague who did, or else one of the staff who left a check mark. It's never the requester, and a colleague's chatter or own trouble doesn't count. In a tie it's whoever came first, where a check mark from the staff counts too.
 - Only the requester, the helper and the staff can solve a ticket, by word or by check mark. "Should be fixed" and "fixed?" don't solve it, whoever says them. "No reply, marking resolved" doesn't from the helper or the staff, but does from the requester, whose ticket it is. The same goes for other words of silence in the message, such as "went quiet", or a negation shortly before a word of contact, as in "hasn't replied". A helper's "done" does if the requester's next comment is plain thanks.
 - "I'm in" and "I'm back in" are good news only if nothing follows them in their clause but "now", "again" or thanks.
 - A person working isn't good news: "I'm", "I am", "we're" or "we are" before "working", even with one word between, as in "I'm still working". Apostrophes are ignored, so "they were working fine" isn't either. "It's working now" is. "Working on", "with" or "from" is good news only after "it", "everything" or the like, an IT topic or a device.

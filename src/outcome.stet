@@ -37,9 +37,10 @@ spec fn took_part(comments: [Clues], name: Person, staff: Set<Person>) -> Bool {
 
 pub fn is_helpful(comment: Clues) -> Bool {
   intent = comment.intent
+  has_same_trouble = intent.is_me_too or (intent.recurs and not intent.is_question)
   intent.advises
     or intent.completes
-    or not (intent.is_me_too or intent.is_request() or intent.is_social)
+    or not (has_same_trouble or intent.is_request() or intent.is_social)
 }
 
 // The people whose word can solve a ticket.
