@@ -645,3 +645,17 @@ test "a colleague who only has the same trouble hasn't answered" {
   [ticket] = Report.of(chat(script), ["raj"]).tickets[..] else panic("there's one request")
   expect ticket.outcome == :unanswered and ticket.helper is none
 }
+
+test "other complaints that name no new subject reach their ticket the next day too" {
+  complaint = each(
+    "not working",
+    "doesn't work",
+    "stopped working",
+    "ok now it won't connect",
+    "same problem, wifi works fine",
+  )
+  expect endings(vpn_solved + "d 1440 ann | {complaint}")[0]
+    == "a b c d: reopened, requester_confirmed at c, canceled by d"
+  expect endings(vpn_solved + "d 1440 ann | Outlook: not working")
+    == ["a b c: solved, requester_confirmed at c", "d: unanswered"]
+}
