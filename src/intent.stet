@@ -48,10 +48,7 @@ pub fn Intent.of(wording: Wording) -> Intent {
       (is_conditional and clause.link is :comma) or starts_with_condition(clause.words)
     context = Context.of(clause, is_conditional)
     if context.is_question { intent.is_question = true }
-    if clause.words.first_items(2).any(word => word == "it" or word == "its") {
-      intent.refers_back = true
-    }
-
+    if context.refers_back() { intent.refers_back = true }
     if context.has(:greeting) { greets = true }
     if context.denies_contact() { intent.cites_silence = true }
     for at, found in context.cues {
@@ -73,6 +70,9 @@ pub fn Intent.of(wording: Wording) -> Intent {
   if intent.confirms {
     intent.may_complain = false
     if wording.clauses.any(limits_good_news) { intent.reports_trouble = true }
+    if wording.clauses.any(clause => clause.words[..] is ["same", "problem" | "issue", ..]) {
+      intent.recurs = true
+    }
   } else if had_trouble and intent.completes {
     intent.may_complain = true  // "it was locked, I've reset it"
   } else if had_trouble {
@@ -87,11 +87,11 @@ pub fn Intent.of(wording: Wording) -> Intent {
   intent
 }
 
-// "except the VPN", "but not from home", "VPN doesn't", "same problem"
+// "except the VPN", "but not from home", "VPN doesn't"
 fn limits_good_news(clause: Clause) -> Bool {
   words = clause.words[..]
   is_contrast = clause.link is :contrast
-  if clause.link is :exception or words is ["same", "problem" | "issue", ..] { return true }
+  if clause.link is :exception { return true }
   if is_contrast and words is ["not", next, ..] {
     return next is "the" | "my" | "on" | "in" | "at" | "from" | "for" | "with"
       or is_technical_word(next)
@@ -186,6 +186,15 @@ fn Context.has(self, cue: Cue) -> Bool { @starts.has(cue) }
 
 fn Context.is_past(self) -> Bool {
   @has(:past) and not @has(:again) and not @has(:still) and not @has(:assurance)
+}
+
+// "it crashed", "ok now it's slow", or a bare "not working"
+fn Context.refers_back(self) -> Bool {
+  opening = @words.first_items(if starts_with_ok_now(@words.first_items(2)) { 3 } else { 2 })
+  opening.any(word => word is "it" | "its")
+    or (@words is [_, "work" | "working"]
+      and @cues[..] is [first, ..]
+      and first.cue is :negation | :ceasing)
 }
 
 // "Ann never got back to me"
