@@ -659,3 +659,13 @@ test "other complaints that name no new subject reach their ticket the next day 
   expect endings(vpn_solved + "d 1440 ann | Outlook: not working")
     == ["a b c: solved, requester_confirmed at c", "d: unanswered"]
 }
+
+test "a fix that's still to come doesn't solve a ticket" {
+  comment = each(
+    "ann >a | this must be fixed today",
+    "ann >a | waiting for it to get fixed",
+    "ann >a | I doubt it's fixed",
+    "raj >a | it can be fixed",
+  )
+  expect endings("{vpn_advice}c 10 {comment}") == ["a b c: answered"]
+}
