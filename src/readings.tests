@@ -230,3 +230,19 @@ test "a denial of the fix reopens its ticket for as long as follow-ups join" {
     }
   }
 }
+
+test "a fix is good news once it has happened, and not before" {
+  author = each("ann", "raj")
+  fix = each("fixed", "resolved", "sorted", "back to normal")
+  for verb in ["is", "has been", "got"] {
+    expect (verb, outcome_after(author, "it {verb} {fix}")) == (verb, :solved)
+  }
+
+  for modal in "must,can,could,shall,will,should,has to,ought to,had better,is going to".split(
+    ','
+  ) {
+    for text in ["it {modal} be {fix}", "it {modal} get {fix} today", "any chance it gets {fix}"] {
+      expect (text, outcome_after(author, text)) == (text, :answered)
+    }
+  }
+}
