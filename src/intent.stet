@@ -308,11 +308,13 @@ fn Context.meaning_if_it_used_to_work(self, at: Size) -> Meaning? {
   }
 }
 
-// "I need this fixed", "I'm in room 4", "I'm working on PRN-12 now"
+// "I need this fixed", "it must be fixed", "I'm in room 4", "I'm working on PRN-12 now"
 fn Context.only_sounds_good(self, at: Size) -> Bool {
   found = @cues[at]
   is_wish = @first_need is some(need) and need < found.start
+  is_to_come = @words[..found.start] is [.., "be" | "get" | "gets"]
   is_wish
+    or is_to_come
     or (found.cue is :entry and not @is_filler_after(at))
     or (starts_with_ok_now(@words[..found.end]) and not @is_filler_after(at))
     or is_person_working(@words[..found.end])

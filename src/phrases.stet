@@ -96,7 +96,7 @@ table phrases_for(cue: Cue) -> Str {
     should, will, ill, would, might, may, maybe, hope, hoping, hopefully, wish, once, when,
     until, trying, to be, being, getting, get it, get this, get that, want, almost, nearly, partly,
     partially, half, only, sometimes, confirm, make sure, let me know, thought, supposedly, said, says,
-    assume, assuming
+    assume, assuming, doubt
     """
   :past        => "was, were, yesterday, earlier, used to, last week, for a while, for a bit, briefly"
   :bygone      => """
