@@ -669,3 +669,9 @@ test "a fix that's still to come doesn't solve a ticket" {
   )
   expect endings("{vpn_advice}c 10 {comment}") == ["a b c: answered"]
 }
+
+test "\"it's back online\" solves a ticket, and doesn't reopen it" {
+  news = each("it's back online", "the VPN is back to normal")
+  expect endings(vpn_advice + "c 9 raj >a | fixed\nd 10 ann >a | {news}")
+    == ["a b c d: solved, requester_confirmed at d"]
+}
