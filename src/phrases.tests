@@ -40,3 +40,13 @@ test "no phrase is good news as a wish, and a wish ends with its clause" {
     }
   }
 }
+
+// It goes through the whole table too.
+test "no phrase of good news is hidden by the words that lead up to it" {
+  lead = each("it's", "it is", "the VPN is", "everything came", "it has come", "ok all")
+  for phrase in phrases_for(:success).split(',') {
+    text = "{lead} {phrase.trim()}"
+    intent = Intent.of(Wording.of(text))
+    expect (text, intent.confirms, intent.complains()) == (text, true, false)
+  }
+}
