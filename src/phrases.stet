@@ -183,7 +183,7 @@ pub data Found { cue: Cue, start: Size, end: Size }
 pub fn find_cues(words: [Text]) -> List<Found> {
   var found = List<Found>(), at = 0
   while at < words.size {
-    if phrase_at(words[at..]) is some(phrase) {
+    if phrase_at(words[at..]) is some(phrase) and not hides_success(phrase, words[at..]) {
       found.push(Found { cue: phrase.cue, start: at, end: at + phrase.words.size })
       at += phrase.words.size
     } else {
@@ -192,6 +192,13 @@ pub fn find_cues(words: [Text]) -> List<Found> {
   }
 
   found
+}
+
+// "It's back" is a relapse, but not in "it's back online". `words` start with the phrase.
+fn hides_success(phrase: Phrase, words: [Text]) -> Bool {
+  phrase.cue is :recurrence
+    and phrase_at(words[phrase.words.size - 1..]) is some(next)
+    and next.cue is :success
 }
 
 fn phrase_at(words: [Text]) -> read Phrase? {
