@@ -268,5 +268,8 @@ pub fn fits_same_without_marks(
     last = sent_at
   }
 
+  prove time - last > 4h or marked.may_be_solved(time) == plain.may_be_solved(time)
+  prove time - last > 4h
+    or marked.points_for_subject(next, time) == plain.points_for_subject(next, time)
   time - last > 4h or marked.fit(next, time, staff) == plain.fit(next, time, staff)
 }
