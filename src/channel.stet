@@ -72,6 +72,7 @@ pub spec fn keeps_replies_together<T: Exact>(messages: [Message], groups: [T]) -
 
 // Messages that have the same time stay in the order that they were given.
 pub fn Channel.new(take messages: List<Message>) -> Channel {
+  claim succeeds == has_unique_ids(old messages)
   claim if succeeds { is_permutation(result.messages, old messages) }
   claim if succeeds { is_in_order_said(result.messages, old messages) }
 

@@ -18,6 +18,7 @@ pub spec fn is_named_in(names: [Text], who: Person) -> Bool {
 // Everyone who wrote or reacted in the channel, with their name as it was first spelled.
 pub fn find_people(messages: [Message]) -> Map<Person, Text> {
   claim every who, name in result { person(name) == who }
+  claim every message in messages { result.has(person(message.author)) }
 
   var people = Map<Person, Text>()
   for message in messages {

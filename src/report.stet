@@ -74,6 +74,12 @@ pub fn Report.of(channel: Channel, staff_names: [Text] = []) -> Report {
     every name in result.staff { is_named_in(staff_names, person(name)) }
   }
 
+  // Nor is anyone's word ignored: whoever is named as staff, and wrote in the channel, is staff.
+  claim every message in channel.messages {
+    author = person(message.author)
+    if is_named_in(staff_names, author) { is_named_in(result.staff, author) }
+  }
+
   // Nobody else's trouble lies unnoticed in a solved ticket.
   claim every ticket in result.tickets {
     every at, comment in ticket.comments {

@@ -15,6 +15,9 @@ pub type Roster {
 pub fn Roster.new(take names: Map<Person, Text>, staff: Set<Person>) -> Roster {
   proved require every who, name in names { person(name) == who }
   claim every name in result.staff_names { staff.has(person(name)) }
+  claim every who in staff {
+    if (old names).has(who) { is_named_in(result.staff_names, who) }
+  }
 
   staff_names = names.filter((who, _) => staff.has(who)).values()
   Roster { names, staff: Set.of(staff_names.map(name => person(name))), staff_names }
