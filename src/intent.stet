@@ -70,9 +70,7 @@ pub fn Intent.of(wording: Wording) -> Intent {
   if intent.confirms {
     intent.may_complain = false
     if wording.clauses.any(limits_good_news) { intent.reports_trouble = true }
-    if wording.clauses.any(clause => clause.words[..] is ["same", "problem" | "issue", ..]) {
-      intent.recurs = true
-    }
+    if wording.clauses.any(says_same_problem) { intent.recurs = true }
   } else if had_trouble and intent.completes {
     intent.may_complain = true  // "it was locked, I've reset it"
   } else if had_trouble {
@@ -87,11 +85,16 @@ pub fn Intent.of(wording: Wording) -> Intent {
   intent
 }
 
+fn says_same_problem(clause: Clause) -> Bool {
+  clause.words[..] is ["same", "problem" | "issue", ..]
+}
+
 // "except the VPN", "but not from home", "VPN doesn't"
 fn limits_good_news(clause: Clause) -> Bool {
+  if clause.link is :exception { return true }
+
   words = clause.words[..]
   is_contrast = clause.link is :contrast
-  if clause.link is :exception { return true }
   if is_contrast and words is ["not", next, ..] {
     return next is "the" | "my" | "on" | "in" | "at" | "from" | "for" | "with"
       or is_technical_word(next)
@@ -267,8 +270,10 @@ fn Context.is_what_was_fixed(self, at: Size) -> Bool {
 
 // "Works" alone says little, as in "it works on my phone".
 fn Context.is_assured(self, at: Size) -> Bool {
-  is_short = @words.size <= 2 and @cues[at].end == @words.size                      // "it works"
-  is_short or @has(:assurance) or @has(:again) or @words.first_items(3).has("now")  // "ok now"
+  is_short = @words.size <= 2 and @cues[at].end == @words.size  // "it works"
+
+  // In "ok now it works", another phrase has taken the "now".
+  is_short or @has(:assurance) or @has(:again) or @words.first_items(3).has("now")
 }
 
 // Any negation earlier in the clause counts, since a false "solved" costs more than a missed one.

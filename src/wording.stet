@@ -100,7 +100,8 @@ fn tagged_name(chunks: [Str]) -> Text {
   var words = List<Str>()
   for chunk in chunks.first_items(max_words_in_name) {
     if chunk.starts_with("@") and not words.is_empty() { break }
-    word = without_punctuation(word_start(chunk))
+    (start, _) = unicode.split_prefix_where(chunk, c => not ends_tag(c))  // "lee" in "lee,please"
+    word = without_punctuation(start)
     words.push(word)
     if word.is_empty() or not chunk.ends_with(word) { break }
   }
@@ -133,9 +134,6 @@ fn link_in(punctuation: Str) -> Link? {
   if punctuation.chars.any(c => c is '.' | ';' | '!' | '?' | '…') { return :full_stop }
   if punctuation.chars.any(c => c is ',' | ':' | '-' | '–' | '—') { :comma } else { none }
 }
-
-// "lee" in "lee,please"
-fn word_start(chunk: Str) -> Str { unicode.split_prefix_where(chunk, c => not ends_tag(c)).0 }
 
 // Trims a chunk to the word or name in it, which drops a possessive too.
 fn without_punctuation(chunk: Str) -> Str {
