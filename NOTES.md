@@ -2,6 +2,14 @@
 
 ## Open questions about the spec
 - **Which messages are requests while the staff are being guessed?** We say those that open a ticket in the first pass, which has no staff. Now and then a message joins another ticket in that pass, and only gets its own once the staff are known. A check mark on it is then a mark on a later message, which counts at once, so it can sway the guess despite rule 8. To rule that out, the first pass would have to ignore marks on later messages too. With `--staff` it can't happen.
+- **Does a leftover that's later taken into a ticket break its silence?** We say no, since silence is measured as each message is placed. So a finished ticket may show no gap of four hours, and yet the mark on its request turned a message away, despite rule 8. To rule that out, messages would have to be placed twice.
+- **Should a requester's complaint in someone else's thread reopen their own ticket?** If Ann replies to Bob's request with "my VPN is down again too", it stays with Bob's, as a reply must. Her own ticket stays solved, and nothing is listed. It could be listed, or reopen her ticket from outside it.
+- **Should more of the solved tickets be listed for review?** Some wordings still solve one unlisted, such as the requester's "it works fine on my phone" and "I'm connected to the hotel wifi now", or a helper's "I'm in", "I can see your account now" and "nvm, wrong thread". Listing all good news that has other words with it would catch most, and make the list much longer.
+- **Should a requester's next message after a resolution be listed if it's left over?** A complaint in unknown words with no reply link, such as "it's working on and off", goes to the leftovers unlisted, and the ticket stays solved.
+- **Can a helper take a resolution back?** Only the requester's complaint cancels one. So after Raj's "fixed", his own "spoke too soon, it's still broken" leaves the ticket solved and unlisted, like any trouble of the staff's.
+- **Is it silence alone if the helper closes a ticket in two steps?** We say no. "No reply" and then a separate "marking resolved" solves it, and so does the staff's check mark on "no reply, closing". Neither is listed.
+- **Can a fellow sufferer solve a ticket?** If no staff answer, a colleague's "same here" and later "works now" make them the helper, and solve it. That suits an outage, but not a fault of the requester's own.
+- **Who's the requester if the staff report the trouble first?** It's whoever wrote the first message that reads as a request, even an announcement or an answer that's dated before its parent. That's listed for review, and a user's complaint in that thread then can't reopen the ticket.
 
 ## Rules that must always hold
 1. No message is lost or doubled. Each is in exactly one ticket or in the leftovers, with its author and text untouched.
@@ -16,7 +24,7 @@
 ## Other rules that a user would notice
 - The input is JSON Lines and the output is JSON or text, as README.md describes. They're no product's own formats, so each end needs a small converter.
 - A helper's word solves a ticket, and the ticket says whose word it was. A bare "thanks" doesn't.
-- Follow-ups join for seven days. A later complaint opens a new ticket and leaves the old one solved, unless it's an explicit reply. A follow-up is always weighed against its author's last twelve tickets, and may miss an older one.
+- Follow-ups join for seven days. A later complaint leaves the old ticket solved, unless it's an explicit reply. It opens a new one, or is left over if it only says something like "spoke too soon". A follow-up is always weighed against its author's last twelve tickets, and may miss an older one.
 - Messages are ordered by time, and those with the same time by their order in the input.
 - One bad line, or an id that's used twice, stops the run before anything is written. `--out` is replaced whole or not at all, and is refused if it's the input, whether that's named or given as `< file`. A pipe doesn't show which file it comes from.
 - Names are compared without regard to case or a leading @.
@@ -24,7 +32,6 @@
 - Reply links may point forward or form a loop. Replies to the same missing parent stay together, and are listed for review.
 - Someone else's trouble joins an open ticket if they say "same here" or name the same device. Their complaint never cancels the requester's resolution.
 - Someone else's trouble doesn't join a ticket that looks solved, unless it's an explicit reply or it's from the staff. A ticket looks solved from a check mark, good news or a helper's "done" until the requester next complains. Those of a colleague count only while none of the staff has answered. A check mark on the request itself, whoever left it, counts only for a message that comes over four hours after the ticket's latest one. A bare "same here" may still join after a check mark or a colleague's word, or from someone who's already in the ticket.
-- A ticket's silence is measured as each message is placed, so a leftover that's only taken into the ticket later doesn't break it.
 - If someone else's trouble does come after the resolution of a solved ticket, as an explicit reply may, the ticket stays solved and that message is listed for review. The staff's isn't listed, since it reads like their account of the fault. So their own "PRN-12 is jammed again" may join a solved ticket unlisted.
 - If someone with a ticket from the last seven days reports trouble, it's placed as if its words of chatter ("heads up", "FYI", "lunch", a greeting) weren't there. A word that may be the subject stays, unless the message names a device or an IT topic. That's "coffee machine", and a word like "cake" if nothing is said to be broken and no phrase like "happened again" comes before it, as in "is there still cake?". So "the coffee machine is broken again" doesn't reopen its author's VPN ticket.
 - Once a ticket looks solved, its requester's trouble with another kind of thing usually opens a new one, unless it has a word like "again". The tags PRN, LT, PC and MON say what kind a device is.
@@ -39,7 +46,8 @@
 - That it used to work is a complaint, and not good news: "it was working fine", "it worked before", "it worked until noon".
 - Good news doesn't count if it hangs on a condition, as in "if that works, you're all set", or ends in a tag, as in "it's fixed, right?".
 - Good news about chatter ("lunch is sorted") solves nothing, and nor does a helper's own case ("my VPN works fine", "works fine here"). Good news that names a device or a kind of thing other than the requester's does solve the ticket, since it may be the cause, but it's listed for review.
-- What follows "need" or "needs" in the same clause is a wish, and isn't good news. Nor is a fix right after "be" or "get", as in "it must be fixed". So "I need this error fixed" is a complaint, and "No need, it works now" is good news.
+- What follows "need" or "needs" in the same clause is a wish, and isn't good news. So "I need this error fixed" is a complaint, and "No need, it works now" is good news. A fix right after "be" or "get" isn't good news either, as in "it must be fixed".
 - A message of the requester's that has both good news and a complaint is a complaint. So is good news with an exception, as in "it all works except the VPN". But beside good news, "nope" and "I tried again" are no complaint, as in "nope, all good".
 - A reaction has no time, so for the outcome it counts as coming right after its message. A complaint further down cancels a check mark, and that's listed for review.
+- A number after a word like "laptop" is a device's, unless it counts times, minutes, days or the like.
 - A ticket's title is its request, on one line and cut to 80 columns.
