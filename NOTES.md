@@ -2,7 +2,7 @@
 
 ## Open questions about the spec
 - **Which messages are requests while the staff are being guessed?** We say those that open a ticket in the first pass, which has no staff. Now and then a message joins another ticket in that pass, and only gets its own once the staff are known. A check mark on it is then a mark on a later message, which counts at once, so it can sway the guess despite rule 8. To rule that out, the first pass would have to ignore marks on later messages too. With `--staff` it can't happen.
-- **Does a leftover that's later taken into a ticket break its silence?** We say no, since silence is measured as each message is placed. So a finished ticket may show no gap of four hours, and yet the mark on its request turned a message away, despite rule 8. To rule that out, messages would have to be placed twice.
+- **Does a leftover that's later taken into a ticket break its silence?** We say no, since silence is measured as each message is placed. So the mark on a request can split a conversation that would have ended up with no gap of four hours, despite rule 8. To rule that out, messages would have to be placed twice.
 - **Should a requester's complaint in someone else's thread reopen their own ticket?** If Ann replies to Bob's request with "my VPN is down again too", it stays with Bob's, as a reply must. Her own ticket stays solved, and nothing is listed. It could be listed, or reopen her ticket from outside it.
 - **Should more of the solved tickets be listed for review?** Some wordings still solve one unlisted, such as the requester's "it works fine on my phone" and "I'm connected to the hotel wifi now", or a helper's "I'm in", "I can see your account now" and "nvm, wrong thread". Listing all good news that has other words with it would catch most, and make the list much longer.
 - **Should a requester's next message after a resolution be listed if it's left over?** A complaint in unknown words with no reply link, such as "it's working on and off", goes to the leftovers unlisted, and the ticket stays solved.
