@@ -675,3 +675,38 @@ test "\"it's back online\" solves a ticket, and doesn't reopen it" {
   expect endings(vpn_advice + "c 9 raj >a | fixed\nd 10 ann >a | {news}")
     == ["a b c d: solved, requester_confirmed at d"]
 }
+
+test "closing a ticket for silence doesn't solve it, in two messages or with a check mark" {
+  expect endings(vpn_advice + "c 2880 raj >a | no reply\nd 2881 raj >a | marking resolved")
+    == ["a b c d: answered", "d: possibly_solved"]
+
+  marked = vpn_advice + """
+    c 60 bob +white_check_mark:raj | Excel keeps crashing
+    d 62 raj >c | try safe mode
+    e 2880 raj >a +white_check_mark:raj | no reply, closing
+    f 2881 raj >c | no reply, closing
+    """
+  expect endings(marked)
+    == ["a b e: answered", "c d f: answered", "c: possibly_solved", "e: possibly_solved"]
+}
+
+test "earlier good news, a fix after the requester's return and their own check mark still do" {
+  script = """
+    a 0 ann | VPN won't connect
+    b 2 raj >a | fixed
+    c 60 bob | Excel keeps crashing
+    d 62 raj >c | try safe mode
+    e 120 cy | PRN-12 is jammed
+    f 122 raj >e | try opening tray 2
+    g 2880 raj >a | no reply, closing
+    h 2881 raj >c | no reply so far
+    i 2882 raj >e +white_check_mark:cy | no reply, closing
+    j 2910 bob >c | sorry, I was away
+    k 2920 raj >c | fixed
+    """
+  expect endings(script) == [
+    "a b g: solved, helper_confirmed at b",
+    "c d h j k: solved, helper_confirmed at k",
+    "e f i: solved, check_mark at i",
+  ]
+}
