@@ -1,0 +1,115 @@
+// Checks how generated threads end, against a slow model of the rules in NOTES.md. What each line
+// means is written here by hand. Ann is the requester, and Raj and Mei are the staff.
+import ./channel { Channel, Reaction }
+import ./doubt { Reason }
+import ./report { Report }
+import ./samples { message }
+
+table Saying | text: Str                    | is_good_news: Bool | cites_silence: Bool {
+  remark     | "sorry, I was away"          | false              | false
+  fixed      | "fixed"                      | true               | false
+  closing    | "marking resolved"           | true               | false
+  silence    | "no reply"                   | false              | true
+  unheard    | "haven't heard back"         | false              | true
+  both       | "no reply, marking resolved" | true               | true
+  trouble    | "it was jammed in tray 2"    | false              | false
+}
+
+type Member = ann | bob | raj | mei
+type Comment { saying: Saying, author: Member, checked_by: Member? }
+
+// The request comes first. Each message's id is its position.
+fn thread(request_mark: Member?, replies: [Comment]) -> List<Comment> {
+  var comments: List<Comment> = [
+    Comment { saying: :trouble, author: :ann, checked_by: request_mark },
+  ]
+  comments.extend(replies)
+  comments
+}
+
+fn report_of(comments: [Comment]) -> Report {
+  messages = List.filled_by(comments.size, at => {
+    comment = comments[at]
+    var next = message("{at}", at, comment.author.name, comment.saying.text)
+    if at > 0 { next.reply_to = "0" }
+    if comment.checked_by is some(who) {
+      next.reactions.push(Reaction { emoji: "✅", by: [who.name] })
+    }
+
+    next
+  })
+
+  Report.of(Channel(messages) catch _ { panic("the ids differ") }, ["raj", "mei"])
+}
+
+fn listed(report: Report, reason: Reason) -> List<Text> {
+  report.review.filter(item => item.reason == reason).map(item => item.message)
+}
+
+type Model { comments: [Comment], is_bob_helper: Bool }
+
+fn Model.helps(self, who: Member?) -> Bool {
+  who == :raj or who == :mei or (who == :bob and @is_bob_helper)
+}
+
+// Whether the help desk has cited silence by this comment, and Ann hasn't written since.
+fn Model.is_silent(self, at: Size) -> Bool {
+  for comment in reverse @comments[..at + 1] {
+    if comment.author is :ann { return false }
+    if @helps(comment.author) and comment.saying.cites_silence { return true }
+  }
+
+  false
+}
+
+type Ending { resolution: Text? = none, canceled_by: Text? = none, set_aside: Text? = none }
+
+fn Model.ending(self) -> Ending {
+  var ending = Ending {}
+  for at, comment in @comments {
+    is_anns = comment.author is :ann
+    if is_anns and comment.saying is :trouble and ending.resolution is not none {
+      ending.canceled_by = ending.canceled_by else "{at}"
+    }
+
+    has_word = comment.saying.is_good_news and @helps(comment.author)
+    has_mark = @helps(comment.checked_by)
+    word_counts = not @is_silent(at)
+    mark_counts = not @is_silent(@comments.size - 1)
+    if (has_word and not word_counts) or (has_mark and not mark_counts) {
+      ending.set_aside = "{at}"
+    }
+
+    is_anns_evidence = (is_anns and comment.saying.is_good_news) or comment.checked_by == :ann
+    if is_anns_evidence or (has_word and word_counts) or (has_mark and mark_counts) {
+      ending.resolution = "{at}"
+      ending.canceled_by = none
+    }
+  }
+
+  ending
+}
+
+test "a thread ends as the model says" (request_mark: Member?, replies: List<Comment>) {
+  comments = thread(request_mark, replies)
+  report = report_of(comments)
+  ticket = report.tickets[0]
+  ending = Model { comments, is_bob_helper: ticket.helper == "bob" }.ending()
+  expect ticket.resolution?.message == ending.resolution
+  expect ticket.resolution?.canceled_by == ending.canceled_by
+
+  is_solved = ending.resolution is not none and ending.canceled_by is none
+  expect (ticket.outcome is :solved) == is_solved
+  expect listed(report, :possibly_solved)
+    == if not is_solved and ending.set_aside is some(id) { [id] } else { [] }
+}
+
+test "nothing that the help desk adds to a remark on silence solves the ticket" (
+  request_mark: Member?,
+  closing: List<Comment>,
+) {
+  silence = Comment { saying: :silence, author: :raj, checked_by: none }
+  replies = [silence] + closing.filter(each => each.author is not :ann and each.checked_by != :ann)
+  mark = if request_mark == :ann { none } else { request_mark }
+  expect report_of(thread(mark, replies)).tickets[0].outcome == :answered
+}
