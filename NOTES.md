@@ -7,7 +7,6 @@
 - **Should more of the solved tickets be listed for review?** Some wordings still solve one unlisted, such as the requester's "it works fine on my phone" and "I'm connected to the hotel wifi now", or a helper's "I'm in", "I can see your account now" and "nvm, wrong thread". Listing all good news that has other words with it would catch most, and make the list much longer.
 - **Should a requester's next message after a resolution be listed if it's left over?** A complaint in unknown words with no reply link, such as "it's working on and off", goes to the leftovers unlisted, and the ticket stays solved.
 - **Can a helper take a resolution back?** Only the requester's complaint cancels one. So after Raj's "fixed", his own "spoke too soon, it's still broken" leaves the ticket solved and unlisted, like any trouble of the staff's.
-- **Is it silence alone if the helper closes a ticket in two steps?** We say no. "No reply" and then a separate "marking resolved" solves it, and so does the staff's check mark on "no reply, closing". Neither is listed.
 - **Can a fellow sufferer solve a ticket?** If no staff answer, a colleague's "same here" and later "works now" make them the helper, and solve it. That suits an outage, but not a fault of the requester's own.
 - **Who's the requester if the staff report the trouble first?** It's whoever wrote the first message that reads as a request, even an announcement or an answer that's dated before its parent. That's listed for review, and a user's complaint in that thread then can't reopen the ticket.
 
@@ -20,6 +19,7 @@
 6. A close call is never passed off as certain. It's listed for review.
 7. A colleague's trouble never lies unnoticed after the resolution of someone else's solved ticket. It goes elsewhere, or it's listed for review.
 8. While a conversation has no silence of over four hours, a check mark on its request places messages just as any other reaction would.
+9. Silence alone never solves a ticket, however many messages or check marks the help desk closes it with.
 
 ## Other rules that a user would notice
 - The input is JSON Lines and the output is JSON or text, as README.md describes. They're no product's own formats, so each end needs a small converter.
@@ -40,6 +40,7 @@
 - Without `--staff`, the staff are those who answered in two or more of other people's tickets, more than twice as often as they asked, and about a twentieth as often as the busiest helper or more.
 - The helper is the member of staff who wrote most in the ticket, or else the colleague who did, or else one of the staff who left a check mark. It's never the requester, and a colleague's chatter or own trouble doesn't count. In a tie it's whoever came first, where a check mark from the staff counts too.
 - Only the requester, the helper and the staff can solve a ticket, by word or by check mark. "Should be fixed" and "fixed?" don't solve it, whoever says them. "No reply, marking resolved" doesn't from the helper or the staff, but does from the requester, whose ticket it is. The same goes for other words of silence in the message, such as "went quiet", or a negation shortly before a word of contact, as in "hasn't replied". A helper's "done" does if the requester's next comment is plain thanks.
+- Once the helper or the staff cite silence in a ticket, their good news doesn't solve it until the requester has written there again, and what they said meanwhile stays set aside. If the requester never does, their check marks don't solve it either, on whichever message. Earlier good news and the requester's own check mark still count. If the ticket ends up unsolved, the last message whose good news or mark was set aside is listed once, as `possibly_solved`. That may be the one that cites the silence.
 - "I'm in" and "I'm back in" are good news only if nothing follows them in their clause but "now", "again" or thanks.
 - A person working isn't good news: "I'm", "I am", "we're" or "we are" before "working", even with one word between, as in "I'm still working". Apostrophes are ignored, so "they were working fine" isn't either. "It's working now" is. "Working on", "with" or "from" is good news only after "it", "everything" or the like, an IT topic or a device.
 - "Ok now" isn't good news if it leads into something, as in "ok now restart".

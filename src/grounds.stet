@@ -60,15 +60,31 @@ spec fn Ticket.shows(self, evidence: Evidence, at: Int, request: Int, staff: [Te
   is_content = author == person(@requester) and not intent.complains()
   match evidence {
     :requester_confirmed => at > request and is_content and intent.confirms
-    :helper_confirmed => at > request and intent.confirms and @is_helpers_last_word(comment, staff)
+    :helper_confirmed => at > request
+      and intent.confirms
+      and @is_helpers_last_word(comment, staff)
+      and not @is_silent_at(at, staff)
     :thanked_for_fix => at > request
       and is_content
       and intent.is_plain_thanks()
       and intent_of(@comments[at - 1].text).completes
       and @is_helpers_last_word(@comments[at - 1], staff)
-    :check_mark => any who: Person {
-      is_checked_by(comment, who) and (who == person(@requester) or @is_helping(who, staff))
-    }
+    :check_mark => any who: Person { is_checked_by(comment, who) and @trusts_mark_of(who, staff) }
+  }
+}
+
+spec fn Ticket.trusts_mark_of(self, who: Person, staff: [Text]) -> Bool {
+  who == person(@requester)
+    or (@is_helping(who, staff) and not @is_silent_at(@comments.size - 1, staff))
+}
+
+// Whether the helper or the staff have cited silence by this comment, and the requester hasn't
+// written since.
+spec fn Ticket.is_silent_at(self, at: Int, staff: [Text]) -> Bool {
+  any cited in 0..=at {
+    @is_helping(person(@comments[cited].author), staff)
+      and intent_of(@comments[cited].text).cites_silence
+      and every later in cited + 1..=at { person(@comments[later].author) != person(@requester) }
   }
 }
 

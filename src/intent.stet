@@ -31,12 +31,13 @@ pub fn Intent.is_request(self) -> Bool { @reports_trouble or @asks_for_help }
 
 pub fn Intent.needs_help(self) -> Bool { @complains() or @asks_for_help }
 
-// Whether it leaves nothing to be done, unlike "fixed, can you try it?", and doesn't rest on
-// silence, unlike "no reply, marking this resolved".
-pub fn Intent.is_final(self) -> Bool {
-  not (@reports_trouble or @recurs or @advises or @is_question or @cites_silence)
-    and not (@is_me_too or @is_own_case)
+// Whether it leaves nothing to be done, unlike "fixed, can you try it?".
+pub fn Intent.leaves_nothing_open(self) -> Bool {
+  not (@reports_trouble or @recurs or @advises or @is_question or @is_me_too or @is_own_case)
 }
+
+// Whether it also doesn't rest on silence, unlike "no reply, marking this resolved".
+pub fn Intent.is_final(self) -> Bool { @leaves_nothing_open() and not @cites_silence }
 
 // "Thanks!", but not "thanks, I'll try it".
 pub fn Intent.is_plain_thanks(self) -> Bool { @thanks and @is_final() and not @is_tentative }

@@ -59,10 +59,23 @@ pub fn Parties.is_trouble_of_others(self, comment: Clues) -> Bool {
   comment.author != @requester and not @staff.has(comment.author) and comment.intent.needs_help()
 }
 
+// For each comment, whether the helper or the staff have cited silence by then, and the requester
+// hasn't written since.
+pub fn Parties.find_silence(self, comments: [Clues]) -> List<Bool> {
+  var silence = List<Bool>(), is_silent = false
+  for comment in comments {
+    if comment.author == @requester { is_silent = false }
+    if @is_helping(comment.author) and comment.intent.cites_silence { is_silent = true }
+    silence.push(is_silent)
+  }
+
+  silence
+}
+
 pub type Evidence = requester_confirmed | helper_confirmed | thanked_for_fix | check_mark
 
 // Returns what shows, at this comment, that the ticket is solved.
-pub fn Parties.evidence_at(self, comments: [Clues], at: Size) -> Evidence? {
+pub fn Parties.evidence_at(self, comments: [Clues], silence: [Bool], at: Size) -> Evidence? {
   comment = comments[at]
   intent = comment.intent
   is_request = at == 0  // Whatever its words are, they don't solve it.
@@ -71,13 +84,33 @@ pub fn Parties.evidence_at(self, comments: [Clues], at: Size) -> Evidence? {
     if intent.is_plain_thanks() and @is_fix(comments[at - 1]) { return :thanked_for_fix }
   }
 
-  if @is_helping(comment.author) and not is_request and intent.confirms and intent.is_final() {
+  if @is_helpers_good_news(comment) and not is_request and not silence[at] {
     return :helper_confirmed
   }
 
-  // A reaction has no time of its own, so it counts as coming right after its message.
-  is_checked = comment.checked_by.any(name => name == @requester or @is_helping(name))
+  // A reaction has no time of its own, so it counts as coming right after its message. But if the
+  // ticket ends in silence, any of the help desk's may have been added to close it.
+  is_checked = comment.checked_by.has(@requester)
+    or (@has_helpers_mark(comment) and not silence[comments.size - 1])
   if is_checked { :check_mark } else { none }
+}
+
+// Returns the last comment whose good news or check mark doesn't count because of silence.
+pub fn Parties.last_set_aside(self, comments: [Clues], silence: [Bool]) -> Size? {
+  for at, comment in reverse comments {
+    if @is_helpers_good_news(comment) and silence[at] { return at }
+    if @has_helpers_mark(comment) and silence[comments.size - 1] { return at }
+  }
+
+  none
+}
+
+fn Parties.is_helpers_good_news(self, comment: Clues) -> Bool {
+  @is_helping(comment.author) and comment.intent.confirms and comment.intent.leaves_nothing_open()
+}
+
+fn Parties.has_helpers_mark(self, comment: Clues) -> Bool {
+  comment.checked_by.any(name => @is_helping(name))
 }
 
 fn Parties.is_fix(self, comment: Clues) -> Bool {
@@ -91,18 +124,19 @@ pub type Verdict = solved(Resolution) | reopened(canceled: Resolution, complaint
 
 // The first comment is the request. It isn't given any times, so no length of silence can affect
 // it.
-pub fn judge(comments: [Clues], parties: Parties) -> Verdict {
+pub fn judge(comments: [Clues], silence: [Bool], parties: Parties) -> Verdict {
   // Nothing but a check mark resolves a ticket at its request.
   claim if result is :solved(found) | :reopened(found, _) {
     found.at > 0 or found.evidence is :check_mark
   }
 
   // A ticket is solved exactly when there's evidence that no complaint follows.
-  claim (result is :solved(_)) == any at in 0..comments.size { is_standing(comments, parties, at) }
+  claim (result is :solved(_))
+    == any at in 0..comments.size { is_standing(comments, silence, parties, at) }
   claim if result is :solved(resolution) {
     resolution.at < comments.size
-      and is_standing(comments, parties, resolution.at)
-      and parties.evidence_at(comments, resolution.at) == resolution.evidence
+      and is_standing(comments, silence, parties, resolution.at)
+      and parties.evidence_at(comments, silence, resolution.at) == resolution.evidence
   }
 
   claim if result is :reopened(canceled, complaint) {
@@ -111,16 +145,16 @@ pub fn judge(comments: [Clues], parties: Parties) -> Verdict {
 
   // The resolution, canceled or not, is the last evidence that there is.
   claim if result is :solved(found) | :reopened(found, _) {
-    parties.evidence_at(comments, found.at) == found.evidence
+    parties.evidence_at(comments, silence, found.at) == found.evidence
       and every later in found.at + 1..comments.size {
-        parties.evidence_at(comments, later) is none
+        parties.evidence_at(comments, silence, later) is none
       }
   }
 
   claim (result is :unresolved)
-    == every at in 0..comments.size { parties.evidence_at(comments, at) is none }
+    == every at in 0..comments.size { parties.evidence_at(comments, silence, at) is none }
 
-  resolution = last_resolution(comments, parties) else return :unresolved
+  resolution = last_resolution(comments, silence, parties) else return :unresolved
   for at in resolution.at + 1..comments.size {
     if parties.is_complaint(comments[at]) { return :reopened(resolution, at) }
   }
@@ -128,14 +162,16 @@ pub fn judge(comments: [Clues], parties: Parties) -> Verdict {
   :solved(resolution)
 }
 
-spec fn is_standing(comments: [Clues], parties: Parties, at: Int) -> Bool {
-  parties.evidence_at(comments, at) is not none
+spec fn is_standing(comments: [Clues], silence: [Bool], parties: Parties, at: Int) -> Bool {
+  parties.evidence_at(comments, silence, at) is not none
     and every later in at + 1..comments.size { not parties.is_complaint(comments[later]) }
 }
 
-fn last_resolution(comments: [Clues], parties: Parties) -> Resolution? {
+fn last_resolution(comments: [Clues], silence: [Bool], parties: Parties) -> Resolution? {
   for at in reverse 0..comments.size {
-    if parties.evidence_at(comments, at) is some(evidence) { return Resolution { at, evidence } }
+    if parties.evidence_at(comments, silence, at) is some(evidence) {
+      return Resolution { at, evidence }
+    }
   }
 
   none

@@ -14,7 +14,8 @@ const staff: Set<Person> = Set.of(["raj", "mei"])
 // Judges a ticket that has these comments after its request.
 fn verdict(script: Str) -> Verdict {
   all = comments("ann | VPN is down\n" + script)
-  judge(all, Parties { requester: "ann", helper: find_helper(all, "ann", staff), staff })
+  parties = Parties { requester: "ann", helper: find_helper(all, "ann", staff), staff }
+  judge(all, parties.find_silence(all), parties)
 }
 
 fn solved(at: Size, evidence: Evidence) -> Verdict { :solved(Resolution { at, evidence }) }

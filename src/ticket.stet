@@ -57,7 +57,8 @@ pub fn make_ticket(
   requester = clues[request].author
   helper = find_helper(clues[request..], requester, roster.staff)
   parties = Parties { requester, helper, staff: roster.staff }
-  verdict = judge(clues[request..], parties)
+  silence = parties.find_silence(clues)
+  verdict = judge(clues[request..], silence[request..], parties)
   outcome: Outcome = match verdict {
     :solved(_) => :solved
     :reopened(_, _) => :reopened
@@ -113,7 +114,7 @@ pub fn make_ticket(
 
   prove every at in request..comments.size {
     if ticket.has_evidence(at, request, staff) {
-      parties.evidence_at(clues[request..], at - request) is not none
+      parties.evidence_at(clues[request..], silence[request..], at - request) is not none
     }
   }
 
@@ -140,12 +141,13 @@ pub fn make_ticket(
 
   prove ticket.overlooks_nothing(staff)
 
-  doubts = find_doubts(clues, request, parties, verdict)
+  doubts = find_doubts(clues, silence, request, parties, verdict)
   Judged { ticket, doubts }
 }
 
 fn find_doubts(
   clues: [Clues],
+  silence: [Bool],
   request: Size,
   parties: Parties,
   verdict: Verdict,
@@ -170,6 +172,8 @@ fn find_doubts(
     for at in request + found.at + 1..clues.size {
       if parties.is_trouble_of_others(clues[at]) { doubts.push((at, :trouble_after_fix)) }
     }
+  } else if parties.last_set_aside(clues[request..], silence[request..]) is some(at) {
+    _ = doubts.push_unique((request + at, :possibly_solved))
   }
 
   doubts
