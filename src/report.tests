@@ -710,3 +710,38 @@ test "earlier good news, a fix after the requester's return and their own check 
     "e f i: solved, check_mark at i",
   ]
 }
+
+test "a helper who takes a fix back reopens the ticket, until there's new evidence" {
+  script = """
+    a 0 ann | VPN won't connect
+    b 5 raj >a | fixed
+    c 9 raj >a | spoke too soon, it's still broken
+    d 60 bob | PRN-12 is jammed
+    e 65 raj >d | fixed
+    f 70 raj >d | it's jammed again
+    g 90 raj >d | it's working now
+    """
+  expect endings(script) == [
+    "a b c: reopened, helper_confirmed at b, canceled by c",
+    "d e f g: solved, helper_confirmed at g",
+    "c: unclear_reopening",
+  ]
+}
+
+test "after any other resolution that's listed, but the staff's other talk of trouble isn't" {
+  script = vpn_advice + """
+    c 5 ann >a | works now
+    d 9 raj >a | spoke too soon, it's still broken
+    e 60 bob | PRN-12 is jammed
+    f 65 raj >e | fixed
+    g 66 raj >e | it was jammed in tray 2
+    h 67 raj >e | shout if it's still broken
+    i 68 raj >e | I still have your pages
+    j 180 raj >e | is it still jammed?
+    """
+  expect endings(script) == [
+    "a b c d: solved, requester_confirmed at c",
+    "e f g h i j: solved, helper_confirmed at f",
+    "d: trouble_after_fix",
+  ]
+}
