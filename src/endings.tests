@@ -13,6 +13,7 @@ table Saying | text: Str                    | is_good_news: Bool | cites_silence
   unheard    | "haven't heard back"         | false              | true
   both       | "no reply, marking resolved" | true               | true
   trouble    | "it was jammed in tray 2"    | false              | false
+  relapse    | "spoke too soon"             | false              | false
 }
 
 type Member = ann | bob | raj | mei
@@ -65,10 +66,12 @@ fn Model.is_silent(self, at: Size) -> Bool {
 type Ending { resolution: Text? = none, canceled_by: Text? = none, set_aside: Text? = none }
 
 fn Model.ending(self) -> Ending {
-  var ending = Ending {}
+  var ending = Ending {}, on_word_of: Member? = none
   for at, comment in @comments {
     is_anns = comment.author is :ann
-    if is_anns and comment.saying is :trouble and ending.resolution is not none {
+    complains = is_anns and comment.saying is :trouble | :relapse
+    takes_back = on_word_of == comment.author and comment.saying is :relapse
+    if (complains or takes_back) and ending.resolution is not none {
       ending.canceled_by = ending.canceled_by else "{at}"
     }
 
@@ -84,6 +87,7 @@ fn Model.ending(self) -> Ending {
     if is_anns_evidence or (has_word and word_counts) or (has_mark and mark_counts) {
       ending.resolution = "{at}"
       ending.canceled_by = none
+      on_word_of = if has_word and word_counts { comment.author } else { none }
     }
   }
 
@@ -102,6 +106,32 @@ test "a thread ends as the model says" (request_mark: Member?, replies: List<Com
   expect (ticket.outcome is :solved) == is_solved
   expect listed(report, :possibly_solved)
     == if not is_solved and ending.set_aside is some(id) { [id] } else { [] }
+
+  var is_resolved = false
+  for at, comment in comments {
+    if comment.author is not :ann {
+      expect listed(report, :unclear_reopening).has("{at}") == (ending.canceled_by == "{at}")
+    }
+
+    if comment.author is :raj | :mei {
+      expect listed(report, :trouble_after_fix).has("{at}")
+        == (is_solved and is_resolved and comment.saying is :relapse)
+    }
+
+    if ending.resolution == "{at}" { is_resolved = true }
+  }
+}
+
+test "a ticket isn't solved on the word of someone who ends by taking it back" (
+  replies: List<Comment>,
+  doubter: Member,
+) {
+  relapse = Comment { saying: :relapse, author: doubter, checked_by: none }
+  ticket = report_of(thread(none, replies + [relapse])).tickets[0]
+  if ticket.outcome is :solved and ticket.resolution is some(found) {
+    expect found.evidence is :check_mark
+      or ticket.comments.all(each => each.id != found.message or each.author != doubter.name)
+  }
 }
 
 test "nothing that the help desk adds to a remark on silence solves the ticket" (

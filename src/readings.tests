@@ -246,3 +246,92 @@ test "a fix is good news once it has happened, and not before" {
     }
   }
 }
+
+// Returns how Ann's ticket ends if Raj says that it's fixed, and then adds this.
+fn outcome_after_fix(text: Str) -> Outcome { outcome_after("raj", "fixed\nd 11 raj >a | {text}") }
+
+fn relapses() -> List<Text> {
+  var relapses: List<Text> = [
+    "it's back",
+    "the problem is back on the second floor",
+    "it came back",
+    "it's happening again",
+    "it's still happening",
+    "it's still there",
+    "the error is still there",
+    "it's not fixed",
+    "it isn't really solved",
+    "it's not quite fixed",
+    "it's not working",
+    "that didn't work",
+    "that didn't fix it",
+    "it's still the same",
+    "it stopped working again",
+  ]
+  for subject in ["it", "the VPN"] {
+    for state in ["broken", "down", "jammed", "failing", "not working", "giving the same error"] {
+      relapses.extend(["{subject} is still {state}", "{subject} is {state} again"])
+    }
+
+    for act in ["crashes", "won't connect", "can't connect", "doesn't work", "shows an error"] {
+      relapses.extend(["{subject} still {act}", "{subject} {act} again"])
+    }
+  }
+
+  relapses
+}
+
+test "a helper takes a fix back by saying that the trouble is back or still there" {
+  lead = each("", "sorry, ", "no ", "I thought it was fixed but ", "it was fine and now ")
+  for relapse in relapses() + ["I spoke too soon", "still no luck", "still broken"] {
+    for text in ["{lead}{relapse}", "{lead}{relapse}. Can you restart?"] {
+      expect (text, outcome_after_fix(text)) == (text, :reopened)
+    }
+  }
+}
+
+test "but not by asking about it, or in a condition" {
+  frame = each("*?", "shout if *", "if *, shout", "let me know when *", "if it's off, or *, shout")
+  for relapse in relapses() {
+    text = frame.replace("*", relapse)
+    expect (text, outcome_after_fix(text)) == (text, :solved)
+  }
+}
+
+test "nor by an account of the fault, a forecast, or the same words with no trouble" {
+  var texts: List<Text> = [
+    "I still have your pages",
+    "I still have your jammed pages",
+    "Ann still didn't respond",
+    "thanks again for reporting the issue",
+    "I took out the jam and it's printing again",
+    "it's still under warranty",
+    "still no errors",
+    "try it again",
+    "the VPN is back",
+    "your laptop is back on your desk",
+    "come back any time",
+    "no change needed",
+    "feel free to reopen",
+    "not yet",
+    "the roller is broken, so I took it out",
+    "it didn't work because the cert expired",
+    "the old client doesn't work on Windows",
+    "I still don't know why it crashed",
+    "it hasn't happened again",
+    "it wasn't working",
+    "I changed the roller to stop it jamming again",
+    "it's not the cable that fixed it",
+  ]
+  for trouble in ["jammed", "still broken", "down again", "not working"] {
+    texts.extend(["it was {trouble}", "both were {trouble} this morning", "it had been {trouble}"])
+  }
+
+  for modal in ["it won't", "it shouldn't", "it should not", "it might", "it'll"] {
+    for trouble in ["jam again", "be jammed again", "come back", "give you that error again"] {
+      texts.push("{modal} {trouble}")
+    }
+  }
+
+  for text in texts { expect (text, outcome_after_fix(text)) == (text, :solved) }
+}
