@@ -6,7 +6,6 @@
 - **Should a requester's complaint in someone else's thread reopen their own ticket?** If Ann replies to Bob's request with "my VPN is down again too", it stays with Bob's, as a reply must. Her own ticket stays solved, and nothing is listed. It could be listed, or reopen her ticket from outside it.
 - **Should more of the solved tickets be listed for review?** Some wordings still solve one unlisted, such as the requester's "it works fine on my phone" and "I'm connected to the hotel wifi now", or a helper's "I'm in", "I can see your account now" and "nvm, wrong thread". Listing all good news that has other words with it would catch most, and make the list much longer.
 - **Should a requester's next message after a resolution be listed if it's left over?** A complaint in unknown words with no reply link, such as "it's working on and off", goes to the leftovers unlisted, and the ticket stays solved.
-- **Can a helper take a resolution back?** Only the requester's complaint cancels one. So after Raj's "fixed", his own "spoke too soon, it's still broken" leaves the ticket solved and unlisted, like any trouble of the staff's.
 - **Can a fellow sufferer solve a ticket?** If no staff answer, a colleague's "same here" and later "works now" make them the helper, and solve it. That suits an outage, but not a fault of the requester's own.
 - **Who's the requester if the staff report the trouble first?** It's whoever wrote the first message that reads as a request, even an announcement or an answer that's dated before its parent. That's listed for review, and a user's complaint in that thread then can't reopen the ticket.
 
@@ -20,6 +19,7 @@
 7. A colleague's trouble never lies unnoticed after the resolution of someone else's solved ticket. It goes elsewhere, or it's listed for review.
 8. While a conversation has no silence of over four hours, a check mark on its request places messages just as any other reaction would.
 9. Silence alone never solves a ticket, however many messages or check marks the help desk closes it with.
+10. A ticket never stays solved on the word of someone who took it back.
 
 ## Other rules that a user would notice
 - The input is JSON Lines and the output is JSON or text, as README.md describes. They're no product's own formats, so each end needs a small converter.
@@ -32,7 +32,9 @@
 - Reply links may point forward or form a loop. Replies to the same missing parent stay together, and are listed for review.
 - Someone else's trouble joins an open ticket if they say "same here" or name the same device. Their complaint never cancels the requester's resolution.
 - Someone else's trouble doesn't join a ticket that looks solved, unless it's an explicit reply or it's from the staff. A ticket looks solved from a check mark, good news or a helper's "done" until the requester next complains. Those of a colleague count only while none of the staff has answered. A check mark on the request itself, whoever left it, counts only for a message that comes over four hours after the ticket's latest one. A bare "same here" may still join after a check mark or a colleague's word, or from someone who's already in the ticket.
-- If someone else's trouble does come after the resolution of a solved ticket, as an explicit reply may, the ticket stays solved and that message is listed for review. The staff's isn't listed, since it reads like their account of the fault. So their own "PRN-12 is jammed again" may join a solved ticket unlisted.
+- If someone else's trouble does come after the resolution of a solved ticket, as an explicit reply may, the ticket stays solved and that message is listed for review. The staff's is only listed if it says that the trouble is back or still there, since the rest reads like their account of the fault.
+- If the last resolution is a helper's word, the first later comment in which that same person says that the trouble is back or still there cancels it, unless the requester complained sooner. That's listed as `unclear_reopening`, and new evidence solves the ticket again. Another person's word, thanks for a fix and a check mark can't be taken back. Good news that has a check mark on it counts as a word.
+- "Spoke too soon", "still broken", "jammed again", "it's back" and "not fixed" say that the trouble is back or still there. An account of the fault, a forecast, a question, a condition and a "still" with no trouble don't, and nor does a bare "the roller is broken".
 - If someone with a ticket from the last seven days reports trouble, it's placed as if its words of chatter ("heads up", "FYI", "lunch", a greeting) weren't there. A word that may be the subject stays, unless the message names a device or an IT topic. That's "coffee machine", and a word like "cake" if nothing is said to be broken and no phrase like "happened again" comes before it, as in "is there still cake?". So "the coffee machine is broken again" doesn't reopen its author's VPN ticket.
 - Once a ticket looks solved, its requester's trouble with another kind of thing usually opens a new one, unless it has a word like "again". The tags PRN, LT, PC and MON say what kind a device is.
 - A close call is a message whose second-best place scores within five points of its best. A leftover is no longer in doubt once a later message takes it into a ticket.

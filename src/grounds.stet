@@ -2,7 +2,7 @@
 // but never outcome.stet's rules, so that a slip there can't change them too.
 part of ticket
 
-// It names a comment that shows it's solved, and the requester doesn't complain in a later one.
+// It names a comment that shows it's solved, and no later one cancels that.
 pub spec fn Ticket.has_grounds(self, staff: [Text]) -> Bool {
   @resolution is some(resolution)
     and resolution.canceled_by is none
@@ -10,19 +10,19 @@ pub spec fn Ticket.has_grounds(self, staff: [Text]) -> Bool {
       @is_request(request) and any at in request..@comments.size {
         @comments[at].id == resolution.message
           and @shows(resolution.evidence, at, request, staff)
-          and every later in at + 1..@comments.size { not @is_complaint(@comments[later]) }
+          and every later in at + 1..@comments.size { not @cancels(resolution.evidence, at, later) }
       }
     }
 }
 
-// It names a comment that showed it was solved, and a later complaint of the requester's.
+// It names a comment that showed it was solved, and a later one that cancels that.
 pub spec fn Ticket.has_grounds_to_reopen(self, staff: [Text]) -> Bool {
   @resolution is some(resolution) and any request in 0..@comments.size {
     @is_request(request) and any at in request..@comments.size {
       @comments[at].id == resolution.message
         and @shows(resolution.evidence, at, request, staff)
         and any later in at + 1..@comments.size {
-          resolution.canceled_by == @comments[later].id and @is_complaint(@comments[later])
+          resolution.canceled_by == @comments[later].id and @cancels(resolution.evidence, at, later)
         }
     }
   }
@@ -99,8 +99,14 @@ spec fn Ticket.is_helping(self, who: Person, staff: [Text]) -> Bool {
     and (is_named_in(staff, who) or (@helper is some(helper) and person(helper) == who))
 }
 
-spec fn Ticket.is_complaint(self, comment: Message) -> Bool {
-  person(comment.author) == person(@requester) and intent_of(comment.text).complains()
+// Whether the comment at `later` is the requester's complaint, or takes back its author's own word.
+spec fn Ticket.cancels(self, evidence: Evidence, at: Int, later: Int) -> Bool {
+  author = person(@comments[later].author)
+  intent = intent_of(@comments[later].text)
+  (author == person(@requester) and intent.complains())
+    or (evidence is :helper_confirmed
+      and author == person(@comments[at].author)
+      and intent.is_relapse)
 }
 
 // The helper isn't the requester, and either wrote in the ticket or is one of the staff who left a
@@ -115,7 +121,7 @@ pub spec fn Ticket.has_real_helper(self, staff: [Text]) -> Bool {
 }
 
 // Whether the ticket is solved, and yet this comment comes after the resolution and has trouble of
-// someone else's in it.
+// someone else's in it. From the staff, that takes word that it's back or still there.
 pub spec fn Ticket.buries_trouble(self, at: Int, staff: [Text]) -> Bool {
   author = person(@comments[at].author)
   intent = intent_of(@comments[at].text)
@@ -123,6 +129,9 @@ pub spec fn Ticket.buries_trouble(self, at: Int, staff: [Text]) -> Bool {
     and @resolution is some(resolution)
     and (any before in 0..at { @comments[before].id == resolution.message })
     and author != person(@requester)
-    and not is_named_in(staff, author)
-    and (intent.complains() or intent.asks_for_help)
+    and if is_named_in(staff, author) {
+      intent.is_relapse
+    } else {
+      intent.complains() or intent.asks_for_help
+    }
 }

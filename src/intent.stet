@@ -1,4 +1,6 @@
 // Works out what a message is for, from its phrases and how they qualify one another.
+part relapse
+
 import ./phrases { Cue, Found, contact_words, find_cues }
 import ./subject { is_technical_word }
 import ./wording { Clause, Wording, word_set }
@@ -6,6 +8,7 @@ import ./wording { Clause, Wording, word_set }
 pub data Intent {
   reports_trouble: Bool = false,   // "the VPN won't connect"
   recurs: Bool = false,            // "spoke too soon"
+  is_relapse: Bool = false,        // "still broken", stated as a fact, unlike "is it still broken?"
   may_complain: Bool = false,      // "nope", with nothing to say that all is well
   confirms: Bool = false,          // "works now"
   names_what_works: Bool = false,  // "the printer works now"
@@ -55,6 +58,7 @@ pub fn Intent.of(wording: Wording) -> Intent {
     for at, found in context.cues {
       meaning = context.meaning(at)
       if found.cue is :success and meaning is :trouble { intent.refers_back = true }  // "not fixed"
+      if context.is_relapse(at, meaning) { intent.is_relapse = true }
       match meaning {
         :trouble if context.is_past() => had_trouble = true
         :trouble => intent.reports_trouble = true
@@ -152,6 +156,7 @@ type Context {
   cues: List<Found>,
   starts: Map<Cue, Size>,
   first_need: Size?,  // where "need" or "needs" is, even as part of a phrase
+  first_when: Size?,  // where "when", "whenever" or "once" is
   is_question: Bool,
   is_conditional: Bool,   // like the second clause of "if that works, you're all set"
   names_past_time: Bool,  // "yesterday", but not "was"
@@ -175,6 +180,7 @@ fn Context.of(clause: Clause, is_conditional: Bool) -> Context {
     cues,
     starts,
     first_need: clause.words.find_where(word => word == "need" or word == "needs"),
+    first_when: clause.words.find_where(word => word is "when" | "whenever" | "once"),
     is_question: clause.is_question or is_inverted,
     is_conditional,
     names_past_time: cues.any(

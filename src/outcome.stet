@@ -54,9 +54,11 @@ pub fn Parties.is_complaint(self, comment: Clues) -> Bool {
   comment.author == @requester and comment.intent.complains()
 }
 
-// The staff speak of trouble as they explain it, so theirs doesn't count.
+// The staff speak of trouble as they explain it, so theirs only counts if it's a relapse.
 pub fn Parties.is_trouble_of_others(self, comment: Clues) -> Bool {
-  comment.author != @requester and not @staff.has(comment.author) and comment.intent.needs_help()
+  intent = comment.intent
+  comment.author != @requester
+    and if @staff.has(comment.author) { intent.is_relapse } else { intent.needs_help() }
 }
 
 // For each comment, whether the helper or the staff have cited silence by then, and the requester
@@ -120,6 +122,15 @@ fn Parties.is_fix(self, comment: Clues) -> Bool {
 // `at` is an index into the ticket's comments.
 pub data Resolution { at: Size, evidence: Evidence }
 
+// The requester's complaint cancels any resolution, and a helper can take back their own word.
+pub fn Parties.cancels(self, comments: [Clues], resolution: Resolution, at: Size) -> Bool {
+  comment = comments[at]
+  @is_complaint(comment)
+    or (resolution.evidence is :helper_confirmed
+      and comment.author == comments[resolution.at].author
+      and comment.intent.is_relapse)
+}
+
 pub type Verdict = solved(Resolution) | reopened(canceled: Resolution, complaint: Size) | unresolved
 
 // The first comment is the request. It isn't given any times, so no length of silence can affect
@@ -130,17 +141,15 @@ pub fn judge(comments: [Clues], silence: [Bool], parties: Parties) -> Verdict {
     found.at > 0 or found.evidence is :check_mark
   }
 
-  // A ticket is solved exactly when there's evidence that no complaint follows.
-  claim (result is :solved(_))
-    == any at in 0..comments.size { is_standing(comments, silence, parties, at) }
+  // A ticket is solved if nothing cancels its resolution, and else reopened by the first that does.
   claim if result is :solved(resolution) {
-    resolution.at < comments.size
-      and is_standing(comments, silence, parties, resolution.at)
-      and parties.evidence_at(comments, silence, resolution.at) == resolution.evidence
+    resolution.at < comments.size and stands_until(comments, parties, resolution, comments.size)
   }
 
   claim if result is :reopened(canceled, complaint) {
-    canceled.at < complaint < comments.size and parties.is_complaint(comments[complaint])
+    canceled.at < complaint < comments.size
+      and parties.cancels(comments, canceled, complaint)
+      and stands_until(comments, parties, canceled, complaint)
   }
 
   // The resolution, canceled or not, is the last evidence that there is.
@@ -156,15 +165,19 @@ pub fn judge(comments: [Clues], silence: [Bool], parties: Parties) -> Verdict {
 
   resolution = last_resolution(comments, silence, parties) else return :unresolved
   for at in resolution.at + 1..comments.size {
-    if parties.is_complaint(comments[at]) { return :reopened(resolution, at) }
+    if parties.cancels(comments, resolution, at) { return :reopened(resolution, at) }
   }
 
   :solved(resolution)
 }
 
-spec fn is_standing(comments: [Clues], silence: [Bool], parties: Parties, at: Int) -> Bool {
-  parties.evidence_at(comments, silence, at) is not none
-    and every later in at + 1..comments.size { not parties.is_complaint(comments[later]) }
+spec fn stands_until(
+  comments: [Clues],
+  parties: Parties,
+  resolution: Resolution,
+  end: Int,
+) -> Bool {
+  every later in resolution.at + 1..end { not parties.cancels(comments, resolution, later) }
 }
 
 fn last_resolution(comments: [Clues], silence: [Bool], parties: Parties) -> Resolution? {
@@ -188,13 +201,22 @@ pub fn Verdict.doubt(self, comments: [Clues], parties: Parties) -> (Size, Reason
   }
 
   last = comments.size - 1
-  if last > 0 and parties.hints_at_success(comments[last]) { return (last, :possibly_solved) }
+  if last > 0
+      and parties.hints_at_success(comments[last])
+      and @taken_back_at(comments, parties) != last {
+    return (last, :possibly_solved)
+  }
 
   // Nobody can tell whether a check mark was added before the complaint or after it.
   :reopened(canceled, at) = self else return none
   intent = comments[at].intent
   is_clear = (intent.reports_trouble or intent.recurs) and not intent.confirms
   if is_clear and canceled.evidence is not :check_mark { none } else { (at, :unclear_reopening) }
+}
+
+// Returns the comment in which a helper reopened the ticket, if one did.
+pub fn Verdict.taken_back_at(self, comments: [Clues], parties: Parties) -> Size? {
+  if self is :reopened(_, at) and comments[at].author != parties.requester { at } else { none }
 }
 
 // Whether the ticket is solved by good news of something other than what its requester spoke of.

@@ -265,6 +265,8 @@ fn relapses() -> List<Text> {
     "it's not working",
     "that didn't work",
     "that didn't fix it",
+    "the fix didn't work",
+    "same problem again",
     "it's still the same",
     "it stopped working again",
   ]
@@ -320,6 +322,9 @@ test "nor by an account of the fault, a forecast, or the same words with no trou
     "I still don't know why it crashed",
     "it hasn't happened again",
     "it wasn't working",
+    "it wouldn't print",
+    "is PRN-12 jammed again",
+    "anyone still having issues, shout",
     "I changed the roller to stop it jamming again",
     "it's not the cable that fixed it",
   ]

@@ -54,12 +54,13 @@ pub fn Report.of(channel: Channel, staff_names: [Text] = []) -> Report {
   claim every ticket in result.tickets { is_excerpt(ticket.comments, channel.messages) }
 
   // Only the requester, the helper and the staff can solve a ticket. Neither silence nor the
-  // request's own words do, and no resolution survives the requester's complaint.
+  // request's own words do, and no resolution survives the requester's complaint, or being taken
+  // back by the helper whose word it is.
   claim every ticket in result.tickets {
     if ticket.outcome is :solved { ticket.has_grounds(result.staff) }
   }
 
-  // Only a later complaint of the requester's reopens one.
+  // Only one of those two reopens a ticket.
   claim every ticket in result.tickets {
     if ticket.outcome is :reopened { ticket.has_grounds_to_reopen(result.staff) }
   }

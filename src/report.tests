@@ -407,9 +407,10 @@ test "a solved ticket still takes the staff's account of it, and an echo of its 
     == "a b c: solved, requester_confirmed at c"
 }
 
-test "the staff's own trouble may join a solved ticket unlisted" {
+test "the staff's own trouble may join a solved ticket, and take its fix back" {
   script = "a 0 bob | PRN-12 is jammed\nb 2 raj >a | fixed\nc 60 raj | PRN-12 is jammed again"
-  expect endings(script) == ["a b c: solved, helper_confirmed at b"]
+  expect endings(script)
+    == ["a b c: reopened, helper_confirmed at b, canceled by c", "c: unclear_reopening"]
 }
 
 test "a \"me too\" that says more is turned away, even from someone in the ticket" {
@@ -744,4 +745,18 @@ test "after any other resolution that's listed, but the staff's other talk of tr
     "e f g h i j: solved, helper_confirmed at f",
     "d: trouble_after_fix",
   ]
+}
+
+test "a fix that's taken back is listed once as that, whatever hints at success" {
+  start = "a 0 ann | VPN won't connect\nb 5 raj >a | fixed\n"
+  expect endings(start + "c 9 raj >a | the login is fixed, but it's still dropping")[1..]
+    == ["c: unclear_reopening"]
+  expect endings(start + "c 9 raj >a | spoke too soon\nd 20 raj >a | done")[1..]
+    == ["c: unclear_reopening", "d: possibly_solved"]
+}
+
+test "thanks for a fix is the requester's word, so the helper can't take it back" {
+  script =
+    vpn_advice + "c 5 raj >a | done\nd 6 ann >a | thanks\ne 9 raj >a | we're still seeing errors"
+  expect endings(script) == ["a b c d e: solved, thanked_for_fix at d", "e: trouble_after_fix"]
 }

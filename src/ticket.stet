@@ -128,12 +128,12 @@ pub fn make_ticket(
 
     prove ticket.shows(found.evidence, at, request, staff)
     prove if verdict is :solved(_) {
-      every later in at + 1..comments.size { not ticket.is_complaint(comments[later]) }
+      every later in at + 1..comments.size { not ticket.cancels(found.evidence, at, later) }
     }
 
     prove if verdict is :solved(_) { ticket.has_grounds(staff) }
     prove if verdict is :reopened(_, complaint) {
-      ticket.is_complaint(comments[request + complaint])
+      ticket.cancels(found.evidence, at, request + complaint)
     }
 
     prove if verdict is :reopened(_, _) { ticket.has_grounds_to_reopen(staff) }
@@ -161,6 +161,10 @@ fn find_doubts(
   var doubts = List<(Size, Reason)>()
   if verdict.doubt(clues[request..], parties) is some((at, reason)) {
     doubts.push((request + at, reason))
+  }
+
+  if verdict.taken_back_at(clues[request..], parties) is some(at) {
+    _ = doubts.push_unique((request + at, :unclear_reopening))
   }
 
   if verdict is :solved(found) {
