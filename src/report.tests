@@ -760,3 +760,56 @@ test "thanks for a fix is the requester's word, so the helper can't take it back
     vpn_advice + "c 5 raj >a | done\nd 6 ann >a | thanks\ne 9 raj >a | we're still seeing errors"
   expect endings(script) == ["a b c d e: solved, thanked_for_fix at d", "e: trouble_after_fix"]
 }
+
+// Returns each message that's listed as a complaint elsewhere, and the ticket that it points to.
+fn elsewhere(script: Str) -> List<Text> {
+  Report.of(chat(script), ["raj"]).review
+    .filter(item => item.reason.name == "complaint_elsewhere")
+    .map(item => "{item.message}: {item.alternatives}")
+}
+
+const vpn_confirmed = vpn_advice + "c 5 ann >a | works now\n"
+
+test "a requester's complaint in someone else's ticket is listed, if it's about the same thing" {
+  script = vpn_confirmed + """
+    d 1440 bob | VPN is down for me
+    e 1442 ann >d | my VPN is down again too
+    f 1560 cy | PRN-12 is jammed
+    g 1562 ann >f | same here
+    """
+  expect endings(script) == [
+    "a b c: solved, requester_confirmed at c",
+    "d e: unanswered",
+    "f g: unanswered",
+    "e: complaint_elsewhere",
+  ]
+  expect elsewhere(script) == ["e: [ticket(1)]"]
+}
+
+test "so is their first word after the resolution, if it's left over" {
+  script = vpn_confirmed + """
+    d 1440 ann | morning all
+    e 1450 ann | that didn't last
+    f 1740 ann | save me some
+    """
+  expect endings(script)
+    == ["a b c: solved, requester_confirmed at c", "d e f: left over", "e: complaint_elsewhere"]
+  expect elsewhere(script) == ["e: [ticket(1)]"]
+}
+
+test "that holds for seven days after the ticket's last comment, and no longer" {
+  script = vpn_confirmed + """
+    d 60 bob | Excel keeps crashing
+    e 62 raj >d | try safe mode
+    f 65 bob >d | works now
+    g 10085 ann | that didn't last
+    h 10146 bob | that didn't last
+    """
+  expect endings(script) == [
+    "a b c: solved, requester_confirmed at c",
+    "d e f: solved, requester_confirmed at f",
+    "g h: left over",
+    "g: complaint_elsewhere",
+  ]
+  expect elsewhere(script) == ["g: [ticket(1)]"]
+}
