@@ -1,15 +1,16 @@
 // What makes a decision uncertain enough for a person to review it.
 
-pub table Reason     | explanation: Str {
-  close_call         | "It fits somewhere else nearly as well."
-  unclear_request    | "It opened a ticket, but may not be asking for help."
-  possible_request   | "It was left over, but may be about a problem."
-  missing_parent     | "It replies to a message that isn't in the channel."
-  possibly_solved    | "It may mean that the problem was solved, but isn't clear enough to count."
-  unclear_resolution | "The ticket counts as solved, but the requester may be saying otherwise."
-  other_subject      | "It solved the ticket, but may be good news about something else."
-  unclear_reopening  | "It canceled a resolution, but may not be a later complaint."
-  trouble_after_fix  | "The ticket counts as solved, but someone else may still need help."
+pub table Reason      | explanation: Str {
+  close_call          | "It fits somewhere else nearly as well."
+  unclear_request     | "It opened a ticket, but may not be asking for help."
+  possible_request    | "It was left over, but may be about a problem."
+  missing_parent      | "It replies to a message that isn't in the channel."
+  possibly_solved     | "It may mean that the problem was solved, but isn't clear enough to count."
+  unclear_resolution  | "The ticket counts as solved, but the requester may be saying otherwise."
+  other_subject       | "It solved the ticket, but may be good news about something else."
+  unclear_reopening   | "It canceled a resolution, but may not be a later complaint."
+  trouble_after_fix   | "The ticket counts as solved, but someone else may still need help."
+  complaint_elsewhere | "Its author's ticket counts as solved, but this may say otherwise."
 }
 
 // Where a message might go. In the report a ticket is given by its number, and elsewhere by its

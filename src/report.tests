@@ -764,7 +764,7 @@ test "thanks for a fix is the requester's word, so the helper can't take it back
 // Returns each message that's listed as a complaint elsewhere, and the ticket that it points to.
 fn elsewhere(script: Str) -> List<Text> {
   Report.of(chat(script), ["raj"]).review
-    .filter(item => item.reason.name == "complaint_elsewhere")
+    .filter(item => item.reason is :complaint_elsewhere)
     .map(item => "{item.message}: {item.alternatives}")
 }
 
