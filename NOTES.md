@@ -3,9 +3,7 @@
 ## Open questions about the spec
 - **Which messages are requests while the staff are being guessed?** We say those that open a ticket in the first pass, which has no staff. Now and then a message joins another ticket in that pass, and only gets its own once the staff are known. A check mark on it is then a mark on a later message, which counts at once, so it can sway the guess despite rule 8. To rule that out, the first pass would have to ignore marks on later messages too. With `--staff` it can't happen.
 - **Does a leftover that's later taken into a ticket break its silence?** We say no, since silence is measured as each message is placed. So the mark on a request can split a conversation that would have ended up with no gap of four hours, despite rule 8. To rule that out, messages would have to be placed twice.
-- **Should a requester's complaint in someone else's thread reopen their own ticket?** If Ann replies to Bob's request with "my VPN is down again too", it stays with Bob's, as a reply must. Her own ticket stays solved, and nothing is listed. It could be listed, or reopen her ticket from outside it.
 - **Should more of the solved tickets be listed for review?** Some wordings still solve one unlisted, such as the requester's "it works fine on my phone" and "I'm connected to the hotel wifi now", or a helper's "I'm in", "I can see your account now" and "nvm, wrong thread". Listing all good news that has other words with it would catch most, and make the list much longer.
-- **Should a requester's next message after a resolution be listed if it's left over?** A complaint in unknown words with no reply link, such as "it's working on and off", goes to the leftovers unlisted, and the ticket stays solved.
 - **Can a fellow sufferer solve a ticket?** If no staff answer, a colleague's "same here" and later "works now" make them the helper, and solve it. That suits an outage, but not a fault of the requester's own.
 - **Who's the requester if the staff report the trouble first?** It's whoever wrote the first message that reads as a request, even an announcement or an answer that's dated before its parent. That's listed for review, and a user's complaint in that thread then can't reopen the ticket.
 
@@ -20,6 +18,7 @@
 8. While a conversation has no silence of over four hours, a check mark on its request places messages just as any other reaction would.
 9. Silence alone never solves a ticket, however many messages or check marks the help desk closes it with.
 10. A ticket never stays solved on the word of someone who took it back.
+11. Within seven days of its last comment, a requester's complaint about their solved ticket never lies unlisted in someone else's. That covers their last twelve tickets, and not the staff's own.
 
 ## Other rules that a user would notice
 - The input is JSON Lines and the output is JSON or text, as README.md describes. They're no product's own formats, so each end needs a small converter.
@@ -37,6 +36,8 @@
 - "Spoke too soon", "still broken", "jammed again", "it's back" and "not fixed" say that the trouble is back or still there. An account of the fault, a forecast, a question, a condition and a "still" with no trouble don't, and nor does a bare "the roller is broken".
 - If someone with a ticket from the last seven days reports trouble, it's placed as if its words of chatter ("heads up", "FYI", "lunch", a greeting) weren't there. A word that may be the subject stays, unless the message names a device or an IT topic. That's "coffee machine", and a word like "cake" if nothing is said to be broken and no phrase like "happened again" comes before it, as in "is there still cake?". So "the coffee machine is broken again" doesn't reopen its author's VPN ticket.
 - Once a ticket looks solved, its requester's trouble with another kind of thing usually opens a new one, unless it has a word like "again". The tags PRN, LT, PC and MON say what kind a device is.
+- A solved ticket stays solved whatever its requester says outside it, but some of that is listed as `complaint_elsewhere`, unless they're staff. It covers their messages after the resolution, until seven days after the ticket's last comment, inclusive. Those about another device or kind of thing than the ticket's are skipped, and one that names neither is about the ticket that it's in, if any. Of the rest, each complaint in someone else's ticket is listed. So is the first message that isn't chatter, plain thanks or good news, if it's left over and replies to nothing.
+- A message has at most one `complaint_elsewhere` item, after its others. Its one alternative is the solved ticket, and the one with the highest number if several qualify. Any before its author's last twelve may be missed.
 - A close call is a message whose second-best place scores within five points of its best. A leftover is no longer in doubt once a later message takes it into a ticket.
 - A leftover that could be a request becomes a ticket if the help desk replies to it, or names its author within four hours and before they've written in a ticket. That's listed for review. Chatter, good news and the staff's own messages don't.
 - Without `--staff`, the staff are those who answered in two or more of other people's tickets, more than twice as often as they asked, and about a twentieth as often as the busiest helper or more.

@@ -7,7 +7,7 @@ import ./subject { Subject }
 pub const points_to_join = 35
 
 // After this much silence, only an explicit reply can join a conversation.
-const follow_up_limit = 24h * 7
+pub const follow_up_limit = 24h * 7
 
 // A check mark on a request is often added once the work is done, and a reaction has no time. So it
 // only makes the conversation look solved after more than this much silence.

@@ -232,7 +232,7 @@ pub fn Resolution.may_be_about_other_thing(self, comments: [Clues], requester: P
   news.subject.differs_from(asked_about)
 }
 
-fn is_content(comment: Clues) -> Bool {
+pub fn is_content(comment: Clues) -> Bool {
   intent = comment.intent
   not intent.complains() and (intent.confirms or intent.is_plain_thanks() or intent.is_social)
 }

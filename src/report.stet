@@ -3,6 +3,7 @@ import json { Json }
 import ./channel { Channel, Message, has_unique_ids, is_in_order_said, is_reply_to }
 import ./clues { Clues, Person, are_clues_of, find_clues, find_people, is_named_in, person }
 import ./doubt { Doubt, Place, Reason }
+import ./elsewhere { find_complaints_elsewhere }
 import ./piles { Piles, is_excerpt, is_excerpt_for, is_pile_of, pick }
 import ./roster { Roster }
 import ./staff { infer_staff }
@@ -118,7 +119,11 @@ pub fn Report.of(channel: Channel, staff_names: [Text] = []) -> Report {
     }
   }
 
-  review = list_for_review(assignment.doubts + doubts, channel.messages, assignment.places)
+  complaints = find_complaints_elsewhere(
+    channel.messages, clues, roster.staff, tickets, assignment.places, piles.tickets,
+  )
+  review =
+    list_for_review(assignment.doubts + doubts + complaints, channel.messages, assignment.places)
   Report { staff: roster.staff_names, tickets, leftovers, review }
 }
 

@@ -813,3 +813,33 @@ test "that holds for seven days after the ticket's last comment, and no longer" 
   ]
   expect elsewhere(script) == ["g: [ticket(1)]"]
 }
+
+test "a message that may be about several solved tickets points to the newest, once" {
+  script = """
+    a 0 ann | VPN won't connect
+    b 1 ann | unrelated, PRN-12 is jammed
+    c 2 raj >b | fixed
+    d 3 raj >a | fixed
+    """
+  expect elsewhere(script + "\ne 1440 ann | that didn't last") == ["e: [ticket(2)]"]
+  expect elsewhere(script + "\ne 1440 bob | VPN is down\nf 1441 ann >e | same here")
+    == ["f: [ticket(1)]"]
+}
+
+test "a complaint is weighed against its author's last twelve tickets, whenever they were solved" {
+  var script = ""
+  for n in 0..5 { script += "old{n} 0 ann | unrelated, my mouse is dead\n" }
+  script += "a 1 ann | unrelated, VPN won't connect\nb 2 raj >a | fixed\n"
+  for n in 0..11 {
+    script += "new{n} 3 ann | unrelated, my mouse is dead\nr{n} 3 raj >new{n} | fixed\n"
+  }
+
+  for n in 0..5 { script += "s{n} 4 raj >old{n} | fixed\n" }
+  expect elsewhere(script + "y 1440 bob | VPN is down\nz 1441 ann >y | same here")
+    == ["z: [ticket(6)]"]
+}
+
+test "it comes after the message's other reasons for review" {
+  expect review(vpn_confirmed + "d 1440 ann | where are the expense forms?")
+    == "d:possible_request d:complaint_elsewhere"
+}

@@ -3,7 +3,7 @@
 import ./clues { Clues, Person }
 
 // How many conversations are remembered for the channel, and for each person, device and topic.
-const length = 12
+pub const length = 12
 
 type Key = channel | person(Person) | subject(Text) | requester(Person)
 

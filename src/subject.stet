@@ -177,6 +177,8 @@ pub fn Subject.device_labels(self) -> List<Text> {
 
 pub fn Subject.is_technical(self) -> Bool { not @devices.is_empty() or not @topics.is_empty() }
 
+pub fn Subject.size(self) -> Int { @devices.size + @terms.size }
+
 // Returns what to look a conversation up by. Two subjects that share a topic or a device have one
 // of these in common.
 pub fn Subject.keywords(self) -> List<Text> {
