@@ -82,3 +82,35 @@ run([message(n, n, f"user{n}", f"LT-{n} is broken", (n + 1) % size) for n in ran
 # Two huge messages.
 huge = " ".join(f"not error LT-{n} works @ann" for n in range(size))
 run([message(0, 0, "ann", huge), message(1, 1, "bob", huge)])
+
+
+def listed(report, reason):
+    return [item["message"] for item in report["review"] if item["reason"] == reason]
+
+
+# One ticket is closed for silence again and again.
+closings = [message(n, n, "raj", "fixed" if n > 1 else "no reply", 0) for n in range(1, size)]
+report = run([message(0, 0, "ann", "VPN won't connect")] + closings)
+assert report["tickets"][0]["outcome"] == "answered"
+assert listed(report, "possibly_solved") == [str(size - 1)]
+
+# Bob's ticket names many devices, and so does Ann's solved one. She complains in his again and
+# again, and so do many others who have a solved ticket. Only her last complaint is about her own device.
+messages = []
+
+
+def post(minute, author, text, parent=None):
+    messages.append(message(len(messages), minute, author, text, parent))
+    return len(messages) - 1
+
+
+anns, bobs = post(0, "ann", "MON-1 is dead"), post(0, "bob", "PRN-1 is jammed")
+post(4, "ann", "works now", anns)
+for n in range(size // 2):
+    post(1, "raj", f"try MON-{n}", anns)
+    post(1, "raj", f"try PRN-{size + n}", bobs)
+    post(3, f"user{n}", "works now", post(2, f"user{n}", f"unrelated, LT-{2 * size + n} won't boot"))
+    post(5, f"user{n}", "same here", bobs)
+    post(5, "ann", "same here", bobs)
+last = post(7, "ann", "MON-1 is dead again", post(6, "cat", "unrelated, Excel keeps crashing"))
+assert listed(run(messages), "complaint_elsewhere") == [str(last)]
