@@ -81,10 +81,11 @@ spec fn Ticket.trusts_mark_of(self, who: Person, staff: [Text]) -> Bool {
 // Whether the helper or the staff have cited silence by this comment, and the requester hasn't
 // written since.
 spec fn Ticket.is_silent_at(self, at: Int, staff: [Text]) -> Bool {
-  any cited in 0..=at {
+  opaque
+  any cited in 0..at + 1 {
     @is_helping(person(@comments[cited].author), staff)
       and intent_of(@comments[cited].text).cites_silence
-      and every later in cited + 1..=at { person(@comments[later].author) != person(@requester) }
+      and every later in cited + 1..at + 1 { person(@comments[later].author) != person(@requester) }
   }
 }
 

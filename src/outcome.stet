@@ -64,14 +64,28 @@ pub fn Parties.is_trouble_of_others(self, comment: Clues) -> Bool {
 // For each comment, whether the helper or the staff have cited silence by then, and the requester
 // hasn't written since.
 pub fn Parties.find_silence(self, comments: [Clues]) -> List<Bool> {
+  claim result.size == comments.size
+  claim every at in 0..comments.size { result[at] == @is_silent_at(comments, at) }
+
   var silence = List<Bool>(), is_silent = false
-  for comment in comments {
+  for at, comment in comments {
+    invariant silence.size == at and is_silent == @is_silent_at(comments, at - 1)
+    invariant every done in 0..at { silence[done] == @is_silent_at(comments, done) }
+
     if comment.author == @requester { is_silent = false }
     if @is_helping(comment.author) and comment.intent.cites_silence { is_silent = true }
     silence.push(is_silent)
   }
 
   silence
+}
+
+pub spec fn Parties.is_silent_at(self, comments: [Clues], at: Int) -> Bool {
+  any cited in 0..at + 1 {
+    @is_helping(comments[cited].author)
+      and comments[cited].intent.cites_silence
+      and every later in cited + 1..at + 1 { comments[later].author != @requester }
+  }
 }
 
 pub type Evidence = requester_confirmed | helper_confirmed | thanked_for_fix | check_mark
@@ -92,8 +106,9 @@ pub fn Parties.evidence_at(self, comments: [Clues], silence: [Bool], at: Size) -
 
   // A reaction has no time of its own, so it counts as coming right after its message. But if the
   // ticket ends in silence, any of the help desk's may have been added to close it.
-  is_checked = comment.checked_by.has(@requester)
-    or (@has_helpers_mark(comment) and not silence[comments.size - 1])
+  ends_silent = silence[comments.size - 1]
+  is_checked =
+    comment.checked_by.any(name => name == @requester or (@is_helping(name) and not ends_silent))
   if is_checked { :check_mark } else { none }
 }
 
@@ -101,7 +116,9 @@ pub fn Parties.evidence_at(self, comments: [Clues], silence: [Bool], at: Size) -
 pub fn Parties.last_set_aside(self, comments: [Clues], silence: [Bool]) -> Size? {
   for at, comment in reverse comments {
     if @is_helpers_good_news(comment) and silence[at] { return at }
-    if @has_helpers_mark(comment) and silence[comments.size - 1] { return at }
+    if silence[comments.size - 1] and comment.checked_by.any(name => @is_helping(name)) {
+      return at
+    }
   }
 
   none
@@ -109,10 +126,6 @@ pub fn Parties.last_set_aside(self, comments: [Clues], silence: [Bool]) -> Size?
 
 fn Parties.is_helpers_good_news(self, comment: Clues) -> Bool {
   @is_helping(comment.author) and comment.intent.confirms and comment.intent.leaves_nothing_open()
-}
-
-fn Parties.has_helpers_mark(self, comment: Clues) -> Bool {
-  comment.checked_by.any(name => @is_helping(name))
 }
 
 fn Parties.is_fix(self, comment: Clues) -> Bool {
@@ -136,6 +149,8 @@ pub type Verdict = solved(Resolution) | reopened(canceled: Resolution, complaint
 // The first comment is the request. It isn't given any times, so no length of silence can affect
 // it.
 pub fn judge(comments: [Clues], silence: [Bool], parties: Parties) -> Verdict {
+  proved require silence.size == comments.size
+
   // Nothing but a check mark resolves a ticket at its request.
   claim if result is :solved(found) | :reopened(found, _) {
     found.at > 0 or found.evidence is :check_mark

@@ -1,5 +1,5 @@
 // One ticket, as it's written for the ticket system.
-part grounds
+part grounds, agreement
 
 import time
 import unicode
@@ -98,34 +98,21 @@ pub fn make_ticket(
   spec staff = roster.staff_names
   prove ticket.is_request(request)
   prove every who: Person { ticket.is_helping(who, staff) == parties.is_helping(who) }
-  prove every at in request..comments.size {
-    every who in clues[at].checked_by { is_checked_by(comments[at], who) }
-  } by {
-    prove clues[at].are_of(comments[at])
-  }
-
-  prove every at in request..comments.size {
-    if ticket.shows(:check_mark, at, request, staff) {
-      clues[at].checked_by.any(who => who == requester or parties.is_helping(who))
-    }
-  } by {
-    prove clues[at].are_of(comments[at])
-  }
-
+  prove ticket.has_real_helper(staff)
+  prove ticket.is_told_by(clues, parties, staff)
+  proof finds_same_silence(ticket, staff, clues, parties)
+  prove every at in 0..comments.size { silence[at] == ticket.is_silent_at(at, staff) }
   prove every at in request..comments.size {
     if ticket.has_evidence(at, request, staff) {
       parties.evidence_at(clues[request..], silence[request..], at - request) is not none
     }
+  } by {
+    finds_same_evidence(ticket, staff, clues, silence, parties, request, at)
   }
 
   if verdict is :solved(found) | :reopened(found, _) {
     spec at = request + found.at
-    prove every who in clues[at].checked_by {
-      if who == requester or parties.is_helping(who) {
-        ticket.shows(:check_mark, at, request, staff)
-      }
-    }
-
+    proof finds_same_evidence(ticket, staff, clues, silence, parties, request, at)
     prove ticket.shows(found.evidence, at, request, staff)
     prove if verdict is :solved(_) {
       every later in at + 1..comments.size { not ticket.cancels(found.evidence, at, later) }
@@ -142,6 +129,14 @@ pub fn make_ticket(
   prove ticket.overlooks_nothing(staff)
 
   doubts = find_doubts(clues, silence, request, parties, verdict)
+  if verdict is :solved(found) {
+    prove every at in 0..comments.size {
+      if ticket.buries_trouble(at, staff) {
+        at > request + found.at and parties.is_trouble_of_others(clues[at])
+      }
+    }
+  }
+
   Judged { ticket, doubts }
 }
 
