@@ -136,3 +136,28 @@ pub spec fn Ticket.buries_trouble(self, at: Int, staff: [Text]) -> Bool {
       intent.complains() or intent.asks_for_help
     }
 }
+
+// The harm that silence could do: if the help desk cites it and the requester never writes again,
+// a solved ticket rests on words from before that, or on the requester's own check mark.
+pub proof fn silence_solves_nothing(ticket: Ticket, staff: [Text], cited: Int) {
+  spec comments = ticket.comments
+  spec requester = person(ticket.requester)
+  spec is_closed_for_silence = 0 <= cited < comments.size
+    and ticket.is_helping(person(comments[cited].author), staff)
+    and intent_of(comments[cited].text).cites_silence
+    and every later in cited + 1..comments.size { person(comments[later].author) != requester }
+  claim if is_closed_for_silence and ticket.has_grounds(staff) {
+    ticket.resolution is some(resolution) and any at in 0..comments.size {
+      comments[at].id == resolution.message
+        and if resolution.evidence is :check_mark {
+          is_checked_by(comments[at], requester)
+        } else {
+          at < cited
+        }
+    }
+  }
+
+  prove if is_closed_for_silence {
+    every at in cited..comments.size { ticket.is_silent_at(at, staff) }
+  }
+}
