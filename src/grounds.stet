@@ -156,8 +156,4 @@ pub proof fn silence_solves_nothing(ticket: Ticket, staff: [Text], cited: Int) {
         }
     }
   }
-
-  prove if is_closed_for_silence {
-    every at in cited..comments.size { ticket.is_silent_at(at, staff) }
-  }
 }

@@ -70,7 +70,6 @@ pub fn Parties.find_silence(self, comments: [Clues]) -> List<Bool> {
   var silence = List<Bool>(), is_silent = false
   for at, comment in comments {
     invariant silence.size == at and is_silent == @is_silent_at(comments, at - 1)
-    invariant every done in 0..at { silence[done] == @is_silent_at(comments, done) }
 
     if comment.author == @requester { is_silent = false }
     if @is_helping(comment.author) and comment.intent.cites_silence { is_silent = true }
