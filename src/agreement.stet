@@ -37,43 +37,8 @@ proof fn finds_same_evidence(
     }
   }
 
-  if applies {
-    prove clues[at].are_of(ticket.comments[at])
-    prove if at > request { clues[at - 1].are_of(ticket.comments[at - 1]) }
-    prove if parties.is_helping(clues[at].author) and clues[at].intent.cites_silence {
-      ticket.is_silent_at(at, staff)
-    }
-
-    prove every who in clues[at].checked_by { is_checked_by(ticket.comments[at], who) }
-    prove every who in clues[at].checked_by {
-      if ticket.trusts_mark_of(who, staff) { ticket.shows(:check_mark, at, request, staff) }
-    }
-
-    spec found = parties.evidence_at(clues[request..], silence[request..], at - request)
-    spec is_checked = clues[at].checked_by.any(
-      who => who == parties.requester or (parties.is_helping(who) and not silence[clues.size - 1])
-    )
-    prove every who: Person {
-      ticket.trusts_mark_of(who, staff)
-        == (who == parties.requester or (parties.is_helping(who) and not silence[clues.size - 1]))
-    }
-
-    prove is_checked == ticket.shows(:check_mark, at, request, staff)
-    prove ticket.is_helping(clues[at].author, staff) == parties.is_helping(clues[at].author)
-    prove if at > request {
-      ticket.is_helping(clues[at - 1].author, staff) == parties.is_helping(clues[at - 1].author)
-    }
-
-    prove if found == :requester_confirmed {
-      ticket.shows(:requester_confirmed, at, request, staff)
-    }
-
-    prove if found == :helper_confirmed { ticket.shows(:helper_confirmed, at, request, staff) }
-    prove if found == :thanked_for_fix { ticket.shows(:thanked_for_fix, at, request, staff) }
-    prove if found == :check_mark { is_checked }
-    prove if found is none { not is_checked }
-    prove if found is none { not ticket.shows(:requester_confirmed, at, request, staff) }
-    prove if found is none { not ticket.shows(:helper_confirmed, at, request, staff) }
-    prove if found is none { not ticket.shows(:thanked_for_fix, at, request, staff) }
+  // Good news that cites silence is already within it.
+  prove if applies and parties.is_helping(clues[at].author) and clues[at].intent.cites_silence {
+    ticket.is_silent_at(at, staff)
   }
 }
