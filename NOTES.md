@@ -1,11 +1,9 @@
 # Notes
 
 ## Open questions about the spec
-- **Which messages are requests while the staff are being guessed?** We say those that open a ticket in the first pass, which has no staff. Now and then a message joins another ticket in that pass, and only gets its own once the staff are known. A check mark on it is then a mark on a later message, which counts at once, so it can sway the guess despite rule 8. To rule that out, the first pass would have to ignore marks on later messages too. With `--staff` it can't happen.
-- **Does a leftover that's later taken into a ticket break its silence?** We say no, since silence is measured as each message is placed. So the mark on a request can split a conversation that would have ended up with no gap of four hours, despite rule 8. To rule that out, messages would have to be placed twice.
-- **Should more of the solved tickets be listed for review?** Some wordings still solve one unlisted, such as the requester's "it works fine on my phone" and "I'm connected to the hotel wifi now", or a helper's "I'm in", "I can see your account now" and "nvm, wrong thread". Listing all good news that has other words with it would catch most, and make the list much longer.
-- **Can a fellow sufferer solve a ticket?** If no staff answer, a colleague's "same here" and later "works now" make them the helper, and solve it. That suits an outage, but not a fault of the requester's own.
-- **Who's the requester if the staff report the trouble first?** It's whoever wrote the first message that reads as a request, even an announcement or an answer that's dated before its parent. That's listed for review, and a user's complaint in that thread then can't reopen the ticket.
+- **Should the help desk's second thoughts, or their "no reply", count if they land outside the ticket?** We say no, since the rules speak of what's in it and move no message. With no reply link or mention, that's where they often land. Raj's "spoke too soon, it's still broken", four minutes after his "fixed", opens a ticket of its own that's listed as `unclear_request`, and Ann's stays solved. His bare "no reply" after two days is left over, so a "marking resolved" in her thread solves it unlisted.
+- **Does a check mark on the very message that takes a fix back solve the ticket again?** We say yes, and nothing is listed, since a mark counts as coming right after its message. It could be listed as `trouble_after_fix`.
+- **Should a complaint in unknown words be listed if it comes with a greeting or thanks?** "That didn't last" is listed, but "morning all, that didn't last" reads as chatter, and isn't.
 
 ## Rules that must always hold
 1. No message is lost or doubled. Each is in exactly one ticket or in the leftovers, with its author and text untouched.
@@ -15,7 +13,9 @@
 5. If the requester complains after a resolution, that resolution no longer counts.
 6. A close call is never passed off as certain. It's listed for review.
 7. A colleague's trouble never lies unnoticed after the resolution of someone else's solved ticket. It goes elsewhere, or it's listed for review.
-8. While a conversation has no silence of over four hours, a check mark on its request places messages just as any other reaction would.
+8. While a conversation has no silence of over four hours, a check mark on its request places messages just as any other reaction would. There are two exceptions:
+   - Without `--staff`, a first pass with no staff guesses who they are. A message may join another ticket in that pass, and only become a request once the staff are known. A mark on it then counts at once, as on any later message, and can sway the guess.
+   - Silence is measured as each message is placed, so a leftover that's taken into the ticket later doesn't break it.
 9. Silence alone never solves a ticket, however many messages or check marks the help desk closes it with.
 10. A ticket never stays solved on the word of someone who took it back.
 11. Within seven days of its last comment, a requester's complaint about their solved ticket never lies unlisted in someone else's. That covers their last twelve tickets, and not the staff's own.
