@@ -41,7 +41,8 @@ type Post { line: Line, author: Author, time: Time, parent: Parent? }
 // That's too few to give anyone more than the twelve solved tickets that the rule has to cover.
 type Posts = List<Post> where it.size <= 24
 
-// Each author opens a ticket, and says at the fifth minute that it works.
+// Each author opens a ticket, and says at the fifth minute that it works. Ann has a last loose
+// remark, so that it matters what she said before it.
 fn channel_for(openings: [Line; 3], posts: [Post]) -> Channel {
   var messages = List<Message>()
   for at, author in Author.all {
@@ -54,6 +55,7 @@ fn channel_for(openings: [Line; 3], posts: [Post]) -> Channel {
     messages.push(message("{at + 3}", post.time.minute, post.author.name, post.line.text, parent))
   }
 
+  messages.push(message("last", Time.seven_days.minute, "ann", Line.unknown.text))
   Channel(messages) catch _ { panic("the ids differ") }
 }
 
