@@ -1,24 +1,27 @@
 # Notes
 
 ## Open questions about the spec
-- **Should the help desk's second thoughts, or their "no reply", count if they land outside the ticket?** We say no, since the rules speak of what's in it and move no message. With no reply link or mention, that's where they often land. Raj's "spoke too soon, it's still broken", four minutes after his "fixed", opens a ticket of its own that's listed as `unclear_request`, and Ann's stays solved. His bare "no reply" after two days is left over, so a "marking resolved" in her thread solves it unlisted.
-- **Does a check mark on the very message that takes a fix back solve the ticket again?** We say yes, and nothing is listed, since a mark counts as coming right after its message. It could be listed as `trouble_after_fix`.
-- **Should a complaint in unknown words be listed if it comes with a greeting or thanks?** "That didn't last" is listed, but "morning all, that didn't last" reads as chatter, and isn't.
+- **Does a reading undo the silence that its message cites?** We say no, or `neither` on "no reply, marking resolved" would let the help desk's check marks solve the ticket, against rule 9. So if "the server didn't respond" was taken for silence, put `solves` on the good news that was set aside.
+- **Can thanks still solve a ticket if the "done" before it has a reading?** We say no, since the reading replaces what the "done" would do. The thanks may then be listed as `possibly_solved`.
+- **Does the reviewer's `solves` outlast a helper's later "fixed" that's then taken back?** We say no, just as the requester's own word doesn't. The last resolution is the helper's, so the ticket is reopened, and that's listed. `neither` on the "fixed" brings the reviewer's word back.
+- **Does a `join` settle the items of its `with`?** We say no. A move names only the thread of its `message`.
 
 ## Rules that must always hold
 1. No message is lost or doubled. Each is in exactly one ticket or in the leftovers, with its author and text untouched.
 2. Every ticket, and the leftovers, reads in the order that things were said.
 3. An explicit reply is always in the same place as its parent.
 4. A ticket is solved only by a comment that comes after its request, or by a check mark. So silence never solves one, and nor do the request's own words.
-5. If the requester complains after a resolution, that resolution no longer counts.
-6. A close call is never passed off as certain. It's listed for review.
-7. A colleague's trouble never lies unnoticed after the resolution of someone else's solved ticket. It goes elsewhere, or it's listed for review.
+5. If the requester complains after a resolution, that resolution no longer counts. That holds for the reviewer's word too, unless the complaint has a reading of its own.
+6. A close call is never passed off as certain. It's listed for review, until the reviewer has seen it, a move names its thread, or it has no alternative left.
+7. A colleague's trouble never lies unnoticed after the resolution of someone else's solved ticket. It goes elsewhere, or it's listed for review until the reviewer has seen it or given it a reading.
 8. While a conversation has no silence of over four hours, a check mark on its request places messages just as any other reaction would. There are two exceptions:
    - Without `--staff`, a first pass with no staff guesses who they are. A message may join another ticket in that pass, and only become a request once the staff are known. A mark on it then counts at once, as on any later message, and can sway the guess.
    - Silence is measured as each message is placed, so a leftover that's taken into the ticket later doesn't break it.
-9. Silence alone never solves a ticket, however many messages or check marks the help desk closes it with.
-10. A ticket never stays solved on the word of someone who took it back.
-11. Within seven days of its last comment, a requester's complaint about their solved ticket never lies unlisted in someone else's. That covers their last twelve tickets, and not the staff's own.
+9. Silence alone never solves a ticket, however many messages or check marks the help desk closes it with. It takes the reviewer's `solves`.
+10. A ticket never stays solved on the word of someone who took it back, unless the reviewer reads one of those two messages otherwise.
+11. Within seven days of its last comment, a requester's complaint about their solved ticket never lies unlisted in someone else's, unless the reviewer has seen it or given it a reading. That covers their last twelve tickets, and not the staff's own.
+12. A decision moves only its message's thread, or the ticket whose request is in that thread. No other message ever moves because of it, and rules 1 to 3 hold whatever the decisions.
+13. A ticket that's solved on the reviewer's word says so.
 
 ## Other rules that a user would notice
 - The input is JSON Lines and the output is JSON or text, as README.md describes. They're no product's own formats, so each end needs a small converter.
@@ -37,7 +40,7 @@
 - If someone with a ticket from the last seven days reports trouble, it's placed as if its words of chatter ("heads up", "FYI", "lunch", a greeting) weren't there. A word that may be the subject stays, unless the message names a device or an IT topic. That's "coffee machine", and a word like "cake" if nothing is said to be broken and no phrase like "happened again" comes before it, as in "is there still cake?". So "the coffee machine is broken again" doesn't reopen its author's VPN ticket.
 - Once a ticket looks solved, its requester's trouble with another kind of thing usually opens a new one, unless it has a word like "again". The tags PRN, LT, PC and MON say what kind a device is.
 - A solved ticket stays solved whatever its requester says outside it, but some of that is listed as `complaint_elsewhere`, unless they're staff. It covers their messages after the resolution, until seven days after the ticket's last comment, inclusive. Those about another device or kind of thing than the ticket's are skipped, and one that names neither is about the ticket that it's in, if any. Of the rest, each complaint in someone else's ticket is listed. So is the first message that isn't chatter, plain thanks or good news, if it's left over and replies to nothing.
-- A message has at most one `complaint_elsewhere` item, after its others. Its one alternative is the solved ticket, and the one with the highest number if several qualify. Any before its author's last twelve may be missed.
+- A message has at most one `complaint_elsewhere` item, after its others. Its one alternative is the solved ticket, and the one with the highest number if several qualify. Any before its author's last twelve may be missed. Those that the reviewer opened are counted apart, by the times of their requests, so that their high numbers crowd nothing out.
 - A close call is a message whose second-best place scores within five points of its best. A leftover is no longer in doubt once a later message takes it into a ticket.
 - A leftover that could be a request becomes a ticket if the help desk replies to it, or names its author within four hours and before they've written in a ticket. That's listed for review. Chatter, good news and the staff's own messages don't.
 - Without `--staff`, the staff are those who answered in two or more of other people's tickets, more than twice as often as they asked, and about a twentieth as often as the busiest helper or more.
@@ -55,3 +58,10 @@
 - A reaction has no time, so for the outcome it counts as coming right after its message. A complaint further down cancels a check mark, and that's listed for review.
 - A number after a word like "laptop" is a device's, unless it counts times, minutes, days or the like.
 - A ticket's title is its request, on one line and cut to 80 columns.
+- The staff and the places are guessed without the reviewer's decisions. Then come the moves, in the file's order, then each message's last reading, and then `seen`. README.md says what each does. The rules above about outcomes and their items apply to the final tickets, and to the messages that have no reading.
+- Replies to the same missing parent are one thread for a move too.
+- A joined message from before its ticket's request is a comment, but doesn't bear on the helper or the outcome.
+- A message with a reading still counts toward who the helper is, and so do its check marks. It still cites silence, or ends it if it's the requester's. But it's no longer a fix that the next comment's thanks could confirm.
+- Where only the first or the last of some messages is listed for review, those with a reading are passed over. An unsolved ticket's last comment is listed as `possibly_solved` if it hints at success, and that looks past any that are read as `neither`, but not past a `reopens`. An item that's only `seen` makes way for no other.
+- An alternative that was joined to another ticket is gone, and isn't replaced by that ticket.
+- Of several bad lines in the decisions, one is named: the first that's malformed, or else the first with an unknown id or a leftover `with`, or else the first whose reading can't stand.
