@@ -82,6 +82,8 @@ pub fn Channel.new(take messages: List<Message>) -> Channel {
   Channel { messages, threads, positions }
 }
 
+pub fn Channel.position_of(self, id: Str) -> Size? { @positions.get(id) }
+
 // Whether the message replies to one that isn't in the channel, such as one that was deleted.
 pub fn Channel.lacks_parent(self, message: Message) -> Bool {
   message.reply_to is some(parent) and not @positions.has(parent)

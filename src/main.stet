@@ -5,6 +5,7 @@ import json
 import system
 import ./channel { Channel, DuplicateId, Message }
 import ./clues { person }
+import ./decisions { Decision, Refusal }
 import ./report { Report }
 import ./transcript { summary, transcript }
 
@@ -15,10 +16,15 @@ data Options {
   out: cli.File?,          // write to this file, and not to standard output
   format: Format = :json,  // json is for a ticket system, and text is for people
   staff: List<Text>,       // a member of the help desk, repeated for each (default: guess them)
+  decisions: cli.File?,    // carry out a reviewer's decisions, one on each line as JSON
 }
 
 Options is cli.Cli {
-  file as "FILE", staff as "--staff NAME", out as "-o --out FILE", format as "--format"
+  file as "FILE",
+  staff as "--staff NAME",
+  out as "-o --out FILE",
+  format as "--format",
+  decisions as "--decisions FILE"
 }
 
 type Format = json | text
@@ -35,20 +41,32 @@ table exit_code(failure: Failure) -> u8 {
 // Refuses an input that the output would replace, whether it's named or given as `< file`.
 fn open_input(file: Path?, out: Path?) -> io.Reader {
   if file is some(path) {
-    if out is some(written) and io.is_same_file(path, written) { refuse_to_overwrite() }
+    if out is some(written) and io.is_same_file(path, written) { refuse_to_overwrite("the input") }
     return io.reader(path)
   }
 
   redirected = io.open_stdin() else return io.stdin()
   if out is some(written) and io.stat(written) is some(replaced) {
-    if replaced.is_same_file(redirected.stat()) { refuse_to_overwrite() }
+    if replaced.is_same_file(redirected.stat()) { refuse_to_overwrite("the input") }
   }
 
   redirected.into_reader()
 }
 
-fn refuse_to_overwrite() {
-  fail Failure.unusable_file("--out would overwrite the input")
+fn refuse_to_overwrite(what: Str) { fail Failure.unusable_file("--out would overwrite {what}") }
+
+fn read_decisions(file: cli.File, out: Path?) -> List<Decision> {
+  if out is some(written) and io.is_same_file(file.path(), written) {
+    refuse_to_overwrite("the decisions in {json.quote(file.text())}")
+  }
+
+  var decisions = List<Decision>(), line_number = 0
+  io.reader(file.path()).each_line(line => {
+    line_number += 1
+    if not line.trim().is_empty() { decisions.push(Decision.parse(line_number, line)) }
+  })
+
+  decisions
 }
 
 fn read_channel(take input: io.Reader) -> Channel {
@@ -84,12 +102,25 @@ fn warn_of_unknown_staff(named: [Text], report: Report) {
   }
 }
 
+fn make_report(options: Options) -> Report {
+  out = options.out?.path()
+  input = open_input(options.file?.path(), out)
+  decisions = if options.decisions is some(file) { read_decisions(file, out) } else { [] }
+  Report.of(read_channel(input), options.staff, decisions)
+}
+
 fn run(options: Options) {
-  input = open_input(options.file?.path(), options.out?.path()) catch io.Error(problem) {
-    fail Failure.unusable_file("{problem}")
+  report = make_report(options) catch e {
+    fail match e {
+      Failure(failure) => failure
+      io.Error(problem) => Failure.unusable_file("{problem}")
+      Refusal(refusal) => {
+        file = options.decisions else panic("only a decision is refused")
+        Failure.unusable_file("{json.quote(file.text())}: {refusal.explanation()}")
+      }
+    }
   }
 
-  report = Report.of(read_channel(input), options.staff)
   io.save_or_print(options.out?.path(), add => add(render(report, options.format))) catch e {
     fail Failure.write_failed("can't write the tickets: {e}")
   }

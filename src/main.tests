@@ -126,3 +126,54 @@ test "messages with the same time are written in the order of their lines" with 
     expect report.leftovers.map(message => message.id) == ids
   })
 }
+
+const hello_seen = `{"message":"1","do":"seen","reason":"close_call"}`
+
+test "blank lines and other fields in the decisions are ignored" with scenarios {
+  with_tool(() => {
+    others = hello_seen.replace("}", `,"with":7,"line":"x","action":[]}`)
+    write_file("d", each("", "\n \t\r\n", "\n{hello_seen}\r\n\n{others}"))
+    expect run_command("in --decisions d") == run_command("in")
+  })
+}
+
+test "a bad decision is refused by its file and line, and nothing is written" with scenarios {
+  reasons = "close_call, unclear_request, possible_request, missing_parent, possibly_solved, "
+    + "unclear_resolution, other_subject, unclear_reopening, trouble_after_fix or "
+    + "complaint_elsewhere"
+  cases: List<(Text, Text)> = [
+    ("oops", "must be JSON, but has a syntax error at byte 0"),
+    ("[]", "must be an object"),
+    (`{"do":"seen","reason":"close_call"}`, `"message": is needed`),
+    (`{"message":"1"}`, `"do": is needed`),
+    (`{"message":"1","do":"seen"}`, `"reason": is needed`),
+    (`{"message":"1","do":"fly"}`, `"do": must be seen`),
+    (`{"message":"1","do":"seen","reason":"x"}`, `"reason": must be ` + reasons),
+    (`{"message":"2","do":"seen","reason":"close_call"}`, `no message has the id "2"`),
+  ]
+  with_tool(() => {
+    write_file("o", "old")
+    for (line, why) in cases {
+      write_file("d", "{hello_seen}\n\n{line}\n")
+      expect run_command("in --decisions d --out o")
+        == CommandResult { exit_code: 2, stderr: "untangle: \"d\": line 3: {why}\n" }
+    }
+
+    expect read_file("o") == "old"
+  })
+}
+
+test "decisions that can't be read, or that --out would overwrite, exit with 2" with scenarios {
+  with_tool(() => {
+    expect run_command("in --decisions d")
+      == CommandResult { exit_code: 2, stderr: "untangle: \"d\": no such file or folder\n" }
+
+    write_file("d", hello_seen)
+    expect run_command("in --decisions d --out ./d") == CommandResult {
+      exit_code: 2,
+      stderr: "untangle: --out would overwrite the decisions in \"d\"\n",
+    }
+
+    expect read_file("d") == hello_seen
+  })
+}

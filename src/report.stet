@@ -2,6 +2,7 @@
 import json { Json }
 import ./channel { Channel, Message, has_unique_ids, is_in_order_said, is_reply_to }
 import ./clues { Clues, Person, are_clues_of, find_clues, find_people, is_named_in, person }
+import ./decisions { Decision, has_seen, seen_items }
 import ./doubt { Doubt, Place, Reason }
 import ./elsewhere { find_complaints_elsewhere }
 import ./piles { Piles, is_excerpt, is_excerpt_for, is_pile_of, pick }
@@ -42,69 +43,102 @@ spec fn Report.has_together(self, a: Message, b: Message) -> Bool {
     and every ticket in @tickets { ticket.comments.has(a) == ticket.comments.has(b) }
 }
 
-spec fn lists(review: [ReviewItem], message: Message, reason: Reason) -> Bool {
-  any item in review { item.message == message.id and item.reason == reason }
+// Whether the message is listed for review, or the reviewer has seen that item.
+spec fn is_noticed(
+  message: Message,
+  reason: Reason,
+  review: [ReviewItem],
+  decisions: [Decision],
+) -> Bool {
+  has_seen(decisions, message.id, reason)
+    or any item in review { item.message == message.id and item.reason == reason }
 }
 
-pub fn Report.of(channel: Channel, staff_names: [Text] = []) -> Report {
+// Fails if one of the reviewer's decisions can't be carried out.
+pub fn Report.of(channel: Channel, staff_names: [Text] = [], decisions: [Decision] = []) -> Report {
+  claim if decisions.is_empty() { succeeds }
+
   // No message is lost or doubled.
-  claim every message in channel.messages { result.has_once(message) }
+  claim if succeeds {
+    every message in channel.messages { result.has_once(message) }
+  }
 
   // No message is changed, made up or moved out of order.
-  claim is_excerpt(result.leftovers, channel.messages)
-  claim every ticket in result.tickets { is_excerpt(ticket.comments, channel.messages) }
+  claim if succeeds { is_excerpt(result.leftovers, channel.messages) }
+  claim if succeeds {
+    every ticket in result.tickets { is_excerpt(ticket.comments, channel.messages) }
+  }
 
   // Only the requester, the helper and the staff can solve a ticket. Neither silence nor the
   // request's own words do, and no resolution survives the requester's complaint, or being taken
   // back by the helper whose word it is.
-  claim every ticket in result.tickets {
-    if ticket.outcome is :solved { ticket.has_grounds(result.staff) }
+  claim if succeeds {
+    every ticket in result.tickets {
+      if ticket.outcome is :solved { ticket.has_grounds(result.staff) }
+    }
   }
 
   // Only one of those two reopens a ticket.
-  claim every ticket in result.tickets {
-    if ticket.outcome is :reopened { ticket.has_grounds_to_reopen(result.staff) }
+  claim if succeeds {
+    every ticket in result.tickets {
+      if ticket.outcome is :reopened { ticket.has_grounds_to_reopen(result.staff) }
+    }
   }
 
   // Those two would hold if nothing were ever solved, so no evidence may be passed over either.
-  claim every ticket in result.tickets { ticket.overlooks_nothing(result.staff) }
+  claim if succeeds {
+    every ticket in result.tickets { ticket.overlooks_nothing(result.staff) }
+  }
 
   // Nobody's word counts by mistake: the helper took part, and any staff that are named are the
   // only staff.
-  claim every ticket in result.tickets { ticket.has_real_helper(result.staff) }
-  claim if not staff_names.is_empty() {
+  claim if succeeds {
+    every ticket in result.tickets { ticket.has_real_helper(result.staff) }
+  }
+
+  claim if succeeds and not staff_names.is_empty() {
     every name in result.staff { is_named_in(staff_names, person(name)) }
   }
 
   // Nor is anyone's word ignored: whoever is named as staff, and wrote in the channel, is staff.
-  claim every message in channel.messages {
-    author = person(message.author)
-    if is_named_in(staff_names, author) { is_named_in(result.staff, author) }
+  claim if succeeds {
+    every message in channel.messages {
+      author = person(message.author)
+      if is_named_in(staff_names, author) { is_named_in(result.staff, author) }
+    }
   }
 
   // Nobody else's trouble lies unnoticed in a solved ticket.
-  claim every ticket in result.tickets {
-    every at, comment in ticket.comments {
-      if ticket.buries_trouble(at, result.staff) {
-        lists(result.review, comment, :trouble_after_fix)
+  claim if succeeds {
+    every ticket in result.tickets {
+      every at, comment in ticket.comments {
+        if ticket.buries_trouble(at, result.staff) {
+          is_noticed(comment, :trouble_after_fix, result.review, decisions)
+        }
       }
     }
   }
 
   // A reply stays with its parent.
-  claim every reply in channel.messages {
-    every parent in channel.messages {
-      if is_reply_to(reply, parent) { result.has_together(reply, parent) }
+  claim if succeeds {
+    every reply in channel.messages {
+      every parent in channel.messages {
+        if is_reply_to(reply, parent) { result.has_together(reply, parent) }
+      }
     }
   }
 
   // A close call is listed for review.
-  claim every at, weighing in Guesses.of(channel, staff_names).assignment.weighings {
-    message = channel.messages[at]
-    if weighing is some(made) and made.is_close() and made.stands(result.leftovers.has(message)) {
-      lists(result.review, message, :close_call)
+  claim if succeeds {
+    every at, weighing in Guesses.of(channel, staff_names).assignment.weighings {
+      message = channel.messages[at]
+      if weighing is some(made) and made.is_close() and made.stands(result.leftovers.has(message)) {
+        is_noticed(message, :close_call, result.review, decisions)
+      }
     }
   }
+
+  for decision in decisions { _ = decision.find(decision.message, channel) }
 
   Guesses { clues, roster, assignment } = Guesses.of(channel, staff_names)
   piles = Piles.of(assignment.places, assignment.requests.size)
@@ -122,16 +156,20 @@ pub fn Report.of(channel: Channel, staff_names: [Text] = []) -> Report {
   complaints = find_complaints_elsewhere(
     channel.messages, clues, roster.staff, tickets, assignment.places, piles.tickets,
   )
-  review =
-    list_for_review(assignment.doubts + doubts + complaints, channel.messages, assignment.places)
+  review = list_for_review(
+    assignment.doubts + doubts + complaints,
+    channel.messages,
+    assignment.places,
+    decisions,
+  )
   Report { staff: roster.staff_names, tickets, leftovers, review }
 }
 
 // The claims above start from the sorted channel. This carries them back to the messages as they
 // were given, where the order of those with the same time can be seen.
-pub proof fn keeps_what_was_given(given: [Message], staff_names: [Text]) {
+pub proof fn keeps_what_was_given(given: [Message], staff_names: [Text], decisions: [Decision]) {
   claim if Channel(given) returns channel {
-    if Report.of(channel, staff_names) returns report {
+    if Report.of(channel, staff_names, decisions) returns report {
       (every message in given { report.has_once(message) })
         and is_in_order_said(report.leftovers, given)
         and every ticket in report.tickets { is_in_order_said(ticket.comments, given) }
@@ -220,14 +258,22 @@ spec fn doubts_buried_trouble(
   }
 }
 
-fn list_for_review(doubts: [Doubt], messages: [Message], places: [Size?]) -> List<ReviewItem> {
+fn list_for_review(
+  doubts: [Doubt],
+  messages: [Message],
+  places: [Size?],
+  decisions: [Decision],
+) -> List<ReviewItem> {
   claim every doubt in doubts {
-    doubt.at < messages.size and lists(result, messages[doubt.at], doubt.reason)
+    doubt.at < messages.size and is_noticed(messages[doubt.at], doubt.reason, result, decisions)
   }
 
-  doubts
+  seen = seen_items(decisions)
+  var items = doubts
     .sorted_by(doubt => doubt.at)
     .map(doubt => ReviewItem.of(doubt, messages[doubt.at], places[doubt.at]))
+  items.retain(item => not seen.has((item.message, item.reason)))
+  items
 }
 
 // If the user names nobody, a first pass with no staff shows who does the answering.

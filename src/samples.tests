@@ -1,6 +1,8 @@
 // Helpers that write messages briefly, for the tests of every module.
+import json
 import time
 import ./channel { Channel, Message, Reaction }
+import ./decisions { Decision }
 
 // Returns a message that was sent this many minutes after 9:00 on a Monday.
 pub fn message(id: Str, minute: Int, author: Str, text: Str, reply_to: Text? = none) -> Message {
@@ -28,4 +30,20 @@ pub fn chat(script: Str) -> Channel {
   })
 
   Channel(messages) catch _ { panic("the ids differ") }
+}
+
+// Reads decisions such as "b drop; c join a; d seen close_call", which count as lines 1 to 3.
+pub fn decide(script: Str) -> List<Decision> {
+  var decisions = List<Decision>()
+  for each in script.split(';').filter(each => not each.is_blank()) {
+    words = each.words().list()
+    var fields = json.object().put("message", words[0]).put("do", words[1])
+    if words.get(2) is some(more) {
+      fields = fields.put(if words[1] == "seen" { "reason" } else { "with" }, more)
+    }
+
+    decisions.push(Decision.parse(decisions.size + 1, fields.finish()))
+  }
+
+  decisions
 }

@@ -1,0 +1,56 @@
+// What a reviewer has decided about the report. Each decision is one line of a file.
+import format { Flat }
+import json { Json }
+import ./channel { Channel }
+import ./doubt { Reason }
+
+pub data Seen { reason: Reason }
+
+pub type Action = seen(Seen)
+
+pub Action is Json { tag = :member("do") }
+
+// `message` is an id, and `line` is where the decision stands in its file.
+pub data Decision { line: Int, message: Text, action: Action }
+
+data Fields is Json { message: Text, action: Flat<Action> }
+
+// A decision that can't be carried out.
+pub data Refusal { line: Int, problem: Problem }
+
+pub type Problem = malformed(Text) | unknown_id(Text)
+
+pub fn Refusal.explanation(self) -> Text {
+  "line {@line}: " + match @problem {
+    :malformed(why) => why
+    :unknown_id(id) => "no message has the id {json.quote(id)}"
+  }
+}
+
+pub fn Decision.parse(line: Int, text: [u8]) -> Decision {
+  fields = json.decode<Fields>(text) catch e { fail Refusal { line, problem: :malformed("{e}") } }
+  Decision { line, message: fields.message, action: fields.action.value }
+}
+
+// Returns the position of a message that the decision names.
+pub fn Decision.find(self, id: Str, channel: Channel) -> Size {
+  channel.position_of(id) else fail Refusal { line: @line, problem: :unknown_id(id) }
+}
+
+pub spec fn has_seen(decisions: [Decision], id: Text, reason: Reason) -> Bool {
+  any decision in decisions {
+    decision.message == id and decision.action is :seen(seen) and seen.reason == reason
+  }
+}
+
+// Returns the id and the reason of each item that the reviewer has seen.
+pub fn seen_items(decisions: [Decision]) -> Set<(Text, Reason)> {
+  claim every (id, reason) in result { has_seen(decisions, id, reason) }
+
+  var items = Set<(Text, Reason)>()
+  for decision in decisions {
+    if decision.action is :seen(seen) { _ = items.add((decision.message, seen.reason)) }
+  }
+
+  items
+}
