@@ -4,10 +4,12 @@ import json { Json }
 import ./channel { Channel }
 import ./doubt { Reason }
 
+pub data Join { other: Text }
 pub data Seen { reason: Reason }
 
-pub type Action = seen(Seen)
+pub type Action = join(Join) | drop | open | seen(Seen)
 
+pub Join is Json { other as "with" }
 pub Action is Json { tag = :member("do") }
 
 // `message` is an id, and `line` is where the decision stands in its file.
@@ -18,12 +20,13 @@ data Fields is Json { message: Text, action: Flat<Action> }
 // A decision that can't be carried out.
 pub data Refusal { line: Int, problem: Problem }
 
-pub type Problem = malformed(Text) | unknown_id(Text)
+pub type Problem = malformed(Text) | unknown_id(Text) | joins_leftover(Text)
 
 pub fn Refusal.explanation(self) -> Text {
   "line {@line}: " + match @problem {
     :malformed(why) => why
     :unknown_id(id) => "no message has the id {json.quote(id)}"
+    :joins_leftover(id) => "{json.quote(id)} is left over, so it has no ticket to join"
   }
 }
 
@@ -31,6 +34,8 @@ pub fn Decision.parse(line: Int, text: [u8]) -> Decision {
   fields = json.decode<Fields>(text) catch e { fail Refusal { line, problem: :malformed("{e}") } }
   Decision { line, message: fields.message, action: fields.action.value }
 }
+
+pub spec fn Decision.is_move(self) -> Bool { @action is :join(_) | :drop | :open }
 
 // Returns the position of a message that the decision names.
 pub fn Decision.find(self, id: Str, channel: Channel) -> Size {

@@ -1,5 +1,6 @@
 import ./report { Report }
 import ./samples { chat, decide }
+import ./transcript { transcript }
 
 // Returns the id and the reason of each item for review.
 fn review(script: Str, decisions: Str) -> Text {
@@ -22,4 +23,100 @@ test "an item that's seen makes way for no other" {
   script = vpn_advice + "c 5 raj >a | fixed\nd 6 ann >a | hmm\ne 7 ann >a | back to square one"
   expect review(script, "") == "d:unclear_resolution"
   expect review(script, "d seen unclear_resolution") == ""
+}
+
+// Returns the report as text, without the messages' times.
+fn shown(script: Str, decisions: Str) -> Text {
+  lines = transcript(Report.of(chat(script), ["raj", "mei"], decide(decisions)))
+    .lines()
+    .map(line => {
+      (start, some(rest)) = line.cut_text(" 2024-") else return copy line
+      start + rest["03-04 09:00".size..]
+    })
+
+  lines.filter(line => not line.is_empty()).join("\n")
+}
+
+test "a request that's joined takes its whole ticket along, and leaves a gap" {
+  script = """
+    1 0 ann | VPN won't connect
+    2 2 raj | looking
+    3 10 raj | fixed
+    4 14 raj | spoke too soon, it's still broken
+    5 15 ann | ok, I'll wait
+    6 300 bob | PRN-12 is jammed
+    """
+  expect shown(script, "4 join 1") == """
+    #1 VPN won't connect
+      requester ann, helper raj, reopened (confirmed by a helper at [3], canceled by [4])
+      [1] ann: VPN won't connect
+      [2] raj: looking
+      [3] raj: fixed
+      [4] raj: spoke too soon, it's still broken
+      [5] ann: ok, I'll wait
+    #3 PRN-12 is jammed
+      requester bob, unanswered
+      [6] bob: PRN-12 is jammed
+    Leftovers
+    For review
+      [4] in #1, raj: spoke too soon, it's still broken
+        It canceled a resolution, but may not be a later complaint.
+    """
+}
+
+test "open splits a thread off, or replaces the request that's in it" {
+  script = """
+    1 0 ann | VPN won't connect
+    2 1 bob | same here, VPN won't connect
+    3 2 raj | @ann try the new client
+    4 3 mei >2 | your account had expired, I renewed it
+    5 4 bob >4 | works now
+    6 600 raj | PRN-12 is jammed, please use another printer
+    7 605 cy >6 | PRN-14 is jammed too, can you help?
+    8 610 raj >7 | try turning it off and on
+    """
+  expect shown(script, "2 open; 7 open") == """
+    #1 VPN won't connect
+      requester ann, helper raj, answered
+      [1] ann: VPN won't connect
+      [3] raj: @ann try the new client
+    #2 PRN-14 is jammed too, can you help?
+      requester cy, helper raj, answered
+      [6] raj: PRN-12 is jammed, please use another printer
+      [7] cy: PRN-14 is jammed too, can you help?
+      [8] raj: try turning it off and on
+    #3 same here, VPN won't connect
+      requester bob, helper mei, solved (confirmed by the requester at [5])
+      [2] bob: same here, VPN won't connect
+      [4] mei: your account had expired, I renewed it
+      [5] bob: works now
+    Leftovers
+    For review
+    """
+}
+
+test "a move settles its own thread's items, and the rest lose what's gone" {
+  script = """
+    a 0 ann | VPN is down
+    b 1 bob | the printer is jammed
+    c 2 raj | on it
+    d 3 raj >gone | lunch?
+    e 4 eve >gone | lunch!
+    """
+  expect review(script, "") == "c:close_call d:missing_parent e:missing_parent"
+  expect review(script, "c join b; e drop") == ""
+  expect review(script, "d join c") == "c:close_call"
+  expect review(script, "d drop; {each("a drop", "a join b", "b join a")}") == ""
+  expect shown(script, "d drop; b drop").ends_with("""
+    For review
+      [c] left over, raj: on it
+        It fits somewhere else nearly as well. Consider #1.
+    """)
+}
+
+test "a join is refused if its with is left over by then" {
+  script = vpn_advice + "c 3 eve | lunch?"
+  expect review(script, "c open; a join c; c drop") == ""
+  expect review(script, "a join c; c open") fails Refusal { line: 1, problem: :joins_leftover("c") }
+  expect review(script, "a drop; c join b") fails Refusal { line: 2, problem: :joins_leftover("b") }
 }

@@ -132,7 +132,8 @@ const hello_seen = `{"message":"1","do":"seen","reason":"close_call"}`
 test "blank lines and other fields in the decisions are ignored" with scenarios {
   with_tool(() => {
     others = hello_seen.replace("}", `,"with":7,"line":"x","action":[]}`)
-    write_file("d", each("", "\n \t\r\n", "\n{hello_seen}\r\n\n{others}"))
+    drop = `{"message":"1","do":"drop","with":"nobody","reason":"it's only a greeting"}`
+    write_file("d", each("", "\n \t\r\n", "\n{hello_seen}\r\n\n{others}\n{drop}"))
     expect run_command("in --decisions d") == run_command("in")
   })
 }
@@ -147,9 +148,12 @@ test "a bad decision is refused by its file and line, and nothing is written" wi
     (`{"do":"seen","reason":"close_call"}`, `"message": is needed`),
     (`{"message":"1"}`, `"do": is needed`),
     (`{"message":"1","do":"seen"}`, `"reason": is needed`),
-    (`{"message":"1","do":"fly"}`, `"do": must be seen`),
+    (`{"message":"1","do":"fly"}`, `"do": must be join, drop, open or seen`),
     (`{"message":"1","do":"seen","reason":"x"}`, `"reason": must be ` + reasons),
     (`{"message":"2","do":"seen","reason":"close_call"}`, `no message has the id "2"`),
+    (`{"message":"1","do":"join"}`, `"with": is needed`),
+    (`{"message":"1","do":"join","with":"2"}`, `no message has the id "2"`),
+    (`{"message":"1","do":"join","with":"1"}`, `"1" is left over, so it has no ticket to join`),
   ]
   with_tool(() => {
     write_file("o", "old")

@@ -5,6 +5,7 @@ import ./clues { Clues, Person, are_clues_of, find_clues, find_people, is_named_
 import ./decisions { Decision, has_seen, seen_items }
 import ./doubt { Doubt, Place, Reason }
 import ./elsewhere { find_complaints_elsewhere }
+import ./moves { Layout }
 import ./piles { Piles, is_excerpt, is_excerpt_for, is_pile_of, pick }
 import ./roster { Roster }
 import ./staff { infer_staff }
@@ -129,7 +130,7 @@ pub fn Report.of(channel: Channel, staff_names: [Text] = [], decisions: [Decisio
   }
 
   // A close call is listed for review.
-  claim if succeeds {
+  claim if succeeds and every decision in decisions { not decision.is_move() } {
     every at, weighing in Guesses.of(channel, staff_names).assignment.weighings {
       message = channel.messages[at]
       if weighing is some(made) and made.is_close() and made.stands(result.leftovers.has(message)) {
@@ -138,15 +139,14 @@ pub fn Report.of(channel: Channel, staff_names: [Text] = [], decisions: [Decisio
     }
   }
 
-  for decision in decisions { _ = decision.find(decision.message, channel) }
-
   Guesses { clues, roster, assignment } = Guesses.of(channel, staff_names)
-  piles = Piles.of(assignment.places, assignment.requests.size)
-  (tickets, doubts) = make_tickets(channel.messages, clues, roster, assignment, piles.tickets)
+  layout = Layout.of(channel, assignment, decisions)
+  piles = Piles.of(layout.places, layout.requests.size)
+  (tickets, doubts) = make_tickets(channel.messages, clues, roster, layout, piles.tickets)
   leftovers = pick(channel.messages, piles.leftovers)
-  prove is_excerpt_for(leftovers, channel.messages, assignment.places, none)
+  prove is_excerpt_for(leftovers, channel.messages, layout.places, none)
   prove every at, message in channel.messages {
-    if assignment.places[at] is some(index) {
+    if layout.places[at] is some(index) {
       index < tickets.size and tickets[index].comments.has(message)
     } else {
       leftovers.has(message)
@@ -154,14 +154,9 @@ pub fn Report.of(channel: Channel, staff_names: [Text] = [], decisions: [Decisio
   }
 
   complaints = find_complaints_elsewhere(
-    channel.messages, clues, roster.staff, tickets, assignment.places, piles.tickets,
+    channel.messages, clues, roster.staff, tickets, layout.places, piles.tickets,
   )
-  review = list_for_review(
-    assignment.doubts + doubts + complaints,
-    channel.messages,
-    assignment.places,
-    decisions,
-  )
+  review = list_for_review(layout.doubts + doubts + complaints, channel.messages, layout, decisions)
   Report { staff: roster.staff_names, tickets, leftovers, review }
 }
 
@@ -193,15 +188,15 @@ fn make_tickets(
   messages: [Message],
   clues: [Clues],
   roster: Roster,
-  assignment: Assignment,
+  layout: Layout,
   piles: [List<Size>],
 ) -> (List<Ticket>, List<Doubt>) {
   proved require has_unique_ids(messages), are_clues_of(clues, messages)
-  proved require assignment.places.size == messages.size
-  proved require every index, pile in piles { is_pile_of(pile, assignment.places, index) }
+  proved require layout.places.size == messages.size
+  proved require every index, pile in piles { is_pile_of(pile, layout.places, index) }
   claim result.0.size == piles.size
   claim every index, ticket in result.0 {
-    is_excerpt_for(ticket.comments, messages, assignment.places, index)
+    is_excerpt_for(ticket.comments, messages, layout.places, index)
   }
 
   claim every ticket in result.0 {
@@ -229,9 +224,10 @@ fn make_tickets(
 
     invariant every ticket in tickets { ticket.overlooks_nothing(roster.staff_names) }
 
-    request = pile.find(assignment.requests[index]) else panic("a request is in its own ticket")
+    request = pile.find(layout.requests[index]) else panic("a request is in its own ticket")
     comments = pick(messages, pile)
-    judged = make_ticket(ticket_number(index), comments, pile.map(at => clues[at]), request, roster)
+    judged =
+      make_ticket(layout.numbers[index], comments, pile.map(at => clues[at]), request, roster)
     found = judged.doubts.map(((at, reason)) => Doubt { at: pile[at], reason })
     prove doubts_buried_trouble(found, judged.ticket, messages, roster)
     doubts += found
@@ -261,7 +257,7 @@ spec fn doubts_buried_trouble(
 fn list_for_review(
   doubts: [Doubt],
   messages: [Message],
-  places: [Size?],
+  layout: Layout,
   decisions: [Decision],
 ) -> List<ReviewItem> {
   claim every doubt in doubts {
@@ -271,7 +267,7 @@ fn list_for_review(
   seen = seen_items(decisions)
   var items = doubts
     .sorted_by(doubt => doubt.at)
-    .map(doubt => ReviewItem.of(doubt, messages[doubt.at], places[doubt.at]))
+    .map(doubt => ReviewItem.of(doubt, messages[doubt.at], layout))
   items.retain(item => not seen.has((item.message, item.reason)))
   items
 }
@@ -282,17 +278,15 @@ fn find_staff(named: [Text], channel: Channel, clues: [Clues]) -> Set<Person> {
   Set.of(named.map(name => person(name)))
 }
 
-fn ticket_number(index: Size) -> Size { index + 1 }
-
-fn ReviewItem.of(doubt: Doubt, message: Message, place: Size?) -> ReviewItem {
+fn ReviewItem.of(doubt: Doubt, message: Message, layout: Layout) -> ReviewItem {
   ReviewItem {
     message: message.id,
     author: message.author,
     text: message.text,
-    ticket: place.map(index => Int(ticket_number(index))),
+    ticket: layout.places[doubt.at].map(index => Int(layout.numbers[index])),
     reason: doubt.reason,
     alternatives: doubt.alternatives.map(other => if other is :ticket(index) {
-      Place.ticket(ticket_number(index))
+      Place.ticket(layout.numbers[index])
     } else {
       other
     }),
