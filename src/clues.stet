@@ -1,6 +1,7 @@
 // Gathers all that one message reveals about where it belongs and what it means.
 import unicode
 import ./channel { Message }
+import ./decisions { Reading, Readings }
 import ./intent { Intent }
 import ./subject { Subject }
 import ./wording { Wording, word_set }
@@ -47,6 +48,7 @@ pub data Clues {
   checked_by: List<Person>,  // those whose reaction is a check mark
   subject: Subject,
   intent: Intent,
+  reading: Reading? = none,  // the reviewer's, which is only added once the places are guessed
 }
 
 pub fn Clues.of(message: Message, people: Map<Person, Text>) -> Clues {
@@ -113,6 +115,24 @@ pub fn find_clues(messages: [Message], people: Map<Person, Text>) -> List<Clues>
 
   var clues = List<Clues>()
   for message in messages { clues.push(Clues.of(message, people)) }
+
+  clues
+}
+
+pub spec fn have_readings(clues: [Clues], messages: [Message], readings: Readings) -> Bool {
+  clues.size == messages.size
+    and every at, message in messages { clues[at].reading == readings.get(message.id) }
+}
+
+pub fn with_readings(
+  take clues: List<Clues>,
+  messages: [Message],
+  readings: Readings,
+) -> List<Clues> {
+  proved require are_clues_of(clues, messages)
+  claim are_clues_of(result, messages), have_readings(result, messages, readings)
+
+  for at, message in messages { clues[at].reading = readings.get(message.id) }
 
   clues
 }

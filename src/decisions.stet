@@ -7,7 +7,7 @@ import ./doubt { Reason }
 pub data Join { other: Text }
 pub data Seen { reason: Reason }
 
-pub type Action = join(Join) | drop | open | seen(Seen)
+pub type Action = join(Join) | drop | open | solves | reopens | neither | seen(Seen)
 
 pub Join is Json { other as "with" }
 pub Action is Json { tag = :member("do") }
@@ -20,13 +20,15 @@ data Fields is Json { message: Text, action: Flat<Action> }
 // A decision that can't be carried out.
 pub data Refusal { line: Int, problem: Problem }
 
-pub type Problem = malformed(Text) | unknown_id(Text) | joins_leftover(Text)
+pub type Problem = malformed(Text) | unknown_id(Text) | joins_leftover(Text) | not_a_comment(Text)
 
 pub fn Refusal.explanation(self) -> Text {
   "line {@line}: " + match @problem {
     :malformed(why) => why
     :unknown_id(id) => "no message has the id {json.quote(id)}"
     :joins_leftover(id) => "{json.quote(id)} is left over, so it has no ticket to join"
+    :not_a_comment(id) =>
+      "{json.quote(id)} can't solve or reopen a ticket, since it doesn't end up after a request"
   }
 }
 
@@ -59,3 +61,27 @@ pub fn seen_items(decisions: [Decision]) -> Set<(Text, Reason)> {
 
   items
 }
+
+// What the reviewer says that a message, with its check marks, does to its ticket's outcome.
+pub type Reading = solves | reopens | neither
+
+table reading_in(action: Action) -> Reading? {
+  :solves  => :solves
+  :reopens => :reopens
+  :neither => :neither
+  _        => none
+}
+
+// The last decision that gives each message a reading, by the message's id.
+pub type Readings { pub readonly standing: Map<Text, Decision> }
+
+pub fn Readings.of(decisions: [Decision]) -> Readings {
+  var standing = Map<Text, Decision>()
+  for decision in decisions {
+    if reading_in(decision.action) is not none { standing[decision.message] = decision }
+  }
+
+  Readings { standing }
+}
+
+pub fn Readings.get(self, id: Str) -> Reading? { reading_in((try @standing.get(id)).action) }

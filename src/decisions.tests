@@ -120,3 +120,76 @@ test "a join is refused if its with is left over by then" {
   expect review(script, "a join c; c open") fails Refusal { line: 1, problem: :joins_leftover("c") }
   expect review(script, "a drop; c join b") fails Refusal { line: 2, problem: :joins_leftover("b") }
 }
+
+test "drop takes a thread out of its ticket, or the whole ticket if it holds the request" {
+  script = """
+    1 0 ann | VPN won't connect
+    2 2 raj >1 | try the new client
+    3 5 ann >1 | works now
+    4 180 ann | the pizza order failed again
+    5 181 bob >4 | oh no
+    6 1440 cy | my car won't start, can anyone help?
+    7 1442 dee | @cy try the garage on Elm Street
+    8 3000 eve | the lobby looks darker than usual
+    """
+  expect shown(script, "5 drop; 6 drop; 8 open; 4 seen complaint_elsewhere") == """
+    #1 VPN won't connect
+      requester ann, helper raj, solved (confirmed by the requester at [3])
+      [1] ann: VPN won't connect
+      [2] raj: try the new client
+      [3] ann: works now
+    #3 the lobby looks darker than usual
+      requester eve, unanswered
+      [8] eve: the lobby looks darker than usual
+    Leftovers
+      [4] ann: the pizza order failed again
+      [5] bob: oh no
+      [6] cy: my car won't start, can anyone help?
+      [7] dee: @cy try the garage on Elm Street
+    For review
+    """
+}
+
+// Returns the people and the outcome of the first ticket.
+fn facts(script: Str, decisions: Str) -> Text { shown(script, decisions).lines()[1].trim() }
+
+test "only the requester's complaint or a reopens cancels the reviewer's word" {
+  script = vpn_advice + "c 5 raj >a | fixed\nd 6 raj >a | spoke too soon\ne 7 bob >a | hmm\n"
+  solved = "requester ann, helper raj, solved (confirmed by the reviewer at [c])"
+  reopened = "requester ann, helper raj, reopened (confirmed by the reviewer at [c], canceled by"
+  expect facts(script, "c solves") == solved
+  expect facts(script, "c solves; e reopens") == "{reopened} [e])"
+  expect facts(script + "f 8 ann >a | still down", "c solves") == "{reopened} [f])"
+  expect facts(script + "f 8 ann >a | still down", "c solves; f neither") == solved
+}
+
+test "only solves gets past silence, and no reading undoes it" {
+  script = vpn_advice + "c 9 raj >a +check:raj | no reply\nd 10 raj >a | marking resolved"
+  expect facts(script, "c {each("neither", "reopens")}").ends_with("answered")
+  expect facts(script, "c solves").ends_with("solved (confirmed by the reviewer at [c])")
+}
+
+test "a fix that has a reading isn't confirmed by thanks" {
+  script = vpn_advice + "c 5 raj >a | done\nd 6 ann >a | thanks"
+  expect facts(script, "").ends_with("solved (thanks for a fix at [d])")
+  expect facts(script, "c neither").ends_with("answered")
+  expect facts(script, "c solves").ends_with("solved (confirmed by the reviewer at [c])")
+}
+
+test "a check mark that's read as neither still shows who helped" {
+  script = "a 0 ann +check:raj | VPN won't connect"
+  expect facts(script, "a neither") == "requester ann, helper raj, answered"
+}
+
+test "a standing solves or reopens has to end up after a request" {
+  script = vpn_advice + "c 5 ann >a | it connects now\nd 1440 ann | anyone seen my umbrella?"
+  reading = each("solves", "reopens")
+  id = each("a", "d")
+  expect review(script, "{id} {reading}") fails Refusal { line: 1, problem: :not_a_comment(id) }
+  expect review(script, "d drop; c {reading}; c open") fails Refusal { line: 2, .. }
+  expect review(script, "b {reading}; c open") fails Refusal { line: 1, .. }
+  expect review(script, "d neither; a {reading}; d {reading}") fails Refusal { line: 2, .. }
+
+  expect facts(script, "{id} {reading}; {id} neither") == facts(script, "")
+  expect facts(script, "d solves; d join a").ends_with("(confirmed by the reviewer at [d])")
+}

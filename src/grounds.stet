@@ -3,26 +3,29 @@
 part of ticket
 
 // It names a comment that shows it's solved, and no later one cancels that.
-pub spec fn Ticket.has_grounds(self, staff: [Text]) -> Bool {
+pub spec fn Ticket.has_grounds(self, staff: [Text], readings: Readings) -> Bool {
   @resolution is some(resolution)
     and resolution.canceled_by is none
     and any request in 0..@comments.size {
       @is_request(request) and any at in request..@comments.size {
         @comments[at].id == resolution.message
-          and @shows(resolution.evidence, at, request, staff)
-          and every later in at + 1..@comments.size { not @cancels(resolution.evidence, at, later) }
+          and @shows(resolution.evidence, at, request, staff, readings)
+          and every later in at + 1..@comments.size {
+            not @cancels(resolution.evidence, at, later, readings)
+          }
       }
     }
 }
 
 // It names a comment that showed it was solved, and a later one that cancels that.
-pub spec fn Ticket.has_grounds_to_reopen(self, staff: [Text]) -> Bool {
+pub spec fn Ticket.has_grounds_to_reopen(self, staff: [Text], readings: Readings) -> Bool {
   @resolution is some(resolution) and any request in 0..@comments.size {
     @is_request(request) and any at in request..@comments.size {
       @comments[at].id == resolution.message
-        and @shows(resolution.evidence, at, request, staff)
+        and @shows(resolution.evidence, at, request, staff, readings)
         and any later in at + 1..@comments.size {
-          resolution.canceled_by == @comments[later].id and @cancels(resolution.evidence, at, later)
+          resolution.canceled_by == @comments[later].id
+            and @cancels(resolution.evidence, at, later, readings)
         }
     }
   }
@@ -30,11 +33,11 @@ pub spec fn Ticket.has_grounds_to_reopen(self, staff: [Text]) -> Bool {
 
 // If a comment has evidence, then the ticket is solved or reopened, and its resolution names that
 // comment or a later one.
-pub spec fn Ticket.overlooks_nothing(self, staff: [Text]) -> Bool {
+pub spec fn Ticket.overlooks_nothing(self, staff: [Text], readings: Readings) -> Bool {
   (@resolution is none) == (@outcome is :answered | :unanswered)
     and any request in 0..@comments.size {
       @is_request(request) and every at in request..@comments.size {
-        if @has_evidence(at, request, staff) {
+        if @has_evidence(at, request, staff, readings) {
           @resolution is some(resolution)
             and any last in at..@comments.size { @comments[last].id == resolution.message }
         }
@@ -42,8 +45,14 @@ pub spec fn Ticket.overlooks_nothing(self, staff: [Text]) -> Bool {
     }
 }
 
-spec fn Ticket.has_evidence(self, at: Int, request: Int, staff: [Text]) -> Bool {
-  any evidence: Evidence { @shows(evidence, at, request, staff) }
+spec fn Ticket.has_evidence(
+  self,
+  at: Int,
+  request: Int,
+  staff: [Text],
+  readings: Readings,
+) -> Bool {
+  any evidence: Evidence { @shows(evidence, at, request, staff, readings) }
 }
 
 spec fn Ticket.is_request(self, at: Int) -> Bool {
@@ -53,8 +62,19 @@ spec fn Ticket.is_request(self, at: Int) -> Bool {
 }
 
 // Whether the comment at `at` is evidence of this kind, from someone whose word counts.
-spec fn Ticket.shows(self, evidence: Evidence, at: Int, request: Int, staff: [Text]) -> Bool {
+spec fn Ticket.shows(
+  self,
+  evidence: Evidence,
+  at: Int,
+  request: Int,
+  staff: [Text],
+  readings: Readings,
+) -> Bool {
   comment = @comments[at]
+  if readings.get(comment.id) is some(reading) {
+    return evidence is :reviewer_confirmed and reading is :solves and at > request
+  }
+
   author = person(comment.author)
   intent = intent_of(comment.text)
   is_content = author == person(@requester) and not intent.complains()
@@ -67,9 +87,11 @@ spec fn Ticket.shows(self, evidence: Evidence, at: Int, request: Int, staff: [Te
     :thanked_for_fix => at > request
       and is_content
       and intent.is_plain_thanks()
+      and readings.get(@comments[at - 1].id) is none
       and intent_of(@comments[at - 1].text).completes
       and @is_helpers_last_word(@comments[at - 1], staff)
     :check_mark => any who: Person { is_checked_by(comment, who) and @trusts_mark_of(who, staff) }
+    :reviewer_confirmed => false
   }
 }
 
@@ -101,7 +123,10 @@ spec fn Ticket.is_helping(self, who: Person, staff: [Text]) -> Bool {
 }
 
 // Whether the comment at `later` is the requester's complaint, or takes back its author's own word.
-spec fn Ticket.cancels(self, evidence: Evidence, at: Int, later: Int) -> Bool {
+// If it has a reading, only that counts.
+spec fn Ticket.cancels(self, evidence: Evidence, at: Int, later: Int, readings: Readings) -> Bool {
+  if readings.get(@comments[later].id) is some(reading) { return reading is :reopens }
+
   author = person(@comments[later].author)
   intent = intent_of(@comments[later].text)
   (author == person(@requester) and intent.complains())
@@ -138,19 +163,22 @@ pub spec fn Ticket.buries_trouble(self, at: Int, staff: [Text]) -> Bool {
 }
 
 // The harm that silence could do: if the help desk cites it and the requester never writes again,
-// a solved ticket rests on words from before that, or on the requester's own check mark.
-pub proof fn silence_solves_nothing(ticket: Ticket, staff: [Text], cited: Int) {
+// a solved ticket rests on words from before that, on the requester's own check mark, or on the
+// reviewer's word.
+pub proof fn silence_solves_nothing(ticket: Ticket, staff: [Text], readings: Readings, cited: Int) {
   spec comments = ticket.comments
   spec requester = person(ticket.requester)
   spec is_closed_for_silence = 0 <= cited < comments.size
     and ticket.is_helping(person(comments[cited].author), staff)
     and intent_of(comments[cited].text).cites_silence
     and every later in cited + 1..comments.size { person(comments[later].author) != requester }
-  claim if is_closed_for_silence and ticket.has_grounds(staff) {
+  claim if is_closed_for_silence and ticket.has_grounds(staff, readings) {
     ticket.resolution is some(resolution) and any at in 0..comments.size {
       comments[at].id == resolution.message
         and if resolution.evidence is :check_mark {
           is_checked_by(comments[at], requester)
+        } else if resolution.evidence is :reviewer_confirmed {
+          readings.get(comments[at].id) == :solves
         } else {
           at < cited
         }

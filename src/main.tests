@@ -148,12 +148,19 @@ test "a bad decision is refused by its file and line, and nothing is written" wi
     (`{"do":"seen","reason":"close_call"}`, `"message": is needed`),
     (`{"message":"1"}`, `"do": is needed`),
     (`{"message":"1","do":"seen"}`, `"reason": is needed`),
-    (`{"message":"1","do":"fly"}`, `"do": must be join, drop, open or seen`),
+    (
+      `{"message":"1","do":"fly"}`,
+      `"do": must be join, drop, open, solves, reopens, neither or seen`,
+    ),
     (`{"message":"1","do":"seen","reason":"x"}`, `"reason": must be ` + reasons),
     (`{"message":"2","do":"seen","reason":"close_call"}`, `no message has the id "2"`),
     (`{"message":"1","do":"join"}`, `"with": is needed`),
     (`{"message":"1","do":"join","with":"2"}`, `no message has the id "2"`),
     (`{"message":"1","do":"join","with":"1"}`, `"1" is left over, so it has no ticket to join`),
+    (
+      `{"message":"1","do":"solves"}`,
+      `"1" can't solve or reopen a ticket, since it doesn't end up after a request`,
+    ),
   ]
   with_tool(() => {
     write_file("o", "old")

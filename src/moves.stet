@@ -1,7 +1,7 @@
 // Carries out the reviewer's moves, starting from the places that were guessed.
 import graph
 import ./channel { Channel }
-import ./decisions { Decision, Refusal }
+import ./decisions { Decision, Readings, Refusal }
 import ./doubt { Doubt, Place }
 import ./untangle { Assignment }
 
@@ -29,7 +29,7 @@ pub fn Layout.of(channel: Channel, guessed: Assignment, decisions: [Decision]) -
       }
       :drop => mover.move(at, none)
       :open => mover.open(at)
-      :seen(_) => continue
+      :solves | :reopens | :neither | :seen(_) => continue
     }
 
     _ = settled.add(channel.threads[at])
@@ -49,6 +49,17 @@ pub fn Layout.of(channel: Channel, guessed: Assignment, decisions: [Decision]) -
     .filter(doubt => not settled.has(channel.threads[doubt.at]))
     .filter_map(doubt => what_remains(doubt, places[doubt.at], indexes))
   Layout { places, requests, numbers, doubts }
+}
+
+// Only a comment that comes after its ticket's request can solve or reopen it.
+pub fn Layout.check_readings(self, channel: Channel, readings: Readings) {
+  for decision in readings.standing.values().sorted_by(each => each.line) {
+    at = decision.find(decision.message, channel)
+    is_comment = @places[at] is some(ticket) and @requests[ticket] < at
+    if decision.action is not :neither and not is_comment {
+      fail Refusal { line: decision.line, problem: :not_a_comment(decision.message) }
+    }
+  }
 }
 
 // Returns the doubt with just the alternatives that are still open to a message in this place.

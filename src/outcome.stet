@@ -87,13 +87,22 @@ pub spec fn Parties.is_silent_at(self, comments: [Clues], at: Int) -> Bool {
   }
 }
 
-pub type Evidence = requester_confirmed | helper_confirmed | thanked_for_fix | check_mark
+pub type Evidence =
+  | requester_confirmed
+  | helper_confirmed
+  | thanked_for_fix
+  | check_mark
+  | reviewer_confirmed
 
 // Returns what shows, at this comment, that the ticket is solved.
 pub fn Parties.evidence_at(self, comments: [Clues], silence: [Bool], at: Size) -> Evidence? {
   comment = comments[at]
   intent = comment.intent
   is_request = at == 0  // Whatever its words are, they don't solve it.
+  if comment.reading is some(reading) {
+    return if reading is :solves and not is_request { :reviewer_confirmed } else { none }
+  }
+
   if comment.author == @requester and not is_request and not intent.complains() {
     if intent.confirms { return :requester_confirmed }
     if intent.is_plain_thanks() and @is_fix(comments[at - 1]) { return :thanked_for_fix }
@@ -128,15 +137,21 @@ fn Parties.is_helpers_good_news(self, comment: Clues) -> Bool {
 }
 
 fn Parties.is_fix(self, comment: Clues) -> Bool {
-  @is_helping(comment.author) and comment.intent.completes and comment.intent.is_final()
+  comment.reading is none
+    and @is_helping(comment.author)
+    and comment.intent.completes
+    and comment.intent.is_final()
 }
 
 // `at` is an index into the ticket's comments.
 pub data Resolution { at: Size, evidence: Evidence }
 
-// The requester's complaint cancels any resolution, and a helper can take back their own word.
+// The requester's complaint cancels any resolution, and a helper can take back their own word. But
+// the reviewer's reading of a comment goes before both.
 pub fn Parties.cancels(self, comments: [Clues], resolution: Resolution, at: Size) -> Bool {
   comment = comments[at]
+  if comment.reading is some(reading) { return reading is :reopens }
+
   @is_complaint(comment)
     or (resolution.evidence is :helper_confirmed
       and comment.author == comments[resolution.at].author

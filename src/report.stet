@@ -1,8 +1,11 @@
 // Builds what the command writes: the tickets, the leftovers and the list for review.
 import json { Json }
 import ./channel { Channel, Message, has_unique_ids, is_in_order_said, is_reply_to }
-import ./clues { Clues, Person, are_clues_of, find_clues, find_people, is_named_in, person }
-import ./decisions { Decision, has_seen, seen_items }
+import ./clues {
+  Clues, Person, are_clues_of, find_clues, find_people, have_readings, is_named_in, person,
+  with_readings,
+}
+import ./decisions { Decision, Readings, has_seen, seen_items }
 import ./doubt { Doubt, Place, Reason }
 import ./elsewhere { find_complaints_elsewhere }
 import ./moves { Layout }
@@ -57,6 +60,7 @@ spec fn is_noticed(
 
 // Fails if one of the reviewer's decisions can't be carried out.
 pub fn Report.of(channel: Channel, staff_names: [Text] = [], decisions: [Decision] = []) -> Report {
+  spec given_readings = Readings.of(decisions)
   claim if decisions.is_empty() { succeeds }
 
   // No message is lost or doubled.
@@ -70,25 +74,25 @@ pub fn Report.of(channel: Channel, staff_names: [Text] = [], decisions: [Decisio
     every ticket in result.tickets { is_excerpt(ticket.comments, channel.messages) }
   }
 
-  // Only the requester, the helper and the staff can solve a ticket. Neither silence nor the
-  // request's own words do, and no resolution survives the requester's complaint, or being taken
-  // back by the helper whose word it is.
+  // Only the requester, the helper, the staff and the reviewer can solve a ticket. Neither silence
+  // nor the request's own words do, and no resolution survives the requester's complaint, being
+  // taken back by the helper whose word it is, or the reviewer's `reopens`.
   claim if succeeds {
     every ticket in result.tickets {
-      if ticket.outcome is :solved { ticket.has_grounds(result.staff) }
+      if ticket.outcome is :solved { ticket.has_grounds(result.staff, given_readings) }
     }
   }
 
-  // Only one of those two reopens a ticket.
+  // Only one of those three reopens a ticket.
   claim if succeeds {
     every ticket in result.tickets {
-      if ticket.outcome is :reopened { ticket.has_grounds_to_reopen(result.staff) }
+      if ticket.outcome is :reopened { ticket.has_grounds_to_reopen(result.staff, given_readings) }
     }
   }
 
   // Those two would hold if nothing were ever solved, so no evidence may be passed over either.
   claim if succeeds {
-    every ticket in result.tickets { ticket.overlooks_nothing(result.staff) }
+    every ticket in result.tickets { ticket.overlooks_nothing(result.staff, given_readings) }
   }
 
   // Nobody's word counts by mistake: the helper took part, and any staff that are named are the
@@ -139,10 +143,13 @@ pub fn Report.of(channel: Channel, staff_names: [Text] = [], decisions: [Decisio
     }
   }
 
-  Guesses { clues, roster, assignment } = Guesses.of(channel, staff_names)
+  Guesses { clues: guessed_clues, roster, assignment } = Guesses.of(channel, staff_names)
   layout = Layout.of(channel, assignment, decisions)
+  readings = Readings.of(decisions)
+  layout.check_readings(channel, readings)
+  clues = with_readings(guessed_clues, channel.messages, readings)
   piles = Piles.of(layout.places, layout.requests.size)
-  (tickets, doubts) = make_tickets(channel.messages, clues, roster, layout, piles.tickets)
+  (tickets, doubts) = make_tickets(channel.messages, clues, roster, readings, layout, piles.tickets)
   leftovers = pick(channel.messages, piles.leftovers)
   prove is_excerpt_for(leftovers, channel.messages, layout.places, none)
   prove every at, message in channel.messages {
@@ -188,10 +195,12 @@ fn make_tickets(
   messages: [Message],
   clues: [Clues],
   roster: Roster,
+  readings: Readings,
   layout: Layout,
   piles: [List<Size>],
 ) -> (List<Ticket>, List<Doubt>) {
   proved require has_unique_ids(messages), are_clues_of(clues, messages)
+  proved require have_readings(clues, messages, readings)
   proved require layout.places.size == messages.size
   proved require every index, pile in piles { is_pile_of(pile, layout.places, index) }
   claim result.0.size == piles.size
@@ -200,14 +209,14 @@ fn make_tickets(
   }
 
   claim every ticket in result.0 {
-    if ticket.outcome is :solved { ticket.has_grounds(roster.staff_names) }
+    if ticket.outcome is :solved { ticket.has_grounds(roster.staff_names, readings) }
   }
 
   claim every ticket in result.0 {
-    if ticket.outcome is :reopened { ticket.has_grounds_to_reopen(roster.staff_names) }
+    if ticket.outcome is :reopened { ticket.has_grounds_to_reopen(roster.staff_names, readings) }
   }
 
-  claim every ticket in result.0 { ticket.overlooks_nothing(roster.staff_names) }
+  claim every ticket in result.0 { ticket.overlooks_nothing(roster.staff_names, readings) }
 
   claim every ticket in result.0 { ticket.has_real_helper(roster.staff_names) }
   claim every ticket in result.0 { doubts_buried_trouble(result.1, ticket, messages, roster) }
@@ -215,19 +224,25 @@ fn make_tickets(
   var tickets = List<Ticket>(), doubts = List<Doubt>()
   for index, pile in piles {
     invariant every ticket in tickets {
-      if ticket.outcome is :solved { ticket.has_grounds(roster.staff_names) }
+      if ticket.outcome is :solved { ticket.has_grounds(roster.staff_names, readings) }
     }
 
     invariant every ticket in tickets {
-      if ticket.outcome is :reopened { ticket.has_grounds_to_reopen(roster.staff_names) }
+      if ticket.outcome is :reopened { ticket.has_grounds_to_reopen(roster.staff_names, readings) }
     }
 
-    invariant every ticket in tickets { ticket.overlooks_nothing(roster.staff_names) }
+    invariant every ticket in tickets { ticket.overlooks_nothing(roster.staff_names, readings) }
 
     request = pile.find(layout.requests[index]) else panic("a request is in its own ticket")
     comments = pick(messages, pile)
-    judged =
-      make_ticket(layout.numbers[index], comments, pile.map(at => clues[at]), request, roster)
+    judged = make_ticket(
+      layout.numbers[index],
+      comments,
+      pile.map(at => clues[at]),
+      request,
+      roster,
+      proof_only(readings),
+    )
     found = judged.doubts.map(((at, reason)) => Doubt { at: pile[at], reason })
     prove doubts_buried_trouble(found, judged.ticket, messages, roster)
     doubts += found

@@ -4,7 +4,10 @@ part grounds, agreement
 import time
 import unicode
 import ./channel { Message, has_unique_ids }
-import ./clues { Clues, Person, are_clues_of, intent_of, is_checked_by, is_named_in, person }
+import ./clues {
+  Clues, Person, are_clues_of, have_readings, intent_of, is_checked_by, is_named_in, person,
+}
+import ./decisions { Readings }
 import ./doubt { Reason }
 import ./outcome { Evidence, Parties, Verdict, find_helper, judge }
 import ./roster { Roster }
@@ -31,22 +34,27 @@ pub data Ticket {
 // Each doubt has the index of a comment that makes the outcome uncertain, and the reason.
 pub data Judged { ticket: Ticket, doubts: List<(Size, Reason)> }
 
-// `request` is an index into `comments`. Any before it are chatter that the request replied to.
+// `request` is an index into `comments`. Any before it are in its thread, or were joined to it.
 pub fn make_ticket(
   number: Int,
   comments: [Message],
   clues: [Clues],
   request: Size,
   roster: Roster,
+  readings: ProofOnly<Readings>,
 ) -> Judged {
   proved require are_clues_of(clues, comments), has_unique_ids(comments)
+  proved require have_readings(clues, comments, readings)
   claim result.ticket.comments == comments
-  claim if result.ticket.outcome is :solved { result.ticket.has_grounds(roster.staff_names) }
-  claim if result.ticket.outcome is :reopened {
-    result.ticket.has_grounds_to_reopen(roster.staff_names)
+  claim if result.ticket.outcome is :solved {
+    result.ticket.has_grounds(roster.staff_names, readings)
   }
 
-  claim result.ticket.overlooks_nothing(roster.staff_names)
+  claim if result.ticket.outcome is :reopened {
+    result.ticket.has_grounds_to_reopen(roster.staff_names, readings)
+  }
+
+  claim result.ticket.overlooks_nothing(roster.staff_names, readings)
   claim result.ticket.has_real_helper(roster.staff_names)
   claim every at in 0..comments.size {
     if result.ticket.buries_trouble(at, roster.staff_names) {
@@ -103,30 +111,32 @@ pub fn make_ticket(
   proof finds_same_silence(ticket, staff, clues, parties)
   prove every at in 0..comments.size { silence[at] == ticket.is_silent_at(at, staff) }
   prove every at in request..comments.size {
-    if ticket.has_evidence(at, request, staff) {
+    if ticket.has_evidence(at, request, staff, readings) {
       parties.evidence_at(clues[request..], silence[request..], at - request) is not none
     }
   } by {
-    finds_same_evidence(ticket, staff, clues, silence, parties, request, at)
+    finds_same_evidence(ticket, staff, readings, clues, silence, parties, request, at)
   }
 
   if verdict is :solved(found) | :reopened(found, _) {
     spec at = request + found.at
-    proof finds_same_evidence(ticket, staff, clues, silence, parties, request, at)
-    prove ticket.shows(found.evidence, at, request, staff)
+    proof finds_same_evidence(ticket, staff, readings, clues, silence, parties, request, at)
+    prove ticket.shows(found.evidence, at, request, staff, readings)
     prove if verdict is :solved(_) {
-      every later in at + 1..comments.size { not ticket.cancels(found.evidence, at, later) }
+      every later in at + 1..comments.size {
+        not ticket.cancels(found.evidence, at, later, readings)
+      }
     }
 
-    prove if verdict is :solved(_) { ticket.has_grounds(staff) }
+    prove if verdict is :solved(_) { ticket.has_grounds(staff, readings) }
     prove if verdict is :reopened(_, complaint) {
-      ticket.cancels(found.evidence, at, request + complaint)
+      ticket.cancels(found.evidence, at, request + complaint, readings)
     }
 
-    prove if verdict is :reopened(_, _) { ticket.has_grounds_to_reopen(staff) }
+    prove if verdict is :reopened(_, _) { ticket.has_grounds_to_reopen(staff, readings) }
   }
 
-  prove ticket.overlooks_nothing(staff)
+  prove ticket.overlooks_nothing(staff, readings)
 
   doubts = find_doubts(clues, silence, request, parties, verdict)
   if verdict is :solved(found) {

@@ -41,6 +41,7 @@ table describe(evidence: Evidence) -> Str {
   :helper_confirmed    => "confirmed by a helper"
   :thanked_for_fix     => "thanks for a fix"
   :check_mark          => "a check mark"
+  :reviewer_confirmed  => "confirmed by the reviewer"
 }
 
 fn facts(ticket: Ticket) -> Text {
