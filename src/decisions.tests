@@ -121,6 +121,31 @@ test "a join is refused if its with is left over by then" {
   expect review(script, "a drop; c join b") fails Refusal { line: 2, problem: :joins_leftover("b") }
 }
 
+test "the reviewer's word solves a ticket, until the requester complains" {
+  script = """
+    1 0 ann | VPN won't connect
+    2 2 raj >1 | try the new client
+    3 5 ann >1 | it connects now
+    4 60 bob | PRN-12 is jammed
+    5 62 raj >4 | I took out a torn page
+    6 120 bob >4 | PRN-12 is jammed again
+    """
+  expect shown(script, "3 solves; 5 solves") == """
+    #1 VPN won't connect
+      requester ann, helper raj, solved (confirmed by the reviewer at [3])
+      [1] ann: VPN won't connect
+      [2] raj: try the new client
+      [3] ann: it connects now
+    #2 PRN-12 is jammed
+      requester bob, helper raj, reopened (confirmed by the reviewer at [5], canceled by [6])
+      [4] bob: PRN-12 is jammed
+      [5] raj: I took out a torn page
+      [6] bob: PRN-12 is jammed again
+    Leftovers
+    For review
+    """
+}
+
 test "drop takes a thread out of its ticket, or the whole ticket if it holds the request" {
   script = """
     1 0 ann | VPN won't connect
@@ -132,7 +157,7 @@ test "drop takes a thread out of its ticket, or the whole ticket if it holds the
     7 1442 dee | @cy try the garage on Elm Street
     8 3000 eve | the lobby looks darker than usual
     """
-  expect shown(script, "5 drop; 6 drop; 8 open; 4 seen complaint_elsewhere") == """
+  expect shown(script, "5 drop; 4 neither; 6 drop; 8 open") == """
     #1 VPN won't connect
       requester ann, helper raj, solved (confirmed by the requester at [3])
       [1] ann: VPN won't connect
@@ -192,4 +217,77 @@ test "a standing solves or reopens has to end up after a request" {
 
   expect facts(script, "{id} {reading}; {id} neither") == facts(script, "")
   expect facts(script, "d solves; d join a").ends_with("(confirmed by the reviewer at [d])")
+}
+
+test "a message's last reading stands, and hides no other message's item" {
+  script = """
+    1 0 ann | VPN won't connect
+    2 2 raj >1 | try the new client
+    3 5 ann >1 +white_check_mark:raj | it works fine on my phone
+    4 60 bob | PRN-12 is jammed
+    5 62 raj >4 | fixed
+    6 120 bob >4 | that didn't last
+    7 200 cy | LT-4471 keeps crashing
+    8 202 raj >7 | fixed
+    9 210 cy >7 | I'll pick it up at three
+    10 400 cy >7 | back to square one
+    """
+  expect shown(script, "3 solves; 6 reopens; 9 neither; 3 neither") == """
+    #1 VPN won't connect
+      requester ann, helper raj, answered
+      [1] ann: VPN won't connect
+      [2] raj: try the new client
+      [3] ann: it works fine on my phone
+    #2 PRN-12 is jammed
+      requester bob, helper raj, reopened (confirmed by a helper at [5], canceled by [6])
+      [4] bob: PRN-12 is jammed
+      [5] raj: fixed
+      [6] bob: that didn't last
+    #3 LT-4471 keeps crashing
+      requester cy, helper raj, solved (confirmed by a helper at [8])
+      [7] cy: LT-4471 keeps crashing
+      [8] raj: fixed
+      [9] cy: I'll pick it up at three
+      [10] cy: back to square one
+    Leftovers
+    For review
+      [10] in #3, cy: back to square one
+        The ticket counts as solved, but the requester may be saying otherwise.
+    """
+}
+
+test "a reading hides neither what was set aside, nor a hint, nor a remark elsewhere" {
+  silent = vpn_advice + "c 9 raj >a | no reply\nd 10 raj >a | fixed\ne 11 raj >a | fixed\n"
+  expect review(silent + "f 12 raj >a | bye", "e neither") == "d:possibly_solved"
+
+  thanked = vpn_advice + "c 5 ann >a | thanks\nd 6 ann >a | thanks again"
+  expect review(thanked, "") == "d:possibly_solved"
+  expect review(thanked, "d neither") == "c:possibly_solved"
+  expect review(thanked, "d reopens") == ""
+
+  solved = vpn_advice + "c 5 ann >a | works now\nd 1440 ann | hmm\ne 1450 ann | that didn't last"
+  expect review(solved, "") == "d:complaint_elsewhere"
+  expect review(solved, "d neither") == "e:complaint_elsewhere"
+}
+
+test "an unclear reopening stays listed when a reading uncovers a hint" {
+  script = vpn_advice + "c 5 raj >a | fixed\nd 6 ann >a | nope\ne 7 raj >a | done\nf 8 ann >a | hmm"
+  expect review(script, "") == "d:unclear_reopening"
+  expect review(script, "f neither") == "d:unclear_reopening e:possibly_solved"
+}
+
+test "a reading takes away its message's doubts about the outcome, but not about its place" {
+  other = vpn_advice + "c 5 ann >a | the printer works now"
+  expect review(other, "") == "c:other_subject"
+  expect review(other, "c solves") == ""
+
+  asked = vpn_advice + "c 5 ann >a | works now\nd 1440 ann | where are the expense forms?"
+  expect review(asked, "d neither") == "d:possible_request"
+}
+
+test "a move may bring new items" {
+  script = vpn_advice + "c 5 ann >a | works now\nd 600 bob | PRN-12 is jammed"
+  expect review(script, "") == ""
+  expect review(script, "d join a") == "d:trouble_after_fix"
+  expect review(script, "d join a; d neither") == ""
 }

@@ -26,7 +26,7 @@ pub fn find_complaints_elsewhere(
   for at, message in messages {
     said = clues[at]
     place = places[at]
-    if edit watches.get(said.author) is some(own) {
+    if said.reading is none and edit watches.get(said.author) is some(own) {
       is_complaint_to_others = said.intent.complains()
         and place is some(index)
         and person(tickets[index].requester) != said.author

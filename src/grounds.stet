@@ -147,14 +147,16 @@ pub spec fn Ticket.has_real_helper(self, staff: [Text]) -> Bool {
 }
 
 // Whether the ticket is solved, and yet this comment comes after the resolution and has trouble of
-// someone else's in it. From the staff, that takes word that it's back or still there.
-pub spec fn Ticket.buries_trouble(self, at: Int, staff: [Text]) -> Bool {
+// someone else's in it. From the staff, that takes word that it's back or still there. It
+// isn't buried if the reviewer has given it a reading.
+pub spec fn Ticket.buries_trouble(self, at: Int, staff: [Text], readings: Readings) -> Bool {
   author = person(@comments[at].author)
   intent = intent_of(@comments[at].text)
   @outcome is :solved
     and @resolution is some(resolution)
     and (any before in 0..at { @comments[before].id == resolution.message })
     and author != person(@requester)
+    and readings.get(@comments[at].id) is none
     and if is_named_in(staff, author) {
       intent.is_relapse
     } else {

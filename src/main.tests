@@ -188,3 +188,31 @@ test "decisions that can't be read, or that --out would overwrite, exit with 2" 
     expect read_file("d") == hello_seen
   })
 }
+
+test "the JSON says that the reviewer solved a ticket, and has the items that remain"
+    with scenarios {
+  input = [
+    `{"id":"1","time":"2024-03-04T09:00:00Z","author":"ann","text":"VPN won't connect"}`,
+    `{"id":"2","time":"2024-03-04T09:02:00Z","author":"raj","text":"try the new client","reply_to":"1"}`,
+    `{"id":"3","time":"2024-03-04T09:05:00Z","author":"ann","text":"it connects now","reply_to":"1"}`,
+    `{"id":"4","time":"2024-03-05T09:00:00Z","author":"ann","text":"anyone seen my umbrella?"}`,
+  ].join("\n")
+  decisions = [
+    `{"message":"4","do":"seen","reason":"possible_request"}`,
+    `{"message":"2","do":"seen","reason":"close_call"}`,
+    `{"message":"3","do":"solves"}`,
+  ]
+  with_tool(() => {
+    write_file("d", decisions.join("\n"))
+    report = json.parse(run_command("--staff raj --decisions d", input).stdout)
+    expect report.at("tickets").item(0).at("resolution").tree()
+      == json.parse(`{"message":"3","evidence":"reviewer_confirmed"}`).root().tree()
+    expect report.at("review").tree()
+      == json.parse(
+        `[{"message":"4","author":"ann","text":"anyone seen my umbrella?",`
+          + `"reason":"complaint_elsewhere","alternatives":[{"ticket":1}]}]`
+      )
+        .root()
+        .tree()
+  })
+}

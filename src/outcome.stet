@@ -54,10 +54,12 @@ pub fn Parties.is_complaint(self, comment: Clues) -> Bool {
   comment.author == @requester and comment.intent.complains()
 }
 
-// The staff speak of trouble as they explain it, so theirs only counts if it's a relapse.
+// The staff speak of trouble as they explain it, so theirs only counts if it's a relapse. What
+// has a reading has been looked at already.
 pub fn Parties.is_trouble_of_others(self, comment: Clues) -> Bool {
   intent = comment.intent
   comment.author != @requester
+    and comment.reading is none
     and if @staff.has(comment.author) { intent.is_relapse } else { intent.needs_help() }
 }
 
@@ -123,6 +125,7 @@ pub fn Parties.evidence_at(self, comments: [Clues], silence: [Bool], at: Size) -
 // Returns the last comment whose good news or check mark doesn't count because of silence.
 pub fn Parties.last_set_aside(self, comments: [Clues], silence: [Bool]) -> Size? {
   for at, comment in reverse comments {
+    if comment.reading is not none { continue }
     if @is_helpers_good_news(comment) and silence[at] { return at }
     if silence[comments.size - 1] and comment.checked_by.any(name => @is_helping(name)) {
       return at
@@ -224,34 +227,45 @@ pub fn Verdict.doubt(self, comments: [Clues], parties: Parties) -> (Size, Reason
   if self is :solved(resolution) {
     from = max(resolution.at, 1)  // The request itself is no reason for doubt.
     after = try comments[from..].find_where(
-      comment => comment.author == parties.requester and not is_content(comment)
+      comment => comment.author == parties.requester
+        and comment.reading is none
+        and not is_content(comment)
     )
     return (from + after, :unclear_resolution)
   }
 
-  last = comments.size - 1
-  if last > 0
-      and parties.hints_at_success(comments[last])
-      and @taken_back_at(comments, parties) != last {
-    return (last, :possibly_solved)
-  }
+  :reopened(canceled, at) = self else return none
+  if comments[at].reading is not none { return none }
+
+  // If the ticket's very last comment hints at success, that's listed instead.
+  if @closing_hint(comments, parties) == comments.size - 1 { return none }
 
   // Nobody can tell whether a check mark was added before the complaint or after it.
-  :reopened(canceled, at) = self else return none
   intent = comments[at].intent
   is_clear = (intent.reports_trouble or intent.recurs) and not intent.confirms
   if is_clear and canceled.evidence is not :check_mark { none } else { (at, :unclear_reopening) }
 }
 
+// Returns the last comment of an unsolved ticket, if it hints at success. Any that the reviewer has
+// read as `neither` don't count as the last.
+pub fn Verdict.closing_hint(self, comments: [Clues], parties: Parties) -> Size? {
+  last = try comments.find_last_where(comment => comment.reading != :neither)
+  is_hint = last > 0 and comments[last].reading is none and parties.hints_at_success(comments[last])
+  if is_hint and @taken_back_at(comments, parties) != last { last } else { none }
+}
+
 // Returns the comment in which a helper reopened the ticket, if one did.
 pub fn Verdict.taken_back_at(self, comments: [Clues], parties: Parties) -> Size? {
-  if self is :reopened(_, at) and comments[at].author != parties.requester { at } else { none }
+  :reopened(_, at) = self else return none
+  if comments[at].author != parties.requester and comments[at].reading is none { at } else { none }
 }
 
 // Whether the ticket is solved by good news of something other than what its requester spoke of.
 pub fn Resolution.may_be_about_other_thing(self, comments: [Clues], requester: Person) -> Bool {
   news = comments[@at]
-  if @evidence is :check_mark or not news.intent.names_what_works { return false }
+  if @evidence is :check_mark | :reviewer_confirmed or not news.intent.names_what_works {
+    return false
+  }
 
   var asked_about = Subject.empty()
   for comment in comments[..@at] {

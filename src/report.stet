@@ -117,7 +117,7 @@ pub fn Report.of(channel: Channel, staff_names: [Text] = [], decisions: [Decisio
   claim if succeeds {
     every ticket in result.tickets {
       every at, comment in ticket.comments {
-        if ticket.buries_trouble(at, result.staff) {
+        if ticket.buries_trouble(at, result.staff, given_readings) {
           is_noticed(comment, :trouble_after_fix, result.review, decisions)
         }
       }
@@ -219,7 +219,9 @@ fn make_tickets(
   claim every ticket in result.0 { ticket.overlooks_nothing(roster.staff_names, readings) }
 
   claim every ticket in result.0 { ticket.has_real_helper(roster.staff_names) }
-  claim every ticket in result.0 { doubts_buried_trouble(result.1, ticket, messages, roster) }
+  claim every ticket in result.0 {
+    doubts_buried_trouble(result.1, ticket, messages, roster, readings)
+  }
 
   var tickets = List<Ticket>(), doubts = List<Doubt>()
   for index, pile in piles {
@@ -244,7 +246,7 @@ fn make_tickets(
       proof_only(readings),
     )
     found = judged.doubts.map(((at, reason)) => Doubt { at: pile[at], reason })
-    prove doubts_buried_trouble(found, judged.ticket, messages, roster)
+    prove doubts_buried_trouble(found, judged.ticket, messages, roster, readings)
     doubts += found
     tickets.push(take judged.ticket)
   }
@@ -257,9 +259,10 @@ spec fn doubts_buried_trouble(
   ticket: Ticket,
   messages: [Message],
   roster: Roster,
+  readings: Readings,
 ) -> Bool {
   every at, comment in ticket.comments {
-    if ticket.buries_trouble(at, roster.staff_names) {
+    if ticket.buries_trouble(at, roster.staff_names, readings) {
       any doubt in doubts {
         doubt.at < messages.size
           and messages[doubt.at].id == comment.id

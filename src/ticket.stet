@@ -57,7 +57,7 @@ pub fn make_ticket(
   claim result.ticket.overlooks_nothing(roster.staff_names, readings)
   claim result.ticket.has_real_helper(roster.staff_names)
   claim every at in 0..comments.size {
-    if result.ticket.buries_trouble(at, roster.staff_names) {
+    if result.ticket.buries_trouble(at, roster.staff_names, readings) {
       result.doubts.has((at, :trouble_after_fix))
     }
   }
@@ -141,7 +141,7 @@ pub fn make_ticket(
   doubts = find_doubts(clues, silence, request, parties, verdict)
   if verdict is :solved(found) {
     prove every at in 0..comments.size {
-      if ticket.buries_trouble(at, staff) {
+      if ticket.buries_trouble(at, staff, readings) {
         at > request + found.at and parties.is_trouble_of_others(clues[at])
       }
     }
@@ -181,8 +181,14 @@ fn find_doubts(
     for at in request + found.at + 1..clues.size {
       if parties.is_trouble_of_others(clues[at]) { doubts.push((at, :trouble_after_fix)) }
     }
-  } else if parties.last_set_aside(clues[request..], silence[request..]) is some(at) {
-    _ = doubts.push_unique((request + at, :possibly_solved))
+  } else {
+    if verdict.closing_hint(clues[request..], parties) is some(at) {
+      _ = doubts.push_unique((request + at, :possibly_solved))
+    }
+
+    if parties.last_set_aside(clues[request..], silence[request..]) is some(at) {
+      _ = doubts.push_unique((request + at, :possibly_solved))
+    }
   }
 
   doubts
