@@ -4,7 +4,7 @@
 import ./channel { Channel, Message }
 import ./doubt { Place }
 import ./report { Report }
-import ./samples { message }
+import ./samples { decide, message }
 import ./ticket { Ticket }
 
 table Line | text: Str                  | kind: Str  | device: Str | complains: Bool | is_idle: Bool {
@@ -74,14 +74,14 @@ fn are_about_other_things(first: [Message], second: [Message]) -> Bool {
 }
 
 // Returns the ids of the messages that cast doubt on a solved ticket.
-fn doubts_of(solved: Ticket, report: Report, messages: [Message]) -> List<Text> {
+fn doubts_of(solved: Ticket, report: Report, messages: [Message], read_ids: [Text]) -> List<Text> {
   from =
     messages.find_where(each => solved.resolution?.message == each.id) else panic("it's solved")
   until = solved.comments[solved.comments.size - 1].time.moment() + 24h * 7
   var ids = List<Text>(), is_first = true
   for each in messages[from..] {
     if each.author != solved.requester or solved.comments.has(each) { continue }
-    if each.time.moment() > until { continue }
+    if each.time.moment() > until or read_ids.has(each.id) { continue }
 
     line = line_of(each)
     host = report.tickets.first_where(ticket => ticket.comments.has(each))
@@ -101,16 +101,13 @@ fn doubts_of(solved: Ticket, report: Report, messages: [Message]) -> List<Text> 
   ids
 }
 
-test "just what the model says is listed as a complaint elsewhere" (
-  openings: [Line; 3],
-  posts: Posts,
-) {
-  channel = channel_for(openings, posts)
-  report = Report.of(channel, ["raj"])
+fn check_listing(report: Report, messages: [Message], read_ids: [Text]) {
   var newest = Map<Text, List<Place>>()
   for ticket in report.tickets {
     if ticket.outcome is not :solved or ticket.requester == "raj" { continue }
-    for id in doubts_of(ticket, report, channel.messages) { newest[id] = [:ticket(ticket.number)] }
+    for id in doubts_of(ticket, report, messages, read_ids) {
+      newest[id] = [:ticket(ticket.number)]
+    }
   }
 
   items = report.review.filter(item => item.reason is :complaint_elsewhere)
@@ -121,5 +118,36 @@ test "just what the model says is listed as a complaint elsewhere" (
     if item.reason is :complaint_elsewhere {
       expect report.review[at + 1..].all(later => later.message != item.message)
     }
+  }
+}
+
+test "just what the model says is listed as a complaint elsewhere" (
+  openings: [Line; 3],
+  posts: Posts,
+) {
+  channel = channel_for(openings, posts)
+  check_listing(Report.of(channel, ["raj"]), channel.messages, [])
+}
+
+type Verb = join | drop | open | solves | reopens | neither
+
+// Its numbers wrap around to messages.
+type Choice { verb: Verb, message: u8, other: u8 }
+
+test "that's worked out from the final tickets, past any message that has a reading" (
+  openings: [Line; 3],
+  posts: Posts,
+  choices: List<Choice>,
+) {
+  channel = channel_for(openings, posts)
+  ids = channel.messages.map(each => each.id)
+  var script = "", read_ids = List<Text>()
+  for choice in choices {
+    id = ids[choice.message % ids.size]
+    longer = "{script}; {id} {choice.verb} {ids[choice.other % ids.size]}"
+    report = Report.of(channel, ["raj"], decide(longer)) catch _ { continue }
+    script = longer
+    if choice.verb is :solves | :reopens | :neither { read_ids.push(id) }
+    check_listing(report, channel.messages, read_ids)
   }
 }

@@ -1,9 +1,10 @@
 // Checks how generated threads end, against a slow model of the rules in NOTES.md. What each line
 // means is written here by hand. Ann is the requester, and Raj and Mei are the staff.
 import ./channel { Channel, Reaction }
+import ./decisions { Reading }
 import ./doubt { Reason }
 import ./report { Report }
-import ./samples { message }
+import ./samples { decide, message }
 
 table Saying | text: Str                    | is_good_news: Bool | cites_silence: Bool {
   remark     | "sorry, I was away"          | false              | false
@@ -28,7 +29,15 @@ fn thread(request_mark: Member?, replies: [Comment]) -> List<Comment> {
   comments
 }
 
-fn report_of(comments: [Comment]) -> Report {
+// Each has a number that wraps around to one of the replies, and what the reviewer says of that.
+type Verdicts = List<(u8, Reading)>
+
+fn readings_of(comments: [Comment], verdicts: Verdicts) -> List<(Size, Reading)> {
+  if comments.size == 1 { return [] }
+  verdicts.map(((number, reading)) => (Size(1 + number % (comments.size - 1)), reading))
+}
+
+fn report_of(comments: [Comment], readings: [(Size, Reading)] = []) -> Report {
   messages = List.filled_by(comments.size, at => {
     comment = comments[at]
     var next = message("{at}", at, comment.author.name, comment.saying.text)
@@ -40,14 +49,17 @@ fn report_of(comments: [Comment]) -> Report {
     next
   })
 
-  Report.of(Channel(messages) catch _ { panic("the ids differ") }, ["raj", "mei"])
+  decisions = decide(readings.map(((at, reading)) => "{at} {reading}").join(";"))
+  Report.of(Channel(messages) catch _ { panic("the ids differ") }, ["raj", "mei"], decisions)
 }
 
 fn listed(report: Report, reason: Reason) -> List<Text> {
   report.review.filter(item => item.reason == reason).map(item => item.message)
 }
 
-type Model { comments: [Comment], is_bob_helper: Bool }
+type Model { comments: [Comment], readings: [(Size, Reading)], is_bob_helper: Bool }
+
+fn Model.reading(self, at: Size) -> Reading? { @readings.last_where(each => each.0 == at)?.1 }
 
 fn Model.helps(self, who: Member?) -> Bool {
   who == :raj or who == :mei or (who == :bob and @is_bob_helper)
@@ -68,6 +80,17 @@ type Ending { resolution: Text? = none, canceled_by: Text? = none, set_aside: Te
 fn Model.ending(self) -> Ending {
   var ending = Ending {}, on_word_of: Member? = none
   for at, comment in @comments {
+    if @reading(at) is some(reading) {
+      if reading is :solves {
+        ending = Ending { resolution: "{at}", set_aside: ending.set_aside }
+        on_word_of = none
+      } else if reading is :reopens and ending.resolution is not none {
+        ending.canceled_by = ending.canceled_by else "{at}"
+      }
+
+      continue
+    }
+
     is_anns = comment.author is :ann
     complains = is_anns and comment.saying is :trouble | :relapse
     takes_back = on_word_of == comment.author and comment.saying is :relapse
@@ -94,11 +117,11 @@ fn Model.ending(self) -> Ending {
   ending
 }
 
-test "a thread ends as the model says" (request_mark: Member?, replies: List<Comment>) {
-  comments = thread(request_mark, replies)
-  report = report_of(comments)
+fn check_ending(comments: [Comment], readings: [(Size, Reading)]) {
+  report = report_of(comments, readings)
   ticket = report.tickets[0]
-  ending = Model { comments, is_bob_helper: ticket.helper == "bob" }.ending()
+  model = Model { comments, readings, is_bob_helper: ticket.helper == "bob" }
+  ending = model.ending()
   expect ticket.resolution?.message == ending.resolution
   expect ticket.resolution?.canceled_by == ending.canceled_by
 
@@ -109,17 +132,44 @@ test "a thread ends as the model says" (request_mark: Member?, replies: List<Com
 
   var is_resolved = false
   for at, comment in comments {
-    if comment.author is not :ann {
+    is_read = model.reading(at) is not none
+    if is_read { expect report.review.all(item => item.message != "{at}") }
+    if comment.author is not :ann and not is_read {
       expect listed(report, :unclear_reopening).has("{at}") == (ending.canceled_by == "{at}")
     }
 
-    if comment.author is :raj | :mei {
+    if comment.author is :raj | :mei and not is_read {
       expect listed(report, :trouble_after_fix).has("{at}")
         == (is_solved and is_resolved and comment.saying is :relapse)
     }
 
-    if ending.resolution == "{at}" { is_resolved = true }
+    if ending.resolution == "{at}" {
+      is_resolved = true
+      expect (ticket.resolution?.evidence == :reviewer_confirmed) == is_read
+    }
   }
+}
+
+test "a thread ends as the model says" (request_mark: Member?, replies: List<Comment>) {
+  check_ending(thread(request_mark, replies), [])
+}
+
+test "and it does with a reviewer's readings" (
+  request_mark: Member?,
+  replies: List<Comment>,
+  verdicts: Verdicts,
+) {
+  comments = thread(request_mark, replies)
+  check_ending(comments, readings_of(comments, verdicts))
+}
+
+test "whatever is read into the rest, the requester's last complaint leaves nothing solved" (
+  replies: List<Comment>,
+  verdicts: Verdicts,
+) {
+  complaint = Comment { saying: :relapse, author: :ann, checked_by: none }
+  readings = readings_of(thread(none, replies), verdicts)
+  expect report_of(thread(none, replies + [complaint]), readings).tickets[0].outcome != :solved
 }
 
 test "a ticket isn't solved on the word of someone who ends by taking it back" (
@@ -137,9 +187,15 @@ test "a ticket isn't solved on the word of someone who ends by taking it back" (
 test "nothing that the help desk adds to a remark on silence solves the ticket" (
   request_mark: Member?,
   closing: List<Comment>,
+  verdicts: Verdicts,
 ) {
   silence = Comment { saying: :silence, author: :raj, checked_by: none }
   replies = [silence] + closing.filter(each => each.author is not :ann and each.checked_by != :ann)
   mark = if request_mark == :ann { none } else { request_mark }
-  expect report_of(thread(mark, replies)).tickets[0].outcome == :answered
+  comments = thread(mark, replies)
+  expect report_of(comments).tickets[0].outcome == :answered
+
+  // Nor does any reading but `solves`.
+  readings = readings_of(comments, verdicts).filter(each => each.1 is not :solves)
+  expect report_of(comments, readings).tickets[0].outcome == :answered
 }
