@@ -291,3 +291,27 @@ test "a move may bring new items" {
   expect review(script, "d join a") == "d:trouble_after_fix"
   expect review(script, "d join a; d neither") == ""
 }
+
+// Returns the alternative that the last message is listed with, after Ann complains in Bob's
+// ticket.
+fn doubted_ticket(script: Str, decisions: Str) -> Text {
+  complaint = "y 30000 bob | VPN is down\nz 30001 ann >y | same here"
+  Report.of(chat(script + complaint), ["raj"], decide(decisions)).review
+    .filter(item => item.reason is :complaint_elsewhere and item.message == "z")
+    .map(item => "{item.alternatives}")
+    .join(" ")
+}
+
+test "old tickets that the reviewer opens don't crowd out the requester's latest" {
+  var older = "", opened = ""
+  for n in 0..13 {
+    older += "old{n} {n} ann | lunch?\nfix{n} {n} ann >old{n} | thanks\n"
+    opened += "; old{n} open; fix{n} solves"
+  }
+
+  guessed = "a 29000 ann | VPN won't connect\nb 29001 raj >a | fixed\n"
+  expect doubted_ticket(older + guessed, opened) == "[ticket(1)]"
+
+  overlooked = "a 29000 ann | lunch?\nb 29001 ann >a | thanks\n"
+  expect doubted_ticket(older + overlooked, "a open; b solves" + opened) == "[ticket(2)]"
+}

@@ -4,28 +4,29 @@ import ./chatter { without_chatter }
 import ./clues { Clues, Person, person }
 import ./conversation { follow_up_limit }
 import ./doubt { Doubt }
+import ./moves { Layout }
 import ./outcome { is_content }
 import ./shortlist
 import ./subject { Subject }
 import ./ticket { Ticket }
 
 // A solved ticket, from its resolution on.
-type Watch { ticket: Size, until: Moment, has_heard_more: Bool = false }
+type Watch { ticket: Size, until: Moment, is_reviewers: Bool, has_heard_more: Bool = false }
 
-// `places` and `piles` say where each message went, and which went to each ticket.
+// `layout` and `piles` say where each message went, and which went to each ticket.
 pub fn find_complaints_elsewhere(
   messages: [Message],
   clues: [Clues],
   staff: Set<Person>,
   tickets: [Ticket],
-  places: [Size?],
+  layout: Layout,
   piles: [List<Size>],
 ) -> List<Doubt> {
   var doubts = List<Doubt>(), watches = Map<Person, List<Watch>>()
   var subjects = Subjects { clues, piles }
   for at, message in messages {
     said = clues[at]
-    place = places[at]
+    place = layout.places[at]
     if said.reading is none and edit watches.get(said.author) is some(own) {
       is_complaint_to_others = said.intent.complains()
         and place is some(index)
@@ -40,7 +41,7 @@ pub fn find_complaints_elsewhere(
         if subjects.is_about_other_thing(said, place, watch.ticket) { continue }
 
         if is_first { watch.has_heard_more = true }
-        if is_complaint_to_others or is_loose { newest = watch.ticket }
+        if is_complaint_to_others or is_loose { newest = max(newest else 0, watch.ticket) }
       }
 
       if newest is some(index) {
@@ -51,7 +52,7 @@ pub fn find_complaints_elsewhere(
     if place is some(index) and is_solved_at(tickets[index], message) {
       requester = person(tickets[index].requester)
       if not staff.has(requester) {
-        start_watch(edit watches.get_or_insert(requester, []), index, tickets[index])
+        start_watch(edit watches.get_or_insert(requester, []), index, tickets[index], layout)
       }
     }
   }
@@ -63,12 +64,18 @@ fn is_solved_at(ticket: Ticket, comment: Message) -> Bool {
   ticket.outcome is :solved and ticket.resolution is some(found) and found.message == comment.id
 }
 
-// Keeps the requester's newest few, with the newest last.
-fn start_watch(edit watches: List<Watch>, index: Size, ticket: Ticket) {
+// Keeps the requester's newest few. Those that the reviewer opened have high numbers however old
+// they are, so they're counted apart, and go by their requests.
+fn start_watch(edit watches: List<Watch>, index: Size, ticket: Ticket, layout: Layout) {
   last = ticket.comments.last() else panic("a ticket has its request")
-  watches.push(Watch { ticket: index, until: last.time.moment() + follow_up_limit })
-  watches.sort_by(watch => watch.ticket)
-  if watches.size > shortlist.length { _ = watches.remove(0) }
+  is_reviewers = ticket.number > layout.highest_guessed
+  watches.push(Watch { ticket: index, until: last.time.moment() + follow_up_limit, is_reviewers })
+
+  alike = watches.filter(watch => watch.is_reviewers == is_reviewers).map(watch => watch.ticket)
+  if alike.size > shortlist.length {
+    oldest = alike.min_by(each => if is_reviewers { layout.requests[each] } else { each })
+    watches.retain(watch => watch.ticket != oldest)
+  }
 }
 
 // Chatter, thanks or good news. "The coffee machine is broken" is chatter, but "FYI, nope" isn't.

@@ -12,6 +12,8 @@ pub data Layout {
   // For each ticket, the position of its request, and its number in the report.
   requests: List<Size>,
   numbers: List<Size>,
+  // The reviewer opened the tickets whose numbers are above this.
+  highest_guessed: Size,
   // The doubts about places that the moves haven't settled.
   doubts: List<Doubt>,
 }
@@ -48,7 +50,7 @@ pub fn Layout.of(channel: Channel, guessed: Assignment, decisions: [Decision]) -
   doubts = guessed.doubts
     .filter(doubt => not settled.has(channel.threads[doubt.at]))
     .filter_map(doubt => what_remains(doubt, places[doubt.at], indexes))
-  Layout { places, requests, numbers, doubts }
+  Layout { places, requests, numbers, highest_guessed: guessed.requests.size, doubts }
 }
 
 // Only a comment that comes after its ticket's request can solve or reopen it.

@@ -160,9 +160,8 @@ pub fn Report.of(channel: Channel, staff_names: [Text] = [], decisions: [Decisio
     }
   }
 
-  complaints = find_complaints_elsewhere(
-    channel.messages, clues, roster.staff, tickets, layout.places, piles.tickets,
-  )
+  complaints =
+    find_complaints_elsewhere(channel.messages, clues, roster.staff, tickets, layout, piles.tickets)
   review = list_for_review(layout.doubts + doubts + complaints, channel.messages, layout, decisions)
   Report { staff: roster.staff_names, tickets, leftovers, review }
 }
