@@ -77,13 +77,27 @@ test "a member of staff who never appears gets a warning" with scenarios {
 }
 
 const example: [u8] = embed "../examples/channel.jsonl"
+const example_decisions: [u8] = embed "../examples/decisions.jsonl"
 const readme: [u8] = embed "../README.md"
+
+fn indented(text: Str) -> Text {
+  text.lines().map(line => if line.is_empty() { "" } else { "    {line}" }).join("\n")
+}
 
 test "the example prints what README.md shows" with scenarios {
   with_tool(() => {
     result = run_command("--staff raj --format text", input: example.utf8_lossy())
-    indented = result.stdout.lines().map(line => if line.is_empty() { "" } else { "    {line}" })
-    expect readme.contains("prints this:\n\n{indented.join("\n")}\n\nGive")
+    expect readme.contains("prints this:\n\n{indented(result.stdout)}\n\nGive")
+  })
+}
+
+test "so does its round of review" with scenarios {
+  with_tool(() => {
+    write_file("examples/channel.jsonl", example)
+    write_file("examples/decisions.jsonl", example_decisions)
+    args = "examples/channel.jsonl --staff raj --format text --decisions examples/decisions.jsonl"
+    expect readme.contains("has this:\n\n{indented(example_decisions.utf8_lossy())}\n\nThen")
+    expect readme.contains("tmp/main {args}\n\n{indented(run_command(args).stdout)}\n\nA decision")
   })
 }
 
