@@ -49,10 +49,17 @@ def history():
     return messages, outcomes
 
 
-def run(messages):
-    with open("in.jsonl", "w") as file:
-        file.writelines(json.dumps(each) + "\n" for each in messages)
-    subprocess.run([os.environ["PROGRAM"], "in.jsonl", "--out", "out.json"], check=True, timeout=300)
+def save(name, objects):
+    with open(name, "w") as file:
+        file.writelines(json.dumps(each) + "\n" for each in objects)
+    return name
+
+
+def run(messages, decisions=()):
+    args = [save("in.jsonl", messages), "--out", "out.json"]
+    if decisions:
+        args += ["--decisions", save("decisions.jsonl", decisions)]
+    subprocess.run([os.environ["PROGRAM"], *args], check=True, timeout=300)
     with open("out.json") as file:
         report = json.load(file)
 
@@ -73,6 +80,26 @@ messages, outcomes = history()
 report = run(messages)
 assert sorted(report["staff"]) == sorted(STAFF), report["staff"]
 assert {each["comments"][0]["id"]: each["outcome"] for each in report["tickets"]} == outcomes
+
+# Ten thousand decisions. The first 4,000 tickets are joined into one, which then moves whole from
+# each ticket to the next. Of those after it, some are dropped and opened anew, and some solved.
+tickets = report["tickets"]
+requests = [each["comments"][0]["id"] for each in tickets]
+part = min(1000, len(tickets) // 10)
+joined, dropped, read = 4 * part, 5 * part, 9 * part
+decisions = [{"message": requests[n - 1], "do": "join", "with": requests[n]} for n in range(1, joined)]
+decisions += [{"message": each, "do": "drop"} for each in requests[joined:dropped]]
+decisions += [{"message": each["comments"][-1]["id"], "do": "solves"} for each in tickets[dropped:read]]
+decisions += [{"message": each, "do": "open"} for each in requests[joined:dropped]]
+after = run(messages, decisions)["tickets"]
+kept = [joined, *range(dropped + 1, len(tickets) + part + 1)]
+assert [each["number"] for each in after] == kept
+assert len(after[0]["comments"]) == sum(len(each["comments"]) for each in tickets[:joined])
+for before, each in zip(tickets[dropped:read], after[1:]):
+    assert each["comments"] == before["comments"] and each["outcome"] == "solved"
+    assert each["resolution"]["evidence"] == "reviewer_confirmed"
+assert after[1 + read - dropped : -part] == tickets[read:]
+assert [each["comments"][0]["id"] for each in after[-part:]] == requests[joined:dropped]
 
 size = COUNT // 4
 # Every request is open at once.

@@ -27,3 +27,11 @@ grep -qF '"id":"3"' in
 echo old > other
 "$PROGRAM" --out other < in
 cmp other saved
+
+# Nor may the output replace the decisions, by any name.
+echo '{"message":"3","do":"neither"}' > decisions
+ln -s decisions alias
+code=0
+"$PROGRAM" in --decisions decisions --out alias || code=$?
+test "$code" = 2
+"$PROGRAM" in --decisions decisions | grep -F '"outcome": "answered"'
