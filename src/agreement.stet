@@ -19,7 +19,7 @@ proof fn finds_same_silence(ticket: Ticket, staff: [Text], clues: [Clues], parti
 proof fn finds_same_evidence(
   ticket: Ticket,
   staff: [Text],
-  readings: Readings,
+  decisions: [Decision],
   clues: [Clues],
   silence: [Bool],
   parties: Parties,
@@ -30,13 +30,20 @@ proof fn finds_same_evidence(
     and silence.size == clues.size
     and (every who in clues[at].checked_by { who.size <= Size.max_items() })
     and ticket.is_told_by(clues, parties, staff)
-    and have_readings(clues, ticket.comments, readings)
+    and have_readings(clues, ticket.comments, decisions)
     and every each in 0..clues.size { silence[each] == ticket.is_silent_at(each, staff) }
   claim if applies {
     match parties.evidence_at(clues[request..], silence[request..], at - request) {
-      some(evidence) => ticket.shows(evidence, at, request, staff, readings)
-      none => not ticket.has_evidence(at, request, staff, readings)
+      some(evidence) => ticket.shows(evidence, at, request, staff, decisions)
+      none => not ticket.has_evidence(at, request, staff, decisions)
     }
+  }
+
+  prove if applies {
+    clues[at].reading == reading_of(ticket.comments[at].id, decisions)
+      and if at > 0 {
+        clues[at - 1].reading == reading_of(ticket.comments[at - 1].id, decisions)
+      }
   }
 
   // Good news that cites silence is already within it.

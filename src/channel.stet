@@ -60,6 +60,7 @@ pub type Channel {
   claim is_in_time_order(@messages)
   claim has_unique_ids(@messages)
   claim keeps_replies_together(@messages, @threads)
+  claim every id, at in @positions { at < @messages.size and @messages[at].id == id }
   claim every at, thread in @threads { thread <= at and @threads[thread] == thread }
 
 pub spec fn keeps_replies_together<T: Exact>(messages: [Message], groups: [T]) -> Bool {
@@ -82,7 +83,11 @@ pub fn Channel.new(take messages: List<Message>) -> Channel {
   Channel { messages, threads, positions }
 }
 
-pub fn Channel.position_of(self, id: Str) -> Size? { @positions.get(id) }
+pub fn Channel.position_of(self, id: Str) -> Size? {
+  claim if result is some(at) { at < @messages.size and @messages[at].id == id }
+
+  @positions.get(id)
+}
 
 // Whether the message replies to one that isn't in the channel, such as one that was deleted.
 pub fn Channel.lacks_parent(self, message: Message) -> Bool {
@@ -93,6 +98,10 @@ fn positions_by_id(messages: [Message]) -> Map<Text, Size> {
   claim succeeds == has_unique_ids(messages)
   claim if succeeds {
     every at, message in messages { result.get(message.id) == at }
+  }
+
+  claim if succeeds {
+    every id, at in result { at < messages.size and messages[at].id == id }
   }
 
   var positions = Map<Text, Size>()

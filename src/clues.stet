@@ -1,7 +1,7 @@
 // Gathers all that one message reveals about where it belongs and what it means.
 import unicode
 import ./channel { Message }
-import ./decisions { Reading, Readings }
+import ./decisions { Decision, Reading, reading_in, reading_of, standing_readings }
 import ./intent { Intent }
 import ./subject { Subject }
 import ./wording { Wording, word_set }
@@ -119,20 +119,27 @@ pub fn find_clues(messages: [Message], people: Map<Person, Text>) -> List<Clues>
   clues
 }
 
-pub spec fn have_readings(clues: [Clues], messages: [Message], readings: Readings) -> Bool {
+pub spec fn have_readings(clues: [Clues], messages: [Message], decisions: [Decision]) -> Bool {
   clues.size == messages.size
-    and every at, message in messages { clues[at].reading == readings.get(message.id) }
+    and every at, message in messages { clues[at].reading == reading_of(message.id, decisions) }
 }
 
 pub fn with_readings(
   take clues: List<Clues>,
   messages: [Message],
-  readings: Readings,
+  decisions: [Decision],
 ) -> List<Clues> {
   proved require are_clues_of(clues, messages)
-  claim are_clues_of(result, messages), have_readings(result, messages, readings)
+  claim are_clues_of(result, messages), have_readings(result, messages, decisions)
 
-  for at, message in messages { clues[at].reading = readings.get(message.id) }
+  standing = standing_readings(decisions)
+  for at, message in messages {
+    clues[at].reading = if standing.get(message.id) is some(last) {
+      reading_in(last.action)
+    } else {
+      none
+    }
+  }
 
   clues
 }

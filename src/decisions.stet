@@ -39,6 +39,10 @@ pub fn Decision.parse(line: Int, text: [u8]) -> Decision {
 
 pub spec fn Decision.is_move(self) -> Bool { @action is :join(_) | :drop | :open }
 
+pub spec fn has_moves(decisions: [Decision]) -> Bool {
+  any decision in decisions { decision.is_move() }
+}
+
 // Returns the position of a message that the decision names.
 pub fn Decision.find(self, id: Str, channel: Channel) -> Size {
   channel.position_of(id) else fail Refusal { line: @line, problem: :unknown_id(id) }
@@ -65,23 +69,44 @@ pub fn seen_items(decisions: [Decision]) -> Set<(Text, Reason)> {
 // What the reviewer says that a message, with its check marks, does to its ticket's outcome.
 pub type Reading = solves | reopens | neither
 
-table reading_in(action: Action) -> Reading? {
+pub table reading_in(action: Action) -> Reading? {
   :solves  => :solves
   :reopens => :reopens
   :neither => :neither
   _        => none
 }
 
-// The last decision that gives each message a reading, by the message's id.
-pub type Readings { pub readonly standing: Map<Text, Decision> }
+// The last reading that's given to the message with this id.
+pub spec fn reading_of(id: Text, decisions: [Decision]) -> Reading? {
+  opaque
+  last = decisions.last() else return none
+  if last.message == id {
+    if last.action is :solves { return :solves }
+    if last.action is :reopens { return :reopens }
+    if last.action is :neither { return :neither }
+  }
 
-pub fn Readings.of(decisions: [Decision]) -> Readings {
+  reading_of(id, decisions[..decisions.size - 1])
+}
+
+spec fn are_standing(standing: Map<Text, Decision>, decisions: [Decision]) -> Bool {
+  every id: Text {
+    reading_of(id, decisions)
+      == if standing.get(id) is some(last) { reading_in(last.action) } else { none }
+  }
+}
+
+// Returns the last decision that gives each message a reading, by the message's id.
+pub fn standing_readings(decisions: [Decision]) -> Map<Text, Decision> {
+  claim are_standing(result, decisions)
+  claim if decisions.is_empty() { result.is_empty() }
+
   var standing = Map<Text, Decision>()
-  for decision in decisions {
+  for at, decision in decisions {
+    invariant are_standing(standing, decisions[..at])
+
     if reading_in(decision.action) is not none { standing[decision.message] = decision }
   }
 
-  Readings { standing }
+  standing
 }
-
-pub fn Readings.get(self, id: Str) -> Reading? { reading_in((try @standing.get(id)).action) }

@@ -30,11 +30,13 @@ const margin = 5
 // For claims: the places that were weighed for a message, and the one that it was given.
 pub data Weighing { candidates: List<Candidate>, chosen: Candidate }
 
-// Whether another place scored more, or at most five points less.
+// Whether it's another place that scored more, or at most five points less.
+pub spec fn Weighing.is_rival(self, other: Candidate) -> Bool {
+  other.place != @chosen.place and other.points >= @chosen.points - 5
+}
+
 pub spec fn Weighing.is_close(self) -> Bool {
-  any other in @candidates {
-    other.place != @chosen.place and other.points >= @chosen.points - 5
-  }
+  any other in @candidates { @is_rival(other) }
 }
 
 // A leftover that a later message takes into a ticket no longer rests on its weighing.
@@ -44,6 +46,13 @@ pub spec fn Weighing.stands(self, is_left_over: Bool) -> Bool {
 
 pub spec fn has_close_call(doubts: [Doubt], at: Int) -> Bool {
   any doubt in doubts { doubt.at == at and doubt.reason is :close_call }
+}
+
+// Whether the message has a close call with this place as an alternative.
+pub spec fn offers(doubts: [Doubt], at: Int, place: Place) -> Bool {
+  any doubt in doubts {
+    doubt.at == at and doubt.reason is :close_call and doubt.alternatives.has(place)
+  }
 }
 
 // The last of several that tie is the best.

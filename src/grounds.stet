@@ -3,29 +3,29 @@
 part of ticket
 
 // It names a comment that shows it's solved, and no later one cancels that.
-pub spec fn Ticket.has_grounds(self, staff: [Text], readings: Readings) -> Bool {
+pub spec fn Ticket.has_grounds(self, staff: [Text], decisions: [Decision]) -> Bool {
   @resolution is some(resolution)
     and resolution.canceled_by is none
     and any request in 0..@comments.size {
       @is_request(request) and any at in request..@comments.size {
         @comments[at].id == resolution.message
-          and @shows(resolution.evidence, at, request, staff, readings)
+          and @shows(resolution.evidence, at, request, staff, decisions)
           and every later in at + 1..@comments.size {
-            not @cancels(resolution.evidence, at, later, readings)
+            not @cancels(resolution.evidence, at, later, decisions)
           }
       }
     }
 }
 
 // It names a comment that showed it was solved, and a later one that cancels that.
-pub spec fn Ticket.has_grounds_to_reopen(self, staff: [Text], readings: Readings) -> Bool {
+pub spec fn Ticket.has_grounds_to_reopen(self, staff: [Text], decisions: [Decision]) -> Bool {
   @resolution is some(resolution) and any request in 0..@comments.size {
     @is_request(request) and any at in request..@comments.size {
       @comments[at].id == resolution.message
-        and @shows(resolution.evidence, at, request, staff, readings)
+        and @shows(resolution.evidence, at, request, staff, decisions)
         and any later in at + 1..@comments.size {
           resolution.canceled_by == @comments[later].id
-            and @cancels(resolution.evidence, at, later, readings)
+            and @cancels(resolution.evidence, at, later, decisions)
         }
     }
   }
@@ -33,11 +33,11 @@ pub spec fn Ticket.has_grounds_to_reopen(self, staff: [Text], readings: Readings
 
 // If a comment has evidence, then the ticket is solved or reopened, and its resolution names that
 // comment or a later one.
-pub spec fn Ticket.overlooks_nothing(self, staff: [Text], readings: Readings) -> Bool {
+pub spec fn Ticket.overlooks_nothing(self, staff: [Text], decisions: [Decision]) -> Bool {
   (@resolution is none) == (@outcome is :answered | :unanswered)
     and any request in 0..@comments.size {
       @is_request(request) and every at in request..@comments.size {
-        if @has_evidence(at, request, staff, readings) {
+        if @has_evidence(at, request, staff, decisions) {
           @resolution is some(resolution)
             and any last in at..@comments.size { @comments[last].id == resolution.message }
         }
@@ -50,9 +50,9 @@ spec fn Ticket.has_evidence(
   at: Int,
   request: Int,
   staff: [Text],
-  readings: Readings,
+  decisions: [Decision],
 ) -> Bool {
-  any evidence: Evidence { @shows(evidence, at, request, staff, readings) }
+  any evidence: Evidence { @shows(evidence, at, request, staff, decisions) }
 }
 
 spec fn Ticket.is_request(self, at: Int) -> Bool {
@@ -68,10 +68,10 @@ spec fn Ticket.shows(
   at: Int,
   request: Int,
   staff: [Text],
-  readings: Readings,
+  decisions: [Decision],
 ) -> Bool {
   comment = @comments[at]
-  if readings.get(comment.id) is some(reading) {
+  if reading_of(comment.id, decisions) is some(reading) {
     return evidence is :reviewer_confirmed and reading is :solves and at > request
   }
 
@@ -87,7 +87,7 @@ spec fn Ticket.shows(
     :thanked_for_fix => at > request
       and is_content
       and intent.is_plain_thanks()
-      and readings.get(@comments[at - 1].id) is none
+      and reading_of(@comments[at - 1].id, decisions) is none
       and intent_of(@comments[at - 1].text).completes
       and @is_helpers_last_word(@comments[at - 1], staff)
     :check_mark => any who: Person { is_checked_by(comment, who) and @trusts_mark_of(who, staff) }
@@ -124,8 +124,14 @@ spec fn Ticket.is_helping(self, who: Person, staff: [Text]) -> Bool {
 
 // Whether the comment at `later` is the requester's complaint, or takes back its author's own word.
 // If it has a reading, only that counts.
-spec fn Ticket.cancels(self, evidence: Evidence, at: Int, later: Int, readings: Readings) -> Bool {
-  if readings.get(@comments[later].id) is some(reading) { return reading is :reopens }
+spec fn Ticket.cancels(
+  self,
+  evidence: Evidence,
+  at: Int,
+  later: Int,
+  decisions: [Decision],
+) -> Bool {
+  if reading_of(@comments[later].id, decisions) is some(reading) { return reading is :reopens }
 
   author = person(@comments[later].author)
   intent = intent_of(@comments[later].text)
@@ -149,14 +155,14 @@ pub spec fn Ticket.has_real_helper(self, staff: [Text]) -> Bool {
 // Whether the ticket is solved, and yet this comment comes after the resolution and has trouble of
 // someone else's in it. From the staff, that takes word that it's back or still there. It
 // isn't buried if the reviewer has given it a reading.
-pub spec fn Ticket.buries_trouble(self, at: Int, staff: [Text], readings: Readings) -> Bool {
+pub spec fn Ticket.buries_trouble(self, at: Int, staff: [Text], decisions: [Decision]) -> Bool {
   author = person(@comments[at].author)
   intent = intent_of(@comments[at].text)
   @outcome is :solved
     and @resolution is some(resolution)
     and (any before in 0..at { @comments[before].id == resolution.message })
     and author != person(@requester)
-    and readings.get(@comments[at].id) is none
+    and reading_of(@comments[at].id, decisions) is none
     and if is_named_in(staff, author) {
       intent.is_relapse
     } else {
@@ -167,22 +173,46 @@ pub spec fn Ticket.buries_trouble(self, at: Int, staff: [Text], readings: Readin
 // The harm that silence could do: if the help desk cites it and the requester never writes again,
 // a solved ticket rests on words from before that, on the requester's own check mark, or on the
 // reviewer's word.
-pub proof fn silence_solves_nothing(ticket: Ticket, staff: [Text], readings: Readings, cited: Int) {
+pub proof fn silence_solves_nothing(
+  ticket: Ticket,
+  staff: [Text],
+  decisions: [Decision],
+  cited: Int,
+) {
   spec comments = ticket.comments
   spec requester = person(ticket.requester)
   spec is_closed_for_silence = 0 <= cited < comments.size
     and ticket.is_helping(person(comments[cited].author), staff)
     and intent_of(comments[cited].text).cites_silence
     and every later in cited + 1..comments.size { person(comments[later].author) != requester }
-  claim if is_closed_for_silence and ticket.has_grounds(staff, readings) {
+  claim if is_closed_for_silence and ticket.has_grounds(staff, decisions) {
     ticket.resolution is some(resolution) and any at in 0..comments.size {
       comments[at].id == resolution.message
         and if resolution.evidence is :check_mark {
           is_checked_by(comments[at], requester)
         } else if resolution.evidence is :reviewer_confirmed {
-          readings.get(comments[at].id) == :solves
+          reading_of(comments[at].id, decisions) == :solves
         } else {
           at < cited
+        }
+    }
+  }
+}
+
+// The harm that the reviewer's word could do: a solved ticket says so just if it rests on that, and
+// whatever it rests on, each later complaint of the requester's has been read as something else.
+pub proof fn reviewer_hides_nothing(ticket: Ticket, staff: [Text], decisions: [Decision]) {
+  spec comments = ticket.comments
+  claim if ticket.has_grounds(staff, decisions) {
+    ticket.resolution is some(resolution) and any at in 0..comments.size {
+      comments[at].id == resolution.message
+        and reading_of(comments[at].id, decisions)
+          == if resolution.evidence is :reviewer_confirmed { some(:solves) } else { none }
+        and every later in at + 1..comments.size {
+          if person(comments[later].author) == person(ticket.requester)
+              and intent_of(comments[later].text).complains() {
+            reading_of(comments[later].id, decisions) is some(:solves | :neither)
+          }
         }
     }
   }

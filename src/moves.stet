@@ -1,9 +1,10 @@
 // Carries out the reviewer's moves, starting from the places that were guessed.
 import graph
-import ./channel { Channel }
-import ./decisions { Decision, Readings, Refusal }
-import ./doubt { Doubt, Place }
-import ./untangle { Assignment }
+import ./channel { Channel, keeps_replies_together }
+import ./decisions { Decision, Refusal, has_moves, standing_readings }
+import ./doubt { Doubt, Place, has_close_call }
+import ./piles { is_rising }
+import ./untangle { Assignment, is_other_place }
 
 // Where everything ends up. It only has the tickets that are left, and refers to them by index.
 pub data Layout {
@@ -18,10 +19,150 @@ pub data Layout {
   doubts: List<Doubt>,
 }
 
+// Whether a move names a message of this thread.
+pub spec fn is_moved(thread: Size, channel: Channel, decisions: [Decision]) -> Bool {
+  any decision in decisions {
+    decision.is_move() and any at, message in channel.messages {
+      message.id == decision.message and channel.threads[at] == thread
+    }
+  }
+}
+
+// Whether no move names the message's thread, or that of its guessed ticket's request.
+pub spec fn is_left_alone(
+  at: Int,
+  channel: Channel,
+  guessed: Assignment,
+  decisions: [Decision],
+) -> Bool {
+  not is_moved(channel.threads[at], channel, decisions)
+    and if guessed.places[at] is some(ticket) {
+      not is_moved(channel.threads[guessed.requests[ticket]], channel, decisions)
+    }
+}
+
+// Whether the message is in the place that was guessed as `place`.
+pub spec fn Layout.has_in(self, at: Int, place: Size?) -> Bool {
+  if @places[at] is some(index) {
+    place is some(ticket) and @numbers[index] == ticket + 1
+  } else {
+    place is none
+  }
+}
+
+spec fn Layout.has_ticket(self, guessed: Int) -> Bool {
+  opaque
+  any number in @numbers { number == guessed + 1 }
+}
+
+// Whether a guessed place is still there, and isn't where the message is.
+pub spec fn Layout.could_take(self, at: Int, other: Place) -> Bool {
+  match other {
+    :ticket(ticket) => @has_ticket(ticket) and not @has_in(at, ticket)
+    :new_ticket => true
+    :leftovers => @places[at] is not none
+  }
+}
+
+// Whether the messages and the tickets that no move bears on are as they were guessed.
+pub spec fn Layout.keeps_the_rest(
+  self,
+  channel: Channel,
+  guessed: Assignment,
+  decisions: [Decision],
+) -> Bool {
+  (every at, place in guessed.places {
+    if is_left_alone(at, channel, guessed, decisions) { @has_in(at, place) }
+  })
+    and every ticket, request in guessed.requests {
+      is_moved(channel.threads[request], channel, decisions) or @has_ticket(ticket)
+    }
+}
+
+pub proof fn changes_nothing_without_moves(
+  layout: Layout,
+  channel: Channel,
+  guessed: Assignment,
+  decisions: [Decision],
+) {
+  require guessed.fits(channel.threads), layout.places.size == guessed.places.size
+  require every place in layout.places {
+    if place is some(index) { index < layout.numbers.size }
+  }
+
+  require layout.keeps_the_rest(channel, guessed, decisions)
+  claim if not has_moves(decisions) {
+    every at, place in guessed.places {
+      not is_moved(channel.threads[at], channel, decisions)
+        and layout.has_in(at, place)
+        and every other: Place {
+          if is_other_place(other, place, guessed.requests.size) { layout.could_take(at, other) }
+        }
+    }
+  }
+
+  prove every ticket: Size {
+    if not has_moves(decisions) and ticket < guessed.requests.size {
+      not is_moved(channel.threads[guessed.requests[ticket]], channel, decisions)
+        and layout.has_ticket(ticket)
+    }
+  }
+}
+
 // Fails at the first decision that has an unknown id, or that joins a leftover.
 pub fn Layout.of(channel: Channel, guessed: Assignment, decisions: [Decision]) -> Layout {
+  proved require guessed.fits(channel.threads)
+  claim if decisions.is_empty() { succeeds }
+  claim if succeeds { keeps_replies_together(channel.messages, result.places) }
+  claim if succeeds {
+    result.numbers.size == result.requests.size and is_rising(result.numbers)
+  }
+
+  claim if succeeds {
+    every place in result.places {
+      if place is some(index) { index < result.numbers.size }
+    }
+  }
+
+  claim if succeeds { result.keeps_the_rest(channel, guessed, decisions) }
+  claim if succeeds {
+    every doubt in guessed.doubts {
+      if doubt.at < channel.threads.size
+          and doubt.reason is :close_call
+          and not is_moved(channel.threads[doubt.at], channel, decisions) {
+        every other in doubt.alternatives {
+          if result.could_take(doubt.at, other) { has_close_call(result.doubts, doubt.at) }
+        }
+      }
+    }
+  }
+
+  (mover, settled) = make_moves(channel, guessed, decisions)
+  Remaining { indexes, requests, numbers } = Remaining.of(mover.requests)
+  places = mover.places().map(place => indexes[try place])
+  doubts = guessed.doubts
+    .filter(doubt => not settled.has(channel.threads[doubt.at]))
+    .filter_map(doubt => what_remains(doubt, places[doubt.at], indexes))
+  Layout { places, requests, numbers, highest_guessed: guessed.requests.size, doubts }
+}
+
+// Also returns the threads that the moves name.
+fn make_moves(channel: Channel, guessed: Assignment, decisions: [Decision]) -> (Mover, Set<Size>) {
+  proved require guessed.fits(channel.threads)
+  claim if decisions.is_empty() { succeeds }
+  claim if succeeds {
+    result.0.threads == channel.threads and result.0.keeps(guessed, result.1)
+  }
+
+  claim if succeeds {
+    every thread in result.1 { is_moved(thread, channel, decisions) }
+  }
+
   var mover = Mover(channel.threads, guessed), settled = Set<Size>()
   for decision in decisions {
+    invariant mover.threads == channel.threads and mover.keeps(guessed, settled)
+    invariant every thread in settled { is_moved(thread, channel, decisions) }
+
     at = decision.find(decision.message, channel)
     match decision.action {
       :join(join) => {
@@ -37,25 +178,63 @@ pub fn Layout.of(channel: Channel, guessed: Assignment, decisions: [Decision]) -
     _ = settled.add(channel.threads[at])
   }
 
-  var indexes = List<Size?>(), requests = List<Size>(), numbers = List<Size>()
-  for ticket, request in mover.requests {
-    indexes.push(if request is none { none } else { requests.size })
+  (mover, settled)
+}
+
+// Whether all is as it was guessed, but for these threads and the tickets whose requests they hold.
+spec fn Mover.keeps(self, guessed: Assignment, settled: Set<Size>) -> Bool {
+  guessed.requests.size <= @requests.size
+    and (every ticket, request in guessed.requests {
+      settled.has(@threads[request]) or @requests[ticket] == request
+    })
+    and every at, place in guessed.places {
+      settled.has(@threads[at])
+        or (place is some(ticket) and settled.has(@threads[guessed.requests[ticket]]))
+        or @place(at) == place
+    }
+}
+
+// The tickets that are left. `indexes` has each ticket's index among them, or none if it's gone.
+type Remaining { indexes: List<Size?> = [], requests: List<Size> = [], numbers: List<Size> = [] }
+
+spec fn Remaining.is_of(self, all: [Size?]) -> Bool {
+  @indexes.size == all.size
+    and @requests.size == @numbers.size
+    and is_rising(@numbers)
+    and (every index, number in @numbers {
+      1 <= number <= all.size and @indexes[number - 1] == index
+    })
+    and every ticket, place in @indexes {
+      if place is some(index) {
+        index < @numbers.size and @numbers[index] == ticket + 1
+      } else {
+        all[ticket] is none
+      }
+    }
+}
+
+fn Remaining.of(requests: [Size?]) -> Remaining {
+  claim result.is_of(requests)
+
+  var remaining = Remaining {}
+  for ticket, request in requests {
+    invariant remaining.is_of(requests[..ticket])
+
+    remaining.indexes.push(if request is none { none } else { remaining.numbers.size })
     if request is some(at) {
-      requests.push(at)
-      numbers.push(ticket + 1)
+      remaining.requests.push(at)
+      remaining.numbers.push(ticket + 1)
     }
   }
 
-  places = mover.places().map(place => indexes[try place])
-  doubts = guessed.doubts
-    .filter(doubt => not settled.has(channel.threads[doubt.at]))
-    .filter_map(doubt => what_remains(doubt, places[doubt.at], indexes))
-  Layout { places, requests, numbers, highest_guessed: guessed.requests.size, doubts }
+  remaining
 }
 
 // Only a comment that comes after its ticket's request can solve or reopen it.
-pub fn Layout.check_readings(self, channel: Channel, readings: Readings) {
-  for decision in readings.standing.values().sorted_by(each => each.line) {
+pub fn Layout.check_readings(self, channel: Channel, decisions: [Decision]) {
+  claim if decisions.is_empty() { succeeds }
+
+  for decision in standing_readings(decisions).values().sorted_by(each => each.line) {
     at = decision.find(decision.message, channel)
     is_comment = @places[at] is some(ticket) and @requests[ticket] < at
     if decision.action is not :neither and not is_comment {
@@ -65,7 +244,6 @@ pub fn Layout.check_readings(self, channel: Channel, readings: Readings) {
 }
 
 // Returns the doubt with just the alternatives that are still open to a message in this place.
-// `indexes` has each ticket's index in the layout, or none if it's gone.
 fn what_remains(doubt: Doubt, place: Size?, indexes: [Size?]) -> Doubt? {
   here: Place = if place is some(index) { :ticket(index) } else { :leftovers }
   alternatives = doubt.alternatives
@@ -92,8 +270,61 @@ type Mover {
   // For each ticket, the position of its request, or none if the ticket is gone.
   requests: List<Size?>,
 }
+  claim @put_in.size == @threads.size and @heirs.size == @requests.size
+  claim every thread in @threads { thread < @threads.size }
+  claim every place in @put_in {
+    if place is some(ticket) { ticket < @requests.size }
+  }
+  claim every request in @requests {
+    if request is some(at) { at < @threads.size }
+  }
+  claim every ticket: Int {
+    first = @joined.smallest_in_set(ticket)
+    if 0 <= ticket < @requests.size { 0 <= first < @requests.size } else { first == ticket }
+  }
+
+  // A ticket that's left is its own heir, and it's the only heir in its set.
+  claim every ticket, request in @requests {
+    if request is not none { @heir_of(ticket) == ticket }
+  }
+
+  claim every ticket in 0..@requests.size {
+    if @heir_of(ticket) is some(heir) {
+      @has_ticket(heir) and @joined.smallest_in_set(heir) == @joined.smallest_in_set(ticket)
+    }
+  }
+
+spec fn Mover.has_ticket(self, ticket: Int) -> Bool {
+  0 <= ticket < @requests.size and @requests[ticket] is not none
+}
+
+spec fn Mover.heir_of(self, ticket: Int) -> Size? { @heirs[@joined.smallest_in_set(ticket)] }
+
+spec fn Mover.place(self, at: Int) -> Size? {
+  if @put_in[@threads[at]] is some(ticket) { @heir_of(ticket) } else { none }
+}
+
+// Whether the message at `at` is in a ticket whose request is in this thread.
+spec fn Mover.is_asked_in(self, at: Int, thread: Size) -> Bool {
+  @place(at) is some(ticket) and @requests[ticket] is some(request) and @threads[request] == thread
+}
+
+spec fn Mover.is_same_as(self, other: Mover) -> Bool {
+  @threads == other.threads
+    and @put_in == other.put_in
+    and @heirs == other.heirs
+    and @requests == other.requests
+    and every ticket: Int {
+      @joined.smallest_in_set(ticket) == other.joined.smallest_in_set(ticket)
+    }
+}
 
 fn Mover.new(threads: [Size], guessed: Assignment) -> Mover {
+  proved require guessed.fits(threads)
+  claim result.threads == threads and result.requests.size == guessed.requests.size
+  claim every at in 0..threads.size { result.place(at) == guessed.places[at] }
+  claim every ticket, at in guessed.requests { result.requests[ticket] == at }
+
   Mover {
     threads,
     put_in: guessed.places,
@@ -104,23 +335,47 @@ fn Mover.new(threads: [Size], guessed: Assignment) -> Mover {
 }
 
 fn Mover.place_of(edit self, at: Size) -> Size? {
+  claim result == @place(at), @is_same_as(old self)
+
   ticket = try @put_in[@threads[at]]
   @heirs[@joined.find(ticket)]
 }
 
 fn Mover.places(self) -> List<Size?> {
+  claim result.size == @threads.size
+  claim every at in 0..@threads.size { result[at] == @place(at) }
+
   firsts = @joined.labels(@heirs.size)
   @threads.map(thread => @heirs[firsts[try @put_in[thread]]])
 }
 
 // Returns the ticket whose request is in this message's thread, if there is one.
 fn Mover.ticket_asked_in(edit self, at: Size) -> Size? {
+  claim @is_same_as(old self)
+  claim result == if @is_asked_in(at, @threads[at]) { @place(at) } else { none }
+
   ticket = try @place_of(at)
   request = @requests[ticket] else panic("a ticket that's gone has no messages")
   if @threads[request] == @threads[at] { ticket } else { none }
 }
 
 fn Mover.move(edit self, at: Size, to: Size?) {
+  proved require at < @threads.size, if to is some(ticket) { @has_ticket(ticket) }
+  claim @threads == old @threads and @requests.size == old @requests.size
+
+  // The thread moves, and so does the ticket whose request is in it, but nothing else.
+  spec takes_ticket = (old self).is_asked_in(at, (old @threads)[at])
+  claim every each, thread in @threads {
+    goes =
+      thread == @threads[at] or (takes_ticket and (old self).place(each) == (old self).place(at))
+    @place(each) == if goes { to } else { (old self).place(each) }
+  }
+
+  claim every ticket, request in old @requests {
+    is_gone = takes_ticket and (old self).place(at) == ticket and to != ticket
+    @requests[ticket] == if is_gone { none } else { request }
+  }
+
   ticket = @ticket_asked_in(at) else {
     @put_in[@threads[at]] = to
     return
@@ -134,6 +389,21 @@ fn Mover.move(edit self, at: Size, to: Size?) {
 }
 
 fn Mover.open(edit self, at: Size) {
+  proved require at < @threads.size
+  claim @threads == old @threads and @requests.size >= old @requests.size
+
+  // Only the thread moves, to a ticket that's never been used, and only if it has no request in it.
+  spec is_new = not (old self).is_asked_in(at, (old @threads)[at])
+  claim every each, thread in @threads {
+    @place(each)
+      == if is_new and thread == @threads[at] { old @requests.size } else { (old self).place(each) }
+  }
+
+  claim @place(at) is some(ticket) and @requests[ticket] == at
+  claim every ticket, request in old @requests {
+    @place(at) == ticket or @requests[ticket] == request
+  }
+
   if @ticket_asked_in(at) is some(ticket) {
     @requests[ticket] = at
   } else {

@@ -5,10 +5,10 @@ import ./clues {
   Clues, Person, are_clues_of, find_clues, find_people, have_readings, is_named_in, person,
   with_readings,
 }
-import ./decisions { Decision, Readings, has_seen, seen_items }
-import ./doubt { Doubt, Place, Reason }
+import ./decisions { Decision, has_moves, has_seen, seen_items }
+import ./doubt { Doubt, Place, Reason, has_close_call, offers }
 import ./elsewhere { find_complaints_elsewhere }
-import ./moves { Layout }
+import ./moves { Layout, changes_nothing_without_moves, is_left_alone, is_moved }
 import ./piles { Piles, is_excerpt, is_excerpt_for, is_pile_of, pick }
 import ./roster { Roster }
 import ./staff { infer_staff }
@@ -47,6 +47,23 @@ spec fn Report.has_together(self, a: Message, b: Message) -> Bool {
     and every ticket in @tickets { ticket.comments.has(a) == ticket.comments.has(b) }
 }
 
+// Here `place` is as it was guessed, so a ticket is its number less one.
+spec fn Report.has_in(self, message: Message, place: Size?) -> Bool {
+  index = place else return @leftovers.has(message)
+  any ticket in @tickets { ticket.number == index + 1 and ticket.comments.has(message) }
+}
+
+// Whether a guessed place is still there, and isn't where the message is.
+spec fn Report.could_take(self, message: Message, other: Place) -> Bool {
+  match other {
+    :ticket(index) => any ticket in @tickets {
+      ticket.number == index + 1 and not ticket.comments.has(message)
+    }
+    :new_ticket => true
+    :leftovers => not @leftovers.has(message)
+  }
+}
+
 // Whether the message is listed for review, or the reviewer has seen that item.
 spec fn is_noticed(
   message: Message,
@@ -60,7 +77,7 @@ spec fn is_noticed(
 
 // Fails if one of the reviewer's decisions can't be carried out.
 pub fn Report.of(channel: Channel, staff_names: [Text] = [], decisions: [Decision] = []) -> Report {
-  spec given_readings = Readings.of(decisions)
+  spec guessed = Guesses.of(channel, staff_names).assignment
   claim if decisions.is_empty() { succeeds }
 
   // No message is lost or doubled.
@@ -79,20 +96,20 @@ pub fn Report.of(channel: Channel, staff_names: [Text] = [], decisions: [Decisio
   // taken back by the helper whose word it is, or the reviewer's `reopens`.
   claim if succeeds {
     every ticket in result.tickets {
-      if ticket.outcome is :solved { ticket.has_grounds(result.staff, given_readings) }
+      if ticket.outcome is :solved { ticket.has_grounds(result.staff, decisions) }
     }
   }
 
   // Only one of those three reopens a ticket.
   claim if succeeds {
     every ticket in result.tickets {
-      if ticket.outcome is :reopened { ticket.has_grounds_to_reopen(result.staff, given_readings) }
+      if ticket.outcome is :reopened { ticket.has_grounds_to_reopen(result.staff, decisions) }
     }
   }
 
   // Those two would hold if nothing were ever solved, so no evidence may be passed over either.
   claim if succeeds {
-    every ticket in result.tickets { ticket.overlooks_nothing(result.staff, given_readings) }
+    every ticket in result.tickets { ticket.overlooks_nothing(result.staff, decisions) }
   }
 
   // Nobody's word counts by mistake: the helper took part, and any staff that are named are the
@@ -117,7 +134,7 @@ pub fn Report.of(channel: Channel, staff_names: [Text] = [], decisions: [Decisio
   claim if succeeds {
     every ticket in result.tickets {
       every at, comment in ticket.comments {
-        if ticket.buries_trouble(at, result.staff, given_readings) {
+        if ticket.buries_trouble(at, result.staff, decisions) {
           is_noticed(comment, :trouble_after_fix, result.review, decisions)
         }
       }
@@ -133,9 +150,25 @@ pub fn Report.of(channel: Channel, staff_names: [Text] = [], decisions: [Decisio
     }
   }
 
+  // A message stays where it was guessed to be, unless a move names its thread or that of its
+  // ticket's request. So tickets keep their numbers, and they're written in that order.
+  claim if succeeds {
+    every at, place in guessed.places {
+      if is_left_alone(at, channel, guessed, decisions) {
+        result.has_in(channel.messages[at], place)
+      }
+    }
+  }
+
+  claim if succeeds {
+    every a in 0..result.tickets.size {
+      every b in a + 1..result.tickets.size { result.tickets[a].number < result.tickets[b].number }
+    }
+  }
+
   // A close call is listed for review.
-  claim if succeeds and every decision in decisions { not decision.is_move() } {
-    every at, weighing in Guesses.of(channel, staff_names).assignment.weighings {
+  claim if succeeds and not has_moves(decisions) {
+    every at, weighing in guessed.weighings {
       message = channel.messages[at]
       if weighing is some(made) and made.is_close() and made.stands(result.leftovers.has(message)) {
         is_noticed(message, :close_call, result.review, decisions)
@@ -143,13 +176,31 @@ pub fn Report.of(channel: Channel, staff_names: [Text] = [], decisions: [Decisio
     }
   }
 
+  // After moves it still is, if none names its thread and it has an alternative left.
+  claim if succeeds {
+    every at, weighing in guessed.weighings {
+      message = channel.messages[at]
+      if weighing is some(made)
+          and made.stands(guessed.places[at] is none)
+          and not is_moved(channel.threads[at], channel, decisions) {
+        every other in made.candidates {
+          if made.is_rival(other) and result.could_take(message, other.place) {
+            is_noticed(message, :close_call, result.review, decisions)
+          }
+        }
+      }
+    }
+  }
+
   Guesses { clues: guessed_clues, roster, assignment } = Guesses.of(channel, staff_names)
   layout = Layout.of(channel, assignment, decisions)
-  readings = Readings.of(decisions)
-  layout.check_readings(channel, readings)
-  clues = with_readings(guessed_clues, channel.messages, readings)
+  prove identical(assignment, guessed)
+  proof changes_nothing_without_moves(layout, channel, assignment, decisions)
+  layout.check_readings(channel, decisions)
+  clues = with_readings(guessed_clues, channel.messages, decisions)
   piles = Piles.of(layout.places, layout.requests.size)
-  (tickets, doubts) = make_tickets(channel.messages, clues, roster, readings, layout, piles.tickets)
+  (tickets, doubts) =
+    make_tickets(channel.messages, clues, roster, decisions, layout, piles.tickets)
   leftovers = pick(channel.messages, piles.leftovers)
   prove is_excerpt_for(leftovers, channel.messages, layout.places, none)
   prove every at, message in channel.messages {
@@ -163,7 +214,28 @@ pub fn Report.of(channel: Channel, staff_names: [Text] = [], decisions: [Decisio
   complaints =
     find_complaints_elsewhere(channel.messages, clues, roster.staff, tickets, layout, piles.tickets)
   review = list_for_review(layout.doubts + doubts + complaints, channel.messages, layout, decisions)
-  Report { staff: roster.staff_names, tickets, leftovers, review }
+  prove every at, message in channel.messages {
+    if has_close_call(layout.doubts, at) { is_noticed(message, :close_call, review, decisions) }
+  }
+
+  prove every at, message in channel.messages {
+    every other: Place {
+      if offers(assignment.doubts, at, other)
+          and layout.could_take(at, other)
+          and not is_moved(channel.threads[at], channel, decisions) {
+        is_noticed(message, :close_call, review, decisions)
+      }
+    }
+  }
+
+  report = Report { staff: roster.staff_names, tickets, leftovers, review }
+  prove every at, message in channel.messages {
+    every other: Place {
+      if report.could_take(message, other) { layout.could_take(at, other) }
+    }
+  }
+
+  report
 }
 
 // The claims above start from the sorted channel. This carries them back to the messages as they
@@ -194,45 +266,46 @@ fn make_tickets(
   messages: [Message],
   clues: [Clues],
   roster: Roster,
-  readings: Readings,
+  decisions: [Decision],
   layout: Layout,
   piles: [List<Size>],
 ) -> (List<Ticket>, List<Doubt>) {
   proved require has_unique_ids(messages), are_clues_of(clues, messages)
-  proved require have_readings(clues, messages, readings)
+  proved require have_readings(clues, messages, decisions)
   proved require layout.places.size == messages.size
   proved require every index, pile in piles { is_pile_of(pile, layout.places, index) }
   claim result.0.size == piles.size
+  claim every index, ticket in result.0 { ticket.number == layout.numbers[index] }
   claim every index, ticket in result.0 {
     is_excerpt_for(ticket.comments, messages, layout.places, index)
   }
 
   claim every ticket in result.0 {
-    if ticket.outcome is :solved { ticket.has_grounds(roster.staff_names, readings) }
+    if ticket.outcome is :solved { ticket.has_grounds(roster.staff_names, decisions) }
   }
 
   claim every ticket in result.0 {
-    if ticket.outcome is :reopened { ticket.has_grounds_to_reopen(roster.staff_names, readings) }
+    if ticket.outcome is :reopened { ticket.has_grounds_to_reopen(roster.staff_names, decisions) }
   }
 
-  claim every ticket in result.0 { ticket.overlooks_nothing(roster.staff_names, readings) }
+  claim every ticket in result.0 { ticket.overlooks_nothing(roster.staff_names, decisions) }
 
   claim every ticket in result.0 { ticket.has_real_helper(roster.staff_names) }
   claim every ticket in result.0 {
-    doubts_buried_trouble(result.1, ticket, messages, roster, readings)
+    doubts_buried_trouble(result.1, ticket, messages, roster, decisions)
   }
 
   var tickets = List<Ticket>(), doubts = List<Doubt>()
   for index, pile in piles {
     invariant every ticket in tickets {
-      if ticket.outcome is :solved { ticket.has_grounds(roster.staff_names, readings) }
+      if ticket.outcome is :solved { ticket.has_grounds(roster.staff_names, decisions) }
     }
 
     invariant every ticket in tickets {
-      if ticket.outcome is :reopened { ticket.has_grounds_to_reopen(roster.staff_names, readings) }
+      if ticket.outcome is :reopened { ticket.has_grounds_to_reopen(roster.staff_names, decisions) }
     }
 
-    invariant every ticket in tickets { ticket.overlooks_nothing(roster.staff_names, readings) }
+    invariant every ticket in tickets { ticket.overlooks_nothing(roster.staff_names, decisions) }
 
     request = pile.find(layout.requests[index]) else panic("a request is in its own ticket")
     comments = pick(messages, pile)
@@ -242,10 +315,10 @@ fn make_tickets(
       pile.map(at => clues[at]),
       request,
       roster,
-      proof_only(readings),
+      proof_only(decisions),
     )
     found = judged.doubts.map(((at, reason)) => Doubt { at: pile[at], reason })
-    prove doubts_buried_trouble(found, judged.ticket, messages, roster, readings)
+    prove doubts_buried_trouble(found, judged.ticket, messages, roster, decisions)
     doubts += found
     tickets.push(take judged.ticket)
   }
@@ -258,10 +331,10 @@ spec fn doubts_buried_trouble(
   ticket: Ticket,
   messages: [Message],
   roster: Roster,
-  readings: Readings,
+  decisions: [Decision],
 ) -> Bool {
   every at, comment in ticket.comments {
-    if ticket.buries_trouble(at, roster.staff_names, readings) {
+    if ticket.buries_trouble(at, roster.staff_names, decisions) {
       any doubt in doubts {
         doubt.at < messages.size
           and messages[doubt.at].id == comment.id

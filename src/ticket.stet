@@ -7,7 +7,7 @@ import ./channel { Message, has_unique_ids }
 import ./clues {
   Clues, Person, are_clues_of, have_readings, intent_of, is_checked_by, is_named_in, person,
 }
-import ./decisions { Readings }
+import ./decisions { Decision, reading_of }
 import ./doubt { Reason }
 import ./outcome { Evidence, Parties, Verdict, find_helper, judge }
 import ./roster { Roster }
@@ -41,23 +41,23 @@ pub fn make_ticket(
   clues: [Clues],
   request: Size,
   roster: Roster,
-  readings: ProofOnly<Readings>,
+  decisions: ProofOnly<[Decision]>,
 ) -> Judged {
   proved require are_clues_of(clues, comments), has_unique_ids(comments)
-  proved require have_readings(clues, comments, readings)
-  claim result.ticket.comments == comments
+  proved require have_readings(clues, comments, decisions)
+  claim result.ticket.comments == comments and result.ticket.number == number
   claim if result.ticket.outcome is :solved {
-    result.ticket.has_grounds(roster.staff_names, readings)
+    result.ticket.has_grounds(roster.staff_names, decisions)
   }
 
   claim if result.ticket.outcome is :reopened {
-    result.ticket.has_grounds_to_reopen(roster.staff_names, readings)
+    result.ticket.has_grounds_to_reopen(roster.staff_names, decisions)
   }
 
-  claim result.ticket.overlooks_nothing(roster.staff_names, readings)
+  claim result.ticket.overlooks_nothing(roster.staff_names, decisions)
   claim result.ticket.has_real_helper(roster.staff_names)
   claim every at in 0..comments.size {
-    if result.ticket.buries_trouble(at, roster.staff_names, readings) {
+    if result.ticket.buries_trouble(at, roster.staff_names, decisions) {
       result.doubts.has((at, :trouble_after_fix))
     }
   }
@@ -111,37 +111,37 @@ pub fn make_ticket(
   proof finds_same_silence(ticket, staff, clues, parties)
   prove every at in 0..comments.size { silence[at] == ticket.is_silent_at(at, staff) }
   prove every at in request..comments.size {
-    if ticket.has_evidence(at, request, staff, readings) {
+    if ticket.has_evidence(at, request, staff, decisions) {
       parties.evidence_at(clues[request..], silence[request..], at - request) is not none
     }
   } by {
-    finds_same_evidence(ticket, staff, readings, clues, silence, parties, request, at)
+    finds_same_evidence(ticket, staff, decisions, clues, silence, parties, request, at)
   }
 
   if verdict is :solved(found) | :reopened(found, _) {
     spec at = request + found.at
-    proof finds_same_evidence(ticket, staff, readings, clues, silence, parties, request, at)
-    prove ticket.shows(found.evidence, at, request, staff, readings)
+    proof finds_same_evidence(ticket, staff, decisions, clues, silence, parties, request, at)
+    prove ticket.shows(found.evidence, at, request, staff, decisions)
     prove if verdict is :solved(_) {
       every later in at + 1..comments.size {
-        not ticket.cancels(found.evidence, at, later, readings)
+        not ticket.cancels(found.evidence, at, later, decisions)
       }
     }
 
-    prove if verdict is :solved(_) { ticket.has_grounds(staff, readings) }
+    prove if verdict is :solved(_) { ticket.has_grounds(staff, decisions) }
     prove if verdict is :reopened(_, complaint) {
-      ticket.cancels(found.evidence, at, request + complaint, readings)
+      ticket.cancels(found.evidence, at, request + complaint, decisions)
     }
 
-    prove if verdict is :reopened(_, _) { ticket.has_grounds_to_reopen(staff, readings) }
+    prove if verdict is :reopened(_, _) { ticket.has_grounds_to_reopen(staff, decisions) }
   }
 
-  prove ticket.overlooks_nothing(staff, readings)
+  prove ticket.overlooks_nothing(staff, decisions)
 
   doubts = find_doubts(clues, silence, request, parties, verdict)
   if verdict is :solved(found) {
     prove every at in 0..comments.size {
-      if ticket.buries_trouble(at, staff, readings) {
+      if ticket.buries_trouble(at, staff, decisions) {
         at > request + found.at and parties.is_trouble_of_others(clues[at])
       }
     }

@@ -3,7 +3,7 @@ import ./channel { Channel, keeps_replies_together }
 import ./chatter { without_chatter }
 import ./clues { Clues, Person }
 import ./conversation { Conversation, points_to_join }
-import ./doubt { Candidate, Choice, Doubt, Place, Reason, Weighing, choose, has_close_call }
+import ./doubt { Candidate, Choice, Doubt, Place, Reason, Weighing, choose, offers }
 import ./shortlist { Shortlist }
 
 pub data Assignment {
@@ -16,9 +16,28 @@ pub data Assignment {
   weighings: ProofOnly<List<Weighing?>>,
 }
 
+// Whether it gives each thread one place, and each ticket a request.
+pub spec fn Assignment.fits(self, threads: [Size]) -> Bool {
+  @places.size == threads.size
+    and (every at, thread in threads { thread <= at and @places[thread] == @places[at] })
+    and (every place in @places {
+      if place is some(ticket) { ticket < @requests.size }
+    })
+    and every at in @requests { at < threads.size }
+}
+
+// Whether `other` exists among this many tickets, and isn't `place`.
+pub spec fn is_other_place(other: Place, place: Size?, ticket_count: Int) -> Bool {
+  match other {
+    :ticket(ticket) => ticket < ticket_count and place != ticket
+    :new_ticket => true
+    :leftovers => place is not none
+  }
+}
+
 // It places whole threads, so no guess can part a reply from its parent.
 pub fn untangle(channel: Channel, clues: [Clues], staff: Set<Person>) -> Assignment {
-  claim keeps_replies_together(channel.messages, result.places)
+  claim keeps_replies_together(channel.messages, result.places), result.fits(channel.threads)
 
   // The weighings are real: each thread starts with one, and a ticket that one chose is kept.
   claim result.weighings.size == channel.messages.size
@@ -31,8 +50,13 @@ pub fn untangle(channel: Channel, clues: [Clues], staff: Set<Person>) -> Assignm
   }
 
   claim every at, weighing in result.weighings {
-    if weighing is some(made) and made.is_close() and made.stands(result.places[at] is none) {
-      has_close_call(result.doubts, at)
+    if weighing is some(made) and made.stands(result.places[at] is none) {
+      every other in made.candidates {
+        if made.is_rival(other) {
+          offers(result.doubts, at, other.place)
+            and is_other_place(other.place, result.places[at], result.requests.size)
+        }
+      }
     }
   }
 
@@ -73,7 +97,10 @@ type Untangler {
 spec fn Untangler.has_placed(self, count: Int) -> Bool {
   @weighings.size == count
     and count <= @channel.threads.size
-    and (every thread, _ in @ticket_of_thread { thread < count })
+    and (every thread, ticket in @ticket_of_thread {
+      thread < count and ticket < @conversations.size
+    })
+    and (every conversation in @conversations { conversation.request < count })
     and (every _, at in @last_unheard { at < count })
     and every at, weighing in @weighings {
       if weighing is some(made) { @acted_on(made, at) } else { @channel.threads[at] != at }
@@ -86,11 +113,16 @@ spec fn Untangler.acted_on(self, weighing: Weighing, at: Int) -> Bool {
     return false
   }
 
-  if not weighing.is_close() { return true }
-  if place is :leftovers {
-    has_close_call(@doubts_of_leftovers, at)
-  } else {
-    has_close_call(@doubts, at)
+  own = @ticket_of_thread.get(@channel.threads[at])
+  (place is :leftovers or own is not none) and every other in weighing.candidates {
+    if weighing.is_rival(other) {
+      if place is :leftovers {
+        offers(@doubts_of_leftovers, at, other.place)
+          and is_other_place(other.place, none, @conversations.size)
+      } else {
+        offers(@doubts, at, other.place) and is_other_place(other.place, own, @conversations.size)
+      }
+    }
   }
 }
 
@@ -205,6 +237,10 @@ fn Untangler.is_complaint_of_requester(self, at: Size) -> Bool {
 // `otherwise` is where the message goes if it fits no conversation. Newer tickets come later, so
 // that they win ties.
 fn Untangler.candidates(self, clues: Clues, time: Moment, otherwise: Place) -> List<Candidate> {
+  claim every each in result {
+    each.place == otherwise or (each.place is :ticket(ticket) and ticket < @conversations.size)
+  }
+
   var candidates: List<Candidate> = [Candidate { place: otherwise, points: points_to_join }]
   for ticket in @shortlist.candidates(clues) {
     points = @conversations[ticket].fit(clues, time, @staff) else continue
