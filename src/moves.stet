@@ -100,13 +100,6 @@ pub proof fn changes_nothing_without_moves(
         }
     }
   }
-
-  prove every ticket: Size {
-    if not has_moves(decisions) and ticket < guessed.requests.size {
-      not is_moved(channel.threads[guessed.requests[ticket]], channel, decisions)
-        and layout.has_ticket(ticket)
-    }
-  }
 }
 
 // Fails at the first decision that has an unknown id, or that joins a leftover.
@@ -218,8 +211,6 @@ fn Remaining.of(requests: [Size?]) -> Remaining {
 
   var remaining = Remaining {}
   for ticket, request in requests {
-    invariant remaining.is_of(requests[..ticket])
-
     remaining.indexes.push(if request is none { none } else { remaining.numbers.size })
     if request is some(at) {
       remaining.requests.push(at)

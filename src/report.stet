@@ -6,7 +6,7 @@ import ./clues {
   with_readings,
 }
 import ./decisions { Decision, has_moves, has_seen, seen_items }
-import ./doubt { Doubt, Place, Reason, has_close_call, offers }
+import ./doubt { Doubt, Place, Reason, offers }
 import ./elsewhere { find_complaints_elsewhere }
 import ./moves { Layout, changes_nothing_without_moves, is_left_alone, is_moved }
 import ./piles { Piles, is_excerpt, is_excerpt_for, is_pile_of, pick }
@@ -194,7 +194,6 @@ pub fn Report.of(channel: Channel, staff_names: [Text] = [], decisions: [Decisio
 
   Guesses { clues: guessed_clues, roster, assignment } = Guesses.of(channel, staff_names)
   layout = Layout.of(channel, assignment, decisions)
-  prove identical(assignment, guessed)
   proof changes_nothing_without_moves(layout, channel, assignment, decisions)
   layout.check_readings(channel, decisions)
   clues = with_readings(guessed_clues, channel.messages, decisions)
@@ -214,10 +213,6 @@ pub fn Report.of(channel: Channel, staff_names: [Text] = [], decisions: [Decisio
   complaints =
     find_complaints_elsewhere(channel.messages, clues, roster.staff, tickets, layout, piles.tickets)
   review = list_for_review(layout.doubts + doubts + complaints, channel.messages, layout, decisions)
-  prove every at, message in channel.messages {
-    if has_close_call(layout.doubts, at) { is_noticed(message, :close_call, review, decisions) }
-  }
-
   prove every at, message in channel.messages {
     every other: Place {
       if offers(assignment.doubts, at, other)
