@@ -114,6 +114,14 @@ test "a move settles its own thread's items, and the rest lose what's gone" {
     """)
 }
 
+test "a ticket that was joined goes along when its new ticket moves" {
+  script = "a 0 ann | VPN is down\nb 600 bob | PRN-12 is jammed\nc 1200 cy | LT-7 won't boot"
+  report = Report.of(chat(script), ["raj"], decide("a join b; b join c; b open"))
+  expect report.tickets.map(
+    ticket => (ticket.number, ticket.comments.map(each => each.id).join(" "))
+  ) == [(3, "a c"), (4, "b")]
+}
+
 test "a join is refused if its with is left over by then" {
   script = vpn_advice + "c 3 eve | lunch?"
   expect review(script, "c open; a join c; c drop") == ""

@@ -28,15 +28,17 @@ type Id = Int where 0 <= it <= 15
 type Post { line: Line, author: Author, minute: Minute, parent: Id? }
 type Move = join(Id, Id) | drop(Id) | open(Id)
 
-// Two requests come first, so that there's always something to move.
+// Three requests and a close call come first, so that there's always something to move.
 fn channel_for(posts: [Post]) -> Channel {
   var messages: List<Message> = [
     message("0", 0, "ann", Line.vpn.text),
     message("1", 1, "bob", Line.printer.text),
+    message("2", 1, "cy", Line.other.text),
+    message("3", 2, "raj", Line.on_it.text),
   ]
   for at, post in posts {
     parent = post.parent.map(id => "{id}")
-    messages.push(message("{at + 2}", post.minute, post.author.name, post.line.text, parent))
+    messages.push(message("{at + 4}", post.minute, post.author.name, post.line.text, parent))
   }
 
   Channel(messages) catch _ { panic("the ids differ") }
@@ -116,6 +118,24 @@ fn Model.item_after_moves(self, item: ReviewItem) -> ReviewItem? {
   ReviewItem { ..item, ticket: if place == 0 { none } else { place }, alternatives }
 }
 
+fn Model.check(self, report: Report, guessed: Report) {
+  expect report.staff == guessed.staff
+  expect report.leftovers == @messages_in(0)
+  expect report.tickets.map(ticket => ticket.number) == @requests.keys().sorted()
+  for ticket in report.tickets {
+    expect ticket.comments == @messages_in(ticket.number)
+    expect ticket.comments.any(each => {
+      each.id == @requests[ticket.number]
+        and (each.author, each.time, each.text)
+          == (ticket.requester, ticket.opened_at, ticket.title)
+    })
+  }
+
+  expect report.review.filter(item => is_about_place(item.reason))
+    == guessed.review.filter_map(item => @item_after_moves(item))
+  for item in report.review { expect (item.ticket else 0) == @places[item.message] }
+}
+
 test "moves do just what the model says" (posts: List<Post>, moves: List<Move>, names_staff: Bool) {
   channel = channel_for(posts)
   staff: List<Text> = if names_staff { ["raj"] } else { [] }
@@ -150,22 +170,7 @@ test "moves do just what the model says" (posts: List<Post>, moves: List<Move>, 
         model.move(id, none)
       }
     }
-  }
 
-  report = Report.of(channel, staff, decide(script.join(";")))
-  expect report.staff == guessed.staff
-  expect report.leftovers == model.messages_in(0)
-  expect report.tickets.map(ticket => ticket.number) == model.requests.keys().sorted()
-  for ticket in report.tickets {
-    expect ticket.comments == model.messages_in(ticket.number)
-    expect ticket.comments.any(each => {
-      each.id == model.requests[ticket.number]
-        and (each.author, each.time, each.text)
-          == (ticket.requester, ticket.opened_at, ticket.title)
-    })
+    model.check(Report.of(channel, staff, decide(script.join(";"))), guessed)
   }
-
-  expect report.review.filter(item => is_about_place(item.reason))
-    == guessed.review.filter_map(item => model.item_after_moves(item))
-  for item in report.review { expect (item.ticket else 0) == model.places[item.message] }
 }
