@@ -1,10 +1,10 @@
 # Notes
 
 ## Open questions about the spec
-- **Does a reading undo the silence that its message cites?** We say no, or `neither` on "no reply, marking resolved" would let the help desk's check marks solve the ticket, against rule 9. So if "the server didn't respond" was taken for silence, put `solves` on the good news that was set aside.
-- **Can thanks still solve a ticket if the "done" before it has a reading?** We say no, since the reading replaces what the "done" would do. The thanks may then be listed as `possibly_solved`.
-- **Does the reviewer's `solves` outlast a helper's later "fixed" that's then taken back?** We say no, just as the requester's own word doesn't. The last resolution is the helper's, so the ticket is reopened, and that's listed. `neither` on the "fixed" brings the reviewer's word back.
-- **Does a `join` settle the items of its `with`?** We say no. A move names only the thread of its `message`.
+- **Where does a bot's message go if a reply link ties it to a person's?** The ticket sends a bot's messages to the leftovers, but SPEC.md and rule 3 keep a reply with its parent. We keep rule 3, so it goes where that thread goes, and counts for nothing there. For the same reason, people whose messages are linked only through a bot's stay together.
+- **Is a person's reply to a bot listed as `missing_parent`?** We say no. It's placed as if the bot had never written, but its parent is in the channel, and ends up beside it.
+- **Does a person's check mark on a bot's message count?** We say no, even if it's the requester's, since it wouldn't be there if the bot had never written. The reviewer can say that the message `solves`.
+- **Do rule 11's seven days run from a bot's comment?** We say no, since it counts for nothing, unless it's read as `solves` or `reopens`.
 
 ## Rules that must always hold
 1. No message is lost or doubled. Each is in exactly one ticket or in the leftovers, with its author and text untouched.
@@ -22,6 +22,9 @@
 11. Within seven days of its last comment, a requester's complaint about their solved ticket never lies unlisted in someone else's, unless the reviewer has seen it or given it a reading. That covers their last twelve tickets, and not the staff's own.
 12. A decision moves only its message's thread, or the ticket whose request is in that thread. No other message ever moves because of it, and rules 1 to 3 hold whatever the decisions.
 13. A ticket that's solved on the reviewer's word says so.
+14. A bot is never a requester, a helper or one of the staff.
+15. Nothing that a bot writes or marks solves or reopens a ticket, unless the reviewer says that it does.
+16. Without `--bot`, nobody is taken for a bot, so the option changes no answer unless it's given.
 
 ## Other rules that a user would notice
 - The input is JSON Lines and the output is JSON or text, as README.md describes. They're no product's own formats, so each end needs a small converter.
@@ -31,7 +34,7 @@
 - One bad line, or an id that's used twice, stops the run before anything is written. `--out` is replaced whole or not at all, and is refused if it's the input, whether that's named or given as `< file`. A pipe doesn't show which file it comes from.
 - Names are compared without regard to case or a leading @.
 - A thread is placed as a whole. So a request that replies to chatter takes that chatter into its ticket, and a new request inside a ticket's thread stays in that ticket.
-- Reply links may point forward or form a loop. Replies to the same missing parent stay together, and are listed for review.
+- Reply links may point forward or form a loop. People's replies to the same missing parent stay together, and are listed for review. A bot's link to a missing parent ties it to nothing.
 - Someone else's trouble joins an open ticket if they say "same here" or name the same device. Their complaint never cancels the requester's resolution.
 - Someone else's trouble doesn't join a ticket that looks solved, unless it's an explicit reply or it's from the staff. A ticket looks solved from a check mark, good news or a helper's "done" until the requester next complains. Those of a colleague count only while none of the staff has answered. A check mark on the request itself, whoever left it, counts only for a message that comes over four hours after the ticket's latest one. A bare "same here" may still join after a check mark or a colleague's word, or from someone who's already in the ticket.
 - If someone else's trouble does come after the resolution of a solved ticket, as an explicit reply may, the ticket stays solved and that message is listed for review. The staff's is only listed if it says that the trouble is back or still there, since the rest reads like their account of the fault.
@@ -59,9 +62,12 @@
 - A number after a word like "laptop" is a device's, unless it counts times, minutes, days or the like.
 - A ticket's title is its request, on one line and cut to 80 columns.
 - The staff and the places are guessed without the reviewer's decisions. Then come the moves, in the file's order, then each message's last reading, and then `seen`. README.md says what each does. The rules above about outcomes and their items apply to the final tickets, and to the messages that have no reading.
-- Replies to the same missing parent are one thread for a move too.
+- People's replies to the same missing parent are one thread for a move too.
 - A joined message from before its ticket's request is a comment, but doesn't bear on the helper or the outcome.
 - A message with a reading still counts toward who the helper is, and so do its check marks. It still cites silence, or ends it if it's the requester's. But it's no longer a fix that the next comment's thanks could confirm.
 - Where only the first or the last of some messages is listed for review, those with a reading are passed over. An unsolved ticket's last comment is listed as `possibly_solved` if it hints at success, and that looks past any that are read as `neither`, but not past a `reopens`. An item that's only `seen` makes way for no other.
 - An alternative that was joined to another ticket is gone, and isn't replaced by that ticket.
-- Of several bad lines in the decisions, one is named: the first that's malformed, or else the first with an unknown id or a leftover `with`, or else the first whose reading can't stand.
+- Of several bad lines in the decisions, one is named: the first that's malformed, or else the first with an unknown id, a leftover `with` or an `open` on a bot's message, or else the first whose reading can't stand.
+- A thread is placed by its people's messages alone, starting from the first of them. Mentioning a bot is like mentioning someone who isn't in the channel.
+- Reactions on a bot's message are ignored along with it. So one of the staff who did nothing else gets the warning that they never appear. A bot appears if it wrote or reacted anywhere.
+- A bot's comment adds no device or topic to its ticket, doesn't come between a "done" and its thanks, and isn't the ticket's last comment. If it's read as `solves` or `reopens`, it takes its place among the comments, but its words and check marks still count for nothing. `neither` changes nothing about it.
