@@ -2,14 +2,26 @@
 part of ticket
 
 // Whether the clues are those of the ticket's comments, and the parties are its people.
-spec fn Ticket.is_told_by(self, clues: [Clues], parties: Parties, staff: [Text]) -> Bool {
-  are_clues_of(clues, @comments)
+spec fn Ticket.is_told_by(
+  self,
+  clues: [Clues],
+  parties: Parties,
+  staff: [Text],
+  bots: Set<Person>,
+) -> Bool {
+  are_clues_of(clues, @comments, bots)
     and parties.requester == person(@requester)
     and every who: Person { @is_helping(who, staff) == parties.is_helping(who) }
 }
 
-proof fn finds_same_silence(ticket: Ticket, staff: [Text], clues: [Clues], parties: Parties) {
-  claim if ticket.is_told_by(clues, parties, staff) {
+proof fn finds_same_silence(
+  ticket: Ticket,
+  staff: [Text],
+  bots: Set<Person>,
+  clues: [Clues],
+  parties: Parties,
+) {
+  claim if ticket.is_told_by(clues, parties, staff, bots) {
     every at in 0..clues.size {
       parties.is_silent_at(clues, at) == ticket.is_silent_at(at, staff)
     }
@@ -19,6 +31,7 @@ proof fn finds_same_silence(ticket: Ticket, staff: [Text], clues: [Clues], parti
 proof fn finds_same_evidence(
   ticket: Ticket,
   staff: [Text],
+  bots: Set<Person>,
   decisions: [Decision],
   clues: [Clues],
   silence: [Bool],
@@ -29,7 +42,7 @@ proof fn finds_same_evidence(
   spec applies = 0 <= request <= at < clues.size
     and silence.size == clues.size
     and (every who in clues[at].checked_by { who.size <= Size.max_items() })
-    and ticket.is_told_by(clues, parties, staff)
+    and ticket.is_told_by(clues, parties, staff, bots)
     and have_readings(clues, ticket.comments, decisions)
     and every each in 0..clues.size { silence[each] == ticket.is_silent_at(each, staff) }
   claim if applies {

@@ -3,6 +3,7 @@ import graph
 import json { Json }
 import time
 import unicode
+import ./clues { Person, is_named_in, person }
 
 pub type Name = Text where not unicode.trim(it).is_empty(), "can't be blank"
 
@@ -20,6 +21,10 @@ pub data Message {
 }
 
 pub Message is Json
+
+pub fn Message.is_from(self, people: Set<Person>) -> Bool {
+  not people.is_empty() and people.has(person(@author))
+}
 
 pub data DuplicateId { id: Text }
 
@@ -52,8 +57,9 @@ pub spec fn is_reply_to(reply: Message, parent: Message) -> Bool { reply.reply_t
 // The rest of the program refers to a message by its position in `messages`.
 pub type Channel {
   pub readonly messages: List<Message>,
+  pub readonly bots: Set<Person>,
   // A thread is a group of messages that reply links connect. For each message, this has the
-  // position of the first message in its thread.
+  // position of its thread's start. That's the first message that isn't a bot's, if there is one.
   pub readonly threads: List<Size>,
   positions: Map<Text, Size>,
 }
@@ -61,7 +67,15 @@ pub type Channel {
   claim has_unique_ids(@messages)
   claim keeps_replies_together(@messages, @threads)
   claim every id, at in @positions { at < @messages.size and @messages[at].id == id }
-  claim every at, thread in @threads { thread <= at and @threads[thread] == thread }
+  claim are_starts(@threads, @messages, @bots)
+
+spec fn are_starts(threads: [Size], messages: [Message], bots: Set<Person>) -> Bool {
+  threads.size == messages.size and every at, thread in threads {
+    thread < threads.size
+      and threads[thread] == thread
+      and (messages[at].is_from(bots) or (thread <= at and not messages[thread].is_from(bots)))
+  }
+}
 
 pub spec fn keeps_replies_together<T: Exact>(messages: [Message], groups: [T]) -> Bool {
   groups.size == messages.size and every i in 0..messages.size {
@@ -72,16 +86,22 @@ pub spec fn keeps_replies_together<T: Exact>(messages: [Message], groups: [T]) -
 }
 
 // Messages that have the same time stay in the order that they were given.
-pub fn Channel.new(take messages: List<Message>) -> Channel {
+pub fn Channel.new(take messages: List<Message>, bot_names: [Text] = []) -> Channel {
   claim succeeds == has_unique_ids(old messages)
   claim if succeeds { is_permutation(result.messages, old messages) }
   claim if succeeds { is_in_order_said(result.messages, old messages) }
+  claim if succeeds {
+    every who: Person { result.bots.has(who) == is_named_in(bot_names, who) }
+  }
 
   messages.sort_by(message => message.time)
   positions = positions_by_id(messages)
-  threads = find_threads(messages, positions)
-  Channel { messages, threads, positions }
+  bots = Set.of(bot_names.map(name => person(name)))
+  threads = start_at_people(find_threads(messages, positions, bots), messages, bots)
+  Channel { messages, bots, threads, positions }
 }
+
+pub fn Channel.is_from_bot(self, at: Size) -> Bool { @messages[at].is_from(@bots) }
 
 pub fn Channel.position_of(self, id: Str) -> Size? {
   claim if result is some(at) { at < @messages.size and @messages[at].id == id }
@@ -116,13 +136,14 @@ fn positions_by_id(messages: [Message]) -> Map<Text, Size> {
   positions
 }
 
-// Links may point forward or form a loop, since clocks and exports aren't always right.
-fn find_threads(messages: [Message], positions: Map<Text, Size>) -> List<Size> {
+// Returns the first message in each one's thread. Links may point forward or form a loop, since
+// clocks and exports aren't always right.
+fn find_threads(messages: [Message], positions: Map<Text, Size>, bots: Set<Person>) -> List<Size> {
   proved require every at, message in messages { positions.get(message.id) == at }
   claim keeps_replies_together(messages, result)
   claim every at, thread in result { thread <= at and result[thread] == thread }
 
-  // The first reply to a missing parent stands in for it, so that its replies stay together.
+  // The first reply to a missing parent stands in for it, so that people's replies stay together.
   var threads = graph.UnionFind.new(), stand_ins = Map<Text, Size>()
   for at, message in messages {
     invariant every i in 0..at {
@@ -134,9 +155,25 @@ fn find_threads(messages: [Message], positions: Map<Text, Size>) -> List<Size> {
     }
 
     parent_id = message.reply_to else continue
+    if message.is_from(bots) and not positions.has(parent_id) { continue }
+
     parent = positions.get(parent_id) else stand_ins.get_or_insert(parent_id, at)
     _ = threads.union(at, parent)
   }
 
   threads.labels(messages.size)
+}
+
+// Given the first message in each one's thread, returns the thread's start.
+fn start_at_people(firsts: [Size], messages: [Message], bots: Set<Person>) -> List<Size> {
+  proved require keeps_replies_together(messages, firsts)
+  proved require every at, first in firsts { first <= at and firsts[first] == first }
+  claim keeps_replies_together(messages, result), are_starts(result, messages, bots)
+
+  var starts = List.filled_by(firsts.size, at => at)
+  for at, message in reverse messages {
+    if not message.is_from(bots) { starts[firsts[at]] = at }
+  }
+
+  firsts.map(first => starts[first])
 }

@@ -1,6 +1,6 @@
 // Gathers all that one message reveals about where it belongs and what it means.
 import unicode
-import ./channel { Message }
+import ./channel { Channel, Message }
 import ./decisions { Decision, Reading, reading_in, reading_of, standing_readings }
 import ./intent { Intent }
 import ./subject { Subject }
@@ -16,16 +16,23 @@ pub spec fn is_named_in(names: [Text], who: Person) -> Bool {
   any name in names { person(name) == who }
 }
 
-// Everyone who wrote or reacted in the channel, with their name as it was first spelled.
-pub fn find_people(messages: [Message]) -> Map<Person, Text> {
-  claim every who, name in result { person(name) == who }
-  claim every message in messages { result.has(person(message.author)) }
+// Everyone who wrote or reacted in the channel, with their name as it was first spelled. It's as if
+// the bots had done neither.
+pub fn find_people(messages: [Message], bots: Set<Person> = Set()) -> Map<Person, Text> {
+  claim every who, name in result { person(name) == who and not bots.has(who) }
+  claim every message in messages { message.is_from(bots) or result.has(person(message.author)) }
 
   var people = Map<Person, Text>()
   for message in messages {
-    _ = people.get_or_insert(person(message.author), message.author)
+    author = person(message.author)
+    if bots.has(author) { continue }
+
+    _ = people.get_or_insert(author, message.author)
     for reaction in message.reactions {
-      for name in reaction.by { _ = people.get_or_insert(person(name), name) }
+      for name in reaction.by {
+        who = person(name)
+        if not bots.has(who) { _ = people.get_or_insert(who, name) }
+      }
     }
   }
 
@@ -43,26 +50,34 @@ fn is_check_mark(emoji: Str) -> Bool {
 
 pub data Clues {
   author: Person,
-  addressed: List<Person>,
-  reacted: List<Person>,
-  checked_by: List<Person>,  // those whose reaction is a check mark
+  is_bot: Bool = false,
+  addressed: List<Person> = [],
+  reacted: List<Person> = [],
+  checked_by: List<Person> = [],  // those whose reaction is a check mark
   subject: Subject,
   intent: Intent,
   reading: Reading? = none,  // the reviewer's, which is only added once the places are guessed
 }
 
-pub fn Clues.of(message: Message, people: Map<Person, Text>) -> Clues {
-  claim result.are_of(message)
+// A bot's message reveals nothing, and nor does a bot's reaction.
+pub fn Clues.of(message: Message, people: Map<Person, Text>, bots: Set<Person> = Set()) -> Clues {
+  claim result.are_of(message, bots)
+
+  author = person(message.author)
+  if bots.has(author) {
+    return Clues { author, is_bot: true, subject: Subject.empty(), intent: Intent {} }
+  }
 
   wording = Wording.of(message.text)
-  author = person(message.author)
   names = message.mentions.map(name => person(name))
     + wording.names.map(name => longest_known(name, people))
   Clues {
     author,
     addressed: Set.of(names.filter(name => name != author and people.has(name))).keys(),
-    reacted: message.reactions.flat_map(reaction => reaction.by.map(name => person(name))),
-    checked_by: who_checked(message),
+    reacted: message.reactions
+      .flat_map(reaction => reaction.by.map(name => person(name)))
+      .filter(who => not bots.has(who)),
+    checked_by: who_checked(message).filter(who => not bots.has(who)),
     subject: Subject.of(wording),
     intent: Intent.of(wording),
   }
@@ -94,10 +109,13 @@ fn who_checked(message: Message) -> List<Person> {
 // The claims about outcomes use this to speak of a comment's own text.
 pub fn intent_of(text: Str) -> Intent { Intent.of(Wording.of(text)) }
 
-pub spec fn Clues.are_of(self, message: Message) -> Bool {
+pub spec fn Clues.are_of(self, message: Message, bots: Set<Person>) -> Bool {
   @author == person(message.author)
-    and @intent == intent_of(message.text)
-    and every who: Person { @checked_by.has(who) == is_checked_by(message, who) }
+    and @is_bot == bots.has(@author)
+    and (@is_bot or @intent == intent_of(message.text))
+    and every who: Person {
+      @checked_by.has(who) == (is_checked_by(message, who) and not @is_bot and not bots.has(who))
+    }
 }
 
 pub spec fn is_checked_by(message: Message, who: Person) -> Bool {
@@ -106,15 +124,19 @@ pub spec fn is_checked_by(message: Message, who: Person) -> Bool {
   }
 }
 
-pub spec fn are_clues_of(clues: [Clues], messages: [Message]) -> Bool {
-  clues.size == messages.size and every at, message in messages { clues[at].are_of(message) }
+pub spec fn are_clues_of(clues: [Clues], messages: [Message], bots: Set<Person>) -> Bool {
+  clues.size == messages.size and every at, message in messages { clues[at].are_of(message, bots) }
 }
 
-pub fn find_clues(messages: [Message], people: Map<Person, Text>) -> List<Clues> {
-  claim are_clues_of(result, messages)
+pub fn find_clues(
+  messages: [Message],
+  people: Map<Person, Text>,
+  bots: Set<Person> = Set(),
+) -> List<Clues> {
+  claim are_clues_of(result, messages, bots)
 
   var clues = List<Clues>()
-  for message in messages { clues.push(Clues.of(message, people)) }
+  for message in messages { clues.push(Clues.of(message, people, bots)) }
 
   clues
 }
@@ -126,14 +148,15 @@ pub spec fn have_readings(clues: [Clues], messages: [Message], decisions: [Decis
 
 pub fn with_readings(
   take clues: List<Clues>,
-  messages: [Message],
+  channel: Channel,
   decisions: [Decision],
 ) -> List<Clues> {
-  proved require are_clues_of(clues, messages)
-  claim are_clues_of(result, messages), have_readings(result, messages, decisions)
+  proved require are_clues_of(clues, channel.messages, channel.bots)
+  claim are_clues_of(result, channel.messages, channel.bots)
+  claim have_readings(result, channel.messages, decisions)
 
   standing = standing_readings(decisions)
-  for at, message in messages {
+  for at, message in channel.messages {
     clues[at].reading = if standing.get(message.id) is some(last) {
       reading_in(last.action)
     } else {

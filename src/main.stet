@@ -16,12 +16,14 @@ data Options {
   out: cli.File?,          // write to this file, and not to standard output
   format: Format = :json,  // json is for a ticket system, and text is for people
   staff: List<Text>,       // a member of the help desk, repeated for each (default: guess them)
+  bots: List<Text>,        // a bot, repeated for each: its messages and reactions count for nothing
   decisions: cli.File?,    // carry out a reviewer's decisions, one on each line as JSON
 }
 
 Options is cli.Cli {
   file as "FILE",
   staff as "--staff NAME",
+  bots as "--bot NAME",
   out as "-o --out FILE",
   format as "--format",
   decisions as "--decisions FILE"
@@ -69,7 +71,7 @@ fn read_decisions(file: cli.File, out: Path?) -> List<Decision> {
   decisions
 }
 
-fn read_channel(take input: io.Reader) -> Channel {
+fn read_channel(take input: io.Reader, bots: [Text]) -> Channel {
   var messages = List<Message>(), line_number = 0
   input.each_line(line => {
     line_number += 1
@@ -81,7 +83,7 @@ fn read_channel(take input: io.Reader) -> Channel {
     }
   }
 
-  Channel(messages) catch DuplicateId { id } {
+  Channel(messages, bots) catch DuplicateId { id } {
     fail Failure.bad_input("two messages have the id {json.quote(id)}")
   }
 }
@@ -106,7 +108,7 @@ fn make_report(options: Options) -> Report {
   out = options.out?.path()
   input = open_input(options.file?.path(), out)
   decisions = if options.decisions is some(file) { read_decisions(file, out) } else { [] }
-  Report.of(read_channel(input), options.staff, decisions)
+  Report.of(read_channel(input, options.bots), options.staff, decisions)
 }
 
 fn run(options: Options) {

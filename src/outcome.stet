@@ -36,6 +36,8 @@ spec fn took_part(comments: [Clues], name: Person, staff: Set<Person>) -> Bool {
 }
 
 pub fn is_helpful(comment: Clues) -> Bool {
+  if comment.is_bot { return false }
+
   intent = comment.intent
   has_same_trouble = intent.is_me_too or (intent.recurs and not intent.is_question)
   intent.advises

@@ -122,11 +122,13 @@ pub fn Report.of(channel: Channel, staff_names: [Text] = [], decisions: [Decisio
     every name in result.staff { is_named_in(staff_names, person(name)) }
   }
 
-  // Nor is anyone's word ignored: whoever is named as staff, and wrote in the channel, is staff.
+  // Nor is anyone's word ignored: any person who's named as staff, and wrote, is staff.
   claim if succeeds {
     every message in channel.messages {
       author = person(message.author)
-      if is_named_in(staff_names, author) { is_named_in(result.staff, author) }
+      if is_named_in(staff_names, author) and not channel.bots.has(author) {
+        is_named_in(result.staff, author)
+      }
     }
   }
 
@@ -196,7 +198,7 @@ pub fn Report.of(channel: Channel, staff_names: [Text] = [], decisions: [Decisio
   layout = Layout.of(channel, assignment, decisions)
   proof changes_nothing_without_moves(layout, channel, assignment, decisions)
   layout.check_readings(channel, decisions)
-  clues = with_readings(guessed_clues, channel.messages, decisions)
+  clues = with_readings(guessed_clues, channel, decisions)
   piles = Piles.of(layout.places, layout.requests.size)
   (tickets, doubts) =
     make_tickets(channel.messages, clues, roster, decisions, layout, piles.tickets)
@@ -249,9 +251,9 @@ pub proof fn keeps_what_was_given(given: [Message], staff_names: [Text], decisio
 type Guesses { clues: List<Clues>, roster: Roster, assignment: Assignment }
 
 fn Guesses.of(channel: Channel, staff_names: [Text]) -> Guesses {
-  names = find_people(channel.messages)
-  clues = find_clues(channel.messages, names)
-  roster = Roster(names, find_staff(staff_names, channel, clues))
+  names = find_people(channel.messages, channel.bots)
+  clues = find_clues(channel.messages, names, channel.bots)
+  roster = Roster(names, find_staff(staff_names, channel, clues), channel.bots)
   assignment = untangle(channel, clues, roster.staff)
   Guesses { clues, roster, assignment }
 }
@@ -265,7 +267,7 @@ fn make_tickets(
   layout: Layout,
   piles: [List<Size>],
 ) -> (List<Ticket>, List<Doubt>) {
-  proved require has_unique_ids(messages), are_clues_of(clues, messages)
+  proved require has_unique_ids(messages), are_clues_of(clues, messages, roster.bots)
   proved require have_readings(clues, messages, decisions)
   proved require layout.places.size == messages.size
   proved require every index, pile in piles { is_pile_of(pile, layout.places, index) }

@@ -12,7 +12,7 @@ pub fn message(id: Str, minute: Int, author: Str, text: Str, reply_to: Text? = n
 
 // Reads lines such as "b 5 raj >a +eyes:mei | try again". That's the id, the minute and the author,
 // and then the parent and the reactions, if there are any.
-pub fn chat(script: Str) -> Channel {
+pub fn chat(script: Str, bots: [Text] = []) -> Channel {
   messages = script.lines().map(line => {
     (head, some(text)) = line.cut_text(" | ") else panic("a line has a text")
     words = head.words().list()
@@ -29,7 +29,7 @@ pub fn chat(script: Str) -> Channel {
     parsed
   })
 
-  Channel(messages) catch _ { panic("the ids differ") }
+  Channel(messages, bots) catch _ { panic("the ids differ") }
 }
 
 // Reads decisions such as "b drop; c join a; d seen close_call", which count as lines 1 to 3.

@@ -43,7 +43,7 @@ pub fn make_ticket(
   roster: Roster,
   decisions: ProofOnly<[Decision]>,
 ) -> Judged {
-  proved require are_clues_of(clues, comments), has_unique_ids(comments)
+  proved require are_clues_of(clues, comments, roster.bots), has_unique_ids(comments)
   proved require have_readings(clues, comments, decisions)
   claim result.ticket.comments == comments and result.ticket.number == number
   claim if result.ticket.outcome is :solved {
@@ -107,20 +107,22 @@ pub fn make_ticket(
   prove ticket.is_request(request)
   prove every who: Person { ticket.is_helping(who, staff) == parties.is_helping(who) }
   prove ticket.has_real_helper(staff)
-  prove ticket.is_told_by(clues, parties, staff)
-  proof finds_same_silence(ticket, staff, clues, parties)
+  prove ticket.is_told_by(clues, parties, staff, roster.bots)
+  proof finds_same_silence(ticket, staff, roster.bots, clues, parties)
   prove every at in 0..comments.size { silence[at] == ticket.is_silent_at(at, staff) }
   prove every at in request..comments.size {
     if ticket.has_evidence(at, request, staff, decisions) {
       parties.evidence_at(clues[request..], silence[request..], at - request) is not none
     }
   } by {
-    finds_same_evidence(ticket, staff, decisions, clues, silence, parties, request, at)
+    finds_same_evidence(ticket, staff, roster.bots, decisions, clues, silence, parties, request, at)
   }
 
   if verdict is :solved(found) | :reopened(found, _) {
     spec at = request + found.at
-    proof finds_same_evidence(ticket, staff, decisions, clues, silence, parties, request, at)
+    proof finds_same_evidence(
+      ticket, staff, roster.bots, decisions, clues, silence, parties, request, at,
+    )
     prove ticket.shows(found.evidence, at, request, staff, decisions)
     prove if verdict is :solved(_) {
       every later in at + 1..comments.size {

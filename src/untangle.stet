@@ -12,14 +12,14 @@ pub data Assignment {
   // For each ticket, the position of the message that asked for help.
   requests: List<Size>,
   doubts: List<Doubt>,
-  // For each message, what was weighed, or none if it just followed its thread.
+  // For each message, what was weighed, or none if it just followed its thread, as a bot's does.
   weighings: ProofOnly<List<Weighing?>>,
 }
 
 // Whether it gives each thread one place, and each ticket a request.
 pub spec fn Assignment.fits(self, threads: [Size]) -> Bool {
   @places.size == threads.size
-    and (every at, thread in threads { thread <= at and @places[thread] == @places[at] })
+    and (every at, thread in threads { thread < threads.size and @places[thread] == @places[at] })
     and (every place in @places {
       if place is some(ticket) { ticket < @requests.size }
     })
@@ -39,13 +39,14 @@ pub spec fn is_other_place(other: Place, place: Size?, ticket_count: Int) -> Boo
 pub fn untangle(channel: Channel, clues: [Clues], staff: Set<Person>) -> Assignment {
   claim keeps_replies_together(channel.messages, result.places), result.fits(channel.threads)
 
-  // The weighings are real: each thread starts with one, and a ticket that one chose is kept.
+  // The weighings are real: each thread that a person wrote in starts with one, and a ticket that
+  // one chose is kept.
   claim result.weighings.size == channel.messages.size
   claim every at, weighing in result.weighings {
     if weighing is some(made) {
       if made.chosen.place is :ticket(ticket) { result.places[at] == ticket }
     } else {
-      channel.threads[at] != at
+      channel.threads[at] != at or channel.is_from_bot(at)
     }
   }
 
@@ -103,7 +104,11 @@ spec fn Untangler.has_placed(self, count: Int) -> Bool {
     and (every conversation in @conversations { conversation.request < count })
     and (every _, at in @last_unheard { at < count })
     and every at, weighing in @weighings {
-      if weighing is some(made) { @acted_on(made, at) } else { @channel.threads[at] != at }
+      if weighing is some(made) {
+        @acted_on(made, at)
+      } else {
+        @channel.threads[at] != at or @channel.is_from_bot(at)
+      }
     }
 }
 
@@ -131,6 +136,12 @@ fn Untangler.time_of(self, at: Size) -> Moment { @channel.messages[at].time.mome
 fn Untangler.place(edit self, at: Size) {
   proved require @has_placed(at), at < @channel.threads.size
   claim @has_placed(at + 1), identical(@channel, old @channel)
+
+  // A bot's message goes wherever its thread does, and has no say in that.
+  if @channel.is_from_bot(at) {
+    @weighings = proof_only(@weighings + [none])
+    return
+  }
 
   @note_context(at)
   thread = @channel.threads[at]
