@@ -83,6 +83,9 @@ pub fn Clues.of(message: Message, people: Map<Person, Text>, bots: Set<Person> =
   }
 }
 
+// Whether it bears on its ticket. A bot's comment only does if the reviewer says so.
+pub fn Clues.counts(self) -> Bool { not @is_bot or @reading is some(:solves | :reopens) }
+
 // Drops words from the end until it's someone's name, or only one is left.
 fn longest_known(words: Str, people: Map<Person, Text>) -> Person {
   if people.has(words) { return words }

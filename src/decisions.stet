@@ -20,13 +20,19 @@ data Fields is Json { message: Text, action: Flat<Action> }
 // A decision that can't be carried out.
 pub data Refusal { line: Int, problem: Problem }
 
-pub type Problem = malformed(Text) | unknown_id(Text) | joins_leftover(Text) | not_a_comment(Text)
+pub type Problem =
+  | malformed(Text)
+  | unknown_id(Text)
+  | joins_leftover(Text)
+  | opened_by_bot(Text)
+  | not_a_comment(Text)
 
 pub fn Refusal.explanation(self) -> Text {
   "line {@line}: " + match @problem {
     :malformed(why) => why
     :unknown_id(id) => "no message has the id {json.quote(id)}"
     :joins_leftover(id) => "{json.quote(id)} is left over, so it has no ticket to join"
+    :opened_by_bot(id) => "{json.quote(id)} is a bot's message, so it can't open a ticket"
     :not_a_comment(id) =>
       "{json.quote(id)} can't solve or reopen a ticket, since it doesn't end up after a request"
   }

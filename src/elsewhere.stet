@@ -52,7 +52,9 @@ pub fn find_complaints_elsewhere(
     if place is some(index) and is_solved_at(tickets[index], message) {
       requester = person(tickets[index].requester)
       if not staff.has(requester) {
-        start_watch(edit watches.get_or_insert(requester, []), index, tickets[index], layout)
+        last = piles[index].last_where(each => clues[each].counts()) else panic("a request counts")
+        until = messages[last].time.moment() + follow_up_limit
+        start_watch(edit watches.get_or_insert(requester, []), index, until, layout)
       }
     }
   }
@@ -66,10 +68,9 @@ fn is_solved_at(ticket: Ticket, comment: Message) -> Bool {
 
 // Keeps the requester's newest few. Those that the reviewer opened have high numbers however old
 // they are, so they're counted apart, and go by their requests.
-fn start_watch(edit watches: List<Watch>, index: Size, ticket: Ticket, layout: Layout) {
-  last = ticket.comments.last() else panic("a ticket has its request")
-  is_reviewers = ticket.number > layout.highest_guessed
-  watches.push(Watch { ticket: index, until: last.time.moment() + follow_up_limit, is_reviewers })
+fn start_watch(edit watches: List<Watch>, index: Size, until: Moment, layout: Layout) {
+  is_reviewers = layout.numbers[index] > layout.highest_guessed
+  watches.push(Watch { ticket: index, until, is_reviewers })
 
   alike = watches.filter(watch => watch.is_reviewers == is_reviewers).map(watch => watch.ticket)
   if alike.size > shortlist.length {

@@ -104,7 +104,7 @@ pub proof fn changes_nothing_without_moves(
   }
 }
 
-// Fails at the first decision that has an unknown id, or that joins a leftover.
+// Fails at the first decision that has an unknown id, joins a leftover or opens a bot's message.
 pub fn Layout.of(channel: Channel, guessed: Assignment, decisions: [Decision]) -> Layout {
   proved require guessed.fits(channel.threads)
   claim if decisions.is_empty() { succeeds }
@@ -166,6 +166,9 @@ fn make_moves(channel: Channel, guessed: Assignment, decisions: [Decision]) -> (
         mover.move(at, ticket)
       }
       :drop => mover.move(at, none)
+      :open if channel.is_from_bot(at) => {
+        fail Refusal { line: decision.line, problem: :opened_by_bot(decision.message) }
+      }
       :open => mover.open(at)
       :solves | :reopens | :neither | :seen(_) => continue
     }

@@ -304,19 +304,21 @@ fn make_tickets(
 
     invariant every ticket in tickets { ticket.overlooks_nothing(roster.staff_names, decisions) }
 
-    request = pile.find(layout.requests[index]) else panic("a request is in its own ticket")
-    comments = pick(messages, pile)
-    judged = make_ticket(
+    // The ticket is made without the comments that count for nothing, and then gets them back.
+    counted = pile.filter(at => clues[at].counts())
+    request = counted.find(layout.requests[index]) else panic("a request is in its own ticket")
+    var judged = make_ticket(
       layout.numbers[index],
-      comments,
-      pile.map(at => clues[at]),
+      pick(messages, counted),
+      counted.map(at => clues[at]),
       request,
       roster,
       proof_only(decisions),
     )
-    found = judged.doubts.map(((at, reason)) => Doubt { at: pile[at], reason })
+    found = judged.doubts.map(((at, reason)) => Doubt { at: counted[at], reason })
     prove doubts_buried_trouble(found, judged.ticket, messages, roster, decisions)
     doubts += found
+    if counted.size < pile.size { judged.ticket.comments = pick(messages, pile) }
     tickets.push(take judged.ticket)
   }
 
