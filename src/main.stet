@@ -4,7 +4,7 @@ import io
 import json
 import system
 import ./channel { Channel, DuplicateId, Message }
-import ./clues { person }
+import ./clues { find_people, person }
 import ./decisions { Decision, Refusal }
 import ./report { Report }
 import ./transcript { summary, transcript }
@@ -32,10 +32,11 @@ Options is cli.Cli {
 type Format = json | text
 
 // The ways that a run can fail. Each one holds the message for the user.
-type Failure = bad_input(Text) | unusable_file(Text) | write_failed(Text)
+type Failure = bad_input(Text) | bad_option(Text) | unusable_file(Text) | write_failed(Text)
 
 table exit_code(failure: Failure) -> u8 {
   :bad_input(_)     => 1
+  :bad_option(_)    => 2
   :unusable_file(_) => 2
   :write_failed(_)  => 3
 }
@@ -104,15 +105,33 @@ fn warn_of_unknown_staff(named: [Text], report: Report) {
   }
 }
 
-fn make_report(options: Options) -> Report {
+fn find_absent_bots(named: [Text], channel: Channel) -> List<Text> {
+  if named.is_empty() { return [] }
+
+  everyone = find_people(channel.messages)
+  named.filter(name => not everyone.has(person(name)))
+}
+
+fn refuse_bots_on_staff(options: Options) {
+  for bot in options.bots {
+    if options.staff.first_where(name => person(name) == person(bot)) is some(member) {
+      fail Failure.bad_option("--bot {bot} can't also be --staff {member}")
+    }
+  }
+}
+
+// Also returns the bots that never appear in the channel.
+fn make_report(options: Options) -> (Report, List<Text>) {
   out = options.out?.path()
   input = open_input(options.file?.path(), out)
   decisions = if options.decisions is some(file) { read_decisions(file, out) } else { [] }
-  Report.of(read_channel(input, options.bots), options.staff, decisions)
+  channel = read_channel(input, options.bots)
+  (Report.of(channel, options.staff, decisions), find_absent_bots(options.bots, channel))
 }
 
 fn run(options: Options) {
-  report = make_report(options) catch e {
+  refuse_bots_on_staff(options)
+  (report, absent_bots) = make_report(options) catch e {
     fail match e {
       Failure(failure) => failure
       io.Error(problem) => Failure.unusable_file("{problem}")
@@ -128,13 +147,18 @@ fn run(options: Options) {
   }
 
   warn_of_unknown_staff(options.staff, report)
+  for name in absent_bots {
+    Log.line("untangle: --bot {name} never appears in the channel")
+  }
+
   Log.line("{system.unquoted_line(summary(report))}")
 }
 
 fn main() -> u8 {
   options = cli.read<Options>("untangle") catch e { return cli.report(e) }
   run(options) catch failure {
-    :bad_input(reason) | :unusable_file(reason) | :write_failed(reason) = failure
+    :bad_input(reason) | :bad_option(reason) | :unusable_file(reason) | :write_failed(reason) =
+      failure
     return io.report(exit_code(failure), "untangle: {system.unquoted_line(reason)}")
   }
 

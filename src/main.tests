@@ -76,6 +76,46 @@ test "a member of staff who never appears gets a warning" with scenarios {
   })
 }
 
+test "so does a bot, unless it wrote or reacted" with scenarios {
+  input = hello.replace("}", `,"reactions":[{"emoji":"eyes","by":["Monitor"]}]}`)
+  with_tool(() => {
+    result = run_command("--bot @ZOË --bot pagerbot --bot monitor", input)
+    expect result.exit_code == 0
+    expect result.stderr.starts_with(
+      "untangle: --bot pagerbot never appears in the channel\n0 tickets"
+    )
+  })
+}
+
+test "a name that's given as a bot and as staff is refused, and nothing is written" with scenarios {
+  with_tool(() => {
+    expect run_command("in --staff raj --staff monitor --bot helpbot --bot @Monitor --out o")
+      == CommandResult {
+        exit_code: 2,
+        stderr: "untangle: --bot @Monitor can't also be --staff monitor\n",
+      }
+
+    expect read_file("o") is none
+  })
+}
+
+test "open on a bot's message is refused like any other bad decision" with scenarios {
+  with_tool(() => {
+    write_file("d", "{hello_seen}\n" + `{"message":"1","do":"open"}`)
+    expect run_command("in --bot zoë --decisions d") == CommandResult {
+      exit_code: 2,
+      stderr: `untangle: "d": line 2: "1" is a bot's message, so it can't open a ticket` + "\n",
+    }
+  })
+}
+
+test "--help explains --bot" with scenarios {
+  with_tool(() => {
+    help = run_command("--help").stdout
+    expect help.lines().any(line => line.contains("--bot NAME") and line.contains("a bot"))
+  })
+}
+
 const example: [u8] = embed "../examples/channel.jsonl"
 const example_decisions: [u8] = embed "../examples/decisions.jsonl"
 const readme: [u8] = embed "../README.md"
