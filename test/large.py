@@ -55,8 +55,10 @@ def save(name, objects):
     return name
 
 
-def run(messages, decisions=()):
+def run(messages, decisions=(), bots=()):
     args = [save("in.jsonl", messages), "--out", "out.json"]
+    for bot in bots:
+        args += ["--bot", bot]
     if decisions:
         args += ["--decisions", save("decisions.jsonl", decisions)]
     subprocess.run([os.environ["PROGRAM"], *args], check=True, timeout=300)
@@ -100,6 +102,21 @@ for before, each in zip(tickets[dropped:read], after[1:]):
     assert each["resolution"]["evidence"] == "reviewer_confirmed"
 assert after[1 + read - dropped : -part] == tickets[read:]
 assert [each["comments"][0]["id"] for each in after[-part:]] == requests[joined:dropped]
+
+# A bot acknowledges each request, every other one by a reply. It changes nothing else.
+asked = [messages[int(each)] for each in requests]
+acks = [
+    {**each, "id": str(len(messages) + n), "author": "helpbot", "text": f"@{each['author']} marking resolved"}
+    for n, each in enumerate(asked)
+]
+for ack, request in zip(acks[::2], requests[::2]):
+    ack["reply_to"] = request
+after = run(messages + acks, bots=["helpbot"])
+assert sum(each["author"] == "helpbot" for each in after["leftovers"]) == len(acks) // 2
+after["leftovers"] = [each for each in after["leftovers"] if each["author"] != "helpbot"]
+for ticket in after["tickets"]:
+    ticket["comments"] = [each for each in ticket["comments"] if each["author"] != "helpbot"]
+assert after == report
 
 size = COUNT // 4
 # Every request is open at once.
