@@ -1,7 +1,8 @@
 // Proves that outcome.stet, which reads clues, finds just what grounds.stet describes in a ticket.
 part of ticket
 
-// Whether the clues are those of the ticket's comments, and the parties are its people.
+// Whether the clues are those of the ticket's comments, which all count, and the parties are its
+// people.
 spec fn Ticket.is_told_by(
   self,
   clues: [Clues],
@@ -10,6 +11,9 @@ spec fn Ticket.is_told_by(
   bots: Set<Person>,
 ) -> Bool {
   are_clues_of(clues, @comments, bots)
+    and (every comment in clues { comment.counts() })
+    and not bots.has(parties.requester)
+    and (every who in bots { not parties.is_helping(who) })
     and parties.requester == person(@requester)
     and every who: Person { @is_helping(who, staff) == parties.is_helping(who) }
 }
@@ -63,4 +67,25 @@ proof fn finds_same_evidence(
   prove if applies and parties.is_helping(clues[at].author) and clues[at].intent.cites_silence {
     ticket.is_silent_at(at, staff)
   }
+}
+
+// `last` is the comment that the resolution names, or -1 if there's none.
+proof fn nothing_is_after(
+  ticket: Ticket,
+  staff: [Text],
+  decisions: [Decision],
+  request: Int,
+  last: Int,
+) {
+  spec comments = ticket.comments
+  spec applies = 0 <= request < comments.size
+    and last < comments.size
+    and ticket.is_request(request)
+    and (ticket.resolution is none) == (ticket.outcome is :answered | :unanswered)
+    and (last < 0 or (ticket.resolution is some(found) and found.message == comments[last].id))
+    and every at in request..comments.size {
+      if ticket.has_evidence(at, request, staff, decisions) { at <= last }
+    }
+
+  claim if applies { ticket.overlooks_nothing(staff, decisions) }
 }

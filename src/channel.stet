@@ -22,10 +22,6 @@ pub data Message {
 
 pub Message is Json
 
-pub fn Message.is_from(self, people: Set<Person>) -> Bool {
-  not people.is_empty() and people.has(person(@author))
-}
-
 pub data DuplicateId { id: Text }
 
 pub spec fn is_in_time_order(messages: [Message]) -> Bool {
@@ -58,6 +54,7 @@ pub spec fn is_reply_to(reply: Message, parent: Message) -> Bool { reply.reply_t
 pub type Channel {
   pub readonly messages: List<Message>,
   pub readonly bots: Set<Person>,
+  pub readonly is_from_bot: List<Bool>,  // for each message
   // A thread is a group of messages that reply links connect. For each message, this has the
   // position of its thread's start. That's the first message that isn't a bot's, if there is one.
   pub readonly threads: List<Size>,
@@ -67,13 +64,14 @@ pub type Channel {
   claim has_unique_ids(@messages)
   claim keeps_replies_together(@messages, @threads)
   claim every id, at in @positions { at < @messages.size and @messages[at].id == id }
-  claim are_starts(@threads, @messages, @bots)
+  claim @is_from_bot.size == @messages.size and are_starts(@threads, @is_from_bot)
+  claim every at, message in @messages { @is_from_bot[at] == @bots.has(person(message.author)) }
 
-spec fn are_starts(threads: [Size], messages: [Message], bots: Set<Person>) -> Bool {
-  threads.size == messages.size and every at, thread in threads {
+spec fn are_starts(threads: [Size], is_from_bot: [Bool]) -> Bool {
+  threads.size == is_from_bot.size and every at, thread in threads {
     thread < threads.size
       and threads[thread] == thread
-      and (messages[at].is_from(bots) or (thread <= at and not messages[thread].is_from(bots)))
+      and (is_from_bot[at] or (thread <= at and not is_from_bot[thread]))
   }
 }
 
@@ -97,11 +95,10 @@ pub fn Channel.new(take messages: List<Message>, bot_names: [Text] = []) -> Chan
   messages.sort_by(message => message.time)
   positions = positions_by_id(messages)
   bots = Set.of(bot_names.map(name => person(name)))
-  threads = start_at_people(find_threads(messages, positions, bots), messages, bots)
-  Channel { messages, bots, threads, positions }
+  is_from_bot = messages.map(message => not bots.is_empty() and bots.has(person(message.author)))
+  threads = start_at_people(find_threads(messages, positions, is_from_bot), is_from_bot)
+  Channel { messages, bots, is_from_bot, threads, positions }
 }
-
-pub fn Channel.is_from_bot(self, at: Size) -> Bool { @messages[at].is_from(@bots) }
 
 pub fn Channel.position_of(self, id: Str) -> Size? {
   claim if result is some(at) { at < @messages.size and @messages[at].id == id }
@@ -138,7 +135,11 @@ fn positions_by_id(messages: [Message]) -> Map<Text, Size> {
 
 // Returns the first message in each one's thread. Links may point forward or form a loop, since
 // clocks and exports aren't always right.
-fn find_threads(messages: [Message], positions: Map<Text, Size>, bots: Set<Person>) -> List<Size> {
+fn find_threads(
+  messages: [Message],
+  positions: Map<Text, Size>,
+  is_from_bot: [Bool],
+) -> List<Size> {
   proved require every at, message in messages { positions.get(message.id) == at }
   claim keeps_replies_together(messages, result)
   claim every at, thread in result { thread <= at and result[thread] == thread }
@@ -155,7 +156,7 @@ fn find_threads(messages: [Message], positions: Map<Text, Size>, bots: Set<Perso
     }
 
     parent_id = message.reply_to else continue
-    if message.is_from(bots) and not positions.has(parent_id) { continue }
+    if is_from_bot[at] and not positions.has(parent_id) { continue }
 
     parent = positions.get(parent_id) else stand_ins.get_or_insert(parent_id, at)
     _ = threads.union(at, parent)
@@ -165,14 +166,25 @@ fn find_threads(messages: [Message], positions: Map<Text, Size>, bots: Set<Perso
 }
 
 // Given the first message in each one's thread, returns the thread's start.
-fn start_at_people(firsts: [Size], messages: [Message], bots: Set<Person>) -> List<Size> {
-  proved require keeps_replies_together(messages, firsts)
+fn start_at_people(firsts: [Size], is_from_bot: [Bool]) -> List<Size> {
+  proved require firsts.size == is_from_bot.size
   proved require every at, first in firsts { first <= at and firsts[first] == first }
-  claim keeps_replies_together(messages, result), are_starts(result, messages, bots)
+  claim are_starts(result, is_from_bot)
+  claim every at, first in firsts { result[at] == result[first] }
 
   var starts = List.filled_by(firsts.size, at => at)
-  for at, message in reverse messages {
-    if not message.is_from(bots) { starts[firsts[at]] = at }
+  for at, is_bots in reverse is_from_bot {
+    invariant starts.size == firsts.size
+    invariant every first, start in starts {
+      start < firsts.size and firsts[start] == firsts[first]
+    }
+
+    invariant every done in at..firsts.size {
+      start = starts[firsts[done]]
+      is_from_bot[done] or (start <= done and not is_from_bot[start])
+    }
+
+    if not is_bots { starts[firsts[at]] = at }
   }
 
   firsts.map(first => starts[first])

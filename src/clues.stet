@@ -20,7 +20,9 @@ pub spec fn is_named_in(names: [Text], who: Person) -> Bool {
 // the bots had done neither.
 pub fn find_people(messages: [Message], bots: Set<Person> = Set()) -> Map<Person, Text> {
   claim every who, name in result { person(name) == who and not bots.has(who) }
-  claim every message in messages { message.is_from(bots) or result.has(person(message.author)) }
+  claim every message in messages {
+    bots.has(person(message.author)) or result.has(person(message.author))
+  }
 
   var people = Map<Person, Text>()
   for message in messages {

@@ -2,6 +2,21 @@
 // but never outcome.stet's rules, so that a slip there can't change them too.
 part of ticket
 
+// The ticket without its bots' comments, but for those that the reviewer says solve or reopen it.
+pub spec fn Ticket.as_counted(self, bots: Set<Person>, decisions: [Decision]) -> Ticket {
+  opaque
+  Ticket { ..self, comments: @comments.filter(comment => has_say(comment, bots, decisions)) }
+}
+
+pub spec fn has_say(comment: Message, bots: Set<Person>, decisions: [Decision]) -> Bool {
+  not bots.has(person(comment.author))
+    or reading_of(comment.id, decisions) is some(:solves | :reopens)
+}
+
+pub spec fn Ticket.has_bot_as_party(self, bots: Set<Person>) -> Bool {
+  bots.has(person(@requester)) or (@helper is some(helper) and bots.has(person(helper)))
+}
+
 // It names a comment that shows it's solved, and no later one cancels that.
 pub spec fn Ticket.has_grounds(self, staff: [Text], decisions: [Decision]) -> Bool {
   @resolution is some(resolution)
@@ -34,6 +49,7 @@ pub spec fn Ticket.has_grounds_to_reopen(self, staff: [Text], decisions: [Decisi
 // If a comment has evidence, then the ticket is solved or reopened, and its resolution names that
 // comment or a later one.
 pub spec fn Ticket.overlooks_nothing(self, staff: [Text], decisions: [Decision]) -> Bool {
+  opaque
   (@resolution is none) == (@outcome is :answered | :unanswered)
     and any request in 0..@comments.size {
       @is_request(request) and every at in request..@comments.size {
@@ -214,6 +230,39 @@ pub proof fn reviewer_hides_nothing(ticket: Ticket, staff: [Text], decisions: [D
             reading_of(comments[later].id, decisions) is some(:solves | :neither)
           }
         }
+    }
+  }
+}
+
+// The harm that a bot could do. In a ticket that's `as_counted`, a resolution rests on a person's
+// comment and a person's check mark, and only a person cancels it, unless the reviewer says so.
+pub proof fn bots_decide_nothing(
+  ticket: Ticket,
+  staff: [Text],
+  bots: Set<Person>,
+  decisions: [Decision],
+) {
+  spec comments = ticket.comments
+  spec applies = not ticket.has_bot_as_party(bots)
+    and (every name in staff { not bots.has(person(name)) })
+    and every comment in comments { has_say(comment, bots, decisions) }
+  claim if applies
+      and (ticket.has_grounds(staff, decisions) or ticket.has_grounds_to_reopen(staff, decisions)) {
+    ticket.resolution is some(resolution) and any at in 0..comments.size {
+      comments[at].id == resolution.message
+        and (not bots.has(person(comments[at].author))
+          or reading_of(comments[at].id, decisions) == :solves)
+        and if resolution.evidence is :check_mark {
+          any who: Person { is_checked_by(comments[at], who) and not bots.has(who) }
+        }
+    }
+  }
+
+  claim if applies and ticket.has_grounds_to_reopen(staff, decisions) {
+    ticket.resolution is some(resolution) and any at in 0..comments.size {
+      resolution.canceled_by == comments[at].id
+        and (not bots.has(person(comments[at].author))
+          or reading_of(comments[at].id, decisions) == :reopens)
     }
   }
 }

@@ -148,6 +148,8 @@ fn Mover.open(edit self, at: Size) {
     @place(at) == ticket or @requests[ticket] == request
   }
 
+  claim every request in @requests { request == at or (old @requests).has(request) }
+
   if @ticket_asked_in(at) is some(ticket) {
     @requests[ticket] = at
   } else {

@@ -104,10 +104,15 @@ pub proof fn changes_nothing_without_moves(
   }
 }
 
+spec fn are_peoples(requests: [Size], channel: Channel) -> Bool {
+  every at in requests { at < channel.messages.size and not channel.is_from_bot[at] }
+}
+
 // Fails at the first decision that has an unknown id, joins a leftover or opens a bot's message.
 pub fn Layout.of(channel: Channel, guessed: Assignment, decisions: [Decision]) -> Layout {
-  proved require guessed.fits(channel.threads)
+  proved require guessed.fits(channel.threads), are_peoples(guessed.requests, channel)
   claim if decisions.is_empty() { succeeds }
+  claim if succeeds { are_peoples(result.requests, channel) }
   claim if succeeds { keeps_replies_together(channel.messages, result.places) }
   claim if succeeds {
     result.numbers.size == result.requests.size and is_rising(result.numbers)
@@ -143,8 +148,9 @@ pub fn Layout.of(channel: Channel, guessed: Assignment, decisions: [Decision]) -
 
 // Also returns the threads that the moves name.
 fn make_moves(channel: Channel, guessed: Assignment, decisions: [Decision]) -> (Mover, Set<Size>) {
-  proved require guessed.fits(channel.threads)
+  proved require guessed.fits(channel.threads), are_peoples(guessed.requests, channel)
   claim if decisions.is_empty() { succeeds }
+  claim if succeeds { result.0.has_only_peoples_requests(channel) }
   claim if succeeds {
     result.0.threads == channel.threads and result.0.keeps(guessed, result.1)
   }
@@ -156,6 +162,7 @@ fn make_moves(channel: Channel, guessed: Assignment, decisions: [Decision]) -> (
   var mover = Mover(channel.threads, guessed), settled = Set<Size>()
   for decision in decisions {
     invariant mover.threads == channel.threads and mover.keeps(guessed, settled)
+    invariant mover.has_only_peoples_requests(channel)
     invariant every thread in settled { is_moved(thread, channel, decisions) }
 
     at = decision.find(decision.message, channel)
@@ -166,7 +173,7 @@ fn make_moves(channel: Channel, guessed: Assignment, decisions: [Decision]) -> (
         mover.move(at, ticket)
       }
       :drop => mover.move(at, none)
-      :open if channel.is_from_bot(at) => {
+      :open if channel.is_from_bot[at] => {
         fail Refusal { line: decision.line, problem: :opened_by_bot(decision.message) }
       }
       :open => mover.open(at)
@@ -177,6 +184,12 @@ fn make_moves(channel: Channel, guessed: Assignment, decisions: [Decision]) -> (
   }
 
   (mover, settled)
+}
+
+spec fn Mover.has_only_peoples_requests(self, channel: Channel) -> Bool {
+  every request in @requests {
+    if request is some(at) { at < channel.messages.size and not channel.is_from_bot[at] }
+  }
 }
 
 // Whether all is as it was guessed, but for these threads and the tickets whose requests they hold.
@@ -213,6 +226,7 @@ spec fn Remaining.is_of(self, all: [Size?]) -> Bool {
 
 fn Remaining.of(requests: [Size?]) -> Remaining {
   claim result.is_of(requests)
+  claim every at in result.requests { requests.has(at) }
 
   var remaining = Remaining {}
   for ticket, request in requests {

@@ -9,10 +9,10 @@ import ./decisions { Decision, has_moves, has_seen, seen_items }
 import ./doubt { Doubt, Place, Reason, offers }
 import ./elsewhere { find_complaints_elsewhere }
 import ./moves { Layout, changes_nothing_without_moves, is_left_alone, is_moved }
-import ./piles { Piles, is_excerpt, is_excerpt_for, is_pile_of, pick }
+import ./piles { Piles, is_excerpt, is_excerpt_for, is_pile_of, is_rising, pick }
 import ./roster { Roster }
 import ./staff { infer_staff }
-import ./ticket { Ticket, make_ticket }
+import ./ticket { Ticket, has_say, make_ticket }
 import ./untangle { Assignment, untangle }
 
 pub data ReviewItem {
@@ -96,26 +96,34 @@ pub fn Report.of(channel: Channel, staff_names: [Text] = [], decisions: [Decisio
   // taken back by the helper whose word it is, or the reviewer's `reopens`.
   claim if succeeds {
     every ticket in result.tickets {
-      if ticket.outcome is :solved { ticket.has_grounds(result.staff, decisions) }
+      if ticket.outcome is :solved {
+        ticket.as_counted(channel.bots, decisions).has_grounds(result.staff, decisions)
+      }
     }
   }
 
   // Only one of those three reopens a ticket.
   claim if succeeds {
     every ticket in result.tickets {
-      if ticket.outcome is :reopened { ticket.has_grounds_to_reopen(result.staff, decisions) }
+      if ticket.outcome is :reopened {
+        ticket.as_counted(channel.bots, decisions).has_grounds_to_reopen(result.staff, decisions)
+      }
     }
   }
 
   // Those two would hold if nothing were ever solved, so no evidence may be passed over either.
   claim if succeeds {
-    every ticket in result.tickets { ticket.overlooks_nothing(result.staff, decisions) }
+    every ticket in result.tickets {
+      ticket.as_counted(channel.bots, decisions).overlooks_nothing(result.staff, decisions)
+    }
   }
 
   // Nobody's word counts by mistake: the helper took part, and any staff that are named are the
   // only staff.
   claim if succeeds {
-    every ticket in result.tickets { ticket.has_real_helper(result.staff) }
+    every ticket in result.tickets {
+      ticket.as_counted(channel.bots, decisions).has_real_helper(result.staff)
+    }
   }
 
   claim if succeeds and not staff_names.is_empty() {
@@ -132,11 +140,18 @@ pub fn Report.of(channel: Channel, staff_names: [Text] = [], decisions: [Decisio
     }
   }
 
+  // A bot is never a requester, a helper or one of the staff.
+  claim if succeeds {
+    (every ticket in result.tickets { not ticket.has_bot_as_party(channel.bots) })
+      and every name in result.staff { not channel.bots.has(person(name)) }
+  }
+
   // Nobody else's trouble lies unnoticed in a solved ticket.
   claim if succeeds {
     every ticket in result.tickets {
-      every at, comment in ticket.comments {
-        if ticket.buries_trouble(at, result.staff, decisions) {
+      counted = ticket.as_counted(channel.bots, decisions)
+      every at, comment in counted.comments {
+        if counted.buries_trouble(at, result.staff, decisions) {
           is_noticed(comment, :trouble_after_fix, result.review, decisions)
         }
       }
@@ -270,6 +285,10 @@ fn make_tickets(
   proved require has_unique_ids(messages), are_clues_of(clues, messages, roster.bots)
   proved require have_readings(clues, messages, decisions)
   proved require layout.places.size == messages.size
+  proved require every at in layout.requests {
+    at < messages.size and not roster.bots.has(person(messages[at].author))
+  }
+
   proved require every index, pile in piles { is_pile_of(pile, layout.places, index) }
   claim result.0.size == piles.size
   claim every index, ticket in result.0 { ticket.number == layout.numbers[index] }
@@ -278,51 +297,170 @@ fn make_tickets(
   }
 
   claim every ticket in result.0 {
-    if ticket.outcome is :solved { ticket.has_grounds(roster.staff_names, decisions) }
+    if ticket.outcome is :solved {
+      ticket.as_counted(roster.bots, decisions).has_grounds(roster.staff_names, decisions)
+    }
   }
 
   claim every ticket in result.0 {
-    if ticket.outcome is :reopened { ticket.has_grounds_to_reopen(roster.staff_names, decisions) }
+    if ticket.outcome is :reopened {
+      ticket.as_counted(roster.bots, decisions).has_grounds_to_reopen(roster.staff_names, decisions)
+    }
   }
 
-  claim every ticket in result.0 { ticket.overlooks_nothing(roster.staff_names, decisions) }
-
-  claim every ticket in result.0 { ticket.has_real_helper(roster.staff_names) }
   claim every ticket in result.0 {
-    doubts_buried_trouble(result.1, ticket, messages, roster, decisions)
+    ticket.as_counted(roster.bots, decisions).overlooks_nothing(roster.staff_names, decisions)
+  }
+
+  claim every ticket in result.0 {
+    ticket.as_counted(roster.bots, decisions).has_real_helper(roster.staff_names)
+  }
+
+  claim every ticket in result.0 { not ticket.has_bot_as_party(roster.bots) }
+
+  claim every ticket in result.0 {
+    doubts_buried_trouble(
+      result.1,
+      ticket.as_counted(roster.bots, decisions),
+      messages,
+      roster,
+      decisions,
+    )
   }
 
   var tickets = List<Ticket>(), doubts = List<Doubt>()
   for index, pile in piles {
     invariant every ticket in tickets {
-      if ticket.outcome is :solved { ticket.has_grounds(roster.staff_names, decisions) }
+      if ticket.outcome is :solved {
+        ticket.as_counted(roster.bots, decisions).has_grounds(roster.staff_names, decisions)
+      }
     }
 
     invariant every ticket in tickets {
-      if ticket.outcome is :reopened { ticket.has_grounds_to_reopen(roster.staff_names, decisions) }
+      if ticket.outcome is :reopened {
+        ticket.as_counted(roster.bots, decisions)
+          .has_grounds_to_reopen(roster.staff_names, decisions)
+      }
     }
 
-    invariant every ticket in tickets { ticket.overlooks_nothing(roster.staff_names, decisions) }
+    invariant every ticket in tickets {
+      ticket.as_counted(roster.bots, decisions).overlooks_nothing(roster.staff_names, decisions)
+    }
 
-    // The ticket is made without the comments that count for nothing, and then gets them back.
-    counted = pile.filter(at => clues[at].counts())
-    request = counted.find(layout.requests[index]) else panic("a request is in its own ticket")
-    var judged = make_ticket(
+    (ticket, found) = judge_pile(
       layout.numbers[index],
-      pick(messages, counted),
-      counted.map(at => clues[at]),
-      request,
+      pile,
+      layout.requests[index],
+      messages,
+      clues,
       roster,
       proof_only(decisions),
     )
-    found = judged.doubts.map(((at, reason)) => Doubt { at: counted[at], reason })
-    prove doubts_buried_trouble(found, judged.ticket, messages, roster, decisions)
     doubts += found
-    if counted.size < pile.size { judged.ticket.comments = pick(messages, pile) }
-    tickets.push(take judged.ticket)
+    tickets.push(ticket)
   }
 
   (tickets, doubts)
+}
+
+// The ticket is made without the comments that count for nothing, and then gets them back.
+fn judge_pile(
+  number: Int,
+  pile: [Size],
+  asked_at: Size,
+  messages: [Message],
+  clues: [Clues],
+  roster: Roster,
+  decisions: ProofOnly<[Decision]>,
+) -> (Ticket, List<Doubt>) {
+  proved require has_unique_ids(messages), are_clues_of(clues, messages, roster.bots)
+  proved require have_readings(clues, messages, decisions)
+  proved require is_rising(pile), every at in pile { at < messages.size }
+  proved require asked_at < messages.size, not roster.bots.has(person(messages[asked_at].author))
+  claim result.0.number == number and is_excerpt(result.0.comments, messages)
+  claim every at, message in messages { result.0.comments.has(message) == pile.has(at) }
+  claim if result.0.outcome is :solved {
+    result.0.as_counted(roster.bots, decisions).has_grounds(roster.staff_names, decisions)
+  }
+
+  claim if result.0.outcome is :reopened {
+    result.0.as_counted(roster.bots, decisions).has_grounds_to_reopen(roster.staff_names, decisions)
+  }
+
+  claim result.0.as_counted(roster.bots, decisions).overlooks_nothing(roster.staff_names, decisions)
+  claim result.0.as_counted(roster.bots, decisions).has_real_helper(roster.staff_names)
+  claim not result.0.has_bot_as_party(roster.bots)
+  claim doubts_buried_trouble(
+    result.1,
+    result.0.as_counted(roster.bots, decisions),
+    messages,
+    roster,
+    decisions,
+  )
+
+  counted = pile.filter(at => clues[at].counts())
+  request = counted.find(asked_at) else panic("a request is in its own ticket")
+  comments = pick(messages, counted)
+  own_clues = counted.map(at => clues[at])
+  prove every each, at in counted {
+    identical(comments[each], messages[at]) and identical(own_clues[each], clues[at])
+  }
+
+  prove are_clues_of(own_clues, comments, roster.bots)
+  var judged = make_ticket(number, comments, own_clues, request, roster, decisions)
+  doubts = judged.doubts.map(((at, reason)) => Doubt { at: counted[at], reason })
+  spec made = judged.ticket
+  prove every at, comment in made.comments { comment.id == messages[counted[at]].id }
+  prove every (at, reason) in judged.doubts {
+    any doubt in doubts { doubt.at == counted[at] and doubt.reason == reason }
+  }
+
+  prove doubts_buried_trouble(doubts, made, messages, roster, decisions)
+
+  if counted.size < pile.size { judged.ticket.comments = pick(messages, pile) }
+  prove counted.size < pile.size or counted == pile
+  prove judged.ticket.comments == pile.map(at => messages[at])
+  proof picks_those_with_say(pile, messages, clues, roster.bots, decisions)
+  prove made.comments == counted.map(at => messages[at])
+  prove made.comments
+    == judged.ticket.comments.filter(comment => has_say(comment, roster.bots, decisions))
+  prove identical(judged.ticket.as_counted(roster.bots, decisions), made)
+  proof has_same_grounds(
+    made,
+    judged.ticket.as_counted(roster.bots, decisions),
+    roster.staff_names,
+    decisions,
+  )
+  (take judged.ticket, doubts)
+}
+
+proof fn has_same_grounds(a: Ticket, b: Ticket, staff: [Text], decisions: [Decision]) {
+  require identical(a, b)
+  claim if a.has_grounds(staff, decisions) { b.has_grounds(staff, decisions) }
+  claim if a.has_grounds_to_reopen(staff, decisions) { b.has_grounds_to_reopen(staff, decisions) }
+}
+
+proof fn picks_those_with_say(
+  pile: [Size],
+  messages: [Message],
+  clues: [Clues],
+  bots: Set<Person>,
+  decisions: [Decision],
+) {
+  require every at in pile {
+    at < messages.size
+      and at < clues.size
+      and clues[at].counts() == has_say(messages[at], bots, decisions)
+  }
+
+  claim identical(
+    pile.filter(at => clues[at].counts()).map(at => messages[at]),
+    pile.map(at => messages[at]).filter(comment => has_say(comment, bots, decisions)),
+  )
+
+  if not pile.is_empty() {
+    picks_those_with_say(pile[..pile.size - 1], messages, clues, bots, decisions)
+  }
 }
 
 spec fn doubts_buried_trouble(

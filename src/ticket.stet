@@ -45,6 +45,8 @@ pub fn make_ticket(
 ) -> Judged {
   proved require are_clues_of(clues, comments, roster.bots), has_unique_ids(comments)
   proved require have_readings(clues, comments, decisions)
+  proved require every comment in clues { comment.counts() }
+  proved require request < clues.size, not roster.bots.has(person(comments[request].author))
   claim result.ticket.comments == comments and result.ticket.number == number
   claim if result.ticket.outcome is :solved {
     result.ticket.has_grounds(roster.staff_names, decisions)
@@ -56,6 +58,7 @@ pub fn make_ticket(
 
   claim result.ticket.overlooks_nothing(roster.staff_names, decisions)
   claim result.ticket.has_real_helper(roster.staff_names)
+  claim not result.ticket.has_bot_as_party(roster.bots)
   claim every at in 0..comments.size {
     if result.ticket.buries_trouble(at, roster.staff_names, decisions) {
       result.doubts.has((at, :trouble_after_fix))
@@ -131,6 +134,7 @@ pub fn make_ticket(
     }
 
     prove if verdict is :solved(_) { ticket.has_grounds(staff, decisions) }
+
     prove if verdict is :reopened(_, complaint) {
       ticket.cancels(found.evidence, at, request + complaint, decisions)
     }
@@ -138,6 +142,12 @@ pub fn make_ticket(
     prove if verdict is :reopened(_, _) { ticket.has_grounds_to_reopen(staff, decisions) }
   }
 
+  spec last = if verdict is :solved(found) | :reopened(found, _) { request + found.at } else { -1 }
+  prove every at in request..comments.size {
+    if ticket.has_evidence(at, request, staff, decisions) { at <= last }
+  }
+
+  proof nothing_is_after(ticket, staff, decisions, request, last)
   prove ticket.overlooks_nothing(staff, decisions)
 
   doubts = find_doubts(clues, silence, request, parties, verdict)

@@ -38,6 +38,7 @@ pub spec fn is_other_place(other: Place, place: Size?, ticket_count: Int) -> Boo
 // It places whole threads, so no guess can part a reply from its parent.
 pub fn untangle(channel: Channel, clues: [Clues], staff: Set<Person>) -> Assignment {
   claim keeps_replies_together(channel.messages, result.places), result.fits(channel.threads)
+  claim every at in result.requests { not channel.is_from_bot[at] }
 
   // The weighings are real: each thread that a person wrote in starts with one, and a ticket that
   // one chose is kept.
@@ -46,7 +47,7 @@ pub fn untangle(channel: Channel, clues: [Clues], staff: Set<Person>) -> Assignm
     if weighing is some(made) {
       if made.chosen.place is :ticket(ticket) { result.places[at] == ticket }
     } else {
-      channel.threads[at] != at or channel.is_from_bot(at)
+      channel.threads[at] != at or channel.is_from_bot[at]
     }
   }
 
@@ -101,13 +102,15 @@ spec fn Untangler.has_placed(self, count: Int) -> Bool {
     and (every thread, ticket in @ticket_of_thread {
       thread < count and ticket < @conversations.size
     })
-    and (every conversation in @conversations { conversation.request < count })
-    and (every _, at in @last_unheard { at < count })
+    and (every conversation in @conversations {
+      conversation.request < count and not @channel.is_from_bot[conversation.request]
+    })
+    and (every _, at in @last_unheard { at < count and not @channel.is_from_bot[at] })
     and every at, weighing in @weighings {
       if weighing is some(made) {
         @acted_on(made, at)
       } else {
-        @channel.threads[at] != at or @channel.is_from_bot(at)
+        @channel.threads[at] != at or @channel.is_from_bot[at]
       }
     }
 }
@@ -138,7 +141,7 @@ fn Untangler.place(edit self, at: Size) {
   claim @has_placed(at + 1), identical(@channel, old @channel)
 
   // A bot's message goes wherever its thread does, and has no say in that.
-  if @channel.is_from_bot(at) {
+  if @channel.is_from_bot[at] {
     @weighings = proof_only(@weighings + [none])
     return
   }
@@ -160,7 +163,7 @@ fn Untangler.place(edit self, at: Size) {
 // Notes what a message shows about earlier ones: that its parent is missing, or that a leftover
 // was a request.
 fn Untangler.note_context(edit self, at: Size) {
-  proved require @has_placed(at), at < @channel.threads.size
+  proved require @has_placed(at), at < @channel.threads.size, not @channel.is_from_bot[at]
   claim @has_placed(at), identical(@channel, old @channel)
 
   if @channel.lacks_parent(@channel.messages[at]) {
@@ -174,7 +177,7 @@ fn Untangler.note_context(edit self, at: Size) {
 }
 
 fn Untangler.weigh(edit self, at: Size) {
-  proved require @has_placed(at), at < @channel.threads.size
+  proved require @has_placed(at), at < @channel.threads.size, not @channel.is_from_bot[at]
   proved require not @ticket_of_thread.has(@channel.threads[at])
   claim @has_placed(at + 1), identical(@channel, old @channel)
 
@@ -211,9 +214,15 @@ const answer_limit = 4h
 // No list of phrases knows every problem. But if the help desk answers a leftover, by a reply or by
 // naming its author, then it was a request after all.
 fn Untangler.overlooked_request(self, at: Size) -> Size? {
-  proved require every _, request in @last_unheard { request < at }
+  proved require at < @channel.threads.size, not @channel.is_from_bot[at]
+  proved require every _, request in @last_unheard {
+    request < at and not @channel.is_from_bot[request]
+  }
+
   claim if result is some(request) {
-    request < at and not @ticket_of_thread.has(@channel.threads[request])
+    request < at
+      and not @channel.is_from_bot[request]
+      and not @ticket_of_thread.has(@channel.threads[request])
   }
 
   answer = @clues[at]
