@@ -174,7 +174,6 @@ fn start_at_people(firsts: [Size], is_from_bot: [Bool]) -> List<Size> {
 
   var starts = List.filled_by(firsts.size, at => at)
   for at, is_bots in reverse is_from_bot {
-    invariant starts.size == firsts.size
     invariant every first, start in starts {
       start < firsts.size and firsts[start] == firsts[first]
     }
