@@ -1,4 +1,5 @@
 // A mention counts the same, whatever the person is called.
+import unicode
 import ./channel { Channel, Message }
 import ./report { Report }
 import ./samples { message }
@@ -40,4 +41,101 @@ test "the longest name wins, in any case, and none of it is read as a word" {
     message("4", 25, "raj", "@Ann try a restart"),
   ]
   expect outline(messages, ["raj"]) == ["1 3: solved", "2 4: answered"]
+}
+
+// A name is made of these. Many are words that would mean something if they were read.
+table Piece | text: Str {
+  word      | "Lee"
+  space     | " "
+  wide      | " \u{a0}"
+  initial   | " J. "
+  comma     | ", "
+  brackets  | " (Sales)"
+  mark      | "?"
+  line      | "_"
+  address   | "@corp.example"
+  tag       | " @home"
+  owner     | "'s"
+  hindi     | "राजू"
+  chinese   | "田中"
+  folded    | "Weiß"
+  emoji     | " 🌴"
+  hedge     | " May"
+  news      | " Fixed"
+  trouble   | " Slow"
+  chatter   | " Holiday"
+  greeting  | " Ty"
+  device    | " PRN-12"
+}
+
+// What comes before and after the part that tells one name from the others.
+type Name { before: List<Piece>, after: List<Piece> }
+
+fn Name.around(self, middle: Str) -> Text {
+  whole =
+    @before.map(piece => piece.text).join("") + middle + @after.map(piece => piece.text).join("")
+  unicode.trim(whole).trim_prefix("@")
+}
+
+// Each % stands for a mention.
+table Line  | text: Str {
+  vpn       | "VPN won't connect"
+  printer   | "% PRN-12 is jammed"
+  bare      | "%"
+  fixed     | "% fixed"
+  done      | "done (%)"
+  condition | "% if that works, you're all set"
+  question  | "% is this resolved yet"
+  next_step | "%: ok now restart"
+  glued     | "%,not fixed"
+  owned     | "%'s laptop is fixed"
+  last      | "works now, cc:%"
+  asked     | "it's fixed %?"
+  both      | "*%*/% try a restart"
+  thanks    | "thanks %!\nis it on?"
+  relapse   | "heads up %, spoke too soon"
+  unknown   | "% that didn't last"
+}
+
+type Member = Int where 0 <= it <= 2
+type Post { line: Line, author: Member, mentioned: Member, shouts: Bool, is_next_day: Bool }
+
+// The first two have a request, and the third is the staff. Returns all that the report says but
+// for the texts, with each person as their number.
+fn findings(names: [Text; 3], posts: [Post]) -> List<Text> {
+  var messages: List<Message> = [
+    message("a", 0, names[0], Line.vpn.text),
+    message("b", 0, names[1], "Excel keeps crashing"),
+    message("c", 0, names[2], "morning all"),
+  ]
+  for at, post in posts {
+    name = names[post.mentioned]
+    text = post.line.text.replace("%", "@" + if post.shouts { unicode.upper(name) } else { name })
+    messages.push(
+      message("{at}", if post.is_next_day { 1440 } else { 5 }, names[post.author], text)
+    )
+  }
+
+  report = Report.of(Channel(messages), [names[2]])
+  var lines = report.review.map(item => "{item.message}: {item.reason} {item.alternatives}")
+  for ticket in report.tickets {
+    expect ticket.comments.all(comment => messages.has(comment))
+    helper = names.find_where(name => ticket.helper == name) else -1
+    lines.push("{ticket.comments.map(comment => comment.id)}: {ticket.outcome}, helper {helper}")
+    lines.push("{ticket.devices} {ticket.topics}")
+    if ticket.resolution is some(found) { lines.push("{found.evidence} at {found.message}") }
+  }
+
+  lines
+}
+
+test "a channel comes out the same, whatever its people are called" (
+  names: [Name; 3],
+  is_nested: Bool,
+  posts: List<Post>,
+) {
+  first = names[0].around("Ann")
+  second = if is_nested { "{first} {names[1].around("Zoë")}" } else { names[1].around("Zoë") }
+  expect findings([first, second, names[2].around("Raj")], posts)
+    == findings(["ann", "zoe", "raj"], posts)
 }
