@@ -25,6 +25,7 @@
 14. A bot is never a requester, a helper or one of the staff.
 15. Nothing that a bot writes or marks solves or reopens a ticket, unless the reviewer says that it does.
 16. Without `--bot`, nobody is taken for a bot, so the option changes no answer unless it's given.
+17. A mention counts the same, whatever the person is called.
 
 ## Other rules that a user would notice
 - The input is JSON Lines and the output is JSON or text, as README.md describes. They're no product's own formats, so each end needs a small converter.
@@ -33,6 +34,7 @@
 - Messages are ordered by time, and those with the same time by their order in the input.
 - One bad line, or an id that's used twice, stops the run before anything is written. `--out` is replaced whole or not at all, and is refused if it's the input, whether that's named or given as `< file`. A pipe doesn't show which file it comes from.
 - Names are compared without regard to case or a leading @.
+- In a mention, any run of spaces matches any other. Only someone who wrote or reacted is in the channel. After an @ and anyone else's name, a bot's included, just the first word is left unread.
 - A thread is placed as a whole. So a request that replies to chatter takes that chatter into its ticket, and a new request inside a ticket's thread stays in that ticket.
 - Reply links may point forward or form a loop. People's replies to the same missing parent stay together, and are listed for review. A bot's link to a missing parent ties it to nothing.
 - Someone else's trouble joins an open ticket if they say "same here" or name the same device. Their complaint never cancels the requester's resolution.

@@ -8,9 +8,10 @@ spec fn Ticket.is_told_by(
   clues: [Clues],
   parties: Parties,
   staff: [Text],
+  people: People,
   bots: Set<Person>,
 ) -> Bool {
-  are_clues_of(clues, @comments, bots)
+  are_clues_of(clues, @comments, people, bots)
     and (every comment in clues { comment.counts() })
     and not bots.has(parties.requester)
     and (every who in bots { not parties.is_helping(who) })
@@ -21,13 +22,14 @@ spec fn Ticket.is_told_by(
 proof fn finds_same_silence(
   ticket: Ticket,
   staff: [Text],
+  people: People,
   bots: Set<Person>,
   clues: [Clues],
   parties: Parties,
 ) {
-  claim if ticket.is_told_by(clues, parties, staff, bots) {
+  claim if ticket.is_told_by(clues, parties, staff, people, bots) {
     every at in 0..clues.size {
-      parties.is_silent_at(clues, at) == ticket.is_silent_at(at, staff)
+      parties.is_silent_at(clues, at) == ticket.is_silent_at(at, staff, people)
     }
   }
 }
@@ -35,6 +37,7 @@ proof fn finds_same_silence(
 proof fn finds_same_evidence(
   ticket: Ticket,
   staff: [Text],
+  people: People,
   bots: Set<Person>,
   decisions: [Decision],
   clues: [Clues],
@@ -46,13 +49,13 @@ proof fn finds_same_evidence(
   spec applies = 0 <= request <= at < clues.size
     and silence.size == clues.size
     and (every who in clues[at].checked_by { who.size <= Size.max_items() })
-    and ticket.is_told_by(clues, parties, staff, bots)
+    and ticket.is_told_by(clues, parties, staff, people, bots)
     and have_readings(clues, ticket.comments, decisions)
-    and every each in 0..clues.size { silence[each] == ticket.is_silent_at(each, staff) }
+    and every each in 0..clues.size { silence[each] == ticket.is_silent_at(each, staff, people) }
   claim if applies {
     match parties.evidence_at(clues[request..], silence[request..], at - request) {
-      some(evidence) => ticket.shows(evidence, at, request, staff, decisions)
-      none => not ticket.has_evidence(at, request, staff, decisions)
+      some(evidence) => ticket.shows(evidence, at, request, staff, people, decisions)
+      none => not ticket.has_evidence(at, request, staff, people, decisions)
     }
   }
 
@@ -65,7 +68,7 @@ proof fn finds_same_evidence(
 
   // Good news that cites silence is already within it.
   prove if applies and parties.is_helping(clues[at].author) and clues[at].intent.cites_silence {
-    ticket.is_silent_at(at, staff)
+    ticket.is_silent_at(at, staff, people)
   }
 }
 
@@ -73,6 +76,7 @@ proof fn finds_same_evidence(
 proof fn nothing_is_after(
   ticket: Ticket,
   staff: [Text],
+  people: People,
   decisions: [Decision],
   request: Int,
   last: Int,
@@ -84,8 +88,8 @@ proof fn nothing_is_after(
     and (ticket.resolution is none) == (ticket.outcome is :answered | :unanswered)
     and (last < 0 or (ticket.resolution is some(found) and found.message == comments[last].id))
     and every at in request..comments.size {
-      if ticket.has_evidence(at, request, staff, decisions) { at <= last }
+      if ticket.has_evidence(at, request, staff, people, decisions) { at <= last }
     }
 
-  claim if applies { ticket.overlooks_nothing(staff, decisions) }
+  claim if applies { ticket.overlooks_nothing(staff, people, decisions) }
 }

@@ -3,7 +3,8 @@ import graph
 import json { Json }
 import time
 import unicode
-import ./clues { Person, is_named_in, person }
+import ./clues { Person, find_people, is_named_in, person }
+import ./people { People }
 
 pub type Name = Text where not unicode.trim(it).is_empty(), "can't be blank"
 
@@ -53,6 +54,7 @@ pub spec fn is_reply_to(reply: Message, parent: Message) -> Bool { reply.reply_t
 // The rest of the program refers to a message by its position in `messages`.
 pub type Channel {
   pub readonly messages: List<Message>,
+  pub readonly people: People,
   pub readonly bots: Set<Person>,
   pub readonly is_from_bot: List<Bool>,  // for each message
   // A thread is a group of messages that reply links connect. For each message, this has the
@@ -66,6 +68,10 @@ pub type Channel {
   claim every id, at in @positions { at < @messages.size and @messages[at].id == id }
   claim @is_from_bot.size == @messages.size and are_starts(@threads, @is_from_bot)
   claim every at, message in @messages { @is_from_bot[at] == @bots.has(person(message.author)) }
+  claim every who, name in @people.names { person(name) == who and not @bots.has(who) }
+  claim every at, message in @messages {
+    @is_from_bot[at] or @people.names.has(person(message.author))
+  }
 
 spec fn are_starts(threads: [Size], is_from_bot: [Bool]) -> Bool {
   threads.size == is_from_bot.size and every at, thread in threads {
@@ -97,7 +103,8 @@ pub fn Channel.new(take messages: List<Message>, bot_names: [Text] = []) -> Chan
   bots = Set.of(bot_names.map(name => person(name)))
   is_from_bot = messages.map(message => not bots.is_empty() and bots.has(person(message.author)))
   threads = start_at_people(find_threads(messages, positions, is_from_bot), is_from_bot)
-  Channel { messages, bots, is_from_bot, threads, positions }
+  people = People(find_people(messages, bots))
+  Channel { messages, people, bots, is_from_bot, threads, positions }
 }
 
 pub fn Channel.position_of(self, id: Str) -> Size? {

@@ -1,6 +1,7 @@
 // Reads a complaint as if its words of chatter weren't there.
 import ./clues { Clues }
 import ./intent { Intent }
+import ./people { People }
 import ./phrases { Cue, Found, find_cues }
 import ./subject { Subject }
 import ./wording { Clause, Wording }
@@ -20,9 +21,9 @@ fn is_relapse(found: Found, clause: Clause) -> Bool {
 }
 
 // `text` is that of the message that the clues are from.
-pub fn without_chatter(clues: Clues, text: Str) -> Clues {
+pub fn without_chatter(clues: Clues, text: Str, people: People) -> Clues {
   var wording = Wording {}, names_trouble = clues.intent.reports_trouble
-  for clause in Wording.of(text).clauses {
+  for clause in Wording.of(text, people).clauses {
     var words = List<Text>(), from = 0
     for found in find_cues(clause.words) {
       if is_relapse(found, clause) { names_trouble = true }

@@ -3,6 +3,7 @@ import unicode
 import ./channel { Channel, Message }
 import ./decisions { Decision, Reading, reading_in, reading_of, standing_readings }
 import ./intent { Intent }
+import ./people { People }
 import ./subject { Subject }
 import ./wording { Wording, word_set }
 
@@ -62,20 +63,19 @@ pub data Clues {
 }
 
 // A bot's message reveals nothing, and nor does a bot's reaction.
-pub fn Clues.of(message: Message, people: Map<Person, Text>, bots: Set<Person> = Set()) -> Clues {
-  claim result.are_of(message, bots)
+pub fn Clues.of(message: Message, people: People, bots: Set<Person> = Set()) -> Clues {
+  claim result.are_of(message, people, bots)
 
   author = person(message.author)
   if bots.has(author) {
     return Clues { author, is_bot: true, subject: Subject.empty(), intent: Intent {} }
   }
 
-  wording = Wording.of(message.text)
-  names = message.mentions.map(name => person(name))
-    + wording.names.map(name => longest_known(name, people))
+  wording = Wording.of(message.text, people)
+  names = message.mentions.map(name => person(name)) + wording.names
   Clues {
     author,
-    addressed: Set.of(names.filter(name => name != author and people.has(name))).keys(),
+    addressed: Set.of(names.filter(name => name != author and people.names.has(name))).keys(),
     reacted: message.reactions
       .flat_map(reaction => reaction.by.map(name => person(name)))
       .filter(who => not bots.has(who)),
@@ -87,13 +87,6 @@ pub fn Clues.of(message: Message, people: Map<Person, Text>, bots: Set<Person> =
 
 // Whether it bears on its ticket. A bot's comment only does if the reviewer says so.
 pub fn Clues.counts(self) -> Bool { not @is_bot or @reading is some(:solves | :reopens) }
-
-// Drops words from the end until it's someone's name, or only one is left.
-fn longest_known(words: Str, people: Map<Person, Text>) -> Person {
-  if people.has(words) { return words }
-  (shorter, some(_)) = words.cut_last(' ') else return words
-  longest_known(shorter, people)
-}
 
 fn who_checked(message: Message) -> List<Person> {
   claim every who in result { is_checked_by(message, who) }
@@ -112,12 +105,12 @@ fn who_checked(message: Message) -> List<Person> {
 }
 
 // The claims about outcomes use this to speak of a comment's own text.
-pub fn intent_of(text: Str) -> Intent { Intent.of(Wording.of(text)) }
+pub fn intent_of(text: Str, people: People) -> Intent { Intent.of(Wording.of(text, people)) }
 
-pub spec fn Clues.are_of(self, message: Message, bots: Set<Person>) -> Bool {
+pub spec fn Clues.are_of(self, message: Message, people: People, bots: Set<Person>) -> Bool {
   @author == person(message.author)
     and @is_bot == bots.has(@author)
-    and (@is_bot or @intent == intent_of(message.text))
+    and (@is_bot or @intent == intent_of(message.text, people))
     and every who: Person {
       @checked_by.has(who) == (is_checked_by(message, who) and not @is_bot and not bots.has(who))
     }
@@ -129,16 +122,18 @@ pub spec fn is_checked_by(message: Message, who: Person) -> Bool {
   }
 }
 
-pub spec fn are_clues_of(clues: [Clues], messages: [Message], bots: Set<Person>) -> Bool {
-  clues.size == messages.size and every at, message in messages { clues[at].are_of(message, bots) }
+pub spec fn are_clues_of(
+  clues: [Clues],
+  messages: [Message],
+  people: People,
+  bots: Set<Person>,
+) -> Bool {
+  clues.size == messages.size
+    and every at, message in messages { clues[at].are_of(message, people, bots) }
 }
 
-pub fn find_clues(
-  messages: [Message],
-  people: Map<Person, Text>,
-  bots: Set<Person> = Set(),
-) -> List<Clues> {
-  claim are_clues_of(result, messages, bots)
+pub fn find_clues(messages: [Message], people: People, bots: Set<Person> = Set()) -> List<Clues> {
+  claim are_clues_of(result, messages, people, bots)
 
   var clues = List<Clues>()
   for message in messages { clues.push(Clues.of(message, people, bots)) }
@@ -156,8 +151,8 @@ pub fn with_readings(
   channel: Channel,
   decisions: [Decision],
 ) -> List<Clues> {
-  proved require are_clues_of(clues, channel.messages, channel.bots)
-  claim are_clues_of(result, channel.messages, channel.bots)
+  proved require are_clues_of(clues, channel.messages, channel.people, channel.bots)
+  claim are_clues_of(result, channel.messages, channel.people, channel.bots)
   claim have_readings(result, channel.messages, decisions)
 
   standing = standing_readings(decisions)

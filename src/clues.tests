@@ -7,7 +7,7 @@ test "only other people in the channel count as addressed, and each once" {
     message("2", 1, "bob", ""),
     Message { ..message("3", 2, "Raj", "ok, @Bob @bob @raj @here"), mentions: ["@ann lee"] },
   ]
-  clues = find_clues(messages, find_people(messages))[2]
+  clues = find_clues(messages, People(find_people(messages)))[2]
   expect clues.author == "raj" and clues.addressed == ["ann lee", "bob"]
 }
 
@@ -18,10 +18,10 @@ test "a check mark is known by its name or as itself" {
     Reaction { emoji: "✔\u{fe0f}", by: ["bob"] },
   ]
   messages = [Message { ..message("1", 0, "ann", ""), reactions }]
-  people = find_people(messages)
+  people = People(find_people(messages))
   clues = find_clues(messages, people)[0]
   expect clues.reacted == ["mei", "raj", "bob"] and clues.checked_by == ["raj", "bob"]
-  expect people["mei"] == "Mei"
+  expect people.names["mei"] == "Mei"
 }
 
 test "a name is the same in any case, and with a leading @ or spaces around it" {
@@ -31,7 +31,7 @@ test "a name is the same in any case, and with a leading @ or spaces around it" 
 test "an @name counts wherever it stands, and leaves the words around it" {
   name = each("Ann", "Ann Lee", "Ann van Lee", "ann.lee", "o'brien", "ann#1234", "ann@corp.example")
   authors: List<Text> = ["Ann", "Ann Lee", name, "raj"]
-  people = find_people(authors.map(author => message(author, 0, author, "")))
+  people = People(find_people(authors.map(author => message(author, 0, author, ""))))
   for before in ["", "hi ", "cc:", "(", "<", "*", "\"", "thanks,", "@raj/"] {
     for after in [" ", ",", ", ", ":", "!", "> ", "* ", "\" ", "—", "'s "] {
       text = "{before}@{name}{after}crashed"
@@ -43,6 +43,6 @@ test "an @name counts wherever it stands, and leaves the words around it" {
 
 test "an @ in an address or a link names nobody" {
   text = each("mail bob@ann", "see https://wiki.example/@ann")
-  people = find_people([message("1", 0, "ann", "")])
+  people = People(find_people([message("1", 0, "ann", "")]))
   expect Clues.of(message("2", 0, "raj", text), people).addressed == []
 }

@@ -1,11 +1,12 @@
 // Finds what a requester said outside their solved ticket that may show that it isn't solved.
-import ./channel { Message }
+import ./channel { Channel, Message }
 import ./chatter { without_chatter }
 import ./clues { Clues, Person, person }
 import ./conversation { follow_up_limit }
 import ./doubt { Doubt }
 import ./moves { Layout }
 import ./outcome { is_content }
+import ./people { People }
 import ./shortlist
 import ./subject { Subject }
 import ./ticket { Ticket }
@@ -15,13 +16,14 @@ type Watch { ticket: Size, until: Moment, is_reviewers: Bool, has_heard_more: Bo
 
 // `layout` and `piles` say where each message went, and which went to each ticket.
 pub fn find_complaints_elsewhere(
-  messages: [Message],
+  channel: Channel,
   clues: [Clues],
   staff: Set<Person>,
   tickets: [Ticket],
   layout: Layout,
   piles: [List<Size>],
 ) -> List<Doubt> {
+  messages = channel.messages
   var doubts = List<Doubt>(), watches = Map<Person, List<Watch>>()
   var subjects = Subjects { clues, piles }
   for at, message in messages {
@@ -36,7 +38,8 @@ pub fn find_complaints_elsewhere(
       for edit watch in own {
         if place == watch.ticket or message.time.moment() > watch.until { continue }
 
-        is_first = not watch.has_heard_more and not is_small_talk(said, message.text)
+        is_first =
+          not watch.has_heard_more and not is_small_talk(said, message.text, channel.people)
         if not (is_first or is_complaint_to_others) { continue }
         if subjects.is_about_other_thing(said, place, watch.ticket) { continue }
 
@@ -80,9 +83,9 @@ fn start_watch(edit watches: List<Watch>, index: Size, until: Moment, layout: La
 }
 
 // Chatter, thanks or good news. "The coffee machine is broken" is chatter, but "FYI, nope" isn't.
-fn is_small_talk(clues: Clues, text: Str) -> Bool {
+fn is_small_talk(clues: Clues, text: Str, people: People) -> Bool {
   if not clues.intent.complains() { return is_content(clues) }
-  clues.intent.is_social and without_chatter(clues, text).intent.is_social
+  clues.intent.is_social and without_chatter(clues, text, people).intent.is_social
 }
 
 // What tickets are about. Each answer is kept, since a ticket may be very long.

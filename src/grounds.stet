@@ -18,29 +18,34 @@ pub spec fn Ticket.has_bot_as_party(self, bots: Set<Person>) -> Bool {
 }
 
 // It names a comment that shows it's solved, and no later one cancels that.
-pub spec fn Ticket.has_grounds(self, staff: [Text], decisions: [Decision]) -> Bool {
+pub spec fn Ticket.has_grounds(self, staff: [Text], people: People, decisions: [Decision]) -> Bool {
   @resolution is some(resolution)
     and resolution.canceled_by is none
     and any request in 0..@comments.size {
       @is_request(request) and any at in request..@comments.size {
         @comments[at].id == resolution.message
-          and @shows(resolution.evidence, at, request, staff, decisions)
+          and @shows(resolution.evidence, at, request, staff, people, decisions)
           and every later in at + 1..@comments.size {
-            not @cancels(resolution.evidence, at, later, decisions)
+            not @cancels(resolution.evidence, at, later, people, decisions)
           }
       }
     }
 }
 
 // It names a comment that showed it was solved, and a later one that cancels that.
-pub spec fn Ticket.has_grounds_to_reopen(self, staff: [Text], decisions: [Decision]) -> Bool {
+pub spec fn Ticket.has_grounds_to_reopen(
+  self,
+  staff: [Text],
+  people: People,
+  decisions: [Decision],
+) -> Bool {
   @resolution is some(resolution) and any request in 0..@comments.size {
     @is_request(request) and any at in request..@comments.size {
       @comments[at].id == resolution.message
-        and @shows(resolution.evidence, at, request, staff, decisions)
+        and @shows(resolution.evidence, at, request, staff, people, decisions)
         and any later in at + 1..@comments.size {
           resolution.canceled_by == @comments[later].id
-            and @cancels(resolution.evidence, at, later, decisions)
+            and @cancels(resolution.evidence, at, later, people, decisions)
         }
     }
   }
@@ -48,12 +53,17 @@ pub spec fn Ticket.has_grounds_to_reopen(self, staff: [Text], decisions: [Decisi
 
 // If a comment has evidence, then the ticket is solved or reopened, and its resolution names that
 // comment or a later one.
-pub spec fn Ticket.overlooks_nothing(self, staff: [Text], decisions: [Decision]) -> Bool {
+pub spec fn Ticket.overlooks_nothing(
+  self,
+  staff: [Text],
+  people: People,
+  decisions: [Decision],
+) -> Bool {
   opaque
   (@resolution is none) == (@outcome is :answered | :unanswered)
     and any request in 0..@comments.size {
       @is_request(request) and every at in request..@comments.size {
-        if @has_evidence(at, request, staff, decisions) {
+        if @has_evidence(at, request, staff, people, decisions) {
           @resolution is some(resolution)
             and any last in at..@comments.size { @comments[last].id == resolution.message }
         }
@@ -66,9 +76,10 @@ spec fn Ticket.has_evidence(
   at: Int,
   request: Int,
   staff: [Text],
+  people: People,
   decisions: [Decision],
 ) -> Bool {
-  any evidence: Evidence { @shows(evidence, at, request, staff, decisions) }
+  any evidence: Evidence { @shows(evidence, at, request, staff, people, decisions) }
 }
 
 spec fn Ticket.is_request(self, at: Int) -> Bool {
@@ -84,6 +95,7 @@ spec fn Ticket.shows(
   at: Int,
   request: Int,
   staff: [Text],
+  people: People,
   decisions: [Decision],
 ) -> Bool {
   comment = @comments[at]
@@ -92,44 +104,46 @@ spec fn Ticket.shows(
   }
 
   author = person(comment.author)
-  intent = intent_of(comment.text)
+  intent = intent_of(comment.text, people)
   is_content = author == person(@requester) and not intent.complains()
   match evidence {
     :requester_confirmed => at > request and is_content and intent.confirms
     :helper_confirmed => at > request
       and intent.confirms
-      and @is_helpers_last_word(comment, staff)
-      and not @is_silent_at(at, staff)
+      and @is_helpers_last_word(comment, staff, people)
+      and not @is_silent_at(at, staff, people)
     :thanked_for_fix => at > request
       and is_content
       and intent.is_plain_thanks()
       and reading_of(@comments[at - 1].id, decisions) is none
-      and intent_of(@comments[at - 1].text).completes
-      and @is_helpers_last_word(@comments[at - 1], staff)
-    :check_mark => any who: Person { is_checked_by(comment, who) and @trusts_mark_of(who, staff) }
+      and intent_of(@comments[at - 1].text, people).completes
+      and @is_helpers_last_word(@comments[at - 1], staff, people)
+    :check_mark => any who: Person {
+      is_checked_by(comment, who) and @trusts_mark_of(who, staff, people)
+    }
     :reviewer_confirmed => false
   }
 }
 
-spec fn Ticket.trusts_mark_of(self, who: Person, staff: [Text]) -> Bool {
+spec fn Ticket.trusts_mark_of(self, who: Person, staff: [Text], people: People) -> Bool {
   who == person(@requester)
-    or (@is_helping(who, staff) and not @is_silent_at(@comments.size - 1, staff))
+    or (@is_helping(who, staff) and not @is_silent_at(@comments.size - 1, staff, people))
 }
 
 // Whether the helper or the staff have cited silence by this comment, and the requester hasn't
 // written since.
-spec fn Ticket.is_silent_at(self, at: Int, staff: [Text]) -> Bool {
+spec fn Ticket.is_silent_at(self, at: Int, staff: [Text], people: People) -> Bool {
   opaque
   any cited in 0..at + 1 {
     @is_helping(person(@comments[cited].author), staff)
-      and intent_of(@comments[cited].text).cites_silence
+      and intent_of(@comments[cited].text, people).cites_silence
       and every later in cited + 1..at + 1 { person(@comments[later].author) != person(@requester) }
   }
 }
 
 // It's from the helper or the staff, and neither rests on silence nor leaves anything open.
-spec fn Ticket.is_helpers_last_word(self, comment: Message, staff: [Text]) -> Bool {
-  intent = intent_of(comment.text)
+spec fn Ticket.is_helpers_last_word(self, comment: Message, staff: [Text], people: People) -> Bool {
+  intent = intent_of(comment.text, people)
   @is_helping(person(comment.author), staff) and intent.is_final() and not intent.cites_silence
 }
 
@@ -145,12 +159,13 @@ spec fn Ticket.cancels(
   evidence: Evidence,
   at: Int,
   later: Int,
+  people: People,
   decisions: [Decision],
 ) -> Bool {
   if reading_of(@comments[later].id, decisions) is some(reading) { return reading is :reopens }
 
   author = person(@comments[later].author)
-  intent = intent_of(@comments[later].text)
+  intent = intent_of(@comments[later].text, people)
   (author == person(@requester) and intent.complains())
     or (evidence is :helper_confirmed
       and author == person(@comments[at].author)
@@ -171,9 +186,15 @@ pub spec fn Ticket.has_real_helper(self, staff: [Text]) -> Bool {
 // Whether the ticket is solved, and yet this comment comes after the resolution and has trouble of
 // someone else's in it. From the staff, that takes word that it's back or still there. It
 // isn't buried if the reviewer has given it a reading.
-pub spec fn Ticket.buries_trouble(self, at: Int, staff: [Text], decisions: [Decision]) -> Bool {
+pub spec fn Ticket.buries_trouble(
+  self,
+  at: Int,
+  staff: [Text],
+  people: People,
+  decisions: [Decision],
+) -> Bool {
   author = person(@comments[at].author)
-  intent = intent_of(@comments[at].text)
+  intent = intent_of(@comments[at].text, people)
   @outcome is :solved
     and @resolution is some(resolution)
     and (any before in 0..at { @comments[before].id == resolution.message })
@@ -192,6 +213,7 @@ pub spec fn Ticket.buries_trouble(self, at: Int, staff: [Text], decisions: [Deci
 pub proof fn silence_solves_nothing(
   ticket: Ticket,
   staff: [Text],
+  people: People,
   decisions: [Decision],
   cited: Int,
 ) {
@@ -199,9 +221,9 @@ pub proof fn silence_solves_nothing(
   spec requester = person(ticket.requester)
   spec is_closed_for_silence = 0 <= cited < comments.size
     and ticket.is_helping(person(comments[cited].author), staff)
-    and intent_of(comments[cited].text).cites_silence
+    and intent_of(comments[cited].text, people).cites_silence
     and every later in cited + 1..comments.size { person(comments[later].author) != requester }
-  claim if is_closed_for_silence and ticket.has_grounds(staff, decisions) {
+  claim if is_closed_for_silence and ticket.has_grounds(staff, people, decisions) {
     ticket.resolution is some(resolution) and any at in 0..comments.size {
       comments[at].id == resolution.message
         and if resolution.evidence is :check_mark {
@@ -217,16 +239,21 @@ pub proof fn silence_solves_nothing(
 
 // The harm that the reviewer's word could do: a solved ticket says so just if it rests on that, and
 // whatever it rests on, each later complaint of the requester's has been read as something else.
-pub proof fn reviewer_hides_nothing(ticket: Ticket, staff: [Text], decisions: [Decision]) {
+pub proof fn reviewer_hides_nothing(
+  ticket: Ticket,
+  staff: [Text],
+  people: People,
+  decisions: [Decision],
+) {
   spec comments = ticket.comments
-  claim if ticket.has_grounds(staff, decisions) {
+  claim if ticket.has_grounds(staff, people, decisions) {
     ticket.resolution is some(resolution) and any at in 0..comments.size {
       comments[at].id == resolution.message
         and reading_of(comments[at].id, decisions)
           == if resolution.evidence is :reviewer_confirmed { some(:solves) } else { none }
         and every later in at + 1..comments.size {
           if person(comments[later].author) == person(ticket.requester)
-              and intent_of(comments[later].text).complains() {
+              and intent_of(comments[later].text, people).complains() {
             reading_of(comments[later].id, decisions) is some(:solves | :neither)
           }
         }
@@ -239,6 +266,7 @@ pub proof fn reviewer_hides_nothing(ticket: Ticket, staff: [Text], decisions: [D
 pub proof fn bots_decide_nothing(
   ticket: Ticket,
   staff: [Text],
+  people: People,
   bots: Set<Person>,
   decisions: [Decision],
 ) {
@@ -247,7 +275,8 @@ pub proof fn bots_decide_nothing(
     and (every name in staff { not bots.has(person(name)) })
     and every comment in comments { has_say(comment, bots, decisions) }
   claim if applies
-      and (ticket.has_grounds(staff, decisions) or ticket.has_grounds_to_reopen(staff, decisions)) {
+      and (ticket.has_grounds(staff, people, decisions)
+        or ticket.has_grounds_to_reopen(staff, people, decisions)) {
     ticket.resolution is some(resolution) and any at in 0..comments.size {
       comments[at].id == resolution.message
         and (not bots.has(person(comments[at].author))
@@ -258,7 +287,7 @@ pub proof fn bots_decide_nothing(
     }
   }
 
-  claim if applies and ticket.has_grounds_to_reopen(staff, decisions) {
+  claim if applies and ticket.has_grounds_to_reopen(staff, people, decisions) {
     ticket.resolution is some(resolution) and any at in 0..comments.size {
       resolution.canceled_by == comments[at].id
         and (not bots.has(person(comments[at].author))

@@ -1,4 +1,6 @@
-fn intent(text: Str) -> Intent { Intent.of(Wording.of(text)) }
+import ./people { People }
+
+fn intent(text: Str) -> Intent { Intent.of(Wording.of(text, People())) }
 
 // Returns the texts that the test doesn't hold for.
 fn exceptions(texts: Str, holds: fn(Intent) -> Bool) -> List<Str> {

@@ -1,7 +1,7 @@
 // Checks generated moves against a slow model of their rules, which starts from the report without
 // decisions and moves one message at a time.
 import ./channel { Message }
-import ./clues { find_clues, find_people }
+import ./clues { find_clues }
 import ./doubt { Reason }
 import ./report { Report, ReviewItem }
 import ./samples { decide, message }
@@ -69,7 +69,7 @@ fn Model.of(channel: Channel, guessed: Report) -> Model {
   var model = Model { messages: channel.messages, highest: guessed.tickets.size }
   for each in guessed.leftovers { model.places[each.id] = 0 }
 
-  clues = find_clues(channel.messages, find_people(channel.messages))
+  clues = find_clues(channel.messages, channel.people)
   for index, at in untangle(channel, clues, Set.of(guessed.staff)).requests {
     model.requests[index + 1] = channel.messages[at].id
     for each in guessed.tickets[index].comments { model.places[each.id] = index + 1 }

@@ -1,12 +1,12 @@
-import ./clues { find_clues, find_people }
+import ./clues { find_clues }
 import ./samples { chat }
 
 // Takes lines such as "raj +check:ann | try now". Ann is the requester, and Raj and Mei are staff.
 fn comments(script: Str) -> List<Clues> {
   var numbered = List<Text>()
   for at, line in script.lines() { numbered.push("{at} {at} {line}") }
-  messages = chat(numbered.join("\n")).messages
-  find_clues(messages, find_people(messages))
+  channel = chat(numbered.join("\n"))
+  find_clues(channel.messages, channel.people)
 }
 
 const staff: Set<Person> = Set.of(["raj", "mei"])

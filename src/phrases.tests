@@ -1,8 +1,9 @@
 import ./intent { Intent }
+import ./people { People }
 import ./wording { Wording }
 
 fn cues(text: Str) -> List<Cue> {
-  find_cues(Wording.of(text).clauses[0].words).map(found => found.cue)
+  find_cues(Wording.of(text, People()).clauses[0].words).map(found => found.cue)
 }
 
 test "the longest phrase wins, and hides the words in it" {
@@ -21,7 +22,7 @@ test "every phrase can be found, and has one meaning" {
 }
 
 fn is_good_news(text: Str) -> Bool {
-  intent = Intent.of(Wording.of(text))
+  intent = Intent.of(Wording.of(text, People()))
   intent.confirms or intent.completes
 }
 
@@ -46,7 +47,7 @@ test "no phrase of good news is hidden by the words that lead up to it" {
   lead = each("it's", "it is", "the VPN is", "everything came", "it has come", "ok all")
   for phrase in phrases_for(:success).split(',') {
     text = "{lead} {phrase.trim()}"
-    intent = Intent.of(Wording.of(text))
+    intent = Intent.of(Wording.of(text, People()))
     expect (text, intent.confirms, intent.complains()) == (text, true, false)
   }
 }

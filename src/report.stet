@@ -2,13 +2,13 @@
 import json { Json }
 import ./channel { Channel, Message, has_unique_ids, is_in_order_said, is_reply_to }
 import ./clues {
-  Clues, Person, are_clues_of, find_clues, find_people, have_readings, is_named_in, person,
-  with_readings,
+  Clues, Person, are_clues_of, find_clues, have_readings, is_named_in, person, with_readings,
 }
 import ./decisions { Decision, has_moves, has_seen, seen_items }
 import ./doubt { Doubt, Place, Reason, offers }
 import ./elsewhere { find_complaints_elsewhere }
 import ./moves { Layout, changes_nothing_without_moves, is_left_alone, is_moved }
+import ./people { People }
 import ./piles { Piles, is_excerpt, is_excerpt_for, is_pile_of, is_rising, pick }
 import ./roster { Roster }
 import ./staff { infer_staff }
@@ -77,6 +77,7 @@ spec fn is_noticed(
 
 // Fails if one of the reviewer's decisions can't be carried out.
 pub fn Report.of(channel: Channel, staff_names: [Text] = [], decisions: [Decision] = []) -> Report {
+  spec people = channel.people
   spec guessed = Guesses.of(channel, staff_names).assignment
   claim if decisions.is_empty() { succeeds }
 
@@ -97,7 +98,7 @@ pub fn Report.of(channel: Channel, staff_names: [Text] = [], decisions: [Decisio
   claim if succeeds {
     every ticket in result.tickets {
       if ticket.outcome is :solved {
-        ticket.as_counted(channel.bots, decisions).has_grounds(result.staff, decisions)
+        ticket.as_counted(channel.bots, decisions).has_grounds(result.staff, people, decisions)
       }
     }
   }
@@ -106,7 +107,8 @@ pub fn Report.of(channel: Channel, staff_names: [Text] = [], decisions: [Decisio
   claim if succeeds {
     every ticket in result.tickets {
       if ticket.outcome is :reopened {
-        ticket.as_counted(channel.bots, decisions).has_grounds_to_reopen(result.staff, decisions)
+        ticket.as_counted(channel.bots, decisions)
+          .has_grounds_to_reopen(result.staff, people, decisions)
       }
     }
   }
@@ -114,7 +116,7 @@ pub fn Report.of(channel: Channel, staff_names: [Text] = [], decisions: [Decisio
   // Those two would hold if nothing were ever solved, so no evidence may be passed over either.
   claim if succeeds {
     every ticket in result.tickets {
-      ticket.as_counted(channel.bots, decisions).overlooks_nothing(result.staff, decisions)
+      ticket.as_counted(channel.bots, decisions).overlooks_nothing(result.staff, people, decisions)
     }
   }
 
@@ -151,7 +153,7 @@ pub fn Report.of(channel: Channel, staff_names: [Text] = [], decisions: [Decisio
     every ticket in result.tickets {
       counted = ticket.as_counted(channel.bots, decisions)
       every at, comment in counted.comments {
-        if counted.buries_trouble(at, result.staff, decisions) {
+        if counted.buries_trouble(at, result.staff, people, decisions) {
           is_noticed(comment, :trouble_after_fix, result.review, decisions)
         }
       }
@@ -215,8 +217,15 @@ pub fn Report.of(channel: Channel, staff_names: [Text] = [], decisions: [Decisio
   layout.check_readings(channel, decisions)
   clues = with_readings(guessed_clues, channel, decisions)
   piles = Piles.of(layout.places, layout.requests.size)
-  (tickets, doubts) =
-    make_tickets(channel.messages, clues, roster, decisions, layout, piles.tickets)
+  (tickets, doubts) = make_tickets(
+    channel.messages,
+    clues,
+    roster,
+    proof_only(people),
+    decisions,
+    layout,
+    piles.tickets,
+  )
   leftovers = pick(channel.messages, piles.leftovers)
   prove is_excerpt_for(leftovers, channel.messages, layout.places, none)
   prove every at, message in channel.messages {
@@ -228,7 +237,7 @@ pub fn Report.of(channel: Channel, staff_names: [Text] = [], decisions: [Decisio
   }
 
   complaints =
-    find_complaints_elsewhere(channel.messages, clues, roster.staff, tickets, layout, piles.tickets)
+    find_complaints_elsewhere(channel, clues, roster.staff, tickets, layout, piles.tickets)
   review = list_for_review(layout.doubts + doubts + complaints, channel.messages, layout, decisions)
   prove every at, message in channel.messages {
     every other: Place {
@@ -266,9 +275,8 @@ pub proof fn keeps_what_was_given(given: [Message], staff_names: [Text], decisio
 type Guesses { clues: List<Clues>, roster: Roster, assignment: Assignment }
 
 fn Guesses.of(channel: Channel, staff_names: [Text]) -> Guesses {
-  names = find_people(channel.messages, channel.bots)
-  clues = find_clues(channel.messages, names, channel.bots)
-  roster = Roster(names, find_staff(staff_names, channel, clues), channel.bots)
+  clues = find_clues(channel.messages, channel.people, channel.bots)
+  roster = Roster(channel.people.names, find_staff(staff_names, channel, clues), channel.bots)
   assignment = untangle(channel, clues, roster.staff)
   Guesses { clues, roster, assignment }
 }
@@ -278,11 +286,12 @@ fn make_tickets(
   messages: [Message],
   clues: [Clues],
   roster: Roster,
+  people: ProofOnly<People>,
   decisions: [Decision],
   layout: Layout,
   piles: [List<Size>],
 ) -> (List<Ticket>, List<Doubt>) {
-  proved require has_unique_ids(messages), are_clues_of(clues, messages, roster.bots)
+  proved require has_unique_ids(messages), are_clues_of(clues, messages, people, roster.bots)
   proved require have_readings(clues, messages, decisions)
   proved require layout.places.size == messages.size
   proved require every at in layout.requests {
@@ -298,18 +307,20 @@ fn make_tickets(
 
   claim every ticket in result.0 {
     if ticket.outcome is :solved {
-      ticket.as_counted(roster.bots, decisions).has_grounds(roster.staff_names, decisions)
+      ticket.as_counted(roster.bots, decisions).has_grounds(roster.staff_names, people, decisions)
     }
   }
 
   claim every ticket in result.0 {
     if ticket.outcome is :reopened {
-      ticket.as_counted(roster.bots, decisions).has_grounds_to_reopen(roster.staff_names, decisions)
+      ticket.as_counted(roster.bots, decisions)
+        .has_grounds_to_reopen(roster.staff_names, people, decisions)
     }
   }
 
   claim every ticket in result.0 {
-    ticket.as_counted(roster.bots, decisions).overlooks_nothing(roster.staff_names, decisions)
+    ticket.as_counted(roster.bots, decisions)
+      .overlooks_nothing(roster.staff_names, people, decisions)
   }
 
   claim every ticket in result.0 {
@@ -324,6 +335,7 @@ fn make_tickets(
       ticket.as_counted(roster.bots, decisions),
       messages,
       roster,
+      people,
       decisions,
     )
   }
@@ -332,19 +344,20 @@ fn make_tickets(
   for index, pile in piles {
     invariant every ticket in tickets {
       if ticket.outcome is :solved {
-        ticket.as_counted(roster.bots, decisions).has_grounds(roster.staff_names, decisions)
+        ticket.as_counted(roster.bots, decisions).has_grounds(roster.staff_names, people, decisions)
       }
     }
 
     invariant every ticket in tickets {
       if ticket.outcome is :reopened {
         ticket.as_counted(roster.bots, decisions)
-          .has_grounds_to_reopen(roster.staff_names, decisions)
+          .has_grounds_to_reopen(roster.staff_names, people, decisions)
       }
     }
 
     invariant every ticket in tickets {
-      ticket.as_counted(roster.bots, decisions).overlooks_nothing(roster.staff_names, decisions)
+      ticket.as_counted(roster.bots, decisions)
+        .overlooks_nothing(roster.staff_names, people, decisions)
     }
 
     (ticket, found) = judge_pile(
@@ -354,6 +367,7 @@ fn make_tickets(
       messages,
       clues,
       roster,
+      people,
       proof_only(decisions),
     )
     doubts += found
@@ -371,23 +385,26 @@ fn judge_pile(
   messages: [Message],
   clues: [Clues],
   roster: Roster,
+  people: ProofOnly<People>,
   decisions: ProofOnly<[Decision]>,
 ) -> (Ticket, List<Doubt>) {
-  proved require has_unique_ids(messages), are_clues_of(clues, messages, roster.bots)
+  proved require has_unique_ids(messages), are_clues_of(clues, messages, people, roster.bots)
   proved require have_readings(clues, messages, decisions)
   proved require is_rising(pile), every at in pile { at < messages.size }
   proved require asked_at < messages.size, not roster.bots.has(person(messages[asked_at].author))
   claim result.0.number == number and is_excerpt(result.0.comments, messages)
   claim every at, message in messages { result.0.comments.has(message) == pile.has(at) }
   claim if result.0.outcome is :solved {
-    result.0.as_counted(roster.bots, decisions).has_grounds(roster.staff_names, decisions)
+    result.0.as_counted(roster.bots, decisions).has_grounds(roster.staff_names, people, decisions)
   }
 
   claim if result.0.outcome is :reopened {
-    result.0.as_counted(roster.bots, decisions).has_grounds_to_reopen(roster.staff_names, decisions)
+    result.0.as_counted(roster.bots, decisions)
+      .has_grounds_to_reopen(roster.staff_names, people, decisions)
   }
 
-  claim result.0.as_counted(roster.bots, decisions).overlooks_nothing(roster.staff_names, decisions)
+  claim result.0.as_counted(roster.bots, decisions)
+    .overlooks_nothing(roster.staff_names, people, decisions)
   claim result.0.as_counted(roster.bots, decisions).has_real_helper(roster.staff_names)
   claim not result.0.has_bot_as_party(roster.bots)
   claim doubts_buried_trouble(
@@ -395,6 +412,7 @@ fn judge_pile(
     result.0.as_counted(roster.bots, decisions),
     messages,
     roster,
+    people,
     decisions,
   )
 
@@ -406,8 +424,8 @@ fn judge_pile(
     identical(comments[each], messages[at]) and identical(own_clues[each], clues[at])
   }
 
-  prove are_clues_of(own_clues, comments, roster.bots)
-  var judged = make_ticket(number, comments, own_clues, request, roster, decisions)
+  prove are_clues_of(own_clues, comments, people, roster.bots)
+  var judged = make_ticket(number, comments, own_clues, request, roster, people, decisions)
   doubts = judged.doubts.map(((at, reason)) => Doubt { at: counted[at], reason })
   spec made = judged.ticket
   prove every at, comment in made.comments { comment.id == messages[counted[at]].id }
@@ -415,7 +433,7 @@ fn judge_pile(
     any doubt in doubts { doubt.at == counted[at] and doubt.reason == reason }
   }
 
-  prove doubts_buried_trouble(doubts, made, messages, roster, decisions)
+  prove doubts_buried_trouble(doubts, made, messages, roster, people, decisions)
 
   if counted.size < pile.size { judged.ticket.comments = pick(messages, pile) }
   prove counted.size < pile.size or counted == pile
@@ -429,15 +447,24 @@ fn judge_pile(
     made,
     judged.ticket.as_counted(roster.bots, decisions),
     roster.staff_names,
+    people,
     decisions,
   )
   (take judged.ticket, doubts)
 }
 
-proof fn has_same_grounds(a: Ticket, b: Ticket, staff: [Text], decisions: [Decision]) {
+proof fn has_same_grounds(
+  a: Ticket,
+  b: Ticket,
+  staff: [Text],
+  people: People,
+  decisions: [Decision],
+) {
   require identical(a, b)
-  claim if a.has_grounds(staff, decisions) { b.has_grounds(staff, decisions) }
-  claim if a.has_grounds_to_reopen(staff, decisions) { b.has_grounds_to_reopen(staff, decisions) }
+  claim if a.has_grounds(staff, people, decisions) { b.has_grounds(staff, people, decisions) }
+  claim if a.has_grounds_to_reopen(staff, people, decisions) {
+    b.has_grounds_to_reopen(staff, people, decisions)
+  }
 }
 
 proof fn picks_those_with_say(
@@ -468,10 +495,11 @@ spec fn doubts_buried_trouble(
   ticket: Ticket,
   messages: [Message],
   roster: Roster,
+  people: People,
   decisions: [Decision],
 ) -> Bool {
   every at, comment in ticket.comments {
-    if ticket.buries_trouble(at, roster.staff_names, decisions) {
+    if ticket.buries_trouble(at, roster.staff_names, people, decisions) {
       any doubt in doubts {
         doubt.at < messages.size
           and messages[doubt.at].id == comment.id

@@ -2,7 +2,7 @@
 // so unlike the claims, this doesn't rely on the program's own reading of it.
 import json
 import ./channel { Channel, Message, Reaction }
-import ./clues { find_clues, find_people }
+import ./clues { find_clues }
 import ./report { Report }
 import ./samples { message }
 import ./ticket { Outcome }
@@ -315,7 +315,7 @@ fn placing(messages: [Message], staff: [Text]) -> (List<Text>, List<List<Text>>,
 
 fn request_ids(messages: [Message], staff: [Text]) -> List<Text> {
   channel = Channel(messages)
-  clues = find_clues(channel.messages, find_people(channel.messages))
+  clues = find_clues(channel.messages, channel.people)
   untangle(channel, clues, Set.of(staff)).requests.map(at => channel.messages[at].id)
 }
 

@@ -1,4 +1,6 @@
-fn subject(text: Str) -> Subject { Subject.of(Wording.of(text)) }
+import ./people { People }
+
+fn subject(text: Str) -> Subject { Subject.of(Wording.of(text, People())) }
 
 fn devices(text: Str) -> Text { subject(text).device_labels().join(" ") }
 

@@ -10,6 +10,7 @@ import ./clues {
 import ./decisions { Decision, reading_of }
 import ./doubt { Reason }
 import ./outcome { Evidence, Parties, Verdict, find_helper, judge }
+import ./people { People }
 import ./roster { Roster }
 import ./subject { Subject }
 
@@ -41,26 +42,27 @@ pub fn make_ticket(
   clues: [Clues],
   request: Size,
   roster: Roster,
+  people: ProofOnly<People>,
   decisions: ProofOnly<[Decision]>,
 ) -> Judged {
-  proved require are_clues_of(clues, comments, roster.bots), has_unique_ids(comments)
+  proved require are_clues_of(clues, comments, people, roster.bots), has_unique_ids(comments)
   proved require have_readings(clues, comments, decisions)
   proved require every comment in clues { comment.counts() }
   proved require request < clues.size, not roster.bots.has(person(comments[request].author))
   claim result.ticket.comments == comments and result.ticket.number == number
   claim if result.ticket.outcome is :solved {
-    result.ticket.has_grounds(roster.staff_names, decisions)
+    result.ticket.has_grounds(roster.staff_names, people, decisions)
   }
 
   claim if result.ticket.outcome is :reopened {
-    result.ticket.has_grounds_to_reopen(roster.staff_names, decisions)
+    result.ticket.has_grounds_to_reopen(roster.staff_names, people, decisions)
   }
 
-  claim result.ticket.overlooks_nothing(roster.staff_names, decisions)
+  claim result.ticket.overlooks_nothing(roster.staff_names, people, decisions)
   claim result.ticket.has_real_helper(roster.staff_names)
   claim not result.ticket.has_bot_as_party(roster.bots)
   claim every at in 0..comments.size {
-    if result.ticket.buries_trouble(at, roster.staff_names, decisions) {
+    if result.ticket.buries_trouble(at, roster.staff_names, people, decisions) {
       result.doubts.has((at, :trouble_after_fix))
     }
   }
@@ -110,50 +112,52 @@ pub fn make_ticket(
   prove ticket.is_request(request)
   prove every who: Person { ticket.is_helping(who, staff) == parties.is_helping(who) }
   prove ticket.has_real_helper(staff)
-  prove ticket.is_told_by(clues, parties, staff, roster.bots)
-  proof finds_same_silence(ticket, staff, roster.bots, clues, parties)
-  prove every at in 0..comments.size { silence[at] == ticket.is_silent_at(at, staff) }
+  prove ticket.is_told_by(clues, parties, staff, people, roster.bots)
+  proof finds_same_silence(ticket, staff, people, roster.bots, clues, parties)
+  prove every at in 0..comments.size { silence[at] == ticket.is_silent_at(at, staff, people) }
   prove every at in request..comments.size {
-    if ticket.has_evidence(at, request, staff, decisions) {
+    if ticket.has_evidence(at, request, staff, people, decisions) {
       parties.evidence_at(clues[request..], silence[request..], at - request) is not none
     }
   } by {
-    finds_same_evidence(ticket, staff, roster.bots, decisions, clues, silence, parties, request, at)
+    finds_same_evidence(
+      ticket, staff, people, roster.bots, decisions, clues, silence, parties, request, at,
+    )
   }
 
   if verdict is :solved(found) | :reopened(found, _) {
     spec at = request + found.at
     proof finds_same_evidence(
-      ticket, staff, roster.bots, decisions, clues, silence, parties, request, at,
+      ticket, staff, people, roster.bots, decisions, clues, silence, parties, request, at,
     )
-    prove ticket.shows(found.evidence, at, request, staff, decisions)
+    prove ticket.shows(found.evidence, at, request, staff, people, decisions)
     prove if verdict is :solved(_) {
       every later in at + 1..comments.size {
-        not ticket.cancels(found.evidence, at, later, decisions)
+        not ticket.cancels(found.evidence, at, later, people, decisions)
       }
     }
 
-    prove if verdict is :solved(_) { ticket.has_grounds(staff, decisions) }
+    prove if verdict is :solved(_) { ticket.has_grounds(staff, people, decisions) }
 
     prove if verdict is :reopened(_, complaint) {
-      ticket.cancels(found.evidence, at, request + complaint, decisions)
+      ticket.cancels(found.evidence, at, request + complaint, people, decisions)
     }
 
-    prove if verdict is :reopened(_, _) { ticket.has_grounds_to_reopen(staff, decisions) }
+    prove if verdict is :reopened(_, _) { ticket.has_grounds_to_reopen(staff, people, decisions) }
   }
 
   spec last = if verdict is :solved(found) | :reopened(found, _) { request + found.at } else { -1 }
   prove every at in request..comments.size {
-    if ticket.has_evidence(at, request, staff, decisions) { at <= last }
+    if ticket.has_evidence(at, request, staff, people, decisions) { at <= last }
   }
 
-  proof nothing_is_after(ticket, staff, decisions, request, last)
-  prove ticket.overlooks_nothing(staff, decisions)
+  proof nothing_is_after(ticket, staff, people, decisions, request, last)
+  prove ticket.overlooks_nothing(staff, people, decisions)
 
   doubts = find_doubts(clues, silence, request, parties, verdict)
   if verdict is :solved(found) {
     prove every at in 0..comments.size {
-      if ticket.buries_trouble(at, staff, decisions) {
+      if ticket.buries_trouble(at, staff, people, decisions) {
         at > request + found.at and parties.is_trouble_of_others(clues[at])
       }
     }

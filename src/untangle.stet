@@ -185,7 +185,8 @@ fn Untangler.weigh(edit self, at: Size) {
   is_staff = @staff.has(clues.author)
   otherwise: Place = if opens_ticket(clues, is_staff) { :new_ticket } else { :leftovers }
   candidates = if @is_complaint_of_requester(at) {
-    @candidates(without_chatter(clues, @channel.messages[at].text), @time_of(at), otherwise)
+    complaint = without_chatter(clues, @channel.messages[at].text, @channel.people)
+    @candidates(complaint, @time_of(at), otherwise)
   } else {
     @candidates(clues, @time_of(at), otherwise)
   }

@@ -1,10 +1,10 @@
-import ./clues { find_clues, find_people }
+import ./clues { find_clues }
 import ./samples { chat }
 
 // Returns each message's ticket number, or - for a leftover. Raj and Mei are the staff.
 fn places(script: Str) -> Text {
   channel = chat(script)
-  clues = find_clues(channel.messages, find_people(channel.messages))
+  clues = find_clues(channel.messages, channel.people)
   assignment = untangle(channel, clues, Set.of(["raj", "mei"]))
   assignment.places.map(place => if place is some(index) { "{index + 1}" } else { "-" }).join(" ")
 }

@@ -1,5 +1,6 @@
 // Splits a chat message into clauses of plain words, and finds the names that it calls on.
 import unicode
+import ./people { People }
 
 // The words are in lower case, without apostrophes or hyphens: "Can't" is "cant", and "LT-44" is
 // "lt44".
@@ -10,8 +11,8 @@ pub type Link = full_stop | comma | contrast | exception
 
 pub data Wording {
   clauses: List<Clause> = [],
-  // Words that may be people's names. Only some are, so look them up among the channel's people. A
-  // tag comes with the words after it that may be the rest of the name, as in "ann lee try".
+  // Those who are tagged, and then words that may be people's names, as in "Bob: is it on?". Only
+  // some are, so look them up among the channel's people.
   names: List<Text> = [],
 }
 
@@ -25,9 +26,9 @@ const salutations: Set<Text> = word_set("hi hey hello morning thanks thx cheers 
 
 pub fn word_set(list: Str) -> Set<Text> { Set.of(list.words().map(word => copy word)) }
 
-pub fn Wording.of(text: Str) -> Wording {
+pub fn Wording.of(text: Str, people: People) -> Wording {
   var wording = Wording {}, clause = Clause {}
-  for line in unicode.name_key(text).lines() {
+  for line in wording.take_mentions(unicode.name_key(text), people).lines() {
     chunks = chunks_in(line)
     for at, chunk in chunks {
       is_tag = chunk.starts_with("@")
@@ -37,11 +38,7 @@ pub fn Wording.of(text: Str) -> Wording {
         salutations.has(without_punctuation(chunks[at - 1]))
       }
 
-      if is_tag {
-        wording.names.push(tagged_name(chunks[at..]))
-      } else if is_called {
-        wording.names.push(without_punctuation(chunk))
-      }
+      if is_called and not is_tag { wording.names.push(without_punctuation(chunk)) }
 
       if not is_tag and not chunk.contains("://") {
         for word in words_in(chunk) {
@@ -93,20 +90,56 @@ fn ends_tag(c: Char) -> Bool {
   c is ',' | ':' | ';' | '!' | '?' | '/' | '|' | '>' | ')' | '–' | '—' | '…'
 }
 
-const max_words_in_name = 4
+// Notes who is tagged, and returns the text with one and the same tag in place of each of theirs.
+// So the rest of the reading can't depend on what anyone is called.
+fn Wording.take_mentions(edit self, take text: Text, people: People) -> Text {
+  if not text.has('@') { return text }
 
-// The first chunk is the tag. A name ends at punctuation, or at the next tag.
-fn tagged_name(chunks: [Str]) -> Text {
-  var words = List<Str>()
-  for chunk in chunks.first_items(max_words_in_name) {
-    if chunk.starts_with("@") and not words.is_empty() { break }
-    (start, _) = unicode.split_prefix_where(chunk, c => not ends_tag(c))  // "lee" in "lee,please"
-    word = without_punctuation(start)
-    words.push(word)
-    if word.is_empty() or not chunk.ends_with(word) { break }
+  var plain = "", from: Size = 0, is_after_word = false, is_in_link = false
+  for (at, c) in unicode.char_indices(text) {
+    if at < from { continue }
+
+    is_in_link = (is_in_link or text[at..].starts_with("://")) and not c.is_space()
+    may_start_tag = c == '@' and not is_after_word and not is_in_link
+    is_after_word = is_word_char(c)
+    if may_start_tag and find_tagged(text[at + 1..], people) is some((who, size)) {
+      @names.push(who)
+      plain.add(text[from..at])
+      plain.add("@someone")
+      from = at + 1 + size
+    }
   }
 
-  words.join(" ")
+  plain + text[from..]
+}
+
+// Takes what follows an @, and returns who it names and how much of it that takes.
+fn find_tagged(text: Str, people: People) -> (Text, Size)? {
+  for (at, c) in unicode.char_indices(text) {
+    if people.longest_in(text[at..], may_follow_name) is some((who, size)) {
+      return (who, at + size)
+    }
+
+    if not may_wrap_name(c) { break }
+  }
+
+  none
+}
+
+// It may be in a tag without being part of the name, as in "@[Ann Lee]" and "*@ann*".
+fn may_wrap_name(c: Char) -> Bool {
+  not (is_word_char(c) or is_accent(c) or c.is_space() or ends_tag(c) or c == '@')
+}
+
+// Whether a name before this is whole, as "ann" is in "@ann's" but isn't in "@anna" or "@ann.lee".
+fn may_follow_name(rest: Str) -> Bool {
+  (apostrophes, ending) = unicode.split_prefix_where(rest, is_apostrophe)
+  after = if not apostrophes.is_empty() and ending.starts_with("s") { ending[1..] } else { rest }
+
+  // An @ right after a name starts no tag, since it may be an address.
+  (_, beyond) = unicode.split_prefix_where(after.trim_prefix("@"), may_wrap_name)
+  next = beyond.chars.first() else return true
+  next.is_space() or ends_tag(next) or next == '@'
 }
 
 fn Wording.end(edit self, edit clause: Clause, next: Link) {
@@ -127,6 +160,11 @@ fn is_apostrophe(c: Char) -> Bool { c is '\'' | '’' | '‘' | 'ʼ' | '´' | '`
 
 fn is_word_char(c: Char) -> Bool {
   (unicode.is_letter(c) or unicode.is_digit(c)) and not is_apostrophe(c)
+}
+
+// It's part of the letter before it, as are the vowels in "राजू".
+fn is_accent(c: Char) -> Bool {
+  unicode.category(c) is :nonspacing_mark | :spacing_mark and not unicode.is_default_ignorable(c)
 }
 
 // Returns none if the punctuation doesn't end a clause.

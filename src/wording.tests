@@ -1,5 +1,5 @@
 fn clauses(text: Str) -> Text {
-  shown = Wording.of(text).clauses.map(clause => {
+  shown = Wording.of(text, People()).clauses.map(clause => {
     clause.words.join(" ") + if clause.is_question { "?" } else { "" }
   })
 
@@ -14,15 +14,37 @@ test "a message is split into clauses of plain words" {
   expect clauses(" ... ") == ""
 }
 
+// Returns the names in the text, in a channel that has these people.
+fn names(text: Str, everyone: [Text] = []) -> List<Text> {
+  Wording.of(text, People(Map.of(everyone, name => (name, name)))).names
+}
+
 test "people are called on by a tag, at the start, or after a greeting" {
-  expect Wording.of("cc @Ann.Lee, (<@U12>) and @raj's team").names == ["ann.lee", "u12", "raj"]
-  expect Wording.of("Bob: is it on?").names == ["bob"]
-  expect Wording.of("thanks, Zoë!").names == ["thanks", "zoë"]
-  expect Wording.of("will mail ann@example.com").names == []
+  everyone: List<Text> = ["ann.lee", "u12", "raj"]
+  expect names("cc @Ann.Lee, (<@U12>) and @raj's team", everyone) == everyone
+  expect names("Bob: is it on?") == ["bob"]
+  expect names("thanks, Zoë!") == ["thanks", "zoë"]
+  expect names("will mail ann@example.com", ["example.com"]) == []
+}
+
+test "a tag takes the longest name that's whole" {
+  everyone: List<Text> = ["ann", "ann lee", "ann_", "राज"]
+  whole = each("@Ann Lee", "@[Ann Lee] hi", "@ann \u{a0}lee's", "@Ann Lee✔\u{fe0f}")
+  expect names(whole, everyone) == ["ann lee"]
+  expect names(each("@Ann Leeds", "@Ann Lee-Ray", "@Ann, Lee", "@Ann\nLee", "@_ann"), everyone)
+    == ["ann"]
+  expect names("@ann_ hi", everyone) == ["ann_"]
+  expect names(each("@anna", "@ann_lee", "@ann.lee", "@ann@corp", "@ ann"), everyone) == []
+  expect names("@राजू", everyone) == []
+}
+
+test "of names that differ only in their spaces, the one that's spelled out wins" {
+  everyone: List<Text> = ["ann lee", "ann  lee"]
+  expect names("@Ann  Lee and @Ann Lee", everyone) == ["ann  lee", "ann lee"]
 }
 
 test "any text gives clauses that have words" (text: Text) {
-  for clause in Wording.of(text).clauses {
+  for clause in Wording.of(text, People()).clauses {
     expect not clause.words.is_empty() and not clause.words.has("")
   }
 }
