@@ -843,3 +843,20 @@ test "it comes after the message's other reasons for review" {
   expect review(vpn_confirmed + "d 1440 ann | where are the expense forms?")
     == "d:possible_request d:complaint_elsewhere"
 }
+
+const vpn_fixed = "a 0 ann | VPN won't connect\nb 3 raj | @ann fixed\n"
+
+test "a requester who quotes a fix to deny it reopens the ticket" {
+  expect endings(vpn_fixed + `c 30 ann | > fixed\nnope`)
+    == ["a b c: reopened, helper_confirmed at b, canceled by c", "c: unclear_reopening"]
+}
+
+test "a helper who quotes good news solves nothing" {
+  expect endings(vpn_advice + `c 5 raj >a | from the vendor's page:\n  > That worked for us`)
+    == ["a b c: answered"]
+}
+
+test "an error that's pasted as a quotation is still a complaint" {
+  expect endings(vpn_fixed + "c 10 ann >a | > VPN crashed")
+    == ["a b c: reopened, helper_confirmed at b, canceled by c"]
+}

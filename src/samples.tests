@@ -11,13 +11,13 @@ pub fn message(id: Str, minute: Int, author: Str, text: Str, reply_to: Text? = n
 }
 
 // Reads lines such as "b 5 raj >a +eyes:mei | try again". That's the id, the minute and the author,
-// and then the parent and the reactions, if there are any.
+// and then the parent and the reactions, if there are any. A text may have \n for a line break.
 pub fn chat(script: Str, bots: [Text] = []) -> Channel {
   messages = script.lines().map(line => {
     (head, some(text)) = line.cut_text(" | ") else panic("a line has a text")
     words = head.words().list()
     minute = words[1].to_int() else panic("the minute is a number")
-    var parsed = message(words[0], minute, words[2], text)
+    var parsed = message(words[0], minute, words[2], text.replace(`\n`, "\n"))
     for extra in words[3..] {
       if extra[1..].cut(':') is (emoji, some(name)) {
         parsed.reactions.push(Reaction { emoji, by: [name] })
