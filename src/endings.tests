@@ -17,8 +17,16 @@ table Saying | text: Str                    | is_good_news: Bool | cites_silence
   relapse    | "spoke too soon"             | false              | false
 }
 
+// The model takes no notice of these.
+table Quotation | text: Str {
+  fixed         | "> fixed"
+  works         | "  >it's working again"
+  done          | "> done"
+  thanks        | "> thanks"
+}
+
 type Member = ann | bob | raj | mei
-type Comment { saying: Saying, author: Member, checked_by: Member? }
+type Comment { saying: Saying, author: Member, checked_by: Member?, quotes: Quotation? = none }
 
 // The request comes first. Each message's id is its position.
 fn thread(request_mark: Member?, replies: [Comment]) -> List<Comment> {
@@ -41,6 +49,7 @@ fn report_of(comments: [Comment], readings: [(Size, Reading)] = []) -> Report {
   messages = List.filled_by(comments.size, at => {
     comment = comments[at]
     var next = message("{at}", at, comment.author.name, comment.saying.text)
+    if comment.quotes is some(quotation) { next.text = "{quotation.text}\n{next.text}" }
     if at > 0 { next.reply_to = "0" }
     if comment.checked_by is some(who) {
       next.reactions.push(Reaction { emoji: "✅", by: [who.name] })

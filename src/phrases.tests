@@ -21,10 +21,9 @@ test "every phrase can be found, and has one meaning" {
   }
 }
 
-fn is_good_news(text: Str) -> Bool {
-  intent = Intent.of(Wording.of(text, People()))
-  intent.confirms or intent.completes
-}
+fn intent(text: Str) -> Intent { Intent.of(Wording.of(text, People())) }
+
+fn is_good_news(text: Str) -> Bool { intent(text).confirms or intent(text).completes }
 
 // It goes through the whole table, so it covers any phrase that's added later.
 test "no phrase is good news as a wish, and a wish ends with its clause" {
@@ -47,7 +46,36 @@ test "no phrase of good news is hidden by the words that lead up to it" {
   lead = each("it's", "it is", "the VPN is", "everything came", "it has come", "ok all")
   for phrase in phrases_for(:success).split(',') {
     text = "{lead} {phrase.trim()}"
-    intent = Intent.of(Wording.of(text, People()))
-    expect (text, intent.confirms, intent.complains()) == (text, true, false)
+    expect (text, intent(text).confirms, intent(text).complains()) == (text, true, false)
+  }
+}
+
+// It goes through the whole table too.
+test "no quoted phrase is good news or thanks, and any other counts as it does unquoted" {
+  mark = each(">", "> ", " \t>> ")
+  for cue in Cue.all {
+    for phrase in phrases_for(cue).split(',') {
+      for ending in ["", " now", " again", " errors", " except the VPN"] {
+        text = phrase.trim() + ending
+        (plain, quoted) = (intent(text), intent("so\n{mark}{text}"))
+        expect (text, quoted.confirms or quoted.completes or quoted.thanks) == (text, false)
+        expect (text, quoted.complains()) == (text, plain.complains())
+        if not plain.confirms {
+          expect (text, quoted) == (text, Intent { ..plain, completes: false, thanks: false })
+        }
+      }
+    }
+  }
+}
+
+test "a quotation ends with its line, and only starts with one" {
+  quotation = each("> fixed", "> done, thanks", "> my VPN works again")
+  for cue in Cue.all {
+    for phrase in phrases_for(cue).split(',') {
+      text = phrase.trim()
+      expect (text, intent("{quotation}\n{text}")) == (text, intent(text))
+      expect (text, intent("{text}\r\n{quotation}")) == (text, intent(text))
+      expect (text, intent("so > {text}")) == (text, intent("so {text}"))
+    }
   }
 }
