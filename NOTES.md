@@ -26,6 +26,7 @@
 15. Nothing that a bot writes or marks solves or reopens a ticket, unless the reviewer says that it does.
 16. Without `--bot`, nobody is taken for a bot, so the option changes no answer unless it's given.
 17. A mention counts the same, whatever the person is called.
+18. Good news in a quoted line never solves a ticket.
 
 ## Other rules that a user would notice
 - The input is JSON Lines and the output is JSON or text, as README.md describes. They're no product's own formats, so each end needs a small converter.
@@ -60,6 +61,7 @@
 - Good news about chatter ("lunch is sorted") solves nothing, and nor does a helper's own case ("my VPN works fine", "works fine here"). Good news that names a device or a kind of thing other than the requester's does solve the ticket, since it may be the cause, but it's listed for review.
 - What follows "need" or "needs" in the same clause is a wish, and isn't good news. So "I need this error fixed" is a complaint, and "No need, it works now" is good news. A fix right after "be" or "get" isn't good news either, as in "it must be fixed".
 - A message of the requester's that has both good news and a complaint is a complaint. So is good news with an exception, as in "it all works except the VPN". But beside good news, "nope" and "I tried again" are no complaint, as in "nope, all good".
+- Quoted good news excuses no trouble, so the requester's "> it was broken, but it's fixed" is a complaint. An exception to it is one too, as in "> fixed" and then "but not from home". The "again" in "> it works again" is part of the good news, and isn't.
 - A reaction has no time, so for the outcome it counts as coming right after its message. A complaint further down cancels a check mark, and that's listed for review.
 - A number after a word like "laptop" is a device's, unless it counts times, minutes, days or the like.
 - A ticket's title is its request, on one line and cut to 80 columns.

@@ -47,6 +47,7 @@ pub fn Intent.is_plain_thanks(self) -> Bool { @thanks and @is_final() and not @i
 
 pub fn Intent.of(wording: Wording) -> Intent {
   var intent = Intent {}, had_trouble = false, greets = false, is_conditional = false
+  var quotes_success = false
   for clause in wording.clauses {
     is_conditional =
       (is_conditional and clause.link is :comma) or starts_with_condition(clause.words)
@@ -55,8 +56,20 @@ pub fn Intent.of(wording: Wording) -> Intent {
     if context.refers_back() { intent.refers_back = true }
     if context.has(:greeting) { greets = true }
     if context.denies_contact() { intent.cites_silence = true }
+
+    is_quoted_success = clause.is_quoted and context.has_success()
+    if is_quoted_success { quotes_success = true }
     for at, found in context.cues {
       meaning = context.meaning(at)
+
+      // Quoted good news and thanks aren't the author's. That includes the "again" in "works
+      // again".
+      if clause.is_quoted and (meaning is :success | :completion or found.cue is :thanks) {
+        continue
+      }
+
+      if is_quoted_success and found.cue is :again { continue }
+
       if found.cue is :success and meaning is :trouble { intent.refers_back = true }  // "not fixed"
       if context.is_relapse(at, meaning) { intent.is_relapse = true }
       match meaning {
@@ -74,11 +87,15 @@ pub fn Intent.of(wording: Wording) -> Intent {
   // "It was broken" and "I tried again" are only complaints if nothing says that it works now.
   if intent.confirms {
     intent.may_complain = false
-    if wording.clauses.any(limits_good_news) { intent.reports_trouble = true }
     if wording.clauses.any(says_same_problem) { intent.recurs = true }
   } else if had_trouble and intent.completes {
     intent.may_complain = true  // "it was locked, I've reset it"
   } else if had_trouble {
+    intent.reports_trouble = true
+  }
+
+  // An exception is a complaint, whoever's good news it's to.
+  if (intent.confirms or quotes_success) and wording.clauses.any(limits_good_news) {
     intent.reports_trouble = true
   }
 
@@ -193,6 +210,14 @@ fn Context.of(clause: Clause, is_conditional: Bool) -> Context {
 }
 
 fn Context.has(self, cue: Cue) -> Bool { @starts.has(cue) }
+
+fn Context.has_success(self) -> Bool {
+  for at in 0..@cues.size {
+    if @meaning(at) is :success { return true }
+  }
+
+  false
+}
 
 fn Context.is_past(self) -> Bool {
   @has(:past) and not @has(:again) and not @has(:still) and not @has(:assurance)

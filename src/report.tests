@@ -860,3 +860,9 @@ test "an error that's pasted as a quotation is still a complaint" {
   expect endings(vpn_fixed + "c 10 ann >a | > VPN crashed")
     == ["a b c: reopened, helper_confirmed at b, canceled by c"]
 }
+
+test "so is an exception to quoted good news, or the trouble that it would have excused" {
+  complaint = each(`> fixed\nthanks, but not from home`, "> it was broken, but it's fixed")
+  expect endings(vpn_fixed + "c 10 ann >a | {complaint}")
+    == ["a b c: reopened, helper_confirmed at b, canceled by c"]
+}

@@ -4,7 +4,12 @@ import ./people { People }
 
 // The words are in lower case, without apostrophes or hyphens: "Can't" is "cant", and "LT-44" is
 // "lt44".
-pub data Clause { words: List<Text> = [], is_question: Bool = false, link: Link = :full_stop }
+pub data Clause {
+  words: List<Text> = [],
+  is_question: Bool = false,
+  is_quoted: Bool = false,  // whether its line starts with ">"
+  link: Link = :full_stop,
+}
 
 // What comes between a clause and the one before it.
 pub type Link = full_stop | comma | contrast | exception
@@ -29,6 +34,7 @@ pub fn word_set(list: Str) -> Set<Text> { Set.of(list.words().map(word => copy w
 pub fn Wording.of(text: Str, people: People) -> Wording {
   var wording = Wording {}, clause = Clause {}
   for line in wording.take_mentions(unicode.name_key(text), people).lines() {
+    clause.is_quoted = unicode.trim(line).starts_with(">")
     chunks = chunks_in(line)
     for at, chunk in chunks {
       is_tag = chunk.starts_with("@")
@@ -143,7 +149,7 @@ fn may_follow_name(rest: Str) -> Bool {
 }
 
 fn Wording.end(edit self, edit clause: Clause, next: Link) {
-  finished = replace(edit clause, Clause { link: next })
+  finished = replace(edit clause, Clause { link: next, is_quoted: clause.is_quoted })
   if finished.is_tag_question() and edit @clauses.last() is some(asked) { asked.is_question = true }
   if not finished.words.is_empty() { @clauses.push(finished) }
 }
