@@ -866,3 +866,9 @@ test "so is an exception to quoted good news, or the trouble that it would have 
   expect endings(vpn_fixed + "c 10 ann >a | {complaint}")
     == ["a b c: reopened, helper_confirmed at b, canceled by c"]
 }
+
+test "thanks that come with a wish for the fix don't confirm it" {
+  start = "a 0 ann | VPN won't connect\nb 3 raj >a | done\nc 5 ann >a | "
+  expect endings(start + "I need this fixed, thanks") == ["a b c: answered"]
+  expect endings(start + "thanks, no need to call") == ["a b c: solved, thanked_for_fix at c"]
+}
