@@ -79,3 +79,42 @@ test "a quotation ends with its line, and only starts with one" {
     }
   }
 }
+
+// It goes through every way to say that something is fixed, is done or works.
+test "thanks beside a wish for the fix aren't plain" {
+  var wishes: List<Text> = [
+    "I need a fix",
+    "it needs fixing",
+    "please fix it",
+    "I need it to work",
+    "the VPN needs to connect",
+    "it must be fixed",
+    "I'd like it fixed",
+    "I want this fixed",
+  ]
+  for cue in [Cue.success, :completion, :working] {
+    for phrase in phrases_for(cue).split(',') {
+      for wish in ["I need this", "it needs"] { wishes.push("{wish} {phrase.trim()}") }
+    }
+  }
+
+  form = each("%, thanks", "thanks, %", "% thank you", "cheers\n%")
+  for wish in wishes {
+    text = form.replace("%", wish)
+    expect (text, intent(text).is_plain_thanks(), is_good_news(text)) == (text, false, false)
+  }
+}
+
+test "thanks beside any other need are" {
+  text = each(
+    "thanks, no need to call",
+    "thanks, no need for any more fixing",
+    "thanks for the fix I need",
+    "thanks, that's all I need",
+    "thanks, I need to get back to work",
+    "thanks, now I can get logged in",
+    "thanks, I'd like to say it's fixed",
+    "thanks, please close it",
+  )
+  expect intent(text).is_plain_thanks()
+}
