@@ -1,7 +1,7 @@
 // Works out what a message is for, from its phrases and how they qualify one another.
-part relapse
+part relapse, wish
 
-import ./phrases { Cue, Found, contact_words, find_cues }
+import ./phrases { Cue, Found, contact_words, find_cues, fix_words }
 import ./subject { is_technical_word }
 import ./wording { Clause, Wording, word_set }
 
@@ -20,6 +20,7 @@ pub data Intent {
   is_own_case: Bool = false,  // "it's fine on my end"
   thanks: Bool = false,
   is_tentative: Bool = false,   // "I'll see"
+  wants_fix: Bool = false,      // "I need this fixed"
   cites_silence: Bool = false,  // "no reply, so I'm closing this"
   is_me_too: Bool = false,
   changes_subject: Bool = false,  // "unrelated, but"
@@ -42,8 +43,10 @@ pub fn Intent.leaves_nothing_open(self) -> Bool {
 // Whether it also doesn't rest on silence, unlike "no reply, marking this resolved".
 pub fn Intent.is_final(self) -> Bool { @leaves_nothing_open() and not @cites_silence }
 
-// "Thanks!", but not "thanks, I'll try it".
-pub fn Intent.is_plain_thanks(self) -> Bool { @thanks and @is_final() and not @is_tentative }
+// "Thanks!", but not "thanks, I'll try it" or "I need this fixed, thanks".
+pub fn Intent.is_plain_thanks(self) -> Bool {
+  @thanks and @is_final() and not (@is_tentative or @wants_fix)
+}
 
 pub fn Intent.of(wording: Wording) -> Intent {
   var intent = Intent {}, had_trouble = false, greets = false, is_conditional = false
@@ -56,6 +59,7 @@ pub fn Intent.of(wording: Wording) -> Intent {
     if context.refers_back() { intent.refers_back = true }
     if context.has(:greeting) { greets = true }
     if context.denies_contact() { intent.cites_silence = true }
+    if context.wishes_for_fix() { intent.wants_fix = true }
 
     is_quoted_success = clause.is_quoted and context.has_success()
     if is_quoted_success { quotes_success = true }
@@ -172,7 +176,7 @@ type Context {
   words: [Text],
   cues: List<Found>,
   starts: Map<Cue, Size>,
-  first_need: Size?,  // where "need" or "needs" is, even as part of a phrase
+  first_need: Size?,  // where "need", "needs" or "I'd like" is, even as part of a phrase
   first_when: Size?,  // where "when", "whenever" or "once" is
   is_question: Bool,
   is_conditional: Bool,   // like the second clause of "if that works, you're all set"
@@ -196,7 +200,7 @@ fn Context.of(clause: Clause, is_conditional: Bool) -> Context {
     words: clause.words,
     cues,
     starts,
-    first_need: clause.words.find_where(word => word == "need" or word == "needs"),
+    first_need: find_need(clause.words),
     first_when: clause.words.find_where(word => word is "when" | "whenever" | "once"),
     is_question: clause.is_question or is_inverted,
     is_conditional,
@@ -348,10 +352,8 @@ fn Context.meaning_if_it_used_to_work(self, at: Size) -> Meaning? {
 // "I need this fixed", "it must be fixed", "I'm in room 4", "I'm working on PRN-12 now"
 fn Context.only_sounds_good(self, at: Size) -> Bool {
   found = @cues[at]
-  is_wish = @first_need is some(need) and need < found.start
-  is_to_come = @words[..found.start] is [.., "be" | "get" | "gets"]
-  is_wish
-    or is_to_come
+  @follows_need(at)
+    or @is_to_come(at)
     or (found.cue is :entry and not @is_filler_after(at))
     or (starts_with_ok_now(@words[..found.end]) and not @is_filler_after(at))
     or is_person_working(@words[..found.end])

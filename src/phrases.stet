@@ -158,6 +158,9 @@ pub const contact_words: Set<Text> = word_set("""
   back word news feedback update updates activity reports complaints confirmed confirmation
   """)
 
+// After "need" or "please", any of these asks for the fix, as in "it needs fixing".
+pub const fix_words: Set<Text> = word_set("fix fixing solve solving resolve resolving repair")
+
 type Phrase { words: List<Text>, cue: Cue }
 
 // The phrases that start with each word, longest first.
