@@ -872,3 +872,28 @@ test "thanks that come with a wish for the fix don't confirm it" {
   expect endings(start + "I need this fixed, thanks") == ["a b c: answered"]
   expect endings(start + "thanks, no need to call") == ["a b c: solved, thanked_for_fix at c"]
 }
+
+test "a check mark that closed a ticket for silence doesn't solve it once the requester is back" {
+  script = """
+    a 0 ann | VPN won't connect
+    b 3 raj >a | try the new client
+    c 60 bob +white_check_mark:raj | Excel keeps crashing
+    d 63 raj >c | try safe mode
+    e 120 cy | PRN-12 is jammed
+    f 123 raj >e | try opening tray 2
+    g 2880 raj >a +white_check_mark:raj | no reply, closing
+    h 2881 raj >c | no reply, closing
+    i 2882 raj >e +white_check_mark:raj | no reply, closing
+    j 5760 ann >a | sorry, was on holiday, haven't tried it yet
+    k 5770 bob >c | sorry, I was away
+    l 5780 cy >e | sorry, I was away
+    m 5790 raj >e +white_check_mark:raj | there was a torn page in it
+    """
+  expect endings(script) == [
+    "a b g j: answered",
+    "c d h k: answered",
+    "e f i l m: solved, check_mark at m",
+    "c: possibly_solved",
+    "g: possibly_solved",
+  ]
+}
