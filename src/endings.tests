@@ -84,6 +84,18 @@ fn Model.is_silent(self, at: Size) -> Bool {
   false
 }
 
+// Whether the help desk's marks count here. After each citing of silence, that takes Ann's next
+// comment or a later one.
+fn Model.trusts_marks(self, at: Size) -> Bool {
+  for cited, comment in @comments {
+    if not (@helps(comment.author) and comment.saying.cites_silence) { continue }
+    wait = @comments[cited..].find_where(later => later.author is :ann) else return false
+    if at < cited + wait { return false }
+  }
+
+  true
+}
+
 type Ending { resolution: Text? = none, canceled_by: Text? = none, set_aside: Text? = none }
 
 fn Model.ending(self) -> Ending {
@@ -110,7 +122,7 @@ fn Model.ending(self) -> Ending {
     has_word = comment.saying.is_good_news and @helps(comment.author)
     has_mark = @helps(comment.checked_by)
     word_counts = not @is_silent(at)
-    mark_counts = not @is_silent(@comments.size - 1)
+    mark_counts = @trusts_marks(at)
     if (has_word and not word_counts) or (has_mark and not mark_counts) {
       ending.set_aside = "{at}"
     }
@@ -207,4 +219,21 @@ test "nothing that the help desk adds to a remark on silence solves the ticket" 
   // Nor does any reading but `solves`.
   readings = readings_of(comments, verdicts).filter(each => each.1 is not :solves)
   expect report_of(comments, readings).tickets[0].outcome == :answered
+}
+
+test "nor does it once the requester is back, however often that happens" (
+  request_mark: Member,
+  rounds: List<(List<Comment>, Member?)>,
+) {
+  var replies = List<Comment>()
+  for (closing, mark) in rounds {
+    replies.push(Comment { saying: :silence, author: :raj, checked_by: mark })
+    replies.extend(closing.filter(each => each.author is not :ann))
+    replies.push(Comment { saying: :remark, author: :ann, checked_by: none })
+  }
+
+  comments = thread(request_mark, replies)
+  if not rounds.is_empty() and comments.all(each => each.checked_by != :ann) {
+    expect report_of(comments).tickets[0].outcome == :answered
+  }
 }

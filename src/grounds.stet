@@ -207,31 +207,32 @@ pub spec fn Ticket.buries_trouble(
     }
 }
 
-// The harm that silence could do: if the help desk cites it and the requester never writes again,
-// a solved ticket rests on words from before that, on the requester's own check mark, or on the
-// reviewer's word.
+// The harm that silence could do. If the help desk cites it, and the requester doesn't write again
+// before `back`, a ticket that's solved before `back` rests on words from before the silence, on
+// the requester's own check mark, or on the reviewer's word. `back` may be the ticket's end.
 pub proof fn silence_solves_nothing(
   ticket: Ticket,
   staff: [Text],
   people: People,
   decisions: [Decision],
   cited: Int,
+  back: Int,
 ) {
   spec comments = ticket.comments
   spec requester = person(ticket.requester)
-  spec is_closed_for_silence = 0 <= cited < comments.size
+  spec is_closed_for_silence = 0 <= cited < back <= comments.size
     and ticket.is_helping(person(comments[cited].author), staff)
     and intent_of(comments[cited].text, people).cites_silence
-    and every later in cited + 1..comments.size { person(comments[later].author) != requester }
+    and every later in cited + 1..back { person(comments[later].author) != requester }
   claim if is_closed_for_silence and ticket.has_grounds(staff, people, decisions) {
     ticket.resolution is some(resolution) and any at in 0..comments.size {
       comments[at].id == resolution.message
         and if resolution.evidence is :check_mark {
-          is_checked_by(comments[at], requester)
+          at >= back or is_checked_by(comments[at], requester)
         } else if resolution.evidence is :reviewer_confirmed {
           reading_of(comments[at].id, decisions) == :solves
         } else {
-          at < cited
+          at >= back or at < cited
         }
     }
   }
