@@ -27,6 +27,7 @@
 16. Without `--bot`, nobody is taken for a bot, so the option changes no answer unless it's given.
 17. A mention counts the same, whatever the person is called.
 18. Good news in a quoted line never solves a ticket.
+19. A check mark that was set aside for silence stays set aside when the requester comes back.
 
 ## Other rules that a user would notice
 - The input is JSON Lines and the output is JSON or text, as README.md describes. They're no product's own formats, so each end needs a small converter.
@@ -52,7 +53,7 @@
 - Without `--staff`, the staff are those who answered in two or more of other people's tickets, more than twice as often as they asked, and about a twentieth as often as the busiest helper or more.
 - The helper is the member of staff who wrote most in the ticket, or else the colleague who did, or else one of the staff who left a check mark. It's never the requester, and a colleague's chatter or own trouble doesn't count. In a tie it's whoever came first, where a check mark from the staff counts too.
 - Only the requester, the helper and the staff can solve a ticket, by word or by check mark. "Should be fixed" and "fixed?" don't solve it, whoever says them. "No reply, marking resolved" doesn't from the helper or the staff, but does from the requester, whose ticket it is. The same goes for other words of silence in the message, such as "went quiet", or a negation shortly before a word of contact, as in "hasn't replied". A helper's "done" does if the requester's next comment is plain thanks.
-- Once the helper or the staff cite silence in a ticket, their good news doesn't solve it until the requester has written there again, and what they said meanwhile stays set aside. If the requester never does, their check marks don't solve it either, on whichever message. Earlier good news and the requester's own check mark still count. If the ticket ends up unsolved, the last message whose good news or mark was set aside is listed once, as `possibly_solved`. That may be the one that cites the silence.
+- Once the helper or the staff cite silence in a ticket, their good news doesn't solve it until the requester has written there again, and what they said meanwhile stays set aside. Their check marks count only on the requester's next message and those after it, so those on all earlier ones, the request included, stay set aside. Each new citing of silence does this again. Earlier good news and the requester's own check mark still count. If the ticket ends up unsolved, the last message whose good news or mark was set aside is listed once, as `possibly_solved`. That may be the one that cites the silence.
 - "I'm in" and "I'm back in" are good news only if nothing follows them in their clause but "now", "again" or thanks.
 - A person working isn't good news: "I'm", "I am", "we're" or "we are" before "working", even with one word between, as in "I'm still working". Apostrophes are ignored, so "they were working fine" isn't either. "It's working now" is. "Working on", "with" or "from" is good news only after "it", "everything" or the like, an IT topic or a device.
 - "Ok now" isn't good news if it leads into something, as in "ok now restart".

@@ -19,6 +19,13 @@ spec fn Ticket.is_told_by(
     and every who: Person { @is_helping(who, staff) == parties.is_helping(who) }
 }
 
+spec fn Ticket.is_silent_as(self, silence: [Silence], staff: [Text], people: People) -> Bool {
+  silence.size == @comments.size and every at, each in silence {
+    each.is_now == @is_silent_at(at, staff, people)
+      and each.is_now_or_later == @is_silent_from(at, staff, people)
+  }
+}
+
 proof fn finds_same_silence(
   ticket: Ticket,
   staff: [Text],
@@ -41,17 +48,16 @@ proof fn finds_same_evidence(
   bots: Set<Person>,
   decisions: [Decision],
   clues: [Clues],
-  silence: [Bool],
+  silence: [Silence],
   parties: Parties,
   request: Int,
   at: Int,
 ) {
   spec applies = 0 <= request <= at < clues.size
-    and silence.size == clues.size
+    and ticket.is_silent_as(silence, staff, people)
     and (every who in clues[at].checked_by { who.size <= Size.max_items() })
     and ticket.is_told_by(clues, parties, staff, people, bots)
     and have_readings(clues, ticket.comments, decisions)
-    and every each in 0..clues.size { silence[each] == ticket.is_silent_at(each, staff, people) }
   claim if applies {
     match parties.evidence_at(clues[request..], silence[request..], at - request) {
       some(evidence) => ticket.shows(evidence, at, request, staff, people, decisions)

@@ -119,15 +119,20 @@ spec fn Ticket.shows(
       and intent_of(@comments[at - 1].text, people).completes
       and @is_helpers_last_word(@comments[at - 1], staff, people)
     :check_mark => any who: Person {
-      is_checked_by(comment, who) and @trusts_mark_of(who, staff, people)
+      is_checked_by(comment, who) and @trusts_mark_of(who, at, staff, people)
     }
     :reviewer_confirmed => false
   }
 }
 
-spec fn Ticket.trusts_mark_of(self, who: Person, staff: [Text], people: People) -> Bool {
-  who == person(@requester)
-    or (@is_helping(who, staff) and not @is_silent_at(@comments.size - 1, staff, people))
+spec fn Ticket.trusts_mark_of(self, who: Person, at: Int, staff: [Text], people: People) -> Bool {
+  who == person(@requester) or (@is_helping(who, staff) and not @is_silent_from(at, staff, people))
+}
+
+// Whether it's silent at this comment or at any later one.
+spec fn Ticket.is_silent_from(self, at: Int, staff: [Text], people: People) -> Bool {
+  opaque
+  any later in at..@comments.size { @is_silent_at(later, staff, people) }
 }
 
 // Whether the helper or the staff have cited silence by this comment, and the requester hasn't

@@ -65,22 +65,29 @@ pub fn Parties.is_trouble_of_others(self, comment: Clues) -> Bool {
     and if @staff.has(comment.author) { intent.is_relapse } else { intent.needs_help() }
 }
 
-// For each comment, whether the helper or the staff have cited silence by then, and the requester
-// hasn't written since.
-pub fn Parties.find_silence(self, comments: [Clues]) -> List<Bool> {
-  claim result.size == comments.size
-  claim every at in 0..comments.size { result[at] == @is_silent_at(comments, at) }
+// A ticket is silent at a comment if the helper or the staff have cited silence by then, and the
+// requester hasn't written since.
+pub data Silence { is_now: Bool, is_now_or_later: Bool }
 
-  var silence = List<Bool>(), is_silent = false
+// Returns one for each comment.
+pub fn Parties.find_silence(self, comments: [Clues]) -> List<Silence> {
+  claim result.size == comments.size
+  claim every at, silence in result { silence.is_now == @is_silent_at(comments, at) }
+  claim every at, silence in result {
+    silence.is_now_or_later == any later in at..result.size { result[later].is_now }
+  }
+
+  var silent = List<Bool>(), is_silent = false
   for at, comment in comments {
-    invariant silence.size == at and is_silent == @is_silent_at(comments, at - 1)
+    invariant silent.size == at and is_silent == @is_silent_at(comments, at - 1)
 
     if comment.author == @requester { is_silent = false }
     if @is_helping(comment.author) and comment.intent.cites_silence { is_silent = true }
-    silence.push(is_silent)
+    silent.push(is_silent)
   }
 
-  silence
+  last = silent.find_last_where(each => each) else -1
+  List.filled_by(silent.size, at => Silence { is_now: silent[at], is_now_or_later: at <= last })
 }
 
 pub spec fn Parties.is_silent_at(self, comments: [Clues], at: Int) -> Bool {
@@ -99,7 +106,7 @@ pub type Evidence =
   | reviewer_confirmed
 
 // Returns what shows, at this comment, that the ticket is solved.
-pub fn Parties.evidence_at(self, comments: [Clues], silence: [Bool], at: Size) -> Evidence? {
+pub fn Parties.evidence_at(self, comments: [Clues], silence: [Silence], at: Size) -> Evidence? {
   comment = comments[at]
   intent = comment.intent
   is_request = at == 0  // Whatever its words are, they don't solve it.
@@ -112,24 +119,24 @@ pub fn Parties.evidence_at(self, comments: [Clues], silence: [Bool], at: Size) -
     if intent.is_plain_thanks() and @is_fix(comments[at - 1]) { return :thanked_for_fix }
   }
 
-  if @is_helpers_good_news(comment) and not is_request and not silence[at] {
+  if @is_helpers_good_news(comment) and not is_request and not silence[at].is_now {
     return :helper_confirmed
   }
 
-  // A reaction has no time of its own, so it counts as coming right after its message. But if the
-  // ticket ends in silence, any of the help desk's may have been added to close it.
-  ends_silent = silence[comments.size - 1]
-  is_checked =
-    comment.checked_by.any(name => name == @requester or (@is_helping(name) and not ends_silent))
+  // A reaction has no time of its own, so it counts as coming right after its message. But the help
+  // desk's may have been added during any later silence, to close the ticket.
+  is_checked = comment.checked_by.any(
+    name => name == @requester or (@is_helping(name) and not silence[at].is_now_or_later)
+  )
   if is_checked { :check_mark } else { none }
 }
 
 // Returns the last comment whose good news or check mark doesn't count because of silence.
-pub fn Parties.last_set_aside(self, comments: [Clues], silence: [Bool]) -> Size? {
+pub fn Parties.last_set_aside(self, comments: [Clues], silence: [Silence]) -> Size? {
   for at, comment in reverse comments {
     if comment.reading is not none { continue }
-    if @is_helpers_good_news(comment) and silence[at] { return at }
-    if silence[comments.size - 1] and comment.checked_by.any(name => @is_helping(name)) {
+    if @is_helpers_good_news(comment) and silence[at].is_now { return at }
+    if silence[at].is_now_or_later and comment.checked_by.any(name => @is_helping(name)) {
       return at
     }
   }
@@ -167,7 +174,7 @@ pub type Verdict = solved(Resolution) | reopened(canceled: Resolution, complaint
 
 // The first comment is the request. It isn't given any times, so no length of silence can affect
 // it.
-pub fn judge(comments: [Clues], silence: [Bool], parties: Parties) -> Verdict {
+pub fn judge(comments: [Clues], silence: [Silence], parties: Parties) -> Verdict {
   proved require silence.size == comments.size
 
   // Nothing but a check mark resolves a ticket at its request.
@@ -214,7 +221,7 @@ spec fn stands_until(
   every later in resolution.at + 1..end { not parties.cancels(comments, resolution, later) }
 }
 
-fn last_resolution(comments: [Clues], silence: [Bool], parties: Parties) -> Resolution? {
+fn last_resolution(comments: [Clues], silence: [Silence], parties: Parties) -> Resolution? {
   for at in reverse 0..comments.size {
     if parties.evidence_at(comments, silence, at) is some(evidence) {
       return Resolution { at, evidence }

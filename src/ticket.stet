@@ -9,7 +9,7 @@ import ./clues {
 }
 import ./decisions { Decision, reading_of }
 import ./doubt { Reason }
-import ./outcome { Evidence, Parties, Verdict, find_helper, judge }
+import ./outcome { Evidence, Parties, Silence, Verdict, find_helper, judge }
 import ./people { People }
 import ./roster { Roster }
 import ./subject { Subject }
@@ -114,7 +114,7 @@ pub fn make_ticket(
   prove ticket.has_real_helper(staff)
   prove ticket.is_told_by(clues, parties, staff, people, roster.bots)
   proof finds_same_silence(ticket, staff, people, roster.bots, clues, parties)
-  prove every at in 0..comments.size { silence[at] == ticket.is_silent_at(at, staff, people) }
+  prove ticket.is_silent_as(silence, staff, people)
   prove every at in request..comments.size {
     if ticket.has_evidence(at, request, staff, people, decisions) {
       parties.evidence_at(clues[request..], silence[request..], at - request) is not none
@@ -168,7 +168,7 @@ pub fn make_ticket(
 
 fn find_doubts(
   clues: [Clues],
-  silence: [Bool],
+  silence: [Silence],
   request: Size,
   parties: Parties,
   verdict: Verdict,
