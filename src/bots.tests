@@ -181,3 +181,17 @@ test "the seven days for a complaint elsewhere run from the last comment that co
   expect report_for(script).review == []
   expect report_for(script, "4 solves").review.map(item => item.reason) == [:complaint_elsewhere]
 }
+
+test "a requester's reply to a bot is listed as a complaint elsewhere, as it is without the link" {
+  script = """
+    1 0 ann | VPN won't connect
+    2 3 raj | @ann fixed
+    3 5 helpbot | @ann your request was marked resolved. Reply here if it is not
+    4 1440 ann >3 | that didn't last
+    """
+  expect outline(report_for(each(script, script.replace(" >3", "")))) == """
+    1 2: requester ann, helper raj, solved (confirmed by a helper at [2])
+    3 4: left over
+    4: complaint_elsewhere
+    """
+}
