@@ -33,8 +33,9 @@ table Time   | minute: Int {
   next_year  | 600_000
 }
 
-// The first few are the openings below, and the last may be missing.
-type Parent = Int where 0 <= it <= 12
+// The negative ones are a bot's messages, the next few are the openings below, and the last may be
+// missing.
+type Parent = Int where -2 <= it <= 12
 
 type Post { line: Line, author: Author, time: Time, parent: Parent? }
 
@@ -42,8 +43,8 @@ type Post { line: Line, author: Author, time: Time, parent: Parent? }
 type Posts = List<Post> where it.size <= 24
 
 // Each author opens a ticket, and says at the fifth minute that it works. Ann has a last loose
-// remark, so that it matters what she said before it.
-fn channel_for(openings: [Line; 3], posts: [Post]) -> Channel {
+// remark, so that it matters what she said before it. That may reply to a bot.
+fn channel_for(openings: [Line; 3], posts: [Post], ends_with_reply: Bool) -> Channel {
   var messages = List<Message>()
   for at, author in Author.all {
     messages.push(message("{at}", 0, author.name, openings[at].text))
@@ -55,8 +56,11 @@ fn channel_for(openings: [Line; 3], posts: [Post]) -> Channel {
     messages.push(message("{at + 3}", post.time.minute, post.author.name, post.line.text, parent))
   }
 
-  messages.push(message("last", Time.seven_days.minute, "ann", Line.unknown.text))
-  Channel(messages) catch _ { panic("the ids differ") }
+  messages.push(message("-1", 1, "helpbot", Line.thanks.text))
+  messages.push(message("-2", 1, "helpbot", Line.thanks.text, "3"))
+  parent: Text? = if ends_with_reply { "-1" } else { none }
+  messages.push(message("last", Time.seven_days.minute, "ann", Line.unknown.text, parent))
+  Channel(messages, ["helpbot"]) catch _ { panic("the ids differ") }
 }
 
 fn line_of(comment: Message) -> Line {
@@ -93,7 +97,10 @@ fn doubts_of(solved: Ticket, report: Report, messages: [Message], read_ids: [Tex
     }
 
     if not line.is_idle {
-      if is_first and host is none and each.reply_to is none { ids.push(each.id) }
+      if is_first and host is none and each.reply_to is none | some("-1" | "-2") {
+        ids.push(each.id)
+      }
+
       is_first = false
     }
   }
@@ -124,8 +131,9 @@ fn check_listing(report: Report, messages: [Message], read_ids: [Text]) {
 test "just what the model says is listed as a complaint elsewhere" (
   openings: [Line; 3],
   posts: Posts,
+  ends_with_reply: Bool,
 ) {
-  channel = channel_for(openings, posts)
+  channel = channel_for(openings, posts, ends_with_reply)
   check_listing(Report.of(channel, ["raj"]), channel.messages, [])
 }
 
@@ -137,9 +145,10 @@ type Choice { verb: Verb, message: u8, other: u8 }
 test "that's worked out from the final tickets, past any message that has a reading" (
   openings: [Line; 3],
   posts: Posts,
+  ends_with_reply: Bool,
   choices: List<Choice>,
 ) {
-  channel = channel_for(openings, posts)
+  channel = channel_for(openings, posts, ends_with_reply)
   ids = channel.messages.map(each => each.id)
   var script = "", read_ids = List<Text>()
   for choice in choices {
