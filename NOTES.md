@@ -1,10 +1,7 @@
 # Notes
 
 ## Open questions about the spec
-- **Where does a bot's message go if a reply link ties it to a person's?** The ticket sends a bot's messages to the leftovers, but SPEC.md and rule 3 keep a reply with its parent. We keep rule 3, so it goes where that thread goes, and counts for nothing there. For the same reason, people whose messages are linked only through a bot's stay together.
-- **Is a person's reply to a bot listed as `missing_parent`?** We say no. It's placed as if the bot had never written, but its parent is in the channel, and ends up beside it.
-- **Does a person's check mark on a bot's message count?** We say no, even if it's the requester's, since it wouldn't be there if the bot had never written. The reviewer can say that the message `solves`.
-- **Do rule 11's seven days run from a bot's comment?** We say no, since it counts for nothing, unless it's read as `solves` or `reopens`.
+None.
 
 ## Rules that must always hold
 1. No message is lost or doubled. Each is in exactly one ticket or in the leftovers, with its author and text untouched.
@@ -46,7 +43,7 @@
 - "Spoke too soon", "still broken", "jammed again", "it's back" and "not fixed" say that the trouble is back or still there. An account of the fault, a forecast, a question, a condition and a "still" with no trouble don't, and nor does a bare "the roller is broken".
 - If someone with a ticket from the last seven days reports trouble, it's placed as if its words of chatter ("heads up", "FYI", "lunch", a greeting) weren't there. A word that may be the subject stays, unless the message names a device or an IT topic. That's "coffee machine", and a word like "cake" if nothing is said to be broken and no phrase like "happened again" comes before it, as in "is there still cake?". So "the coffee machine is broken again" doesn't reopen its author's VPN ticket.
 - Once a ticket looks solved, its requester's trouble with another kind of thing usually opens a new one, unless it has a word like "again". The tags PRN, LT, PC and MON say what kind a device is.
-- A solved ticket stays solved whatever its requester says outside it, but some of that is listed as `complaint_elsewhere`, unless they're staff. It covers their messages after the resolution, until seven days after the ticket's last comment, inclusive. Those about another device or kind of thing than the ticket's are skipped, and one that names neither is about the ticket that it's in, if any. Of the rest, each complaint in someone else's ticket is listed. So is the first message that isn't chatter, plain thanks or good news, if it's left over and replies to nothing.
+- A solved ticket stays solved whatever its requester says outside it, but some of that is listed as `complaint_elsewhere`, unless they're staff. It covers their messages after the resolution, until seven days after the ticket's last comment, inclusive. Those about another device or kind of thing than the ticket's are skipped, and one that names neither is about the ticket that it's in, if any. Of the rest, each complaint in someone else's ticket is listed. So is the first message that isn't chatter, plain thanks or good news, if it's left over and replies to nothing. For this listing alone, a reply to a bot's message counts as replying to nothing.
 - A message has at most one `complaint_elsewhere` item, after its others. Its one alternative is the solved ticket, and the one with the highest number if several qualify. Any before its author's last twelve may be missed. Those that the reviewer opened are counted apart, by the times of their requests, so that their high numbers crowd nothing out.
 - A close call is a message whose second-best place scores within five points of its best. A leftover is no longer in doubt once a later message takes it into a ticket.
 - A leftover that could be a request becomes a ticket if the help desk replies to it, or names its author within four hours and before they've written in a ticket. That's listed for review. Chatter, good news and the staff's own messages don't.

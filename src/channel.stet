@@ -118,6 +118,10 @@ pub fn Channel.lacks_parent(self, message: Message) -> Bool {
   message.reply_to is some(parent) and not @positions.has(parent)
 }
 
+pub fn Channel.replies_to_bot(self, message: Message) -> Bool {
+  message.reply_to is some(parent) and @positions.get(parent) is some(at) and @is_from_bot[at]
+}
+
 fn positions_by_id(messages: [Message]) -> Map<Text, Size> {
   claim succeeds == has_unique_ids(messages)
   claim if succeeds {

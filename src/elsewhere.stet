@@ -33,7 +33,7 @@ pub fn find_complaints_elsewhere(
       is_complaint_to_others = said.intent.complains()
         and place is some(index)
         and person(tickets[index].requester) != said.author
-      is_loose = place is none and message.reply_to is none
+      is_loose = place is none and (message.reply_to is none or channel.replies_to_bot(message))
       var newest: Size? = none
       for edit watch in own {
         if place == watch.ticket or message.time.moment() > watch.until { continue }

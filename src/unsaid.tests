@@ -91,9 +91,15 @@ fn check_same(report: Report, plain: Report, messages: [Message]) {
     comments: without_bots(each.comments, messages),
   }) == plain.tickets
 
-  // A parent that was only cut out isn't really missing.
+  // A parent that was only cut out isn't really missing. And a leftover that replies to a bot may
+  // be a complaint elsewhere, unlike other replies. afterwards.tests checks just when.
   orphans = messages.filter(each => is_bots(each.reply_to, messages)).map(each => each.id)
-  expect report.review == plain.review.filter(
+  review = report.review.filter(
+    item => not (item.reason is :complaint_elsewhere
+      and item.ticket is none
+      and orphans.has(item.message))
+  )
+  expect review == plain.review.filter(
     item => not (item.reason is :missing_parent and orphans.has(item.message))
   )
 }
