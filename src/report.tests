@@ -897,3 +897,23 @@ test "a check mark that closed a ticket for silence doesn't solve it once the re
     "g: possibly_solved",
   ]
 }
+
+test "a helper's word that also mentions someone else is listed, unless they're staff" {
+  script = """
+    a 0 ann | VPN won't connect
+    b 8 bob | PRN-12 is jammed
+    c 20 raj | @ann VPN is fixed. @bob I'll get to PRN-12 next
+    d 400 cy | Excel keeps crashing
+    e 402 mei >d | try safe mode
+    f 410 raj >d | @cy fixed, cc @mei
+    """
+  report = Report.of(chat(script), ["raj", "mei"])
+  expect report.tickets.map(ticket => "{ids(ticket.comments)}: {ticket.outcome}")
+    == ["a: unanswered", "b c: solved", "d e f: solved"]
+  expect report.review.map(item => "{item.message}: {item.reason}") == ["c: other_subject"]
+}
+
+test "it's listed once, even if it names another thing too" {
+  expect endings("z 0 bob | lunch?\n" + vpn_advice + "c 5 raj >a | @bob the printer is fixed")
+    == ["a b c: solved, helper_confirmed at c", "z: left over", "c: other_subject"]
+}
