@@ -26,7 +26,17 @@ table Quotation | text: Str {
 }
 
 type Member = ann | bob | raj | mei
-type Comment { saying: Saying, author: Member, checked_by: Member?, quotes: Quotation? = none }
+
+// A mention is in the text, or in the message's list.
+type Mention { who: Member, is_in_text: Bool }
+
+type Comment {
+  saying: Saying,
+  author: Member,
+  checked_by: Member?,
+  quotes: Quotation? = none,
+  mentions: List<Mention> = [],
+}
 
 // The request comes first. Each message's id is its position.
 fn thread(request_mark: Member?, replies: [Comment]) -> List<Comment> {
@@ -49,6 +59,10 @@ fn report_of(comments: [Comment], readings: [(Size, Reading)] = []) -> Report {
   messages = List.filled_by(comments.size, at => {
     comment = comments[at]
     var next = message("{at}", at, comment.author.name, comment.saying.text)
+    for Mention { who, is_in_text } in comment.mentions {
+      if is_in_text { next.text += " @{who}" } else { next.mentions.push(who.name) }
+    }
+
     if comment.quotes is some(quotation) { next.text = "{quotation.text}\n{next.text}" }
     if at > 0 { next.reply_to = "0" }
     if comment.checked_by is some(who) {
@@ -94,6 +108,13 @@ fn Model.trusts_marks(self, at: Size) -> Bool {
   }
 
   true
+}
+
+// Whether it mentions Bob, and he's in the channel without being the helper.
+fn Model.mentions_bystander(self, comment: Comment) -> Bool {
+  comment.mentions.any(mention => mention.who is :bob)
+    and not @is_bob_helper
+    and @comments.any(each => each.author is :bob or each.checked_by == :bob)
 }
 
 type Ending { resolution: Text? = none, canceled_by: Text? = none, set_aside: Text? = none }
@@ -153,6 +174,11 @@ fn check_ending(comments: [Comment], readings: [(Size, Reading)]) {
 
   var is_resolved = false
   for at, comment in comments {
+    is_helpers_word =
+      is_solved and ending.resolution == "{at}" and ticket.resolution?.evidence == :helper_confirmed
+    expect listed(report, :other_subject).count(id => id == "{at}")
+      == if is_helpers_word and model.mentions_bystander(comment) { 1 } else { 0 }
+
     is_read = model.reading(at) is not none
     if is_read { expect report.review.all(item => item.message != "{at}") }
     if comment.author is not :ann and not is_read {
@@ -236,4 +262,18 @@ test "nor does it once the requester is back, however often that happens" (
   if not rounds.is_empty() and comments.all(each => each.checked_by != :ann) {
     expect report_of(comments).tickets[0].outcome == :answered
   }
+}
+
+test "a fix that may be for a bystander never solves a ticket unlisted" (
+  replies: List<Comment>,
+  others: List<Mention>,
+  is_in_text: Bool,
+) {
+  bobs = Comment { saying: :trouble, author: :bob, checked_by: none }
+  anns = Comment { saying: :remark, author: :ann, checked_by: none }
+  mentions = others + [Mention { who: :bob, is_in_text }]
+  fix = Comment { saying: :fixed, author: :raj, checked_by: none, mentions }
+  comments = thread(none, replies + [bobs, anns, fix])
+  check_ending(comments, [])
+  expect listed(report_of(comments), :other_subject) == ["{comments.size - 1}"]
 }
