@@ -57,6 +57,7 @@ None.
 - That it used to work is a complaint, and not good news: "it was working fine", "it worked before", "it worked until noon".
 - Good news doesn't count if it hangs on a condition, as in "if that works, you're all set", or ends in a tag, as in "it's fixed, right?".
 - Good news about chatter ("lunch is sorted") solves nothing, and nor does a helper's own case ("my VPN works fine", "works fine here"). Good news that names a device or a kind of thing other than the requester's does solve the ticket, since it may be the cause, but it's listed for review.
+- A helper's word that calls on someone without an @, as in "Bob: you're next" or "thanks Bob", is listed as `other_subject` just as if it mentioned them. Thanks for a fix and check marks aren't a helper's word, so they never are.
 - What follows "need", "needs" or "I'd like" (but not "I'd like to") in the same clause is a wish, and isn't good news. So "I need this error fixed" is a complaint, and "No need, it works now" is good news. A fix right after "be" or "get" isn't good news either, as in "it must be fixed".
 - Thanks aren't plain if the message also wishes for the fix, even in a quotation: "I need this fixed", "it must be fixed", "I need it to work" or "please fix it". Any other need, such as "no need to call", leaves them plain.
 - A message of the requester's that has both good news and a complaint is a complaint. So is good news with an exception, as in "it all works except the VPN". But beside good news, "nope" and "I tried again" are no complaint, as in "nope, all good".

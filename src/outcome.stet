@@ -284,6 +284,14 @@ pub fn Resolution.may_be_about_other_thing(self, comments: [Clues], requester: P
   news.subject.differs_from(asked_about)
 }
 
+// Whether the ticket is solved by a helper's word that also mentions someone who isn't a party.
+pub fn Resolution.may_be_for_other_person(self, comments: [Clues], parties: Parties) -> Bool {
+  @evidence is :helper_confirmed
+    and comments[@at].addressed.any(
+      name => name != parties.requester and not parties.is_helping(name)
+    )
+}
+
 pub fn is_content(comment: Clues) -> Bool {
   intent = comment.intent
   not intent.complains() and (intent.confirms or intent.is_plain_thanks() or intent.is_social)

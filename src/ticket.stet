@@ -189,7 +189,8 @@ fn find_doubts(
   }
 
   if verdict is :solved(found) {
-    if found.may_be_about_other_thing(clues[request..], parties.requester) {
+    if found.may_be_about_other_thing(clues[request..], parties.requester)
+        or found.may_be_for_other_person(clues[request..], parties) {
       doubts.push((request + found.at, :other_subject))
     }
 
