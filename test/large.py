@@ -55,10 +55,12 @@ def save(name, objects):
     return name
 
 
-def run(messages, decisions=(), bots=()):
+def run(messages, decisions=(), bots=(), staff=()):
     args = [save("in.jsonl", messages), "--out", "out.json"]
     for bot in bots:
         args += ["--bot", bot]
+    for member in staff:
+        args += ["--staff", member]
     if decisions:
         args += ["--decisions", save("decisions.jsonl", decisions)]
     subprocess.run([os.environ["PROGRAM"], *args], check=True, timeout=300)
@@ -126,6 +128,13 @@ run([message(n, n, f"user{n}", f"LT-{n} is broken", (n + 1) % size) for n in ran
 # Two huge messages.
 huge = " ".join(f"not error LT-{n} works @ann" for n in range(size))
 run([message(0, 0, "ann", huge), message(1, 1, "bob", huge)])
+# Very many names that start alike, and one that's very long. One message mentions them all.
+names = [f"Ann J. Lee, No. {n} (Sales)" for n in range(size)] + ["Ann " + "May " * size + "Lee"]
+asking = [message(n, 0, name, f"LT-{n} won't boot") for n, name in enumerate(names)]
+answer = message(len(names), 1, "raj", " ".join(f"@{name}" for name in names) + " fixed", 0)
+report = run(asking + [answer], staff=["raj"])
+assert report["tickets"][0]["outcome"] == "solved"
+assert any(item["message"] == answer["id"] and item["reason"] == "other_subject" for item in report["review"])
 
 
 def listed(report, reason):
@@ -135,6 +144,13 @@ def listed(report, reason):
 # One ticket is closed for silence again and again.
 closings = [message(n, n, "raj", "fixed" if n > 1 else "no reply", 0) for n in range(1, size)]
 report = run([message(0, 0, "ann", "VPN won't connect")] + closings)
+assert report["tickets"][0]["outcome"] == "answered"
+assert listed(report, "possibly_solved") == [str(size - 1)]
+
+# It has a check mark on each of those, and the requester comes back and writes as much again.
+marks = [{"emoji": "check", "by": ["raj"]}]
+returns = [message(n, n, "ann", "sorry, I was away", 0) for n in range(size, 2 * size)]
+report = run([message(0, 0, "ann", "VPN won't connect")] + [{**each, "reactions": marks} for each in closings] + returns)
 assert report["tickets"][0]["outcome"] == "answered"
 assert listed(report, "possibly_solved") == [str(size - 1)]
 
