@@ -72,6 +72,12 @@ proof fn finds_same_evidence(
       }
   }
 
+  prove if applies {
+    silence[request..][at - request].is_now == ticket.is_silent_at(at, staff, people)
+      and silence[request..][at - request].is_now_or_later
+        == ticket.is_silent_from(at, staff, people)
+  }
+
   // Good news that cites silence is already within it.
   prove if applies and parties.is_helping(clues[at].author) and clues[at].intent.cites_silence {
     ticket.is_silent_at(at, staff, people)

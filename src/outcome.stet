@@ -125,9 +125,9 @@ pub fn Parties.evidence_at(self, comments: [Clues], silence: [Silence], at: Size
 
   // A reaction has no time of its own, so it counts as coming right after its message. But the help
   // desk's may have been added during any later silence, to close the ticket.
-  is_checked = comment.checked_by.any(
-    name => name == @requester or (@is_helping(name) and not silence[at].is_now_or_later)
-  )
+  may_close = silence[at].is_now_or_later
+  is_checked =
+    comment.checked_by.any(name => name == @requester or (@is_helping(name) and not may_close))
   if is_checked { :check_mark } else { none }
 }
 
