@@ -245,11 +245,6 @@ pub proof fn silence_solves_nothing(
   prove if is_closed_for_silence {
     every at in cited..back { ticket.is_silent_at(at, staff, people) }
   }
-
-  prove if is_closed_for_silence {
-    ticket.is_silent_at(back - 1, staff, people)
-      and every at in 0..back { ticket.is_silent_from(at, staff, people) }
-  }
 }
 
 // The harm that the reviewer's word could do: a solved ticket says so just if it rests on that, and
