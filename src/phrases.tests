@@ -86,6 +86,7 @@ test "thanks beside a wish for the fix aren't plain" {
     "I need a fix",
     "it needs fixing",
     "please fix it",
+    "fix it please",
     "I need it to work",
     "the VPN needs to connect",
     "it must be fixed",

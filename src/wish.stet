@@ -24,6 +24,8 @@ fn Context.wishes_for_fix(self) -> Bool {
     return false
   }
 
+  if @words is ["fix", .., "please" | "pls"] { return true }
+
   asked_at = @first_need else @words.find_where(word => word is "please" | "pls")
   if asked_at is some(from) and @words[from..].any(word => fix_words.has(word)) { return true }
 
