@@ -1,7 +1,7 @@
 # Notes
 
 ## Open questions about the spec
-None.
+- **Is a bot's whole name a mention?** We say no, since mentioning a bot is like mentioning someone who isn't in the channel. So with `--bot "Help Bot"`, "bot" is a word of the requester's "@Help Bot is this resolved yet", which then isn't seen to be a question, and solves the ticket.
 
 ## Rules that must always hold
 1. No message is lost or doubled. Each is in exactly one ticket or in the leftovers, with its author and text untouched.
@@ -33,7 +33,7 @@ None.
 - Messages are ordered by time, and those with the same time by their order in the input.
 - One bad line, or an id that's used twice, stops the run before anything is written. `--out` is replaced whole or not at all, and is refused if it's the input, whether that's named or given as `< file`. A pipe doesn't show which file it comes from.
 - Names are compared without regard to case or a leading @.
-- In a mention, any run of spaces matches any other. Only someone who wrote or reacted is in the channel. After an @ and anyone else's name, a bot's included, just the first word is left unread.
+- In a mention, any run of spaces matches any other, but a line break doesn't. Only someone who wrote or reacted is in the channel. If an @ is followed by anyone else's name, all of it but the first word is read as words of the message.
 - A thread is placed as a whole. So a request that replies to chatter takes that chatter into its ticket, and a new request inside a ticket's thread stays in that ticket.
 - Reply links may point forward or form a loop. People's replies to the same missing parent stay together, and are listed for review. A bot's link to a missing parent ties it to nothing.
 - Someone else's trouble joins an open ticket if they say "same here" or name the same device. Their complaint never cancels the requester's resolution.
