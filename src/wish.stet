@@ -24,7 +24,7 @@ fn Context.wishes_for_fix(self) -> Bool {
     return false
   }
 
-  if @words is ["fix", .., "please" | "pls"] { return true }
+  if @words is ["fix", "it" | "this", ..] { return true }
 
   asked_at = @first_need else @words.find_where(word => word is "please" | "pls")
   if asked_at is some(from) and @words[from..].any(word => fix_words.has(word)) { return true }
