@@ -1,30 +1,24 @@
 # Notes
 
-## Open questions about the spec
-- **Is a bot's whole name a mention?** We say no, since mentioning a bot is like mentioning someone who isn't in the channel. So with `--bot "Help Bot"`, "bot" is a word of the requester's "@Help Bot is this resolved yet", which then isn't seen to be a question, and solves the ticket.
-
 ## Rules that must always hold
-1. No message is lost or doubled. Each is in exactly one ticket or in the leftovers, with its author and text untouched.
-2. Every ticket, and the leftovers, reads in the order that things were said.
-3. An explicit reply is always in the same place as its parent.
-4. A ticket is solved only by a comment that comes after its request, or by a check mark. So silence never solves one, and nor do the request's own words.
-5. If the requester complains after a resolution, that resolution no longer counts. That holds for the reviewer's word too, unless the complaint has a reading of its own.
-6. A close call is never passed off as certain. It's listed for review, until the reviewer has seen it, a move names its thread, or it has no alternative left.
-7. A colleague's trouble never lies unnoticed after the resolution of someone else's solved ticket. It goes elsewhere, or it's listed for review until the reviewer has seen it or given it a reading.
-8. While a conversation has no silence of over four hours, a check mark on its request places messages just as any other reaction would. There are two exceptions:
-   - Without `--staff`, a first pass with no staff guesses who they are. A message may join another ticket in that pass, and only become a request once the staff are known. A mark on it then counts at once, as on any later message, and can sway the guess.
-   - Silence is measured as each message is placed, so a leftover that's taken into the ticket later doesn't break it.
-9. Silence alone never solves a ticket, however many messages or check marks the help desk closes it with. It takes the reviewer's `solves`.
-10. A ticket never stays solved on the word of someone who took it back, unless the reviewer reads one of those two messages otherwise.
-11. Within seven days of its last comment, a requester's complaint about their solved ticket never lies unlisted in someone else's, unless the reviewer has seen it or given it a reading. That covers their last twelve tickets, and not the staff's own.
-12. A decision moves only its message's thread, or the ticket whose request is in that thread. No other message ever moves because of it, and rules 1 to 3 hold whatever the decisions.
-13. A ticket that's solved on the reviewer's word says so.
-14. A bot is never a requester, a helper or one of the staff.
-15. Nothing that a bot writes or marks solves or reopens a ticket, unless the reviewer says that it does.
-16. Without `--bot`, nobody is taken for a bot, so the option changes no answer unless it's given.
-17. A mention counts the same, whatever the person is called.
-18. Good news in a quoted line never solves a ticket.
-19. A check mark that was set aside for silence stays set aside when the requester comes back.
+Where a rule speaks of good news, a complaint, trouble or silence, it means a message that the program takes for that. README.md's limits give wordings that it misses.
+
+1. Every message is in exactly one ticket or in the leftovers, with its author and text untouched, and each of those reads in the order that things were said.
+2. An explicit reply is always in the same place as its parent.
+3. A decision moves only its message's thread, or the ticket whose request is in that thread. Rules 1 and 2 hold whatever the decisions.
+4. A ticket is solved only by a check mark, or by a comment that comes after its request. So neither the request's own words nor silence solves one, however many messages or check marks the help desk closes it with, and even once the requester is back. Only the reviewer's `solves` gets past that.
+5. Good news in a quoted line never solves a ticket.
+6. A resolution no longer counts once the requester complains after it, even if it's the reviewer's word, or once the person whose word it is takes it back. Only a reading of the later message, or of the word that was taken back, changes that.
+7. A ticket that's solved on the reviewer's word says so.
+8. A close call is never passed off as certain. It's listed for review until the reviewer has seen it, a move names its thread, or it has no alternative left.
+9. Two kinds of trouble are always listed for review, until the reviewer has seen them or given them a reading:
+   - A colleague's that lies in someone else's solved ticket, after its last resolution.
+   - A requester's complaint about their solved ticket that lies in someone else's, within seven days of their own ticket's last comment. That covers their last twelve tickets, and not the staff's own.
+10. A bot is never a requester, a helper or one of the staff. Nothing that it writes or marks solves or reopens a ticket, unless the reviewer says that it does.
+11. A mention counts the same, whatever the person is called.
+12. While a conversation has no silence of over four hours, a check mark on its request places messages just as any other reaction would. There are two exceptions:
+    - Without `--staff`, a first pass with no staff guesses who they are. A message may join another ticket in that pass, and only become a request once the staff are known. A mark on it then counts at once, as on any later message, and can sway the guess.
+    - Silence is measured as each message is placed, so a leftover that's taken into the ticket later doesn't break it.
 
 ## Other rules that a user would notice
 - The input is JSON Lines and the output is JSON or text, as README.md describes. They're no product's own formats, so each end needs a small converter.
@@ -55,14 +49,14 @@
 - A person working isn't good news: "I'm", "I am", "we're" or "we are" before "working", even with one word between, as in "I'm still working". Apostrophes are ignored, so "they were working fine" isn't either. "It's working now" is. "Working on", "with" or "from" is good news only after "it", "everything" or the like, an IT topic or a device.
 - "Ok now" isn't good news if it leads into something, as in "ok now restart".
 - That it used to work is a complaint, and not good news: "it was working fine", "it worked before", "it worked until noon".
-- Good news doesn't count if it hangs on a condition, as in "if that works, you're all set", or ends in a tag, as in "it's fixed, right?".
-- Good news about chatter ("lunch is sorted") solves nothing, and nor does a helper's own case ("my VPN works fine", "works fine here"). Good news that names a device or a kind of thing other than the requester's does solve the ticket, since it may be the cause, but it's listed for review.
+- Good news doesn't count if it hangs on a condition, as in "if that works, you're all set", or ends in a tag, as in "it's fixed, right?". A condition that doesn't open its sentence may be missed.
+- Good news about chatter ("lunch is sorted") solves nothing, and nor does a helper's own case ("my VPN works fine", "works fine here"). Good news that names a device or a kind of thing other than the requester's does solve the ticket, since it may be the cause. It's listed for review only if the thing is what's said to work, as in "the printer is fixed". "I fixed the printer" isn't.
 - A helper's word that calls on someone without an @, as in "Bob: you're next" or "thanks Bob", is listed as `other_subject` just as if it mentioned them. Thanks for a fix and check marks aren't a helper's word, so they never are.
 - What follows "need", "needs" or "I'd like" (but not "I'd like to") in the same clause is a wish, and isn't good news. So "I need this error fixed" is a complaint, and "No need, it works now" is good news. A fix right after "be" or "get" isn't good news either, as in "it must be fixed".
 - Thanks aren't plain if the message also wishes for the fix, even in a quotation: "I need this fixed", "it must be fixed", "I need it to work" or "please fix it". Any other need, such as "no need to call", leaves them plain.
 - A message of the requester's that has both good news and a complaint is a complaint. So is good news with an exception, as in "it all works except the VPN". But beside good news, "nope" and "I tried again" are no complaint, as in "nope, all good".
 - Quoted good news excuses no trouble, so the requester's "> it was broken, but it's fixed" is a complaint. An exception to it is one too, as in "> fixed" and then "but not from home". The "again" in "> it works again" is part of the good news, and isn't.
-- A reaction has no time, so for the outcome it counts as coming right after its message. A complaint further down cancels a check mark, and that's listed for review.
+- A reaction has no time, so for the outcome it counts as coming right after its message. A complaint further down cancels a check mark, and is listed for review. But if the ticket's last comment hints at success, only that comment is.
 - A number after a word like "laptop" is a device's, unless it counts times, minutes, days or the like.
 - A ticket's title is its request, on one line and cut to 80 columns.
 - The staff and the places are guessed without the reviewer's decisions. Then come the moves, in the file's order, then each message's last reading, and then `seen`. README.md says what each does. The rules above about outcomes and their items apply to the final tickets, and to the messages that have no reading.
@@ -72,6 +66,6 @@
 - Where only the first or the last of some messages is listed for review, those with a reading are passed over. An unsolved ticket's last comment is listed as `possibly_solved` if it hints at success, and that looks past any that are read as `neither`, but not past a `reopens`. An item that's only `seen` makes way for no other.
 - An alternative that was joined to another ticket is gone, and isn't replaced by that ticket.
 - Of several bad lines in the decisions, one is named: the first that's malformed, or else the first with an unknown id, a leftover `with` or an `open` on a bot's message, or else the first whose reading can't stand.
-- A thread is placed by its people's messages alone, starting from the first of them. Mentioning a bot is like mentioning someone who isn't in the channel.
+- A thread is placed by its people's messages alone, starting from the first of them. Mentioning a bot is like mentioning someone who isn't in the channel, so a bot's whole name isn't a mention.
 - Reactions on a bot's message are ignored along with it. So one of the staff who did nothing else gets the warning that they never appear. A bot appears if it wrote or reacted anywhere.
 - A bot's comment adds no device or topic to its ticket, doesn't come between a "done" and its thanks, and isn't the ticket's last comment. If it's read as `solves` or `reopens`, it takes its place among the comments, but its words and check marks still count for nothing. `neither` changes nothing about it.
