@@ -1,38 +1,26 @@
-import ./report { Report }
-import ./samples { chat, decide }
+import ./samples { ids, report_for, review, vpn_advice }
 import ./transcript { transcript }
-
-// Returns the id and the reason of each item for review.
-fn review(script: Str, decisions: Str) -> Text {
-  Report.of(chat(script), ["raj"], decide(decisions)).review
-    .map(item => "{item.message}:{item.reason}")
-    .join(" ")
-}
-
-const vpn_advice = "a 0 ann | VPN won't connect\nb 2 raj >a | try the new client\n"
 
 test "seen removes the item with that reason, and no other" {
   script = vpn_advice + "c 5 ann >a | works now\nd 1440 ann | where are the expense forms?"
-  expect review(script, "") == "d:possible_request d:complaint_elsewhere"
+  expect review(script) == "d:possible_request d:complaint_elsewhere"
   expect review(script, "d seen possible_request") == "d:complaint_elsewhere"
   expect review(script, "d seen complaint_elsewhere") == "d:possible_request"
-  expect review(script, "d seen close_call; c seen possible_request") == review(script, "")
+  expect review(script, "d seen close_call; c seen possible_request") == review(script)
 }
 
 test "an item that's seen makes way for no other" {
   script = vpn_advice + "c 5 raj >a | fixed\nd 6 ann >a | hmm\ne 7 ann >a | back to square one"
-  expect review(script, "") == "d:unclear_resolution"
+  expect review(script) == "d:unclear_resolution"
   expect review(script, "d seen unclear_resolution") == ""
 }
 
 // Returns the report as text, without the messages' times.
 fn shown(script: Str, decisions: Str) -> Text {
-  lines = transcript(Report.of(chat(script), ["raj", "mei"], decide(decisions)))
-    .lines()
-    .map(line => {
-      (start, some(rest)) = line.cut_text(" 2024-") else return copy line
-      start + rest["03-04 09:00".size..]
-    })
+  lines = transcript(report_for(script, decisions, ["raj", "mei"])).lines().map(line => {
+    (start, some(rest)) = line.cut_text(" 2024-") else return copy line
+    start + rest["03-04 09:00".size..]
+  })
 
   lines.filter(line => not line.is_empty()).join("\n")
 }
@@ -103,7 +91,7 @@ test "a move settles its own thread's items, and the rest lose what's gone" {
     d 3 raj >gone | lunch?
     e 4 eve >gone | lunch!
     """
-  expect review(script, "") == "c:close_call d:missing_parent e:missing_parent"
+  expect review(script) == "c:close_call d:missing_parent e:missing_parent"
   expect review(script, "c join b; e drop") == ""
   expect review(script, "d join c") == "c:close_call"
   expect review(script, "d drop; {each("a drop", "a join b", "b join a")}") == ""
@@ -116,10 +104,9 @@ test "a move settles its own thread's items, and the rest lose what's gone" {
 
 test "a ticket that was joined goes along when its new ticket moves" {
   script = "a 0 ann | VPN is down\nb 600 bob | PRN-12 is jammed\nc 1200 cy | LT-7 won't boot"
-  report = Report.of(chat(script), ["raj"], decide("a join b; b join c; b open"))
-  expect report.tickets.map(
-    ticket => (ticket.number, ticket.comments.map(each => each.id).join(" "))
-  ) == [(3, "a c"), (4, "b")]
+  report = report_for(script, "a join b; b join c; b open")
+  expect report.tickets.map(ticket => (ticket.number, ids(ticket.comments)))
+    == [(3, "a c"), (4, "b")]
 }
 
 test "a join is refused if its with is left over by then" {
@@ -269,24 +256,24 @@ test "a reading hides neither what was set aside, nor a hint, nor a remark elsew
   expect review(silent + "f 12 raj >a | bye", "e neither") == "d:possibly_solved"
 
   thanked = vpn_advice + "c 5 ann >a | thanks\nd 6 ann >a | thanks again"
-  expect review(thanked, "") == "d:possibly_solved"
+  expect review(thanked) == "d:possibly_solved"
   expect review(thanked, "d neither") == "c:possibly_solved"
   expect review(thanked, "d reopens") == ""
 
   solved = vpn_advice + "c 5 ann >a | works now\nd 1440 ann | hmm\ne 1450 ann | that didn't last"
-  expect review(solved, "") == "d:complaint_elsewhere"
+  expect review(solved) == "d:complaint_elsewhere"
   expect review(solved, "d neither") == "e:complaint_elsewhere"
 }
 
 test "an unclear reopening stays listed when a reading uncovers a hint" {
   script = vpn_advice + "c 5 raj >a | fixed\nd 6 ann >a | nope\ne 7 raj >a | done\nf 8 ann >a | hmm"
-  expect review(script, "") == "d:unclear_reopening"
+  expect review(script) == "d:unclear_reopening"
   expect review(script, "f neither") == "d:unclear_reopening e:possibly_solved"
 }
 
 test "a reading takes away its message's doubts about the outcome, but not about its place" {
   other = vpn_advice + "c 5 ann >a | the printer works now"
-  expect review(other, "") == "c:other_subject"
+  expect review(other) == "c:other_subject"
   expect review(other, "c solves") == ""
 
   asked = vpn_advice + "c 5 ann >a | works now\nd 1440 ann | where are the expense forms?"
@@ -295,7 +282,7 @@ test "a reading takes away its message's doubts about the outcome, but not about
 
 test "a move may bring new items" {
   script = vpn_advice + "c 5 ann >a | works now\nd 600 bob | PRN-12 is jammed"
-  expect review(script, "") == ""
+  expect review(script) == ""
   expect review(script, "d join a") == "d:trouble_after_fix"
   expect review(script, "d join a; d neither") == ""
 }
@@ -304,7 +291,7 @@ test "a move may bring new items" {
 // ticket.
 fn doubted_ticket(script: Str, decisions: Str) -> Text {
   complaint = "y 30000 bob | VPN is down\nz 30001 ann >y | same here"
-  Report.of(chat(script + complaint), ["raj"], decide(decisions)).review
+  report_for(script + complaint, decisions).review
     .filter(item => item.reason is :complaint_elsewhere and item.message == "z")
     .map(item => "{item.alternatives}")
     .join(" ")

@@ -1,10 +1,8 @@
-import ./people { People }
-
-fn intent(text: Str) -> Intent { Intent.of(Wording.of(text, People())) }
+import ./samples { intent_in, is_good_news }
 
 // Returns the texts that the test doesn't hold for.
 fn exceptions(texts: Str, holds: fn(Intent) -> Bool) -> List<Str> {
-  texts.lines().filter(text => not holds(intent(text)))
+  texts.lines().filter(text => not holds(intent_in(text)))
 }
 
 test "these say that it's solved, and don't complain" {
@@ -97,13 +95,11 @@ test "a request reports trouble or asks for something" {
     does anyone know if the wifi is down
     """
   expect exceptions(texts, each => each.is_request()) == []
-  expect not intent("can't today, sorry").is_request()
-  expect intent("unplug it").advises and not intent("it dies when I unplug it").advises
-  expect intent("have you tried a restart?") == Intent { advises: true, is_question: true }
-  expect intent("done, I've reset it") == Intent { completes: true }
+  expect not intent_in("can't today, sorry").is_request()
+  expect intent_in("unplug it").advises and not intent_in("it dies when I unplug it").advises
+  expect intent_in("have you tried a restart?") == Intent { advises: true, is_question: true }
+  expect intent_in("done, I've reset it") == Intent { completes: true }
 }
-
-fn is_good_news(text: Str) -> Bool { intent(text).confirms or intent(text).completes }
 
 table Sequel | text: Str   | is_filler: Bool {
   now        | "now"       | true
@@ -140,7 +136,7 @@ test "the same words still mean what they did elsewhere" {
     fixed it so you have what you need
     """
   expect exceptions(good_news, each => each.confirms and not each.complains()) == []
-  expect intent("I'm working on it").advises
-  expect intent("I need help it's not working").reports_trouble
-  expect intent("I don't think I'm in the right group").reports_trouble
+  expect intent_in("I'm working on it").advises
+  expect intent_in("I need help it's not working").reports_trouble
+  expect intent_in("I don't think I'm in the right group").reports_trouble
 }

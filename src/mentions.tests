@@ -2,15 +2,7 @@
 import unicode
 import ./channel { Channel, Message }
 import ./report { Report }
-import ./samples { message }
-
-// Returns a line for each ticket, with its comments and how it ended, and then the items for
-// review.
-fn outline(messages: [Message], staff: [Text]) -> List<Text> {
-  report = Report.of(Channel(messages), staff)
-  report.tickets.map(each => "{each.comments.map(comment => comment.id).join(" ")}: {each.outcome}")
-    + report.review.map(item => "{item.message}: {item.reason}")
-}
+import ./samples { message, outline }
 
 test "a condition or a question after a full name doesn't solve a ticket" {
   messages = [
@@ -19,7 +11,7 @@ test "a condition or a question after a full name doesn't solve a ticket" {
     message("3", 20, "Raj Patel", "@Ann Lee if that works, you're all set"),
     message("4", 40, "Ann Lee", "@Raj Patel is this resolved yet"),
   ]
-  expect outline(messages, ["Raj Patel"]) == ["1 2 3 4: answered"]
+  expect outline(Report.of(Channel(messages), ["Raj Patel"])) == ["1 2 3 4: answered"]
 }
 
 test "a name may have initials, commas and brackets" {
@@ -30,7 +22,8 @@ test "a name may have initials, commas and brackets" {
     message("4", 20, "raj", "@Ann J. Lee fixed"),
     message("5", 22, "raj", "@Hart, Bob (Sales) try safe mode"),
   ]
-  expect outline(messages, ["raj"]) == ["1 4: solved", "2 5: answered", "3: unanswered"]
+  expect outline(Report.of(Channel(messages), ["raj"]))
+    == ["1 4: solved, helper_confirmed at 4", "2 5: answered", "3: unanswered"]
 }
 
 test "the longest name wins, in any case, and none of it is read as a word" {
@@ -40,7 +33,8 @@ test "the longest name wins, in any case, and none of it is read as a word" {
     message("3", 20, "raj", "@ann may fixed"),
     message("4", 25, "raj", "@Ann try a restart"),
   ]
-  expect outline(messages, ["raj"]) == ["1 3: solved", "2 4: answered"]
+  expect outline(Report.of(Channel(messages), ["raj"]))
+    == ["1 3: solved, helper_confirmed at 3", "2 4: answered"]
 }
 
 // A name is made of these. Many are words that would mean something if they were read.

@@ -1,5 +1,6 @@
 import ./intent { Intent }
 import ./people { People }
+import ./samples { intent_in, is_good_news }
 import ./wording { Wording }
 
 fn cues(text: Str) -> List<Cue> {
@@ -20,10 +21,6 @@ test "every phrase can be found, and has one meaning" {
     }
   }
 }
-
-fn intent(text: Str) -> Intent { Intent.of(Wording.of(text, People())) }
-
-fn is_good_news(text: Str) -> Bool { intent(text).confirms or intent(text).completes }
 
 // It goes through the whole table, so it covers any phrase that's added later.
 test "no phrase is good news as a wish, and a wish ends with its clause" {
@@ -46,7 +43,7 @@ test "no phrase of good news is hidden by the words that lead up to it" {
   lead = each("it's", "it is", "the VPN is", "everything came", "it has come", "ok all")
   for phrase in phrases_for(:success).split(',') {
     text = "{lead} {phrase.trim()}"
-    expect (text, intent(text).confirms, intent(text).complains()) == (text, true, false)
+    expect (text, intent_in(text).confirms, intent_in(text).complains()) == (text, true, false)
   }
 }
 
@@ -57,7 +54,7 @@ test "no quoted phrase is good news or thanks, and any other counts as it does u
     for phrase in phrases_for(cue).split(',') {
       for ending in ["", " now", " again", " errors", " except the VPN"] {
         text = phrase.trim() + ending
-        (plain, quoted) = (intent(text), intent("so\n{mark}{text}"))
+        (plain, quoted) = (intent_in(text), intent_in("so\n{mark}{text}"))
         expect (text, quoted.confirms or quoted.completes or quoted.thanks) == (text, false)
         expect (text, quoted.complains()) == (text, plain.complains())
         if not plain.confirms {
@@ -73,9 +70,9 @@ test "a quotation ends with its line, and only starts with one" {
   for cue in Cue.all {
     for phrase in phrases_for(cue).split(',') {
       text = phrase.trim()
-      expect (text, intent("{quotation}\n{text}")) == (text, intent(text))
-      expect (text, intent("{text}\r\n{quotation}")) == (text, intent(text))
-      expect (text, intent("so > {text}")) == (text, intent("so {text}"))
+      expect (text, intent_in("{quotation}\n{text}")) == (text, intent_in(text))
+      expect (text, intent_in("{text}\r\n{quotation}")) == (text, intent_in(text))
+      expect (text, intent_in("so > {text}")) == (text, intent_in("so {text}"))
     }
   }
 }
@@ -102,7 +99,7 @@ test "thanks beside a wish for the fix aren't plain" {
   form = each("%, thanks", "thanks, %", "% thank you", "cheers\n%")
   for wish in wishes {
     text = form.replace("%", wish)
-    expect (text, intent(text).is_plain_thanks(), is_good_news(text)) == (text, false, false)
+    expect (text, intent_in(text).is_plain_thanks(), is_good_news(text)) == (text, false, false)
   }
 }
 
@@ -117,5 +114,5 @@ test "thanks beside any other need are" {
     "thanks, I'd like to say it's fixed",
     "thanks, please close it",
   )
-  expect intent(text).is_plain_thanks()
+  expect intent_in(text).is_plain_thanks()
 }

@@ -1,14 +1,11 @@
 // Builds sentences of a whole kind from their parts, and checks what they do to a ticket. The parts
 // are everyday English, written here by hand and not taken from phrases.stet.
-import ./report { Report }
-import ./samples { chat }
+import ./samples { report_for, vpn_advice, vpn_solved }
 import ./ticket { Outcome }
-
-const asked = "a 0 ann | VPN won't connect\nb 2 raj >a | try the new client\n"
 
 // Returns how Ann's ticket ends if the author adds this comment.
 fn outcome_after(author: Str, text: Str) -> Outcome {
-  Report.of(chat("{asked}c 10 {author} >a | {text}"), ["raj"]).tickets[0].outcome
+  report_for("{vpn_advice}c 10 {author} >a | {text}").tickets[0].outcome
 }
 
 fn silences() -> List<Text> {
@@ -182,7 +179,7 @@ test "good news that names a thing is listed just if the request was about anoth
     for second in working.names.split(',') {
       for news in ["works now", "is fixed", "is working fine"] {
         script = "a 0 ann | {first} is broken\nb 9 {author} >a | {second} {news}"
-        report = Report.of(chat(script), ["raj"])
+        report = report_for(script)
         is_listed = report.review.any(item => item.message == "b")
         expect (script, report.tickets[0].outcome, is_listed)
           == (script, :solved, broken != working)
@@ -213,7 +210,7 @@ test "a requester's trouble with another thing gets its own ticket, however the 
     for second in broken.names.split(',') {
       for minute in [10, 30, 1440] {
         script = "a 0 ann | {first} is broken\nb 1 {fix}\nc {minute} ann | {second} is stuck"
-        outcomes = Report.of(chat(script), ["raj"]).tickets.map(ticket => ticket.outcome)
+        outcomes = report_for(script).tickets.map(ticket => ticket.outcome)
         expect (script, outcomes) == (script, [:solved, :unanswered])
       }
     }
@@ -224,8 +221,8 @@ test "a denial of the fix reopens its ticket for as long as follow-ups join" {
   minute = each(15, 120, 1440, 10_090)
   for denial in ["not", "this isn't", "sorry, that wasn't", "FYI never got", "far from"] {
     for fix in ["fixed", "solved", "resolved", "sorted", "back to normal"] {
-      script = "{asked}c 10 ann >a | works now\nd {minute} ann | {denial} {fix}"
-      outcomes = Report.of(chat(script), ["raj"]).tickets.map(ticket => ticket.outcome)
+      script = "{vpn_solved}d {minute} ann | {denial} {fix}"
+      outcomes = report_for(script).tickets.map(ticket => ticket.outcome)
       expect (script, outcomes) == (script, [:reopened])
     }
   }

@@ -1,6 +1,6 @@
-import ./samples { chat, message }
-
-fn ids(messages: [Message]) -> Text { messages.map(each => each.id).join(" ") }
+import ./samples {
+  chat, endings, ids, message, report_for, review, vpn_advice, vpn_fixed, vpn_solved,
+}
 
 test "a request opens a ticket, its replies join it, and chatter is left over" {
   report = Report.of(Channel([
@@ -56,18 +56,13 @@ test "good news from before the request doesn't solve it" {
   expect Report.of(chat(script)).tickets[0].outcome == :unanswered
 }
 
-// Returns the id and the reason of each item for review.
-fn review(script: Str) -> Text {
-  Report.of(chat(script), ["raj"]).review.map(item => "{item.message}:{item.reason}").join(" ")
-}
-
 test "an answer that fits two tickets is listed for review, with the other one" {
   script = """
     a 0 ann | VPN is down
     b 1 bob | the printer is jammed
     c 2 raj | on it
     """
-  [item] = Report.of(chat(script), ["raj"]).review[..] else panic("there's one doubt")
+  [item] = report_for(script).review[..] else panic("there's one doubt")
   expect item.message == "c" and item.reason == :close_call
   expect item.ticket == 2 and item.alternatives == [:ticket(1)]
   expect review(script.replace("on it", "@ann on it")) == ""
@@ -177,8 +172,7 @@ test "a complaint the next day reopens the ticket, however it's put" {
     "same problem during lunch",
     "broken again",
   )
-  expect Report.of(chat(start + complaint), ["raj"]).tickets.map(ticket => ticket.outcome)
-    == [:reopened]
+  expect report_for(start + complaint).tickets.map(ticket => ticket.outcome) == [:reopened]
 }
 
 test "a complaint finds its ticket, however many others its author has been in since" {
@@ -204,26 +198,7 @@ test "other talk the next day doesn't" {
     "the printer is jammed again",
     "can't today, sorry",
   )
-  expect Report.of(chat(start + talk), ["raj"]).tickets[0].outcome == :solved
-}
-
-// Returns a line for each ticket, with its comments and how it ended, and then any for the
-// leftovers and for review.
-fn endings(script: Str) -> List<Text> {
-  report = Report.of(chat(script), ["raj"])
-  var lines = List<Text>()
-  for ticket in report.tickets {
-    var line = "{ids(ticket.comments)}: {ticket.outcome}"
-    if ticket.resolution is some(resolution) {
-      line += ", {resolution.evidence} at {resolution.message}"
-      if resolution.canceled_by is some(complaint) { line += ", canceled by {complaint}" }
-    }
-
-    lines.push(line)
-  }
-
-  if not report.leftovers.is_empty() { lines.push("{ids(report.leftovers)}: left over") }
-  lines + report.review.map(item => "{item.message}: {item.reason}")
+  expect report_for(start + talk).tickets[0].outcome == :solved
 }
 
 test "a request's words don't solve its ticket, but a check mark on it does" {
@@ -273,16 +248,11 @@ test "saying where you are, that you're working or what you need doesn't solve a
 }
 
 test "a complaint that only sounds like good news reopens a ticket" {
-  start = """
-    a 0 ann | VPN won't connect
-    b 2 raj >a | try the new client
-    c 10 ann >a | works now
-    """
   reopened = "a b c d: reopened, requester_confirmed at c, canceled by d"
-  expect endings(start + "\nd 1440 ann >a | nope, I'm in the same boat again")
+  expect endings(vpn_solved + "d 1440 ann >a | nope, I'm in the same boat again")
     == [reopened, "d: unclear_reopening"]
-  expect endings(start + "\nd 1440 ann >a | I really need this error fixed") == [reopened]
-  expect endings(start + "\nd 1440 ann >a | I'm in trouble") == [reopened]
+  expect endings(vpn_solved + "d 1440 ann >a | I really need this error fixed") == [reopened]
+  expect endings(vpn_solved + "d 1440 ann >a | I'm in trouble") == [reopened]
 }
 
 test "good news in much the same words does solve a ticket" {
@@ -308,11 +278,6 @@ test "good news in much the same words does solve a ticket" {
 }
 
 test "a word of chatter doesn't keep a complaint from reopening its ticket" {
-  start = """
-    a 0 ann | VPN won't connect
-    b 2 raj >a | try the new client
-    c 10 ann >a | works now
-    """
   complaint = each(
     "1440 ann | heads up, VPN is down again",
     "1680 ann | VPN died again during lunch",
@@ -322,7 +287,7 @@ test "a word of chatter doesn't keep a complaint from reopening its ticket" {
     "1680 ann | happened again during lunch",
     "1440 ann | VPN is down again, I'm by the coffee machine",
   )
-  expect endings("{start}\nd {complaint}")
+  expect endings("{vpn_solved}d {complaint}")
     == ["a b c d: reopened, requester_confirmed at c, canceled by d"]
 }
 
@@ -395,7 +360,7 @@ test "it still joins a ticket that's open, or open again" {
     "b 2 raj >a +check:bob | try the tray\nt 3 bob >a | still jammed",
   )
   trouble = each("same here", "can't print to PRN-12", "FYI PRN-12 is jammed")
-  report = Report.of(chat("a 0 bob | PRN-12 is jammed\n{so_far}\nc 5 cat | {trouble}"), ["raj"])
+  report = report_for("a 0 bob | PRN-12 is jammed\n{so_far}\nc 5 cat | {trouble}")
   expect report.tickets.size == 1 and report.leftovers == []
 }
 
@@ -452,7 +417,7 @@ test "a check mark on a request doesn't turn a colleague's answer into a ticket"
     c 9 bob | works now
     """
   expect endings(script) == ["a b c: solved, requester_confirmed at c"]
-  expect Report.of(chat(script), ["raj"]).tickets[0].helper == "cat"
+  expect report_for(script).tickets[0].helper == "cat"
 }
 
 test "nor the help desk's answers, while the staff are being guessed" {
@@ -515,8 +480,6 @@ test "a reply from before a leftover became a request also breaks its silence" {
   expect endings("{start}\nd 441 {trouble}")[0] == "a b: solved, check_mark at a"
 }
 
-const vpn_advice = "a 0 ann | VPN won't connect\nb 2 raj >a | try the new client\n"
-
 test "a helper who closes a ticket because nobody wrote back doesn't solve it" {
   closing = each(
     "Ann hasn't replied, marking resolved",
@@ -528,8 +491,6 @@ test "a helper who closes a ticket because nobody wrote back doesn't solve it" {
   expect endings(vpn_advice + "c 9000 raj >a | {closing}")
     == ["a b c: answered", "c: possibly_solved"]
 }
-
-const vpn_solved = vpn_advice + "c 10 ann >a | works now\n"
 
 test "saying that it isn't fixed reopens a ticket, with any negation or apostrophe" {
   denial = each("it isn´t fixed", "it isn`t fixed", "I wouldn't say fixed", "it's far from fixed")
@@ -636,14 +597,14 @@ test "a count after a device's word isn't its number" {
     a 0 ann | I restarted my laptop 3 times and it's still broken
     b 1 bob | rebooted my laptop 3 times, Excel keeps crashing
     """
-  tickets = Report.of(chat(script), ["raj"]).tickets
+  tickets = report_for(script).tickets
   expect tickets.map(ticket => ticket.requester) == ["ann", "bob"]
   expect tickets.all(ticket => ticket.devices == [])
 }
 
 test "a colleague who only has the same trouble hasn't answered" {
   script = "a 0 ann | VPN is down\nb 1 bob >a | same here\nc 5 bob >a | still no luck"
-  [ticket] = Report.of(chat(script), ["raj"]).tickets[..] else panic("there's one request")
+  [ticket] = report_for(script).tickets[..] else panic("there's one request")
   expect ticket.outcome == :unanswered and ticket.helper is none
 }
 
@@ -763,15 +724,13 @@ test "thanks for a fix is the requester's word, so the helper can't take it back
 
 // Returns each message that's listed as a complaint elsewhere, and the ticket that it points to.
 fn elsewhere(script: Str) -> List<Text> {
-  Report.of(chat(script), ["raj"]).review
+  report_for(script).review
     .filter(item => item.reason is :complaint_elsewhere)
     .map(item => "{item.message}: {item.alternatives}")
 }
 
-const vpn_confirmed = vpn_advice + "c 5 ann >a | works now\n"
-
 test "a requester's complaint in someone else's ticket is listed, if it's about the same thing" {
-  script = vpn_confirmed + """
+  script = vpn_solved + """
     d 1440 bob | VPN is down for me
     e 1442 ann >d | my VPN is down again too
     f 1560 cy | PRN-12 is jammed
@@ -787,7 +746,7 @@ test "a requester's complaint in someone else's ticket is listed, if it's about 
 }
 
 test "so is their first word after the resolution, if it's left over" {
-  script = vpn_confirmed + """
+  script = vpn_solved + """
     d 1440 ann | morning all
     e 1450 ann | that didn't last
     f 1740 ann | save me some
@@ -798,11 +757,11 @@ test "so is their first word after the resolution, if it's left over" {
 }
 
 test "that holds for seven days after the ticket's last comment, and no longer" {
-  script = vpn_confirmed + """
+  script = vpn_solved + """
     d 60 bob | Excel keeps crashing
     e 62 raj >d | try safe mode
     f 65 bob >d | works now
-    g 10085 ann | that didn't last
+    g 10090 ann | that didn't last
     h 10146 bob | that didn't last
     """
   expect endings(script) == [
@@ -840,11 +799,9 @@ test "a complaint is weighed against its author's last twelve tickets, whenever 
 }
 
 test "it comes after the message's other reasons for review" {
-  expect review(vpn_confirmed + "d 1440 ann | where are the expense forms?")
+  expect review(vpn_solved + "d 1440 ann | where are the expense forms?")
     == "d:possible_request d:complaint_elsewhere"
 }
-
-const vpn_fixed = "a 0 ann | VPN won't connect\nb 3 raj | @ann fixed\n"
 
 test "a requester who quotes a fix to deny it reopens the ticket" {
   expect endings(vpn_fixed + `c 30 ann | > fixed\nnope`)
