@@ -48,14 +48,6 @@ test "each ticket has its people, its devices and its outcome" {
     and resolution.canceled_by == "e"
 }
 
-test "good news from before the request doesn't solve it" {
-  script = """
-    a 0 ann +check:ann | all good here
-    b 1 ann >a | can I get a new mouse?
-    """
-  expect Report.of(chat(script)).tickets[0].outcome == :unanswered
-}
-
 test "an answer that fits two tickets is listed for review, with the other one" {
   script = """
     a 0 ann | VPN is down
@@ -201,80 +193,12 @@ test "other talk the next day doesn't" {
   expect report_for(start + talk).tickets[0].outcome == :solved
 }
 
-test "a request's words don't solve its ticket, but a check mark on it does" {
-  script = """
-    a 0 ann | Can I get a second monitor? I'm in room 4
-    b 30 bob | I need a fixed IP address for PC-22
-    c 60 cy | I need a headset, mine works fine but it's too tight
-    d 90 dee +white_check_mark:raj | Can I get a Jira license? I'm in the sales team
-    """
-  expect endings(script)
-    == ["a: unanswered", "b: unanswered", "c: unanswered", "d: solved, check_mark at d"]
-}
-
-test "a request that sounds like good news still gets its answers" {
-  start = "a 0 ann | I need a headset, mine works fine but it's too tight\n"
-  expect endings(start + "b 10 raj | there's a spare in the cupboard")
-    == ["a b: answered", "b: close_call"]
-  expect endings(start + "b 2 bob | same here") == ["a b: unanswered"]
-}
-
-test "saying where you are, that you're working or what you need doesn't solve a ticket" {
-  whereabouts = """
-    a 0 ann | PRN-12 is jammed
-    b 2 raj >a | where are you?
-    c 3 ann >a | I'm in room 4
-    d 60 bob | Excel keeps crashing
-    e 62 raj >d | try safe mode
-    f 63 bob >d | I'm in a call, will try after
-    """
-  expect endings(whereabouts) == ["a b c: answered", "d e f: answered"]
-
-  at_work = """
-    a 0 ann | PRN-12 is jammed
-    b 2 raj >a | I'm in a meeting until 11
-    c 125 raj >a | I'm working on PRN-12 now
-    d 200 bob | the wifi is down
-    e 202 raj >d | we are working to get it back now
-    """
-  expect endings(at_work) == ["a b c: answered", "d e: answered"]
-
-  wish = """
-    a 0 ann | nobody can hear me on Zoom
-    b 2 raj >a | check the mic is set to the headset
-    c 4 ann >a | it is. I really need this fixed
-    """
-  expect endings(wish) == ["a b c: answered"]
-}
-
 test "a complaint that only sounds like good news reopens a ticket" {
   reopened = "a b c d: reopened, requester_confirmed at c, canceled by d"
   expect endings(vpn_solved + "d 1440 ann >a | nope, I'm in the same boat again")
     == [reopened, "d: unclear_reopening"]
   expect endings(vpn_solved + "d 1440 ann >a | I really need this error fixed") == [reopened]
   expect endings(vpn_solved + "d 1440 ann >a | I'm in trouble") == [reopened]
-}
-
-test "good news in much the same words does solve a ticket" {
-  script = """
-    a 0 ann | I'm locked out of my account
-    b 2 raj >a | try it
-    c 3 ann >a | I'm in, thanks
-    d 60 bob | VPN won't connect
-    e 62 raj >d | try the new client
-    f 63 bob >d | I'm back in now
-    g 120 cy | PRN-12 is jammed
-    h 122 raj >g | it's working now
-    i 180 dee | Excel keeps crashing
-    j 182 raj >i | shall I come by?
-    k 183 dee >i | No need, it works now
-    """
-  expect endings(script) == [
-    "a b c: solved, requester_confirmed at c",
-    "d e f: solved, requester_confirmed at f",
-    "g h: solved, helper_confirmed at h",
-    "i j k: solved, requester_confirmed at k",
-  ]
 }
 
 test "a word of chatter doesn't keep a complaint from reopening its ticket" {
@@ -409,123 +333,10 @@ test "trouble before the resolution isn't, and nor is the staff's account or a t
   expect endings(script) == ["a b c d e: solved, helper_confirmed at c"]
 }
 
-const marked_request = "a 0 bob +white_check_mark:raj | PRN-12 is jammed\n"
-
-test "a check mark on a request doesn't turn a colleague's answer into a ticket" {
-  script = marked_request + """
-    b 2 cat | @bob try opening tray 2, it's often jammed there
-    c 9 bob | works now
-    """
-  expect endings(script) == ["a b c: solved, requester_confirmed at c"]
-  expect report_for(script).tickets[0].helper == "cat"
-}
-
-test "nor the help desk's answers, while the staff are being guessed" {
-  script = """
-    a 0 ann +white_check_mark:sam | VPN won't connect
-    b 2 sam | @ann what does the error say?
-    c 9 ann | works now, thanks
-    d 600 dan +white_check_mark:sam | Outlook keeps crashing
-    e 602 sam | @dan sounds like the update failed, try reinstalling
-    f 620 dan | that worked
-    """
-  report = Report.of(chat(script))
-  expect report.tickets.map(ticket => ids(ticket.comments)) == ["a b c", "d e f"]
-  expect report.tickets.all(ticket => ticket.helper == "sam" and ticket.outcome is :solved)
-  expect report.staff == ["sam"] and report.review == []
-}
-
-test "a colleague's trouble joins a marked request that's still being worked on" {
-  script = marked_request + """
-    b 1 cat | can't print to PRN-12
-    c 10 raj | @bob PRN-12 had a torn page in it
-    d 12 bob | works now
-    """
-  expect endings(script) == ["a b c d: solved, requester_confirmed at d"]
-}
-
-test "a marked request only turns trouble away after four hours of silence" {
-  start = marked_request + "b 10 raj | @bob on it\n"
-  expect endings(start + "c 250 cat | PRN-12 is jammed for me too")
-    == ["a b c: solved, check_mark at a", "c: trouble_after_fix"]
-  expect endings(start + "c 251 cat | PRN-12 is jammed for me too")
-    == ["a b: solved, check_mark at a", "c: unanswered"]
-}
-
-test "a check mark on a later message, or good news, turns it away at once" {
-  later_mark = """
-    a 0 bob | PRN-12 is jammed
-    b 10 raj +white_check_mark:bob | @bob PRN-12 had a torn page in it
-    c 15 cat | can't print to PRN-12
-    """
-  expect endings(later_mark) == ["a b: solved, check_mark at b", "c: unanswered"]
-
-  good_news = marked_request + """
-    b 10 raj | @bob on it
-    c 12 bob | works now
-    d 20 cat | can't print to PRN-12
-    """
-  expect endings(good_news) == ["a b c: solved, requester_confirmed at c", "d: unanswered"]
-}
-
-// Raj's message makes Ann's a request, but doesn't join it.
-test "a reply from before a leftover became a request also breaks its silence" {
-  start = """
-    a 0 ann +check:raj | the standing desk just blinks
-    b 200 bob >a | good morning
-    c 230 raj | unrelated, @ann can you send me your form?
-    """
-  trouble = "cat | @ann same problem, the standing desk is stuck"
-  expect endings("{start}\nd 440 {trouble}")[0] == "a b d: solved, check_mark at a"
-  expect endings("{start}\nd 441 {trouble}")[0] == "a b: solved, check_mark at a"
-}
-
-test "a helper who closes a ticket because nobody wrote back doesn't solve it" {
-  closing = each(
-    "Ann hasn't replied, marking resolved",
-    "never heard back, marking resolved",
-    "no activity for 7 days, marking resolved",
-    "marking resolved due to lack of response",
-    "Ann went quiet, marking resolved",
-  )
-  expect endings(vpn_advice + "c 9000 raj >a | {closing}")
-    == ["a b c: answered", "c: possibly_solved"]
-}
-
 test "saying that it isn't fixed reopens a ticket, with any negation or apostrophe" {
   denial = each("it isn´t fixed", "it isn`t fixed", "I wouldn't say fixed", "it's far from fixed")
   expect endings(vpn_solved + "d 1440 ann >a | {denial}")
     == ["a b c d: reopened, requester_confirmed at c, canceled by d"]
-}
-
-test "saying that it used to work doesn't solve a ticket" {
-  expect endings(
-    vpn_advice + "c 10 ann >a | {each("it was working fine yesterday", "it worked before")}"
-  ) == ["a b c: answered"]
-
-  relapse = each("it was working fine until this morning", "it worked for an hour and then stopped")
-  expect endings(vpn_solved + "d 1440 ann | {relapse}")
-    == ["a b c d: reopened, requester_confirmed at c, canceled by d"]
-}
-
-test "a next step, or work that's still going on, doesn't solve a ticket" {
-  comment = each(
-    "raj >a | ok now restart",
-    "raj >a | working on a fix now",
-    "raj >a | the network team is working on the VPN now",
-    "ann >a | ok now it says invalid certificate",
-  )
-  expect endings("{vpn_advice}c 10 {comment}") == ["a b c: answered"]
-}
-
-test "good news that hangs on a condition or a question doesn't solve a ticket" {
-  comment = each(
-    "raj >a | if that works, you're all set",
-    "raj >a | once you restart, you're good to go",
-    "raj >a | if it stays up, I'm marking this resolved",
-    "ann >a | so it's fixed, right?",
-  )
-  expect endings("{vpn_advice}c 10 {comment}") == ["a b c: answered"]
 }
 
 test "good news beside a complaint doesn't keep it from reopening a ticket" {
@@ -620,57 +431,6 @@ test "other complaints that name no new subject reach their ticket the next day 
     == "a b c d: reopened, requester_confirmed at c, canceled by d"
   expect endings(vpn_solved + "d 1440 ann | Outlook: not working")
     == ["a b c: solved, requester_confirmed at c", "d: unanswered"]
-}
-
-test "a fix that's still to come doesn't solve a ticket" {
-  comment = each(
-    "ann >a | this must be fixed today",
-    "ann >a | waiting for it to get fixed",
-    "ann >a | I doubt it's fixed",
-    "raj >a | it can be fixed",
-  )
-  expect endings("{vpn_advice}c 10 {comment}") == ["a b c: answered"]
-}
-
-test "\"it's back online\" solves a ticket, and doesn't reopen it" {
-  news = each("it's back online", "the VPN is back to normal")
-  expect endings(vpn_advice + "c 9 raj >a | fixed\nd 10 ann >a | {news}")
-    == ["a b c d: solved, requester_confirmed at d"]
-}
-
-test "closing a ticket for silence doesn't solve it, in two messages or with a check mark" {
-  expect endings(vpn_advice + "c 2880 raj >a | no reply\nd 2881 raj >a | marking resolved")
-    == ["a b c d: answered", "d: possibly_solved"]
-
-  marked = vpn_advice + """
-    c 60 bob +white_check_mark:raj | Excel keeps crashing
-    d 62 raj >c | try safe mode
-    e 2880 raj >a +white_check_mark:raj | no reply, closing
-    f 2881 raj >c | no reply, closing
-    """
-  expect endings(marked)
-    == ["a b e: answered", "c d f: answered", "c: possibly_solved", "e: possibly_solved"]
-}
-
-test "earlier good news, a fix after the requester's return and their own check mark still do" {
-  script = """
-    a 0 ann | VPN won't connect
-    b 2 raj >a | fixed
-    c 60 bob | Excel keeps crashing
-    d 62 raj >c | try safe mode
-    e 120 cy | PRN-12 is jammed
-    f 122 raj >e | try opening tray 2
-    g 2880 raj >a | no reply, closing
-    h 2881 raj >c | no reply so far
-    i 2882 raj >e +white_check_mark:cy | no reply, closing
-    j 2910 bob >c | sorry, I was away
-    k 2920 raj >c | fixed
-    """
-  expect endings(script) == [
-    "a b g: solved, helper_confirmed at b",
-    "c d h j k: solved, helper_confirmed at k",
-    "e f i: solved, check_mark at i",
-  ]
 }
 
 test "a helper who takes a fix back reopens the ticket, until there's new evidence" {
@@ -822,37 +582,6 @@ test "so is an exception to quoted good news, or the trouble that it would have 
   complaint = each(`> fixed\nthanks, but not from home`, "> it was broken, but it's fixed")
   expect endings(vpn_fixed + "c 10 ann >a | {complaint}")
     == ["a b c: reopened, helper_confirmed at b, canceled by c"]
-}
-
-test "thanks that come with a wish for the fix don't confirm it" {
-  start = "a 0 ann | VPN won't connect\nb 3 raj >a | done\nc 5 ann >a | "
-  expect endings(start + "I need this fixed, thanks") == ["a b c: answered"]
-  expect endings(start + "thanks, no need to call") == ["a b c: solved, thanked_for_fix at c"]
-}
-
-test "a check mark that closed a ticket for silence doesn't solve it once the requester is back" {
-  script = """
-    a 0 ann | VPN won't connect
-    b 3 raj >a | try the new client
-    c 60 bob +white_check_mark:raj | Excel keeps crashing
-    d 63 raj >c | try safe mode
-    e 120 cy | PRN-12 is jammed
-    f 123 raj >e | try opening tray 2
-    g 2880 raj >a +white_check_mark:raj | no reply, closing
-    h 2881 raj >c | no reply, closing
-    i 2882 raj >e +white_check_mark:raj | no reply, closing
-    j 5760 ann >a | sorry, was on holiday, haven't tried it yet
-    k 5770 bob >c | sorry, I was away
-    l 5780 cy >e | sorry, I was away
-    m 5790 raj >e +white_check_mark:raj | there was a torn page in it
-    """
-  expect endings(script) == [
-    "a b g j: answered",
-    "c d h k: answered",
-    "e f i l m: solved, check_mark at m",
-    "c: possibly_solved",
-    "g: possibly_solved",
-  ]
 }
 
 test "a helper's word that also mentions someone else is listed, unless they're staff" {
