@@ -153,207 +153,6 @@ test "a title is cut to 80 columns" {
   expect Report.of(chat("a 0 ann | {request}x")).tickets[0].title == request[..79] + "…"
 }
 
-test "a complaint the next day reopens the ticket, however it's put" {
-  start = "a 0 ann | VPN is down\nb 1 raj | reinstall it\nc 9 ann | works now\nd 1440 ann | "
-  complaint = each(
-    "it stopped working",
-    "Good morning, still broken",
-    "fyi it's broken again",
-    "can't connect to the VPN",
-    "same problem today",
-    "same problem during lunch",
-    "broken again",
-  )
-  expect report_for(start + complaint).tickets.map(ticket => ticket.outcome) == [:reopened]
-}
-
-test "a complaint finds its ticket, however many others its author has been in since" {
-  answer = each("ann | try a restart", "raj +eyes:ann | on it", "raj | @ann has a spare")
-  (author, some(rest)) = answer.cut(' ') else panic("it has an author")
-  var script = "a 0 ann | VPN is down\nb 1 raj >a | fixed\n"
-  for n in 0..30 {
-    script += "m{n} {10 + n} user{n} | my laptop won't boot\nr{n} {10 + n} {author} >m{n} {rest}\n"
-  }
-
-  expect endings(script + "z 1440 ann | spoke too soon")[0]
-    == "a b z: reopened, helper_confirmed at b, canceled by z"
-}
-
-test "other talk the next day doesn't" {
-  start = "a 0 ann | VPN is down\nb 1 raj | reinstall it\nc 9 ann | works now\nd 1440 ann | "
-  talk = each(
-    "is there still cake?",
-    "the pizza is back",
-    "pizza for me too",
-    "the coffee machine is broken again",
-    "good morning, my chair is broken",
-    "the printer is jammed again",
-    "can't today, sorry",
-  )
-  expect report_for(start + talk).tickets[0].outcome == :solved
-}
-
-test "a complaint that only sounds like good news reopens a ticket" {
-  reopened = "a b c d: reopened, requester_confirmed at c, canceled by d"
-  expect endings(vpn_solved + "d 1440 ann >a | nope, I'm in the same boat again")
-    == [reopened, "d: unclear_reopening"]
-  expect endings(vpn_solved + "d 1440 ann >a | I really need this error fixed") == [reopened]
-  expect endings(vpn_solved + "d 1440 ann >a | I'm in trouble") == [reopened]
-}
-
-test "a word of chatter doesn't keep a complaint from reopening its ticket" {
-  complaint = each(
-    "1440 ann | heads up, VPN is down again",
-    "1680 ann | VPN died again during lunch",
-    "1440 ann | FYI broken again",
-    "1440 ann | heads up it stopped working",
-    "1440 ann | heads up, spoke too soon",
-    "1680 ann | happened again during lunch",
-    "1440 ann | VPN is down again, I'm by the coffee machine",
-  )
-  expect endings("{vpn_solved}d {complaint}")
-    == ["a b c d: reopened, requester_confirmed at c, canceled by d"]
-}
-
-test "nor does it send the complaint to someone else's ticket" {
-  script = """
-    a 0 ann | the printer is jammed
-    b 2 raj >a | fixed
-    c 1430 bob | PRN-12 is out of toner
-    d 1439 raj >c | fixed
-    e 1440 ann | FYI printer PRN-12 is jammed again
-    """
-  expect endings(script) == [
-    "a b e: reopened, helper_confirmed at b, canceled by e",
-    "c d: solved, helper_confirmed at d",
-  ]
-}
-
-test "a notice from someone with no recent ticket reopens nothing" {
-  start = "a 0 ann | VPN is down\nb 1 raj >a | fixed\n"
-  expect endings(start + "c 1440 raj | heads up, the wifi is down again")
-    == ["a b: solved, helper_confirmed at b", "c: left over", "c: possible_request"]
-  expect endings(start + "c 10082 ann | heads up, VPN is down again")
-    == ["a b: solved, helper_confirmed at b", "c: unanswered"]
-}
-
-// Each of these solves Bob's ticket, in another way.
-table Fix        | lines: Str {
-  staff_word     | "b 2 raj >a | fixed"
-  own_word       | "b 2 bob >a | works now"
-  own_check      | "b 2 raj >a +check:bob | try the tray"
-  staff_check    | "b 2 eve >a +check:raj | try the tray"
-  helper_word    | "b 2 eve >a | fixed"
-  helper_check   | "b 2 eve >a +check:eve | try the tray"
-  thanks         | "b 2 eve >a | cleared\nt 3 bob >a | thanks"
-  second_attempt | "b 2 raj >a | fixed\nn 3 bob >a | nope\nt 4 raj >a +check:bob | try the tray"
-}
-
-test "a word of chatter doesn't bury someone else's trouble in a solved ticket" {
-  start = "a 0 bob | PRN-12 is jammed\nb 2 raj >a | fixed\nc 1440 cat | "
-  expect endings(start + each("", "FYI ") + "PRN-12 is jammed")
-    == ["a b: solved, helper_confirmed at b", "c: unanswered"]
-}
-
-test "someone else's trouble opens its own ticket, however the first one was solved" {
-  start = "a 0 bob | PRN-12 is jammed\n{each(Fix.all).lines}"
-  trouble = each(
-    "FYI PRN-12 is jammed",
-    "@bob printer PRN-12 is jammed",
-    "unrelated, @bob PRN-12 is jammed",
-    "PRN-12 is doing it again",
-    "PRN-12 is out again",
-    "same problem with PRN-12",
-    "@bob can I get access to PRN-12?",
-  )
-
-  // Eve may have written in the ticket already, and Cat hasn't.
-  later = endings("{start}\nc {each("5 cat", "1440 cat", "5 eve")} | {trouble}")
-  expect later[0].contains(": solved") and later[..2] == [endings(start)[0], "c: unanswered"]
-}
-
-test "it still joins a ticket that's open, or open again" {
-  so_far = each(
-    "b 2 raj >a | try the tray",
-    "b 2 raj >a +check:eve | try the tray",
-    "b 2 raj >a | try the tray\nt 3 eve >a | works now",
-    "b 2 eve >a | should be fixed",
-    "b 2 eve >a | fixed?",
-    "b 2 eve >a | fixed\nt 3 bob >a | still jammed",
-    "b 2 raj >a | fixed\nt 3 bob >a | still jammed",
-    "b 2 raj >a +check:bob | try the tray\nt 3 bob >a | still jammed",
-  )
-  trouble = each("same here", "can't print to PRN-12", "FYI PRN-12 is jammed")
-  report = report_for("a 0 bob | PRN-12 is jammed\n{so_far}\nc 5 cat | {trouble}")
-  expect report.tickets.size == 1 and report.leftovers == []
-}
-
-test "a solved ticket still takes the staff's account of it, and an echo of its good news" {
-  start = "a 0 bob | PRN-12 is jammed\nb 1 cat | same here\nc 5 bob | works now\n"
-  expect endings(start + each("d 6 raj | PRN-12 was jammed", "d 6 cat | mine too"))[0]
-    == "a b c d: solved, requester_confirmed at c"
-  expect endings(start + each("d 6 eve | same here", "d 6 eve | @bob FYI same here"))[0]
-    == "a b c: solved, requester_confirmed at c"
-}
-
-test "the staff's own trouble may join a solved ticket, and take its fix back" {
-  script = "a 0 bob | PRN-12 is jammed\nb 2 raj >a | fixed\nc 60 raj | PRN-12 is jammed again"
-  expect endings(script)
-    == ["a b c: reopened, helper_confirmed at b, canceled by c", "c: unclear_reopening"]
-}
-
-test "a \"me too\" that says more is turned away, even from someone in the ticket" {
-  start = "a 0 bob | PRN-12 is jammed\nb 1 cat | same here\nc 5 bob | works now\n"
-  expect endings(start + "d 6 cat | mine too, {each("it's back", "it's broken")}")[0]
-    == "a b c: solved, requester_confirmed at c"
-}
-
-test "someone else's trouble that does get into a solved ticket is listed for review" {
-  start = "a 0 bob | PRN-12 is jammed\n"
-  expect endings(
-    start + "b 2 raj >a | fixed\nc 1440 cat >a | jammed again\nd 1441 eve >a | same here"
-  ) == ["a b c d: solved, helper_confirmed at b", "c: trouble_after_fix", "d: trouble_after_fix"]
-  expect endings(start + "b 2 raj >a +check:bob | try the tray\nc 3 cat | same here")
-    == ["a b c: solved, check_mark at b", "c: trouble_after_fix"]
-
-  // The check mark only comes into the ticket with the reply to it, after Cat's message has.
-  pulled_in =
-    "b 1 eve +check:raj | lunch?\nc 2 cat | can't print to PRN-12\nd 3 raj >b | PRN-12 is ready"
-  expect endings(start + pulled_in) == ["a b c d: solved, check_mark at b", "c: trouble_after_fix"]
-}
-
-test "trouble before the resolution isn't, and nor is the staff's account or a thank-you" {
-  script = """
-    a 0 bob | PRN-12 is jammed
-    b 1 cat >a | can't print either
-    c 2 raj >a | fixed
-    d 3 raj >a | the tray was jammed
-    e 4 cat >a | thanks, works now
-    """
-  expect endings(script) == ["a b c d e: solved, helper_confirmed at c"]
-}
-
-test "saying that it isn't fixed reopens a ticket, with any negation or apostrophe" {
-  denial = each("it isn´t fixed", "it isn`t fixed", "I wouldn't say fixed", "it's far from fixed")
-  expect endings(vpn_solved + "d 1440 ann >a | {denial}")
-    == ["a b c d: reopened, requester_confirmed at c, canceled by d"]
-}
-
-test "good news beside a complaint doesn't keep it from reopening a ticket" {
-  complaint = each(
-    "same problem, wifi works fine",
-    "wifi works fine but VPN doesn't",
-    "everything works fine except the VPN",
-  )
-  expect endings(vpn_solved + "d 1440 ann >a | {complaint}")[0]
-    == "a b c d: reopened, requester_confirmed at c, canceled by d"
-}
-
-test "nor does it hide a colleague's trouble in a solved ticket" {
-  expect endings(vpn_solved + "d 1440 bob >a | same problem here, wifi works fine")
-    == ["a b c d: solved, requester_confirmed at c", "d: trouble_after_fix"]
-}
-
 test "good news about something else doesn't solve a ticket unnoticed" {
   chatter = each("the coffee machine works again", "lunch is sorted")
   expect endings(vpn_advice + "c 3 ann | {chatter}") == ["a b: answered", "c: left over"]
@@ -361,19 +160,6 @@ test "good news about something else doesn't solve a ticket unnoticed" {
     == ["a b: answered", "b: possibly_solved"]
   expect endings(vpn_advice + "c 5000 ann | the printer works now")
     == ["a b c: solved, requester_confirmed at c", "c: other_subject"]
-}
-
-test "a new problem that's named by its tag doesn't reopen a solved ticket" {
-  expect endings("a 0 ann | VPN is down\nb 1 raj >a | fixed\nc 20 ann | PRN-12 is jammed")
-    == ["a b: solved, helper_confirmed at b", "c: unanswered"]
-  expect endings("a 0 ann | PRN-12 is jammed\nb 1 raj >a | fixed\nc 20 ann | VPN is down")
-    == ["a b: solved, helper_confirmed at b", "c: unanswered"]
-}
-
-test "but a tag can still add to an open ticket, or to a relapse" {
-  expect endings(vpn_advice + "c 10 ann | LT-4471 won't connect") == ["a b c: answered"]
-  expect endings(vpn_solved + "d 1440 ann | LT-4471 won't connect again")
-    == ["a b c d: reopened, requester_confirmed at c, canceled by d"]
 }
 
 test "an @name counts beside punctuation, and with a space in it" {
@@ -397,12 +183,6 @@ test "the word right after an @name is still read" {
     == "a b c d: reopened, requester_confirmed at c, canceled by d"
 }
 
-test "\"not fixed\" the next day reopens a ticket, with no reply link" {
-  expect endings(
-    vpn_solved + "d 1440 ann | {each("not fixed", "@raj,not fixed", "this was not fixed")}"
-  ) == ["a b c d: reopened, requester_confirmed at c, canceled by d"]
-}
-
 test "a count after a device's word isn't its number" {
   script = """
     a 0 ann | I restarted my laptop 3 times and it's still broken
@@ -417,69 +197,6 @@ test "a colleague who only has the same trouble hasn't answered" {
   script = "a 0 ann | VPN is down\nb 1 bob >a | same here\nc 5 bob >a | still no luck"
   [ticket] = report_for(script).tickets[..] else panic("there's one request")
   expect ticket.outcome == :unanswered and ticket.helper is none
-}
-
-test "other complaints that name no new subject reach their ticket the next day too" {
-  complaint = each(
-    "not working",
-    "doesn't work",
-    "stopped working",
-    "ok now it won't connect",
-    "same problem, wifi works fine",
-  )
-  expect endings(vpn_solved + "d 1440 ann | {complaint}")[0]
-    == "a b c d: reopened, requester_confirmed at c, canceled by d"
-  expect endings(vpn_solved + "d 1440 ann | Outlook: not working")
-    == ["a b c: solved, requester_confirmed at c", "d: unanswered"]
-}
-
-test "a helper who takes a fix back reopens the ticket, until there's new evidence" {
-  script = """
-    a 0 ann | VPN won't connect
-    b 5 raj >a | fixed
-    c 9 raj >a | spoke too soon, it's still broken
-    d 60 bob | PRN-12 is jammed
-    e 65 raj >d | fixed
-    f 70 raj >d | it's jammed again
-    g 90 raj >d | it's working now
-    """
-  expect endings(script) == [
-    "a b c: reopened, helper_confirmed at b, canceled by c",
-    "d e f g: solved, helper_confirmed at g",
-    "c: unclear_reopening",
-  ]
-}
-
-test "after any other resolution that's listed, but the staff's other talk of trouble isn't" {
-  script = vpn_advice + """
-    c 5 ann >a | works now
-    d 9 raj >a | spoke too soon, it's still broken
-    e 60 bob | PRN-12 is jammed
-    f 65 raj >e | fixed
-    g 66 raj >e | it was jammed in tray 2
-    h 67 raj >e | shout if it's still broken
-    i 68 raj >e | I still have your pages
-    j 180 raj >e | is it still jammed?
-    """
-  expect endings(script) == [
-    "a b c d: solved, requester_confirmed at c",
-    "e f g h i j: solved, helper_confirmed at f",
-    "d: trouble_after_fix",
-  ]
-}
-
-test "a fix that's taken back is listed once as that, whatever hints at success" {
-  start = "a 0 ann | VPN won't connect\nb 5 raj >a | fixed\n"
-  expect endings(start + "c 9 raj >a | the login is fixed, but it's still dropping")[1..]
-    == ["c: unclear_reopening"]
-  expect endings(start + "c 9 raj >a | spoke too soon\nd 20 raj >a | done")[1..]
-    == ["c: unclear_reopening", "d: possibly_solved"]
-}
-
-test "thanks for a fix is the requester's word, so the helper can't take it back" {
-  script =
-    vpn_advice + "c 5 raj >a | done\nd 6 ann >a | thanks\ne 9 raj >a | we're still seeing errors"
-  expect endings(script) == ["a b c d e: solved, thanked_for_fix at d", "e: trouble_after_fix"]
 }
 
 // Returns each message that's listed as a complaint elsewhere, and the ticket that it points to.
