@@ -2,7 +2,7 @@
 import unicode
 import ./channel { Channel, Message }
 import ./report { Report }
-import ./samples { message, outline }
+import ./samples { endings, ids, message, outline, vpn_solved }
 
 test "a condition or a question after a full name doesn't solve a ticket" {
   messages = [
@@ -35,6 +35,27 @@ test "the longest name wins, in any case, and none of it is read as a word" {
   ]
   expect outline(Report.of(Channel(messages), ["raj"]))
     == ["1 3: solved, helper_confirmed at 3", "2 4: answered"]
+}
+
+test "an @name counts beside punctuation, and with a space in it" {
+  start = "a 0 ann | VPN is down\nb 1 bob | PRN-12 is jammed\nc 2 raj | "
+  answer = each("@ann,try a restart", "*@ann* try a restart", "try a restart cc:@ann")
+  expect endings(start + answer) == ["a c: answered", "b: unanswered"]
+
+  report = Report.of(
+    Channel([
+      message("a", 0, "Ann Lee", "VPN is down"),
+      message("b", 1, "Bob Ray", "PRN-12 is jammed"),
+      message("c", 2, "raj", "@Ann Lee try a restart"),
+    ]),
+    ["raj"],
+  )
+  expect ids(report.tickets[0].comments) == "a c"
+}
+
+test "the word right after an @name is still read" {
+  expect endings(vpn_solved + "d 1440 ann >a | @raj,not fixed")[0]
+    == "a b c d: reopened, requester_confirmed at c, canceled by d"
 }
 
 // A name is made of these. Many are words that would mean something if they were read.
