@@ -1,3 +1,4 @@
+// A requester's complaint outside their solved ticket. elsewhere_model.tests has the slow model.
 import ./samples { endings, report_for, review, vpn_solved }
 
 // Returns each message that's listed as a complaint elsewhere, and the ticket that it points to.

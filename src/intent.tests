@@ -5,7 +5,7 @@ fn exceptions(texts: Str, holds: fn(Intent) -> Bool) -> List<Str> {
   texts.lines().filter(text => not holds(intent_in(text)))
 }
 
-test "these say that it's solved, and don't complain" {
+test "everyday good news says that it's solved, and doesn't complain" {
   texts = """
     works now, thanks!
     That did the trick
@@ -27,7 +27,7 @@ test "these say that it's solved, and don't complain" {
   expect exceptions(texts, each => each.confirms and not each.complains()) == []
 }
 
-test "these don't say that it's solved" {
+test "thanks, hopes, questions and denials don't say that it's solved" {
   texts = """
     thanks
     thanks, I'll try that
@@ -51,7 +51,7 @@ test "these don't say that it's solved" {
   expect exceptions(texts, each => not each.confirms and not each.completes) == []
 }
 
-test "these are complaints" {
+test "a relapse, a denial and good news with trouble in it are complaints" {
   texts = """
     still broken
     spoke too soon
@@ -72,7 +72,7 @@ test "these are complaints" {
   expect exceptions(texts, each => each.complains()) == []
 }
 
-test "these aren't complaints" {
+test "harmless uses of \"no\", \"can't\" and \"again\" aren't complaints" {
   texts = """
     no problem
     can't wait for the weekend
@@ -126,7 +126,7 @@ test "a person who's working isn't good news, whatever follows" (sequels: List<S
   expect not is_good_news("{who} working" + sequels.map(sequel => " {sequel.text}").join(""))
 }
 
-test "the same words still mean what they did elsewhere" {
+test "\"working\", \"in\" and \"need\" hide no real good news, advice or trouble" {
   good_news = """
     it's working now
     I'm glad it's working now

@@ -76,7 +76,7 @@ test "a member of staff who never appears gets a warning" with scenarios {
   })
 }
 
-test "so does a bot, unless it wrote or reacted" with scenarios {
+test "a bot that never wrote or reacted gets a warning" with scenarios {
   input = hello.replace("}", `,"reactions":[{"emoji":"eyes","by":["Monitor"]}]}`)
   with_tool(() => {
     result = run_command("--bot @ZOË --bot pagerbot --bot monitor", input)
@@ -131,7 +131,7 @@ test "the example prints what README.md shows" with scenarios {
   })
 }
 
-test "so does its round of review" with scenarios {
+test "the example's round of review prints what README.md shows" with scenarios {
   with_tool(() => {
     write_file("examples/channel.jsonl", example)
     write_file("examples/decisions.jsonl", example_decisions)

@@ -1,4 +1,6 @@
 import ./intent { Intent }
+
+// Most of these go through the whole table, so they cover any phrase that's added later.
 import ./people { People }
 import ./samples { intent_in, is_good_news }
 import ./wording { Wording }
@@ -22,7 +24,6 @@ test "every phrase can be found, and has one meaning" {
   }
 }
 
-// It goes through the whole table, so it covers any phrase that's added later.
 test "no phrase is good news as a wish, and a wish ends with its clause" {
   for cue in Cue.all {
     for phrase in phrases_for(cue).split(',') {
@@ -38,7 +39,6 @@ test "no phrase is good news as a wish, and a wish ends with its clause" {
   }
 }
 
-// It goes through the whole table too.
 test "no phrase of good news is hidden by the words that lead up to it" {
   lead = each("it's", "it is", "the VPN is", "everything came", "it has come", "ok all")
   for phrase in phrases_for(:success).split(',') {
@@ -47,7 +47,6 @@ test "no phrase of good news is hidden by the words that lead up to it" {
   }
 }
 
-// It goes through the whole table too.
 test "no quoted phrase is good news or thanks, and any other counts as it does unquoted" {
   mark = each(">", "> ", " \t>> ")
   for cue in Cue.all {
@@ -103,7 +102,7 @@ test "thanks beside a wish for the fix aren't plain" {
   }
 }
 
-test "thanks beside any other need are" {
+test "thanks beside a need for something other than the fix are plain" {
   text = each(
     "thanks, no need to call",
     "thanks, no need for any more fixing",

@@ -27,7 +27,7 @@ test "closing a ticket for silence doesn't solve it, in two messages or with a c
     == ["a b e: answered", "c d f: answered", "c: possibly_solved", "e: possibly_solved"]
 }
 
-test "silence leaves earlier good news, a fix after the requester's return and their own mark" {
+test "despite silence, earlier good news, a fix on their return and a requester's mark count" {
   script = """
     a 0 ann | VPN won't connect
     b 2 raj >a | fixed

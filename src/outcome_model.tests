@@ -201,7 +201,7 @@ test "a thread ends as the model says" (request_mark: Member?, replies: List<Com
   check_ending(thread(request_mark, replies), [])
 }
 
-test "and it does with a reviewer's readings" (
+test "a thread with a reviewer's readings ends as the model says" (
   request_mark: Member?,
   replies: List<Comment>,
   verdicts: Verdicts,
@@ -247,7 +247,7 @@ test "nothing that the help desk adds to a remark on silence solves the ticket" 
   expect report_of(comments, readings).tickets[0].outcome == :answered
 }
 
-test "nor does it once the requester is back, however often that happens" (
+test "closing for silence solves nothing once the requester is back, however often it happens" (
   request_mark: Member,
   rounds: List<(List<Comment>, Member?)>,
 ) {

@@ -142,7 +142,7 @@ type Verb = join | drop | open | solves | reopens | neither
 // Its numbers wrap around to messages.
 type Choice { verb: Verb, message: u8, other: u8 }
 
-test "that's worked out from the final tickets, past any message that has a reading" (
+test "complaints elsewhere follow the final tickets, and pass over messages that have a reading" (
   openings: [Line; 3],
   posts: Posts,
   ends_with_reply: Bool,

@@ -92,7 +92,7 @@ fn check_same(report: Report, plain: Report, messages: [Message]) {
   }) == plain.tickets
 
   // A parent that was only cut out isn't really missing. And a leftover that replies to a bot may
-  // be a complaint elsewhere, unlike other replies. afterwards.tests checks just when.
+  // be a complaint elsewhere, unlike other replies. elsewhere_model.tests checks just when.
   orphans = messages.filter(each => is_bots(each.reply_to, messages)).map(each => each.id)
   review = report.review.filter(
     item => not (item.reason is :complaint_elsewhere
@@ -116,7 +116,7 @@ fn is_tied_to_person(start: Message, messages: [Message]) -> Bool {
   thread.any(each => not bots.has(each.author))
 }
 
-test "all is as if the bots had never written or reacted" (
+test "a channel comes out as if its bots had never written or reacted" (
   posts: List<Post>,
   steps: List<Step>,
   names_staff: Bool,

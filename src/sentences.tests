@@ -115,7 +115,7 @@ test "working on, with or from something is good news of a thing, and never of a
   }
 }
 
-test "a condition covers the good news in its sentence, and no further" {
+test "a condition that opens a sentence, or follows good news at once, covers just that sentence" {
   author = each("ann", "raj")
   news = each("you're all set", "consider it resolved", "it works fine")
   conditions = [
@@ -289,7 +289,7 @@ test "a helper takes a fix back by saying that the trouble is back or still ther
   }
 }
 
-test "but not by asking about it, or in a condition" {
+test "a helper doesn't take a fix back by asking about the trouble, or in a condition" {
   frame = each("*?", "shout if *", "if *, shout", "let me know when *", "if it's off, or *, shout")
   for relapse in relapses() {
     text = frame.replace("*", relapse)
@@ -297,7 +297,7 @@ test "but not by asking about it, or in a condition" {
   }
 }
 
-test "nor by an account of the fault, a forecast, or the same words with no trouble" {
+test "an account of the fault, a forecast or a \"still\" with no trouble takes no fix back" {
   var texts: List<Text> = [
     "I still have your pages",
     "I still have your jammed pages",
