@@ -111,6 +111,24 @@ test "a bot's message doesn't come between a fix and the thanks for it" {
   expect full_outline(with_bots(script.replace("HelpBot", "HelpBot >2"))) == "1 2 3 4: {solved}"
 }
 
+test "a bot's comments stay in their tickets, in order, and neither solve nor reopen them" {
+  script = """
+    1 0 ann | I'm locked out of my account
+    2 1 helpbot >1 | someone will be with you shortly
+    3 5 raj >2 | done
+    4 6 helpbot >3 | is it still broken?
+    5 7 ann >4 | thanks
+    6 600 bob | PRN-12 is jammed
+    7 601 helpbot >6 +white_check_mark:bob | marking resolved
+    8 900 helpbot | Backup job on SRV-3 failed
+    """
+  expect full_outline(with_bots(script)) == """
+    1 2 3 4 5: requester ann, helper raj, solved, thanked_for_fix at 5
+    6 7: requester bob, unanswered
+    8: left over
+    """
+}
+
 const alerts = """
   1 0 ann | VPN won't connect
   2 5 raj | @ann try a restart

@@ -1,5 +1,6 @@
 // These tests run the real main on a simulated machine.
 import server/scenarios { CommandResult, check_all_or_nothing, read_file, run_command, write_file }
+import ./samples { outline }
 
 const hello = `{"id":"1","time":"2024-03-04T10:00:00+01:00","author":"Zoë","text":" hi\n\"all\" "}`
 
@@ -178,6 +179,25 @@ test "messages with the same time are written in the order of their lines" with 
   with_tool(() => {
     report = json.decode<Report>(run_command("", input: input).stdout)
     expect report.leftovers.map(message => message.id) == ids
+  })
+}
+
+test "lines in any order are untangled by time, device number, mention and reply" with scenarios {
+  input = [
+    `{"id":"y","time":"2024-03-04T09:04:00Z","author":"raj","text":"try a restart","mentions":["Bob"]}`,
+    `{"id":"c","time":"2024-03-04T09:02:00Z","author":"raj","text":"4471 is under warranty"}`,
+    `{"id":"x","time":"2024-03-04T09:04:00Z","author":"bob","text":"works now","reply_to":"z"}`,
+    `{"id":"z","time":"2024-03-04T09:01:00Z","author":"bob","text":"my laptop LT-9002 won't boot"}`,
+    `{"id":"a","time":"2024-03-04T10:00:00+01:00","author":"ann","text":"LT-4471 won't boot"}`,
+  ].join("\n")
+  with_tool(() => {
+    report = json.decode<Report>(run_command("--staff raj", input).stdout)
+    expect outline(report, with_people: true) == [
+      "a c: requester ann, helper raj, answered",
+      "z y x: requester bob, helper raj, solved, requester_confirmed at x",
+    ]
+    expect report.tickets.map(each => "{each.opened_at} {each.devices[0]} {each.topics[0]}")
+      == ["2024-03-04T09:00:00Z LT-4471 computer", "2024-03-04T09:01:00Z LT-9002 computer"]
   })
 }
 

@@ -59,6 +59,22 @@ test "good news beside a complaint doesn't keep it from reopening a ticket" {
     == "a b c d: reopened, requester_confirmed at c, canceled by d"
 }
 
+test "a complaint reopens its ticket for seven days, and then opens a new one" {
+  script = """
+    1 0 ann | VPN won't connect
+    2 5 raj >1 | fixed
+    3 10085 ann | the VPN is down again
+    4 28800 bob | PRN-12 is jammed
+    5 28805 raj >4 | fixed
+    6 38886 bob | PRN-12 is jammed again
+    """
+  expect endings(script) == [
+    "1 2 3: reopened, helper_confirmed at 2, canceled by 3",
+    "4 5: solved, helper_confirmed at 5",
+    "6: unanswered",
+  ]
+}
+
 test "a complaint finds its ticket, however many others its author has been in since" {
   answer = each("ann | try a restart", "raj +eyes:ann | on it", "raj | @ann has a spare")
   (author, some(rest)) = answer.cut(' ') else panic("it has an author")

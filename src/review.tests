@@ -1,6 +1,6 @@
 // What's listed for review, about a message's place and about a ticket's outcome.
 import ./report { Report }
-import ./samples { chat, endings, ids, report_for, review, vpn_advice }
+import ./samples { chat, endings, ids, outline, report_for, review, vpn_advice }
 
 test "an answer that fits two tickets is listed for review, with the other one" {
   script = """
@@ -38,6 +38,28 @@ test "each reply to a missing parent, an answered leftover and a lone complaint 
   expect review("a 0 ann | the standing desk just blinks\nb 1 raj >a | hold the button")
     == "a:unclear_request"
   expect review("a 0 ann | spoke too soon") == "a:possible_request"
+}
+
+test "doubts about places are listed in the order of their messages" {
+  script = """
+    1 0 ann | VPN is down
+    2 1 bob | the printer is jammed
+    3 2 raj | on it
+    4 14400 cy | my screen has gone purple
+    5 28800 dee | where are the expense forms?
+    6 43200 eve >gone | Excel keeps crashing
+    """
+  expect endings(script) == [
+    "1: unanswered",
+    "2 3: answered",
+    "4: unanswered",
+    "6: unanswered",
+    "5: left over",
+    "3: close_call",
+    "4: unclear_request",
+    "5: possible_request",
+    "6: missing_parent",
+  ]
 }
 
 test "a leftover that a reply takes into a ticket is no longer in doubt" {
@@ -92,4 +114,57 @@ test "a helper's word that also mentions someone else is listed, unless they're 
 test "a helper's word that mentions someone else and names another thing is listed once" {
   expect endings("z 0 bob | lunch?\n" + vpn_advice + "c 5 raj >a | @bob the printer is fixed")
     == ["a b c: solved, helper_confirmed at c", "z: left over", "c: other_subject"]
+}
+
+test "a hint in the last comment is listed in place of the requester's unclear complaint" {
+  script = """
+    1 0 ann | VPN won't connect
+    2 3 raj >1 | fixed
+    3 5 ann >1 | nope
+    4 9 raj >1 | done
+    5 600 bob | PRN-12 is jammed
+    6 603 raj >5 | fixed
+    7 605 raj >5 | spoke too soon
+    8 609 raj >5 | done
+    9 1200 cy | Excel keeps crashing
+    10 1203 raj >9 | fixed
+    11 1205 cy >9 | nope
+    12 1209 raj >9 | done
+    13 1210 cy >9 | hmm
+    """
+
+  // A helper's taking back is listed all the same, and so is a complaint if the hint isn't the very
+  // last comment.
+  expect outline(report_for(script, "13 neither")) == [
+    "1 2 3 4: reopened, helper_confirmed at 2, canceled by 3",
+    "5 6 7 8: reopened, helper_confirmed at 6, canceled by 7",
+    "9 10 11 12 13: reopened, helper_confirmed at 10, canceled by 11",
+    "4: possibly_solved",
+    "7: unclear_reopening",
+    "8: possibly_solved",
+    "11: unclear_reopening",
+    "12: possibly_solved",
+  ]
+}
+
+test "a hint in the last comment is also listed in place of a complaint that cancels a mark" {
+  script = "a 0 ann +check:raj | VPN is down\nb 1 ann >a | still down\n"
+  expect review(script) == "b:unclear_reopening"
+  expect review(script + "c 2 raj >a | done") == "c:possibly_solved"
+}
+
+test "a fix for another thing or person is listed, even if chatter comes before the request" {
+  script = """
+    1 0 eve | good morning
+    2 1 ann >1 | morning! the VPN is down
+    3 5 raj >2 | the printer is fixed
+    4 600 bob | Excel keeps crashing
+    5 605 raj >4 | fixed, thanks Eve
+    """
+  expect endings(script) == [
+    "1 2 3: solved, helper_confirmed at 3",
+    "4 5: solved, helper_confirmed at 5",
+    "3: other_subject",
+    "5: other_subject",
+  ]
 }

@@ -72,3 +72,22 @@ test "a check mark that closed a ticket for silence doesn't solve it once the re
     "g: possibly_solved",
   ]
 }
+
+test "a check mark on the requester's return counts, unless silence is cited again" {
+  script = """
+    1 0 ann | VPN won't connect
+    2 2880 raj >1 +white_check_mark:raj | no reply, closing
+    3 4320 ann >1 +white_check_mark:raj | sorry, I was away
+    4 14400 bob | PRN-12 is jammed
+    5 17280 raj >4 +white_check_mark:raj | no reply, closing
+    6 18720 bob >4 +white_check_mark:raj | sorry, I was away
+    7 21600 raj >4 | no reply
+    8 23040 bob >4 | sorry, I was away
+    """
+  expect endings(script) == [
+    "1 2 3: solved, check_mark at 3",
+    "4 5 6 7 8: answered",
+    "3: unclear_resolution",
+    "6: possibly_solved",
+  ]
+}
