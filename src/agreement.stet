@@ -47,19 +47,20 @@ proof fn finds_same_evidence(
   people: People,
   bots: Set<Person>,
   decisions: [Decision],
-  clues: [Clues],
-  silence: [Silence],
-  parties: Parties,
-  request: Int,
+  exchange: Exchange,
   at: Int,
 ) {
-  spec applies = 0 <= request <= at < clues.size
+  spec clues = exchange.comments
+  spec request = exchange.request
+  spec parties = exchange.parties
+  spec silence = exchange.silence
+  spec applies = request <= at < clues.size
     and ticket.is_silent_as(silence, staff, people)
     and (every who in clues[at].checked_by { who.size <= Size.max_items() })
     and ticket.is_told_by(clues, parties, staff, people, bots)
     and have_readings(clues, ticket.comments, decisions)
   claim if applies {
-    match parties.evidence_at(clues[request..], silence[request..], at - request) {
+    match exchange.evidence_at(at) {
       some(evidence) => ticket.shows(evidence, at, request, staff, people, decisions)
       none => not ticket.has_evidence(at, request, staff, people, decisions)
     }
@@ -73,9 +74,8 @@ proof fn finds_same_evidence(
   }
 
   prove if applies {
-    silence[request..][at - request].is_now == ticket.is_silent_at(at, staff, people)
-      and silence[request..][at - request].is_now_or_later
-        == ticket.is_silent_from(at, staff, people)
+    silence[at].is_now == ticket.is_silent_at(at, staff, people)
+      and silence[at].is_now_or_later == ticket.is_silent_from(at, staff, people)
   }
 
   // Good news that cites silence is already within it.

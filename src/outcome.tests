@@ -14,11 +14,10 @@ const staff: Set<Person> = Set.of(["raj", "mei"])
 // Judges a ticket that has these comments after its request.
 fn verdict(script: Str) -> Verdict {
   all = comments("ann | VPN is down\n" + script)
-  parties = Parties { requester: "ann", helper: find_helper(all, "ann", staff), staff }
-  judge(all, parties.find_silence(all), parties)
+  Exchange(all, 0, staff).judge()
 }
 
-fn solved(at: Size, evidence: Evidence) -> Verdict { :solved(Resolution { at, evidence }) }
+fn solved(at: Size, evidence: Evidence) -> Verdict { :solved(Finding { at, evidence }) }
 
 test "each sign of resolution solves a ticket" {
   expect verdict("raj | restart it\nann | works now") == solved(2, :requester_confirmed)
@@ -93,7 +92,7 @@ test "a hope or a question solves nothing, whoever it's from" {
 }
 
 test "the requester's complaint cancels a resolution, until there's a new one" {
-  canceled = Resolution { at: 1, evidence: :helper_confirmed }
+  canceled = Finding { at: 1, evidence: :helper_confirmed }
   expect verdict("raj | fixed\nann | nope\nraj | hmm") == :reopened(canceled, 2)
   expect verdict("raj | fixed\nann | nope\nann | now it's working fine")
     == solved(3, :requester_confirmed)

@@ -9,7 +9,8 @@ import ./clues {
 }
 import ./decisions { Decision, reading_of }
 import ./doubt { Reason }
-import ./outcome { Evidence, Parties, Silence, Verdict, find_helper, judge }
+import ./outcome { Evidence, Exchange, Parties, Silence }
+import ./outcome_doubts { find_doubts, is_trouble_after_fix }
 import ./people { People }
 import ./roster { Roster }
 import ./subject { Subject }
@@ -67,11 +68,9 @@ pub fn make_ticket(
     }
   }
 
-  requester = clues[request].author
-  helper = find_helper(clues[request..], requester, roster.staff)
-  parties = Parties { requester, helper, staff: roster.staff }
-  silence = parties.find_silence(clues)
-  verdict = judge(clues[request..], silence[request..], parties)
+  exchange = Exchange(clues, request, roster.staff)
+  helper = exchange.parties.helper
+  verdict = exchange.judge()
   outcome: Outcome = match verdict {
     :solved(_) => :solved
     :reopened(_, _) => :reopened
@@ -80,14 +79,14 @@ pub fn make_ticket(
 
   resolution: Resolution? = match verdict {
     :solved(found) => Resolution {
-      message: comments[request + found.at].id,
+      message: comments[found.at].id,
       evidence: found.evidence,
       canceled_by: none,
     }
     :reopened(found, complaint) => Resolution {
-      message: comments[request + found.at].id,
+      message: comments[found.at].id,
       evidence: found.evidence,
-      canceled_by: comments[request + complaint].id,
+      canceled_by: comments[complaint].id,
     }
     :unresolved => none
   }
@@ -109,27 +108,24 @@ pub fn make_ticket(
   // The rest of the proof shows that `parties` finds just the evidence that `ticket.shows`
   // describes.
   spec staff = roster.staff_names
+  spec parties = exchange.parties
   prove ticket.is_request(request)
   prove every who: Person { ticket.is_helping(who, staff) == parties.is_helping(who) }
   prove ticket.has_real_helper(staff)
   prove ticket.is_told_by(clues, parties, staff, people, roster.bots)
   proof finds_same_silence(ticket, staff, people, roster.bots, clues, parties)
-  prove ticket.is_silent_as(silence, staff, people)
+  prove ticket.is_silent_as(exchange.silence, staff, people)
   prove every at in request..comments.size {
     if ticket.has_evidence(at, request, staff, people, decisions) {
-      parties.evidence_at(clues[request..], silence[request..], at - request) is not none
+      exchange.evidence_at(at) is not none
     }
   } by {
-    finds_same_evidence(
-      ticket, staff, people, roster.bots, decisions, clues, silence, parties, request, at,
-    )
+    finds_same_evidence(ticket, staff, people, roster.bots, decisions, exchange, at)
   }
 
   if verdict is :solved(found) | :reopened(found, _) {
-    spec at = request + found.at
-    proof finds_same_evidence(
-      ticket, staff, people, roster.bots, decisions, clues, silence, parties, request, at,
-    )
+    spec at = found.at
+    proof finds_same_evidence(ticket, staff, people, roster.bots, decisions, exchange, at)
     prove ticket.shows(found.evidence, at, request, staff, people, decisions)
     prove if verdict is :solved(_) {
       every later in at + 1..comments.size {
@@ -140,13 +136,13 @@ pub fn make_ticket(
     prove if verdict is :solved(_) { ticket.has_grounds(staff, people, decisions) }
 
     prove if verdict is :reopened(_, complaint) {
-      ticket.cancels(found.evidence, at, request + complaint, people, decisions)
+      ticket.cancels(found.evidence, at, complaint, people, decisions)
     }
 
     prove if verdict is :reopened(_, _) { ticket.has_grounds_to_reopen(staff, people, decisions) }
   }
 
-  spec last = if verdict is :solved(found) | :reopened(found, _) { request + found.at } else { -1 }
+  spec last = if verdict is :solved(found) | :reopened(found, _) { found.at } else { -1 }
   prove every at in request..comments.size {
     if ticket.has_evidence(at, request, staff, people, decisions) { at <= last }
   }
@@ -154,61 +150,16 @@ pub fn make_ticket(
   proof nothing_is_after(ticket, staff, people, decisions, request, last)
   prove ticket.overlooks_nothing(staff, people, decisions)
 
-  doubts = find_doubts(clues, silence, request, parties, verdict)
+  doubts = find_doubts(exchange, verdict)
   if verdict is :solved(found) {
     prove every at in 0..comments.size {
       if ticket.buries_trouble(at, staff, people, decisions) {
-        at > request + found.at and parties.is_trouble_of_others(clues[at])
+        at > found.at and is_trouble_after_fix(parties, clues[at])
       }
     }
   }
 
   Judged { ticket, doubts }
-}
-
-fn find_doubts(
-  clues: [Clues],
-  silence: [Silence],
-  request: Size,
-  parties: Parties,
-  verdict: Verdict,
-) -> List<(Size, Reason)> {
-  claim if verdict is :solved(found) {
-    every at in request + found.at + 1..clues.size {
-      if parties.is_trouble_of_others(clues[at]) { result.has((at, :trouble_after_fix)) }
-    }
-  }
-
-  var doubts = List<(Size, Reason)>()
-  if verdict.doubt(clues[request..], parties) is some((at, reason)) {
-    doubts.push((request + at, reason))
-  }
-
-  if verdict.taken_back_at(clues[request..], parties) is some(at) {
-    _ = doubts.push_unique((request + at, :unclear_reopening))
-  }
-
-  if verdict is :solved(found) {
-    if found.may_be_about_other_thing(clues[request..], parties.requester)
-        or found.may_be_for_other_person(clues[request..], parties) {
-      doubts.push((request + found.at, :other_subject))
-    }
-
-    // A reply link keeps its message in the ticket, even if it's about trouble that's still there.
-    for at in request + found.at + 1..clues.size {
-      if parties.is_trouble_of_others(clues[at]) { doubts.push((at, :trouble_after_fix)) }
-    }
-  } else {
-    if verdict.closing_hint(clues[request..], parties) is some(at) {
-      _ = doubts.push_unique((request + at, :possibly_solved))
-    }
-
-    if parties.last_set_aside(clues[request..], silence[request..]) is some(at) {
-      _ = doubts.push_unique((request + at, :possibly_solved))
-    }
-  }
-
-  doubts
 }
 
 fn joint_subject(comments: [Clues]) -> Subject {
