@@ -3,8 +3,7 @@ import graph
 import json { Json }
 import time
 import unicode
-import ./clues { Person, find_people, is_named_in, person }
-import ./people { People }
+import ./people { People, Person, is_named_in, person }
 
 pub type Name = Text where not unicode.trim(it).is_empty(), "can't be blank"
 
@@ -120,6 +119,31 @@ pub fn Channel.lacks_parent(self, message: Message) -> Bool {
 
 pub fn Channel.replies_to_bot(self, message: Message) -> Bool {
   message.reply_to is some(parent) and @positions.get(parent) is some(at) and @is_from_bot[at]
+}
+
+// Everyone who wrote or reacted in the channel, with their name as it was first spelled. It's as if
+// the bots had done neither.
+pub fn find_people(messages: [Message], bots: Set<Person> = Set()) -> Map<Person, Text> {
+  claim every who, name in result { person(name) == who and not bots.has(who) }
+  claim every message in messages {
+    bots.has(person(message.author)) or result.has(person(message.author))
+  }
+
+  var people = Map<Person, Text>()
+  for message in messages {
+    author = person(message.author)
+    if bots.has(author) { continue }
+
+    _ = people.get_or_insert(author, message.author)
+    for reaction in message.reactions {
+      for name in reaction.by {
+        who = person(name)
+        if not bots.has(who) { _ = people.get_or_insert(who, name) }
+      }
+    }
+  }
+
+  people
 }
 
 fn positions_by_id(messages: [Message]) -> Map<Text, Size> {

@@ -1,46 +1,10 @@
 // Gathers all that one message reveals about where it belongs and what it means.
-import unicode
 import ./channel { Channel, Message }
 import ./decisions { Decision, Reading, reading_in, reading_of, standing_readings }
 import ./intent { Intent }
-import ./people { People }
+import ./people { People, Person, is_named_in, person }
 import ./subject { Subject }
 import ./wording { Wording, word_set }
-
-// A name in the form that's used to compare it, so that "Ann" and "@ann" are one person.
-pub type Person = Text
-
-pub fn person(name: Str) -> Person { unicode.name_key(name.trim().trim_prefix("@")) }
-
-// Whether one of the names is this person's.
-pub spec fn is_named_in(names: [Text], who: Person) -> Bool {
-  any name in names { person(name) == who }
-}
-
-// Everyone who wrote or reacted in the channel, with their name as it was first spelled. It's as if
-// the bots had done neither.
-pub fn find_people(messages: [Message], bots: Set<Person> = Set()) -> Map<Person, Text> {
-  claim every who, name in result { person(name) == who and not bots.has(who) }
-  claim every message in messages {
-    bots.has(person(message.author)) or result.has(person(message.author))
-  }
-
-  var people = Map<Person, Text>()
-  for message in messages {
-    author = person(message.author)
-    if bots.has(author) { continue }
-
-    _ = people.get_or_insert(author, message.author)
-    for reaction in message.reactions {
-      for name in reaction.by {
-        who = person(name)
-        if not bots.has(who) { _ = people.get_or_insert(who, name) }
-      }
-    }
-  }
-
-  people
-}
 
 const check_marks: Set<Text> = word_set(
   "white_check_mark heavy_check_mark ballot_box_with_check check done resolved solved ✅ ✔ ☑"

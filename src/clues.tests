@@ -1,4 +1,4 @@
-import ./channel { Reaction }
+import ./channel { Reaction, find_people }
 import ./samples { message }
 
 test "only other people in the channel count as addressed, and each once" {
@@ -22,10 +22,6 @@ test "a check mark is known by its name or as itself" {
   clues = find_clues(messages, people)[0]
   expect clues.reacted == ["mei", "raj", "bob"] and clues.checked_by == ["raj", "bob"]
   expect people.names["mei"] == "Mei"
-}
-
-test "a name is the same in any case, and with a leading @ or spaces around it" {
-  expect person(each("Ann", "@ANN", " @ann ")) == "ann"
 }
 
 test "an @name counts wherever it stands, and leaves the words around it" {

@@ -1,6 +1,7 @@
 // A ticket while it's being untangled, and how well a new message fits it.
-import ./clues { Clues, Person }
+import ./clues { Clues }
 import ./intent { Intent }
+import ./people { Person }
 import ./subject { Subject }
 
 // A message needs this many points to join a conversation.

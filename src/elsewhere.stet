@@ -1,12 +1,12 @@
 // Finds what a requester said outside their solved ticket that may show that it isn't solved.
 import ./channel { Channel, Message }
 import ./chatter { without_chatter }
-import ./clues { Clues, Person, person }
+import ./clues { Clues }
 import ./conversation { follow_up_limit }
 import ./doubt { Doubt }
 import ./moves { Layout }
 import ./outcome { is_content }
-import ./people { People }
+import ./people { People, Person, person }
 import ./shortlist
 import ./subject { Subject }
 import ./ticket { Ticket }

@@ -3,9 +3,9 @@ import cli
 import io
 import json
 import system
-import ./channel { Channel, DuplicateId, Message }
-import ./clues { find_people, person }
+import ./channel { Channel, DuplicateId, Message, find_people }
 import ./decisions { Decision, Refusal }
+import ./people { person }
 import ./report { Report }
 import ./transcript { summary, transcript }
 

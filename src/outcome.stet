@@ -1,5 +1,6 @@
 // Decides who helped with a ticket, and how it ended.
-import ./clues { Clues, Person }
+import ./clues { Clues }
+import ./people { Person }
 
 // The helper is whoever answered most, and any of the staff comes before a colleague. If nobody
 // answered, it's one of the staff who put a check mark on the ticket.

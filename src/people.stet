@@ -1,6 +1,15 @@
-// Everyone in the channel, and which of their names a text starts with.
+// How names are compared, everyone in the channel, and which of their names a text starts with.
 import unicode
-import ./clues { Person }
+
+// A name in the form that's used to compare it, so that "Ann" and "@ann" are one person.
+pub type Person = Text
+
+pub fn person(name: Str) -> Person { unicode.name_key(name.trim().trim_prefix("@")) }
+
+// Whether one of the names is this person's.
+pub spec fn is_named_in(names: [Text], who: Person) -> Bool {
+  any name in names { person(name) == who }
+}
 
 // The names are also kept as a tree of their characters, so that finding one takes no longer in a
 // channel with many people. Node 0 is its root.

@@ -1,14 +1,12 @@
 // Builds what the command writes: the tickets, the leftovers and the list for review.
 import json { Json }
 import ./channel { Channel, Message, has_unique_ids, is_in_order_said, is_reply_to }
-import ./clues {
-  Clues, Person, are_clues_of, find_clues, have_readings, is_named_in, person, with_readings,
-}
+import ./clues { Clues, are_clues_of, find_clues, have_readings, with_readings }
 import ./decisions { Decision, has_moves, has_seen, seen_items }
 import ./doubt { Doubt, Place, Reason, offers }
 import ./elsewhere { find_complaints_elsewhere }
 import ./moves { Layout, changes_nothing_without_moves, is_left_alone, is_moved }
-import ./people { People }
+import ./people { People, Person, is_named_in, person }
 import ./piles { Piles, is_excerpt, is_excerpt_for, is_pile_of, is_rising, pick }
 import ./roster { Roster }
 import ./staff { infer_staff }

@@ -1,5 +1,5 @@
 // The names in the channel, which of those people work on the help desk, and the bots.
-import ./clues { Person, is_named_in, person }
+import ./people { Person, is_named_in, person }
 
 pub type Roster {
   pub readonly names: Map<Person, Text>,

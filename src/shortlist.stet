@@ -1,6 +1,7 @@
 // Finds the few conversations that are worth weighing for a message, so that the time that a
 // message takes doesn't grow with the length of the history.
-import ./clues { Clues, Person }
+import ./clues { Clues }
+import ./people { Person }
 
 // How many conversations are remembered for the channel, and for each person, device and topic.
 pub const length = 12

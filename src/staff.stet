@@ -1,6 +1,7 @@
 // Works out who is on the help desk, from who answers other people's requests.
-import ./clues { Clues, Person }
+import ./clues { Clues }
 import ./outcome { is_helpful }
+import ./people { Person }
 import ./untangle { Assignment }
 
 // Answering once only makes someone a kind colleague.

@@ -4,14 +4,12 @@ part grounds, agreement
 import time
 import unicode
 import ./channel { Message, has_unique_ids }
-import ./clues {
-  Clues, Person, are_clues_of, have_readings, intent_of, is_checked_by, is_named_in, person,
-}
+import ./clues { Clues, are_clues_of, have_readings, intent_of, is_checked_by }
 import ./decisions { Decision, reading_of }
 import ./doubt { Reason }
 import ./outcome { Evidence, Exchange, Parties, Silence }
 import ./outcome_doubts { find_doubts, is_trouble_after_fix }
-import ./people { People }
+import ./people { People, Person, is_named_in, person }
 import ./roster { Roster }
 import ./subject { Subject }
 

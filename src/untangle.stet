@@ -1,9 +1,10 @@
 // Decides which ticket each message belongs to.
 import ./channel { Channel, keeps_replies_together }
 import ./chatter { without_chatter }
-import ./clues { Clues, Person }
+import ./clues { Clues }
 import ./conversation { Conversation, points_to_join }
 import ./doubt { Candidate, Choice, Doubt, Place, Reason, Weighing, choose, offers }
+import ./people { Person }
 import ./shortlist { Shortlist }
 
 pub data Assignment {
