@@ -3,7 +3,8 @@
 import ./channel { Message }
 import ./clues { find_clues }
 import ./doubt { Reason }
-import ./report { Report, ReviewItem }
+import ./report { Report }
+import ./review { ReviewItem }
 import ./samples { decide, message }
 import ./untangle { untangle }
 

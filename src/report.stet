@@ -1,26 +1,17 @@
 // Builds what the command writes: the tickets, the leftovers and the list for review.
 import json { Json }
 import ./channel { Channel, Message, has_unique_ids, is_in_order_said, is_reply_to }
-import ./clues { Clues, are_clues_of, find_clues, have_readings, with_readings }
-import ./decisions { Decision, has_moves, has_seen, seen_items }
-import ./doubt { Doubt, Place, Reason, offers }
+import ./clues { Clues, are_clues_of, have_readings, with_readings }
+import ./decisions { Decision, has_moves }
+import ./doubt { Doubt, Place, offers }
 import ./elsewhere { find_complaints_elsewhere }
+import ./guesses { Guesses }
 import ./moves { Layout, changes_nothing_without_moves, is_left_alone, is_moved }
 import ./people { People, Person, is_named_in, person }
 import ./piles { Piles, is_excerpt, is_excerpt_for, is_pile_of, is_rising, pick }
+import ./review { ReviewItem, is_noticed, list_for_review }
 import ./roster { Roster }
-import ./staff { infer_staff }
 import ./ticket { Ticket, has_say, make_ticket }
-import ./untangle { Assignment, untangle }
-
-pub data ReviewItem {
-  message: Text,  // its id
-  author: Text,
-  text: Text,
-  ticket: Int?,  // its number, or none for a leftover
-  reason: Reason,
-  alternatives: List<Place>,
-}
 
 pub data Report {
   staff: List<Text>,
@@ -60,17 +51,6 @@ spec fn Report.could_take(self, message: Message, other: Place) -> Bool {
     :new_ticket => true
     :leftovers => not @leftovers.has(message)
   }
-}
-
-// Whether the message is listed for review, or the reviewer has seen that item.
-spec fn is_noticed(
-  message: Message,
-  reason: Reason,
-  review: [ReviewItem],
-  decisions: [Decision],
-) -> Bool {
-  has_seen(decisions, message.id, reason)
-    or any item in review { item.message == message.id and item.reason == reason }
 }
 
 // Fails if one of the reviewer's decisions can't be carried out.
@@ -267,16 +247,6 @@ pub proof fn keeps_what_was_given(given: [Message], staff_names: [Text], decisio
         and every ticket in report.tickets { is_in_order_said(ticket.comments, given) }
     }
   }
-}
-
-// What each message means, who the staff are, and where each message belongs.
-type Guesses { clues: List<Clues>, roster: Roster, assignment: Assignment }
-
-fn Guesses.of(channel: Channel, staff_names: [Text]) -> Guesses {
-  clues = find_clues(channel.messages, channel.people, channel.bots)
-  roster = Roster(channel.people.names, find_staff(staff_names, channel, clues), channel.bots)
-  assignment = untangle(channel, clues, roster.staff)
-  Guesses { clues, roster, assignment }
 }
 
 // Returns a ticket for each pile, and the doubts about their outcomes.
@@ -504,44 +474,5 @@ spec fn doubts_buried_trouble(
           and doubt.reason is :trouble_after_fix
       }
     }
-  }
-}
-
-fn list_for_review(
-  doubts: [Doubt],
-  messages: [Message],
-  layout: Layout,
-  decisions: [Decision],
-) -> List<ReviewItem> {
-  claim every doubt in doubts {
-    doubt.at < messages.size and is_noticed(messages[doubt.at], doubt.reason, result, decisions)
-  }
-
-  seen = seen_items(decisions)
-  var items = doubts
-    .sorted_by(doubt => doubt.at)
-    .map(doubt => ReviewItem.of(doubt, messages[doubt.at], layout))
-  items.retain(item => not seen.has((item.message, item.reason)))
-  items
-}
-
-// If the user names nobody, a first pass with no staff shows who does the answering.
-fn find_staff(named: [Text], channel: Channel, clues: [Clues]) -> Set<Person> {
-  if named.is_empty() { return infer_staff(clues, untangle(channel, clues, Set())) }
-  Set.of(named.map(name => person(name)))
-}
-
-fn ReviewItem.of(doubt: Doubt, message: Message, layout: Layout) -> ReviewItem {
-  ReviewItem {
-    message: message.id,
-    author: message.author,
-    text: message.text,
-    ticket: layout.places[doubt.at].map(index => Int(layout.numbers[index])),
-    reason: doubt.reason,
-    alternatives: doubt.alternatives.map(other => if other is :ticket(index) {
-      Place.ticket(layout.numbers[index])
-    } else {
-      other
-    }),
   }
 }

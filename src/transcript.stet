@@ -4,7 +4,8 @@ import time
 import ./channel { Message }
 import ./doubt { Place }
 import ./outcome { Evidence }
-import ./report { Report, ReviewItem }
+import ./report { Report }
+import ./review { ReviewItem }
 import ./ticket { Outcome, Ticket }
 
 pub fn transcript(report: Report) -> Text {
