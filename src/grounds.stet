@@ -8,13 +8,21 @@ pub spec fn Ticket.as_counted(self, bots: Set<Person>, decisions: [Decision]) ->
   Ticket { ..self, comments: @comments.filter(comment => has_say(comment, bots, decisions)) }
 }
 
-pub spec fn has_say(comment: Message, bots: Set<Person>, decisions: [Decision]) -> Bool {
+spec fn has_say(comment: Message, bots: Set<Person>, decisions: [Decision]) -> Bool {
   not bots.has(person(comment.author))
     or reading_of(comment.id, decisions) is some(:solves | :reopens)
 }
 
 pub spec fn Ticket.has_bot_as_party(self, bots: Set<Person>) -> Bool {
   bots.has(person(@requester)) or (@helper is some(helper) and bots.has(person(helper)))
+}
+
+// Its outcome and its helper are as `Report.of` promises, where each of these has its own claim.
+pub spec fn Ticket.is_sound(self, staff: [Text], people: People, decisions: [Decision]) -> Bool {
+  (@outcome is not :solved or @has_grounds(staff, people, decisions))
+    and (@outcome is not :reopened or @has_grounds_to_reopen(staff, people, decisions))
+    and @overlooks_nothing(staff, people, decisions)
+    and @has_real_helper(staff)
 }
 
 // It names a comment that shows it's solved, and no later one cancels that.
@@ -198,6 +206,7 @@ pub spec fn Ticket.buries_trouble(
   people: People,
   decisions: [Decision],
 ) -> Bool {
+  opaque
   author = person(@comments[at].author)
   intent = intent_of(@comments[at].text, people)
   @outcome is :solved

@@ -11,7 +11,7 @@ pub data Guesses { clues: List<Clues>, roster: Roster, assignment: Assignment }
 
 pub fn Guesses.of(channel: Channel, staff_names: [Text]) -> Guesses {
   clues = find_clues(channel.messages, channel.people, channel.bots)
-  roster = Roster(channel.people.names, find_staff(staff_names, channel, clues), channel.bots)
+  roster = Roster(channel.people, find_staff(staff_names, channel, clues))
   assignment = untangle(channel, clues, roster.staff)
   Guesses { clues, roster, assignment }
 }

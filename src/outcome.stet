@@ -28,7 +28,7 @@ fn find_helper(comments: [Clues], requester: Person, staff: Set<Person>) -> Pers
   best.key
 }
 
-spec fn took_part(comments: [Clues], name: Person, staff: Set<Person>) -> Bool {
+pub spec fn took_part(comments: [Clues], name: Person, staff: Set<Person>) -> Bool {
   any comment in comments {
     comment.author == name or (staff.has(name) and comment.checked_by.has(name))
   }
@@ -105,9 +105,19 @@ pub type Exchange {
   pub readonly silence: List<Silence>,  // for each comment
 }
   claim @request < @comments.size and @silence.size == @comments.size
+  claim every at, each in @silence {
+    each.is_now == @parties.is_silent_at(@comments, at)
+      and each.is_now_or_later == any later in at..@silence.size { @silence[later].is_now }
+  }
 
 pub fn Exchange.new(comments: [Clues], request: Size, staff: Set<Person>) -> Exchange {
   proved require request < comments.size
+  claim identical(result.comments, comments) and result.request == request
+  claim result.parties.requester == comments[request].author
+  claim identical(result.parties.staff, staff)
+  claim if result.parties.helper is some(helper) {
+    helper != result.parties.requester and took_part(result.comments, helper, staff)
+  }
 
   requester = comments[request].author
   parties = Parties { requester, helper: find_helper(comments[request..], requester, staff), staff }

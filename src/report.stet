@@ -1,17 +1,16 @@
-// Builds what the command writes: the tickets, the leftovers and the list for review.
+// What the command writes, and all that the program promises of it, as the claims on `Report.of`.
 import json { Json }
-import ./channel { Channel, Message, has_unique_ids, is_in_order_said, is_reply_to }
-import ./clues { Clues, are_clues_of, have_readings, with_readings }
+import ./channel { Channel, Message, is_in_order_said, is_reply_to }
+import ./clues { with_readings }
 import ./decisions { Decision, has_moves }
-import ./doubt { Doubt, Place, offers }
+import ./doubt { Place, offers }
 import ./elsewhere { find_complaints_elsewhere }
 import ./guesses { Guesses }
 import ./moves { Layout, changes_nothing_without_moves, is_left_alone, is_moved }
-import ./people { People, Person, is_named_in, person }
-import ./piles { Piles, is_excerpt, is_excerpt_for, is_pile_of, is_rising, pick }
+import ./people { is_named_in, person }
+import ./piles { Piles, is_excerpt, is_excerpt_for, pick }
 import ./review { ReviewItem, is_noticed, list_for_review }
-import ./roster { Roster }
-import ./ticket { Ticket, has_say, make_ticket }
+import ./ticket { Ticket, TicketMaker }
 
 pub data Report {
   staff: List<Text>,
@@ -195,15 +194,26 @@ pub fn Report.of(channel: Channel, staff_names: [Text] = [], decisions: [Decisio
   layout.check_readings(channel, decisions)
   clues = with_readings(guessed_clues, channel, decisions)
   piles = Piles.of(layout.places, layout.requests.size)
-  (tickets, doubts) = make_tickets(
-    channel.messages,
-    clues,
-    roster,
-    proof_only(people),
-    decisions,
-    layout,
-    piles.tickets,
-  )
+  maker = TicketMaker { channel, clues, roster, decisions: proof_only(decisions) }
+  (tickets, doubts) = maker.make_tickets(layout, piles.tickets)
+  prove identical(maker.channel, channel)
+  prove identical(maker.decisions, decisions)
+  prove every ticket in tickets { maker.is_sound(ticket) }
+  prove every ticket in tickets {
+    ticket.as_counted(maker.channel.bots, maker.decisions)
+      .is_sound(maker.roster.staff_names, maker.channel.people, maker.decisions)
+  }
+
+  prove every ticket in tickets {
+    ticket.as_counted(channel.bots, maker.decisions)
+      .is_sound(roster.staff_names, channel.people, maker.decisions)
+  }
+
+  prove every ticket in tickets {
+    ticket.as_counted(channel.bots, decisions).is_sound(roster.staff_names, people, decisions)
+      and not ticket.has_bot_as_party(channel.bots)
+  }
+
   leftovers = pick(channel.messages, piles.leftovers)
   prove is_excerpt_for(leftovers, channel.messages, layout.places, none)
   prove every at, message in channel.messages {
@@ -227,6 +237,15 @@ pub fn Report.of(channel: Channel, staff_names: [Text] = [], decisions: [Decisio
     }
   }
 
+  prove every ticket in tickets {
+    counted = ticket.as_counted(channel.bots, decisions)
+    every at, comment in counted.comments {
+      if counted.buries_trouble(at, roster.staff_names, people, decisions) {
+        is_noticed(comment, :trouble_after_fix, review, decisions)
+      }
+    }
+  }
+
   report = Report { staff: roster.staff_names, tickets, leftovers, review }
   prove every at, message in channel.messages {
     every other: Place {
@@ -245,234 +264,6 @@ pub proof fn keeps_what_was_given(given: [Message], staff_names: [Text], decisio
       (every message in given { report.has_once(message) })
         and is_in_order_said(report.leftovers, given)
         and every ticket in report.tickets { is_in_order_said(ticket.comments, given) }
-    }
-  }
-}
-
-// Returns a ticket for each pile, and the doubts about their outcomes.
-fn make_tickets(
-  messages: [Message],
-  clues: [Clues],
-  roster: Roster,
-  people: ProofOnly<People>,
-  decisions: [Decision],
-  layout: Layout,
-  piles: [List<Size>],
-) -> (List<Ticket>, List<Doubt>) {
-  proved require has_unique_ids(messages), are_clues_of(clues, messages, people, roster.bots)
-  proved require have_readings(clues, messages, decisions)
-  proved require layout.places.size == messages.size
-  proved require every at in layout.requests {
-    at < messages.size and not roster.bots.has(person(messages[at].author))
-  }
-
-  proved require every index, pile in piles { is_pile_of(pile, layout.places, index) }
-  claim result.0.size == piles.size
-  claim every index, ticket in result.0 { ticket.number == layout.numbers[index] }
-  claim every index, ticket in result.0 {
-    is_excerpt_for(ticket.comments, messages, layout.places, index)
-  }
-
-  claim every ticket in result.0 {
-    if ticket.outcome is :solved {
-      ticket.as_counted(roster.bots, decisions).has_grounds(roster.staff_names, people, decisions)
-    }
-  }
-
-  claim every ticket in result.0 {
-    if ticket.outcome is :reopened {
-      ticket.as_counted(roster.bots, decisions)
-        .has_grounds_to_reopen(roster.staff_names, people, decisions)
-    }
-  }
-
-  claim every ticket in result.0 {
-    ticket.as_counted(roster.bots, decisions)
-      .overlooks_nothing(roster.staff_names, people, decisions)
-  }
-
-  claim every ticket in result.0 {
-    ticket.as_counted(roster.bots, decisions).has_real_helper(roster.staff_names)
-  }
-
-  claim every ticket in result.0 { not ticket.has_bot_as_party(roster.bots) }
-
-  claim every ticket in result.0 {
-    doubts_buried_trouble(
-      result.1,
-      ticket.as_counted(roster.bots, decisions),
-      messages,
-      roster,
-      people,
-      decisions,
-    )
-  }
-
-  var tickets = List<Ticket>(), doubts = List<Doubt>()
-  for index, pile in piles {
-    invariant every ticket in tickets {
-      if ticket.outcome is :solved {
-        ticket.as_counted(roster.bots, decisions).has_grounds(roster.staff_names, people, decisions)
-      }
-    }
-
-    invariant every ticket in tickets {
-      if ticket.outcome is :reopened {
-        ticket.as_counted(roster.bots, decisions)
-          .has_grounds_to_reopen(roster.staff_names, people, decisions)
-      }
-    }
-
-    invariant every ticket in tickets {
-      ticket.as_counted(roster.bots, decisions)
-        .overlooks_nothing(roster.staff_names, people, decisions)
-    }
-
-    (ticket, found) = judge_pile(
-      layout.numbers[index],
-      pile,
-      layout.requests[index],
-      messages,
-      clues,
-      roster,
-      people,
-      proof_only(decisions),
-    )
-    doubts += found
-    tickets.push(ticket)
-  }
-
-  (tickets, doubts)
-}
-
-// The ticket is made without the comments that count for nothing, and then gets them back.
-fn judge_pile(
-  number: Int,
-  pile: [Size],
-  asked_at: Size,
-  messages: [Message],
-  clues: [Clues],
-  roster: Roster,
-  people: ProofOnly<People>,
-  decisions: ProofOnly<[Decision]>,
-) -> (Ticket, List<Doubt>) {
-  proved require has_unique_ids(messages), are_clues_of(clues, messages, people, roster.bots)
-  proved require have_readings(clues, messages, decisions)
-  proved require is_rising(pile), every at in pile { at < messages.size }
-  proved require asked_at < messages.size, not roster.bots.has(person(messages[asked_at].author))
-  claim result.0.number == number and is_excerpt(result.0.comments, messages)
-  claim every at, message in messages { result.0.comments.has(message) == pile.has(at) }
-  claim if result.0.outcome is :solved {
-    result.0.as_counted(roster.bots, decisions).has_grounds(roster.staff_names, people, decisions)
-  }
-
-  claim if result.0.outcome is :reopened {
-    result.0.as_counted(roster.bots, decisions)
-      .has_grounds_to_reopen(roster.staff_names, people, decisions)
-  }
-
-  claim result.0.as_counted(roster.bots, decisions)
-    .overlooks_nothing(roster.staff_names, people, decisions)
-  claim result.0.as_counted(roster.bots, decisions).has_real_helper(roster.staff_names)
-  claim not result.0.has_bot_as_party(roster.bots)
-  claim doubts_buried_trouble(
-    result.1,
-    result.0.as_counted(roster.bots, decisions),
-    messages,
-    roster,
-    people,
-    decisions,
-  )
-
-  counted = pile.filter(at => clues[at].counts())
-  request = counted.find(asked_at) else panic("a request is in its own ticket")
-  comments = pick(messages, counted)
-  own_clues = counted.map(at => clues[at])
-  prove every each, at in counted {
-    identical(comments[each], messages[at]) and identical(own_clues[each], clues[at])
-  }
-
-  prove are_clues_of(own_clues, comments, people, roster.bots)
-  var judged = make_ticket(number, comments, own_clues, request, roster, people, decisions)
-  doubts = judged.doubts.map(((at, reason)) => Doubt { at: counted[at], reason })
-  spec made = judged.ticket
-  prove every at, comment in made.comments { comment.id == messages[counted[at]].id }
-  prove every (at, reason) in judged.doubts {
-    any doubt in doubts { doubt.at == counted[at] and doubt.reason == reason }
-  }
-
-  prove doubts_buried_trouble(doubts, made, messages, roster, people, decisions)
-
-  if counted.size < pile.size { judged.ticket.comments = pick(messages, pile) }
-  prove counted.size < pile.size or counted == pile
-  prove judged.ticket.comments == pile.map(at => messages[at])
-  proof picks_those_with_say(pile, messages, clues, roster.bots, decisions)
-  prove made.comments == counted.map(at => messages[at])
-  prove made.comments
-    == judged.ticket.comments.filter(comment => has_say(comment, roster.bots, decisions))
-  prove identical(judged.ticket.as_counted(roster.bots, decisions), made)
-  proof has_same_grounds(
-    made,
-    judged.ticket.as_counted(roster.bots, decisions),
-    roster.staff_names,
-    people,
-    decisions,
-  )
-  (take judged.ticket, doubts)
-}
-
-proof fn has_same_grounds(
-  a: Ticket,
-  b: Ticket,
-  staff: [Text],
-  people: People,
-  decisions: [Decision],
-) {
-  require identical(a, b)
-  claim if a.has_grounds(staff, people, decisions) { b.has_grounds(staff, people, decisions) }
-  claim if a.has_grounds_to_reopen(staff, people, decisions) {
-    b.has_grounds_to_reopen(staff, people, decisions)
-  }
-}
-
-proof fn picks_those_with_say(
-  pile: [Size],
-  messages: [Message],
-  clues: [Clues],
-  bots: Set<Person>,
-  decisions: [Decision],
-) {
-  require every at in pile {
-    at < messages.size
-      and at < clues.size
-      and clues[at].counts() == has_say(messages[at], bots, decisions)
-  }
-
-  claim identical(
-    pile.filter(at => clues[at].counts()).map(at => messages[at]),
-    pile.map(at => messages[at]).filter(comment => has_say(comment, bots, decisions)),
-  )
-
-  if not pile.is_empty() {
-    picks_those_with_say(pile[..pile.size - 1], messages, clues, bots, decisions)
-  }
-}
-
-spec fn doubts_buried_trouble(
-  doubts: [Doubt],
-  ticket: Ticket,
-  messages: [Message],
-  roster: Roster,
-  people: People,
-  decisions: [Decision],
-) -> Bool {
-  every at, comment in ticket.comments {
-    if ticket.buries_trouble(at, roster.staff_names, people, decisions) {
-      any doubt in doubts {
-        doubt.at < messages.size
-          and messages[doubt.at].id == comment.id
-          and doubt.reason is :trouble_after_fix
-      }
     }
   }
 }

@@ -1,15 +1,17 @@
-// One ticket, as it's written for the ticket system.
+// One ticket, as it's written for the ticket system, and how the tickets are made.
 part grounds, agreement
 
 import time
 import unicode
-import ./channel { Message, has_unique_ids }
+import ./channel { Channel, Message, has_unique_ids }
 import ./clues { Clues, are_clues_of, have_readings, intent_of, is_checked_by }
 import ./decisions { Decision, reading_of }
-import ./doubt { Reason }
-import ./outcome { Evidence, Exchange, Parties, Silence }
+import ./doubt { Doubt }
+import ./moves { Layout }
+import ./outcome { Evidence, Exchange, Parties, Silence, Verdict, took_part }
 import ./outcome_doubts { find_doubts, is_trouble_after_fix }
 import ./people { People, Person, is_named_in, person }
+import ./piles { is_excerpt, is_excerpt_for, is_pile_of, is_rising, pick }
 import ./roster { Roster }
 import ./subject { Subject }
 
@@ -31,133 +33,177 @@ pub data Ticket {
   comments: List<Message>,
 }
 
-// Each doubt has the index of a comment that makes the outcome uncertain, and the reason.
-pub data Judged { ticket: Ticket, doubts: List<(Size, Reason)> }
-
-// `request` is an index into `comments`. Any before it are in its thread, or were joined to it.
-pub fn make_ticket(
-  number: Int,
-  comments: [Message],
+// What all of a channel's tickets are made from. The clues have the reviewer's readings in them, so
+// only the claims need the decisions.
+pub data TicketMaker {
+  channel: read Channel,
   clues: [Clues],
-  request: Size,
-  roster: Roster,
-  people: ProofOnly<People>,
+  roster: read Roster,
   decisions: ProofOnly<[Decision]>,
-) -> Judged {
-  proved require are_clues_of(clues, comments, people, roster.bots), has_unique_ids(comments)
-  proved require have_readings(clues, comments, decisions)
-  proved require every comment in clues { comment.counts() }
-  proved require request < clues.size, not roster.bots.has(person(comments[request].author))
-  claim result.ticket.comments == comments and result.ticket.number == number
-  claim if result.ticket.outcome is :solved {
-    result.ticket.has_grounds(roster.staff_names, people, decisions)
-  }
+}
 
-  claim if result.ticket.outcome is :reopened {
-    result.ticket.has_grounds_to_reopen(roster.staff_names, people, decisions)
-  }
+// Whether the clues are those of this channel and these decisions, and no bot is on the staff.
+spec fn TicketMaker.is_consistent(self) -> Bool {
+  are_clues_of(@clues, @channel.messages, @channel.people, @channel.bots)
+    and have_readings(@clues, @channel.messages, @decisions)
+    and every who in @roster.staff { not @channel.bots.has(who) }
+}
 
-  claim result.ticket.overlooks_nothing(roster.staff_names, people, decisions)
-  claim result.ticket.has_real_helper(roster.staff_names)
-  claim not result.ticket.has_bot_as_party(roster.bots)
-  claim every at in 0..comments.size {
-    if result.ticket.buries_trouble(at, roster.staff_names, people, decisions) {
-      result.doubts.has((at, :trouble_after_fix))
+// The ticket without the bots' comments that count for nothing.
+spec fn TicketMaker.counted(self, ticket: Ticket) -> Ticket {
+  ticket.as_counted(@channel.bots, @decisions)
+}
+
+pub spec fn TicketMaker.is_sound(self, ticket: Ticket) -> Bool {
+  @counted(ticket).is_sound(@roster.staff_names, @channel.people, @decisions)
+    and not ticket.has_bot_as_party(@channel.bots)
+}
+
+spec fn TicketMaker.doubts_buried_trouble(self, ticket: Ticket, doubts: [Doubt]) -> Bool {
+  counted = @counted(ticket)
+  every at, comment in counted.comments {
+    if counted.buries_trouble(at, @roster.staff_names, @channel.people, @decisions) {
+      any doubt in doubts {
+        doubt.at < @channel.messages.size
+          and @channel.messages[doubt.at].id == comment.id
+          and doubt.reason is :trouble_after_fix
+      }
     }
   }
+}
 
-  exchange = Exchange(clues, request, roster.staff)
-  helper = exchange.parties.helper
+// Returns a ticket for each pile, and the doubts about their outcomes.
+pub fn TicketMaker.make_tickets(
+  self,
+  layout: Layout,
+  piles: [List<Size>],
+) -> (List<Ticket>, List<Doubt>) {
+  spec messages = @channel.messages
+  proved require @is_consistent(), layout.places.size == messages.size
+  proved require every at in layout.requests { at < messages.size and not @channel.is_from_bot[at] }
+  proved require every index, pile in piles { is_pile_of(pile, layout.places, index) }
+  claim result.0.size == piles.size
+  claim every index, ticket in result.0 { ticket.number == layout.numbers[index] }
+  claim every index, ticket in result.0 {
+    is_excerpt_for(ticket.comments, messages, layout.places, index)
+  }
+
+  claim every ticket in result.0 { @is_sound(ticket) }
+  claim every ticket in result.0 { @doubts_buried_trouble(ticket, result.1) }
+
+  var tickets = List<Ticket>(), doubts = List<Doubt>()
+  for index, pile in piles {
+    invariant every ticket in tickets { @is_sound(ticket) }
+    invariant every ticket in tickets { @doubts_buried_trouble(ticket, doubts) }
+
+    (ticket, found) = @make_ticket(layout.numbers[index], pile, layout.requests[index])
+    doubts += found
+    tickets.push(ticket)
+  }
+
+  (tickets, doubts)
+}
+
+// `pile` and `asked_at` are positions in the channel. The ticket gets all of the pile as its
+// comments, but everything else about it comes from those that count.
+fn TicketMaker.make_ticket(
+  self,
+  number: Int,
+  pile: [Size],
+  asked_at: Size,
+) -> (Ticket, List<Doubt>) {
+  proved require @is_consistent(), is_rising(pile), every at in pile { at < @channel.messages.size }
+  proved require asked_at < @channel.messages.size, not @channel.is_from_bot[asked_at]
+  claim result.0.number == number and is_excerpt(result.0.comments, @channel.messages)
+  claim every at, message in @channel.messages { result.0.comments.has(message) == pile.has(at) }
+  claim @is_sound(result.0), @doubts_buried_trouble(result.0, result.1)
+
+  messages = @channel.messages
+  counted = pile.filter(at => @clues[at].counts())
+  clues = counted.map(at => @clues[at])
+  request = counted.find(asked_at) else panic("a request is in its own ticket")
+  exchange = Exchange(clues, request, @roster.staff)
   verdict = exchange.judge()
-  outcome: Outcome = match verdict {
-    :solved(_) => :solved
-    :reopened(_, _) => :reopened
-    :unresolved => if helper is none { :unanswered } else { :answered }
-  }
-
-  resolution: Resolution? = match verdict {
-    :solved(found) => Resolution {
-      message: comments[found.at].id,
-      evidence: found.evidence,
-      canceled_by: none,
-    }
-    :reopened(found, complaint) => Resolution {
-      message: comments[found.at].id,
-      evidence: found.evidence,
-      canceled_by: comments[complaint].id,
-    }
-    :unresolved => none
-  }
-
   subject = joint_subject(clues)
   ticket = Ticket {
     number,
-    title: title_of(comments[request].text),
-    requester: comments[request].author,
-    helper: helper.map(name => roster.names[name]),
-    outcome,
-    resolution,
-    opened_at: comments[request].time,
+    title: title_of(messages[asked_at].text),
+    requester: messages[asked_at].author,
+    helper: exchange.parties.helper.map(who => @channel.people.names[who]),
+    outcome: outcome_of(verdict, exchange.parties),
+    resolution: resolution_of(verdict, counted, messages),
+    opened_at: messages[asked_at].time,
     devices: subject.device_labels(),
     topics: subject.topics.keys(),
-    comments,
+    comments: pick(messages, pile),
   }
 
-  // The rest of the proof shows that `parties` finds just the evidence that `ticket.shows`
-  // describes.
-  spec staff = roster.staff_names
-  spec parties = exchange.parties
-  prove ticket.is_request(request)
-  prove every who: Person { ticket.is_helping(who, staff) == parties.is_helping(who) }
-  prove ticket.has_real_helper(staff)
-  prove ticket.is_told_by(clues, parties, staff, people, roster.bots)
-  proof finds_same_silence(ticket, staff, people, roster.bots, clues, parties)
-  prove ticket.is_silent_as(exchange.silence, staff, people)
-  prove every at in request..comments.size {
-    if ticket.has_evidence(at, request, staff, people, decisions) {
-      exchange.evidence_at(at) is not none
-    }
-  } by {
-    finds_same_evidence(ticket, staff, people, roster.bots, decisions, exchange, at)
+  found_doubts = find_doubts(exchange, verdict)
+  doubts = found_doubts.map(((at, reason)) => Doubt { at: counted[at], reason })
+
+  // The claims are about `judged`, which has just the comments that the exchange was made from.
+  spec judged = @counted(ticket)
+  spec staff = @roster.staff_names
+  spec people = @channel.people
+  spec bots = @channel.bots
+  proof picks_those_with_say(pile, messages, @clues, bots, @decisions)
+  prove identical(ticket.comments, pile.map(at => messages[at]))
+  prove identical(
+    judged.comments,
+    pile.map(at => messages[at]).filter(comment => has_say(comment, bots, @decisions)),
+  )
+  proof picks_own_clues(self, counted, judged.comments, exchange.comments)
+
+  // The two also have the same request and people, so the verdict and its doubts carry over.
+  prove judged.is_request(exchange.request)
+  prove exchange.parties.requester == person(judged.requester)
+  prove if ticket.helper is some(name) { exchange.parties.helper == person(name) }
+  proof has_same_people(judged, exchange, @roster, people, bots)
+  prove every who: Person {
+    judged.is_helping(who, staff) == exchange.parties.is_helping(who)
   }
 
-  if verdict is :solved(found) | :reopened(found, _) {
-    spec at = found.at
-    proof finds_same_evidence(ticket, staff, people, roster.bots, decisions, exchange, at)
-    prove ticket.shows(found.evidence, at, request, staff, people, decisions)
-    prove if verdict is :solved(_) {
-      every later in at + 1..comments.size {
-        not ticket.cancels(found.evidence, at, later, people, decisions)
-      }
-    }
-
-    prove if verdict is :solved(_) { ticket.has_grounds(staff, people, decisions) }
-
-    prove if verdict is :reopened(_, complaint) {
-      ticket.cancels(found.evidence, at, complaint, people, decisions)
-    }
-
-    prove if verdict is :reopened(_, _) { ticket.has_grounds_to_reopen(staff, people, decisions) }
-  }
-
-  spec last = if verdict is :solved(found) | :reopened(found, _) { found.at } else { -1 }
-  prove every at in request..comments.size {
-    if ticket.has_evidence(at, request, staff, people, decisions) { at <= last }
-  }
-
-  proof nothing_is_after(ticket, staff, people, decisions, request, last)
-  prove ticket.overlooks_nothing(staff, people, decisions)
-
-  doubts = find_doubts(exchange, verdict)
-  if verdict is :solved(found) {
-    prove every at in 0..comments.size {
-      if ticket.buries_trouble(at, staff, people, decisions) {
-        at > found.at and is_trouble_after_fix(parties, clues[at])
-      }
+  prove judged.has_real_helper(staff)
+  prove every comment in exchange.comments { comment.counts() }
+  prove not bots.has(exchange.parties.requester)
+  prove if exchange.parties.helper is some(helper) { not bots.has(helper) }
+  prove every who in bots { not exchange.parties.is_helping(who) }
+  prove judged.is_told_by(exchange, staff, people, bots, @decisions)
+  prove judged.records(verdict)
+  proof has_sound_outcome(judged, exchange, verdict, staff, people, bots, @decisions)
+  proof finds_buried_trouble(judged, exchange, verdict, @roster, people, bots, @decisions)
+  prove every at in 0..counted.size {
+    if judged.buries_trouble(at, staff, people, @decisions) {
+      found_doubts.has((at, :trouble_after_fix))
     }
   }
 
-  Judged { ticket, doubts }
+  prove every (at, reason) in found_doubts {
+    any doubt in doubts { doubt.at == counted[at] and doubt.reason == reason }
+  }
+
+  prove every at, comment in judged.comments { comment.id == messages[counted[at]].id }
+  prove @doubts_buried_trouble(ticket, doubts)
+
+  (ticket, doubts)
+}
+
+fn outcome_of(verdict: Verdict, parties: Parties) -> Outcome {
+  match verdict {
+    :solved(_) => :solved
+    :reopened(_, _) => :reopened
+    :unresolved => if parties.helper is none { :unanswered } else { :answered }
+  }
+}
+
+// `counted` has the position in `messages` of each comment that the verdict was given for.
+fn resolution_of(verdict: Verdict, counted: [Size], messages: [Message]) -> Resolution? {
+  :solved(found) | :reopened(found, _) = verdict else return none
+  Resolution {
+    message: messages[counted[found.at]].id,
+    evidence: found.evidence,
+    canceled_by: if verdict is :reopened(_, at) { messages[counted[at]].id } else { none },
+  }
 }
 
 fn joint_subject(comments: [Clues]) -> Subject {
