@@ -210,10 +210,6 @@ proof fn picks_own_clues(maker: TicketMaker, picked: [Size], comments: [Message]
 
   claim are_clues_of(clues, comments, channel.people, channel.bots)
   claim have_readings(clues, comments, maker.decisions), has_unique_ids(comments)
-
-  prove every each, at in picked {
-    identical(comments[each], channel.messages[at]) and identical(clues[each], maker.clues[at])
-  }
 }
 
 // If the ticket names the exchange's requester and helper, the same people's word counts in both.

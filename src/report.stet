@@ -196,9 +196,10 @@ pub fn Report.of(channel: Channel, staff_names: [Text] = [], decisions: [Decisio
   piles = Piles.of(layout.places, layout.requests.size)
   maker = TicketMaker { channel, clues, roster, decisions: proof_only(decisions) }
   (tickets, doubts) = maker.make_tickets(layout, piles.tickets)
-  prove identical(maker.channel, channel)
-  prove identical(maker.decisions, decisions)
-  prove every ticket in tickets { maker.is_sound(ticket) }
+  leftovers = pick(channel.messages, piles.leftovers)
+
+  // `make_tickets` claims this of the maker's fields. The proof is slow unless it's led from those
+  // to the values that the claims above name.
   prove every ticket in tickets {
     ticket.as_counted(maker.channel.bots, maker.decisions)
       .is_sound(maker.roster.staff_names, maker.channel.people, maker.decisions)
@@ -206,7 +207,7 @@ pub fn Report.of(channel: Channel, staff_names: [Text] = [], decisions: [Decisio
 
   prove every ticket in tickets {
     ticket.as_counted(channel.bots, maker.decisions)
-      .is_sound(roster.staff_names, channel.people, maker.decisions)
+      .is_sound(roster.staff_names, people, maker.decisions)
   }
 
   prove every ticket in tickets {
@@ -214,7 +215,7 @@ pub fn Report.of(channel: Channel, staff_names: [Text] = [], decisions: [Decisio
       and not ticket.has_bot_as_party(channel.bots)
   }
 
-  leftovers = pick(channel.messages, piles.leftovers)
+  // Each message is where the layout puts it.
   prove is_excerpt_for(leftovers, channel.messages, layout.places, none)
   prove every at, message in channel.messages {
     if layout.places[at] is some(index) {
@@ -227,6 +228,8 @@ pub fn Report.of(channel: Channel, staff_names: [Text] = [], decisions: [Decisio
   complaints =
     find_complaints_elsewhere(channel, clues, roster.staff, tickets, layout, piles.tickets)
   review = list_for_review(layout.doubts + doubts + complaints, channel.messages, layout, decisions)
+
+  // The doubts about close calls, and about buried trouble, reach the list.
   prove every at, message in channel.messages {
     every other: Place {
       if offers(assignment.doubts, at, other)
@@ -247,6 +250,8 @@ pub fn Report.of(channel: Channel, staff_names: [Text] = [], decisions: [Decisio
   }
 
   report = Report { staff: roster.staff_names, tickets, leftovers, review }
+
+  // An alternative that the report still has is one that the layout has.
   prove every at, message in channel.messages {
     every other: Place {
       if report.could_take(message, other) { layout.could_take(at, other) }

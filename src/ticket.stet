@@ -54,7 +54,7 @@ spec fn TicketMaker.counted(self, ticket: Ticket) -> Ticket {
   ticket.as_counted(@channel.bots, @decisions)
 }
 
-pub spec fn TicketMaker.is_sound(self, ticket: Ticket) -> Bool {
+spec fn TicketMaker.is_sound(self, ticket: Ticket) -> Bool {
   @counted(ticket).is_sound(@roster.staff_names, @channel.people, @decisions)
     and not ticket.has_bot_as_party(@channel.bots)
 }
@@ -154,23 +154,14 @@ fn TicketMaker.make_ticket(
   )
   proof picks_own_clues(self, counted, judged.comments, exchange.comments)
 
-  // The two also have the same request and people, so the verdict and its doubts carry over.
-  prove judged.is_request(exchange.request)
-  prove exchange.parties.requester == person(judged.requester)
-  prove if ticket.helper is some(name) { exchange.parties.helper == person(name) }
+  // The two also have the same request and people, so the verdict holds of `judged` too.
   proof has_same_people(judged, exchange, @roster, people, bots)
-  prove every who: Person {
-    judged.is_helping(who, staff) == exchange.parties.is_helping(who)
-  }
-
-  prove judged.has_real_helper(staff)
-  prove every comment in exchange.comments { comment.counts() }
-  prove not bots.has(exchange.parties.requester)
-  prove if exchange.parties.helper is some(helper) { not bots.has(helper) }
   prove every who in bots { not exchange.parties.is_helping(who) }
   prove judged.is_told_by(exchange, staff, people, bots, @decisions)
   prove judged.records(verdict)
   proof has_sound_outcome(judged, exchange, verdict, staff, people, bots, @decisions)
+
+  // Any trouble that it buries is among the doubts, under its position in the channel.
   proof finds_buried_trouble(judged, exchange, verdict, @roster, people, bots, @decisions)
   prove every at in 0..counted.size {
     if judged.buries_trouble(at, staff, people, @decisions) {
