@@ -1,4 +1,6 @@
 // Splits a chat message into clauses of plain words, and finds the names that it calls on.
+part tags
+
 import unicode
 import ./people { People }
 
@@ -46,7 +48,7 @@ pub fn Wording.of(text: Str, people: People) -> Wording {
 
       if is_called and not is_tag { wording.names.push(without_punctuation(chunk)) }
 
-      if not is_tag and not chunk.contains("://") {
+      if not is_tag and not has_url(chunk) {
         for word in words_in(chunk) {
           if linking_word(word) is some(link) {
             wording.end(edit clause, link)
@@ -65,87 +67,6 @@ pub fn Wording.of(text: Str, people: People) -> Wording {
   }
 
   wording
-}
-
-// Splits at spaces, and around each tag, so that "cc:@ann,please" is "cc:", "@ann," and "please".
-fn chunks_in(line: Str) -> List<Str> {
-  var chunks = List<Str>()
-  for run in unicode.words(line) {
-    var start = 0, is_after_word = false, is_after_tag = false
-    if run.has('@') and not run.contains("://") {
-      for (at, c) in unicode.char_indices(run) {
-        starts_chunk = (c == '@' and not is_after_word) or (is_after_tag and is_word_char(c))
-        if starts_chunk and at > start {
-          chunks.push(run[start..at])
-          start = at
-          is_after_tag = false
-        }
-
-        if run[start] == '@' and ends_tag(c) { is_after_tag = true }
-        is_after_word = is_word_char(c)
-      }
-    }
-
-    chunks.push(run[start..])
-  }
-
-  chunks
-}
-
-fn ends_tag(c: Char) -> Bool {
-  c is ',' | ':' | ';' | '!' | '?' | '/' | '|' | '>' | ')' | '–' | '—' | '…'
-}
-
-// Notes who is tagged, and returns the text with one and the same tag in place of each of theirs.
-// So the rest of the reading can't depend on what anyone is called.
-fn Wording.take_mentions(edit self, take text: Text, people: People) -> Text {
-  if not text.has('@') { return text }
-
-  var plain = "", from: Size = 0, is_after_word = false, is_in_link = false
-  for (at, c) in unicode.char_indices(text) {
-    if at < from { continue }
-
-    is_in_link = (is_in_link or text[at..].starts_with("://")) and not c.is_space()
-    may_start_tag = c == '@' and not is_after_word and not is_in_link
-    is_after_word = is_word_char(c)
-    if may_start_tag and find_tagged(text[at + 1..], people) is some((who, size)) {
-      @names.push(who)
-      plain.add(text[from..at])
-      plain.add("@someone")
-      from = at + 1 + size
-    }
-  }
-
-  plain + text[from..]
-}
-
-// Takes what follows an @, and returns who it names and how much of it that takes.
-fn find_tagged(text: Str, people: People) -> (Text, Size)? {
-  for (at, c) in unicode.char_indices(text) {
-    if people.longest_in(text[at..], may_follow_name) is some((who, size)) {
-      return (who, at + size)
-    }
-
-    if not may_wrap_name(c) { break }
-  }
-
-  none
-}
-
-// It may be in a tag without being part of the name, as in "@[Ann Lee]" and "*@ann*".
-fn may_wrap_name(c: Char) -> Bool {
-  not (is_word_char(c) or is_accent(c) or c.is_space() or ends_tag(c) or c == '@')
-}
-
-// Whether a name before this is whole, as "ann" is in "@ann's" but isn't in "@anna" or "@ann.lee".
-fn may_follow_name(rest: Str) -> Bool {
-  (apostrophes, ending) = unicode.split_prefix_where(rest, is_apostrophe)
-  after = if not apostrophes.is_empty() and ending.starts_with("s") { ending[1..] } else { rest }
-
-  // An @ right after a name starts no tag, since it may be an address.
-  (_, beyond) = unicode.split_prefix_where(after.trim_prefix("@"), may_wrap_name)
-  next = beyond.chars.first() else return true
-  next.is_space() or ends_tag(next) or next == '@'
 }
 
 fn Wording.end(edit self, edit clause: Clause, next: Link) {

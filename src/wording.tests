@@ -14,6 +14,12 @@ test "a message is split into clauses of plain words" {
   expect clauses(" ... ") == ""
 }
 
+test "a tag is split from the words around it, unless they're part of an address or a URL" {
+  expect chunks_in("cc:@ann,please @a/@b@c") == ["cc:", "@ann,", "please", "@a/", "@b@c"]
+  expect chunks_in("bob@ann, @ann,https://x/@bob") == ["bob@ann,", "@ann,https://x/@bob"]
+  expect names("@ann,https://x/@bob", ["ann", "bob"]) == ["ann"]
+}
+
 // Returns the names in the text, in a channel that has these people.
 fn names(text: Str, everyone: [Text] = []) -> List<Text> {
   Wording.of(text, People(Map.of(everyone, name => (name, name)))).names
