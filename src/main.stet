@@ -5,7 +5,7 @@ import json
 import system
 import ./channel { Channel, DuplicateId, Message, find_people }
 import ./decisions { Decision, Refusal }
-import ./people { person }
+import ./people { Person, person }
 import ./report { Report }
 import ./transcript { summary, transcript }
 
@@ -96,20 +96,25 @@ fn render(report: Report, format: Format) -> Text {
   }
 }
 
-// It's only a warning, since someone may have been away for all of this part of the history.
-fn warn_of_unknown_staff(named: [Text], report: Report) {
-  for name in named {
-    if not report.staff.any(found => person(found) == person(name)) {
-      Log.line("untangle: --staff {name} never appears in the channel")
-    }
-  }
+table Role | option: LogLine {
+  staff    | "--staff"
+  bot      | "--bot"
 }
 
-fn find_absent_bots(named: [Text], channel: Channel) -> List<Text> {
-  if named.is_empty() { return [] }
+// Someone who's named by an option, but never appears in the channel. That only gets a warning,
+// since they may have been away for all of this part of the history.
+data Absentee { role: Role, name: Text }
 
-  everyone = find_people(channel.messages)
-  named.filter(name => not everyone.has(person(name)))
+fn find_absentees(options: Options, channel: Channel) -> List<Absentee> {
+  staff = absent_from(channel.people.names, :staff, options.staff)
+  if options.bots.is_empty() { return staff }
+
+  // The channel's people leave the bots out, so those are looked for among everyone.
+  staff + absent_from(find_people(channel.messages), :bot, options.bots)
+}
+
+fn absent_from(present: Map<Person, Text>, role: Role, named: [Text]) -> List<Absentee> {
+  named.filter(name => not present.has(person(name))).map(name => Absentee { role, name })
 }
 
 fn refuse_bots_on_staff(options: Options) {
@@ -120,18 +125,17 @@ fn refuse_bots_on_staff(options: Options) {
   }
 }
 
-// Also returns the bots that never appear in the channel.
-fn make_report(options: Options) -> (Report, List<Text>) {
+fn make_report(options: Options) -> (Report, List<Absentee>) {
   out = options.out?.path()
   input = open_input(options.file?.path(), out)
   decisions = if options.decisions is some(file) { read_decisions(file, out) } else { [] }
   channel = read_channel(input, options.bots)
-  (Report.of(channel, options.staff, decisions), find_absent_bots(options.bots, channel))
+  (Report.of(channel, options.staff, decisions), find_absentees(options, channel))
 }
 
 fn run(options: Options) {
   refuse_bots_on_staff(options)
-  (report, absent_bots) = make_report(options) catch e {
+  (report, absentees) = make_report(options) catch e {
     fail match e {
       Failure(failure) => failure
       io.Error(problem) => Failure.unusable_file("{problem}")
@@ -146,9 +150,8 @@ fn run(options: Options) {
     fail Failure.write_failed("can't write the tickets: {e}")
   }
 
-  warn_of_unknown_staff(options.staff, report)
-  for name in absent_bots {
-    Log.line("untangle: --bot {name} never appears in the channel")
+  for Absentee { role, name } in absentees {
+    Log.line("untangle: {role.option} {name} never appears in the channel")
   }
 
   Log.line("{system.unquoted_line(summary(report))}")

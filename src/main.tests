@@ -88,6 +88,17 @@ test "a bot that never wrote or reacted gets a warning" with scenarios {
   })
 }
 
+test "the staff are warned of before the bots, and a reaction to a bot doesn't count"
+    with scenarios {
+  input = hello.replace("}", `,"reactions":[{"emoji":"eyes","by":["raj"]}]}`)
+  with_tool(() => {
+    expect run_command("--bot pagerbot --bot zoë --staff raj", input).stderr.lines()[..2] == [
+      "untangle: --staff raj never appears in the channel",
+      "untangle: --bot pagerbot never appears in the channel",
+    ]
+  })
+}
+
 test "a name that's given as a bot and as staff is refused, and nothing is written" with scenarios {
   with_tool(() => {
     expect run_command("in --staff raj --staff monitor --bot helpbot --bot @Monitor --out o")
