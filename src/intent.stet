@@ -1,5 +1,5 @@
 // Works out what a message is for, from its phrases and how they qualify one another.
-part relapse, wish
+part context, relapse, wish
 
 import ./phrases { Cue, Found, contact_words, find_cues, fix_words }
 import ./subject { is_technical_word }
@@ -171,50 +171,6 @@ fn Intent.note(edit self, found: Found) {
 // What a phrase says about the state of a problem, given the rest of its clause.
 type Meaning = trouble | recurrence | doubt | success | completion | plain
 
-// The phrases of one clause, and for each cue, the word where it's first found.
-type Context {
-  words: [Text],
-  cues: List<Found>,
-  starts: Map<Cue, Size>,
-  first_need: Size?,  // where "need", "needs" or "I'd like" is, even as part of a phrase
-  first_when: Size?,  // where "when", "whenever" or "once" is
-  is_question: Bool,
-  is_conditional: Bool,   // like the second clause of "if that works, you're all set"
-  names_past_time: Bool,  // "yesterday", but not "was"
-  reaches_present: Bool,  // "now" or "since"
-  says_it_stopped: Bool,  // "until" or "stopped"
-}
-
-const auxiliaries: Set<Text> = word_set("is are does do did has have was can could will would")
-const subjects: Set<Text> = word_set("it that this you your the my we there anyone everything")
-
-fn Context.of(clause: Clause, is_conditional: Bool) -> Context {
-  cues = find_cues(clause.words)
-  var starts = Map<Cue, Size>()
-  for found in cues { _ = starts.get_or_insert(found.cue, found.start) }
-
-  // People leave out the question mark, as in "is it fixed".
-  is_inverted =
-    clause.words[..] is [first, second, ..] and auxiliaries.has(first) and subjects.has(second)
-  Context {
-    words: clause.words,
-    cues,
-    starts,
-    first_need: find_need(clause.words),
-    first_when: clause.words.find_where(word => word is "when" | "whenever" | "once"),
-    is_question: clause.is_question or is_inverted,
-    is_conditional,
-    names_past_time: cues.any(
-      found => found.cue is :past | :bygone and clause.words[found.start] is not "was" | "were"
-    ),
-    reaches_present: clause.words.any(word => word is "now" | "since"),
-    says_it_stopped: clause.words.any(word => word is "until" | "till")
-      or clause.words[..] is [.., "stopped"],
-  }
-}
-
-fn Context.has(self, cue: Cue) -> Bool { @starts.has(cue) }
-
 fn Context.has_success(self) -> Bool {
   for at in 0..@cues.size {
     if @meaning(at) is :success { return true }
@@ -242,21 +198,6 @@ fn Context.denies_contact(self) -> Bool {
     found => found.cue is :negation | :inability
       and @words[found.end..].first_items(3).any(word => contact_words.has(word))
   )
-}
-
-// Whether the cue comes anywhere before the phrase at `at`.
-fn Context.follows(self, at: Size, cue: Cue) -> Bool {
-  @starts.get(cue) is some(start) and start < @cues[at].start
-}
-
-// Whether the cue comes before the phrase at `at`, with at most `gap` words between them.
-fn Context.closely_follows(self, at: Size, cue: Cue, gap: Size) -> Bool {
-  @cues[..at].last_items(gap + 1)
-    .any(other => other.cue == cue and @cues[at].start - other.end <= gap)
-}
-
-fn Context.is_followed_by(self, at: Size, cue: Cue) -> Bool {
-  @cues.get(at + 1) is some(next) and next.cue == cue
 }
 
 fn Context.meaning(self, at: Size) -> Meaning {

@@ -21,15 +21,6 @@ fn Context.is_relapse(self, at: Size, meaning: Meaning) -> Bool {
   }
 }
 
-fn Context.phrase(self, at: Size) -> [Text] { @words[@cues[at].start..@cues[at].end] }
-
-// The last few words before the phrase at `at`.
-fn Context.lead(self, at: Size, count: Size) -> [Text] {
-  @words[..@cues[at].start].last_items(count)
-}
-
-fn Context.rest(self, at: Size) -> [Text] { @words[@cues[at].end..] }
-
 // How many words a verb may be from the trouble that it's about.
 const reach = 6
 
