@@ -2,7 +2,7 @@
 import ./clues { Clues }
 import ./intent { Intent }
 import ./people { People }
-import ./phrases { Cue, Found, find_cues }
+import ./phrases { Cue, find_cues }
 import ./subject { Subject }
 import ./wording { Clause, Wording }
 
@@ -15,18 +15,13 @@ table is_aside(cue: Cue, names_trouble: Bool, is_technical: Bool) -> Bool {
   _                    | _    | _    => false
 }
 
-// "happened again" or "same problem"
-fn is_relapse(found: Found, clause: Clause) -> Bool {
-  found.cue is :recurrence or clause.words[found.start..found.end] is ["same", "problem" | "issue"]
-}
-
 // `text` is that of the message that the clues are from.
 pub fn without_chatter(clues: Clues, text: Str, people: People) -> Clues {
   var wording = Wording {}, names_trouble = clues.intent.reports_trouble
   for clause in Wording.of(text, people).clauses {
     var words = List<Text>(), from = 0
     for found in find_cues(clause.words) {
-      if is_relapse(found, clause) { names_trouble = true }
+      if found.cue is :recurrence | :same_problem { names_trouble = true }
       if is_aside(found.cue, names_trouble, clues.subject.is_technical()) {
         words.extend(clause.words[from..found.start])
         from = found.end

@@ -10,6 +10,8 @@ type Context {
   first_need: Size?,  // where "need", "needs" or "I'd like" is, even as part of a phrase
   first_when: Size?,  // where "when", "whenever" or "once" is
   is_question: Bool,
+  is_quoted: Bool,
+  quotes_success: Bool = false,
   is_conditional: Bool,   // like the second clause of "if that works, you're all set"
   names_past_time: Bool,  // "yesterday", but not "was"
   reaches_present: Bool,  // "now" or "since"
@@ -27,13 +29,14 @@ fn Context.of(clause: Clause, is_conditional: Bool) -> Context {
   // People leave out the question mark, as in "is it fixed".
   is_inverted =
     clause.words[..] is [first, second, ..] and auxiliaries.has(first) and subjects.has(second)
-  Context {
+  var context = Context {
     words: clause.words,
     cues,
     starts,
     first_need: find_need(clause.words),
     first_when: clause.words.find_where(word => word is "when" | "whenever" | "once"),
     is_question: clause.is_question or is_inverted,
+    is_quoted: clause.is_quoted,
     is_conditional,
     names_past_time: cues.any(
       found => found.cue is :past | :bygone and clause.words[found.start] is not "was" | "were"
@@ -42,9 +45,16 @@ fn Context.of(clause: Clause, is_conditional: Bool) -> Context {
     says_it_stopped: clause.words.any(word => word is "until" | "till")
       or clause.words[..] is [.., "stopped"],
   }
+
+  context.quotes_success = clause.is_quoted and context.has_success()
+  context
 }
 
 fn Context.has(self, cue: Cue) -> Bool { @starts.has(cue) }
+
+fn Context.opens_with(self, cue: Cue) -> Bool {
+  @cues.first() is some(first) and first.cue == cue and first.start == 0
+}
 
 // Whether the cue comes anywhere before the phrase at `at`.
 fn Context.follows(self, at: Size, cue: Cue) -> Bool {

@@ -1,5 +1,5 @@
 // Works out what a message is for, from its phrases and how they qualify one another.
-part context, relapse, wish
+part context, quotation, relapse, wish
 
 import ./phrases { Cue, Found, contact_words, find_cues, fix_words }
 import ./subject { is_technical_word }
@@ -49,70 +49,76 @@ pub fn Intent.is_plain_thanks(self) -> Bool {
 }
 
 pub fn Intent.of(wording: Wording) -> Intent {
-  var intent = Intent {}, had_trouble = false, greets = false, is_conditional = false
-  var quotes_success = false
+  var notes = Notes {}, is_conditional = false
   for clause in wording.clauses {
     is_conditional =
       (is_conditional and clause.link is :comma) or starts_with_condition(clause.words)
-    context = Context.of(clause, is_conditional)
-    if context.is_question { intent.is_question = true }
-    if context.refers_back() { intent.refers_back = true }
-    if context.has(:greeting) { greets = true }
-    if context.denies_contact() { intent.cites_silence = true }
-    if context.wishes_for_fix() { intent.wants_fix = true }
+    notes.add_clause(Context.of(clause, is_conditional))
+  }
 
-    is_quoted_success = clause.is_quoted and context.has_success()
-    if is_quoted_success { quotes_success = true }
-    for at, found in context.cues {
-      meaning = context.meaning(at)
+  notes.conclude(wording.clauses)
+}
 
-      // Quoted good news and thanks aren't the author's. That includes the "again" in "works
-      // again".
-      if clause.is_quoted and (meaning is :success | :completion or found.cue is :thanks) {
-        continue
+// What a message's clauses have said so far. What the flags mean depends on the rest of it.
+type Notes {
+  intent: Intent = Intent {},
+  had_trouble: Bool = false,  // "it was broken"
+  greets: Bool = false,
+  opens_with_same_problem: Bool = false,  // in any clause
+  has_good_news: Bool = false,            // the author's own, or quoted
+}
+
+fn Notes.add_clause(edit self, context: Context) {
+  if context.is_question { @intent.is_question = true }
+  if context.refers_back() { @intent.refers_back = true }
+  if context.denies_contact() { @intent.cites_silence = true }
+  if context.wishes_for_fix() { @intent.wants_fix = true }
+  if context.has(:greeting) { @greets = true }
+  if context.opens_with(:same_problem) { @opens_with_same_problem = true }
+
+  for at, found in context.cues {
+    meaning = context.own_meaning(at)
+    if found.cue is :success and meaning is :trouble { @intent.refers_back = true }  // "not fixed"
+    if context.is_relapse(at, meaning) { @intent.is_relapse = true }
+    match meaning {
+      :trouble if context.is_past() => @had_trouble = true
+      :trouble => @intent.reports_trouble = true
+      :recurrence => @intent.recurs = true
+      :doubt => @intent.may_complain = true
+      :success => {
+        @has_good_news = true
+        @intent.note_success(context.words, found)
       }
-
-      if is_quoted_success and found.cue is :again { continue }
-
-      if found.cue is :success and meaning is :trouble { intent.refers_back = true }  // "not fixed"
-      if context.is_relapse(at, meaning) { intent.is_relapse = true }
-      match meaning {
-        :trouble if context.is_past() => had_trouble = true
-        :trouble => intent.reports_trouble = true
-        :recurrence => intent.recurs = true
-        :doubt => intent.may_complain = true
-        :success => intent.note_success(clause.words, found)
-        :completion => intent.completes = true
-        :plain => intent.note(found)
-      }
+      :quoted_success => @has_good_news = true
+      :completion => @intent.completes = true
+      :plain => @intent.note(found)
+      :nothing => {}
     }
   }
+}
+
+fn Notes.conclude(self, clauses: [Clause]) -> Intent {
+  var intent = @intent
 
   // "It was broken" and "I tried again" are only complaints if nothing says that it works now.
   if intent.confirms {
     intent.may_complain = false
-    if wording.clauses.any(says_same_problem) { intent.recurs = true }
-  } else if had_trouble and intent.completes {
+    if @opens_with_same_problem { intent.recurs = true }
+  } else if @had_trouble and intent.completes {
     intent.may_complain = true  // "it was locked, I've reset it"
-  } else if had_trouble {
+  } else if @had_trouble {
     intent.reports_trouble = true
   }
 
   // An exception is a complaint, whoever's good news it's to.
-  if (intent.confirms or quotes_success) and wording.clauses.any(limits_good_news) {
-    intent.reports_trouble = true
-  }
+  if @has_good_news and clauses.any(limits_good_news) { intent.reports_trouble = true }
 
   // A greeting is only chatter if it doesn't lead into something.
-  if greets and not (intent.is_request() or intent.recurs or intent.confirms) {
+  if @greets and not (intent.is_request() or intent.recurs or intent.confirms) {
     intent.is_social = true
   }
 
   intent
-}
-
-fn says_same_problem(clause: Clause) -> Bool {
-  clause.words[..] is ["same", "problem" | "issue", ..]
 }
 
 // "except the VPN", "but not from home", "VPN doesn't"
@@ -158,7 +164,7 @@ fn Intent.note(edit self, found: Found) {
     :thanks => @thanks = true
     :hedge => @is_tentative = true
     :silence => @cites_silence = true
-    :me_too => {
+    :me_too | :same_problem => {
       @is_me_too = true
       @may_complain = true  // The requester may say "same problem" too.
     }
@@ -169,15 +175,15 @@ fn Intent.note(edit self, found: Found) {
 }
 
 // What a phrase says about the state of a problem, given the rest of its clause.
-type Meaning = trouble | recurrence | doubt | success | completion | plain
-
-fn Context.has_success(self) -> Bool {
-  for at in 0..@cues.size {
-    if @meaning(at) is :success { return true }
-  }
-
-  false
-}
+type Meaning =
+  | trouble
+  | recurrence
+  | doubt
+  | success
+  | completion
+  | plain  // It says nothing about that, but its cue still counts.
+  | quoted_success
+  | nothing  // Not even its cue counts.
 
 fn Context.is_past(self) -> Bool {
   @has(:past) and not @has(:again) and not @has(:still) and not @has(:assurance)

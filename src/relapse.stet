@@ -4,14 +4,13 @@ part of intent
 
 fn Context.is_relapse(self, at: Size, meaning: Meaning) -> Bool {
   cue = @cues[at].cue
-  names_trouble = meaning is :trouble | :recurrence
-    or (cue is :me_too and @phrase(at) is ["same", "problem" | "issue"])
+  names_trouble = meaning is :trouble | :recurrence or cue is :same_problem
   if not names_trouble or not @is_stated(at) { return false }
   if cue is :success { return @is_negated(at, 1) }  // "not fixed"
   if not @is_present(at) { return false }
 
   match cue {
-    :trouble | :symptom | :me_too =>
+    :trouble | :symptom | :same_problem =>
       @persists(at) and not @is_negated(at, 3) and not @describes_thing(at)
     :function if contact_words.has(@phrase(at)[0]) => false  // "Ann still didn't respond"
     :function | :working | :inability => @persists(at) or @is_flat_failure(at)
