@@ -122,9 +122,11 @@ fn stem(word: Str) -> Str {
 
 pub type Subject {
   pub readonly devices: Map<Text, Device> = Map(),  // by their keys
-  device_numbers: Set<Text> = Set(),
+  device_numbers: Set<Text> = Set(),  // the devices' numbers that are long enough to tell by
   pub readonly topics: Set<Text> = Set(),
   kinds: Set<Topic> = Set(),  // the topics, and those that the devices' tags imply
+  // The other telling words, as stems, and each bare number: one that's written without a prefix.
+  // `shares_device` and `keywords` look for those here.
   pub readonly terms: Set<Text> = Set(),
 }
 
@@ -153,6 +155,9 @@ pub fn Subject.of(wording: Wording) -> Subject {
 
 fn Subject.add_device(edit self, device: Device) {
   if device.digits.size >= telling_digits { @device_numbers.add(device.digits) }
+
+  // The number in "laptop 4471" is as bare as the one in "4471 is dead", which is just a word. So
+  // it's a term too, and both match LT-4471. A tag's number isn't, or PRN-4471 would match as well.
   if device.prefix.is_empty() { @terms.add(device.digits) }
   if topic_of_prefix(device.prefix) is some(topic) { @kinds.add(topic) }
   _ = @devices.get_or_insert(device.key(), device)
@@ -180,7 +185,7 @@ pub fn Subject.is_technical(self) -> Bool { not @devices.is_empty() or not @topi
 pub fn Subject.size(self) -> Int { @devices.size + @terms.size }
 
 // Returns what to look a conversation up by. Two subjects that share a topic or a device have one
-// of these in common.
+// of these in common, since the last two lists have what `shares_device` matches numbers by.
 pub fn Subject.keywords(self) -> List<Text> {
   @topics.keys()
     + @devices.keys()
@@ -188,7 +193,7 @@ pub fn Subject.keywords(self) -> List<Text> {
     + @terms.filter(term => term[0].is_digit()).keys()
 }
 
-// Whether the two name the same device, even if one gives only its number. It only loops over
+// Whether the two name the same device, even if one gives only a bare number. It only loops over
 // `self`, so pass the larger subject as `other`.
 pub fn Subject.shares_device(self, other: Subject) -> Bool {
   @devices.any((key, _) => other.devices.has(key))

@@ -32,6 +32,12 @@ test "a device is recognized by its number alone, but not under another prefix" 
   expect not subject("at 4").shares_device(subject("PRN-4"))
 }
 
+test "a bare number is looked up with its device, whether or not a word says that it's one" {
+  bare = subject(each("laptop 4471", "4471 is dead"))
+  expect bare.terms.has("4471") and not subject("LT-4471").terms.has("4471")
+  expect bare.keywords().has("4471") and subject("LT-4471").keywords().has("4471")
+}
+
 test "different words for one thing give the same topic, and endings don't count" {
   expect subject("out of toner").topics == subject("can't print").topics
   expect subject("it keeps updating").terms == subject("try the updates").terms
