@@ -1,5 +1,6 @@
 // These tests run the real main on a simulated machine.
 import server/scenarios { CommandResult, check_all_or_nothing, read_file, run_command, write_file }
+import ./doubt { Reason }
 import ./samples { outline }
 
 const hello = `{"id":"1","time":"2024-03-04T10:00:00+01:00","author":"Zoë","text":" hi\n\"all\" "}`
@@ -151,6 +152,12 @@ test "the example's round of review prints what README.md shows" with scenarios 
     expect readme.contains("has this:\n\n{indented(example_decisions.utf8_lossy())}\n\nThen")
     expect readme.contains("tmp/main {args}\n\n{indented(run_command(args).stdout)}\n\nA decision")
   })
+}
+
+test "README.md lists each reason beside the sentence that the text format shows" {
+  for reason in Reason.all {
+    expect readme.contains("| `{reason.name}` | {reason.explanation} |")
+  }
 }
 
 test "the JSON has the fields that README.md gives, under those names" with scenarios {
