@@ -26,6 +26,7 @@ spec fn Ticket.is_told_by(
 spec fn Ticket.records(self, verdict: Verdict) -> Bool {
   :solved(found) | :reopened(found, _) =
     verdict else return @resolution is none and @outcome is :answered | :unanswered
+
   @resolution is some(resolution)
     and found.at < @comments.size
     and resolution.message == @comments[found.at].id
@@ -56,8 +57,10 @@ proof fn has_sound_outcome(
   decisions: [Decision],
 ) {
   require ticket.is_told_by(exchange, staff, people, bots, decisions)
-  require ticket.records(verdict), exchange.judge() == verdict, ticket.has_real_helper(staff)
-  claim ticket.is_sound(staff, people, decisions)
+  require ticket.records(verdict), exchange.judge() == verdict
+  claim if verdict is :solved(_) { ticket.has_grounds(staff, people, decisions) }
+  claim if verdict is :reopened(_, _) { ticket.has_grounds_to_reopen(staff, people, decisions) }
+  claim ticket.overlooks_nothing(staff, people, decisions)
 
   spec request = exchange.request
   spec size = ticket.comments.size
@@ -88,7 +91,6 @@ proof fn has_sound_outcome(
   }
 
   nothing_is_after(ticket, staff, people, decisions, request, last)
-  prove ticket.overlooks_nothing(staff, people, decisions)
 }
 
 proof fn finds_same_silence(

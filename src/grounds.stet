@@ -17,12 +17,15 @@ pub spec fn Ticket.has_bot_as_party(self, bots: Set<Person>) -> Bool {
   bots.has(person(@requester)) or (@helper is some(helper) and bots.has(person(helper)))
 }
 
-// Its outcome and its helper are as `Report.of` promises, where each of these has its own claim.
-pub spec fn Ticket.is_sound(self, staff: [Text], people: People, decisions: [Decision]) -> Bool {
-  (@outcome is not :solved or @has_grounds(staff, people, decisions))
-    and (@outcome is not :reopened or @has_grounds_to_reopen(staff, people, decisions))
-    and @overlooks_nothing(staff, people, decisions)
-    and @has_real_helper(staff)
+// All that `Report.of` promises of one ticket's outcome and people. It has a claim for each part.
+pub spec fn Ticket.is_sound(self, staff: [Text], channel: Channel, decisions: [Decision]) -> Bool {
+  counted = @as_counted(channel.bots, decisions)
+  people = channel.people
+  (@outcome is not :solved or counted.has_grounds(staff, people, decisions))
+    and (@outcome is not :reopened or counted.has_grounds_to_reopen(staff, people, decisions))
+    and counted.overlooks_nothing(staff, people, decisions)
+    and counted.has_real_helper(staff)
+    and not @has_bot_as_party(channel.bots)
 }
 
 // It names a comment that shows it's solved, and no later one cancels that.

@@ -198,23 +198,6 @@ pub fn Report.of(channel: Channel, staff_names: [Text] = [], decisions: [Decisio
   (tickets, doubts) = maker.make_tickets(layout, piles.tickets)
   leftovers = pick(channel.messages, piles.leftovers)
 
-  // `make_tickets` claims this of the maker's fields. The proof is slow unless it's led from those
-  // to the values that the claims above name.
-  prove every ticket in tickets {
-    ticket.as_counted(maker.channel.bots, maker.decisions)
-      .is_sound(maker.roster.staff_names, maker.channel.people, maker.decisions)
-  }
-
-  prove every ticket in tickets {
-    ticket.as_counted(channel.bots, maker.decisions)
-      .is_sound(roster.staff_names, people, maker.decisions)
-  }
-
-  prove every ticket in tickets {
-    ticket.as_counted(channel.bots, decisions).is_sound(roster.staff_names, people, decisions)
-      and not ticket.has_bot_as_party(channel.bots)
-  }
-
   // Each message is where the layout puts it.
   prove is_excerpt_for(leftovers, channel.messages, layout.places, none)
   prove every at, message in channel.messages {

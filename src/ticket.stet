@@ -49,18 +49,8 @@ spec fn TicketMaker.is_consistent(self) -> Bool {
     and every who in @roster.staff { not @channel.bots.has(who) }
 }
 
-// The ticket without the bots' comments that count for nothing.
-spec fn TicketMaker.counted(self, ticket: Ticket) -> Ticket {
-  ticket.as_counted(@channel.bots, @decisions)
-}
-
-spec fn TicketMaker.is_sound(self, ticket: Ticket) -> Bool {
-  @counted(ticket).is_sound(@roster.staff_names, @channel.people, @decisions)
-    and not ticket.has_bot_as_party(@channel.bots)
-}
-
 spec fn TicketMaker.doubts_buried_trouble(self, ticket: Ticket, doubts: [Doubt]) -> Bool {
-  counted = @counted(ticket)
+  counted = ticket.as_counted(@channel.bots, @decisions)
   every at, comment in counted.comments {
     if counted.buries_trouble(at, @roster.staff_names, @channel.people, @decisions) {
       any doubt in doubts {
@@ -88,12 +78,12 @@ pub fn TicketMaker.make_tickets(
     is_excerpt_for(ticket.comments, messages, layout.places, index)
   }
 
-  claim every ticket in result.0 { @is_sound(ticket) }
+  claim every ticket in result.0 { ticket.is_sound(@roster.staff_names, @channel, @decisions) }
   claim every ticket in result.0 { @doubts_buried_trouble(ticket, result.1) }
 
   var tickets = List<Ticket>(), doubts = List<Doubt>()
   for index, pile in piles {
-    invariant every ticket in tickets { @is_sound(ticket) }
+    invariant every ticket in tickets { ticket.is_sound(@roster.staff_names, @channel, @decisions) }
     invariant every ticket in tickets { @doubts_buried_trouble(ticket, doubts) }
 
     (ticket, found) = @make_ticket(layout.numbers[index], pile, layout.requests[index])
@@ -116,7 +106,8 @@ fn TicketMaker.make_ticket(
   proved require asked_at < @channel.messages.size, not @channel.is_from_bot[asked_at]
   claim result.0.number == number and is_excerpt(result.0.comments, @channel.messages)
   claim every at, message in @channel.messages { result.0.comments.has(message) == pile.has(at) }
-  claim @is_sound(result.0), @doubts_buried_trouble(result.0, result.1)
+  claim result.0.is_sound(@roster.staff_names, @channel, @decisions)
+  claim @doubts_buried_trouble(result.0, result.1)
 
   messages = @channel.messages
   counted = pile.filter(at => @clues[at].counts())
@@ -142,7 +133,7 @@ fn TicketMaker.make_ticket(
   doubts = found_doubts.map(((at, reason)) => Doubt { at: counted[at], reason })
 
   // The claims are about `judged`, which has just the comments that the exchange was made from.
-  spec judged = @counted(ticket)
+  spec judged = ticket.as_counted(@channel.bots, @decisions)
   spec staff = @roster.staff_names
   spec people = @channel.people
   spec bots = @channel.bots
