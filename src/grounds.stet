@@ -17,7 +17,7 @@ pub spec fn Ticket.has_bot_as_party(self, bots: Set<Person>) -> Bool {
   bots.has(person(@requester)) or (@helper is some(helper) and bots.has(person(helper)))
 }
 
-// All that `Report.of` promises of one ticket's outcome and people. It has a claim for each part.
+// All that `Report.of` promises of one ticket's outcome and people, where each part is a claim.
 pub spec fn Ticket.is_sound(self, staff: [Text], channel: Channel, decisions: [Decision]) -> Bool {
   counted = @as_counted(channel.bots, decisions)
   people = channel.people
